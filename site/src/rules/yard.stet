@@ -1,0 +1,106 @@
+// The quay, what stands on it, and how deep cargo may lie on each of its squares.
+//
+// Depths are whole millimetres. On a square metre, a millimetre is a litre, so a depth times a
+// density in kg/m³ is both the square's weight in grams and its load in g/m², with no rounding.
+import json { Json }
+import ./geometry { Span, Spot, longest_side }
+
+pub const grams_per_ton = 1_000_000
+
+pub type Length = Int where 40 <= it <= longest_side, "Enter from 40 to 400 m."
+pub type Width = Int where 30 <= it <= 200, "Enter from 30 to 200 m."
+pub type Apron = Int where 0 <= it <= 25, "Enter from 0 to 25 m."
+pub type Height = Decimal(1) where 0.5 <= it <= 30.0, "Enter from 0.5 to 30 m."
+pub type LoadLimit = Decimal(1) where 0.0 <= it <= 200.0, "Enter from 0 to 200 t/m²."
+pub type Density = Int where 100 <= it <= 8000, "Enter from 100 to 8,000 kg/m³."
+
+pub fn millimetres(height: Height) -> Int { height.units * 100 }
+
+pub fn grams(limit: LoadLimit) -> Int { limit.units * 100_000 }
+
+// A movable retaining wall, one metre thick.
+pub data Wall { key id: Int, line: Span, height: Height }
+pub Wall is Json
+
+pub fn Wall.stands_on(self, spot: Spot) -> Bool { @line.is_within(spot, 1) }
+
+// Whether cargo on this square would lean on the wall.
+pub fn Wall.is_beside(self, spot: Spot) -> Bool { @line.is_within(spot, 3) }
+
+// A rectangle of weaker ground, such as a suspended deck or a culvert.
+pub data Patch { key id: Int, diagonal: Span, limit: LoadLimit }
+pub Patch is Json
+
+pub fn Patch.has(self, spot: Spot) -> Bool { @diagonal.bounds().has(spot) }
+
+pub data Yard {
+  length: Length = 200,
+  width: Width = 70,
+  // The strip along the water that's kept clear for the cranes.
+  apron: Apron = 8,
+  load_limit: LoadLimit = 20.0,
+  // The highest that cargo can be dropped from.
+  stacker_height: Height = 14.0,
+  walls: List<Wall> = [],
+  patches: List<Patch> = [],
+}
+
+pub Yard is Json
+
+// Whether cargo may lie here. It has to come down to nothing at the apron and the quay's edges.
+pub fn Yard.is_for_storage(self, spot: Spot) -> Bool {
+  0 < spot.x < @length and @apron < spot.y < @width
+}
+
+// The most that the ground bears here, in g/m². Where patches overlap, the weakest counts.
+pub fn Yard.bearing(self, spot: Spot) -> Int {
+  var least = grams(@load_limit)
+  for patch in @patches {
+    if patch.has(spot) { least = min(least, grams(patch.limit)) }
+  }
+
+  least
+}
+
+// What it means for cargo to be safe at this depth. The planner never runs this, but proves it.
+pub spec fn Yard.allows(self, spot: Spot, depth: Int, density: Density) -> Bool {
+  depth <= 0
+    or (@is_for_storage(spot)
+      and depth <= millimetres(@stacker_height)
+      and depth * density <= grams(@load_limit)
+      and (every patch in @patches {
+        if patch.has(spot) { depth * density <= grams(patch.limit) }
+      })
+      and (every wall in @walls {
+        if wall.is_beside(spot) { depth <= millimetres(wall.height) }
+      }))
+}
+
+// What stops cargo from lying any deeper. The ground's bearing is in g/m².
+pub type Limit = edge | apron | stacker | ground(bearing: Int) | wall(id: Int, height: Height)
+
+pub data Ceiling { depth: Int, limit: Limit }
+
+// The deepest that cargo of this density may lie on a square, and why.
+pub fn Yard.ceiling(self, spot: Spot, density: Density) -> Ceiling {
+  claim 0 <= result.depth <= millimetres(@stacker_height)
+  claim every depth: Int { @allows(spot, depth, density) == (depth <= result.depth) }
+
+  if not @is_for_storage(spot) {
+    return Ceiling { depth: 0, limit: if 0 < spot.y <= @apron { :apron } else { :edge } }
+  }
+
+  var lowest = Ceiling { depth: millimetres(@stacker_height), limit: :stacker }
+  bearing = @bearing(spot)
+  if bearing / density < lowest.depth {
+    lowest = Ceiling { depth: bearing / density, limit: :ground(bearing) }
+  }
+
+  for wall in @walls {
+    if wall.is_beside(spot) and millimetres(wall.height) < lowest.depth {
+      lowest = Ceiling { depth: millimetres(wall.height), limit: :wall(wall.id, wall.height) }
+    }
+  }
+
+  lowest
+}
