@@ -9,11 +9,18 @@ pub type Coordinate = Int where 0 <= it <= longest_side
 pub data Spot { x: Coordinate, y: Coordinate }
 pub Spot is Json
 
+// The ways from a square to the four that share a side with it.
+pub const steps = [(1, 0), (-1, 0), (0, 1), (0, -1)]
+
 // A rectangle of squares, with its edges included.
 pub data Area { left: Int, top: Int, right: Int, bottom: Int }
 
 pub fn Area.has(self, spot: Spot) -> Bool {
   @left <= spot.x <= @right and @top <= spot.y <= @bottom
+}
+
+pub fn Area.overlaps(self, other: Area) -> Bool {
+  @left <= other.right and other.left <= @right and @top <= other.bottom and other.top <= @bottom
 }
 
 pub fn Area.widened(self, by: Int) -> Area {

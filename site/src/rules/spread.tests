@@ -1,0 +1,69 @@
+fn walled(lines: [Span]) -> Yard {
+  Yard { walls: lines.map(line => Wall { id: 0, line, height: 4.0 }) }
+}
+
+fn run_to(found: [Run], x: Int, y: Int) -> F64? {
+  found.first_where(run => run.spot == Spot { x, y })?.metres
+}
+
+type Near = Int where 20 <= it <= 40
+
+test "on open ground, each square in range is listed once, at its straight distance" (
+  x1: Near,
+  y1: Near,
+  x2: Near,
+  y2: Near,
+) {
+  crest = Span(x1, y1, x2, y2)
+  found = runs(Yard {}, crest, 6.3)
+  var expected = Map<Spot, F64>()
+  for x in 10..50 {
+    for y in 10..50 {
+      point = Point.of(Spot { x, y })
+      metres = crest.nearest_to(point).distance_to(point)
+      if metres <= 6.3 { expected[Spot { x, y }] = metres }
+    }
+  }
+
+  expect found.size == expected.size
+  expect Map.of(found, run => (run.spot, run.metres)) == expected
+}
+
+test "cargo goes round a wall, and not through it" {
+  found = runs(walled([Span(34, 27, 34, 33)]), Span(30, 30, 30, 30), 20.0)
+  expect run_to(found, 33, 30) == 3.0
+  expect run_to(found, 34, 30) is none
+
+  // The way turns at the last square that's in sight past the wall's end, (35, 34): √41 + 5 m.
+  expect (run_to(found, 38, 30) else 0.0).is_near(11.40, 0.01)
+}
+
+test "no cargo leaks from a closed bay, whatever the angles of its walls" (a: Near, b: Near) {
+  bay = walled([Span(a, 15, 45, b), Span(45, b, b, 45), Span(b, 45, 15, a), Span(15, a, a, 15)])
+  for run in runs(bay, Span(30, 30, 30, 30), 40.0) {
+    expect not bay.walls.any(wall => {
+      wall.stands_on(run.spot)
+        or wall.line.is_between(Point { x: 30.0, y: 30.0 }, Point.of(run.spot))
+    })
+  }
+}
+
+test "a wall never shortens a run, or has a square listed twice" (
+  x1: Near,
+  y1: Near,
+  x2: Near,
+  y2: Near,
+) {
+  crest = Span(28, 30, 33, 32)
+  found = runs(walled([Span(x1, y1, x2, y2)]), crest, 12.0)
+  expect Set.of(found.map(run => run.spot)).size == found.size
+  for run in found {
+    point = Point.of(run.spot)
+    expect run.metres >= crest.nearest_to(point).distance_to(point) - 0.000_001
+  }
+}
+
+test "nothing spreads from a crest that's on a wall or off the quay" {
+  expect runs(walled([Span(20, 30, 40, 30)]), Span(30, 30, 30, 30), 9.0).is_empty()
+  expect runs(Yard {}, Span(300, 30, 300, 30), 9.0).is_empty()
+}
