@@ -1,0 +1,48 @@
+import json { Json }
+import ./geometry { Span }
+import ./yard { Density }
+
+pub type Tons = Int where 0 <= it <= 1_000_000, "Enter from 0 to 1,000,000 t."
+pub type Slope = Decimal(1) where 15.0 <= it <= 60.0, "Enter from 15 to 60 degrees."
+
+// Days are counted from the start of 1970, and these are the years 2000 to 2099.
+pub type Day = Int where 10_957 <= it <= 47_481
+pub type Stay = Int where 1 <= it <= 999, "Enter from 1 to 999 days."
+
+// The figures are typical ones, to start from.
+pub table Material | label: Str   | density: Density | slope: Slope {
+  salt             | "Salt"       | 1200             | 32.0
+  gravel           | "Gravel"     | 1650             | 37.0
+  ore              | "Iron ore"   | 2500             | 38.0
+  coal             | "Coal"       | 850              | 36.0
+  sand             | "Sand"       | 1600             | 33.0
+  sulphur          | "Sulphur"    | 1250             | 28.0
+  wood_chips       | "Wood chips" | 320              | 45.0
+}
+
+pub Material is Json
+
+// One ship's cargo. Two of the same material are still different cargoes, and are kept apart.
+pub data Cargo {
+  key id: Int,
+  name: Text,
+  ship: Text,
+  material: Material,
+  tons: Tons,
+  density: Density,
+  slope: Slope,
+  arrives: Day,
+  stay: Stay,
+  // Where it's tipped. One spot makes a cone, and a line makes a ridge.
+  crest: Span,
+}
+
+pub Cargo is Json
+
+pub fn Cargo.last_day(self) -> Int { @arrives + @stay - 1 }
+
+// The whole heap counts as being there, even on the days when it's being tipped and taken away.
+pub fn Cargo.is_on_quay(self, day: Int) -> Bool { @arrives <= day < @arrives + @stay }
+
+// How many millimetres the heap's side falls in a metre.
+pub fn Cargo.gradient(self) -> F64 { (F64(@slope.units) / 10.0).to_radians().tan() * 1000.0 }

@@ -1,0 +1,49 @@
+import math { pi }
+import ./geometry { Span }
+import ./samples { cone, is_within_percent }
+import ./yard { Patch, Wall }
+
+test "an open cone holds what the formula for a cone says, up to the stacker's height" {
+  position = Position(Yard {}, Cargo { ..cone(100, 40), density: 1200, slope: 32.0 })
+  radius = 14.0 / 32.0.to_radians().tan()
+  expect is_within_percent(position.capacity(), pi * radius * radius * 14.0 / 3.0 * 1.2, 0.05)
+  expect position.pinch?.limit == some(:stacker)
+}
+
+test "a ridge holds a prism and a cone, whichever way it lies" {
+  crest = each(Span(60, 40, 110, 40), Span(60, 24, 100, 54))
+  position = Position(Yard {}, Cargo { ..cone(0, 0), crest })
+  expect is_within_percent(position.capacity(), 50.0 * 196.0 + pi * 2744.0 / 3.0, 0.05)
+}
+
+test "dense cargo stops when the ground under its peak is at the limit" {
+  position = Position(Yard {}, Cargo { ..cone(100, 40), density: 2500 })
+  expect position.highest_peak == 8000
+  expect position.pinch == Pinch { spot: Spot { x: 100, y: 40 }, limit: :ground(20_000_000) }
+}
+
+test "weak ground under a heap's side limits it too" {
+  yard = Yard { patches: [Patch { id: 1, diagonal: Span(106, 0, 120, 70), limit: 3.0 }] }
+  expect Position(yard, cone(100, 40)).highest_peak == 6000 + 3000
+}
+
+test "a cone against a long wall is half a cone, as high as the wall" {
+  yard = Yard { walls: [Wall { id: 7, line: Span(101, 10, 101, 69), height: 10.0 }] }
+  position = Position(yard, cone(100, 40))
+  expect position.highest_peak == 10_000 and position.pinch?.limit == some(:wall(7, 10.0))
+
+  // The peak is half a metre from the wall's face, which adds a slice of 100 m² to the half cone.
+  expect is_within_percent(position.capacity(), pi * 1000.0 / 6.0 + 50.0, 0.3)
+}
+
+test "a wall along the edge lets a heap hold more" {
+  open = Position(Yard {}, cone(100, 62))
+  expect open.highest_peak == 8000 and open.pinch?.limit == some(:edge)
+  yard = Yard { walls: [Wall { id: 1, line: Span(70, 69, 130, 69), height: 5.0 }] }
+  expect Position(yard, cone(100, 62)).highest_peak == 6000 + 5000
+}
+
+test "there's no room on a wall, on the apron or off the quay" {
+  yard = Yard { walls: [Wall { id: 1, line: Span(90, 40, 110, 40), height: 5.0 }] }
+  expect Position(yard, each(cone(100, 40), cone(50, 4), cone(300, 40))).capacity() == 0
+}
