@@ -1,0 +1,55 @@
+// A cargo's heap, grown to its tonnage or until it meets a limit.
+import ./cargo { Cargo }
+import ./geometry { Spot }
+import ./position { Position }
+import ./yard { Yard, grams_per_ton }
+
+// The cargo on one square, with its depth in millimetres.
+pub data Column { spot: Spot, depth: Int }
+
+pub type Stockpile {
+  pub readonly cargo: Cargo,
+  pub readonly position: Position,
+  pub readonly capacity: Int,
+  pub readonly heaped: Int,
+  pub readonly no_room: Int,
+  pub readonly peak: Int,
+}
+  claim @position.density == @cargo.density and @capacity == @position.capacity()
+  // Every ton is in the heap or has no room, and none is turned away while there's room for it.
+  claim @heaped + @no_room == @cargo.tons
+  claim 0 <= @heaped <= @capacity and @no_room >= 0
+  claim @no_room == 0 or @heaped == @capacity
+  // The heap really does hold those tons, and wouldn't if it were a millimetre lower.
+  claim 0 <= @peak <= @position.highest_peak
+  claim @position.grams(@peak) >= @heaped * grams_per_ton
+  claim @peak == 0 or @position.grams(@peak - 1) < @heaped * grams_per_ton
+
+pub fn Stockpile.new(yard: Yard, cargo: Cargo) -> Stockpile {
+  claim result.cargo == cargo and result.position.yard == yard
+
+  position = Position(yard, cargo)
+  capacity = position.capacity()
+  heaped = min(cargo.tons, capacity)
+  peak = position.peak_for(heaped)
+  Stockpile { cargo, position, capacity, heaped, no_room: cargo.tons - heaped, peak }
+}
+
+// The squares that the heap covers.
+pub fn Stockpile.columns(self) -> List<Column> {
+  // However many tons were asked for, none goes over a wall, off the quay or through the ground.
+  claim every column in result {
+    @position.yard.allows(column.spot, column.depth, @cargo.density)
+  }
+
+  covered = @position.squares.filter(square => square.drop < @peak)
+  covered.map(square => Column { spot: square.spot, depth: @peak - square.drop })
+}
+
+// In millimetres. It's the peak, unless no square has its middle right under the crest.
+pub fn Stockpile.height(self) -> Int {
+  @position.squares.map(square => square.depth(@peak)).max() else 0
+}
+
+// The load under the heap's highest point, in g/m².
+pub fn Stockpile.greatest_load(self) -> Int { @height() * @cargo.density }

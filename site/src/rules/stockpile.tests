@@ -1,0 +1,54 @@
+import ./cargo { Slope }
+import ./geometry { Span }
+import ./samples { cone, is_within_percent }
+import ./yard { Density, Height, Patch, Wall }
+
+test "a heap grows to the height that its tonnage needs" {
+  heap = Stockpile(Yard {}, cone(100, 40, tons: 1047))
+  expect (heap.heaped, heap.no_room) == (1047, 0)
+  expect is_within_percent(heap.height(), 10_000.0, 0.05)
+  expect is_within_percent(heap.greatest_load(), 10_000_000.0, 0.05)
+}
+
+test "one ton more than the capacity is one ton with no room" {
+  capacity = Stockpile(Yard {}, cone(100, 40)).capacity
+  expect Stockpile(Yard {}, cone(100, 40, tons: capacity)).no_room == 0
+  heap = Stockpile(Yard {}, cone(100, 40, tons: capacity + 1))
+  expect (heap.heaped, heap.no_room) == (capacity, 1)
+}
+
+test "there's no heap without tons, or without ground" {
+  heap = Stockpile(Yard {}, each(cone(100, 40, tons: 0), cone(300, 40)))
+  expect heap.columns().is_empty() and heap.height() == 0
+  expect heap.no_room == heap.cargo.tons
+}
+
+type Near = Int where 10 <= it <= 35
+
+test "a heap's columns weigh what it's said to hold, among any wall and weak ground" (
+  ends: (Near, Near, Near, Near),
+  height: Height,
+  density: Density,
+  slope: Slope,
+  tons: u16,
+) {
+  (a, b, c, d) = ends
+  yard = Yard {
+    length: 45,
+    width: 45,
+    apron: 0,
+    walls: [Wall { id: 1, line: Span(a, b, c, d), height }],
+    patches: [Patch { id: 1, diagonal: Span(d, c, 45, 45), limit: 4.0 }],
+  }
+
+  heap = Stockpile(yard, Cargo {
+    ..cone(0, 0, tons: Int(tons)),
+    density,
+    slope,
+    crest: Span(20, 22, 25, 24),
+  })
+
+  columns = heap.columns()
+  surplus = columns.sum(column => column.depth) * density - heap.heaped * grams_per_ton
+  expect 0 <= surplus <= columns.size * density
+}
