@@ -27,6 +27,15 @@ pub fn Area.widened(self, by: Int) -> Area {
   Area { left: @left - by, top: @top - by, right: @right + by, bottom: @bottom + by }
 }
 
+pub fn Area.stretched_to(self, spot: Spot) -> Area {
+  Area {
+    left: min(@left, spot.x),
+    top: min(@top, spot.y),
+    right: max(@right, spot.x),
+    bottom: max(@bottom, spot.y),
+  }
+}
+
 // A straight line, such as a wall or the crest of a heap. Its two ends may be the same.
 pub data Span { from: Spot, to: Spot }
 pub Span is Json

@@ -1,6 +1,7 @@
 // A cargo's heap, grown to its tonnage or until it meets a limit.
 import ./cargo { Cargo }
 import ./geometry { Spot }
+import ./grid { Grid }
 import ./position { Position }
 import ./yard { Yard, grams_per_ton }
 
@@ -53,3 +54,16 @@ pub fn Stockpile.height(self) -> Int {
 
 // The load under the heap's highest point, in g/m².
 pub fn Stockpile.greatest_load(self) -> Int { @height() * @cargo.density }
+
+// The heap's depth on each square round it. Past the toe that's negative, and it's none where cargo
+// can't go, as inside a wall.
+pub fn Stockpile.surface(self) -> Grid<Int?> {
+  var area = @cargo.crest.bounds()
+  for square in @position.squares { area = area.stretched_to(square.spot) }
+  var surface = Grid<Int?>.filled(area.widened(1), none)
+  for square in @position.squares {
+    surface.set(square.spot.x, square.spot.y, @peak - square.drop)
+  }
+
+  surface
+}

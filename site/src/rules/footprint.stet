@@ -1,0 +1,140 @@
+// The ground that a heap covers, as marks, and how near two heaps come.
+import ./geometry { Area, Spot }
+import ./grid { Grid }
+import ./stockpile { Column, Stockpile }
+
+// The toe is marked about once a metre, and curves out a little between the marks. Setting them
+// this many centimetres further out makes any error a warning too many.
+const allowance = 20
+
+const compass = [(1, 0), (1, 1), (0, 1), (-1, 1), (-1, 0), (-1, -1), (0, -1), (1, -1)]
+
+// A place on the quay, in centimetres.
+pub data Mark { x: Int, y: Int }
+
+pub fn Mark.of(spot: Spot) -> Mark { Mark { x: spot.x * 100, y: spot.y * 100 } }
+
+pub fn Mark.distance_squared(self, other: Mark) -> Int {
+  (@x - other.x) * (@x - other.x) + (@y - other.y) * (@y - other.y)
+}
+
+fn Mark.is_in(self, area: Area) -> Bool {
+  area.left <= @x <= area.right and area.top <= @y <= area.bottom
+}
+
+// `marks` has the middle of each square that's covered, and then the toe.
+pub type Footprint {
+  pub readonly marks: List<Mark>,
+  pub readonly toe: List<Mark>,
+  pub readonly bounds: Area,
+}
+  claim every mark in @marks { mark.is_in(@bounds) }
+
+pub fn Footprint.new(heap: Stockpile) -> Footprint {
+  claim every column in heap.columns() { result.marks.has(Mark.of(column.spot)) }
+  claim every mark in result.toe { result.marks.has(mark) }
+
+  toe = toe_of(heap)
+  marks = heap.columns().map(column => Mark.of(column.spot)) + toe
+  Footprint { marks, toe, bounds: bounds_of(marks) }
+}
+
+fn bounds_of(marks: [Mark]) -> Area {
+  claim every mark in marks { mark.is_in(result) }
+
+  (xs, ys) = (marks.map(mark => mark.x), marks.map(mark => mark.y))
+  Area {
+    left: xs.min() else 0,
+    top: ys.min() else 0,
+    right: xs.max() else 0,
+    bottom: ys.max() else 0,
+  }
+}
+
+// Marks where the heap ends, between each covered square and each bare one beside it.
+fn toe_of(heap: Stockpile) -> List<Mark> {
+  surface = heap.surface()
+  var toe = List<Mark>()
+  for column in heap.columns() {
+    middle = Mark.of(column.spot)
+    for (dx, dy) in compass {
+      reach = reach_toward(surface, column, dx, dy) else continue
+      toe.push(Mark { x: middle.x + dx * reach, y: middle.y + dy * reach })
+    }
+  }
+
+  toe
+}
+
+// How many hundredths of the way to the next square the heap ends, if it does.
+fn reach_toward(surface: Grid<Int?>, column: Column, dx: Int, dy: Int) -> Int? {
+  (x, y) = (column.spot.x, column.spot.y)
+  is_diagonal = dx != 0 and dy != 0
+
+  // A wall's face is half way to its square, and cargo doesn't slip between two that meet at a
+  // corner.
+  next = surface.at(x + dx, y + dy) else return if is_diagonal { none } else { 50 }
+  if next > 0 or (surface.at(x + dx, y) is none and surface.at(x, y + dy) is none) { return none }
+  100 * column.depth / (column.depth - next) + allowance
+}
+
+// The shortest way from one heap to another.
+pub data Approach { from: Mark, to: Mark }
+
+pub fn Approach.centimetres(self) -> Int { @from.distance_squared(@to).isqrt() }
+
+// Heaps whose marks are this close have nothing between them that would keep them apart.
+pub fn Approach.is_touching(self) -> Bool { @centimetres() < 50 }
+
+pub spec fn come_within(ours: [Mark], theirs: [Mark], centimetres: Int) -> Bool {
+  any here in ours {
+    any there in theirs { here.distance_squared(there) < centimetres * centimetres }
+  }
+}
+
+// Where two heaps are nearest, if they come within this distance.
+pub fn approach(a: Footprint, b: Footprint, centimetres: Int) -> Approach? {
+  require centimetres > 0
+  claim (result is not none) == come_within(a.marks, b.marks, centimetres)
+
+  prove every here in a.marks {
+    every there in b.marks { near_is_near_each_way(here, there, centimetres) }
+  } by {
+    near_each_way(here, there, centimetres)
+  }
+
+  // Only the marks that are near the other heap's bounds need comparing.
+  (near_a, near_b) = (a.bounds.widened(centimetres), b.bounds.widened(centimetres))
+  ours = a.marks.filter(mark => mark.is_in(near_b))
+  theirs = b.marks.filter(mark => mark.is_in(near_a))
+  nearest_pair(ours, theirs, centimetres)
+}
+
+fn nearest_pair(ours: [Mark], theirs: [Mark], centimetres: Int) -> Approach? {
+  claim (result is not none) == come_within(ours, theirs, centimetres)
+
+  limit_squared = centimetres * centimetres
+  var nearest: Approach? = none, least = limit_squared
+  for at, here in ours {
+    invariant if nearest is none { least == limit_squared } else { least < limit_squared }
+    invariant (nearest is not none) == come_within(ours[..at], theirs, centimetres)
+
+    there = theirs.min_by(mark => here.distance_squared(mark)) else return none
+    if here.distance_squared(there) < least {
+      (nearest, least) = (Approach { from: here, to: there }, here.distance_squared(there))
+      if least == 0 { return nearest }
+    }
+  }
+
+  nearest
+}
+
+spec fn near_is_near_each_way(a: Mark, b: Mark, limit: Int) -> Bool {
+  a.distance_squared(b) >= limit * limit
+    or (-limit < a.x - b.x < limit and -limit < a.y - b.y < limit)
+}
+
+proof fn near_each_way(a: Mark, b: Mark, limit: Int) {
+  require limit > 0
+  claim near_is_near_each_way(a, b, limit)
+}

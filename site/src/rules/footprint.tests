@@ -1,0 +1,50 @@
+import math { pi }
+import ./geometry { Span }
+import ./samples { cone }
+import ./yard { Wall, Yard }
+
+fn footprint(x: Int, y: Int, tons: Int, yard: Yard = Yard { width: 100 }) -> Footprint {
+  Footprint(Stockpile(yard, cone(x, y, tons: tons)))
+}
+
+fn radius(tons: Int) -> F64 { (3.0 * F64(tons) / pi).cbrt() }
+
+type Offset = Int where 0 <= it <= 22
+type Few = Int where 1 <= it <= 600
+
+test "two cones are never said to be further apart than they are, and seldom much nearer" (
+  dx: Offset,
+  dy: Offset,
+  first: Few,
+  second: Few,
+) {
+  (a, b) = (footprint(50, 40, first), footprint(50 + dx, 40 + dy, second))
+  truth = 100.0 * (F64(dx).hypot(F64(dy)) - radius(first) - radius(second))
+  found = approach(a, b, 4000) else panic("they're within 40 m")
+  expect F64(found.centimetres()) >= truth - 60.0
+  if truth >= 100.0 { expect F64(found.centimetres()) <= truth }
+
+  // The least gap that can be set is a metre.
+  if truth < 100.0 { expect approach(a, b, 100) is not none }
+}
+
+test "a small heap that's buried in a large one touches it" {
+  expect approach(footprint(50, 40, 2000), footprint(52, 40, 5), 100)?.is_touching() == true
+}
+
+test "the gap is measured straight through a wall" {
+  yard = Yard { walls: [Wall { id: 1, line: Span(60, 10, 60, 69), height: 9.0 }] }
+  (a, b) = (footprint(56, 40, 500, yard), footprint(64, 40, 500, yard))
+  expect approach(a, b, 200)?.centimetres() == 100
+  expect approach(a, b, 100) is none
+}
+
+test "a cargo with no heap is near nothing" {
+  expect approach(footprint(50, 40, 0), footprint(50, 40, 500), 4000) is none
+  expect approach(footprint(50, 40, 500), footprint(50, 40, 0), 4000) is none
+}
+
+test "a heap that covers just one square has a toe on its diagonals too" {
+  // Their middles are 3.61 m apart, and each has a radius of 0.98 m.
+  expect approach(footprint(50, 40, 1), footprint(53, 42, 1), 164) is not none
+}
