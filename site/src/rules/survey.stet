@@ -1,0 +1,142 @@
+// A plan with all of its heaps grown, and the pairs of them that come too close.
+import ./cargo { Cargo }
+import ./footprint { Approach, Footprint, approach, come_within }
+import ./plan { Plan }
+import ./stockpile { Stockpile }
+import ./yard { Yard }
+
+// A cargo's heap, and the ground that it covers.
+pub type Lot { pub readonly heap: Stockpile, pub readonly footprint: Footprint }
+  claim @footprint == Footprint(@heap)
+
+pub fn Lot.new(yard: Yard, cargo: Cargo) -> Lot {
+  claim result.heap.cargo == cargo and result.heap.position.yard == yard
+
+  heap = Stockpile(yard, cargo)
+  Lot { footprint: Footprint(heap), heap }
+}
+
+// The rule about the gap, in the words of the spec.
+spec fn needs_warning(a: Lot, b: Lot, gap: Int) -> Bool {
+  (any day: Int {
+    a.heap.cargo.is_on_quay(day) and b.heap.cargo.is_on_quay(day)
+  }) and come_within(a.footprint.marks, b.footprint.marks, gap)
+}
+
+// Where two lots come within the gap, if they're ever on the quay together.
+pub fn Lot.conflict_with(self, other: Lot, gap: Int) -> Approach? {
+  require gap > 0
+  claim (result is not none) == needs_warning(self, other, gap)
+
+  both_here = max(@heap.cargo.arrives, other.heap.cargo.arrives)
+  if not (@heap.cargo.is_on_quay(both_here) and other.heap.cargo.is_on_quay(both_here)) {
+    return none
+  }
+
+  approach(@footprint, other.footprint, gap)
+}
+
+// Two lots that are too close, by their places in the survey's list.
+pub data Clash { first: Int, second: Int, approach: Approach }
+
+pub type Survey {
+  pub readonly plan: Plan,
+  pub readonly lots: List<Frozen<Lot>>,
+  pub readonly clashes: List<Clash>,
+}
+  // Each cargo has its own heap, grown on the quay as it is now.
+  claim @lots.size == @plan.cargoes.size
+  claim every i, lot in @lots {
+    lot.heap.cargo == @plan.cargoes[i] and lot.heap.position.yard == @plan.yard
+  }
+  // A pair is listed if it needs a warning, and only then.
+  claim every second in 0..@lots.size {
+    every first in 0..second {
+      is_listed(@clashes, first, second)
+        == needs_warning(@lots[first], @lots[second], @plan.gap_centimetres())
+    }
+  }
+
+spec fn is_listed(clashes: [Clash], first: Int, second: Int) -> Bool {
+  any clash in clashes { clash.first == first and clash.second == second }
+}
+
+spec fn are_all_real(clashes: [Clash], lots: [Frozen<Lot>], gap: Int) -> Bool {
+  every clash in clashes {
+    0 <= clash.first < clash.second < lots.size
+      and needs_warning(lots[clash.first], lots[clash.second], gap)
+  }
+}
+
+// Any of the `known` lots that still fits the plan is used again, which keeps dragging smooth.
+pub fn Survey.new(plan: Plan, known: [Frozen<Lot>] = []) -> Survey {
+  claim result.plan == plan
+
+  lots = plan.cargoes.map(cargo => lot_for(plan.yard, cargo, known))
+  Survey { plan, clashes: clashes_among(lots, plan.gap_centimetres()), lots }
+}
+
+fn lot_for(yard: Yard, cargo: Cargo, known: [Frozen<Lot>]) -> Frozen<Lot> {
+  claim result.heap.cargo == cargo and result.heap.position.yard == yard
+
+  for lot in known {
+    if lot.heap.cargo == cargo and lot.heap.position.yard == yard { return lot }
+  }
+
+  Frozen.of(Lot(yard, cargo))
+}
+
+fn clashes_among(lots: [Frozen<Lot>], gap: Int) -> List<Clash> {
+  require gap > 0
+  claim every second in 0..lots.size {
+    every first in 0..second {
+      is_listed(result, first, second) == needs_warning(lots[first], lots[second], gap)
+    }
+  }
+
+  var clashes = List<Clash>()
+  for second in 0..lots.size {
+    invariant are_all_real(clashes, lots, gap)
+    invariant every j in 0..second {
+      every i in 0..j {
+        if needs_warning(lots[i], lots[j], gap) { is_listed(clashes, i, j) }
+      }
+    }
+
+    for first in 0..second {
+      invariant are_all_real(clashes, lots, gap)
+      invariant every j in 0..second {
+        every i in 0..j {
+          if needs_warning(lots[i], lots[j], gap) { is_listed(clashes, i, j) }
+        }
+      }
+
+      invariant every i in 0..first {
+        if needs_warning(lots[i], lots[second], gap) { is_listed(clashes, i, second) }
+      }
+
+      if lots[first].conflict_with(lots[second], gap) is some(approach) {
+        clashes.push(Clash { first, second, approach })
+      }
+    }
+  }
+
+  clashes
+}
+
+pub data Totals { arriving: Int, heaped: Int, no_room: Int }
+
+pub fn Survey.totals(self) -> Totals {
+  claim result.arriving == @plan.cargoes.sum(cargo => Int(cargo.tons))
+  claim result.heaped + result.no_room == result.arriving
+
+  Totals {
+    arriving: @plan.cargoes.sum(cargo => Int(cargo.tons)),
+    heaped: @lots.sum(lot => lot.heap.heaped),
+    no_room: @lots.sum(lot => lot.heap.no_room),
+  }
+}
+
+pub fn Survey.lots_on(self, day: Int) -> List<Frozen<Lot>> {
+  @lots.filter(lot => lot.heap.cargo.is_on_quay(day))
+}

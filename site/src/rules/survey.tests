@@ -1,0 +1,30 @@
+import ./samples { cone, monday }
+
+fn pairs(plan: Plan) -> List<(Int, Int)> {
+  Survey(plan).clashes.map(clash => (clash.first, clash.second))
+}
+
+test "cones of 10 m radius clash when their middles are 22 m apart, and not at 24" {
+  cargoes = [cone(50, 40), cone(74, 40, id: 2), cone(96, 40, id: 3)]
+  expect pairs(Plan { cargoes }) == [(1, 2)]
+  expect pairs(Plan { cargoes, gap: 4.5 }) == [(0, 1), (1, 2)]
+  expect pairs(Plan { cargoes, gap: 1.0 }) == []
+}
+
+test "one shared day is a clash, whichever cargo is listed first" {
+  (offset, count) = each((-5, 0), (-4, 1), (0, 1), (4, 1), (5, 0), (20_000, 0))
+  cargoes = [cone(50, 40), cone(50, 40, id: 2, arrives: monday + offset)]
+  expect pairs(Plan { cargoes }).size == count
+}
+
+test "the totals count what has no room" {
+  cargoes = [cone(50, 40, tons: 1000), cone(50, 3, tons: 250, id: 2)]
+  expect Survey(Plan { cargoes }).totals() == Totals { arriving: 1250, heaped: 1000, no_room: 250 }
+  expect Survey(Plan {}).totals() == Totals { arriving: 0, heaped: 0, no_room: 0 }
+}
+
+test "a known lot isn't used once the quay has changed" {
+  before = Survey(Plan { cargoes: [cone(50, 40)] })
+  weaker = Plan { ..before.plan, yard: Yard { load_limit: 3.0 } }
+  expect Survey(weaker, before.lots).totals().heaped == 28
+}
