@@ -39,6 +39,19 @@ pub data Cargo {
 
 pub Cargo is Json
 
+pub fn Cargo.new(id: Int, material: Material, arrives: Day, crest: Span) -> Cargo {
+  (name, density, slope) = (material.label, material.density, material.slope)
+  Cargo { id, name, ship: "", material, tons: 1500, density, slope, arrives, stay: 7, crest }
+}
+
+pub fn Cargo.title(self) -> Text {
+  if @name.is_blank() { @material.label } else { @name }
+}
+
+pub fn Cargo.ship_title(self) -> Text {
+  if @ship.is_blank() { "Ship {@id}" } else { @ship }
+}
+
 pub fn Cargo.last_day(self) -> Int { @arrives + @stay - 1 }
 
 // The whole heap counts as being there, even on the days when it's being tipped and taken away.

@@ -1,0 +1,70 @@
+// The table of every cargo, with what its position holds.
+import fields
+import extra/data_table { column }
+import ../rules/cargo { Material }
+import ../rules/stockpile { Stockpile }
+import ../state/planner
+import ./words
+
+pub data Entry {
+  id: Int,
+  material: Material,
+  name: Text,
+  arrives: Int,
+  last_day: Int,
+  tons: Int,
+  heaped: Int,
+  no_room: Int,
+  capacity: Int,
+  limit: Text,
+}
+
+pub Entry is fields.Fields
+
+fn Entry.new(heap: Stockpile) -> Entry {
+  cargo = heap.cargo
+  Entry {
+    id: cargo.id,
+    material: cargo.material,
+    name: cargo.title(),
+    arrives: cargo.arrives,
+    last_day: cargo.last_day(),
+    tons: cargo.tons,
+    heaped: heap.heaped,
+    no_room: heap.no_room,
+    capacity: heap.capacity,
+    limit: words.limit(heap),
+  }
+}
+
+const columns = [
+  column("name", "Cargo"),
+  column("arrives", "On the quay"),
+  column("tons", "Arriving"),
+  column("heaped", "In the heap"),
+  column("no_room", "No room"),
+  column("capacity", "Position holds"),
+  column("limit", "Limited by"),
+]
+
+pub view Manifest() {
+  live entries = planner.survey.lots.map(lot => Entry(lot.heap))
+  live table = data_table.table(@entries, entry => "{entry.id}", columns, is_paged: false)
+
+  <section class="manifest">
+    <h2>"Where every ton goes"</h2>
+    <data_table.Table table={@table} label="Cargoes" empty="There's no cargo yet.">
+      view cell(entry, field) {
+        match field {
+          "name" => <span class="swatch {entry.material.name}">{entry.name}</span>
+          "arrives" => "{words.dates(entry.arrives, entry.last_day)}"
+          "tons" => "{words.tons(entry.tons)}"
+          "heaped" => "{words.tons(entry.heaped)}"
+          "no_room" => <span class.danger={entry.no_room > 0}>{words.tons(entry.no_room)}</span>
+          "capacity" => <strong>{words.tons(entry.capacity)}</strong>
+          else => "{entry.limit}"
+        }
+      }
+    </data_table.Table>
+  </section>
+}

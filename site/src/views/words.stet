@@ -1,0 +1,30 @@
+// How the page writes its figures.
+import locale
+import time
+import ../rules/stockpile { Stockpile }
+
+pub fn tons(count: Int) -> Text { "{count.with_commas()} t" }
+
+pub fn metres(millimetres: Int) -> Text { "{(F64(millimetres) / 1000.0).to_fixed(1)} m" }
+
+pub fn load(grams: Int) -> Text { "{(F64(grams) / 1_000_000.0).to_fixed(1)} t/m²" }
+
+pub fn date(day: Int) -> Text {
+  locale.date(time.Date.from_day_number(day), style: :month_and_day)
+}
+
+pub fn dates(first: Int, last: Int) -> Text {
+  if first == last { date(first) } else { "{date(first)} – {date(last)}" }
+}
+
+// What stops this heap from holding more.
+pub fn limit(heap: Stockpile) -> Text {
+  pinch = heap.position.pinch else return "No ground to tip on"
+  match pinch.limit {
+    :edge => "The quay's edge"
+    :apron => "The crane apron"
+    :stacker => "The stacker, {heap.position.yard.stacker_height} m high"
+    :ground(bearing) => "The ground, {load(bearing)}"
+    :wall(id, height) => "Wall {id}, {height} m high"
+  }
+}
