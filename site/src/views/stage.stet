@@ -1,0 +1,22 @@
+// The picture of the quay, with its controls.
+import ../state/planner
+import ../state/viewing
+import ./scenery { Scenery }
+
+pub view Stage() {
+  live arriving = planner.plan.cargoes.filter(cargo => cargo.arrives == viewing.day)
+
+  <section class="stage" aria-label="The quay">
+    <div class="tools">
+      <div class="segmented end" role="group" aria-label="Angle">
+        <button aria-pressed={viewing.is_tilted} on.click={viewing.set_tilted(true)}>"3D"</button>
+        <button aria-pressed={not viewing.is_tilted} on.click={viewing.set_tilted(false)}>
+          "Plan"
+        </button>
+      </div>
+    </div>
+    <div class="picture">
+      <Scenery camera={viewing.camera} yard={planner.plan.yard} arriving={@arriving}/>
+    </div>
+  </section>
+}
