@@ -31,7 +31,7 @@ pub view Scenery(camera: Camera, yard: Yard, arriving: [Cargo]) {
         camera={camera}
         cargo={cargo}
         middle={berth * (F64(i) + 0.5)}
-        length={min(berth * 0.9, 125.0)}
+        length={min(berth * 0.9, 112.0)}
       />
     }
   </svg>

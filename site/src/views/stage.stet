@@ -1,6 +1,7 @@
 // The picture of the quay, with its controls.
 import ../state/planner
 import ../state/viewing
+import ./heaps { Heaps }
 import ./scenery { Scenery }
 
 pub view Stage() {
@@ -17,6 +18,7 @@ pub view Stage() {
     </div>
     <div class="picture">
       <Scenery camera={viewing.camera} yard={planner.plan.yard} arriving={@arriving}/>
+      <Heaps/>
     </div>
   </section>
 }

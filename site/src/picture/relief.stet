@@ -1,0 +1,139 @@
+// Paints the heaps and the walls, lit by a sun that's low on the left.
+import ../rules/cargo { Material }
+import ../rules/geometry { Point }
+import ../rules/grid { Grid }
+import ../rules/stockpile { Stockpile }
+import ../rules/yard { Wall, millimetres }
+import ./frame { Color, Frame, for_each_pixel }
+
+// The grain is how much the light varies from one lump to the next.
+data Look { color: Color, grain: F64 }
+
+table look_of(material: Material) -> Look {
+  :salt       => Look { color: Color(232.0, 236.0, 243.0), grain: 0.05 }
+  :gravel     => Look { color: Color(184.0, 172.0, 150.0), grain: 0.26 }
+  :ore        => Look { color: Color(165.0, 82.0, 54.0), grain: 0.2 }
+  :coal       => Look { color: Color(62.0, 63.0, 70.0), grain: 0.4 }
+  :sand       => Look { color: Color(222.0, 186.0, 122.0), grain: 0.07 }
+  :sulphur    => Look { color: Color(236.0, 214.0, 70.0), grain: 0.08 }
+  :wood_chips => Look { color: Color(198.0, 142.0, 80.0), grain: 0.32 }
+}
+
+// The heap over the middle of a square. Its height is in metres, and is negative past the toe.
+data Vertex { height: F64, light: F64 }
+
+// The four vertices round a square metre, between which the surface is blended.
+data Tile { top_left: Vertex, top_right: Vertex, bottom_left: Vertex, bottom_right: Vertex }
+
+// `sunk` lowers the heap by that many millimetres, which is how it looks when it's partly tipped.
+pub fn paint_heap(edit frame: Frame, heap: Stockpile, sunk: Int) {
+  (camera, look) = (frame.camera, look_of(heap.cargo.material))
+  vertices = lit(heap.surface(), sunk)
+
+  // Each stick has to reach down to the top of the next, or there would be holes in the slope.
+  reach = heap.cargo.gradient() / 1000.0 * 1.6 / (frame.scale * camera.angle.squash)
+  for y in vertices.area.top..vertices.area.bottom {
+    for x in vertices.area.left..vertices.area.right {
+      tile = tile_at(vertices, x, y) else continue
+      corner = Point { x: F64(x), y: F64(y) }
+      for_each_pixel(camera, corner, point => {
+        here = tile.blend(point.x - corner.x, point.y - corner.y)
+        if here.height <= 0.0 { return }
+        light = here.light * (1.0 + look.grain * speckle(point)) * contour(here.height)
+        frame.stick(point, here.height, max(0.0, here.height - reach), look.color, light)
+      })
+    }
+  }
+}
+
+fn lit(surface: Grid<Int?>, sunk: Int) -> Grid<Vertex?> {
+  var vertices = Grid<Vertex?>.filled(surface.area, none)
+  for y in surface.area.top..=surface.area.bottom {
+    for x in surface.area.left..=surface.area.right {
+      depth = surface.at(x, y) else continue
+      rightward = rise(surface.at(x - 1, y), depth, surface.at(x + 1, y))
+      downward = rise(surface.at(x, y - 1), depth, surface.at(x, y + 1))
+      facing = (0.62 + 0.76 * rightward - 0.18 * downward)
+        / (1.0 + rightward * rightward + downward * downward).sqrt()
+      vertices.set(x, y, Vertex {
+        height: F64(depth - sunk) / 1000.0,
+        light: 0.56 + 0.56 * max(facing, -0.1),
+      })
+    }
+  }
+
+  vertices
+}
+
+// The slope at a square, from whichever of its two neighbors aren't walls.
+fn rise(before: Int?, here: Int, after: Int?) -> F64 {
+  run = if before is none or after is none { 1000.0 } else { 2000.0 }
+  F64((after else here) - (before else here)) / run
+}
+
+// A corner that's inside a wall copies the nearest that isn't, so the heap runs up to the wall.
+fn tile_at(vertices: Grid<Vertex?>, x: Int, y: Int) -> Tile? {
+  (a, b) = (vertices.at(x, y), vertices.at(x + 1, y))
+  (c, d) = (vertices.at(x, y + 1), vertices.at(x + 1, y + 1))
+  tile = Tile {
+    top_left: try (a else b else c else d),
+    top_right: try (b else a else d else c),
+    bottom_left: try (c else d else a else b),
+    bottom_right: try (d else c else b else a),
+  }
+
+  highest = max(
+    max(tile.top_left.height, tile.top_right.height),
+    max(tile.bottom_left.height, tile.bottom_right.height),
+  )
+  if highest > 0.0 { tile } else { none }
+}
+
+fn Tile.blend(self, across: F64, down: F64) -> Vertex {
+  @top_left.toward(@top_right, across).toward(@bottom_left.toward(@bottom_right, across), down)
+}
+
+fn Vertex.toward(self, other: Vertex, share: F64) -> Vertex {
+  Vertex {
+    height: @height + (other.height - @height) * share,
+    light: @light + (other.light - @light) * share,
+  }
+}
+
+// A number from -0.5 to 0.5 that looks random, and is always the same for a point.
+fn speckle(point: Point) -> F64 {
+  (u, v) = (fraction(point.x * 12.9898), fraction(point.y * 78.233))
+  fraction((u + 3.1) * (v + 7.7) * (u + v + 1.3) * 437.585) - 0.5
+}
+
+fn fraction(number: F64) -> F64 { number - number.floor() }
+
+// A faint line at every two metres of height helps the eye to read the shape.
+fn contour(height: F64) -> F64 {
+  if fraction(height / 2.0) < 0.06 { 0.92 } else { 1.0 }
+}
+
+const concrete = Color(226.0, 221.0, 208.0)
+const half_thickness = 0.55
+const block_length = 2.0
+
+pub fn paint_wall(edit frame: Frame, wall: Wall) {
+  (camera, area) = (frame.camera, wall.line.bounds().widened(1))
+  height = F64(millimetres(wall.height)) / 1000.0
+  for y in area.top..area.bottom {
+    for x in area.left..area.right {
+      corner = Point { x: F64(x), y: F64(y) }
+      if wall.line.nearest_to(corner).distance_to(corner) > 2.0 { continue }
+      for_each_pixel(camera, corner, point => {
+        core = wall.line.nearest_to(point)
+        outward = core.distance_to(point)
+        if outward > half_thickness { return }
+        is_joint = fraction(core.distance_to(Point.of(wall.line.from)) / block_length) > 0.9
+        shade = if is_joint { 0.86 } else { 1.0 }
+        sunward = (core.x - point.x) / max(outward, 0.01)
+        frame.stick(point, height, 0.0, concrete, shade * (0.76 + 0.2 * sunward))
+        frame.stick(point, height, height, concrete, shade * 1.05)
+      })
+    }
+  }
+}
