@@ -1,5 +1,6 @@
 import ./views/manifest { Manifest }
 import ./views/stage { Stage }
+import ./views/timeline { Timeline }
 import ./views/top_bar { TopBar }
 
 view Page() {
@@ -7,6 +8,7 @@ view Page() {
     <TopBar/>
     <main>
       <Stage/>
+      <Timeline/>
       <Manifest/>
     </main>
   </div>

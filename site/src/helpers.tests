@@ -1,5 +1,5 @@
 // What the page tests share.
-import test_tabs { BrowserTab, css }
+import test_tabs { BrowserTab, TestColor, css, open_blank_tab }
 
 // The cells of the table's row for a cargo, counting from 0.
 pub fn row(tab: BrowserTab, index: Int) -> List<Text> {
@@ -7,3 +7,27 @@ pub fn row(tab: BrowserTab, index: Int) -> List<Text> {
 }
 
 pub fn totals(tab: BrowserTab) -> List<Text> { tab.texts(css(".totals dd")) }
+
+pub fn day_shown(tab: BrowserTab) -> Text { tab.texts(css(".timeline h2"))[0] }
+
+// Opens the example from above, where the picture is 200 m wide and begins at (-5, -30).
+pub fn open_plan_view() -> BrowserTab {
+  tab = open_blank_tab()
+  tab.set_reduced_motion(true)
+  tab.resize(1440, 1000)
+  tab.visit("/")
+  tab.click("Plan")
+  tab
+}
+
+fn pixel_of(tab: BrowserTab, x: Int, y: Int) -> (F64, F64) {
+  scale = tab.bounding_box(css(".picture")).width / 200.0
+  (F64(x + 5) * scale, F64(y + 30) * scale)
+}
+
+pub fn color_on_quay(tab: BrowserTab, x: Int, y: Int) -> TestColor {
+  (across, down) = pixel_of(tab, x, y)
+  tab.color_at(css("#heaps"), across, down)
+}
+
+pub fn is_covered(tab: BrowserTab, x: Int, y: Int) -> Bool { color_on_quay(tab, x, y).a > 0 }

@@ -2,6 +2,7 @@
 import ./cargo { Cargo }
 import ./footprint { Approach, Footprint, approach, come_within }
 import ./plan { Plan }
+import ./schedule { Period }
 import ./stockpile { Stockpile }
 import ./yard { Yard }
 
@@ -139,4 +140,14 @@ pub fn Survey.totals(self) -> Totals {
 
 pub fn Survey.lots_on(self, day: Int) -> List<Frozen<Lot>> {
   @lots.filter(lot => lot.heap.cargo.is_on_quay(day))
+}
+
+// The days of each clash that the lot at this place in the list is in.
+pub fn Survey.days_too_close(self, index: Int) -> List<Period> {
+  ours = @clashes.filter(clash => clash.first == index or clash.second == index)
+  ours.map(clash => @days_of(clash))
+}
+
+pub fn Survey.days_of(self, clash: Clash) -> Period {
+  schedule.shared(@plan.cargoes[clash.first], @plan.cargoes[clash.second])
 }

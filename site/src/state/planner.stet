@@ -4,10 +4,11 @@ import time
 import ../rules/example
 import ../rules/survey { Survey }
 
-pub var plan = example.plan(today())
+pub var today = local_day()
+pub var plan = example.plan(@today)
 pub live survey = Survey(@plan)
 
-pub fn today() -> Int {
+fn local_day() -> Int {
   now = Clock.now()
   (locale.local_date(now) else time.date(now)).day_number()
 }

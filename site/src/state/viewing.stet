@@ -1,11 +1,36 @@
 // What the picture of the quay is showing. None of this is part of the plan.
 import ../picture/camera { Camera, overhead, tilted }
+import ../rules/schedule
 import ./planner
 
 pub var is_tilted = true
 pub live camera = Camera(planner.plan.yard, if @is_tilted { tilted } else { overhead })
 
-pub live day = planner.plan.cargoes.map(cargo => Int(cargo.arrives)).max() else 0
+pub var is_playing = false
+var chosen_day = schedule.busiest_day(planner.plan.cargoes) else planner.today
+pub live period = schedule.whole(planner.plan.cargoes, planner.today)
+pub live day = @period.nearest_to(@chosen_day)
 pub live lots = planner.survey.lots_on(@day)
 
 pub fn set_tilted(tilt: Bool) { @is_tilted = tilt }
+
+pub fn show_day(wanted: Int) {
+  @is_playing = false
+  @chosen_day = wanted
+}
+
+pub fn play_from_start() {
+  @chosen_day = @period.first
+  @is_playing = true
+}
+
+task play {
+  run while @is_playing
+
+  while schedule.next_change(planner.plan.cargoes, @day) is some(next) {
+    await sleep(1.4s)
+    @chosen_day = next
+  }
+
+  @is_playing = false
+}

@@ -28,3 +28,5 @@ pub fn limit(heap: Stockpile) -> Text {
     :wall(id, height) => "Wall {id}, {height} m high"
   }
 }
+
+pub fn full_date(day: Int) -> Text { locale.date(time.Date.from_day_number(day), style: :full) }

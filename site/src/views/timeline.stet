@@ -1,0 +1,95 @@
+// When each cargo is on the quay, and a slider that picks the day for the picture.
+import icons { Icon }
+import ../rules/cargo { Cargo }
+import ../rules/schedule { Period }
+import ../state/planner
+import ../state/viewing
+import ./words
+
+const most_ticks = 8
+
+// How far along the timeline a day begins, as a percentage.
+fn offset(day: Int) -> F64 {
+  100.0 * F64(day - viewing.period.first) / F64(viewing.period.days())
+}
+
+fn width(days: Int) -> F64 { 100.0 * F64(days) / F64(viewing.period.days()) }
+
+pub view Timeline() {
+  <section class="timeline" aria-label="Timeline">
+    <DayButtons/>
+    <div class="chart">
+      <div class="scale">
+        for day in viewing.period.first..viewing.period.last by viewing.period.days()
+            .ceil_div(most_ticks) {
+          <span class="tick" style.left="{offset(day)}%">{words.date(day)}</span>
+        }
+        <input
+          type="range"
+          aria-label="Day"
+          aria-valuetext={words.full_date(viewing.day)}
+          min="0"
+          max={viewing.period.days() - 1}
+          style.padding-inline="calc({width(1) / 2.0}% - 0.5rem)"
+          value={viewing.day - viewing.period.first}
+          on.input={viewing.show_day(viewing.period.first + value)}
+        />
+      </div>
+      for i, cargo in planner.plan.cargoes {
+        <Stay cargo={cargo} too_close={planner.survey.days_too_close(i)}/>
+      }
+      <div class="cursor" style.left="{offset(viewing.day)}%" style.width="{width(1)}%"></div>
+    </div>
+  </section>
+}
+
+view DayButtons() {
+  <div class="day-buttons">
+    <h2>{words.full_date(viewing.day)}</h2>
+    <div class="row">
+      <button
+        class="icon small"
+        aria-label="Previous day"
+        disabled={viewing.day == viewing.period.first}
+        on.click={viewing.show_day(viewing.day - 1)}
+      >
+        <Icon name={icons.chevron_left}/>
+      </button>
+      <button
+        class="icon small"
+        aria-label="Next day"
+        disabled={viewing.day == viewing.period.last}
+        on.click={viewing.show_day(viewing.day + 1)}
+      >
+        <Icon name={icons.chevron_right}/>
+      </button>
+      <button
+        class="small"
+        on.click={
+          if viewing.is_playing { viewing.show_day(viewing.day) } else { viewing.play_from_start() }
+        }
+      >
+        if viewing.is_playing {
+          <Icon name={icons.square}/>"Stop"
+        } else {
+          <Icon name={icons.play}/>"Play"
+        }
+      </button>
+    </div>
+  </div>
+}
+
+view Stay(cargo: Cargo, too_close: [Period]) {
+  <div class="lane {cargo.material.name}">
+    <div class="bar" style.left="{offset(cargo.arrives)}%" style.width="{width(cargo.stay)}%">
+      <Icon name={icons.ship}/><strong>{cargo.title()}</strong>" {cargo.ship_title()}"
+    </div>
+    for i, days in too_close key i {
+      <div
+        class="too-close"
+        style.left="{offset(days.first)}%"
+        style.width="{width(days.days())}%"
+      ></div>
+    }
+  </div>
+}
