@@ -1,7 +1,7 @@
 // All that the planner has entered. Everything else on the page is worked out from it.
 import json { Json }
 import ./cargo { Cargo }
-import ./yard { Yard }
+import ./yard { Patch, Wall, Yard }
 
 pub type Gap = Decimal(1) where 1.0 <= it <= 30.0, "Enter from 1 to 30 m."
 
@@ -9,3 +9,21 @@ pub data Plan { yard: Yard = Yard {}, gap: Gap = 3.0, cargoes: List<Cargo> = [] 
 pub Plan is Json
 
 pub fn Plan.gap_centimetres(self) -> Int { @gap.units * 10 }
+
+pub fn Plan.edit_cargo(edit self, id: Int, change: fn(edit Cargo)) {
+  for edit cargo in @cargoes {
+    if cargo.id == id { change(edit cargo) }
+  }
+}
+
+pub fn Plan.edit_wall(edit self, id: Int, change: fn(edit Wall)) {
+  for edit wall in @yard.walls {
+    if wall.id == id { change(edit wall) }
+  }
+}
+
+pub fn Plan.edit_patch(edit self, id: Int, change: fn(edit Patch)) {
+  for edit patch in @yard.patches {
+    if patch.id == id { change(edit patch) }
+  }
+}

@@ -1,0 +1,37 @@
+import ./example
+import ./samples { monday }
+import ./survey { Survey }
+
+test "adding an item and removing it leaves the plan as it was" (kind: Kind) {
+  var plan = example.plan(monday)
+  item = next_item(plan, kind)
+  expect span_of(plan, item) is none
+  add(edit plan, item, monday)
+  expect span_of(plan, item) is not none
+  remove(edit plan, item)
+  expect plan == example.plan(monday)
+}
+
+test "three cargoes that are added to an empty quay fit, and are clear of each other" {
+  var plan = Plan {}
+  for _ in 0..3 { add(edit plan, next_item(plan, :cargo), monday) }
+  survey = Survey(plan)
+  expect plan.cargoes.map(cargo => cargo.name) == ["Salt", "Gravel", "Iron ore"]
+  expect survey.clashes.is_empty() and survey.totals().no_room == 0
+}
+
+test "each grip moves its own part of a line, up to the quay's edge" {
+  line = Span(10, 20, 30, 25)
+  expect moved(line, :whole, -50, 3, Yard {}) == Span(0, 23, 20, 28)
+  expect moved(line, :start, -50, 3, Yard {}) == Span(0, 23, 30, 25)
+  expect moved(line, :end, 5, 99, Yard {}) == Span(10, 20, 35, 70)
+}
+
+test "a shorter quay brings in what it would have left outside" {
+  var plan = example.plan(monday)
+  plan.yard.length = 140
+  gather(edit plan)
+  expect plan.cargoes[2].crest == Span(112, 46, 140, 28)
+  expect plan.yard.patches[0].diagonal == Span(118, 9, 140, 70)
+  expect plan.yard.walls == example.plan(monday).yard.walls
+}
