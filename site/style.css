@@ -7,7 +7,36 @@
   --good: light-dark(#1c7a45, #6fd39b);
 }
 
-body { background: light-dark(#f3f1ec, #141618); }
+.app { min-height: 100dvh; background: light-dark(#f1efea, #121416); }
+
+main {
+  display: grid;
+  grid-template-columns: minmax(0, 1fr);
+  gap: 0.85rem;
+  max-width: 110rem;
+  margin-inline: auto;
+  padding: 0.85rem clamp(0.6rem, 2vw, 1.25rem) 2rem;
+}
+
+@media screen and (min-width: 1000px) {
+  main { grid-template-columns: minmax(0, 1fr) 23rem; }
+  main > * { grid-column: 1; }
+  main > .inspector { grid-area: 1 / 2 / span 4; align-self: start; }
+}
+
+.panel {
+  padding: 0.85rem 1rem;
+  border: 1px solid var(--border);
+  border-radius: var(--radius);
+  background: var(--card);
+}
+
+.fields { display: grid; grid-template-columns: repeat(2, minmax(0, 1fr)); gap: 0.55rem 0.75rem; }
+.fields label { gap: 0.15rem; font-size: 0.8rem; }
+.fields input, .fields select { width: 100%; min-width: 0; }
+.input:has(:invalid) { border-color: var(--bad); }
+.hint { margin: 0; color: var(--muted-foreground); font-size: 0.8rem; }
+
 h2 { margin: 0 0 0.6rem; font-size: 0.95rem; }
 
 /* A cargo's color, wherever it's named. */

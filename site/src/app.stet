@@ -1,3 +1,5 @@
+import ./state/planner
+import ./views/inspector { Inspector }
 import ./views/manifest { Manifest }
 import ./views/stage { Stage }
 import ./views/timeline { Timeline }
@@ -6,9 +8,15 @@ import ./views/top_bar { TopBar }
 view Page() {
   <div class="app">
     <TopBar/>
+    if planner.is_unreadable {
+      <p class="alert warning" role="alert">
+        "The saved plan couldn't be read, so this is the example."
+      </p>
+    }
     <main>
       <Stage/>
       <Timeline/>
+      <Inspector/>
       <Manifest/>
     </main>
   </div>

@@ -1,5 +1,5 @@
 // What the page tests share.
-import test_tabs { BrowserTab, TestColor, css, open_blank_tab }
+import test_tabs { BrowserTab, TestColor, css, open_blank_tab, role }
 
 // The cells of the table's row for a cargo, counting from 0.
 pub fn row(tab: BrowserTab, index: Int) -> List<Text> {
@@ -31,3 +31,11 @@ pub fn color_on_quay(tab: BrowserTab, x: Int, y: Int) -> TestColor {
 }
 
 pub fn is_covered(tab: BrowserTab, x: Int, y: Int) -> Bool { color_on_quay(tab, x, y).a > 0 }
+
+pub fn enter(tab: BrowserTab, label: Str, text: Str) {
+  tab.type(role(:field, label), text)
+  tab.press("enter")
+}
+
+// What a cargo's position holds, and what limits it.
+pub fn capacity(tab: BrowserTab, index: Int) -> List<Text> { row(tab, index)[5..] }

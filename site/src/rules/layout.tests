@@ -13,7 +13,7 @@ test "adding an item and removing it leaves the plan as it was" (kind: Kind) {
 }
 
 test "three cargoes that are added to an empty quay fit, and are clear of each other" {
-  var plan = Plan {}
+  var plan = Plan { cargoes: [] }
   for _ in 0..3 { add(edit plan, next_item(plan, :cargo), monday) }
   survey = Survey(plan)
   expect plan.cargoes.map(cargo => cargo.name) == ["Salt", "Gravel", "Iron ore"]

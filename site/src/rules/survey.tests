@@ -20,7 +20,7 @@ test "one shared day is a clash, whichever cargo is listed first" {
 test "the totals count what has no room" {
   cargoes = [cone(50, 40, tons: 1000), cone(50, 3, tons: 250, id: 2)]
   expect Survey(Plan { cargoes }).totals() == Totals { arriving: 1250, heaped: 1000, no_room: 250 }
-  expect Survey(Plan {}).totals() == Totals { arriving: 0, heaped: 0, no_room: 0 }
+  expect Survey(Plan { cargoes: [] }).totals() == Totals { arriving: 0, heaped: 0, no_room: 0 }
 }
 
 test "a known lot isn't used once the quay has changed" {

@@ -1,14 +1,78 @@
-// The plan that's open.
+// The plan that's open. Each finished change to it is saved in the browser, and can be undone.
 import locale
+import storage
 import time
+import extra/undo
 import ../rules/example
-import ../rules/survey { Survey }
+import ../rules/plan { Plan }
+import ../rules/plan_file
+import ../rules/survey { Lot, Survey }
 
 pub var today = local_day()
-pub var plan = example.plan(@today)
-pub live survey = Survey(@plan)
+
+var history = undo.History<Plan>.new()
+
+// The plan as it would be if the drag that's under way were let go.
+var draft: Plan? = none
+
+// The heaps from before the latest change, most of which needn't be grown again.
+var known_lots = List<Frozen<Lot>>()
+
+live saved = storage.slot(
+  "plan",
+  example.plan(@today),
+  from_text: plan_file.read,
+  on.outside_change: forget_own_changes(),
+)
+
+pub live plan = @draft else @saved.value
+pub live survey = Survey(@plan, known: @known_lots)
+pub live has_draft = @draft is not none
+pub live is_unreadable = @saved.is_unreadable
+pub live can_undo = @history.can_undo()
+pub live can_redo = @history.can_redo()
 
 fn local_day() -> Int {
   now = Clock.now()
   (locale.local_date(now) else time.date(now)).day_number()
+}
+
+// Shows a change without saving it, until it's kept or dropped.
+pub fn try_out(make_change: fn(edit Plan)) {
+  var changed = @plan
+  make_change(edit changed)
+  @known_lots = @survey.lots
+  @draft = changed
+}
+
+pub fn keep_draft() {
+  changed = @draft.take() else return
+  if changed == @saved.value { return }
+  @history.record(@saved.value)
+  @saved.set(changed)
+}
+
+pub fn drop_draft() { @draft = none }
+
+pub fn change(make_change: fn(edit Plan)) {
+  try_out(make_change)
+  keep_draft()
+}
+
+pub fn undo_change() {
+  drop_draft()
+  var restored = copy @saved.value
+  if @history.undo(edit restored) { @saved.set(restored) }
+}
+
+pub fn redo_change() {
+  drop_draft()
+  var restored = copy @saved.value
+  if @history.redo(edit restored) { @saved.set(restored) }
+}
+
+// Another tab has saved the plan, and keeping a draft or undoing here would erase its work.
+fn forget_own_changes() {
+  drop_draft()
+  @history.clear()
 }

@@ -51,7 +51,7 @@ pub view Manifest() {
   live entries = planner.survey.lots.map(lot => Entry(lot.heap))
   live table = data_table.table(@entries, entry => "{entry.id}", columns, is_paged: false)
 
-  <section class="manifest">
+  <section class="manifest panel">
     <h2>"Where every ton goes"</h2>
     <data_table.Table table={@table} label="Cargoes" empty="There's no cargo yet.">
       view cell(entry, field) {

@@ -16,7 +16,7 @@ fn offset(day: Int) -> F64 {
 fn width(days: Int) -> F64 { 100.0 * F64(days) / F64(viewing.period.days()) }
 
 pub view Timeline() {
-  <section class="timeline" aria-label="Timeline">
+  <section class="timeline panel" aria-label="Timeline">
     <DayButtons/>
     <div class="chart">
       <div class="scale">

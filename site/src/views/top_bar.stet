@@ -14,5 +14,13 @@ pub view TopBar() {
         <dt>"No room"</dt><dd>{words.tons(@totals.no_room)}</dd>
       </div>
     </dl>
+    <div class="row end actions">
+      <button class="ghost" disabled={not planner.can_undo} on.click={planner.undo_change()}>
+        <Icon name={icons.undo_2}/>"Undo"
+      </button>
+      <button class="ghost" disabled={not planner.can_redo} on.click={planner.redo_change()}>
+        <Icon name={icons.redo_2}/>"Redo"
+      </button>
+    </div>
   </header>
 }

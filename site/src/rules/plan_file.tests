@@ -1,0 +1,24 @@
+import ./example
+import ./samples { monday }
+
+fn read_changed(before: Str, after: Str) -> Plan? {
+  text = json.encode(example.plan(monday))
+  expect text.contains(before)
+  read(text.replace(before, after))
+}
+
+expect read(json.encode(example.plan(monday))) == example.plan(monday)
+
+test "other JSON isn't taken for an empty plan" {
+  expect read(each("", "[]", `{}`, `{"name": "left-pad"}`)) is none
+}
+
+test "a figure out of range, or an id that's used twice, is refused" {
+  expect read_changed(`"density":1200`, `"density":0`) is none
+  expect read_changed(`"id":2`, `"id":1`) is none
+}
+
+test "what's off the quay is brought onto it" {
+  plan = read_changed(`"length":190`, `"length":140`) else panic("it should be read")
+  expect plan.cargoes[2].crest.to.x == 140
+}

@@ -1,0 +1,40 @@
+import test_tabs { css, open_tab, role }
+import ./helpers { capacity, enter, totals }
+
+with test_tabs
+
+test "a change can be undone and redone, and outlasts a reload" {
+  tab = open_tab("/")
+  expect tab.is_disabled("Undo")
+
+  // The ore can now be only 5 m high, with r = 6.40, which makes 1,279.5 m³.
+  enter(tab, "Ground load limit", "12.5")
+  expect capacity(tab, 2) == ["3,198 t", "The ground, 12.5 t/m²"]
+  tab.click("Undo")
+  expect capacity(tab, 2)[0] == "14,940 t"
+    and tab.value(role(:field, "Ground load limit")) == "25.0"
+  tab.click("Redo")
+  tab.reload()
+  expect capacity(tab, 2)[0] == "3,198 t"
+}
+
+test "a figure that's blank, out of range or not a number changes nothing" {
+  tab = open_tab("/")
+  for text in ["", "-1", "201", "lots"] { enter(tab, "Ground load limit", text) }
+  expect tab.is_disabled("Undo") and capacity(tab, 2)[0] == "14,940 t"
+}
+
+test "another tab's change shows here, and Undo can't erase it" {
+  (here, there) = (open_tab("/"), open_tab("/"))
+  enter(here, "Ground load limit", "20")
+  enter(there, "Ground load limit", "12.5")
+  expect capacity(here, 2)[0] == "3,198 t" and here.is_disabled("Undo")
+}
+
+test "a saved plan that can't be read is reported" {
+  tab = open_tab("/")
+  tab.store(:local, "plan", "nonsense")
+  tab.reload()
+  expect tab.is_visible("The saved plan couldn't be read, so this is the example.")
+  expect totals(tab)[0] == "35,500 t"
+}
