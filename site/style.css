@@ -25,6 +25,7 @@ main {
 }
 
 .panel {
+  --background: var(--card);
   padding: 0.85rem 1rem;
   border: 1px solid var(--border);
   border-radius: var(--radius);

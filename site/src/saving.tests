@@ -1,10 +1,16 @@
-import test_tabs { css, open_tab, role }
+import test_tabs { BrowserTab, open_tab, role }
 import ./helpers { capacity, enter, totals }
 
 with test_tabs
 
-test "a change can be undone and redone, and outlasts a reload" {
+fn open_quay_form() -> BrowserTab {
   tab = open_tab("/")
+  tab.click("Quay")
+  tab
+}
+
+test "a change can be undone and redone, and outlasts a reload" {
+  tab = open_quay_form()
   expect tab.is_disabled("Undo")
 
   // The ore can now be only 5 m high, with r = 6.40, which makes 1,279.5 m³.
@@ -19,13 +25,13 @@ test "a change can be undone and redone, and outlasts a reload" {
 }
 
 test "a figure that's blank, out of range or not a number changes nothing" {
-  tab = open_tab("/")
+  tab = open_quay_form()
   for text in ["", "-1", "201", "lots"] { enter(tab, "Ground load limit", text) }
   expect tab.is_disabled("Undo") and capacity(tab, 2)[0] == "14,940 t"
 }
 
 test "another tab's change shows here, and Undo can't erase it" {
-  (here, there) = (open_tab("/"), open_tab("/"))
+  (here, there) = (open_quay_form(), open_quay_form())
   enter(here, "Ground load limit", "20")
   enter(there, "Ground load limit", "12.5")
   expect capacity(here, 2)[0] == "3,198 t" and here.is_disabled("Undo")

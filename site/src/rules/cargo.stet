@@ -59,3 +59,9 @@ pub fn Cargo.is_on_quay(self, day: Int) -> Bool { @arrives <= day < @arrives + @
 
 // How many millimetres the heap's side falls in a metre.
 pub fn Cargo.gradient(self) -> F64 { (F64(@slope.units) / 10.0).to_radians().tan() * 1000.0 }
+
+// Takes the material's typical figures, and its name too unless the cargo has one of its own.
+pub fn Cargo.set_material(edit self, material: Material) {
+  if @name == @material.label { @name = material.label }
+  (@material, @density, @slope) = (material, material.density, material.slope)
+}

@@ -27,7 +27,6 @@ live saved = storage.slot(
 
 pub live plan = @draft else @saved.value
 pub live survey = Survey(@plan, known: @known_lots)
-pub live has_draft = @draft is not none
 pub live is_unreadable = @saved.is_unreadable
 pub live can_undo = @history.can_undo()
 pub live can_redo = @history.can_redo()

@@ -38,13 +38,13 @@ fn Entry.new(heap: Stockpile) -> Entry {
 }
 
 const columns = [
-  column("name", "Cargo"),
-  column("arrives", "On the quay"),
+  column("name", "Cargo", width: 150),
+  column("arrives", "On the quay", width: 150),
   column("tons", "Arriving"),
   column("heaped", "In the heap"),
   column("no_room", "No room"),
   column("capacity", "Position holds"),
-  column("limit", "Limited by"),
+  column("limit", "Limited by", width: 220),
 ]
 
 pub view Manifest() {

@@ -7,7 +7,7 @@ h2 { min-height: 2.5em; line-height: 1.25; }
 
 /* The slider takes the pointer and the keys, and the cursor is what's seen of it. */
 .scale input { position: absolute; inset: 0; width: 100%; height: 100%; margin: 0; opacity: 0; cursor: ew-resize; }
-.chart:has(input:focus-visible) .cursor { border-width: 4px; }
+.chart:has(input:focus-visible) .cursor { outline: 2px solid var(--primary-text); outline-offset: -2px; }
 
 .tick {
   position: absolute;
@@ -22,8 +22,10 @@ h2 { min-height: 2.5em; line-height: 1.25; }
 .cursor {
   position: absolute;
   inset-block: 0;
-  border: 2px solid var(--primary-text);
-  border-radius: 5px;
+  min-width: 3px;
+  border-top: 4px solid var(--primary-text);
+  border-radius: 4px;
+  background: color-mix(in srgb, var(--primary-text) 20%, transparent);
   pointer-events: none;
   transition: left 150ms;
 }
@@ -46,6 +48,7 @@ h2 { min-height: 2.5em; line-height: 1.25; }
   white-space: nowrap;
 }
 
+.bar[aria-current="true"] { border-color: var(--foreground); }
 .bar :global(svg) { flex: none; margin-left: 0.45rem; }
 
 .too-close {

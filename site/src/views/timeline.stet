@@ -3,6 +3,7 @@ import icons { Icon }
 import ../rules/cargo { Cargo }
 import ../rules/schedule { Period }
 import ../state/planner
+import ../state/selection
 import ../state/viewing
 import ./words
 
@@ -81,9 +82,15 @@ view DayButtons() {
 
 view Stay(cargo: Cargo, too_close: [Period]) {
   <div class="lane {cargo.material.name}">
-    <div class="bar" style.left="{offset(cargo.arrives)}%" style.width="{width(cargo.stay)}%">
+    <button
+      class="plain bar"
+      aria-current={selection.lot?.heap.cargo.id == cargo.id}
+      style.left="{offset(cargo.arrives)}%"
+      style.width="{width(cargo.stay)}%"
+      on.click={selection.choose_cargo(cargo.id)}
+    >
       <Icon name={icons.ship}/><strong>{cargo.title()}</strong>" {cargo.ship_title()}"
-    </div>
+    </button>
     for i, days in too_close key i {
       <div
         class="too-close"

@@ -1,6 +1,8 @@
 // How the page writes its figures.
 import locale
 import time
+import ../rules/layout { Item }
+import ../rules/plan { Plan }
 import ../rules/stockpile { Stockpile }
 
 pub fn tons(count: Int) -> Text { "{count.with_commas()} t" }
@@ -30,3 +32,11 @@ pub fn limit(heap: Stockpile) -> Text {
 }
 
 pub fn full_date(day: Int) -> Text { locale.date(time.Date.from_day_number(day), style: :full) }
+
+pub fn item_name(plan: Plan, item: Item) -> Text {
+  match item.kind {
+    :cargo => plan.cargoes.first_where(cargo => cargo.id == item.id)?.title() else "Cargo {item.id}"
+    :wall => "Wall {item.id}"
+    :patch => "Patch {item.id}"
+  }
+}

@@ -1,0 +1,43 @@
+// What the panel beside the picture is showing.
+import ../rules/cargo { Day }
+import ../rules/layout { Item, Kind }
+import ../rules/schedule
+import ./planner
+import ./viewing
+
+// With none, the panel has the quay's own figures.
+pub var kind: Kind? = :cargo
+
+var chosen: Item? = none
+
+pub live choices = @kind.map(shown => layout.items(planner.plan, shown)) else []
+
+// If what was chosen has gone, or is of another kind, the first of this kind stands in.
+pub live item: Item? = @choices.first_where(choice => choice == @chosen) else @choices.first()
+
+pub live lot =
+  planner.survey.lots.first_where(lot => @item == Item { kind: :cargo, id: lot.heap.cargo.id })
+
+pub fn show_kind(shown: Kind?) { @kind = shown }
+
+// Choosing a cargo also goes to a day when its heap can be seen.
+pub fn choose(wanted: Item) {
+  (@kind, @chosen) = (wanted.kind, wanted)
+  if @lot is some(lot) {
+    viewing.show_day(schedule.stay_of(lot.heap.cargo).nearest_to(viewing.day))
+  }
+}
+
+pub fn choose_cargo(id: Int) { choose(Item { kind: :cargo, id }) }
+
+pub fn add(new_kind: Kind) {
+  added = layout.next_item(planner.plan, new_kind)
+  day = Day.of(viewing.day) else planner.today
+  planner.change(plan => layout.add(edit plan, added, day))
+  choose(added)
+}
+
+pub fn remove() {
+  removed = @item else return
+  planner.change(plan => layout.remove(edit plan, removed))
+}

@@ -1,0 +1,87 @@
+import ../rules/cargo { Cargo, Material }
+import ../rules/stockpile { Stockpile }
+import ../state/planner
+import ../state/selection
+import ./inputs { DayField, Field }
+import ./words
+
+pub view CargoForm(heap: Stockpile) {
+  live cargo = heap.cargo
+
+  fn change(make_change: fn(edit Cargo)) {
+    planner.change(plan => plan.edit_cargo(@cargo.id, make_change))
+    selection.choose_cargo(@cargo.id)
+  }
+
+  <Capacity heap={heap}/>
+  <div class="fields">
+    <Field label="Tonnage" unit="t">
+      <input inputmode="decimal" value={@cargo.tons} on.change={change(it => it.tons = value)}/>
+    </Field>
+    <label>
+      "Material"
+      <select value={@cargo.material} on.change={change(it => it.set_material(value))}>
+        for material in Material.all { <option value={material.name}>{material.label}</option> }
+      </select>
+    </label>
+    <Field label="Density" unit="kg/m³">
+      <input
+        inputmode="decimal"
+        value={@cargo.density}
+        on.change={change(it => it.density = value)}
+      />
+    </Field>
+    <Field label="Natural slope" unit="°">
+      <input inputmode="decimal" value={@cargo.slope} on.change={change(it => it.slope = value)}/>
+    </Field>
+    <DayField label="Arrives" day={@cargo.arrives} on.enter={change(it => it.arrives = value)}/>
+    <Field label="Days on the quay" unit="to {words.date(@cargo.last_day())}">
+      <input inputmode="decimal" value={@cargo.stay} on.change={change(it => it.stay = value)}/>
+    </Field>
+    <label>
+      "Name" <input value={@cargo.name} on.change={change(it => it.name = value.trim())}/>
+    </label>
+    <label>
+      "Ship"
+      <input
+        value={@cargo.ship}
+        placeholder={@cargo.ship_title()}
+        on.change={change(it => it.ship = value.trim())}
+      />
+    </label>
+  </div>
+}
+
+// What the position holds, over a slider that tips more or less cargo onto it.
+view Capacity(heap: Stockpile) {
+  live most = (heap.capacity * 4 / 3).round_up(100).clamp(1000, 1_000_000)
+
+  fn tip(tons: Int) {
+    planner.try_out(plan => plan.edit_cargo(heap.cargo.id, cargo => cargo.tons = tons))
+    selection.choose_cargo(heap.cargo.id)
+  }
+
+  <div class="capacity {heap.cargo.material.name}">
+    <p>"This position holds " <strong>{words.tons(heap.capacity)}</strong></p>
+    if heap.no_room > 0 {
+      <span class="badge danger">"{words.tons(heap.no_room)} over"</span>
+    } else {
+      <span class="badge success">"{words.tons(heap.capacity - heap.heaped)} spare"</span>
+    }
+    <div class="gauge">
+      <div class="fits" style.width="{min(100.0, 100.0 * F64(heap.capacity) / F64(@most))}%"></div>
+      <input
+        type="range"
+        aria-label="Tip more or less"
+        min="0"
+        max={@most}
+        step="50"
+        value={heap.cargo.tons}
+        on.input={tip(value)}
+        on.change={planner.keep_draft()}
+        on.pointerup={planner.keep_draft()}
+      />
+    </div>
+    <p class="hint">"Limit: {words.limit(heap)}"</p>
+  </div>
+}
