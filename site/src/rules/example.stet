@@ -10,8 +10,8 @@ const quay = Yard {
   width: 70,
   load_limit: 25.0,
   walls: [
-    Wall { id: 1, line: Span(8, 26, 8, 64), height: 5.0 },
-    Wall { id: 2, line: Span(8, 26, 46, 26), height: 5.0 },
+    Wall { id: 1, line: Span(8, 26, 8, 56), height: 6.0 },
+    Wall { id: 2, line: Span(8, 26, 46, 26), height: 5.5 },
     Wall { id: 3, line: Span(46, 26, 46, 56), height: 4.0 },
   ],
   patches: [Patch { id: 1, diagonal: Span(168, 9, 190, 70), limit: 6.0 }],

@@ -7,8 +7,9 @@ import ../state/selection
 import ./cargo_form { CargoForm }
 import ./quay_form { QuayForm }
 import ./words
+import ./yard_forms { PatchForm, PlaceFields, WallForm }
 
-const pages: List<Kind?> = [:cargo, none]
+const pages: List<Kind?> = [:cargo, :wall, :patch, none]
 
 table page_title(kind: Kind?) -> Str {
   some(:cargo) => "Cargoes"
@@ -67,7 +68,15 @@ view Choices(kind: Kind) {
 }
 
 view ItemForm(item: Item) {
-  if selection.lot is some(lot) { <CargoForm heap={lot.heap}/> }
+  yard = planner.plan.yard
+
+  match item.kind {
+    :cargo => if selection.lot is some(lot) { <CargoForm heap={lot.heap}/> }
+    :wall => for wall in yard.walls if wall.id == item.id { <WallForm wall={wall}/> }
+    :patch => for patch in yard.patches if patch.id == item.id { <PatchForm patch={patch}/> }
+  }
+
+  if layout.span_of(planner.plan, item) is some(span) { <PlaceFields item={item} span={span}/> }
 
   <button class="small ghost remove" on.click={selection.remove()}>
     <Icon name={icons.trash_2}/>"Remove {item.kind.name}"

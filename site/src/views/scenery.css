@@ -10,9 +10,12 @@
 .apron-line { stroke: #f2cf55; stroke-width: 0.35; stroke-dasharray: 2.5 1.5; }
 .coping { stroke: #cfd1cd; stroke-width: 0.9; }
 .bollard { fill: #23282b; }
+.hatch { fill: #f5b04a44; }
+.patch { stroke: #f5b04a; stroke-width: 0.25; }
 
 text { text-anchor: middle; }
 .ruler { fill: #e2e5e5; font-size: 10.5px; }
+.patch-words { fill: #ffe0a8; stroke: #4c5254; stroke-width: 3px; paint-order: stroke; font-size: 11.5px; font-weight: 600; }
 .apron-words { fill: #f2cf55; font-size: 9px; font-weight: 600; letter-spacing: 4px; }
 
 .hull { fill: #1b2a38; }

@@ -17,6 +17,15 @@ pub view Scenery(camera: Camera, yard: Yard, arriving: [Cargo]) {
       <pattern id="ripples" width="23" height="9" patternUnits="userSpaceOnUse">
         <path class="ripple" d="M1 2q1.5 -1 3 0t3 0M13 6.5q1.5 -1 3 0t3 0"/>
       </pattern>
+      <pattern
+        id="hatching"
+        width="2"
+        height="2"
+        patternUnits="userSpaceOnUse"
+        patternTransform="rotate(-45)"
+      >
+        <rect class="hatch" width="0.6" height="2"/>
+      </pattern>
     </defs>
     <g transform={camera.level()}>
       <rect class="water" x="-500" y="-100" width="1500" height="100"/>
@@ -25,6 +34,12 @@ pub view Scenery(camera: Camera, yard: Yard, arriving: [Cargo]) {
       <Deck yard={yard}/>
     </g>
     <Ruler camera={camera} yard={yard}/>
+    for patch in yard.patches {
+      foot = Point { x: F64(patch.diagonal.middle().x), y: F64(patch.diagonal.bounds().bottom) }
+      <text class="patch-words" y="-7" transform={camera.pin(foot)}>
+        "Max {min(patch.limit, yard.load_limit)} t/m²"
+      </text>
+    }
     for i, cargo in arriving {
       berth = F64(yard.length) / F64(arriving.size)
       <Ship
@@ -42,6 +57,17 @@ view Deck(yard: Yard) {
   <rect fill="url(#slabs)" width={yard.length} height={yard.width}/>
   <rect class="apron" width={yard.length} height={yard.apron}/>
   <path class="apron-line" d="M0 {yard.apron}H{yard.length}"/>
+  for patch in yard.patches {
+    area = patch.diagonal.bounds()
+    <rect
+      class="patch"
+      fill="url(#hatching)"
+      x={F64(area.left) - 0.5}
+      y={F64(area.top) - 0.5}
+      width={area.right - area.left + 1}
+      height={area.bottom - area.top + 1}
+    />
+  }
   <path class="coping" d="M-500 0H1000"/>
   for x in 5..yard.length by 20 { <circle class="bollard" cx={x} cy="1.3" r="0.55"/> }
 }

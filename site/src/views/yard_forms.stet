@@ -1,0 +1,69 @@
+// The forms for a wall and for a patch of weak ground, and the fields that place any item.
+import ../rules/geometry { Span }
+import ../rules/layout { Item }
+import ../rules/yard { Patch, Wall }
+import ../state/planner
+import ./inputs { Field }
+
+pub view WallForm(wall: Wall) {
+  <div class="fields">
+    <Field label="Wall height" unit="m">
+      <input
+        inputmode="decimal"
+        value={wall.height}
+        on.change={planner.change(plan => plan.edit_wall(wall.id, it => it.height = value))}
+      />
+    </Field>
+  </div>
+  <p class="hint">
+    "It's {wall.line.length().to_fixed(0)} m long. No cargo lies higher against it than its top."
+  </p>
+}
+
+pub view PatchForm(patch: Patch) {
+  <div class="fields">
+    <Field label="Load limit here" unit="t/m²">
+      <input
+        inputmode="decimal"
+        value={patch.limit}
+        on.change={planner.change(plan => plan.edit_patch(patch.id, it => it.limit = value))}
+      />
+    </Field>
+  </div>
+  <p class="hint">
+    if patch.limit > planner.plan.yard.load_limit {
+      "The quay's own limit of {planner.plan.yard.load_limit} t/m² is lower, so that applies here."
+    } else {
+      "A limit of 0 keeps the ground clear, as for a road."
+    }
+  </p>
+}
+
+pub view PlaceFields(item: Item, span: Span) {
+  fn change(make_change: fn(edit Span)) {
+    var changed = span
+    make_change(edit changed)
+    planner.change(plan => {
+      layout.place(edit plan, item, changed)
+      layout.gather(edit plan)
+    })
+  }
+
+  <details>
+    <summary>"Exact position"</summary>
+    <div class="fields">
+      <Field label="Start, along the quay" unit="m">
+        <input inputmode="decimal" value={span.from.x} on.change={change(it => it.from.x = value)}/>
+      </Field>
+      <Field label="Start, from the water" unit="m">
+        <input inputmode="decimal" value={span.from.y} on.change={change(it => it.from.y = value)}/>
+      </Field>
+      <Field label="End, along the quay" unit="m">
+        <input inputmode="decimal" value={span.to.x} on.change={change(it => it.to.x = value)}/>
+      </Field>
+      <Field label="End, from the water" unit="m">
+        <input inputmode="decimal" value={span.to.y} on.change={change(it => it.to.y = value)}/>
+      </Field>
+    </div>
+  </details>
+}
