@@ -59,3 +59,7 @@ h2 { margin: 0 0 0.6rem; font-size: 0.95rem; }
   background: var(--cargo);
   clip-path: polygon(0 100%, 50% 0, 100% 100%);
 }
+
+/* The picture's labels shrink with it, so they're enlarged again on a small screen. */
+@media (max-width: 1200px) { .legible { scale: 1.25; } }
+@media (max-width: 600px) { .legible { scale: 2.1; } }

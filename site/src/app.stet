@@ -1,3 +1,4 @@
+import ./state/commands
 import ./state/planner
 import ./views/inspector { Inspector }
 import ./views/manifest { Manifest }
@@ -6,7 +7,7 @@ import ./views/timeline { Timeline }
 import ./views/top_bar { TopBar }
 
 view Page() {
-  <div class="app">
+  <div class="app" on.keydown={commands.press(event)}>
     <TopBar/>
     if planner.is_unreadable {
       <p class="alert warning" role="alert">

@@ -20,7 +20,7 @@ pub fn open_plan_view() -> BrowserTab {
   tab
 }
 
-fn pixel_of(tab: BrowserTab, x: Int, y: Int) -> (F64, F64) {
+pub fn pixel_of(tab: BrowserTab, x: Int, y: Int) -> (F64, F64) {
   scale = tab.bounding_box(css(".picture")).width / 200.0
   (F64(x + 5) * scale, F64(y + 30) * scale)
 }
@@ -39,3 +39,26 @@ pub fn enter(tab: BrowserTab, label: Str, text: Str) {
 
 // What a cargo's position holds, and what limits it.
 pub fn capacity(tab: BrowserTab, index: Int) -> List<Text> { row(tab, index)[5..] }
+
+pub fn point_on_quay(tab: BrowserTab, x: Int, y: Int) {
+  (across, down) = pixel_of(tab, x, y)
+  tab.point_at(css(".picture"), across, down)
+}
+
+pub fn begin_drag(tab: BrowserTab, from: (Int, Int), to: (Int, Int)) {
+  point_on_quay(tab, from.0, from.1)
+  tab.pointer_down()
+  point_on_quay(tab, (from.0 + to.0) / 2, (from.1 + to.1) / 2)
+  point_on_quay(tab, to.0, to.1)
+}
+
+pub fn drag(tab: BrowserTab, from: (Int, Int), to: (Int, Int)) {
+  begin_drag(tab, from, to)
+  tab.pointer_up()
+}
+
+// The two ends of the chosen item, as in "80 38 94 42".
+pub fn place(tab: BrowserTab) -> Text {
+  if tab.count(css("details[open]")) == 0 { tab.click("Exact position") }
+  [1, 2, 3, 4].map(n => tab.value(css("details label:nth-child({n}) input"))).join(" ")
+}

@@ -26,6 +26,8 @@ pub fn Camera.new(yard: Yard, angle: Angle) -> Camera {
   Camera { angle, left, top: -water_shown * angle.squash, width, height }
 }
 
+pub fn Camera.view_box(self) -> Text { "{@left} {@top} {@width} {@height}" }
+
 pub fn Camera.project(self, point: Point, height: F64 = 0.0) -> Point {
   Point { x: point.x - point.y * @angle.shear, y: point.y * @angle.squash - height * @angle.lift }
 }

@@ -101,6 +101,6 @@ pub fn Span.is_between(self, a: Point, b: Point) -> Bool {
 }
 
 // The sign says which side of the line from a to b the point is on.
-fn turn(a: Point, b: Point, point: Point) -> F64 {
+pub fn turn(a: Point, b: Point, point: Point) -> F64 {
   (b.x - a.x) * (point.y - a.y) - (b.y - a.y) * (point.x - a.x)
 }

@@ -1,8 +1,10 @@
 // Adding, moving and removing the things that stand on the quay.
 import ./cargo { Cargo, Day, Material }
-import ./geometry { Point, Span, Spot }
+import ./geometry { Point, Span, Spot, distance_squared }
 import ./plan { Plan }
 import ./yard { Patch, Wall, Yard }
+
+const snap_metres = 2
 
 pub type Kind = cargo | wall | patch
 
@@ -146,4 +148,15 @@ pub fn gather(edit plan: Plan) {
     span = span_of(plan, item) else panic("an item of the plan has no place")
     place(edit plan, item, moved(span, :whole, 0, 0, plan.yard))
   }
+}
+
+// Cargo would pour through a slit at a corner, so a wall's end jumps to another's that's near.
+pub fn snapped(span: Span, grip: Grip, item: Item, yard: Yard) -> Span {
+  if item.kind != :wall or grip == :whole { return span }
+  loose = if grip == :start { span.from } else { span.to }
+  others = yard.walls.filter(wall => wall.id != item.id)
+  ends = others.map(wall => wall.line.from) + others.map(wall => wall.line.to)
+  nearest = ends.min_by(end => distance_squared(end, loose)) else return span
+  if distance_squared(nearest, loose) > snap_metres * snap_metres { return span }
+  if grip == :start { Span { ..span, from: nearest } } else { Span { ..span, to: nearest } }
 }

@@ -20,9 +20,13 @@ pub live lot =
 
 pub fn show_kind(shown: Kind?) { @kind = shown }
 
-// Choosing a cargo also goes to a day when its heap can be seen.
 pub fn choose(wanted: Item) {
   (@kind, @chosen) = (wanted.kind, wanted)
+  bring_into_view()
+}
+
+// Goes to the nearest day on which the chosen cargo's heap can be seen.
+pub fn bring_into_view() {
   if @lot is some(lot) {
     viewing.show_day(schedule.stay_of(lot.heap.cargo).nearest_to(viewing.day))
   }

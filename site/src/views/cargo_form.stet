@@ -10,7 +10,7 @@ pub view CargoForm(heap: Stockpile) {
 
   fn change(make_change: fn(edit Cargo)) {
     planner.change(plan => plan.edit_cargo(@cargo.id, make_change))
-    selection.choose_cargo(@cargo.id)
+    selection.bring_into_view()
   }
 
   <Capacity heap={heap}/>
@@ -58,7 +58,7 @@ view Capacity(heap: Stockpile) {
 
   fn tip(tons: Int) {
     planner.try_out(plan => plan.edit_cargo(heap.cargo.id, cargo => cargo.tons = tons))
-    selection.choose_cargo(heap.cargo.id)
+    selection.bring_into_view()
   }
 
   <div class="capacity {heap.cargo.material.name}">

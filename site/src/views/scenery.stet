@@ -5,11 +5,7 @@ import ../rules/geometry { Point }
 import ../rules/yard { Yard }
 
 pub view Scenery(camera: Camera, yard: Yard, arriving: [Cargo]) {
-  <svg
-    class="scenery"
-    viewBox="{camera.left} {camera.top} {camera.width} {camera.height}"
-    aria-hidden="true"
-  >
+  <svg class="scenery" viewBox={camera.view_box()} aria-hidden="true">
     <defs>
       <pattern id="slabs" width="10" height="10" patternUnits="userSpaceOnUse">
         <path class="joint" d="M0 10V0H10"/>

@@ -1,6 +1,7 @@
 // The picture of the quay, with its controls.
 import ../state/planner
 import ../state/viewing
+import ./handles { Handles }
 import ./heaps { Heaps }
 import ./scenery { Scenery }
 
@@ -19,6 +20,7 @@ pub view Stage() {
     <div class="picture">
       <Scenery camera={viewing.camera} yard={planner.plan.yard} arriving={@arriving}/>
       <Heaps/>
+      <Handles/>
     </div>
   </section>
 }

@@ -40,3 +40,7 @@ pub fn item_name(plan: Plan, item: Item) -> Text {
     :patch => "Patch {item.id}"
   }
 }
+
+pub fn shortened(name: Str) -> Text {
+  if name.size <= 24 { name } else { "{name.first_bytes(22)}…" }
+}

@@ -1,0 +1,70 @@
+import test_tabs { css, role }
+import ./helpers {
+  begin_drag, capacity, drag, is_covered, open_plan_view, pixel_of, place, point_on_quay, row,
+}
+
+with test_tabs
+
+test "a heap follows the pointer, and one Undo takes back the whole drag" {
+  tab = open_plan_view()
+  begin_drag(tab, (87, 50), (77, 68))
+
+  // The crest now ends 10 m from the edge, so r = 10 and h = 6.25, which makes 1,564 m³.
+  expect capacity(tab, 0) == ["1,876 t", "The quay's edge"]
+  tab.pointer_up()
+  expect is_covered(tab, 77, 58) and not is_covered(tab, 87, 40)
+  expect place(tab) == "70 56 84 60"
+  tab.press("ctrl+z")
+  expect place(tab) == "80 38 94 42" and tab.is_disabled("Undo")
+}
+
+test "a knob stretches a ridge" {
+  tab = open_plan_view()
+  drag(tab, (80, 38), (74, 42))
+  expect place(tab) == "74 42 94 42"
+}
+
+test "Escape puts back what's being dragged, though the pointer moves on" {
+  tab = open_plan_view()
+  begin_drag(tab, (87, 50), (70, 50))
+  tab.press("escape")
+  point_on_quay(tab, 60, 50)
+  tab.pointer_up()
+  expect place(tab) == "80 38 94 42" and tab.is_disabled("Undo")
+}
+
+test "a second finger doesn't take over a drag, and a canceled touch moves nothing" {
+  tab = open_plan_view()
+  ((salt_x, y), (ore_x, _)) = (pixel_of(tab, 87, 48), pixel_of(tab, 128, 48))
+  tab.finger_down(css(".picture"), salt_x, y)
+  tab.finger_move(css(".picture"), salt_x, y + 80.0)
+  tab.finger_down(css(".picture"), ore_x, y, finger: 2)
+  tab.finger_move(css(".picture"), ore_x, y + 100.0, finger: 2)
+  tab.finger_up(finger: 2)
+  expect capacity(tab, 0)[1] == "The quay's edge" and capacity(tab, 2)[0] == "14,940 t"
+  tab.cancel_touch()
+  expect capacity(tab, 0)[0] == "14,312 t" and tab.is_disabled("Undo")
+}
+
+test "a figure that's left typed is kept when another heap is pressed or touched" {
+  tab = open_plan_view()
+  tab.type(role(:field, "Tonnage"), "700")
+  if each(true, false) { tab.tap("Move Gravel") } else { drag(tab, (26, 45), (26, 45)) }
+  expect (row(tab, 0)[2], row(tab, 1)[2]) == ("700 t", "10,500 t")
+  expect tab.value(role(:field, "Tonnage")) == "10500"
+}
+
+test "a wall moves whole, and its end snaps to another's" {
+  tab = open_plan_view()
+  drag(tab, (46, 50), (52, 50))
+  expect place(tab) == "52 26 52 56" and is_covered(tab, 48, 37)
+  drag(tab, (52, 26), (47, 25))
+  expect place(tab) == "46 26 52 56"
+}
+
+test "the arrow keys move a heap by a metre, or by five with Shift" {
+  tab = open_plan_view()
+  tab.press_in("Move Iron ore", "right")
+  tab.press("shift+down")
+  expect place(tab) == "129 51 157 33"
+}

@@ -1,0 +1,51 @@
+// The outlines of things in the picture, as SVG paths.
+import ../rules/footprint { Mark }
+import ../rules/geometry { Point, Span }
+import ../rules/survey { Lot }
+import ./camera { Camera }
+
+pub fn point_of(mark: Mark) -> Point { Point { x: F64(mark.x) / 100.0, y: F64(mark.y) / 100.0 } }
+
+pub fn polygon(points: [Point]) -> Text {
+  if points.is_empty() { return "" }
+  "M{points.map(point => "{point.x.to_fixed(2)} {point.y.to_fixed(2)}").join("L")}Z"
+}
+
+pub fn heap(camera: Camera, lot: Lot) -> Text {
+  crest = ends(camera, lot.heap.cargo.crest, F64(lot.heap.peak) / 1000.0)
+  polygon(convex_hull(crest + lot.footprint.toe.map(mark => camera.project(point_of(mark)))))
+}
+
+pub fn wall(camera: Camera, line: Span, height: F64) -> Text {
+  polygon(ends(camera, line, 0.0) + ends(camera, line, height).reversed())
+}
+
+pub fn patch(camera: Camera, diagonal: Span) -> Text {
+  (a, b) = (Point.of(diagonal.from), Point.of(diagonal.to))
+  corners = [a, Point { x: b.x, y: a.y }, b, Point { x: a.x, y: b.y }]
+  polygon(corners.map(corner => camera.project(corner)))
+}
+
+fn ends(camera: Camera, span: Span, height: F64) -> List<Point> {
+  [span.from, span.to].map(spot => camera.project(Point.of(spot), height))
+}
+
+// This is Andrew's monotone chain.
+fn convex_hull(points: [Point]) -> List<Point> {
+  in_order = points.sorted_by(point => (point.x.ordered_bits(), point.y.ordered_bits()))
+  half_hull(in_order) + half_hull(in_order.reversed())
+}
+
+fn half_hull(points: [Point]) -> List<Point> {
+  var chain = List<Point>()
+  for point in points {
+    while chain.size >= 2
+        and geometry.turn(chain[chain.size - 2], chain[chain.size - 1], point) <= 0.0 {
+      chain.pop()
+    }
+
+    chain.push(point)
+  }
+
+  chain
+}
