@@ -24,6 +24,8 @@ main {
   main > .inspector { grid-area: 1 / 2 / span 4; align-self: start; }
 }
 
+.findings { display: grid; grid-template-columns: repeat(auto-fit, minmax(min(20rem, 100%), 1fr)); gap: inherit; }
+
 .panel {
   --background: var(--card);
   padding: 0.85rem 1rem;
@@ -42,7 +44,7 @@ h2 { margin: 0 0 0.6rem; font-size: 0.95rem; }
 
 /* A cargo's color, wherever it's named. */
 .salt { --cargo: #cfd8e3; }
-.gravel { --cargo: #a39a89; }
+.gravel { --cargo: #bfb196; }
 .ore { --cargo: #b25a3c; }
 .coal { --cargo: #5a5b63; }
 .sand { --cargo: #dcb877; }

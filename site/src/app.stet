@@ -5,6 +5,7 @@ import ./views/manifest { Manifest }
 import ./views/stage { Stage }
 import ./views/timeline { Timeline }
 import ./views/top_bar { TopBar }
+import ./views/warning_list { WarningList }
 
 view Page() {
   <div class="app" on.keydown={commands.press(event)}>
@@ -18,6 +19,7 @@ view Page() {
       <Stage/>
       <Timeline/>
       <Inspector/>
+      <div class="findings"><WarningList/></div>
       <Manifest/>
     </main>
   </div>

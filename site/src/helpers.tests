@@ -6,7 +6,7 @@ pub fn row(tab: BrowserTab, index: Int) -> List<Text> {
   tab.texts(css(".manifest td"))[index * 7..index * 7 + 7]
 }
 
-pub fn totals(tab: BrowserTab) -> List<Text> { tab.texts(css(".totals dd")) }
+pub fn totals(tab: BrowserTab) -> List<Text> { tab.texts(css(".totals dd"))[..3] }
 
 pub fn day_shown(tab: BrowserTab) -> Text { tab.texts(css(".timeline h2"))[0] }
 

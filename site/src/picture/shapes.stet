@@ -11,6 +11,11 @@ pub fn polygon(points: [Point]) -> Text {
   "M{points.map(point => "{point.x.to_fixed(2)} {point.y.to_fixed(2)}").join("L")}Z"
 }
 
+// With round caps, this is a dot at each mark.
+pub fn dots(marks: [Mark]) -> Text {
+  marks.map(point_of).map(point => "M{point.x} {point.y}h0").join("")
+}
+
 pub fn heap(camera: Camera, lot: Lot) -> Text {
   crest = ends(camera, lot.heap.cargo.crest, F64(lot.heap.peak) / 1000.0)
   polygon(convex_hull(crest + lot.footprint.toe.map(mark => camera.project(point_of(mark)))))

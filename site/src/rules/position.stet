@@ -11,7 +11,7 @@ pub data Square { spot: Spot, drop: Int }
 pub fn Square.depth(self, peak: Int) -> Int { max(0, peak - @drop) }
 
 // The place where a growing heap first meets a limit.
-pub data Pinch { spot: Spot, limit: Limit }
+pub data Pinch { spot: Spot, depth: Int, limit: Limit }
 
 pub type Position {
   pub readonly yard: Yard,
@@ -41,7 +41,7 @@ pub fn Position.new(yard: Yard, cargo: Cargo) -> Position {
 
   ceiling = yard.ceiling(tightest.spot, density)
   highest_peak = tightest.drop + ceiling.depth
-  pinch = Pinch { spot: tightest.spot, limit: ceiling.limit }
+  pinch = Pinch { spot: tightest.spot, depth: ceiling.depth, limit: ceiling.limit }
   Position { yard, density, squares, highest_peak, pinch }
 }
 

@@ -19,7 +19,8 @@ test "a ridge holds a prism and a cone, whichever way it lies" {
 test "dense cargo stops when the ground under its peak is at the limit" {
   position = Position(Yard {}, Cargo { ..cone(100, 40), density: 2500 })
   expect position.highest_peak == 8000
-  expect position.pinch == Pinch { spot: Spot { x: 100, y: 40 }, limit: :ground(20_000_000) }
+  expect position.pinch
+    == Pinch { spot: Spot { x: 100, y: 40 }, depth: 8000, limit: :ground(20_000_000) }
 }
 
 test "weak ground under a heap's side limits it too" {

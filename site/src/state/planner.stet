@@ -7,6 +7,7 @@ import ../rules/example
 import ../rules/plan { Plan }
 import ../rules/plan_file
 import ../rules/survey { Lot, Survey }
+import ../rules/warnings
 
 pub var today = local_day()
 
@@ -27,6 +28,7 @@ live saved = storage.slot(
 
 pub live plan = @draft else @saved.value
 pub live survey = Survey(@plan, known: @known_lots)
+pub live problems = warnings.find(@survey)
 pub live is_unreadable = @saved.is_unreadable
 pub live can_undo = @history.can_undo()
 pub live can_redo = @history.can_redo()

@@ -22,7 +22,3 @@
 .grabbable:is(:hover, :focus-visible) .reach { fill: #7fe3ff88; }
 
 .stem { stroke: #1d2528; stroke-width: 1.2; }
-.pill rect { fill: #1d2528e6; }
-.pill.chosen rect { fill: #0f6175; stroke: #fff; stroke-width: 1.2; }
-.pill.bad rect { fill: #c2281d; }
-.pill text { fill: #fff; font-size: 11.5px; font-weight: 600; text-anchor: middle; }

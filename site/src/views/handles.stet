@@ -8,6 +8,7 @@ import ../state/dragging
 import ../state/planner
 import ../state/selection
 import ../state/viewing
+import ./markers { Markers, Pill }
 import ./words
 
 // Something that can be dragged. Its height is in metres.
@@ -66,6 +67,7 @@ pub view Handles() {
         />
       </Grabbable>
     }
+    <Markers/>
     for lot in viewing.lots key lot.heap.cargo.id { <Tag heap={lot.heap}/> }
     for piece in @shown key piece.item {
       if piece.item == selection.item {
@@ -120,18 +122,14 @@ view Tag(heap: Stockpile) {
   >
     <g class="legible">
       <path class="stem" d="M0 0V-22"/>
-      <Pill text={title} y={-32} class.chosen={selection.lot?.heap.cargo.id == cargo.id}/>
+      <Pill
+        text={title}
+        y={-32}
+        tone={if selection.lot?.heap.cargo.id == cargo.id { :chosen } else { :usual }}
+      />
       if heap.no_room > 0 {
-        <Pill text="No room for {words.tons(heap.no_room)}" y={-54} class="bad"/>
+        <Pill text="No room for {words.tons(heap.no_room)}" y={-54} tone={:bad}/>
       }
     </g>
-  </g>
-}
-
-view Pill(text: Str, y: Int, ...g) {
-  width = F64(text.char_count()) * 6.3 + 14.0
-  <g class="pill" ...>
-    <rect x={-width / 2.0} y={y - 10} width={width} height="20" rx="10"/>
-    <text y={y + 4}>{text}</text>
   </g>
 }

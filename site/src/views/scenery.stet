@@ -4,7 +4,8 @@ import ../rules/cargo { Cargo }
 import ../rules/geometry { Point }
 import ../rules/yard { Yard }
 
-pub view Scenery(camera: Camera, yard: Yard, arriving: [Cargo]) {
+// The children are drawn flat on the quay, in metres.
+pub view Scenery(camera: Camera, yard: Yard, arriving: [Cargo], children: view()) {
   <svg class="scenery" viewBox={camera.view_box()} aria-hidden="true">
     <defs>
       <pattern id="slabs" width="10" height="10" patternUnits="userSpaceOnUse">
@@ -28,6 +29,7 @@ pub view Scenery(camera: Camera, yard: Yard, arriving: [Cargo]) {
       <rect fill="url(#ripples)" x="-500" y="-100" width="1500" height="100"/>
       <rect class="land" x="-500" y="0" width="1500" height="400"/>
       <Deck yard={yard}/>
+      children()
     </g>
     <Ruler camera={camera} yard={yard}/>
     for patch in yard.patches {

@@ -3,6 +3,7 @@ import ../state/planner
 import ../state/viewing
 import ./handles { Handles }
 import ./heaps { Heaps }
+import ./markers { GroundMarks }
 import ./scenery { Scenery }
 
 pub view Stage() {
@@ -18,7 +19,9 @@ pub view Stage() {
       </div>
     </div>
     <div class="picture">
-      <Scenery camera={viewing.camera} yard={planner.plan.yard} arriving={@arriving}/>
+      <Scenery camera={viewing.camera} yard={planner.plan.yard} arriving={@arriving}>
+        <GroundMarks/>
+      </Scenery>
       <Heaps/>
       <Handles/>
     </div>

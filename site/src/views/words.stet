@@ -1,6 +1,7 @@
 // How the page writes its figures.
 import locale
 import time
+import ../rules/footprint { Approach }
 import ../rules/layout { Item }
 import ../rules/plan { Plan }
 import ../rules/stockpile { Stockpile }
@@ -43,4 +44,10 @@ pub fn item_name(plan: Plan, item: Item) -> Text {
 
 pub fn shortened(name: Str) -> Text {
   if name.size <= 24 { name } else { "{name.first_bytes(22)}…" }
+}
+
+// The distance is rounded down, so that it never reads as if the gap were kept.
+pub fn nearness(approach: Approach) -> Text {
+  if approach.is_touching() { return "touching" }
+  "{metres(approach.centimetres().round_down(10) * 10)} apart"
 }

@@ -1,0 +1,50 @@
+import test_tabs { BrowserTab, css }
+import ./helpers { day_shown, drag, enter, open_plan_view }
+
+with test_tabs
+
+fn warnings(tab: BrowserTab) -> List<Text> { tab.texts(css("#warnings strong")) }
+
+// The crests are 34.23 m apart, and the toes are 20.25 m and 12.44 m from them, which leaves 1.54
+// m. Each toe is marked 0.2 m further out than it is.
+test "a clash is listed on every day, and marked on the days that it happens" {
+  tab = open_plan_view()
+  tab.type("Day", "0")
+  expect warnings(tab) == ["Salt and Iron ore: 1.1 m apart", "Gravel: no room for 934 t"]
+  expect tab.texts(css("#warnings .hint")) == [
+    "Both are on the quay Mar 7 – Mar 8, and should be 3.0 m apart.",
+    "More would spill over Wall 3. Raise it, or move it or the heap.",
+  ]
+  expect tab.texts(css(".totals dd"))[3] == "2"
+  expect tab.count(css(".clash")) == 0 and tab.count(css(".absent")) == 2
+  expect tab.attribute(css(".gap"), "stroke-width") == "6"
+  tab.click("Show Salt and Iron ore: 1.1 m apart")
+  expect day_shown(tab).contains("March 7") and tab.texts(css(".clash")) == ["1.1 m apart"]
+}
+
+test "a clash ends when the heap is moved, the cargo leaves sooner or the gap is less" {
+  tab = open_plan_view()
+  match each(0..3) {
+    0 => drag(tab, (87, 50), (85, 50))
+    1 => enter(tab, "Days on the quay", "6")
+    else => {
+      tab.click("Quay")
+      enter(tab, "Gap between cargoes", "1")
+    }
+  }
+
+  expect warnings(tab) == ["Gravel: no room for 934 t"]
+  drag(tab, (46, 50), (48, 50))
+  expect tab.is_visible("Every ton has room, and every cargo keeps its distance.")
+}
+
+test "ore that's dragged onto the salt touches it, and overloads the quay" {
+  tab = open_plan_view()
+  drag(tab, (142, 42), (108, 38))
+  expect warnings(tab)[..2]
+    == ["Salt and Iron ore overload the quay", "Salt and Iron ore: touching"]
+
+  // The peaks are on one spot: 12.65 m at 1.2 t/m³, and 9.72 m at 2.5 t/m³.
+  expect tab.texts(css("#warnings .hint"))[0]
+    == "From Mar 7 they put 39.5 t/m² on ground that bears 25.0 t/m²."
+}
