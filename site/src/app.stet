@@ -1,5 +1,6 @@
 import ./state/commands
 import ./state/planner
+import ./views/arrivals { Arrivals }
 import ./views/inspector { Inspector }
 import ./views/manifest { Manifest }
 import ./views/stage { Stage }
@@ -19,7 +20,7 @@ view Page() {
       <Stage/>
       <Timeline/>
       <Inspector/>
-      <div class="findings"><WarningList/></div>
+      <div class="findings"><WarningList/><Arrivals/></div>
       <Manifest/>
     </main>
   </div>

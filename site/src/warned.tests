@@ -48,3 +48,28 @@ test "ore that's dragged onto the salt touches it, and overloads the quay" {
   expect tab.texts(css("#warnings .hint"))[0]
     == "From Mar 7 they put 39.5 t/m² on ground that bears 25.0 t/m²."
 }
+
+fn to_clear(tab: BrowserTab) -> List<Text> { tab.texts(css(".arrivals .hint")) }
+
+test "the salt must clear before the ore's ship, and a button has it do so" {
+  tab = open_plan_view()
+  expect to_clear(tab) == [
+    "Nothing is in its way.",
+    "Nothing is in its way.",
+    "Salt, 11,000 t, must clear by Mar 6. It stays 2 days too long, and would have to leave at 1,834 t a day from Mar 1.",
+  ]
+  tab.click("Clear Salt by Mar 6")
+  expect to_clear(tab)[2] == "Salt, 11,000 t, must clear by Mar 6. It goes just in time."
+  expect warnings(tab) == ["Gravel: no room for 934 t"]
+  enter(tab, "Days on the quay", "5")
+  expect to_clear(tab)[2] == "Salt, 11,000 t, must clear by Mar 6. It goes with 1 day to spare."
+}
+
+test "ships are listed as they arrive, and the next is the first after the day that's shown" {
+  tab = open_plan_view()
+  tab.type("Day", "0")
+  expect tab.texts(css(".arrivals li:has(.badge) strong")) == ["Nordic Stone"]
+  tab.type("Arrives", "2027-03-07")
+  expect tab.texts(css(".arrivals strong")) == ["Nordic Stone", "Arklow Tern", "Cape Kestrel"]
+  expect to_clear(tab)[2] == "Salt arrives that day too, so one of the heaps has to move."
+}
