@@ -1,6 +1,6 @@
 // Paints the heaps and the walls, lit by a sun that's low on the left.
 import ../rules/cargo { Material }
-import ../rules/geometry { Point }
+import ../rules/geometry { Point, Spot }
 import ../rules/grid { Grid }
 import ../rules/stockpile { Stockpile }
 import ../rules/yard { Wall, millimetres }
@@ -19,16 +19,25 @@ table look_of(material: Material) -> Look {
   :wood_chips => Look { color: Color(198.0, 142.0, 80.0), grain: 0.32 }
 }
 
+// These are the colors of the legend in views/legend.css.
+fn strain_color(strain: F64) -> Color {
+  if strain > 1.0 { return Color(214.0, 30.0, 70.0) }
+  if strain > 0.75 { return Color(244.0, 150.0, 62.0) }
+  if strain > 0.5 { return Color(246.0, 218.0, 112.0) }
+  if strain > 0.25 { Color(160.0, 212.0, 168.0) } else { Color(124.0, 184.0, 206.0) }
+}
+
 // The heap over the middle of a square. Its height is in metres, and is negative past the toe.
-data Vertex { height: F64, light: F64 }
+data Vertex { height: F64, light: F64, strain: F64 }
 
 // The four vertices round a square metre, between which the surface is blended.
 data Tile { top_left: Vertex, top_right: Vertex, bottom_left: Vertex, bottom_right: Vertex }
 
 // `sunk` lowers the heap by that many millimetres, which is how it looks when it's partly tipped.
-pub fn paint_heap(edit frame: Frame, heap: Stockpile, sunk: Int) {
+// With `strains`, it's colored by the load on the ground, and not as its material.
+pub fn paint_heap(edit frame: Frame, heap: Stockpile, sunk: Int, strains: Map<Spot, F64>? = none) {
   (camera, look) = (frame.camera, look_of(heap.cargo.material))
-  vertices = lit(heap.surface(), sunk)
+  vertices = lit(heap.surface(), sunk, strains else Map())
 
   // Each stick has to reach down to the top of the next, or there would be holes in the slope.
   reach = heap.cargo.gradient() / 1000.0 * 1.6 / (frame.scale * camera.angle.squash)
@@ -39,30 +48,38 @@ pub fn paint_heap(edit frame: Frame, heap: Stockpile, sunk: Int) {
       for_each_pixel(camera, corner, point => {
         here = tile.blend(point.x - corner.x, point.y - corner.y)
         if here.height <= 0.0 { return }
-        light = here.light * (1.0 + look.grain * speckle(point)) * contour(here.height)
-        frame.stick(point, here.height, max(0.0, here.height - reach), look.color, light)
+        foot = max(0.0, here.height - reach)
+        if strains is none {
+          light = here.light * (1.0 + look.grain * speckle(point)) * contour(here.height)
+          frame.stick(point, here.height, foot, look.color, light)
+        } else {
+          frame.stick(point, here.height, foot, strain_color(here.strain), 0.62 + 0.36 * here.light)
+        }
       })
     }
   }
 }
 
-fn lit(surface: Grid<Int?>, sunk: Int) -> Grid<Vertex?> {
+fn lit(surface: Grid<Int?>, sunk: Int, strains: Map<Spot, F64>) -> Grid<Vertex?> {
   var vertices = Grid<Vertex?>.filled(surface.area, none)
   for y in surface.area.top..=surface.area.bottom {
     for x in surface.area.left..=surface.area.right {
       depth = surface.at(x, y) else continue
       rightward = rise(surface.at(x - 1, y), depth, surface.at(x + 1, y))
       downward = rise(surface.at(x, y - 1), depth, surface.at(x, y + 1))
-      facing = (0.62 + 0.76 * rightward - 0.18 * downward)
-        / (1.0 + rightward * rightward + downward * downward).sqrt()
-      vertices.set(x, y, Vertex {
-        height: F64(depth - sunk) / 1000.0,
-        light: 0.56 + 0.56 * max(facing, -0.1),
-      })
+      (height, strain) = (F64(depth - sunk) / 1000.0, strains.get(Spot { x, y }) else 0.0)
+      vertices.set(x, y, Vertex { height, light: sunlight(rightward, downward), strain })
     }
   }
 
   vertices
+}
+
+// How brightly a surface is lit, given how steeply it rises each way.
+fn sunlight(rightward: F64, downward: F64) -> F64 {
+  stretch = (1.0 + rightward * rightward + downward * downward).sqrt()
+  facing_sun = (0.62 + 0.76 * rightward - 0.18 * downward) / stretch
+  0.56 + 0.56 * max(facing_sun, -0.1)
 }
 
 // The slope at a square, from whichever of its two neighbors aren't walls.
@@ -97,6 +114,7 @@ fn Vertex.toward(self, other: Vertex, share: F64) -> Vertex {
   Vertex {
     height: @height + (other.height - @height) * share,
     light: @light + (other.light - @light) * share,
+    strain: @strain + (other.strain - @strain) * share,
   }
 }
 

@@ -1,6 +1,7 @@
 // No heap overloads the ground by itself, but heaps that run into each other can.
 import ./geometry { Spot }
 import ./survey { Lot, Survey }
+import ./yard { Yard }
 
 // The worst square under some overlapping heaps, from the first day that they're all there. The
 // load and the bearing are in g/m².
@@ -31,6 +32,13 @@ pub fn find(survey: Survey) -> List<Overload> {
   }
 
   worst.values()
+}
+
+// The load of these lots on each square that they cover, where 1 is all that the ground bears.
+pub fn strains(yard: Yard, lots: [Frozen<Lot>]) -> Map<Spot, F64> {
+  var found = Map<Spot, F64>()
+  for spot, stack in stacks(lots) { found[spot] = F64(stack.load) / F64(yard.bearing(spot)) }
+  found
 }
 
 fn touching_lots(survey: Survey) -> List<Frozen<Lot>> {

@@ -3,6 +3,12 @@ import ../picture/camera { Camera, overhead, tilted }
 import ../rules/schedule
 import ./planner
 
+pub table Lens | label: Str {
+  heaps        | "Heaps"
+  load         | "Ground load"
+}
+
+pub var lens = Lens.heaps
 pub var is_tilted = true
 pub live camera = Camera(planner.plan.yard, if @is_tilted { tilted } else { overhead })
 
@@ -11,6 +17,8 @@ var chosen_day = schedule.busiest_day(planner.plan.cargoes) else planner.today
 pub live period = schedule.whole(planner.plan.cargoes, planner.today)
 pub live day = @period.nearest_to(@chosen_day)
 pub live lots = planner.survey.lots_on(@day)
+
+pub fn set_lens(wanted: Lens) { @lens = wanted }
 
 pub fn set_tilted(tilt: Bool) { @is_tilted = tilt }
 

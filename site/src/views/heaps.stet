@@ -2,6 +2,7 @@
 import browser
 import ../picture/frame { Frame, pixels_across }
 import ../picture/relief
+import ../rules/overloads
 import ../state/planner
 import ../state/viewing
 
@@ -12,7 +13,7 @@ pub view Heaps() {
   var shown_peaks = Map<Int, Int>()
 
   task paint {
-    restart on planner.plan, viewing.day, viewing.camera
+    restart on planner.plan, viewing.day, viewing.camera, viewing.lens
 
     step = if Window.matches_media("(prefers-reduced-motion: reduce)") {
       100_000
@@ -37,9 +38,20 @@ pub view Heaps() {
 }
 
 fn painted(peaks: Map<Int, Int>) -> Frame {
+  strains = if viewing.lens == :load {
+    some(overloads.strains(planner.plan.yard, viewing.lots))
+  } else {
+    none
+  }
+
   var picture = Frame(viewing.camera)
   for lot in viewing.lots {
-    relief.paint_heap(edit picture, lot.heap, lot.heap.peak - peaks[lot.heap.cargo.id])
+    relief.paint_heap(
+      edit picture,
+      lot.heap,
+      lot.heap.peak - peaks[lot.heap.cargo.id],
+      strains: strains,
+    )
   }
 
   for wall in planner.plan.yard.walls { relief.paint_wall(edit picture, wall) }

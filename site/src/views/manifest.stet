@@ -1,6 +1,6 @@
 // The table of every cargo, with what its position holds.
 import fields
-import extra/data_table { column }
+import extra/data_table { Query, column }
 import ../rules/cargo { Material }
 import ../rules/stockpile { Stockpile }
 import ../state/planner
@@ -38,18 +38,21 @@ fn Entry.new(heap: Stockpile) -> Entry {
 }
 
 const columns = [
-  column("name", "Cargo", width: 150),
-  column("arrives", "On the quay", width: 150),
+  column("name", "Cargo"),
+  column("arrives", "On the quay"),
   column("tons", "Arriving"),
   column("heaped", "In the heap"),
   column("no_room", "No room"),
   column("capacity", "Position holds"),
-  column("limit", "Limited by", width: 220),
+  column("limit", "Limited by"),
 ]
 
 pub view Manifest() {
+  // There's no pager, so the one page has to hold every cargo.
+  var query = Query { page_size: 1_000_000 }
   live entries = planner.survey.lots.map(lot => Entry(lot.heap))
-  live table = data_table.table(@entries, entry => "{entry.id}", columns, is_paged: false)
+  live table =
+    data_table.table(@entries, entry => "{entry.id}", columns, @query, on.query: @query = value)
 
   <section class="manifest panel">
     <h2>"Where every ton goes"</h2>
