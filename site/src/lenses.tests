@@ -1,5 +1,5 @@
-import test_tabs { BrowserTab, css }
-import ./helpers { color_on_quay, drag, open_plan_view }
+import test_tabs { BrowserTab, css, wait }
+import ./helpers { capacity, color_on_quay, drag, enter, open_plan_view, place }
 
 with test_tabs
 
@@ -27,4 +27,35 @@ test "each place is colored by the weight that's on it" {
   expect load_band(tab, 94, 42) == "overloaded"
   tab.type("Day", "9")
   expect load_band(tab, 94, 42) == "to 100%"
+}
+
+fn tile(tab: BrowserTab, verdict: Str, x: Int, y: Int) -> List<Text> {
+  tab.texts(css(".trial-{verdict}[transform^='translate({x} {y})']"))
+}
+
+test "the map says what each position holds, and a press moves the heap there" {
+  tab = open_plan_view()
+  tab.click("Capacity map")
+  wait(2s)
+  expect tab.count(css(".trial")) == 19 * 6
+  expect tile(tab, "clear", 85, 33) == ["14,312"] and tile(tab, "too_close", 115, 43) == ["14,312"]
+
+  // The crest would end 15 m from the edge, so r = 15 and h = 9.37, which makes 4,256 m³.
+  expect tile(tab, "too_small", 75, 53) == ["5,106"]
+  drag(tab, (75, 53), (75, 53))
+  expect capacity(tab, 0)[0] == "5,106 t"
+  tab.click("Move to the nearest that fits")
+  expect place(tab) == "78 31 92 35" and tab.count(css(".clash")) == 0
+}
+
+test "the map is worked out again when the plan changes, and goes when no cargo is chosen" {
+  tab = open_plan_view()
+  tab.click("Capacity map")
+  wait(200ms)
+  enter(tab, "Density", "600")
+  wait(2s)
+  expect tab.count(css(".trial")) == 19 * 6 and tile(tab, "too_small", 85, 33) == ["7,156"]
+  expect tab.is_visible("None of these is large and clear enough.")
+  tab.click("Walls")
+  expect tab.count(css(".trial")) == 0
 }

@@ -6,6 +6,7 @@ import ./planner
 pub table Lens | label: Str {
   heaps        | "Heaps"
   load         | "Ground load"
+  room         | "Capacity map"
 }
 
 pub var lens = Lens.heaps
@@ -18,7 +19,12 @@ pub live period = schedule.whole(planner.plan.cargoes, planner.today)
 pub live day = @period.nearest_to(@chosen_day)
 pub live lots = planner.survey.lots_on(@day)
 
-pub fn set_lens(wanted: Lens) { @lens = wanted }
+pub fn set_lens(wanted: Lens) {
+  @lens = wanted
+
+  // The map's figures are easier to read from above.
+  if wanted == :room { @is_tilted = false }
+}
 
 pub fn set_tilted(tilt: Bool) { @is_tilted = tilt }
 

@@ -9,6 +9,7 @@ import ../state/planner
 import ../state/selection
 import ../state/viewing
 import ./markers { Markers, Pill }
+import ./room_map { RoomMap }
 import ./words
 
 // Something that can be dragged. Its height is in metres.
@@ -39,8 +40,6 @@ fn pieces() -> List<Piece> {
 }
 
 pub view Handles() {
-  live shown = pieces()
-
   <svg
     id="handles"
     class="handles"
@@ -54,27 +53,33 @@ pub view Handles() {
     on.pointerup={dragging.release(event)}
     on.pointercancel={dragging.cancel()}
   >
-    for piece in @shown key piece.item {
-      <Grabbable
-        item={piece.item}
-        grip={:whole}
-        label="Move {words.item_name(planner.plan, piece.item)}"
-      >
-        <path
-          class="piece piece-{piece.item.kind.name}"
-          class.chosen={piece.item == selection.item}
-          d={piece.outline}
-        />
-      </Grabbable>
-    }
-    <Markers/>
-    for lot in viewing.lots key lot.heap.cargo.id { <Tag heap={lot.heap}/> }
-    for piece in @shown key piece.item {
-      if piece.item == selection.item {
-        <End piece={piece} grip={:start}/> <End piece={piece} grip={:end}/>
-      }
-    }
+    if viewing.lens == :room and selection.lot is not none { <RoomMap/> } else { <Pieces/> }
   </svg>
+}
+
+view Pieces() {
+  live shown = pieces()
+
+  for piece in @shown key piece.item {
+    <Grabbable
+      item={piece.item}
+      grip={:whole}
+      label="Move {words.item_name(planner.plan, piece.item)}"
+    >
+      <path
+        class="piece piece-{piece.item.kind.name}"
+        class.chosen={piece.item == selection.item}
+        d={piece.outline}
+      />
+    </Grabbable>
+  }
+  <Markers/>
+  for lot in viewing.lots key lot.heap.cargo.id { <Tag heap={lot.heap}/> }
+  for piece in @shown key piece.item {
+    if piece.item == selection.item {
+      <End piece={piece} grip={:start}/> <End piece={piece} grip={:end}/>
+    }
+  }
 }
 
 view Grabbable(item: Item, grip: Grip, label: Str, children: view()) {

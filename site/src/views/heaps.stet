@@ -34,7 +34,7 @@ pub view Heaps() {
     }
   }
 
-  <canvas id="heaps" aria-hidden="true"></canvas>
+  <canvas id="heaps" class.faint={viewing.lens == :room} aria-hidden="true"></canvas>
 }
 
 fn painted(peaks: Map<Int, Int>) -> Frame {

@@ -20,3 +20,7 @@
 .quarter-3 { --key: rgb(246 218 112); }
 .quarter-4 { --key: rgb(244 150 62); }
 .overloaded { --key: rgb(214 30 70); }
+
+.clear { --key: #6fdc9d; }
+.crowded { --key: #f2b544; }
+.cramped { --key: #4f5759; }

@@ -1,6 +1,9 @@
 // The line under the picture, which says how to read it.
 import ../state/planner
+import ../state/room
+import ../state/selection
 import ../state/viewing
+import ./words
 
 pub view Legend() {
   <div class="legend">
@@ -17,6 +20,29 @@ pub view Legend() {
         }
         <span class="key overloaded">"Overloaded"</span>
       }
+      :room => <RoomLegend/>
     }
   </div>
+}
+
+view RoomLegend() {
+  if selection.lot is some(lot) {
+    <span>
+      "Tons of {words.shortened(lot.heap.cargo.title())} at each position. Press one to move there."
+    </span>
+    <span class="key clear">"Fits"</span>
+    <span class="key crowded">"Fits, but too close"</span>
+    <span class="key cramped">"Too small"</span>
+    if room.is_complete {
+      if room.nearest_clear is some(trial) {
+        <button class="small end" on.click={room.move_to(trial)}>
+          "Move to the nearest that fits"
+        </button>
+      } else {
+        <span class="end">"None of these is large and clear enough."</span>
+      }
+    }
+  } else {
+    <span>"Choose a cargo, to see how much of it each position holds."</span>
+  }
 }
