@@ -72,3 +72,12 @@ test "every cargo can be removed, and another added" {
   tab.click("Add cargo")
   expect totals(tab) == ["1,500 t", "1,500 t", "0 t"]
 }
+
+test "the slice has the heap's height, volume and load, and shows how much higher it could be" {
+  tab = open_tab("/")
+  expect tab.texts(css(".profile dd")) == ["12.7 m", "9,166 m³", "15.2 t/m²"]
+  (heap, full) = (tab.bounding_box(css(".profile .heap")), tab.bounding_box(css("path.full")))
+  expect (heap.height / full.height).is_near(12.65 / 14.0, 0.01)
+  tab.click(css(".choice", text: "Gravel"))
+  expect tab.count(css(".profile .wall")) == 2
+}

@@ -6,10 +6,11 @@ import ./camera { Camera }
 
 pub fn point_of(mark: Mark) -> Point { Point { x: F64(mark.x) / 100.0, y: F64(mark.y) / 100.0 } }
 
-pub fn polygon(points: [Point]) -> Text {
-  if points.is_empty() { return "" }
-  "M{points.map(point => "{point.x.to_fixed(2)} {point.y.to_fixed(2)}").join("L")}Z"
+pub fn line(points: [Point]) -> Text {
+  "M{points.map(point => "{point.x.to_fixed(2)} {point.y.to_fixed(2)}").join("L")}"
 }
+
+fn polygon(points: [Point]) -> Text { "{line(points)}Z" }
 
 // With round caps, this is a dot at each mark.
 pub fn dots(marks: [Mark]) -> Text {
@@ -21,8 +22,8 @@ pub fn heap(camera: Camera, lot: Lot) -> Text {
   polygon(convex_hull(crest + lot.footprint.toe.map(mark => camera.project(point_of(mark)))))
 }
 
-pub fn wall(camera: Camera, line: Span, height: F64) -> Text {
-  polygon(ends(camera, line, 0.0) + ends(camera, line, height).reversed())
+pub fn wall(camera: Camera, span: Span, height: F64) -> Text {
+  polygon(ends(camera, span, 0.0) + ends(camera, span, height).reversed())
 }
 
 pub fn patch(camera: Camera, diagonal: Span) -> Text {

@@ -3,6 +3,7 @@ import ../rules/stockpile { Stockpile }
 import ../state/planner
 import ../state/selection
 import ./inputs { DayField, Field }
+import ./profile { Profile }
 import ./words
 
 pub view CargoForm(heap: Stockpile) {
@@ -50,6 +51,7 @@ pub view CargoForm(heap: Stockpile) {
       />
     </label>
   </div>
+  <Profile heap={heap}/>
 }
 
 // What the position holds, over a slider that tips more or less cargo onto it.

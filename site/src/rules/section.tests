@@ -1,0 +1,14 @@
+import ./geometry { Span }
+import ./samples { cone }
+import ./yard { Wall, Yard }
+
+test "the slice runs from the peak to the wall that limits the heap" {
+  (line, is_along_quay) = each((Span(103, 20, 103, 60), true), (Span(80, 43, 120, 43), false))
+  yard = Yard { walls: [Wall { id: 1, line, height: 2.0 }] }
+  section = through(Stockpile(yard, cone(100, 40, tons: 1))) else panic("it has ground under it")
+  expect section.is_along_quay == is_along_quay and section.pinch_at == 8
+  expect section.samples.map(it => it.when_full / 1000) == [0, 0, 0, 1, 2, 3, 4, 3, 2, 0, 0]
+  expect section.samples.map(it => it.heap / 1000) == [0, 0, 0, 0, 0, 0, 1, 0, 0, 0, 0]
+  expect section.samples.map(it => it.wall / 1000) == [0, 0, 0, 0, 0, 0, 0, 0, 0, 2, 0]
+  expect section.samples[7..].map(it => it.ceiling / 1000) == [14, 2, 2, 2]
+}
