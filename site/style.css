@@ -7,7 +7,7 @@
   --good: light-dark(#1c7a45, #6fd39b);
 }
 
-.app { min-height: 100dvh; background: light-dark(#f1efea, #121416); }
+.app { min-height: 100dvh; background: light-dark(#f1efea, #12100e); }
 
 main {
   display: grid;
@@ -65,3 +65,9 @@ h2 { margin: 0 0 0.6rem; font-size: 0.95rem; }
 /* The picture's labels shrink with it, so they're enlarged again on a small screen. */
 @media (max-width: 1200px) { .legible { scale: 1.25; } }
 @media (max-width: 600px) { .legible { scale: 2.1; } }
+
+@media print {
+  .app { background: none; print-color-adjust: exact; }
+  .panel { break-inside: avoid; }
+  .inspector, main button.small { display: none; }
+}

@@ -1,3 +1,4 @@
+import widgets/toasts
 import ./state/commands
 import ./state/planner
 import ./views/arrivals { Arrivals }
@@ -23,5 +24,6 @@ view Page() {
       <div class="findings"><WarningList/><Arrivals/></div>
       <Manifest/>
     </main>
+    <toasts.ToastList/>
   </div>
 }

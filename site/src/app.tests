@@ -1,4 +1,4 @@
-import test_tabs { open_tab }
+import test_tabs { css, open_tab }
 import ./helpers { row, totals }
 
 with test_tabs
@@ -31,4 +31,10 @@ test "the table says where every ton goes, and what each position holds" {
     "The ground, 25.0 t/m²",
   ]
   expect totals(tab) == ["35,500 t", "34,566 t", "934 t"]
+}
+
+test "the page fits a phone" {
+  tab = open_tab("/")
+  tab.resize(360, 740)
+  expect not tab.overflows_horizontally(css("html"))
 }

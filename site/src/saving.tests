@@ -1,4 +1,4 @@
-import test_tabs { BrowserTab, open_tab, role }
+import test_tabs { BrowserTab, css, open_tab, role }
 import ./helpers { capacity, enter, totals }
 
 with test_tabs
@@ -43,4 +43,36 @@ test "a saved plan that can't be read is reported" {
   tab.reload()
   expect tab.is_visible("The saved plan couldn't be read, so this is the example.")
   expect totals(tab)[0] == "35,500 t"
+}
+
+fn pick(tab: BrowserTab, label: Str) {
+  tab.click("Menu")
+  tab.click(label)
+}
+
+fn open_file(tab: BrowserTab, contents: [u8]) {
+  pick(tab, "Open a file…")
+  tab.add_file("plan.json", "application/json", contents)
+  tab.drop_files(css(".drop-zone"), ["plan.json"])
+}
+
+test "a plan that's saved to a file can be opened again" {
+  tab = open_tab("/")
+  enter(tab, "Tonnage", "500")
+  pick(tab, "Save to a file")
+  pick(tab, "Start with an empty quay")
+  expect totals(tab)[0] == "0 t"
+  open_file(tab, tab.downloads()[0].body)
+  expect totals(tab)[0] == "25,000 t"
+  pick(tab, "Start with the example")
+  expect totals(tab)[0] == "35,500 t"
+  tab.click("Undo")
+  expect totals(tab)[0] == "25,000 t"
+}
+
+test "a file that isn't a plan changes nothing" {
+  tab = open_tab("/")
+  open_file(tab, `{"name": "left-pad"}`)
+  expect tab.is_visible("That file isn't a plan, so nothing has changed.")
+    and tab.is_disabled("Undo")
 }

@@ -1,5 +1,6 @@
 import icons { Icon }
 import ../state/planner
+import ./plan_menu { PlanMenu }
 import ./words
 
 pub view TopBar() {
@@ -18,12 +19,23 @@ pub view TopBar() {
       </div>
     </dl>
     <div class="row end actions">
-      <button class="ghost" disabled={not planner.can_undo} on.click={planner.undo_change()}>
-        <Icon name={icons.undo_2}/>"Undo"
+      <button
+        class="ghost"
+        aria-label="Undo"
+        disabled={not planner.can_undo}
+        on.click={planner.undo_change()}
+      >
+        <Icon name={icons.undo_2}/><span class="wide-only">"Undo"</span>
       </button>
-      <button class="ghost" disabled={not planner.can_redo} on.click={planner.redo_change()}>
-        <Icon name={icons.redo_2}/>"Redo"
+      <button
+        class="ghost"
+        aria-label="Redo"
+        disabled={not planner.can_redo}
+        on.click={planner.redo_change()}
+      >
+        <Icon name={icons.redo_2}/><span class="wide-only">"Redo"</span>
       </button>
+      <PlanMenu/>
     </div>
   </header>
 }
