@@ -1,5 +1,10 @@
+import json
 import test_tabs { css, open_tab }
 import ./helpers { row, totals }
+import ./rules/cargo { Cargo }
+import ./rules/geometry { Span }
+import ./rules/plan { Plan }
+import ./rules/yard { Yard }
 
 with test_tabs
 
@@ -37,4 +42,25 @@ test "the page fits a phone" {
   tab = open_tab("/")
   tab.resize(360, 740)
   expect not tab.overflows_horizontally(css("html"))
+}
+
+test "the largest quay takes the largest cargoes, one on top of another" {
+  set_time_limit(2m)
+  yard = Yard { length: 400, width: 200, apron: 0, load_limit: 200.0, stacker_height: 30.0 }
+  salt = Cargo { ..Cargo(1, :salt, 20_900, Span(100, 100, 300, 100)), tons: 1_000_000, slope: 15.0 }
+  ore = Cargo { ..salt, id: 2, name: "Ore", density: 8000, slope: 60.0 }
+  tab = open_tab("/")
+  tab.set_reduced_motion(true)
+  tab.store(:local, "plan", json.encode(Plan { yard, cargoes: [salt, ore] }))
+  tab.reload()
+  expect totals(tab)[0] == "2,000,000 t"
+  expect tab.texts(css("#warnings strong"))[..2]
+    == ["Salt and Ore overload the quay", "Salt and Ore: touching"]
+}
+
+test "random use doesn't break the page" {
+  set_time_limit(2m)
+  tab = open_tab("/")
+  tab.set_reduced_motion(true)
+  tab.run_random_steps(120)
 }
