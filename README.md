@@ -32,7 +32,7 @@ The quay is divided into squares of one metre, and depths are whole millimetres.
 
 **A heap's stated capacity respects wall height and the ground's load limit.**
 - Proved: up to its capacity, no square of a heap is above a wall that it's beside or the stacker, or over the load limit of the quay or a patch, or on the apron or an edge. The capacity is the most whole tons for which that holds.
-- Only tested: which squares count as beside a wall or inside a patch, and the warning when overlapping heaps overload the ground together.
+- Only tested: which squares count as beside a wall or inside a patch, the conversion of units, and the warning when overlapping heaps overload the ground together.
 
 Which heaps are in a ship's way is only tested. So is all that the page draws and says, which page tests read back and compare with figures that were worked out separately.
 

@@ -22,6 +22,8 @@ test "the table says where every ton goes, and what each position holds" {
     "14,312 t",
     "The stacker, 14.0 m high",
   ]
+
+  // There's no formula for the gravel in its bay. Adding it up on 10 cm squares gives 9,559 t.
   expect row(tab, 1)
     == ["Gravel", "Mar 3 – Mar 13", "10,500 t", "9,566 t", "934 t", "9,566 t", "Wall 3, 4.0 m high"]
 

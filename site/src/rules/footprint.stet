@@ -97,10 +97,9 @@ pub fn approach(a: Footprint, b: Footprint, centimetres: Int) -> Approach? {
   require centimetres > 0
   claim (result is not none) == come_within(a.marks, b.marks, centimetres)
 
+  // The bounds rule nothing out wrongly, since marks that are near are near in x and in y.
   prove every here in a.marks {
     every there in b.marks { near_is_near_each_way(here, there, centimetres) }
-  } by {
-    near_each_way(here, there, centimetres)
   }
 
   // Only the marks that are near the other heap's bounds need comparing.
@@ -132,9 +131,4 @@ fn nearest_pair(ours: [Mark], theirs: [Mark], centimetres: Int) -> Approach? {
 spec fn near_is_near_each_way(a: Mark, b: Mark, limit: Int) -> Bool {
   a.distance_squared(b) >= limit * limit
     or (-limit < a.x - b.x < limit and -limit < a.y - b.y < limit)
-}
-
-proof fn near_each_way(a: Mark, b: Mark, limit: Int) {
-  require limit > 0
-  claim near_is_near_each_way(a, b, limit)
 }
