@@ -19,9 +19,10 @@ main {
 }
 
 @media screen and (min-width: 1000px) {
-  main { grid-template-columns: minmax(0, 1fr) 23rem; }
+  main { grid-template-columns: minmax(0, 1fr) 23rem; grid-template-rows: auto auto 1fr auto; }
   main > * { grid-column: 1; }
-  main > .inspector { grid-area: 1 / 2 / span 4; align-self: start; }
+  main > .inspector { grid-area: 1 / 2 / span 3; align-self: start; }
+  main > .manifest { grid-column: 1 / -1; }
 }
 
 .findings { display: grid; grid-template-columns: repeat(auto-fit, minmax(min(20rem, 100%), 1fr)); gap: inherit; }
