@@ -1,5 +1,7 @@
 // What the page tests share.
+import json
 import test_tabs { BrowserTab, TestColor, css, open_blank_tab, role }
+import ./rules/plan { Plan }
 
 // The cells of the table's row for a cargo, counting from 0.
 pub fn row(tab: BrowserTab, index: Int) -> List<Text> {
@@ -10,18 +12,29 @@ pub fn totals(tab: BrowserTab) -> List<Text> { tab.texts(css(".totals dd"))[..3]
 
 pub fn day_shown(tab: BrowserTab) -> Text { tab.texts(css(".timeline h2"))[0] }
 
-// Opens the example from above, where the picture is 200 m wide and begins at (-5, -30).
-pub fn open_plan_view() -> BrowserTab {
+pub fn warnings(tab: BrowserTab) -> List<Text> { tab.texts(css("#warnings strong")) }
+
+pub fn to_clear(tab: BrowserTab) -> List<Text> { tab.texts(css(".arrivals .hint")) }
+
+// Opens a plan, or else the example, from above, where the picture begins at (-5, -30).
+pub fn open_plan_view(plan: Plan? = none) -> BrowserTab {
   tab = open_blank_tab()
   tab.set_reduced_motion(true)
   tab.resize(1440, 1000)
   tab.visit("/")
+  if plan is some(saved) {
+    tab.store(:local, "plan", json.encode(saved))
+    tab.reload()
+  }
+
   tab.click("Plan")
   tab
 }
 
 pub fn pixel_of(tab: BrowserTab, x: Int, y: Int) -> (F64, F64) {
-  scale = tab.bounding_box(css(".picture")).width / 200.0
+  view_box = tab.attribute(css(".handles"), "viewBox") else panic("the picture has no view box")
+  metres_across = view_box.words().list()[2].to_float() else panic("the view box has no width")
+  scale = tab.bounding_box(css(".picture")).width / metres_across
   (F64(x + 5) * scale, F64(y + 30) * scale)
 }
 

@@ -1,5 +1,10 @@
-import test_tabs { css, open_tab }
-import ./helpers { capacity, enter, is_covered, open_plan_view, totals }
+import test_tabs { css, open_tab, wait }
+import ./helpers { capacity, enter, is_covered, open_plan_view, row, to_clear, totals, warnings }
+import ./rules/cargo { Cargo, Tons }
+import ./rules/geometry { Span }
+import ./rules/plan { Plan }
+import ./rules/samples { monday }
+import ./rules/yard { Wall, Yard }
 
 with test_tabs
 
@@ -31,4 +36,60 @@ test "weak ground that's stretched under the ore cuts what it holds" {
   expect tab.attribute(css(".patch"), "x") == "149.5"
     and tab.attribute(css(".patch"), "width") == "41"
   expect tab.texts(css(".patch-words")) == ["Max 12.5 t/m²"]
+}
+
+fn salt(crest: Span, tons: Tons = 5000, id: Int = 1) -> Cargo {
+  Cargo { ..Cargo(id, :salt, monday, crest), tons }
+}
+
+const ridge_to_wall = Plan {
+  yard: Yard { walls: [Wall { id: 1, line: Span(100, 25, 100, 55), height: 6.0 }] },
+  cargoes: [salt(Span(80, 40, 100, 40))],
+}
+
+// h = 6 and r = 9.60, so 19.5 m of ridge and half a cone make 1,413 m³, or about 1,696 t.
+test "a ridge that ends on a wall stays on its own side" {
+  tab = open_plan_view(ridge_to_wall)
+  expect row(tab, 0)[2..] == ["5,000 t", "1,699 t", "3,301 t", "1,699 t", "Wall 1, 6.0 m high"]
+  expect is_covered(tab, 97, 40) and not is_covered(tab, 103, 40)
+}
+
+test "it holds the same with a lower stacker, a longer wall, a shorter crest or from behind" {
+  set_time_limit(2m)
+  var plan = ridge_to_wall
+  match each(0..4) {
+    0 => plan.yard.stacker_height = 7.0
+    1 => plan.yard.walls[0].line = Span(100, 10, 100, 69)
+    2 => plan.cargoes[0].crest = Span(80, 40, 99, 40)
+    else => plan.cargoes[0].crest = Span(100, 40, 120, 40)
+  }
+
+  expect capacity(open_plan_view(plan), 0) == ["1,699 t", "Wall 1, 6.0 m high"]
+}
+
+test "the capacity map stops a ridge at a wall too" {
+  var plan = ridge_to_wall
+  plan.yard.walls[0].line = Span(105, 28, 105, 58)
+  tab = open_plan_view(plan)
+  tab.click("Capacity map")
+  wait(2s)
+
+  // With its middle at (95, 43), the ridge would end on the wall.
+  expect tab.texts(css(".trial[transform^='translate(95 43)']")) == ["1,699"]
+}
+
+test "a cargo that's well behind the wall isn't near the ridge" {
+  cargoes = [
+    salt(Span(80, 40, 100, 40), tons: 1600),
+    salt(Span(114, 40, 114, 40), tons: 300, id: 2),
+  ]
+  tab = open_plan_view(Plan { ..ridge_to_wall, cargoes })
+  expect warnings(tab) == []
+  expect to_clear(tab) == ["Nothing is in its way.", "Nothing is in its way."]
+}
+
+test "a ridge that crosses a wall lies on both sides" {
+  tab = open_plan_view(Plan { ..ridge_to_wall, cargoes: [salt(Span(80, 40, 110, 40))] })
+  expect capacity(tab, 0) == ["2,706 t", "Wall 1, 6.0 m high"]
+  expect is_covered(tab, 97, 40) and is_covered(tab, 103, 40)
 }

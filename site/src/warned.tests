@@ -1,9 +1,7 @@
-import test_tabs { BrowserTab, css }
-import ./helpers { day_shown, drag, enter, open_plan_view }
+import test_tabs { css }
+import ./helpers { day_shown, drag, enter, open_plan_view, to_clear, warnings }
 
 with test_tabs
-
-fn warnings(tab: BrowserTab) -> List<Text> { tab.texts(css("#warnings strong")) }
 
 // The crests are 34.23 m apart, and the toes are 20.25 m and 12.44 m from them, which leaves 1.54
 // m. Each toe is marked 0.2 m further out than it is.
@@ -48,8 +46,6 @@ test "ore that's dragged onto the salt touches it, and overloads the quay" {
   expect tab.texts(css("#warnings .hint"))[0]
     == "From Mar 7 they put 39.5 t/m² on ground that bears 25.0 t/m²."
 }
-
-fn to_clear(tab: BrowserTab) -> List<Text> { tab.texts(css(".arrivals .hint")) }
 
 test "the salt must clear before the ore's ship, and a button has it do so" {
   tab = open_plan_view()
