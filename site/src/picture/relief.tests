@@ -1,4 +1,5 @@
 import ../rules/geometry { Span }
+import ../rules/ideal { Ideal, Scene }
 import ../rules/samples { cone }
 import ../rules/yard { Yard }
 import ./camera { Camera, overhead, tilted }
@@ -18,4 +19,32 @@ test "a wall's face is painted as high as the wall is" {
   var picture = Frame(Camera(Yard {}, tilted))
   paint_wall(edit picture, Wall { id: 1, line: Span(50, 40, 149, 40), height: 5.0 })
   expect painted_square_metres(picture).is_near(100.0 * (5.0 * 0.8 + 1.1 * 0.74), 20.0)
+}
+
+test "no cargo is painted on ground that it hasn't run to" (scene: Scene) {
+  set_time_limit(2m)
+  heap = Stockpile(scene.yard(), scene.cargo(tons: 300))
+  ideal = Ideal(scene.yard(), heap.cargo.crest)
+  var picture = Frame(Camera(Yard {}, overhead))
+  paint_heap(edit picture, heap, 0)
+
+  // The surface is blended between the squares' middles, so the toe can be a square's diagonal out.
+  for square in scene.yard().walls.flat_map(wall => squares_beside(wall)) {
+    for_each_pixel(picture.camera, Point.of(square), point => {
+      if is_painted(picture, point) and ideal.is_open(point) {
+        expect ideal.run_to(point) <= F64(heap.peak) / 1000.0 + 1.5
+      }
+    })
+  }
+}
+
+fn squares_beside(wall: Wall) -> List<Spot> {
+  all = List.filled_by(60 * 60, i => Spot { x: i % 60, y: i / 60 })
+  all.filter(spot => wall.is_beside(spot))
+}
+
+fn is_painted(picture: Frame, point: Point) -> Bool {
+  column = ((point.x - picture.camera.left) * picture.scale).to_int_clamped()
+  row = ((point.y - picture.camera.top) * picture.scale).to_int_clamped()
+  picture.rgba[(row * frame.pixels_across + column) * 4 + 3] > 0
 }

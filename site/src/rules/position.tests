@@ -1,7 +1,8 @@
 import math { pi }
 import ./geometry { Span }
+import ./ideal { Scene }
 import ./samples { cone, is_within_percent }
-import ./yard { Patch, Wall }
+import ./yard { Height, LoadLimit, Patch, Wall }
 
 test "an open cone holds what the formula for a cone says, up to the stacker's height" {
   position = Position(Yard {}, Cargo { ..cone(100, 40), density: 1200, slope: 32.0 })
@@ -47,4 +48,40 @@ test "a wall along the edge lets a heap hold more" {
 test "there's no room on a wall, on the apron or off the quay" {
   yard = Yard { walls: [Wall { id: 1, line: Span(90, 40, 110, 40), height: 5.0 }] }
   expect Position(yard, each(cone(100, 40), cone(50, 4), cone(300, 40))).capacity() == 0
+}
+
+type Low = Height where it <= 6.0
+
+test "a limit that the full heap doesn't reach makes no difference to what it holds" (
+  scene: Scene,
+  height: Low,
+) {
+  set_time_limit(2m)
+  var yard = scene.yard()
+  for edit wall in yard.walls { wall.height = height }
+  position = Position(yard, scene.cargo())
+  peak = position.highest_peak
+  reached = position.squares.filter(square => square.drop <= peak)
+
+  // The cargo is a ton to the cubic metre, so these are just over its depth and its load.
+  tenths = max(5, (reached.map(square => square.depth(peak)).max() else 0) / 100 + 1)
+  var others = [Yard { ..yard, load_limit: LoadLimit.units(tenths) }].list()
+  if tenths <= 140 {
+    others.push(Yard { ..yard, stacker_height: Height.units(tenths) })
+    others.push(Yard { ..yard, stacker_height: 30.0 })
+  }
+
+  for i, wall in yard.walls {
+    Span { from, to } = wall.line
+    more = Span(to.x, to.y, 2 * to.x - from.x, 2 * to.y - from.y)
+    if peak > 0 and reached.all(square => not more.is_within(square.spot, 8)) {
+      var longer = copy yard
+      longer.walls[i].line.to = more.to
+      others.push(longer)
+    }
+  }
+
+  for other in others {
+    expect Position(other, scene.cargo()).capacity() == position.capacity()
+  }
 }

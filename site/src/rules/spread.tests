@@ -1,3 +1,5 @@
+import ./ideal { Ideal, Scene }
+
 fn walled(lines: [Span]) -> Yard {
   Yard { walls: lines.map(line => Wall { id: 0, line, height: 4.0 }) }
 }
@@ -66,4 +68,13 @@ test "a wall never shortens a run, or has a square listed twice" (
 test "nothing spreads from a crest that's on a wall or off the quay" {
   expect runs(walled([Span(20, 30, 40, 30)]), Span(30, 30, 30, 30), 9.0).is_empty()
   expect runs(Yard {}, Span(300, 30, 300, 30), 9.0).is_empty()
+}
+
+test "cargo gets to no square sooner than it could by going round the walls" (scene: Scene) {
+  set_time_limit(2m)
+  (yard, crest) = (scene.yard(), scene.cargo().crest)
+  ideal = Ideal(yard, crest)
+  for run in runs(yard, crest, 12.0) {
+    expect run.metres >= ideal.run_to(Point.of(run.spot)) - 0.25
+  }
 }

@@ -1,0 +1,161 @@
+// A slow, plain model of cargo among walls, which has no squares and shares no geometry with the
+// planner. A wall is all that's within half a metre of its line.
+import math { pi }
+import ./cargo { Cargo, Tons }
+import ./geometry { Point, Span }
+import ./samples { cone }
+import ./yard { Wall, Yard }
+
+pub type Near = Int where 22 <= it <= 38
+pub type Line = (Near, Near, Near, Near)
+
+// Chance would seldom end a crest on a wall, or make a cone.
+pub type Tipping = cone | ridge | to_wall | to_walls_end
+
+// Up to three walls and a crest, which are crowded together in the middle of a quay.
+pub data Scene { wall: Line, more: (Line?, Line?), line: Line, tipping: Tipping }
+
+pub fn Scene.yard(self) -> Yard {
+  lines = [some(@wall), @more.0, @more.1].filter_map(line => line)
+  walls = List.filled_by(lines.size, id => Wall { id, line: span(lines[id]), height: 9.0 })
+  Yard { length: 60, width: 60, apron: 0, walls }
+}
+
+pub fn Scene.cargo(self, tons: Tons = 1047) -> Cargo {
+  line = span(@line)
+  to = match @tipping {
+    :cone => line.from
+    :ridge => line.to
+    :to_wall => span(@wall).middle()
+    :to_walls_end => span(@wall).to
+  }
+
+  Cargo { ..cone(0, 0, tons: tons), crest: Span { from: line.from, to } }
+}
+
+fn span(line: Line) -> Span { Span(line.0, line.1, line.2, line.3) }
+
+data Rod { a: Point, b: Point }
+
+fn Rod.at(self, share: F64) -> Point {
+  Point { x: @a.x + (@b.x - @a.x) * share, y: @a.y + (@b.y - @a.y) * share }
+}
+
+fn Rod.foot(self, point: Point) -> Point {
+  (x, y) = (@b.x - @a.x, @b.y - @a.y)
+  if x == 0.0 and y == 0.0 { return @a }
+  @at((((point.x - @a.x) * x + (point.y - @a.y) * y) / (x * x + y * y)).clamp(0.0, 1.0))
+}
+
+fn Rod.is_near(self, point: Point) -> Bool { apart(@foot(point), point) <= 0.5 }
+
+fn Rod.straddles(self, other: Rod) -> Bool { @side(other.a) * @side(other.b) < 0.0 }
+
+fn Rod.side(self, point: Point) -> F64 {
+  (@b.x - @a.x) * (point.y - @a.y) - (@b.y - @a.y) * (point.x - @a.x)
+}
+
+pub fn apart(a: Point, b: Point) -> F64 {
+  ((a.x - b.x) * (a.x - b.x) + (a.y - b.y) * (a.y - b.y)).sqrt()
+}
+
+// A place that cargo can set out from in a straight line, and how far it has run to get there.
+data Source { point: Point, metres: F64 }
+
+pub type Ideal { walls: List<Rod>, sources: List<Source> }
+
+pub fn Ideal.new(yard: Yard, crest: Span) -> Ideal {
+  var ideal = Ideal { walls: joined(yard.walls.map(wall => rod(wall.line))), sources: [] }
+  ideal.sources = ideal.tipping_points(rod(crest)).map(point => Source { point, metres: 0.0 })
+
+  // Cargo can turn at any of 24 posts round each end of a wall.
+  var posts = List<Point>()
+  for end in ideal.walls.flat_map(wall => [wall.a, wall.b]) {
+    for i in 0..24 {
+      angle = F64(i) * pi / 12.0
+      post = Point { x: end.x + 0.505 * angle.cos(), y: end.y + 0.505 * angle.sin() }
+      if ideal.is_open(post) and not posts.has(post) { posts.push(post) }
+    }
+  }
+
+  var waiting = posts.map(point => Source { point, metres: ideal.run_to(point) })
+  loop {
+    waiting.sort_by(source => -source.metres)
+    next = waiting.pop() else return ideal
+    ideal.sources.push(next)
+    for edit other in waiting {
+      metres = next.metres + apart(next.point, other.point)
+      if metres < other.metres and ideal.is_clear(next.point, other.point) { other.metres = metres }
+    }
+  }
+}
+
+fn rod(span: Span) -> Rod { Rod { a: Point.of(span.from), b: Point.of(span.to) } }
+
+// A wall whose last square touches another wall's, if only at a corner, goes on to meet it.
+fn joined(walls: List<Rod>) -> List<Rod> {
+  var joints = List<Rod>()
+  for end in walls.flat_map(wall => [wall.a, wall.b]) {
+    for wall in walls {
+      if squares_round(end).any(square => wall.is_near(square)) and wall.foot(end) != end {
+        joints.push(Rod { a: end, b: wall.foot(end) })
+      }
+    }
+  }
+
+  walls + joints
+}
+
+fn squares_round(point: Point) -> List<Point> {
+  (x, y) = (point.x.round(), point.y.round())
+  List.filled_by(9, i => Point { x: x + F64(i % 3 - 1), y: y + F64(i / 3 - 1) })
+}
+
+// Points along each stretch of the crest that's over open ground, unless that's just a crack.
+fn Ideal.tipping_points(self, crest: Rod) -> List<Point> {
+  count = (apart(crest.a, crest.b) * 200.0).to_int_clamped() + 1
+  var found = List<Point>(), stretch = List<Point>()
+  for i in 0..=count {
+    point = crest.at(F64(i) / F64(count))
+    if @is_open(point) { stretch.push(point) }
+    if i < count and @is_open(point) { continue }
+    if stretch.any(here => @has_square_near(here)) {
+      found.extend(stretch.chunks(20).map(chunk => chunk[0]).list())
+      found.push(stretch[stretch.size - 1])
+    }
+
+    stretch.clear()
+  }
+
+  found
+}
+
+fn Ideal.has_square_near(self, point: Point) -> Bool {
+  squares_round(point).any(square => apart(square, point) <= 1.0 and @is_clear(square, point))
+}
+
+pub fn Ideal.is_open(self, point: Point) -> Bool { not @walls.any(wall => wall.is_near(point)) }
+
+fn Ideal.is_clear(self, a: Point, b: Point) -> Bool {
+  way = Rod { a, b }
+  not @walls.any(wall => {
+    (wall.straddles(way) and way.straddles(wall))
+      or way.is_near(wall.a)
+      or way.is_near(wall.b)
+      or wall.is_near(a)
+      or wall.is_near(b)
+  })
+}
+
+// The shortest way from the crest that crosses no wall, or up to 5 cm more. It's infinite if there
+// isn't one.
+pub fn Ideal.run_to(self, point: Point) -> F64 {
+  var least = F64.infinity()
+  if not @is_open(point) { return least }
+  for source in @sources {
+    metres = source.metres + apart(source.point, point)
+    if metres < least and @is_clear(source.point, point) { least = metres }
+  }
+
+  least
+}
