@@ -93,3 +93,29 @@ test "a ridge that crosses a wall lies on both sides" {
   expect capacity(tab, 0) == ["2,706 t", "Wall 1, 6.0 m high"]
   expect is_covered(tab, 97, 40) and is_covered(tab, 103, 40)
 }
+
+fn ore_behind_a_wall(x: Int, y: Int) -> Plan {
+  ore = Cargo { ..Cargo(2, :ore, monday, Span(x, y, x, y)), tons: 20 }
+  Plan {
+    yard: Yard { walls: [Wall { id: 1, line: Span(108, 10, 108, 40), height: 12.0 }] },
+    cargoes: [salt(Span(100, 40, 100, 40)), ore],
+  }
+}
+
+// The salt runs 18.8 m, the ore's radius is 2.1 m, and the way between their peaks is 23.5 m.
+test "salt that has run round a wall to within the gap of the ore gets a warning" {
+  tab = open_plan_view(ore_behind_a_wall(113, 26))
+  allowed = List.filled_by(
+    14,
+    i => ["Salt and Iron ore: {(1.4 + F64(i) / 10.0).to_fixed(1)} m apart"].list(),
+  )
+  expect allowed.has(warnings(tab))
+  expect to_clear(tab) == [
+    "Iron ore arrives that day too, so one of the heaps has to move.",
+    "Salt arrives that day too, so one of the heaps has to move.",
+  ]
+}
+
+test "ore that's over 5 m from that salt gets none" {
+  expect warnings(open_plan_view(ore_behind_a_wall(115, 23))) == []
+}
