@@ -1,5 +1,6 @@
 import math { pi }
-import ./geometry { Span }
+import ./geometry { Point, Span }
+import ./ideal { Ground, Ideal, Scene, apart }
 import ./samples { cone }
 import ./yard { Wall, Yard }
 
@@ -47,4 +48,37 @@ test "a cargo with no heap is near nothing" {
 test "a heap that covers just one square has a toe on its diagonals too" {
   // Their middles are 3.61 m apart, and each has a radius of 0.98 m.
   expect approach(footprint(50, 40, 1), footprint(53, 42, 1), 164) is not none
+}
+
+// How much nearer than the real heap its marks are, at the least and the most, as seen from places
+// all round it. Two heaps are said to be nearer by the sum of what each one's marks are.
+fn earliness(heap: Stockpile) -> (F64, F64) {
+  ideal = Ideal(heap.position.yard, heap.cargo.crest)
+  ground = Ground(ideal, ideal.reach_for(F64(heap.heaped)))
+  marks =
+    Footprint(heap).marks.map(mark => Point { x: F64(mark.x) / 100.0, y: F64(mark.y) / 100.0 })
+  var errors = List<F64>()
+  for i in 0..60 * 60 {
+    place = Point { x: 8.0 + F64(i % 60) * 0.73, y: 8.0 + F64(i / 60) * 0.73 }
+    real = ground.distance_to(place)
+    if 0.8 <= real <= 6.0 and ideal.is_open(place) {
+      errors.push(real - (marks.map(mark => apart(mark, place)).min() else F64.infinity()))
+    }
+  }
+
+  (errors.min() else 0.0, errors.max() else 0.0)
+}
+
+test "a heap among walls is never marked further off than it is, or over half a metre nearer" (
+  scene: Scene,
+  tons: Few,
+) {
+  set_time_limit(2m)
+  heap = Stockpile(scene.yard(), scene.cargo(tons: tons))
+  if heap.heaped == 0 { return }
+  (least, most) = earliness(heap)
+
+  // Marks are whole centimetres.
+  expect least >= -0.01
+  expect most <= 0.5
 }

@@ -159,3 +159,56 @@ pub fn Ideal.run_to(self, point: Point) -> F64 {
 
   least
 }
+
+// How far a heap of this many cubic metres runs, at 45°. It's added up at nine points to the square
+// metre, in rows that are askew to any wall.
+pub fn Ideal.reach_for(self, cubic_metres: F64) -> F64 {
+  var runs = List<F64>()
+  for row in -80..=80 {
+    for column in -80..=80 {
+      (u, v) = (F64(column) / 3.0, F64(row) / 3.0)
+      point = Point { x: 30.0 + u * 0.5.cos() - v * 0.5.sin(), y: 30.0 + u * 0.5.sin() + v * 0.5.cos() }
+      runs.push(@run_to(point))
+    }
+  }
+
+  var low = 0.0, high = 30.0
+  while high - low > 0.001 {
+    reach = (low + high) / 2.0
+    volume = runs.sum(run => max(0.0, reach - run)) / 9.0
+    if volume < cubic_metres { low = reach } else { high = reach }
+  }
+
+  high
+}
+
+// The ground that cargo covers when it has run this far, and the points where it leans on a wall.
+pub type Ground { ideal: Ideal, reach: F64, leaning: List<Point> }
+
+pub fn Ground.new(ideal: Ideal, reach: F64) -> Ground {
+  var faces = ideal.sources.map(source => source.point)
+  for wall in ideal.walls.filter(wall => wall.a != wall.b) {
+    length = apart(wall.a, wall.b)
+    (x, y) = ((wall.a.y - wall.b.y) / length * 0.501, (wall.b.x - wall.a.x) / length * 0.501)
+    count = (length * 20.0).to_int_clamped() + 1
+    for i in 0..=count {
+      core = wall.at(F64(i) / F64(count))
+      faces.extend([Point { x: core.x + x, y: core.y + y }, Point { x: core.x - x, y: core.y - y }])
+    }
+  }
+
+  Ground { leaning: faces.filter(point => ideal.run_to(point) <= reach), ideal, reach }
+}
+
+// The straight distance to the nearest cargo, which is either at a toe or against a wall.
+pub fn Ground.distance_to(self, point: Point) -> F64 {
+  var least = @leaning.map(face => apart(face, point)).min() else F64.infinity()
+  for source in @ideal.sources {
+    (left, whole) = (@reach - source.metres, apart(source.point, point))
+    if left <= 0.0 or whole - left >= least { continue }
+    toe = if whole <= left { point } else { Rod { a: source.point, b: point }.at(left / whole) }
+    if @ideal.is_clear(source.point, toe) { least = apart(toe, point) }
+  }
+
+  least
+}

@@ -78,3 +78,18 @@ test "cargo gets to no square sooner than it could by going round the walls" (sc
     expect run.metres >= ideal.run_to(Point.of(run.spot)) - 0.25
   }
 }
+
+test "cargo gets to every square as soon as it could by going round the walls" (scene: Scene) {
+  set_time_limit(2m)
+  (yard, crest) = (scene.yard(), scene.cargo().crest)
+  ideal = Ideal(yard, crest)
+  found = Map.of(runs(yard, crest, 12.0), run => (run.spot, run.metres))
+  for x in 10..=50 {
+    for y in 10..=50 {
+      metres = ideal.run_to(Point.of(Spot { x, y }))
+      if metres < 11.99 {
+        expect (found.get(Spot { x, y }) else F64.infinity()) <= metres + 0.000_001
+      }
+    }
+  }
+}
