@@ -1,5 +1,6 @@
 // The quay is divided into squares of one metre, and everything on it stands on those.
 import json { Json }
+import math { pi }
 
 pub const longest_side = 400
 
@@ -8,9 +9,6 @@ pub type Coordinate = Int where 0 <= it <= longest_side
 // The middle of a square, in metres along the berth and back from the water.
 pub data Spot { x: Coordinate, y: Coordinate }
 pub Spot is Json
-
-// The ways from a square to the four that share a side with it.
-pub const steps = [(1, 0), (-1, 0), (0, 1), (0, -1)]
 
 // A rectangle of squares, with its edges included.
 pub data Area { left: Int, top: Int, right: Int, bottom: Int }
@@ -84,21 +82,72 @@ pub fn Point.distance_to(self, other: Point) -> F64 {
   ((@x - other.x) * (@x - other.x) + (@y - other.y) * (@y - other.y)).sqrt()
 }
 
-pub fn Span.nearest_to(self, point: Point) -> Point {
-  start = Point.of(@from)
-  (run_x, run_y) = (F64(@to.x - @from.x), F64(@to.y - @from.y))
-  length_squared = run_x * run_x + run_y * run_y
-  if length_squared == 0.0 { return start }
-  along = (point.x - start.x) * run_x + (point.y - start.y) * run_y
-  share = (along / length_squared).clamp(0.0, 1.0)
-  Point { x: start.x + share * run_x, y: start.y + share * run_y }
+pub fn Point.moved(self, heading: F64, metres: F64) -> Point {
+  Point { x: @x + metres * heading.cos(), y: @y + metres * heading.sin() }
 }
 
-// Whether the way from a to b passes from one side of this line to the other.
-pub fn Span.is_between(self, a: Point, b: Point) -> Bool {
-  (start, end) = (Point.of(@from), Point.of(@to))
-  turn(start, end, a) * turn(start, end, b) < 0.0 and turn(a, b, start) * turn(a, b, end) <= 0.0
+// The square that a point is on, and those that touch it.
+pub fn squares_round(point: Point) -> List<Spot> {
+  (x, y) = (point.x.round().to_int_clamped(), point.y.round().to_int_clamped())
+  var spots = List<Spot>()
+  for row in max(0, y - 1)..=min(longest_side, y + 1) {
+    for column in max(0, x - 1)..=min(longest_side, x + 1) {
+      spots.push(Spot { x: column, y: row })
+    }
+  }
+
+  spots
 }
+
+// A straight line between any two places.
+pub data Segment { from: Point, to: Point }
+
+pub fn Segment.of(span: Span) -> Segment {
+  Segment { from: Point.of(span.from), to: Point.of(span.to) }
+}
+
+pub fn Segment.length(self) -> F64 { @from.distance_to(@to) }
+
+pub fn Segment.heading(self) -> F64 { (@to.y - @from.y).atan2(@to.x - @from.x) }
+
+// The point that's this share of the way along.
+pub fn Segment.at(self, share: F64) -> Point {
+  Point { x: @from.x + share * (@to.x - @from.x), y: @from.y + share * (@to.y - @from.y) }
+}
+
+// Both ends, and enough points between them that no two are more than `spacing` apart.
+pub fn Segment.points(self, spacing: F64) -> List<Point> {
+  steps = max(1, (@length() / spacing).ceil().to_int_clamped())
+  List.filled_by(steps + 1, i => @at(F64(i) / F64(steps)))
+}
+
+pub fn Segment.nearest_to(self, point: Point) -> Point {
+  (run_x, run_y) = (@to.x - @from.x, @to.y - @from.y)
+  length_squared = run_x * run_x + run_y * run_y
+  if length_squared == 0.0 { return @from }
+  along = (point.x - @from.x) * run_x + (point.y - @from.y) * run_y
+  @at((along / length_squared).clamp(0.0, 1.0))
+}
+
+// The sides of a polygon round the line, whose corners are all this far from it. Each of its two
+// round ends has this many sides.
+pub fn Segment.outline(self, radius: F64, sides: Int) -> List<Segment> {
+  var corners = List<Point>()
+  for (end, first) in [(@to, @heading() - pi / 2.0), (@from, @heading() + pi / 2.0)] {
+    for i in 0..=sides {
+      corners.push(end.moved(first + pi * F64(i) / F64(sides), radius))
+    }
+  }
+
+  all = List.filled_by(corners.size, i => Segment {
+    from: corners[i],
+    to: corners[(i + 1) % corners.size],
+  })
+
+  all.filter(side => side.length() > radius / 1_000_000.0)
+}
+
+pub fn Span.nearest_to(self, point: Point) -> Point { Segment.of(self).nearest_to(point) }
 
 // The sign says which side of the line from a to b the point is on.
 pub fn turn(a: Point, b: Point, point: Point) -> F64 {

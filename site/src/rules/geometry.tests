@@ -17,11 +17,3 @@ test "a spot at just the distance is within it" {
   expect wall.is_within(Spot { x: 23, y: 14 }, 10)
   expect not wall.is_within(Spot { x: 23, y: 14 }, 9)
 }
-
-test "a line is between two points only if the way crosses it" {
-  (wall, here) = (Span(10, 10, 20, 10), Point { x: 15.0, y: 5.0 })
-  expect wall.is_between(here, Point { x: 15.0, y: 15.0 })
-  expect wall.is_between(here, Point { x: 25.0, y: 15.0 })
-  expect not wall.is_between(here, Point { x: 26.0, y: 15.0 })
-  expect not wall.is_between(here, Point { x: 15.0, y: 9.0 })
-}

@@ -1,91 +1,123 @@
-// How far cargo has to run from its crest to reach each square. It runs straight where it can, and
+// How far cargo has to run from its crest to reach each place. It runs straight where it can, and
 // otherwise round the end of a wall, so a heap leans on a wall and curls round behind it.
-import ./geometry { Point, Span, Spot }
-import ./grid { Grid }
-import ./yard { Wall, Yard }
+import ./barrier { Barrier, is_clear, open_parts }
+import ./geometry { Area, Point, Segment, Span, Spot, squares_round }
+import ./yard { Yard }
 
 pub data Run { spot: Spot, metres: F64 }
 
-// The last corner that a route turned, and how far it had come by then.
-data Corner { point: Point, metres: F64 }
+// A way to a place: how long it is, and where its last straight leg begins.
+data Route { metres: F64, last_turn: Point }
 
-data Route { spot: Spot, metres: F64, corner: Corner? }
+// A corner of a wall's round end, whose middle is the `hub`, and the shortest way to it.
+data Corner { point: Point, hub: Point, route: Route }
 
-type Search {
-  crest: Span,
+// The ground that's within `radius` metres' run of a crest. The radius only says where to stop, and
+// makes no difference to a run that's inside it.
+pub type Spread {
   radius: F64,
-  walls: List<Wall>,
-  // The shortest run that's known to each square.
-  shortest: Grid<F64>,
-  queue: Heap<Route> = Heap(),
+  area: Area,
+  barriers: List<Barrier>,
+  // The parts of the crest that tip cargo.
+  tips: List<Segment>,
+  // The corners that cargo turns.
+  corners: List<Corner>,
 }
 
 // Lists each square that's within `radius` metres' run of the crest, once, with the nearest first.
-// This is Dijkstra's search, except that a route is measured in straight lines between corners.
 pub fn runs(yard: Yard, crest: Span, radius: F64) -> List<Run> {
-  var search = Search(yard, crest, radius), found = List<Run>()
-  for spot in squares_under(crest) {
-    if spot.x <= yard.length and spot.y <= yard.width { search.offer(search.straight_to(spot)) }
-  }
-
-  while search.queue.pop(is_shorter) is some(route) {
-    if route.metres > search.shortest.at(route.spot.x, route.spot.y) { continue }
-    found.push(Run { spot: route.spot, metres: route.metres })
-
-    // No route is shorter than this, so the square can't be listed again.
-    search.shortest.set(route.spot.x, route.spot.y, -1.0)
-    for (dx, dy) in geometry.steps {
-      (x, y) = (route.spot.x + dx, route.spot.y + dy)
-      if 0 <= x <= yard.length and 0 <= y <= yard.width and search.shortest.at(x, y) >= 0.0 {
-        search.offer(search.extended(route, Spot { x, y }))
-      }
+  spread = Spread(yard, crest, radius)
+  var found = List<Run>()
+  for y in max(0, spread.area.top)..=min(yard.width, spread.area.bottom) {
+    for x in max(0, spread.area.left)..=min(yard.length, spread.area.right) {
+      route = spread.route_to(Point.of(Spot { x, y })) else continue
+      found.push(Run { spot: Spot { x, y }, metres: route.metres })
     }
   }
 
+  found.sort_with((a, b) => a.metres < b.metres)
   found
 }
 
-fn is_shorter(a: Route, b: Route) -> Bool { a.metres < b.metres }
+pub fn Spread.new(yard: Yard, crest: Span, radius: F64) -> Spread {
+  area = crest.bounds().widened(radius.to_int_clamped() + 1)
 
-fn squares_under(crest: Span) -> List<Spot> {
-  bounds = crest.bounds()
-  var spots = List<Spot>()
-  for y in bounds.top..=bounds.bottom {
-    for x in bounds.left..=bounds.right {
-      if crest.is_within(Spot { x, y }, 1) { spots.push(Spot { x, y }) }
+  // A wall that's just outside may be joined to one that's inside.
+  walls = yard.walls.map(wall => wall.line).filter(line => line.bounds().overlaps(area.widened(3)))
+  barriers = barrier.of_walls(walls)
+  tips = open_parts(barriers, Segment.of(crest)).filter(part => has_ground(part, yard, barriers))
+  var spread = Spread { radius, area, barriers, tips, corners: [] }
+  spread.find_corners()
+  spread
+}
+
+// Whether there's a square of the quay within a metre. A crack between walls has none, and so
+// nothing that would limit a heap's height there.
+fn has_ground(part: Segment, yard: Yard, barriers: [Barrier]) -> Bool {
+  quay = Area { left: 0, top: 0, right: yard.length, bottom: yard.width }
+  part.points(1.0).any(point => {
+    squares_round(point).any(spot => {
+      (square, tip) = (Point.of(spot), part.nearest_to(Point.of(spot)))
+      quay.has(spot) and tip.distance_to(square) <= 1.0 and is_clear(barriers, tip, square)
+    })
+  })
+}
+
+// This is Dijkstra's search, from the crest over the walls' corners.
+fn Spread.find_corners(edit self) {
+  var waiting = List<Corner>()
+  for barrier in @barriers {
+    for face in barrier.faces() {
+      point = face.from
+      route = @route_to(point) else Route { metres: F64.infinity(), last_turn: point }
+      waiting.push(Corner { point, hub: barrier.line.nearest_to(point), route })
     }
   }
 
-  spots
+  loop {
+    waiting.sort_with((a, b) => a.route.metres > b.route.metres)
+    next = waiting.pop() else return
+    if next.route.metres > @radius { return }
+    if not next.is_grazed_from(next.route.last_turn) { continue }
+    @corners.push(next)
+    for edit other in waiting {
+      if @route_by(next, other.point, other.route.metres) is some(route) { other.route = route }
+    }
+  }
 }
 
-fn Search.new(yard: Yard, crest: Span, radius: F64) -> Search {
-  area = crest.bounds().widened(radius.to_int_clamped() + 2)
-  walls = yard.walls.filter(wall => wall.line.bounds().overlaps(area))
-  Search { crest, radius, walls, shortest: Grid.filled(area, F64.infinity()) }
-}
-
-fn Search.offer(edit self, route: Route) {
-  spot = route.spot
-  if route.metres > @radius or route.metres >= @shortest.at(spot.x, spot.y) { return }
-  if @walls.any(wall => wall.stands_on(spot)) { return }
-  @shortest.set(spot.x, spot.y, route.metres)
-  @queue.push(route, is_shorter)
-}
-
-fn Search.straight_to(self, spot: Spot) -> Route {
-  point = Point.of(spot)
-  Route { spot, metres: @crest.nearest_to(point).distance_to(point), corner: none }
-}
-
-// Takes a route on to the next square. If a wall hides that from its last corner, it turns here.
-fn Search.extended(self, route: Route, spot: Spot) -> Route {
-  point = Point.of(spot)
-  last = route.corner else Corner { point: @crest.nearest_to(point), metres: 0.0 }
-  if @walls.any(wall => wall.line.is_between(last.point, point)) {
-    corner = Corner { point: Point.of(route.spot), metres: route.metres }
-    return Route { spot, metres: route.metres + 1.0, corner }
+// The shortest way to a point, if there's one within the radius.
+fn Spread.route_to(self, point: Point) -> Route? {
+  var best: Route? = none, limit = @radius, as_the_crow_flies = F64.infinity()
+  for tip in @tips {
+    start = tip.nearest_to(point)
+    metres = start.distance_to(point)
+    as_the_crow_flies = min(as_the_crow_flies, metres)
+    if metres <= limit and is_clear(@barriers, start, point) {
+      (best, limit) = (Route { metres, last_turn: start }, metres)
+    }
   }
 
-  Route { spot, metres: last.metres + last.point.distance_to(point), corner: route.corner }
+  if as_the_crow_flies >= limit { return best }
+  for corner in @corners {
+    if @route_by(corner, point, limit) is some(route) { (best, limit) = (route, route.metres) }
+  }
+
+  best
+}
+
+// The way to a point that turns last at this corner, if there's one that's shorter than the limit.
+fn Spread.route_by(self, corner: Corner, point: Point, limit: F64) -> Route? {
+  if not corner.is_grazed_from(point) { return none }
+  metres = corner.route.metres + corner.point.distance_to(point)
+  if metres >= limit or not is_clear(@barriers, corner.point, point) { return none }
+  Route { metres, last_turn: corner.point }
+}
+
+// A shortest way only grazes a corner that it turns, within 22.5° of the curve of the wall's end.
+// Ruling out the others first saves most of the work.
+fn Corner.is_grazed_from(self, point: Point) -> Bool {
+  (x, y) = (point.x - @point.x, point.y - @point.y)
+  outward = (x * (@point.x - @hub.x) + y * (@point.y - @hub.y)) / barrier.half_thickness
+  outward * outward <= 0.15 * (x * x + y * y)
 }

@@ -1,4 +1,5 @@
 import ./ideal { Ideal, Scene }
+import ./yard { Wall }
 
 fn walled(lines: [Span]) -> Yard {
   Yard { walls: lines.map(line => Wall { id: 0, line, height: 4.0 }) }
@@ -36,18 +37,29 @@ test "cargo goes round a wall, and not through it" {
   expect run_to(found, 33, 30) == 3.0
   expect run_to(found, 34, 30) is none
 
-  // The way turns at the last square that's in sight past the wall's end, (35, 34): √41 + 5 m.
-  expect (run_to(found, 38, 30) else 0.0).is_near(11.40, 0.01)
+  // Two legs of 4.975 m, and 85° of the wall's round end, make 10.69 m. Its flat sides save 2 cm.
+  expect (run_to(found, 38, 30) else 0.0).is_near(10.67, 0.01)
 }
 
 test "no cargo leaks from a closed bay, whatever the angles of its walls" (a: Near, b: Near) {
   bay = walled([Span(a, 15, 45, b), Span(45, b, b, 45), Span(b, 45, 15, a), Span(15, a, a, 15)])
   for run in runs(bay, Span(30, 30, 30, 30), 40.0) {
     expect not bay.walls.any(wall => {
-      wall.stands_on(run.spot)
-        or wall.line.is_between(Point { x: 30.0, y: 30.0 }, Point.of(run.spot))
+      (from, to) = (Point.of(wall.line.from), Point.of(wall.line.to))
+      wall.stands_on(run.spot) or geometry.turn(from, to, Point.of(run.spot)) <= 0.0
     })
   }
+}
+
+test "no cargo slips between walls whose squares touch, but it does past an open square" {
+  (second, is_sealed) = each(
+    (Span(34, 31, 34, 60), true),
+    (Span(35, 31, 35, 60), true),
+    (Span(35, 0, 35, 60), true),
+    (Span(34, 32, 34, 60), false),
+  )
+  found = runs(walled([Span(34, 0, 34, 30), second]), Span(30, 30, 30, 30), 20.0)
+  expect (run_to(found, 38, 30) is none) == is_sealed
 }
 
 test "a wall never shortens a run, or has a square listed twice" (
@@ -68,6 +80,12 @@ test "a wall never shortens a run, or has a square listed twice" (
 test "nothing spreads from a crest that's on a wall or off the quay" {
   expect runs(walled([Span(20, 30, 40, 30)]), Span(30, 30, 30, 30), 9.0).is_empty()
   expect runs(Yard {}, Span(300, 30, 300, 30), 9.0).is_empty()
+}
+
+test "nothing spreads from a crest that runs along inside a wall, or only crosses a crack" {
+  expect runs(walled([Span(10, 30, 50, 31)]), Span(12, 30, 48, 31), 9.0).is_empty()
+  crack = walled([Span(10, 30, 50, 30), Span(10, 30, 50, 34)])
+  expect runs(crack, Span(21, 30, 21, 31), 30.0).is_empty()
 }
 
 test "cargo gets to no square sooner than it could by going round the walls" (scene: Scene) {

@@ -1,0 +1,84 @@
+// The ground that walls take up, exactly and not by squares, and the lines that keep out of it.
+import ./geometry { Point, Segment, Span, squares_round }
+
+pub const half_thickness = 0.5
+
+// A wall's round end is taken as this many flat sides. They're inside the curve, so a way round it
+// is up to 4 cm too short, and never too long.
+pub const sides_of_an_end = 4
+
+// Whatever lies along a wall is kept this far off it, so that rounding can't put it inside.
+const hair = 0.000_000_01
+
+// A point is behind this side if `x * point.x + y * point.y` is less than the offset.
+data Side { x: F64, y: F64, offset: F64 }
+
+pub type Barrier { pub readonly line: Segment, sides: List<Side> }
+
+fn Barrier.new(line: Segment) -> Barrier {
+  sides = line.outline(half_thickness, sides_of_an_end).map(side => {
+    (x, y) = ((side.to.y - side.from.y) / side.length(), (side.from.x - side.to.x) / side.length())
+    Side { x, y, offset: x * side.from.x + y * side.from.y }
+  })
+
+  Barrier { line, sides }
+}
+
+// Cargo doesn't slip between walls whose squares touch, if only at a corner. So a wall that ends
+// next to another goes on to meet it.
+pub fn of_walls(walls: [Span]) -> List<Barrier> {
+  var lines = walls.map(wall => Segment.of(wall))
+  for end in lines.map(line => line.from) + lines.map(line => line.to) {
+    squares = squares_round(end)
+    for wall in walls.filter(wall => squares.any(square => wall.is_within(square, 1))) {
+      joint = Segment { from: end, to: wall.nearest_to(end) }
+      if joint.length() > hair { lines.push(joint) }
+    }
+  }
+
+  lines.map(line => Barrier(line))
+}
+
+// The sides that cargo can lean on, unless another barrier is in the way.
+pub fn Barrier.faces(self) -> List<Segment> {
+  @line.outline(half_thickness + 3.0 * hair, sides_of_an_end)
+}
+
+// The shares of the way at which it goes into the barrier and comes out, if it does.
+fn Barrier.crossing(self, way: Segment, margin: F64) -> (F64, F64)? {
+  if are_far_apart(way.from.x, way.to.x, @line.from.x, @line.to.x) { return none }
+  if are_far_apart(way.from.y, way.to.y, @line.from.y, @line.to.y) { return none }
+  var enters = 0.0, leaves = 1.0
+  for side in @sides {
+    start = side.x * way.from.x + side.y * way.from.y - side.offset - margin
+    end = side.x * way.to.x + side.y * way.to.y - side.offset - margin
+    if start >= 0.0 and end >= 0.0 { return none }
+    if start >= 0.0 { enters = max(enters, start / (start - end)) }
+    if end >= 0.0 { leaves = min(leaves, start / (start - end)) }
+  }
+
+  if enters < leaves { (enters, leaves) } else { none }
+}
+
+// Whether there's more than a metre between the range from a to b and the one from c to d.
+fn are_far_apart(a: F64, b: F64, c: F64, d: F64) -> Bool {
+  min(a, b) > max(c, d) + 1.0 or min(c, d) > max(a, b) + 1.0
+}
+
+pub fn is_clear(barriers: [Barrier], from: Point, to: Point) -> Bool {
+  barriers.all(barrier => barrier.crossing(Segment { from, to }, 0.0) is none)
+}
+
+// The stretches of a line that are over open ground.
+pub fn open_parts(barriers: [Barrier], line: Segment) -> List<Segment> {
+  var crossings = barriers.filter_map(barrier => barrier.crossing(line, hair))
+  crossings.sort_with((a, b) => a.0 < b.0)
+  var parts = List<Segment>(), start = 0.0
+  for (enters, leaves) in crossings {
+    if enters > start { parts.push(Segment { from: line.at(start), to: line.at(enters) }) }
+    start = max(start, leaves)
+  }
+
+  if start < 1.0 { parts.push(Segment { from: line.at(start), to: line.to }) }
+  parts
+}
