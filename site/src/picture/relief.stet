@@ -1,4 +1,5 @@
 // Paints the heaps and the walls, lit by a sun that's low on the left.
+import ../rules/barrier { Barrier, is_clear }
 import ../rules/cargo { Material }
 import ../rules/geometry { Point, Spot }
 import ../rules/grid { Grid }
@@ -38,14 +39,22 @@ data Tile { top_left: Vertex, top_right: Vertex, bottom_left: Vertex, bottom_rig
 pub fn paint_heap(edit frame: Frame, heap: Stockpile, sunk: Int, strains: Map<Spot, F64>? = none) {
   (camera, look) = (frame.camera, look_of(heap.cargo.material))
   vertices = lit(heap.surface(), sunk, strains else Map())
+  barriers = barrier.of_walls(heap.position.yard.walls.map(wall => wall.line))
 
   // Each stick has to reach down to the top of the next, or there would be holes in the slope.
   reach = heap.cargo.gradient() / 1000.0 * 1.6 / (frame.scale * camera.angle.squash)
   for y in vertices.area.top..vertices.area.bottom {
     for x in vertices.area.left..vertices.area.right {
-      tile = tile_at(vertices, x, y) else continue
+      whole = tile_at(x, y, (column, row) => vertices.at(column, row)) else continue
       corner = Point { x: F64(x), y: F64(y) }
+      near = barriers.filter(it => it.line.nearest_to(corner).distance_to(corner) <= 2.0)
       for_each_pixel(camera, corner, point => {
+        tile = if near.is_empty() {
+          whole
+        } else {
+          tile_seen_from(point, x, y, vertices, near) else return
+        }
+
         here = tile.blend(point.x - corner.x, point.y - corner.y)
         if here.height <= 0.0 { return }
         foot = max(0.0, here.height - reach)
@@ -88,10 +97,24 @@ fn rise(before: Int?, here: Int, after: Int?) -> F64 {
   F64((after else here) - (before else here)) / run
 }
 
-// A corner that's inside a wall copies the nearest that isn't, so the heap runs up to the wall.
-fn tile_at(vertices: Grid<Vertex?>, x: Int, y: Int) -> Tile? {
-  (a, b) = (vertices.at(x, y), vertices.at(x + 1, y))
-  (c, d) = (vertices.at(x, y + 1), vertices.at(x + 1, y + 1))
+// A slanting wall can cut a tile in two, and each part has only the vertices on its own side.
+fn tile_seen_from(
+  point: Point,
+  x: Int,
+  y: Int,
+  vertices: Grid<Vertex?>,
+  barriers: [Barrier],
+) -> Tile? {
+  tile_at(x, y, (column, row) => {
+    vertex = try vertices.at(column, row)
+    if is_clear(barriers, point, Point { x: F64(column), y: F64(row) }) { vertex } else { none }
+  })
+}
+
+// A corner that has no vertex copies the nearest that has, so the heap runs up to a wall.
+fn tile_at(x: Int, y: Int, vertex_at: fn(Int, Int) -> Vertex?) -> Tile? {
+  (a, b) = (vertex_at(x, y), vertex_at(x + 1, y))
+  (c, d) = (vertex_at(x, y + 1), vertex_at(x + 1, y + 1))
   tile = Tile {
     top_left: try (a else b else c else d),
     top_right: try (b else a else d else c),

@@ -21,19 +21,20 @@ test "a wall's face is painted as high as the wall is" {
   expect painted_square_metres(picture).is_near(100.0 * (5.0 * 0.8 + 1.1 * 0.74), 20.0)
 }
 
-test "no cargo is painted on ground that it hasn't run to" (scene: Scene) {
+test "beside a wall, cargo is painted where it has run to, and nowhere else" (scene: Scene) {
   set_time_limit(2m)
   heap = Stockpile(scene.yard(), scene.cargo(tons: 300))
   ideal = Ideal(scene.yard(), heap.cargo.crest)
   var picture = Frame(Camera(Yard {}, overhead))
   paint_heap(edit picture, heap, 0)
 
-  // The surface is blended between the squares' middles, so the toe can be a square's diagonal out.
+  // The surface is blended between the squares' middles, so the toe can be a square's diagonal out,
+  // and a crack between two walls may be left bare.
   for square in scene.yard().walls.flat_map(wall => squares_beside(wall)) {
     for_each_pixel(picture.camera, Point.of(square), point => {
-      if is_painted(picture, point) and ideal.is_open(point) {
-        expect ideal.run_to(point) <= F64(heap.peak) / 1000.0 + 1.5
-      }
+      past_toe = ideal.run_to(point) - F64(heap.peak) / 1000.0
+      if ideal.is_open(point) and past_toe > 1.5 { expect not is_painted(picture, point) }
+      if past_toe < -1.5 and scene.yard().walls.size == 1 { expect is_painted(picture, point) }
     })
   }
 }
