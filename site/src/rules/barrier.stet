@@ -44,6 +44,13 @@ pub fn Barrier.faces(self) -> List<Segment> {
   @line.outline(half_thickness + 3.0 * hair, sides_of_an_end)
 }
 
+// Sets a point of a slanting face 2 cm into the wall, so that it can be rounded to centimetres
+// without leaving room behind it. Any other face is on a whole centimetre.
+pub fn Barrier.bedded(self, point: Point) -> Point {
+  if @line.from.x == @line.to.x or @line.from.y == @line.to.y { return point }
+  Segment { from: point, to: @line.nearest_to(point) }.at(0.02 / half_thickness)
+}
+
 // The shares of the way at which it goes into the barrier and comes out, if it does.
 fn Barrier.crossing(self, way: Segment, margin: F64) -> (F64, F64)? {
   if are_far_apart(way.from.x, way.to.x, @line.from.x, @line.to.x) { return none }
@@ -75,7 +82,10 @@ pub fn open_parts(barriers: [Barrier], line: Segment) -> List<Segment> {
   crossings.sort_with((a, b) => a.0 < b.0)
   var parts = List<Segment>(), start = 0.0
   for (enters, leaves) in crossings {
-    if enters > start { parts.push(Segment { from: line.at(start), to: line.at(enters) }) }
+    if enters > start {
+      parts.push(Segment { from: line.at(start), to: line.at(enters) })
+    }
+
     start = max(start, leaves)
   }
 

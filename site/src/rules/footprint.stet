@@ -1,11 +1,14 @@
 // The ground that a heap covers, as marks, and how near two heaps come.
-import ./geometry { Area, Spot }
-import ./grid { Grid }
-import ./stockpile { Column, Stockpile }
+import ./geometry { Area, Point, Spot }
+import ./spread { Spread }
+import ./stockpile { Stockpile }
 
 // The toe is marked about once a metre, and curves out a little between the marks. Setting them
 // this many centimetres further out makes any error a warning too many.
 const allowance = 20
+
+// Among walls, the marks are at most this many metres apart.
+const spacing = 0.25
 
 const compass = [(1, 0), (1, 1), (0, 1), (-1, 1), (-1, 0), (-1, -1), (0, -1), (1, -1)]
 
@@ -13,6 +16,13 @@ const compass = [(1, 0), (1, 1), (0, 1), (-1, 1), (-1, 0), (-1, -1), (0, -1), (1
 pub data Mark { x: Int, y: Int }
 
 pub fn Mark.of(spot: Spot) -> Mark { Mark { x: spot.x * 100, y: spot.y * 100 } }
+
+fn Mark.nearest_to(point: Point) -> Mark {
+  Mark {
+    x: (point.x * 100.0).round().to_int_clamped(),
+    y: (point.y * 100.0).round().to_int_clamped(),
+  }
+}
 
 pub fn Mark.distance_squared(self, other: Mark) -> Int {
   (@x - other.x) * (@x - other.x) + (@y - other.y) * (@y - other.y)
@@ -34,7 +44,7 @@ pub fn Footprint.new(heap: Stockpile) -> Footprint {
   claim every column in heap.columns() { result.marks.has(Mark.of(column.spot)) }
   claim every mark in result.toe { result.marks.has(mark) }
 
-  toe = toe_of(heap)
+  toe = toe_in_the_open(heap) else toe_among_walls(heap)
   marks = heap.columns().map(column => Mark.of(column.spot)) + toe
   Footprint { marks, toe, bounds: bounds_of(marks) }
 }
@@ -51,14 +61,17 @@ fn bounds_of(marks: [Mark]) -> Area {
   }
 }
 
-// Marks where the heap ends, between each covered square and each bare one beside it.
-fn toe_of(heap: Stockpile) -> List<Mark> {
+// Marks where the heap ends, between each covered square and each bare one beside it. This is none
+// if the heap meets a wall, where the squares can't show how far it goes.
+fn toe_in_the_open(heap: Stockpile) -> List<Mark>? {
   surface = heap.surface()
   var toe = List<Mark>()
   for column in heap.columns() {
     middle = Mark.of(column.spot)
     for (dx, dy) in compass {
-      reach = reach_toward(surface, column, dx, dy) else continue
+      next = try surface.at(column.spot.x + dx, column.spot.y + dy)
+      if next > 0 { continue }
+      reach = 100 * column.depth / (column.depth - next) + allowance
       toe.push(Mark { x: middle.x + dx * reach, y: middle.y + dy * reach })
     }
   }
@@ -66,16 +79,25 @@ fn toe_of(heap: Stockpile) -> List<Mark> {
   toe
 }
 
-// How many hundredths of the way to the next square the heap ends, if it does.
-fn reach_toward(surface: Grid<Int?>, column: Column, dx: Int, dy: Int) -> Int? {
-  (x, y) = (column.spot.x, column.spot.y)
-  is_diagonal = dx != 0 and dy != 0
+// Marks the toe from the walls' real shape, and the faces that the heap leans on.
+fn toe_among_walls(heap: Stockpile) -> List<Mark> {
+  radius = heap.reach() + shortfall(heap) + F64(allowance) / 100.0
+  spread = Spread(heap.position.yard, heap.cargo.crest, radius)
+  (spread.toe(spacing) + spread.leaning(spacing)).map(point => Mark.nearest_to(point))
+}
 
-  // A wall's face is half way to its square, and cargo doesn't slip between two that meet at a
-  // corner.
-  next = surface.at(x + dx, y + dy) else return if is_diagonal { none } else { 50 }
-  if next > 0 or (surface.at(x + dx, y) is none and surface.at(x, y + dy) is none) { return none }
-  100 * column.depth / (column.depth - next) + allowance
+// How many metres further the cargo may really run than it does on whole squares. Those can give it
+// too much room beside a slanting wall, and they make a heap of under a metre too narrow.
+fn shortfall(heap: Stockpile) -> F64 {
+  var ground = 0.0, litres_over = 0.0
+  for column in heap.columns() {
+    var share = 1.0
+    for wall in heap.position.yard.walls { share *= wall.ground_for(column.spot) }
+    ground += share
+    litres_over += F64(column.depth) * (1.0 - share)
+  }
+
+  max(0.0, litres_over / ground / heap.cargo.gradient()) + 0.25 * max(0.0, 1.0 - heap.reach())
 }
 
 // The shortest way from one heap to another.

@@ -50,23 +50,26 @@ test "a heap that covers just one square has a toe on its diagonals too" {
   expect approach(footprint(50, 40, 1), footprint(53, 42, 1), 164) is not none
 }
 
-// How much nearer than the real heap its marks are, at the least and the most, as seen from places
-// all round it. Two heaps are said to be nearer by the sum of what each one's marks are.
+// How much nearer than the cargo its marks are, at the least and the most, as seen from places all
+// round it. Two heaps are said to be nearer by the sum of what each one's marks are. The least is
+// for the real heap, and the most for the one that's drawn if that's larger.
 fn earliness(heap: Stockpile) -> (F64, F64) {
   ideal = Ideal(heap.position.yard, heap.cargo.crest)
-  ground = Ground(ideal, ideal.reach_for(F64(heap.heaped)))
+  reach = ideal.reach_for(F64(heap.heaped))
+  (real, larger) = (Ground(ideal, reach), Ground(ideal, max(reach, F64(heap.peak) / 1000.0)))
   marks =
     Footprint(heap).marks.map(mark => Point { x: F64(mark.x) / 100.0, y: F64(mark.y) / 100.0 })
-  var errors = List<F64>()
+  var least = F64.infinity(), most = 0.0
   for i in 0..60 * 60 {
     place = Point { x: 8.0 + F64(i % 60) * 0.73, y: 8.0 + F64(i / 60) * 0.73 }
-    real = ground.distance_to(place)
-    if 0.8 <= real <= 6.0 and ideal.is_open(place) {
-      errors.push(real - (marks.map(mark => apart(mark, place)).min() else F64.infinity()))
+    distance = larger.distance_to(place)
+    if 0.8 <= distance <= 6.0 and ideal.is_open(place) {
+      marked = marks.map(mark => apart(mark, place)).min() else F64.infinity()
+      (least, most) = (min(least, real.distance_to(place) - marked), max(most, distance - marked))
     }
   }
 
-  (errors.min() else 0.0, errors.max() else 0.0)
+  (least, most)
 }
 
 test "a heap among walls is never marked further off than it is, or over half a metre nearer" (
@@ -80,5 +83,46 @@ test "a heap among walls is never marked further off than it is, or over half a 
 
   // Marks are whole centimetres.
   expect least >= -0.01
-  expect most <= 0.5
+  expect most <= 0.5 or fills_a_crack(heap)
+}
+
+// Where just one square fits between two walls, the squares can't tell how much room there is.
+fn fills_a_crack(heap: Stockpile) -> Bool {
+  surface = heap.surface()
+  heap.columns().any(column => {
+    Spot { x, y } = column.spot
+    [(1, 0), (0, 1)].any(((dx, dy)) => {
+      surface.at(x + dx, y + dy) is none and surface.at(x - dx, y - dy) is none
+    })
+  })
+}
+
+fn walled(lines: [Span]) -> Yard {
+  Yard { walls: List.filled_by(lines.size, id => Wall { id, line: lines[id], height: 20.0 }) }
+}
+
+test "that holds in a slanting passage, where whole squares have too much room or too little" {
+  set_time_limit(2m)
+  (first, second) = each(
+    (Span(15, 15, 45, 45), Span(18, 15, 48, 45)),
+    (Span(15, 15, 45, 45), Span(21, 15, 51, 45)),
+    (Span(10, 19, 50, 39), Span(10, 22, 50, 42)),
+  )
+  (least, most) = earliness(Stockpile(walled([first, second]), cone(32, 31, tons: 130)))
+  expect least >= -0.01 and most <= 0.5
+}
+
+test "heaps that lean on the two sides of a wall are a metre apart, whatever its angle" {
+  (x, y) = each((30, 1), (30, 7), (30, 15), (20, 20), (-9, 25), (1, 25))
+  yard = walled([Span(60 - x, 40 - y, 60 + x, 40 + y)])
+  (dx, dy) = if x > y { (0, 3) } else { (3, 0) }
+  (a, b) = (footprint(60 - dx, 40 - dy, 300, yard), footprint(60 + dx, 40 + dy, 300, yard))
+  expect 90 <= (approach(a, b, 200)?.centimetres() else 200) <= 100
+}
+
+test "with a gap of a metre, cargoes can share walls that run along or across the quay" {
+  yard = walled([Span(60, 20, 60, 40), Span(60, 40, 60, 60), Span(40, 61, 80, 61)])
+  (a, b) = (footprint(57, 50, 1500, yard), footprint(63, 50, 1500, yard))
+  expect approach(a, b, 110)?.centimetres() == 100
+  expect approach(a, b, 100) is none
 }

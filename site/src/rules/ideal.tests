@@ -167,7 +167,11 @@ pub fn Ideal.reach_for(self, cubic_metres: F64) -> F64 {
   for row in -80..=80 {
     for column in -80..=80 {
       (u, v) = (F64(column) / 3.0, F64(row) / 3.0)
-      point = Point { x: 30.0 + u * 0.5.cos() - v * 0.5.sin(), y: 30.0 + u * 0.5.sin() + v * 0.5.cos() }
+      point = Point {
+        x: 30.0 + u * 0.5.cos() - v * 0.5.sin(),
+        y: 30.0 + u * 0.5.sin() + v * 0.5.cos(),
+      }
+
       runs.push(@run_to(point))
     }
   }

@@ -1,5 +1,6 @@
 // How far cargo has to run from its crest to reach each place. It runs straight where it can, and
 // otherwise round the end of a wall, so a heap leans on a wall and curls round behind it.
+import math { pi }
 import ./barrier { Barrier, is_clear, open_parts }
 import ./geometry { Area, Point, Segment, Span, Spot, squares_round }
 import ./yard { Yard }
@@ -120,4 +121,61 @@ fn Corner.is_grazed_from(self, point: Point) -> Bool {
   (x, y) = (point.x - @point.x, point.y - @point.y)
   outward = (x * (@point.x - @hub.x) + y * (@point.y - @hub.y)) / barrier.half_thickness
   outward * outward <= 0.15 * (x * x + y * y)
+}
+
+// Points all along the toe, where the cargo has run its full radius, at most `spacing` apart.
+pub fn Spread.toe(self, spacing: F64) -> List<Point> {
+  var points = @tips.flat_map(tip => points_round(tip, @radius - 0.001, spacing))
+  for corner in @corners {
+    left = @radius - 0.001 - corner.route.metres
+    if left <= 0.0 { continue }
+    circle = points_round(Segment { from: corner.point, to: corner.point }, left, spacing)
+    points.append(circle.filter(point => corner.is_grazed_from(point)))
+  }
+
+  // The others are behind a wall, or are buried by cargo that has come a shorter way.
+  points.filter(point => @route_to(point) is some(route) and route.metres > @radius - 0.002)
+}
+
+fn points_round(line: Segment, radius: F64, spacing: F64) -> List<Point> {
+  sides = line.outline(radius, (pi * radius / spacing).ceil().to_int_clamped())
+  sides.flat_map(side => side.points(spacing)[1..].list())
+}
+
+// The stretches of the walls' faces that the cargo leans on, as points at most `spacing` apart.
+pub fn Spread.leaning(self, spacing: F64) -> List<Point> {
+  var found = List<Point>()
+  for barrier in @barriers {
+    for face in barrier.faces().flat_map(face => open_parts(@barriers, face)) {
+      found.append(@reached_along(face, spacing).map(point => barrier.bedded(point)))
+    }
+  }
+
+  found
+}
+
+// Each point of a line that the cargo reaches, and the very last between that and one it doesn't.
+fn Spread.reached_along(self, line: Segment, spacing: F64) -> List<Point> {
+  points = line.points(spacing)
+  is_reached = points.map(point => @route_to(point) is not none)
+  var found = List<Point>()
+  for i, point in points {
+    if not is_reached[i] { continue }
+    found.push(point)
+    for j in [i - 1, i + 1] {
+      if is_reached.get(j) == false { found.push(@last_reached(point, points[j])) }
+    }
+  }
+
+  found
+}
+
+fn Spread.last_reached(self, inside: Point, outside: Point) -> Point {
+  var way = Segment { from: inside, to: outside }
+  while way.length() > 0.01 {
+    middle = way.at(0.5)
+    if @route_to(middle) is none { way.to = middle } else { way.from = middle }
+  }
+
+  way.to
 }

@@ -52,6 +52,9 @@ pub fn Stockpile.height(self) -> Int {
   @position.squares.map(square => square.depth(@peak)).max() else 0
 }
 
+// How many metres the cargo runs from its crest to its toe.
+pub fn Stockpile.reach(self) -> F64 { F64(@peak) / @cargo.gradient() }
+
 // The load under the heap's highest point, in g/m².
 pub fn Stockpile.greatest_load(self) -> Int { @height() * @cargo.density }
 

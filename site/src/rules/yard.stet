@@ -3,7 +3,8 @@
 // Depths are whole millimetres. On a square metre, a millimetre is a litre, so a depth times a
 // density in kg/m³ is both the square's weight in grams and its load in g/m², with no rounding.
 import json { Json }
-import ./geometry { Span, Spot, longest_side }
+import ./barrier { half_thickness }
+import ./geometry { Point, Span, Spot, longest_side }
 
 pub const grams_per_ton = 1_000_000
 
@@ -26,6 +27,17 @@ pub fn Wall.stands_on(self, spot: Spot) -> Bool { @line.is_within(spot, 1) }
 
 // Whether cargo on this square would lean on the wall.
 pub fn Wall.is_beside(self, spot: Spot) -> Bool { @line.is_within(spot, 3) }
+
+// How many square metres an open square really stands for. A slanting wall takes whole squares, so
+// the last square before it has from a half to one and a half metres of ground, up to its face.
+pub fn Wall.ground_for(self, spot: Spot) -> F64 {
+  if not @is_beside(spot) { return 1.0 }
+  core = @line.nearest_to(Point.of(spot))
+  if core == Point.of(@line.from) or core == Point.of(@line.to) { return 1.0 }
+  steps = max((@line.to.x - @line.from.x).abs(), (@line.to.y - @line.from.y).abs())
+  to_face = (core.distance_to(Point.of(spot)) - half_thickness) * @line.length() / F64(steps)
+  if to_face < 1.0 { 0.5 + to_face } else { 1.0 }
+}
 
 // A rectangle of weaker ground, such as a suspended deck or a culvert.
 pub data Patch { key id: Int, diagonal: Span, limit: LoadLimit }
