@@ -3,6 +3,7 @@ import ./geometry { Point, Span }
 import ./ideal { Ground, Ideal, Scene, apart }
 import ./samples { cone }
 import ./yard { Wall, Yard }
+import ./cargo
 
 fn footprint(x: Int, y: Int, tons: Int, yard: Yard = Yard { width: 100 }) -> Footprint {
   Footprint(Stockpile(yard, cone(x, y, tons: tons)))
@@ -125,4 +126,11 @@ test "with a gap of a metre, cargoes can share walls that run along or across th
   (a, b) = (footprint(57, 50, 1500, yard), footprint(63, 50, 1500, yard))
   expect approach(a, b, 110)?.centimetres() == 100
   expect approach(a, b, 100) is none
+}
+
+test "a ridge that's too thin to cover the squares under it is marked all along" {
+  ridge = Footprint(
+    Stockpile(Yard {}, cargo.Cargo { ..cone(0, 0, tons: 4), crest: Span(50, 40, 150, 41) })
+  )
+  expect approach(ridge, footprint(100, 40, 30), 100)?.is_touching() == true
 }
