@@ -7,7 +7,10 @@ import ./stockpile { Stockpile }
 // this many centimetres further out makes any error a warning too many.
 const allowance = 20
 
-// Among walls, the marks are at most this many metres apart.
+// A heap that runs fewer metres than this can lie between the squares' middles.
+const least_reach_for_squares = 0.8
+
+// The marks of an exact toe are at most this many metres apart.
 const spacing = 0.25
 
 const compass = [(1, 0), (1, 1), (0, 1), (-1, 1), (-1, 0), (-1, -1), (0, -1), (1, -1)]
@@ -44,7 +47,7 @@ pub fn Footprint.new(heap: Stockpile) -> Footprint {
   claim every column in heap.columns() { result.marks.has(Mark.of(column.spot)) }
   claim every mark in result.toe { result.marks.has(mark) }
 
-  toe = toe_in_the_open(heap) else toe_among_walls(heap)
+  toe = toe_by_squares(heap) else exact_toe(heap)
   marks = heap.columns().map(column => Mark.of(column.spot)) + toe
   Footprint { marks, toe, bounds: bounds_of(marks) }
 }
@@ -62,8 +65,9 @@ fn bounds_of(marks: [Mark]) -> Area {
 }
 
 // Marks where the heap ends, between each covered square and each bare one beside it. This is none
-// if the heap meets a wall, where the squares can't show how far it goes.
-fn toe_in_the_open(heap: Stockpile) -> List<Mark>? {
+// if the squares can't show how far it goes, because it's tiny or it meets a wall.
+fn toe_by_squares(heap: Stockpile) -> List<Mark>? {
+  if 0.0 < heap.reach() < least_reach_for_squares { return none }
   surface = heap.surface()
   var toe = List<Mark>()
   for column in heap.columns() {
@@ -79,8 +83,8 @@ fn toe_in_the_open(heap: Stockpile) -> List<Mark>? {
   toe
 }
 
-// Marks the toe from the walls' real shape, and the faces that the heap leans on.
-fn toe_among_walls(heap: Stockpile) -> List<Mark> {
+// Marks the toe without going by squares, and the faces of any walls that the heap leans on.
+fn exact_toe(heap: Stockpile) -> List<Mark> {
   radius = heap.reach() + shortfall(heap) + F64(allowance) / 100.0
   spread = Spread(heap.position.yard, heap.cargo.crest, radius)
   (spread.toe(spacing) + spread.leaning(spacing)).map(point => Mark.nearest_to(point))
