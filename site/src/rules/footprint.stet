@@ -85,23 +85,24 @@ fn toe_by_squares(heap: Stockpile) -> List<Mark>? {
 
 // Marks the toe without going by squares, and the faces of any walls that the heap leans on.
 fn exact_toe(heap: Stockpile) -> List<Mark> {
-  radius = heap.reach() + shortfall(heap) + F64(allowance) / 100.0
+  radius = real_reach(heap) + F64(allowance) / 100.0
   spread = Spread(heap.position.yard, heap.cargo.crest, radius)
   (spread.toe(spacing) + spread.leaning(spacing)).map(point => Mark.nearest_to(point))
 }
 
-// How many metres further the cargo may really run than it does on whole squares. Those can give it
-// too much room beside a slanting wall, and they make a heap of under a metre too narrow.
-fn shortfall(heap: Stockpile) -> F64 {
-  var ground = 0.0, litres_over = 0.0
-  for column in heap.columns() {
-    var share = 1.0
-    for wall in heap.position.yard.walls { share *= wall.ground_for(column.spot) }
-    ground += share
-    litres_over += F64(column.depth) * (1.0 - share)
+// How far the cargo may really run, which is never less than it does on whole squares. Those can
+// give it too much room beside a slanting wall, and they make a heap of under a metre too narrow.
+fn real_reach(heap: Stockpile) -> F64 {
+  (position, gradient) = (heap.position, heap.cargo.gradient())
+  near = position.squares.filter(square => F64(square.drop - heap.peak) < gradient)
+  areas = near.map(square => (square, position.yard.ground_for(square.spot)))
+  litres = F64(position.litres(heap.peak))
+  var peak = heap.peak
+  while areas.sum(((square, area)) => F64(square.depth(peak)) * area) < litres {
+    peak += (0.02 * gradient).to_int_clamped()
   }
 
-  max(0.0, litres_over / ground / heap.cargo.gradient()) + 0.25 * max(0.0, 1.0 - heap.reach())
+  F64(peak) / gradient + 0.25 * max(0.0, 1.0 - heap.reach())
 }
 
 // The shortest way from one heap to another.

@@ -125,21 +125,30 @@ fn Corner.is_grazed_from(self, point: Point) -> Bool {
 
 // Points all along the toe, where the cargo has run its full radius, at most `spacing` apart.
 pub fn Spread.toe(self, spacing: F64) -> List<Point> {
-  var points = @tips.flat_map(tip => points_round(tip, @radius - 0.001, spacing))
-  for corner in @corners {
-    left = @radius - 0.001 - corner.route.metres
-    if left <= 0.0 { continue }
-    circle = points_round(Segment { from: corner.point, to: corner.point }, left, spacing)
-    points.append(circle.filter(point => corner.is_grazed_from(point)))
+  // It's just inside the radius, so that rounding can't put it out of reach.
+  reach = @radius - 0.001
+  var points = List<Point>()
+  for tip in @tips {
+    for side in tip.outline(reach, (pi * reach / spacing).ceil().to_int_clamped()) {
+      points.extend(side.points(spacing)[1..])
+    }
   }
 
-  // The others are behind a wall, or are buried by cargo that has come a shorter way.
-  points.filter(point => @route_to(point) is some(route) and route.metres > @radius - 0.002)
+  for corner in @corners {
+    fan = corner.fan(reach - corner.route.metres, spacing)
+    points.append(fan.filter(point => @route_by(corner, point, @radius) is not none))
+  }
+
+  // The rest are behind a wall, or are buried by cargo that has come a shorter way.
+  points.filter(point => @route_to(point) is some(route) and route.metres > reach - 0.001)
 }
 
-fn points_round(line: Segment, radius: F64, spacing: F64) -> List<Point> {
-  sides = line.outline(radius, (pi * radius / spacing).ceil().to_int_clamped())
-  sides.flat_map(side => side.points(spacing)[1..].list())
+// Points that are this many metres on from a corner, at which a way turns by 45° at most.
+fn Corner.fan(self, metres: F64, spacing: F64) -> List<Point> {
+  if metres <= 0.0 { return [] }
+  first = Segment { from: @route.last_turn, to: @point }.heading() - pi / 4.0
+  steps = (metres * pi / 2.0 / spacing).ceil().to_int_clamped()
+  List.filled_by(steps + 1, i => @point.moved(first + pi / 2.0 * F64(i) / F64(steps), metres))
 }
 
 // The stretches of the walls' faces that the cargo leans on, as points at most `spacing` apart.

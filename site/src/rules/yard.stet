@@ -28,17 +28,6 @@ pub fn Wall.stands_on(self, spot: Spot) -> Bool { @line.is_within(spot, 1) }
 // Whether cargo on this square would lean on the wall.
 pub fn Wall.is_beside(self, spot: Spot) -> Bool { @line.is_within(spot, 3) }
 
-// How many square metres an open square really stands for. A slanting wall takes whole squares, so
-// the last square before it has from a half to one and a half metres of ground, up to its face.
-pub fn Wall.ground_for(self, spot: Spot) -> F64 {
-  if not @is_beside(spot) { return 1.0 }
-  core = @line.nearest_to(Point.of(spot))
-  if core == Point.of(@line.from) or core == Point.of(@line.to) { return 1.0 }
-  steps = max((@line.to.x - @line.from.x).abs(), (@line.to.y - @line.from.y).abs())
-  to_face = (core.distance_to(Point.of(spot)) - half_thickness) * @line.length() / F64(steps)
-  if to_face < 1.0 { 0.5 + to_face } else { 1.0 }
-}
-
 // A rectangle of weaker ground, such as a suspended deck or a culvert.
 pub data Patch { key id: Int, diagonal: Span, limit: LoadLimit }
 pub Patch is Json
@@ -62,6 +51,22 @@ pub Yard is Json
 // Whether cargo may lie here. It has to come down to nothing at the apron and the quay's edges.
 pub fn Yard.is_for_storage(self, spot: Spot) -> Bool {
   0 < spot.x < @length and @apron < spot.y < @width
+}
+
+// How many square metres an open square really stands for. A slanting wall takes whole squares, so
+// the last square before it has from a half to one and a half metres of ground, up to its face.
+pub fn Yard.ground_for(self, spot: Spot) -> F64 {
+  var area = 1.0
+  for wall in @walls {
+    if not wall.is_beside(spot) { continue }
+    (line, core) = (wall.line, wall.line.nearest_to(Point.of(spot)))
+    if core == Point.of(line.from) or core == Point.of(line.to) { continue }
+    steps = max((line.to.x - line.from.x).abs(), (line.to.y - line.from.y).abs())
+    to_face = (core.distance_to(Point.of(spot)) - half_thickness) * line.length() / F64(steps)
+    if to_face < 1.0 { area *= 0.5 + to_face }
+  }
+
+  area
 }
 
 // The most that the ground bears here, in g/m². Where patches overlap, the weakest counts.

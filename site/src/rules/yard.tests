@@ -50,3 +50,12 @@ test "every square next to a wall's own counts as beside it" (line: Span) {
     }
   }
 }
+
+test "a square beside a slanting wall stands for the ground up to its face" {
+  slanting = Yard { walls: [Wall { id: 1, line: Span(20, 20, 40, 40), height: 4.0 }] }
+
+  // Along its row, the face is √2/2 from the wall's line, and the square's far side is 1.5 m.
+  expect slanting.ground_for(Spot { x: 31, y: 30 }).is_near(0.793, 0.001)
+  expect slanting.ground_for(Spot { x: 32, y: 30 }) == 1.0
+  expect yard.ground_for(Spot { x: 101, y: each(19, 30, 39) }) == 1.0
+}
