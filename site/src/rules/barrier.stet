@@ -1,5 +1,5 @@
 // The ground that walls take up, exactly and not by squares, and the lines that keep out of it.
-import ./geometry { Point, Segment, Span, squares_round }
+import ./geometry { Point, Segment, Span, squares_round, turn }
 
 pub const half_thickness = 0.5
 
@@ -76,9 +76,31 @@ pub fn is_clear(barriers: [Barrier], from: Point, to: Point) -> Bool {
   barriers.all(barrier => barrier.crossing(Segment { from, to }, 0.0) is none)
 }
 
-// The stretches of a line that are over open ground.
+// The stretches of a line that are outside every barrier.
 pub fn open_parts(barriers: [Barrier], line: Segment) -> List<Segment> {
-  var crossings = barriers.filter_map(barrier => barrier.crossing(line, hair))
+  without(line, barriers.filter_map(barrier => barrier.crossing(line, hair)))
+}
+
+// The stretches of a crest that are over open ground. A crest could slip a long way between a round
+// end and its flat sides, so this keeps out of the whole curve.
+pub fn off_walls(barriers: [Barrier], crest: Segment) -> List<Segment> {
+  hubs = barriers.flat_map(barrier => [barrier.line.from, barrier.line.to])
+  parts = without(crest, hubs.filter_map(hub => crossing_round(hub, crest)))
+  parts.flat_map(part => open_parts(barriers, part))
+}
+
+fn crossing_round(hub: Point, way: Segment) -> (F64, F64)? {
+  length = way.length()
+  if length == 0.0 or way.nearest_to(hub).distance_to(hub) >= half_thickness { return none }
+  (run_x, run_y) = (way.to.x - way.from.x, way.to.y - way.from.y)
+  along = ((hub.x - way.from.x) * run_x + (hub.y - way.from.y) * run_y) / length
+  aside = turn(way.from, way.to, hub) / length
+  half_chord = (half_thickness * half_thickness - aside * aside).sqrt()
+  ((along - half_chord) / length, (along + half_chord) / length)
+}
+
+// What's left of a line when each of these ranges of shares has been cut out.
+fn without(line: Segment, take crossings: List<(F64, F64)>) -> List<Segment> {
   crossings.sort_with((a, b) => a.0 < b.0)
   var parts = List<Segment>(), start = 0.0
   for (enters, leaves) in crossings {

@@ -1,7 +1,7 @@
 // How far cargo has to run from its crest to reach each place. It runs straight where it can, and
 // otherwise round the end of a wall, so a heap leans on a wall and curls round behind it.
 import math { pi }
-import ./barrier { Barrier, is_clear, open_parts }
+import ./barrier { Barrier, is_clear, off_walls, open_parts }
 import ./geometry { Area, Point, Segment, Span, Spot, squares_round }
 import ./yard { Yard }
 
@@ -46,7 +46,7 @@ pub fn Spread.new(yard: Yard, crest: Span, radius: F64) -> Spread {
   // A wall that's just outside may be joined to one that's inside.
   walls = yard.walls.map(wall => wall.line).filter(line => line.bounds().overlaps(area.widened(3)))
   barriers = barrier.of_walls(walls)
-  tips = open_parts(barriers, Segment.of(crest)).filter(part => has_ground(part, yard, barriers))
+  tips = off_walls(barriers, Segment.of(crest)).filter(part => has_ground(part, yard, barriers))
   var spread = Spread { radius, area, barriers, tips, corners: [] }
   spread.find_corners()
   spread

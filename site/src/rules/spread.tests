@@ -88,6 +88,15 @@ test "nothing spreads from a crest that runs along inside a wall, or only crosse
   expect runs(crack, Span(21, 30, 21, 31), 30.0).is_empty()
 }
 
+test "a crest that grazes a wall's round end tips nothing there" {
+  yard = walled([Span(27, 23, 22, 26), Span(23, 26, 22, 23)])
+  crest = Span(24, 27, 22, 26)
+
+  // The crest passes 0.447 m from (23, 26), and comes to its curve 1.118 m from (24, 27).
+  tips = Spread(yard, crest, 9.0).tips
+  expect tips.size == 1 and tips[0].length().is_near(1.118, 0.001)
+}
+
 test "cargo gets to no square sooner than it could by going round the walls" (scene: Scene) {
   set_time_limit(2m)
   (yard, crest) = (scene.yard(), scene.cargo().crest)
