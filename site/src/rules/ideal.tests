@@ -113,14 +113,14 @@ fn squares_round(point: Point) -> List<Point> {
 
 // Points along each stretch of the crest that's over open ground, unless that's just a crack.
 fn Ideal.tipping_points(self, crest: Rod) -> List<Point> {
-  count = (apart(crest.a, crest.b) * 200.0).to_int_clamped() + 1
+  count = (apart(crest.a, crest.b) * 1000.0).to_int_clamped() + 1
   var found = List<Point>(), stretch = List<Point>()
   for i in 0..=count {
     point = crest.at(F64(i) / F64(count))
     if @is_open(point) { stretch.push(point) }
     if i < count and @is_open(point) { continue }
     if stretch.any(here => @has_square_near(here)) {
-      found.extend(stretch.chunks(20).map(chunk => chunk[0]).list())
+      found.extend(stretch.chunks(100).map(chunk => chunk[0]).list())
       found.push(stretch[stretch.size - 1])
     }
 
@@ -131,7 +131,7 @@ fn Ideal.tipping_points(self, crest: Rod) -> List<Point> {
 }
 
 fn Ideal.has_square_near(self, point: Point) -> Bool {
-  squares_round(point).any(square => apart(square, point) <= 1.0 and @is_clear(square, point))
+  squares_round(point).any(square => apart(square, point) <= 1.45 and @is_clear(square, point))
 }
 
 pub fn Ideal.is_open(self, point: Point) -> Bool { not @walls.any(wall => wall.is_near(point)) }

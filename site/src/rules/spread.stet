@@ -5,6 +5,9 @@ import ./barrier { Barrier, is_clear, off_walls, open_parts }
 import ./geometry { Area, Point, Segment, Span, Spot, squares_round }
 import ./yard { Yard }
 
+// This many metres is just over a square's diagonal.
+const nearby = 1.45
+
 pub data Run { spot: Spot, metres: F64 }
 
 // A way to a place: how long it is, and where its last straight leg begins.
@@ -52,14 +55,14 @@ pub fn Spread.new(yard: Yard, crest: Span, radius: F64) -> Spread {
   spread
 }
 
-// Whether there's a square of the quay within a metre. A crack between walls has none, and so
+// Whether a square of the quay is in sight nearby. A crack between walls may have none, and so
 // nothing that would limit a heap's height there.
 fn has_ground(part: Segment, yard: Yard, barriers: [Barrier]) -> Bool {
   quay = Area { left: 0, top: 0, right: yard.length, bottom: yard.width }
-  part.points(1.0).any(point => {
+  part.points(0.1).any(point => {
     squares_round(point).any(spot => {
       (square, tip) = (Point.of(spot), part.nearest_to(Point.of(spot)))
-      quay.has(spot) and tip.distance_to(square) <= 1.0 and is_clear(barriers, tip, square)
+      quay.has(spot) and tip.distance_to(square) <= nearby and is_clear(barriers, tip, square)
     })
   })
 }

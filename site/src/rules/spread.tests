@@ -88,6 +88,11 @@ test "nothing spreads from a crest that runs along inside a wall, or only crosse
   expect runs(crack, Span(21, 30, 21, 31), 30.0).is_empty()
 }
 
+test "a crest tips between two walls that are about a metre apart" {
+  found = runs(walled([Span(22, 24, 33, 25), Span(32, 28, 24, 22)]), Span(24, 37, 32, 22), 9.0)
+  expect (run_to(found, 31, 26) else 0.0).is_near(1.0, 0.001)
+}
+
 test "a crest that grazes a wall's round end tips nothing there" {
   yard = walled([Span(27, 23, 22, 26), Span(23, 26, 22, 23)])
   crest = Span(24, 27, 22, 26)
