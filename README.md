@@ -26,23 +26,30 @@ The quay is divided into squares of one metre, and depths are whole millimetres.
 - Proved: the two add up to the tonnage, for each cargo and in all. No ton is turned away until the position is full, and any that are get a warning. The heap's squares weigh at least what it's said to hold, and wouldn't if it were a millimetre lower.
 - Only tested: the heap's shape, which is how far cargo runs to each square, and that no square is counted twice or left out. Large cones and ridges match their formulas to 0.05%.
 
-**Different cargoes on the quay on the same day never come within the gap without a warning.**
+**No cargo gets through a wall.** It lies behind one only where it has run round the wall's end, or where its crest goes on over open ground on that side. The part of a crest that's on a wall tips nothing.
+- Only tested: the squares and the picture are compared with a slow model that has no squares, among up to three walls at any angle.
+
+**Different cargoes on the quay on the same day never come within the gap without a warning.** A wall between them doesn't excuse the gap, which is measured straight through it. To let cargoes share a wall that runs along or across the quay, set the gap to 1 m.
 - Proved: two cargoes get a warning if they share a day and any marks of their footprints are closer than the gap, and no other pair is listed as clashing. The marks include the middle of every covered square.
-- Only tested: the marks along a heap's toe, and the distance that's shown. The toe is marked about 0.2 m too far out, so a warning can come about half a metre early.
+- Only tested: the marks along a heap's toe, and the distance that's shown. They're compared with the same model, also where cargo has run round a wall. A warning is never late, and the distance shown is never more than the real one.
+- **How early a warning can come:** each toe is marked about 0.2 m too far out, so it's usually about half a metre, and at most a metre, behind a wall too. The exception is a heap between slanting walls with under about 5 m of ground between them. Whole squares can leave it too little room there, so it's drawn longer than it is, and the warning goes by the longer heap. In a passage under 2 m wide, that can be a metre or more further.
 
 **A heap's stated capacity respects wall height and the ground's load limit.**
 - Proved: up to its capacity, no square of a heap is above a wall that it's beside or the stacker, or over the load limit of the quay or a patch, or on the apron or an edge. The capacity is the most whole tons for which that holds.
 - Only tested: which squares count as beside a wall or inside a patch, the conversion of units, and the warning when overlapping heaps overload the ground together.
 
+**Raising or lowering a limit that a full heap doesn't reach never changes what its position holds.**
+- Only tested: for the stacker's height, the ground's load limit and a wall's length.
+
 Which heaps are in a ship's way is only tested. So is all that the page draws and says, which page tests read back and compare with figures that were worked out separately.
 
 ## What it assumes
 
-- **Open question: should a wall between two cargoes excuse the gap?** The spec says "never", so the gap is measured straight through walls. To let cargoes share a wall that runs along or across the quay, set the gap to 1 m.
 - Two cargoes of one material are still different cargoes.
 - A heap is at its full size from its ship's day to its last. Walls stand for the whole plan.
 - A heap stops at its first limit, and the rest has no room. A neighbor doesn't limit a heap, but raises a warning.
-- Walls are one metre thick, with no freeboard. Their own weight and strength aren't checked. Where cargo curls round behind one, its toe is only good to about a metre.
+- Walls are one metre thick, with round ends and no freeboard. Their own weight and strength aren't checked.
+- A wall whose last square touches another wall's, if only at a corner, is joined to it, and no cargo slips between them. A crest tips nothing into a crack between walls that has no square's middle within about 1.5 m.
 - Tons are metric. The quay can be up to 400 by 200 m, a cargo up to 1,000,000 t, and the gap from 1 to 30 m.
 
 ## The code
