@@ -32,7 +32,7 @@ The quay is divided into squares of one metre, and depths are whole millimetres.
 **Different cargoes on the quay on the same day never come within the gap without a warning.** A wall between them doesn't excuse the gap, which is measured straight through it. To let cargoes share a wall that runs along or across the quay, set the gap to 1 m.
 - Proved: two cargoes get a warning if they share a day and any marks of their footprints are closer than the gap, and no other pair is listed as clashing. The marks include the middle of every covered square.
 - Only tested: the marks along a heap's toe, and the distance that's shown. They're compared with the same model, also where cargo has run round a wall. A warning is never late, and the distance shown is never more than the real one.
-- **How early a warning can come:** each toe is marked about 0.2 m too far out, so it's usually about half a metre, and at most a metre, behind a wall too. The exception is a heap between slanting walls with under about 5 m of ground between them. Whole squares can leave it too little room there, so it's drawn longer than it is, and the warning goes by the longer heap. In a passage under 2 m wide, that can be a metre or more further.
+- **How early a warning can come:** each toe is marked about 0.2 m too far out, so it's usually about half a metre, and at most a metre, behind a wall too. The exception is a heap between slanting walls with under about 5 m of ground between them. Whole squares can leave it too little room there, so it's drawn longer than it is, and the warning goes by the longer heap. In a passage under 2 m wide, that can be several metres further.
 
 **A heap's stated capacity respects wall height and the ground's load limit.**
 - Proved: up to its capacity, no square of a heap is above a wall that it's beside or the stacker, or over the load limit of the quay or a patch, or on the apron or an edge. The capacity is the most whole tons for which that holds.

@@ -1,3 +1,4 @@
+import ./cargo { Cargo }
 import ./geometry { Span }
 import ./samples { cone }
 import ./yard { Wall, Yard }
@@ -11,4 +12,12 @@ test "the slice runs from the peak to the wall that limits the heap" {
   expect section.samples.map(it => it.heap / 1000) == [0, 0, 0, 0, 0, 0, 1, 0, 0, 0, 0]
   expect section.samples.map(it => it.wall / 1000) == [0, 0, 0, 0, 0, 0, 0, 0, 0, 2, 0]
   expect section.samples[7..].map(it => it.ceiling / 1000) == [14, 2, 2, 2]
+}
+
+test "a slice along a ridge that ends on a wall has nothing behind the wall" {
+  yard = Yard { walls: [Wall { id: 1, line: Span(90, 40, 110, 40), height: 4.0 }] }
+  ridge = Stockpile(yard, Cargo { ..cone(0, 0), crest: Span(100, 30, 100, 40) })
+  section = through(ridge) else panic("it has ground under it")
+  expect section.samples[section.pinch_at..].map(it => (it.when_full, it.wall))
+    == [(4000, 0), (0, 4000), (0, 0)]
 }
