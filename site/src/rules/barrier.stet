@@ -1,5 +1,5 @@
 // The ground that walls take up, exactly and not by squares, and the lines that keep out of it.
-import ./geometry { Point, Segment, Span, squares_round, turn }
+import ./geometry { Area, Point, Segment, Span, squares_round, turn }
 
 pub const half_thickness = 0.5
 
@@ -55,8 +55,13 @@ pub fn Barrier.bedded(self, point: Point) -> Point {
 fn Barrier.crossing(self, way: Segment, margin: F64) -> (F64, F64)? {
   if are_far_apart(way.from.x, way.to.x, @line.from.x, @line.to.x) { return none }
   if are_far_apart(way.from.y, way.to.y, @line.from.y, @line.to.y) { return none }
+  clip(way, @sides, margin)
+}
+
+// The shares of the way between which it's behind all of the sides.
+fn clip(way: Segment, sides: [Side], margin: F64) -> (F64, F64)? {
   var enters = 0.0, leaves = 1.0
-  for side in @sides {
+  for side in sides {
     start = side.x * way.from.x + side.y * way.from.y - side.offset - margin
     end = side.x * way.to.x + side.y * way.to.y - side.offset - margin
     if start >= 0.0 and end >= 0.0 { return none }
@@ -65,6 +70,19 @@ fn Barrier.crossing(self, way: Segment, margin: F64) -> (F64, F64)? {
   }
 
   if enters < leaves { (enters, leaves) } else { none }
+}
+
+// A point of the line that's on some part of the area's squares, if there is one.
+pub fn point_over(area: Area, line: Segment) -> Point? {
+  sides = [
+    Side { x: -1.0, y: 0.0, offset: 0.5 - F64(area.left) },
+    Side { x: 0.0, y: -1.0, offset: 0.5 - F64(area.top) },
+    Side { x: 1.0, y: 0.0, offset: 0.5 + F64(area.right) },
+    Side { x: 0.0, y: 1.0, offset: 0.5 + F64(area.bottom) },
+  ]
+
+  (enters, leaves) = try clip(line, sides, -hair)
+  line.at((enters + leaves) / 2.0)
 }
 
 // Whether there's more than a metre between the range from a to b and the one from c to d.

@@ -130,6 +130,10 @@ fn Ideal.tipping_points(self, crest: Rod) -> List<Point> {
   found
 }
 
+pub fn Ideal.crest(self) -> List<Point> {
+  @sources.filter(source => source.metres == 0.0).map(source => source.point)
+}
+
 fn Ideal.has_square_near(self, point: Point) -> Bool {
   squares_round(point).any(square => apart(square, point) <= 1.45 and @is_clear(square, point))
 }

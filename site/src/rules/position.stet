@@ -1,14 +1,17 @@
 // The shape that a cargo would take at one place on the quay, and the most that it could hold
 // there.
 import ./cargo { Cargo }
-import ./geometry { Spot }
-import ./spread
-import ./yard { Density, Limit, Yard, grams_per_ton, millimetres }
+import ./geometry { Point, Spot }
+import ./spread { Spread }
+import ./yard { Ceiling, Density, Limit, Patch, Yard, grams, grams_per_ton, millimetres }
 
 // A heap of any size has the same shape: on this square, it's `drop` millimetres below its peak.
 pub data Square { spot: Spot, drop: Int }
 
 pub fn Square.depth(self, peak: Int) -> Int { max(0, peak - @drop) }
+
+// A place where the crest passes over a patch.
+pub data Crossing { point: Point, patch: Patch }
 
 // The place where a growing heap first meets a limit.
 pub data Pinch { spot: Spot, depth: Int, limit: Limit }
@@ -17,44 +20,88 @@ pub type Position {
   pub readonly yard: Yard,
   pub readonly density: Density,
   pub readonly squares: List<Square>,
+  pub readonly crossings: List<Crossing>,
   pub readonly highest_peak: Int,
   // This is none if there's no ground under the crest.
   pub readonly pinch: Pinch?,
 }
   claim @highest_peak >= 0
-  // At its highest, the heap keeps every limit on every square.
-  claim every square in @squares {
-    @yard.allows(square.spot, @highest_peak - square.drop, @density)
-  }
-  // One more millimetre would break one.
-  claim @squares.is_empty() or any square in @squares {
-    not @yard.allows(square.spot, @highest_peak + 1 - square.drop, @density)
-  }
+  // At its highest, the heap keeps every limit, and one more millimetre would break one.
+  claim @is_safe_at(@highest_peak)
+  claim @squares.is_empty() or not @is_safe_at(@highest_peak + 1)
+
+// What it means for a heap to be safe with its peak this high. A crest can pass between the
+// squares' middles, so it's judged as well as they are.
+pub spec fn Position.is_safe_at(self, peak: Int) -> Bool {
+  (every square in @squares { @yard.allows(square.spot, peak - square.drop, @density) })
+    and peak <= millimetres(@yard.stacker_height)
+    and peak * @density <= grams(@yard.load_limit)
+    and (every crossing in @crossings { peak * @density <= grams(crossing.patch.limit) })
+}
+
+// A place whose ceiling holds the peak down, where the heap is `drop` millimetres below that.
+data Bound { point: Point, drop: Int, ceiling: Ceiling }
+
+fn Bound.peak(self) -> Int { @drop + @ceiling.depth }
 
 pub fn Position.new(yard: Yard, cargo: Cargo) -> Position {
   claim result.yard == yard and result.density == cargo.density
 
-  squares = shape(yard, cargo)
-  density = cargo.density
-  tightest = squares.min_by(square => square.drop + yard.ceiling(square.spot, density).depth)
-    else return Position { yard, density, squares, highest_peak: 0, pinch: none }
+  (density, spread) = (cargo.density, spread_of(yard, cargo))
+  squares = shape(spread, cargo.gradient())
+  crossings = yard.patches.filter_map(patch => {
+    Crossing { point: try spread.tip_over(patch.diagonal.bounds()), patch }
+  })
 
-  ceiling = yard.ceiling(tightest.spot, density)
-  highest_peak = tightest.drop + ceiling.depth
-  pinch = Pinch { spot: tightest.spot, depth: ceiling.depth, limit: ceiling.limit }
-  Position { yard, density, squares, highest_peak, pinch }
+  tightest = squares.min_by(square => square.drop + yard.ceiling(square.spot, density).depth)
+    else return Position { yard, density, squares, crossings, highest_peak: 0, pinch: none }
+
+  var bounds = [
+    Bound {
+      point: Point.of(tightest.spot),
+      drop: tightest.drop,
+      ceiling: yard.ceiling(tightest.spot, density),
+    },
+    Bound {
+      point: Point.of(squares[0].spot),
+      drop: 0,
+      ceiling: yard.ceiling_over(grams(yard.load_limit), density),
+    },
+  ].list()
+
+  for crossing in crossings {
+    ceiling = yard.ceiling_over(grams(crossing.patch.limit), density)
+    bounds.push(Bound { point: crossing.point, drop: 0, ceiling })
+  }
+
+  first = bounds.min_by(bound => bound.peak()) else panic("there are at least two")
+  pinch = pinch_at(first, squares)
+  Position { yard, density, squares, crossings, highest_peak: first.peak(), pinch }
 }
 
 // Covers the tallest heap that the stacker could build, and a little more, so that its toe is
 // inside.
-fn shape(yard: Yard, cargo: Cargo) -> List<Square> {
+fn spread_of(yard: Yard, cargo: Cargo) -> Spread {
+  Spread(yard, cargo.crest, F64(millimetres(yard.stacker_height)) / cargo.gradient() + 3.0)
+}
+
+fn shape(spread: Spread, gradient: F64) -> List<Square> {
   claim every square in result { square.drop >= 0 }
 
-  gradient = cargo.gradient()
-  radius = F64(millimetres(yard.stacker_height)) / gradient + 3.0
-  spread.runs(yard, cargo.crest, radius).map(run => {
+  spread.runs().map(run => {
     Square { spot: run.spot, drop: (run.metres * gradient).round().to_int_clamped(low: 0) }
   })
+}
+
+// It's shown on the nearest square.
+fn pinch_at(bound: Bound, squares: [Square]) -> Pinch? {
+  var nearest = try squares.first(), least = F64.infinity()
+  for square in squares {
+    metres = Point.of(square.spot).distance_to(bound.point)
+    if metres < least { (nearest, least) = (square, metres) }
+  }
+
+  Pinch { spot: nearest.spot, depth: bound.ceiling.depth, limit: bound.ceiling.limit }
 }
 
 pub fn Position.litres(self, peak: Int) -> Int { @squares.sum(square => square.depth(peak)) }

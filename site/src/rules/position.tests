@@ -1,6 +1,6 @@
 import math { pi }
 import ./geometry { Span }
-import ./ideal { Scene }
+import ./ideal { Ideal, Line, Scene }
 import ./samples { cone, is_within_percent }
 import ./yard { Height, LoadLimit, Patch, Wall }
 
@@ -64,7 +64,7 @@ test "a limit that the full heap doesn't reach makes no difference to what it ho
   reached = position.squares.filter(square => square.drop <= peak)
 
   // The cargo is a ton to the cubic metre, so these are just over its depth and its load.
-  tenths = max(5, (reached.map(square => square.depth(peak)).max() else 0) / 100 + 1)
+  tenths = max(5, peak / 100 + 1)
   var others = [Yard { ..yard, load_limit: LoadLimit.units(tenths) }].list()
   if tenths <= 140 {
     others.push(Yard { ..yard, stacker_height: Height.units(tenths) })
@@ -86,5 +86,50 @@ test "a limit that the full heap doesn't reach makes no difference to what it ho
 
   for other in others {
     expect Position(other, scene.cargo()).capacity() == position.capacity()
+  }
+}
+
+// Both ends of this crest are on walls, and it passes half a metre from the only square between.
+const between_squares = Cargo { ..cone(0, 0), crest: Span(100, 40, 102, 41) }
+
+const passage = Yard {
+  walls: [
+    Wall { id: 1, line: Span(100, 10, 100, 69), height: 30.0 },
+    Wall { id: 2, line: Span(102, 10, 102, 69), height: 30.0 },
+  ],
+}
+
+test "a crest that's over no square's middle is still under the stacker and the load limit" {
+  (yard, limit) = each(
+    (Yard { ..passage, stacker_height: 5.0 }, Limit.stacker),
+    (Yard { ..passage, load_limit: 5.0 }, Limit.ground(5_000_000)),
+  )
+  position = Position(yard, between_squares)
+  expect position.squares[0].drop == 447
+  expect position.highest_peak == 5000 and position.pinch?.limit == some(limit)
+}
+
+test "a crest that passes over any part of a patch is no heavier than the patch bears" {
+  // At x = 104.5 to 105.5, the crest runs from y = 40.45 to 40.55.
+  (y, peak) = each((39, 3000 + 1493), (40, 3000), (41, 3000), (42, 3000 + 1493))
+  yard = Yard { patches: [Patch { id: 1, diagonal: Span(105, y, 105, y), limit: 3.0 }] }
+  position = Position(yard, Cargo { ..cone(0, 0), crest: Span(100, 40, 110, 41) })
+  expect position.highest_peak == peak
+  expect position.pinch
+    == Pinch { spot: Spot { x: 105, y }, depth: 3000, limit: :ground(3_000_000) }
+}
+
+test "no ground under a crest is overloaded, among any walls and a patch" (
+  scene: Scene,
+  corners: Line,
+) {
+  (x1, y1, x2, y2) = corners
+  patch = Patch { id: 1, diagonal: Span(x1, y1, x2, y2), limit: 2.0 }
+  yard = Yard { ..scene.yard(), load_limit: 4.0, patches: [patch] }
+  peak = Position(yard, scene.cargo()).highest_peak
+  for point in Ideal(yard, scene.cargo().crest).crest() {
+    is_on_patch = F64(min(x1, x2)) - 0.499 < point.x < F64(max(x1, x2)) + 0.499
+      and F64(min(y1, y2)) - 0.499 < point.y < F64(max(y1, y2)) + 0.499
+    expect peak <= if is_on_patch { 2000 } else { 4000 }
   }
 }

@@ -24,7 +24,9 @@ pub fn through(heap: Stockpile) -> Section? {
     }
   }
 
-  covered = drops.keys().sorted()
+  // A heap that's stopped under its crest may not reach the nearest square.
+  pinch_at = if is_along_quay { pinch.x } else { pinch.y }
+  covered = (drops.keys() + [pinch_at]).sorted()
   first = max(0, covered[0] - margin)
   last = min(geometry.longest_side, covered[covered.size - 1] + margin)
   samples = List.filled_by(last - first + 1, i => {
@@ -35,11 +37,7 @@ pub fn through(heap: Stockpile) -> Section? {
     )
   })
 
-  Section {
-    is_along_quay,
-    samples,
-    pinch_at: (if is_along_quay { pinch.x } else { pinch.y }) - first,
-  }
+  Section { is_along_quay, samples, pinch_at: pinch_at - first }
 }
 
 fn spot_at(pinch: Spot, is_along_quay: Bool, at: Int) -> Spot {

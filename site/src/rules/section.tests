@@ -1,7 +1,7 @@
 import ./cargo { Cargo }
 import ./geometry { Span }
 import ./samples { cone }
-import ./yard { Wall, Yard }
+import ./yard { Patch, Wall, Yard }
 
 test "the slice runs from the peak to the wall that limits the heap" {
   (line, is_along_quay) = each((Span(103, 20, 103, 60), true), (Span(80, 43, 120, 43), false))
@@ -20,4 +20,12 @@ test "a slice along a ridge that ends on a wall has nothing behind the wall" {
   section = through(ridge) else panic("it has ground under it")
   expect section.samples[section.pinch_at..].map(it => (it.when_full, it.wall))
     == [(4000, 0), (0, 4000), (0, 0)]
+}
+
+test "there's a slice through a crest that's stopped before it covers a square" {
+  yard = Yard { patches: [Patch { id: 1, diagonal: Span(105, 41, 105, 41), limit: 0.0 }] }
+  ridge = Stockpile(yard, Cargo { ..cone(0, 0), crest: Span(100, 40, 110, 41) })
+  section = through(ridge) else panic("it has ground under it")
+  expect ridge.capacity == 0
+  expect section.samples.map(it => it.ceiling) == [14_000, 14_000, 0, 14_000, 14_000]
 }

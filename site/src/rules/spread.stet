@@ -19,6 +19,7 @@ data Corner { point: Point, hub: Point, route: Route }
 // The ground that's within `radius` metres' run of a crest. The radius only says where to stop, and
 // makes no difference to a run that's inside it.
 pub type Spread {
+  yard: Yard,
   radius: F64,
   area: Area,
   barriers: List<Barrier>,
@@ -28,21 +29,6 @@ pub type Spread {
   corners: List<Corner>,
 }
 
-// Lists each square that's within `radius` metres' run of the crest, once, with the nearest first.
-pub fn runs(yard: Yard, crest: Span, radius: F64) -> List<Run> {
-  spread = Spread(yard, crest, radius)
-  var found = List<Run>()
-  for y in max(0, spread.area.top)..=min(yard.width, spread.area.bottom) {
-    for x in max(0, spread.area.left)..=min(yard.length, spread.area.right) {
-      route = spread.route_to(Point.of(Spot { x, y })) else continue
-      found.push(Run { spot: Spot { x, y }, metres: route.metres })
-    }
-  }
-
-  found.sort_with((a, b) => a.metres < b.metres)
-  found
-}
-
 pub fn Spread.new(yard: Yard, crest: Span, radius: F64) -> Spread {
   area = crest.bounds().widened(radius.to_int_clamped() + 1)
 
@@ -50,7 +36,7 @@ pub fn Spread.new(yard: Yard, crest: Span, radius: F64) -> Spread {
   walls = yard.walls.map(wall => wall.line).filter(line => line.bounds().overlaps(area.widened(3)))
   barriers = barrier.of_walls(walls)
   tips = off_walls(barriers, Segment.of(crest)).filter(part => has_ground(part, yard, barriers))
-  var spread = Spread { radius, area, barriers, tips, corners: [] }
+  var spread = Spread { yard, radius, area, barriers, tips, corners: [] }
   spread.find_corners()
   spread
 }
@@ -88,6 +74,25 @@ fn Spread.find_corners(edit self) {
       if @route_by(next, other.point, other.route.metres) is some(route) { other.route = route }
     }
   }
+}
+
+// Lists each square that's within the radius, once, with the nearest first.
+pub fn Spread.runs(self) -> List<Run> {
+  var found = List<Run>()
+  for y in max(0, @area.top)..=min(@yard.width, @area.bottom) {
+    for x in max(0, @area.left)..=min(@yard.length, @area.right) {
+      route = @route_to(Point.of(Spot { x, y })) else continue
+      found.push(Run { spot: Spot { x, y }, metres: route.metres })
+    }
+  }
+
+  found.sort_with((a, b) => a.metres < b.metres)
+  found
+}
+
+// A place where the crest tips cargo on the area, if it does.
+pub fn Spread.tip_over(self, area: Area) -> Point? {
+  @tips.filter_map(tip => barrier.point_over(area, tip)).first()
 }
 
 // The shortest way to a point, if there's one within the radius.

@@ -5,6 +5,8 @@ fn walled(lines: [Span]) -> Yard {
   Yard { walls: lines.map(line => Wall { id: 0, line, height: 4.0 }) }
 }
 
+fn runs(yard: Yard, crest: Span, radius: F64) -> List<Run> { Spread(yard, crest, radius).runs() }
+
 fn run_to(found: [Run], x: Int, y: Int) -> F64? {
   found.first_where(run => run.spot == Spot { x, y })?.metres
 }

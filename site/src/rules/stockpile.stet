@@ -47,16 +47,11 @@ pub fn Stockpile.columns(self) -> List<Column> {
   covered.map(square => Column { spot: square.spot, depth: @peak - square.drop })
 }
 
-// In millimetres. It's the peak, unless no square has its middle right under the crest.
-pub fn Stockpile.height(self) -> Int {
-  @position.squares.map(square => square.depth(@peak)).max() else 0
-}
-
 // How many metres the cargo runs from its crest to its toe.
 pub fn Stockpile.reach(self) -> F64 { F64(@peak) / @cargo.gradient() }
 
-// The load under the heap's highest point, in g/m².
-pub fn Stockpile.greatest_load(self) -> Int { @height() * @cargo.density }
+// The load under the heap's crest, in g/m².
+pub fn Stockpile.greatest_load(self) -> Int { @peak * @cargo.density }
 
 // The heap's depth on each square round it. Past the toe that's negative, and it's none where cargo
 // can't go, as inside a wall.

@@ -6,7 +6,7 @@ import ./yard { Density, Height, Patch, Wall }
 test "a heap grows to the height that its tonnage needs" {
   heap = Stockpile(Yard {}, cone(100, 40, tons: 1047))
   expect (heap.heaped, heap.no_room) == (1047, 0)
-  expect is_within_percent(heap.height(), 10_000.0, 0.05)
+  expect is_within_percent(heap.peak, 10_000.0, 0.05)
   expect is_within_percent(heap.greatest_load(), 10_000_000.0, 0.05)
 }
 
@@ -19,7 +19,7 @@ test "one ton more than the capacity is one ton with no room" {
 
 test "there's no heap without tons, or without ground" {
   heap = Stockpile(Yard {}, each(cone(100, 40, tons: 0), cone(300, 40)))
-  expect heap.columns().is_empty() and heap.height() == 0
+  expect heap.columns().is_empty() and heap.peak == 0
   expect heap.no_room == heap.cargo.tons
 }
 

@@ -98,6 +98,15 @@ pub type Limit = edge | apron | stacker | ground(bearing: Int) | wall(id: Int, h
 
 pub data Ceiling { depth: Int, limit: Limit }
 
+// The deepest that cargo may lie on open ground that bears this many g/m².
+pub fn Yard.ceiling_over(self, bearing: Int, density: Density) -> Ceiling {
+  if bearing / density < millimetres(@stacker_height) {
+    Ceiling { depth: bearing / density, limit: :ground(bearing) }
+  } else {
+    Ceiling { depth: millimetres(@stacker_height), limit: :stacker }
+  }
+}
+
 // The deepest that cargo of this density may lie on a square, and why.
 pub fn Yard.ceiling(self, spot: Spot, density: Density) -> Ceiling {
   claim 0 <= result.depth <= millimetres(@stacker_height)
@@ -107,12 +116,7 @@ pub fn Yard.ceiling(self, spot: Spot, density: Density) -> Ceiling {
     return Ceiling { depth: 0, limit: if 0 < spot.y <= @apron { :apron } else { :edge } }
   }
 
-  var lowest = Ceiling { depth: millimetres(@stacker_height), limit: :stacker }
-  bearing = @bearing(spot)
-  if bearing / density < lowest.depth {
-    lowest = Ceiling { depth: bearing / density, limit: :ground(bearing) }
-  }
-
+  var lowest = @ceiling_over(@bearing(spot), density)
   for wall in @walls {
     if wall.is_beside(spot) and millimetres(wall.height) < lowest.depth {
       lowest = Ceiling { depth: millimetres(wall.height), limit: :wall(wall.id, wall.height) }

@@ -22,7 +22,7 @@ pub view Profile(heap: Stockpile) {
       <span class="full">"When full"</span><span class="allowed">"Highest allowed"</span>
     </p>
     <dl>
-      <div><dt>"Height"</dt><dd>{words.metres(heap.height())}</dd></div>
+      <div><dt>"Height"</dt><dd>{words.metres(heap.peak)}</dd></div>
       <div>
         <dt>"Volume"</dt><dd>"{(heap.heaped * 1000 / heap.cargo.density).with_commas()} m³"</dd>
       </div>
