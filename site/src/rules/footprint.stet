@@ -7,8 +7,11 @@ import ./stockpile { Stockpile }
 // this many centimetres further out makes any error a warning too many.
 const allowance = 20
 
-// A heap that runs fewer metres than this can lie between the squares' middles.
-const least_reach_for_squares = 0.8
+// A heap that runs fewer metres than this can bulge out between the squares' middles.
+const least_reach_for_squares = 1.5
+
+// A heap that covers fewer squares than this may have much less room than they give it.
+const fewest_squares_to_measure = 30
 
 // The marks of an exact toe are at most this many metres apart.
 const spacing = 0.25
@@ -90,9 +93,19 @@ fn exact_toe(heap: Stockpile) -> List<Mark> {
   (spread.toe(spacing) + spread.leaning(spacing)).map(point => Mark.nearest_to(point))
 }
 
-// How far the cargo may really run, which is never less than it does on whole squares. Those can
-// give it too much room beside a slanting wall, and they make a heap of under a metre too narrow.
+// How far the cargo may really run, which is never less than it does on whole squares.
 fn real_reach(heap: Stockpile) -> F64 {
+  is_small =
+    heap.reach() < least_reach_for_squares or heap.columns().size < fewest_squares_to_measure
+  if is_small {
+    max(reach_on_cut_squares(heap), sampled_reach(heap))
+  } else {
+    reach_on_cut_squares(heap)
+  }
+}
+
+// Whole squares can give a heap too much room beside a slanting wall.
+fn reach_on_cut_squares(heap: Stockpile) -> F64 {
   (position, gradient) = (heap.position, heap.cargo.gradient())
   near = position.squares.filter(square => F64(square.drop - heap.peak) < gradient)
   areas = near.map(square => (square, position.yard.ground_for(square.spot)))
@@ -102,7 +115,26 @@ fn real_reach(heap: Stockpile) -> F64 {
     peak += (0.02 * gradient).to_int_clamped()
   }
 
-  F64(peak) / gradient + 0.25 * max(0.0, 1.0 - heap.reach())
+  F64(peak) / gradient
+}
+
+// Measures the ground round the crest without going by squares, and then more widely if that's too
+// little for the heap.
+fn sampled_reach(heap: Stockpile) -> F64 {
+  (yard, crest, gradient) = (heap.position.yard, heap.cargo.crest, heap.cargo.gradient())
+  litres = F64(heap.position.litres(heap.peak))
+  var radius = heap.reach() / 2.0 + 0.25
+  for _ in 0..3 {
+    radius *= 2.0
+    (runs, area) = Spread(yard, crest, radius).sampled(crest)
+    var reach = heap.reach()
+    while reach <= radius {
+      if runs.sum(run => max(0.0, reach - run)) * gradient * area >= litres { return reach }
+      reach += 0.02
+    }
+  }
+
+  radius
 }
 
 // The shortest way from one heap to another.

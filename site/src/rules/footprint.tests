@@ -1,9 +1,9 @@
 import math { pi }
+import ./cargo { Cargo }
 import ./geometry { Point, Span }
 import ./ideal { Ground, Ideal, Scene, apart }
 import ./samples { cone }
-import ./yard { Wall, Yard }
-import ./cargo
+import ./yard { Density, Wall, Yard }
 
 fn footprint(x: Int, y: Int, tons: Int, yard: Yard = Yard { width: 100 }) -> Footprint {
   Footprint(Stockpile(yard, cone(x, y, tons: tons)))
@@ -56,7 +56,7 @@ test "a heap that covers just one square has a toe on its diagonals too" {
 // for the real heap, and the most for the one that's drawn if that's larger.
 fn earliness(heap: Stockpile) -> (F64, F64) {
   ideal = Ideal(heap.position.yard, heap.cargo.crest)
-  reach = ideal.reach_for(F64(heap.heaped))
+  reach = ideal.reach_for(F64(heap.heaped) * 1000.0 / F64(heap.cargo.density))
   (real, larger) = (Ground(ideal, reach), Ground(ideal, max(reach, F64(heap.peak) / 1000.0)))
   marks =
     Footprint(heap).marks.map(mark => Point { x: F64(mark.x) / 100.0, y: F64(mark.y) / 100.0 })
@@ -87,6 +87,18 @@ test "a heap among walls is never marked further off than it is, or over half a 
   expect most <= 0.5 or fills_a_crack(heap)
 }
 
+type Light = Int where 1 <= it <= 12
+type Heavy = Density where it >= 1000
+
+test "that holds for a heap of a few cubic metres" (scene: Scene, tons: Light, density: Heavy) {
+  set_time_limit(2m)
+  heap = Stockpile(scene.yard(), Cargo { ..scene.cargo(tons: tons), density })
+  if heap.heaped == 0 { return }
+  (least, most) = earliness(heap)
+  expect least >= -0.01
+  expect most <= 0.5 or fills_a_crack(heap)
+}
+
 // Where just one square fits between two walls, the squares can't tell how much room there is.
 fn fills_a_crack(heap: Stockpile) -> Bool {
   surface = heap.surface()
@@ -113,6 +125,27 @@ test "that holds in a slanting passage, where whole squares have too much room o
   expect least >= -0.01 and most <= 0.5
 }
 
+test "that holds for the small heaps in tight corners that long searches found" {
+  set_time_limit(2m)
+  (walls, crest, tons) = each(
+    (
+      [Span(33, 30, 34, 29), Span(31, 28, 30, 27), Span(34, 26, 29, 33)].list(),
+      Span(32, 30, 33, 29),
+      1,
+    ),
+    ([Span(25, 36, 35, 24), Span(30, 32, 30, 36)].list(), Span(29, 32, 35, 24), 1),
+    (
+      [Span(30, 28, 31, 28), Span(32, 32, 32, 29), Span(30, 31, 28, 28)].list(),
+      Span(31, 29, 31, 29),
+      5,
+    ),
+    ([Span(28, 32, 34, 26)].list(), Span(31, 34, 32, 33), 2),
+    ([Span(22, 22, 22, 22), Span(22, 30, 36, 22)].list(), Span(35, 23, 22, 22), 1),
+  )
+  (least, most) = earliness(Stockpile(walled(walls), Cargo { ..cone(0, 0, tons: tons), crest }))
+  expect least >= -0.01 and most <= 0.5
+}
+
 test "heaps that lean on the two sides of a wall are a metre apart, whatever its angle" {
   (x, y) = each((30, 1), (30, 7), (30, 15), (20, 20), (-9, 25), (1, 25))
   yard = walled([Span(60 - x, 40 - y, 60 + x, 40 + y)])
@@ -129,8 +162,7 @@ test "with a gap of a metre, cargoes can share walls that run along or across th
 }
 
 test "a ridge that's too thin to cover the squares under it is marked all along" {
-  ridge = Footprint(
-    Stockpile(Yard {}, cargo.Cargo { ..cone(0, 0, tons: 4), crest: Span(50, 40, 150, 41) })
-  )
+  ridge =
+    Footprint(Stockpile(Yard {}, Cargo { ..cone(0, 0, tons: 4), crest: Span(50, 40, 150, 41) }))
   expect approach(ridge, footprint(100, 40, 30), 100)?.is_touching() == true
 }

@@ -164,26 +164,35 @@ pub fn Ideal.run_to(self, point: Point) -> F64 {
   least
 }
 
-// How far a heap of this many cubic metres runs, at 45°. It's added up at nine points to the square
-// metre, in rows that are askew to any wall.
+// How far a heap of this many cubic metres runs, at 45°. A small one is measured again, closer up.
 pub fn Ideal.reach_for(self, cubic_metres: F64) -> F64 {
-  var runs = List<F64>()
-  for row in -80..=80 {
-    for column in -80..=80 {
-      (u, v) = (F64(column) / 3.0, F64(row) / 3.0)
-      point = Point {
-        x: 30.0 + u * 0.5.cos() - v * 0.5.sin(),
-        y: 30.0 + u * 0.5.sin() + v * 0.5.cos(),
-      }
+  rough = @reach_within(30.0, cubic_metres, spacing: 1.0 / 3.0)
+  if rough > 3.0 {
+    rough
+  } else {
+    @reach_within(2.0 * rough + 0.5, cubic_metres, spacing: 0.07)
+  }
+}
 
-      runs.push(@run_to(point))
+// The volume is added up at points that are `spacing` apart, in rows that are askew to any wall.
+fn Ideal.reach_within(self, most: F64, cubic_metres: F64, spacing: F64) -> F64 {
+  tipped = @crest()
+  crest = Rod { a: tipped.first() else return most, b: tipped[tipped.size - 1] }
+  count = (26.7 / spacing).to_int_clamped()
+  (cos, sin) = (0.5.cos(), 0.5.sin())
+  var runs = List<F64>()
+  for row in -count..=count {
+    for column in -count..=count {
+      (u, v) = (F64(column) * spacing, F64(row) * spacing)
+      point = Point { x: 30.0 + u * cos - v * sin, y: 30.0 + u * sin + v * cos }
+      if apart(crest.foot(point), point) < most { runs.push(@run_to(point)) }
     }
   }
 
-  var low = 0.0, high = 30.0
+  var low = 0.0, high = most
   while high - low > 0.001 {
     reach = (low + high) / 2.0
-    volume = runs.sum(run => max(0.0, reach - run)) / 9.0
+    volume = runs.sum(run => max(0.0, reach - run)) * spacing * spacing
     if volume < cubic_metres { low = reach } else { high = reach }
   }
 

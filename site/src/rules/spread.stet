@@ -8,6 +8,9 @@ import ./yard { Yard }
 // This many metres is just over a square's diagonal.
 const nearby = 1.45
 
+const sample_count = 2000
+const golden_ratio = 1.618_033_988_749_895
+
 pub data Run { spot: Spot, metres: F64 }
 
 // A way to a place: how long it is, and where its last straight leg begins.
@@ -129,6 +132,22 @@ fn Corner.is_grazed_from(self, point: Point) -> Bool {
   (x, y) = (point.x - @point.x, point.y - @point.y)
   outward = (x * (@point.x - @hub.x) + y * (@point.y - @hub.y)) / barrier.half_thickness
   outward * outward <= 0.15 * (x * x + y * y)
+}
+
+// The runs to points that are scattered evenly round the crest, and how many square metres each
+// stands for. Stepping across by the golden ratio keeps them from lining up with any wall.
+pub fn Spread.sampled(self, crest: Span) -> (List<F64>, F64) {
+  (length, width) = (crest.length() + 2.0 * @radius, 2.0 * @radius)
+  heading = Segment.of(crest).heading()
+  corner = Point.of(crest.from).moved(heading, -@radius).moved(heading + pi / 2.0, -@radius)
+  points = List.filled_by(sample_count, i => {
+    (along, across) = ((F64(i) + 0.5) / F64(sample_count), F64(i) * golden_ratio)
+    corner
+      .moved(heading, along * length)
+      .moved(heading + pi / 2.0, (across - across.floor()) * width)
+  })
+
+  (points.filter_map(point => @route_to(point)?.metres), length * width / F64(sample_count))
 }
 
 // Points all along the toe, where the cargo has run its full radius, at most `spacing` apart.
