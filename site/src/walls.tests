@@ -119,3 +119,11 @@ test "salt that has run round a wall to within the gap of the ore gets a warning
 test "ore that's over 5 m from that salt gets none" {
   expect warnings(open_plan_view(ore_behind_a_wall(115, 23))) == []
 }
+
+// The crest comes to the face at y = 40.53, which is 0.46 m from the nearest square beside it.
+test "a ridge that crosses a wall between two squares is as high as the wall, and no higher" {
+  plan = Plan { ..ridge_to_wall, cargoes: [salt(Span(90, 39, 121, 44), tons: 20_000)] }
+  tab = open_plan_view(plan)
+  expect capacity(tab, 0)[1] == "Wall 1, 6.0 m high"
+  expect tab.texts(css(".profile dd"))[0] == "6.0 m"
+}

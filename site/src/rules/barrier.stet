@@ -7,41 +7,55 @@ pub const half_thickness = 0.5
 // is up to 4 cm too short, and never too long.
 pub const sides_of_an_end = 4
 
+// Cargo that's this many metres from a wall counts as leaning on it.
+pub const skin = 0.011
+
 // Whatever lies along a wall is kept this far off it, so that rounding can't put it inside.
 const hair = 0.000_000_01
 
 // A point is behind this side if `x * point.x + y * point.y` is less than the offset.
 data Side { x: F64, y: F64, offset: F64 }
 
-pub type Barrier { pub readonly line: Segment, sides: List<Side> }
+// A barrier is one wall, or the joint between two.
+pub type Barrier { pub readonly line: Segment, walls: List<Span>, sides: List<Side> }
 
-fn Barrier.new(line: Segment) -> Barrier {
+fn Barrier.new(line: Segment, walls: List<Span>) -> Barrier {
   sides = line.outline(half_thickness, sides_of_an_end).map(side => {
     (x, y) = ((side.to.y - side.from.y) / side.length(), (side.from.x - side.to.x) / side.length())
     Side { x, y, offset: x * side.from.x + y * side.from.y }
   })
 
-  Barrier { line, sides }
+  Barrier { line, walls, sides }
 }
 
 // Cargo doesn't slip between walls whose squares touch, if only at a corner. So a wall that ends
 // next to another goes on to meet it.
 pub fn of_walls(walls: [Span]) -> List<Barrier> {
-  var lines = walls.map(wall => Segment.of(wall))
-  for end in lines.map(line => line.from) + lines.map(line => line.to) {
-    squares = squares_round(end)
-    for wall in walls.filter(wall => squares.any(square => wall.is_within(square, 1))) {
-      joint = Segment { from: end, to: wall.nearest_to(end) }
-      if joint.length() > hair { lines.push(joint) }
+  var barriers = walls.map(wall => Barrier(Segment.of(wall), [wall]))
+  for own in walls {
+    for end in [Point.of(own.from), Point.of(own.to)] {
+      squares = squares_round(end)
+      for wall in walls.filter(wall => squares.any(square => wall.is_within(square, 1))) {
+        joint = Segment { from: end, to: wall.nearest_to(end) }
+        if joint.length() > hair { barriers.push(Barrier(joint, [own, wall])) }
+      }
     }
   }
 
-  lines.map(line => Barrier(line))
+  barriers
 }
 
 // The sides that cargo can lean on, unless another barrier is in the way.
 pub fn Barrier.faces(self) -> List<Segment> {
   @line.outline(half_thickness + 3.0 * hair, sides_of_an_end)
+}
+
+// Lines that cargo has to cross to lean on this wall. They're outside the curve of its ends, by up
+// to `skin`. A joint is as low as the lower of its two walls, and its round ends are theirs.
+pub fn Barrier.skin_of(self, wall: Span) -> List<Segment> {
+  if not @walls.has(wall) { return [] }
+  radius = half_thickness + skin
+  if @walls.size == 1 { @line.outline(radius, 2 * sides_of_an_end) } else { @line.flanks(radius) }
 }
 
 // Sets a point of a slanting face 2 cm into the wall, so that it can be rounded to centimetres

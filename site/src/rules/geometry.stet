@@ -129,6 +129,13 @@ pub fn Segment.nearest_to(self, point: Point) -> Point {
   @at((along / length_squared).clamp(0.0, 1.0))
 }
 
+// The line, moved this far to each side.
+pub fn Segment.flanks(self, metres: F64) -> List<Segment> {
+  [@heading() - pi / 2.0, @heading() + pi / 2.0].map(aside => {
+    Segment { from: @from.moved(aside, metres), to: @to.moved(aside, metres) }
+  })
+}
+
 // The sides of a polygon round the line, whose corners are all this far from it. Each of its two
 // round ends has this many sides.
 pub fn Segment.outline(self, radius: F64, sides: Int) -> List<Segment> {

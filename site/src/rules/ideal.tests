@@ -55,6 +55,26 @@ fn Rod.side(self, point: Point) -> F64 {
   (@b.x - @a.x) * (point.y - @a.y) - (@b.y - @a.y) * (point.x - @a.x)
 }
 
+// Points that are this many metres off its two long faces, every 5 cm.
+fn Rod.flanks(self, off: F64) -> List<Point> {
+  if @a == @b { return [] }
+  length = apart(@a, @b)
+  (x, y) = ((@a.y - @b.y) / length * (0.5 + off), (@b.x - @a.x) / length * (0.5 + off))
+  count = (length * 20.0).to_int_clamped() + 1
+  cores = List.filled_by(count + 1, i => @at(F64(i) / F64(count)))
+  cores.flat_map(core => [
+    Point { x: core.x + x, y: core.y + y },
+    Point { x: core.x - x, y: core.y - y },
+  ])
+}
+
+fn ring(middle: Point, radius: F64, count: Int) -> List<Point> {
+  List.filled_by(count, i => {
+    angle = 2.0 * pi * F64(i) / F64(count)
+    Point { x: middle.x + radius * angle.cos(), y: middle.y + radius * angle.sin() }
+  })
+}
+
 pub fn apart(a: Point, b: Point) -> F64 {
   ((a.x - b.x) * (a.x - b.x) + (a.y - b.y) * (a.y - b.y)).sqrt()
 }
@@ -71,9 +91,7 @@ pub fn Ideal.new(yard: Yard, crest: Span) -> Ideal {
   // Cargo can turn at any of 24 posts round each end of a wall.
   var posts = List<Point>()
   for end in ideal.walls.flat_map(wall => [wall.a, wall.b]) {
-    for i in 0..24 {
-      angle = F64(i) * pi / 12.0
-      post = Point { x: end.x + 0.505 * angle.cos(), y: end.y + 0.505 * angle.sin() }
+    for post in ring(end, 0.505, 24) {
       if ideal.is_open(post) and not posts.has(post) { posts.push(post) }
     }
   }
@@ -94,16 +112,12 @@ fn rod(span: Span) -> Rod { Rod { a: Point.of(span.from), b: Point.of(span.to) }
 
 // A wall whose last square touches another wall's, if only at a corner, goes on to meet it.
 fn joined(walls: List<Rod>) -> List<Rod> {
-  var joints = List<Rod>()
-  for end in walls.flat_map(wall => [wall.a, wall.b]) {
-    for wall in walls {
-      if squares_round(end).any(square => wall.is_near(square)) and wall.foot(end) != end {
-        joints.push(Rod { a: end, b: wall.foot(end) })
-      }
-    }
-  }
+  walls + walls.flat_map(wall => walls.flat_map(other => wall.joints_to(other)))
+}
 
-  walls + joints
+fn Rod.joints_to(self, other: Rod) -> List<Rod> {
+  touching = [@a, @b].filter(end => squares_round(end).any(square => other.is_near(square)))
+  touching.map(end => Rod { a: end, b: other.foot(end) }).filter(joint => joint.a != joint.b)
 }
 
 fn squares_round(point: Point) -> List<Point> {
@@ -164,6 +178,15 @@ pub fn Ideal.run_to(self, point: Point) -> F64 {
   least
 }
 
+// The shortest way from the crest to this many metres off a wall, or off its joint with another.
+pub fn Ideal.run_to_face(self, wall: Wall, yard: Yard, off: F64) -> F64 {
+  (own, others) = (rod(wall.line), yard.walls.map(other => rod(other.line)))
+  joints = others.flat_map(other => own.joints_to(other) + other.joints_to(own))
+  flanks = own.flanks(off) + joints.flat_map(joint => joint.flanks(off))
+  points = flanks + ring(own.a, 0.5 + off, 64) + ring(own.b, 0.5 + off, 64)
+  points.map(point => @run_to(point)).min() else F64.infinity()
+}
+
 // How far a heap of this many cubic metres runs, at 45°. A small one is measured again, closer up.
 pub fn Ideal.reach_for(self, cubic_metres: F64) -> F64 {
   rough = @reach_within(30.0, cubic_metres, spacing: 1.0 / 3.0)
@@ -203,17 +226,8 @@ fn Ideal.reach_within(self, most: F64, cubic_metres: F64, spacing: F64) -> F64 {
 pub type Ground { ideal: Ideal, reach: F64, leaning: List<Point> }
 
 pub fn Ground.new(ideal: Ideal, reach: F64) -> Ground {
-  var faces = ideal.sources.map(source => source.point)
-  for wall in ideal.walls.filter(wall => wall.a != wall.b) {
-    length = apart(wall.a, wall.b)
-    (x, y) = ((wall.a.y - wall.b.y) / length * 0.501, (wall.b.x - wall.a.x) / length * 0.501)
-    count = (length * 20.0).to_int_clamped() + 1
-    for i in 0..=count {
-      core = wall.at(F64(i) / F64(count))
-      faces.extend([Point { x: core.x + x, y: core.y + y }, Point { x: core.x - x, y: core.y - y }])
-    }
-  }
-
+  faces =
+    ideal.sources.map(source => source.point) + ideal.walls.flat_map(wall => wall.flanks(0.001))
   Ground { leaning: faces.filter(point => ideal.run_to(point) <= reach), ideal, reach }
 }
 

@@ -3,7 +3,9 @@
 import ./cargo { Cargo }
 import ./geometry { Point, Spot }
 import ./spread { Spread }
-import ./yard { Ceiling, Density, Limit, Patch, Yard, grams, grams_per_ton, millimetres }
+import ./yard {
+  Ceiling, Density, Limit, LoadLimit, Patch, Wall, Yard, grams, grams_per_ton, millimetres,
+}
 
 // A heap of any size has the same shape: on this square, it's `drop` millimetres below its peak.
 pub data Square { spot: Spot, drop: Int }
@@ -13,6 +15,9 @@ pub fn Square.depth(self, peak: Int) -> Int { max(0, peak - @drop) }
 // A place where the crest passes over a patch.
 pub data Crossing { point: Point, patch: Patch }
 
+// The place where a heap is highest against a wall's face, `drop` millimetres below its peak.
+pub data Lean { point: Point, wall: Wall, drop: Int }
+
 // The place where a growing heap first meets a limit.
 pub data Pinch { spot: Spot, depth: Int, limit: Limit }
 
@@ -21,6 +26,7 @@ pub type Position {
   pub readonly density: Density,
   pub readonly squares: List<Square>,
   pub readonly crossings: List<Crossing>,
+  pub readonly leans: List<Lean>,
   pub readonly highest_peak: Int,
   // This is none if there's no ground under the crest.
   pub readonly pinch: Pinch?,
@@ -30,13 +36,14 @@ pub type Position {
   claim @is_safe_at(@highest_peak)
   claim @squares.is_empty() or not @is_safe_at(@highest_peak + 1)
 
-// What it means for a heap to be safe with its peak this high. A crest can pass between the
-// squares' middles, so it's judged as well as they are.
+// What it means for a heap to be safe with its peak this high. It can be higher between the
+// squares' middles than on them, so its crest and the walls' faces are judged too.
 pub spec fn Position.is_safe_at(self, peak: Int) -> Bool {
   (every square in @squares { @yard.allows(square.spot, peak - square.drop, @density) })
     and peak <= millimetres(@yard.stacker_height)
     and peak * @density <= grams(@yard.load_limit)
     and (every crossing in @crossings { peak * @density <= grams(crossing.patch.limit) })
+    and (every lean in @leans { peak - lean.drop <= millimetres(lean.wall.height) })
 }
 
 // A place whose ceiling holds the peak down, where the heap is `drop` millimetres below that.
@@ -47,36 +54,53 @@ fn Bound.peak(self) -> Int { @drop + @ceiling.depth }
 pub fn Position.new(yard: Yard, cargo: Cargo) -> Position {
   claim result.yard == yard and result.density == cargo.density
 
-  (density, spread) = (cargo.density, spread_of(yard, cargo))
-  squares = shape(spread, cargo.gradient())
+  (density, gradient, spread) = (cargo.density, cargo.gradient(), spread_of(yard, cargo))
+  squares = spread.runs().map(run => Square { spot: run.spot, drop: fall(run.metres, gradient) })
   crossings = yard.patches.filter_map(patch => {
     Crossing { point: try spread.tip_over(patch.diagonal.bounds()), patch }
   })
 
-  tightest = squares.min_by(square => square.drop + yard.ceiling(square.spot, density).depth)
-    else return Position { yard, density, squares, crossings, highest_peak: 0, pinch: none }
+  leans = yard.walls.filter_map(wall => {
+    contact = try spread.first_contact(wall.line)
+    Lean { point: contact.point, wall, drop: fall(contact.metres, gradient) }
+  })
 
-  var bounds = [
-    Bound {
-      point: Point.of(tightest.spot),
-      drop: tightest.drop,
-      ceiling: yard.ceiling(tightest.spot, density),
-    },
-    Bound {
-      point: Point.of(squares[0].spot),
-      drop: 0,
-      ceiling: yard.ceiling_over(grams(yard.load_limit), density),
-    },
-  ].list()
+  first = first_bound(yard, density, squares, crossings, leans)
+    else return Position { yard, density, squares, crossings, leans, highest_peak: 0, pinch: none }
 
-  for crossing in crossings {
-    ceiling = yard.ceiling_over(grams(crossing.patch.limit), density)
-    bounds.push(Bound { point: crossing.point, drop: 0, ceiling })
+  pinch = pinch_at(first, squares)
+  Position { yard, density, squares, crossings, leans, highest_peak: first.peak(), pinch }
+}
+
+// The bound that a growing heap meets first. If there's a tie, it's a square's.
+fn first_bound(
+  yard: Yard,
+  density: Density,
+  squares: [Square],
+  crossings: [Crossing],
+  leans: [Lean],
+) -> Bound? {
+  tightest = try squares.min_by(square => square.drop + yard.ceiling(square.spot, density).depth)
+  on_square = Bound {
+    point: Point.of(tightest.spot),
+    drop: tightest.drop,
+    ceiling: yard.ceiling(tightest.spot, density),
   }
 
-  first = bounds.min_by(bound => bound.peak()) else panic("there are at least two")
-  pinch = pinch_at(first, squares)
-  Position { yard, density, squares, crossings, highest_peak: first.peak(), pinch }
+  var bounds =
+    [on_square, under_crest(Point.of(squares[0].spot), yard.load_limit, yard, density)].list()
+  bounds.append(crossings.map(it => under_crest(it.point, it.patch.limit, yard, density)))
+  bounds.append(leans.map(it => Bound {
+    point: it.point,
+    drop: it.drop,
+    ceiling: it.wall.ceiling(),
+  }))
+
+  bounds.min_by(bound => bound.peak())
+}
+
+fn under_crest(point: Point, limit: LoadLimit, yard: Yard, density: Density) -> Bound {
+  Bound { point, drop: 0, ceiling: yard.ceiling_over(grams(limit), density) }
 }
 
 // Covers the tallest heap that the stacker could build, and a little more, so that its toe is
@@ -85,13 +109,8 @@ fn spread_of(yard: Yard, cargo: Cargo) -> Spread {
   Spread(yard, cargo.crest, F64(millimetres(yard.stacker_height)) / cargo.gradient() + 3.0)
 }
 
-fn shape(spread: Spread, gradient: F64) -> List<Square> {
-  claim every square in result { square.drop >= 0 }
-
-  spread.runs().map(run => {
-    Square { spot: run.spot, drop: (run.metres * gradient).round().to_int_clamped(low: 0) }
-  })
-}
+// How many millimetres a heap's side falls in a run of this many metres.
+fn fall(metres: F64, gradient: F64) -> Int { (metres * gradient).round().to_int_clamped(low: 0) }
 
 // It's shown on the nearest square.
 fn pinch_at(bound: Bound, squares: [Square]) -> Pinch? {

@@ -133,3 +133,51 @@ test "no ground under a crest is overloaded, among any walls and a patch" (
     expect peak <= if is_on_patch { 2000 } else { 4000 }
   }
 }
+
+test "a ridge that meets a wall between two squares is no higher than the wall" {
+  yard = Yard { walls: [Wall { id: 7, line: Span(100, 10, 100, 69), height: 4.0 }] }
+
+  // It comes to the face at y = 40.53, and is 0.43 m from the nearest square that's beside it.
+  position = Position(yard, Cargo { ..cone(0, 0), crest: Span(90, 39, 121, 44) })
+  expect position.highest_peak == 4000 and position.pinch?.limit == some(:wall(7, 4.0))
+}
+
+test "a ridge is no higher than a wall's round end that it grazes" {
+  yard = Yard { walls: [Wall { id: 7, line: Span(100, 10, 100, 40), height: 4.0 }] }
+  expect Position(yard, Cargo { ..cone(0, 0), crest: Span(90, 40, 112, 41) }).highest_peak == 4000
+}
+
+test "the joint between two walls is as low as the lower one" {
+  low = Wall { id: 1, line: Span(100, 10, 100, 40), height: 2.0 }
+  tall = Wall { id: 2, line: Span(101, 41, 101, 69), height: 9.0 }
+
+  // It ends against the joint, at (100.15, 40.86).
+  crest = Span(95, 46, 101, 40)
+  expect Position(Yard { walls: [low, tall] }, Cargo { ..cone(0, 0), crest }).highest_peak == 2000
+}
+
+test "a low wall that ends against the back of a tall one doesn't limit a heap in front" {
+  tall = Wall { id: 1, line: Span(100, 10, 100, 69), height: 9.0 }
+  low = Wall { id: 2, line: Span(101, 40, 120, 40), height: 2.0 }
+  expect Position(Yard { walls: [tall, low] }, cone(99, 40)).highest_peak == 9000
+}
+
+// The most that a full heap stands above any wall's face, in millimetres, at 45°.
+fn overtopping(scene: Scene, heights: (Low, Low, Low)) -> F64 {
+  var yard = scene.yard()
+  for i, edit wall in yard.walls { wall.height = [heights.0, heights.1, heights.2][i] }
+  peak = F64(Position(yard, scene.cargo()).highest_peak)
+  ideal = Ideal(yard, scene.cargo().crest)
+  excesses = yard.walls.map(wall => {
+    peak - 1000.0 * ideal.run_to_face(wall, yard, off: 0.001) - 100.0 * F64(wall.height.units)
+  })
+
+  excesses.max() else panic("a scene has a wall")
+}
+
+test "a full heap is above no wall anywhere on its face" (scene: Scene, heights: (Low, Low, Low)) {
+  set_time_limit(2m)
+
+  // Depths are whole millimetres.
+  expect overtopping(scene, heights) <= 1.0
+}

@@ -1,7 +1,7 @@
 // How far cargo has to run from its crest to reach each place. It runs straight where it can, and
 // otherwise round the end of a wall, so a heap leans on a wall and curls round behind it.
 import math { pi }
-import ./barrier { Barrier, is_clear, off_walls, open_parts }
+import ./barrier { Barrier, is_clear, off_walls, open_parts, skin }
 import ./geometry { Area, Point, Segment, Span, Spot, squares_round }
 import ./yard { Yard }
 
@@ -12,6 +12,9 @@ const sample_count = 2000
 const golden_ratio = 1.618_033_988_749_895
 
 pub data Run { spot: Spot, metres: F64 }
+
+// A point on a wall's face, and how far cargo runs to get there.
+pub data Contact { point: Point, metres: F64 }
 
 // A way to a place: how long it is, and where its last straight leg begins.
 data Route { metres: F64, last_turn: Point }
@@ -96,6 +99,37 @@ pub fn Spread.runs(self) -> List<Run> {
 // A place where the crest tips cargo on the area, if it does.
 pub fn Spread.tip_over(self, area: Area) -> Point? {
   @tips.filter_map(tip => barrier.point_over(area, tip)).first()
+}
+
+// Where cargo first comes to a wall's face, which is where it stands highest against that wall.
+pub fn Spread.first_contact(self, wall: Span) -> Contact? {
+  var first: Contact? = none
+  for barrier in @barriers {
+    for face in barrier.skin_of(wall).flat_map(face => open_parts(@barriers, face)) {
+      for contact in @contacts(face) {
+        if contact.metres < (first?.metres else F64.infinity()) { first = contact }
+      }
+    }
+  }
+
+  // A tip goes on through the skin, so its end can be that far from it.
+  first.map(contact => Contact { ..contact, metres: max(0.0, contact.metres - skin) })
+}
+
+// The shortest way to a line ends at one of its ends, or else meets it square on, from the end of a
+// tip or from a corner.
+fn Spread.contacts(self, face: Segment) -> List<Contact> {
+  points = [face.from, face.to].list()
+    + @tips.flat_map(tip => [face.nearest_to(tip.from), face.nearest_to(tip.to)])
+  var found = points.filter_map(point => Contact { point, metres: (try @route_to(point)).metres })
+  for corner in @corners {
+    point = face.nearest_to(corner.point)
+    if point == face.from or point == face.to { continue }
+    route = @route_by(corner, point, @radius) else continue
+    found.push(Contact { point, metres: route.metres })
+  }
+
+  found
 }
 
 // The shortest way to a point, if there's one within the radius.

@@ -127,3 +127,15 @@ test "cargo gets to every square as soon as it could by going round the walls" (
     }
   }
 }
+
+test "cargo comes to no wall sooner than it could by going round the others" (scene: Scene) {
+  set_time_limit(2m)
+  (yard, crest) = (scene.yard(), scene.cargo().crest)
+  (spread, ideal) = (Spread(yard, crest, 12.0), Ideal(yard, crest))
+  for wall in yard.walls {
+    contact = spread.first_contact(wall.line) else continue
+
+    // Only a sliver of the wall may show, which the model could miss at any one distance.
+    expect [0.011, 0.06].any(off => contact.metres >= ideal.run_to_face(wall, yard, off) - 0.25)
+  }
+}

@@ -98,6 +98,10 @@ pub type Limit = edge | apron | stacker | ground(bearing: Int) | wall(id: Int, h
 
 pub data Ceiling { depth: Int, limit: Limit }
 
+pub fn Wall.ceiling(self) -> Ceiling {
+  Ceiling { depth: millimetres(@height), limit: :wall(@id, @height) }
+}
+
 // The deepest that cargo may lie on open ground that bears this many g/m².
 pub fn Yard.ceiling_over(self, bearing: Int, density: Density) -> Ceiling {
   if bearing / density < millimetres(@stacker_height) {
@@ -118,9 +122,7 @@ pub fn Yard.ceiling(self, spot: Spot, density: Density) -> Ceiling {
 
   var lowest = @ceiling_over(@bearing(spot), density)
   for wall in @walls {
-    if wall.is_beside(spot) and millimetres(wall.height) < lowest.depth {
-      lowest = Ceiling { depth: millimetres(wall.height), limit: :wall(wall.id, wall.height) }
-    }
+    if wall.is_beside(spot) and millimetres(wall.height) < lowest.depth { lowest = wall.ceiling() }
   }
 
   lowest
