@@ -2,6 +2,8 @@
 import json { Json }
 import math { pi }
 
+part proofs/geometry
+
 pub const longest_side = 400
 
 pub type Coordinate = Int where 0 <= it <= longest_side
@@ -55,9 +57,40 @@ pub fn Span.middle(self) -> Spot { Spot { x: (@from.x + @to.x) / 2, y: (@from.y 
 
 pub fn Span.length(self) -> F64 { Point.of(@from).distance_to(Point.of(@to)) }
 
+// A fraction of the way along a line.
+spec data Share { parts: Int, whole: Int }
+
+// Whether some point of the line is within this many half metres of the spot.
+pub spec fn passes_within(line: Span, spot: Spot, half_metres: Int) -> Bool {
+  opaque
+
+  any share: Share { is_near_at(line, share, spot, half_metres) }
+}
+
+spec fn is_near_at(line: Span, share: Share, spot: Spot, half_metres: Int) -> Bool {
+  (u, v) = (line.to.x - line.from.x, line.to.y - line.from.y)
+  (x, y) = (spot.x - line.from.x, spot.y - line.from.y)
+  Share { parts, whole } = share
+  0 <= parts <= whole
+    and whole > 0
+    and 4 * scaled_distance(u, v, x, y, parts, whole) <= half_metres * half_metres * whole * whole
+}
+
+// The square of the distance from (x, y) to the point that's that share of the way from (0, 0) to
+// (u, v). It's scaled up by `whole`, so that there are no fractions.
+spec fn scaled_distance(u: Int, v: Int, x: Int, y: Int, parts: Int, whole: Int) -> Int {
+  opaque
+
+  (dx, dy) = (whole * x - parts * u, whole * y - parts * v)
+  dx * dx + dy * dy
+}
+
 // Whether the spot is no further from the line than this many half metres. It's exact, since it
 // compares the squares of the distances in whole numbers.
 pub fn Span.is_within(self, spot: Spot, half_metres: Coordinate) -> Bool {
+  claim result == passes_within(self, spot, half_metres)
+
+  proof the_nearest_point_decides(self, spot, half_metres)
   (run_x, run_y) = (@to.x - @from.x, @to.y - @from.y)
   (x, y) = (spot.x - @from.x, spot.y - @from.y)
   length_squared = run_x * run_x + run_y * run_y

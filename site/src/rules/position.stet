@@ -2,6 +2,7 @@
 // there.
 import ./cargo { Cargo }
 import ./geometry { Point, Spot }
+import ./limits { allows, is_no_heavier, is_no_higher }
 import ./spread { Spread }
 import ./yard {
   Ceiling, Density, Limit, LoadLimit, Patch, Wall, Yard, grams, grams_per_ton, millimetres,
@@ -39,11 +40,11 @@ pub type Position {
 // What it means for a heap to be safe with its peak this high. It can be higher between the
 // squares' middles than on them, so its crest and the walls' faces are judged too.
 pub spec fn Position.is_safe_at(self, peak: Int) -> Bool {
-  (every square in @squares { @yard.allows(square.spot, peak - square.drop, @density) })
-    and peak <= millimetres(@yard.stacker_height)
-    and peak * @density <= grams(@yard.load_limit)
-    and (every crossing in @crossings { peak * @density <= grams(crossing.patch.limit) })
-    and (every lean in @leans { peak - lean.drop <= millimetres(lean.wall.height) })
+  (every square in @squares { allows(@yard, square.spot, peak - square.drop, @density) })
+    and is_no_higher(peak, @yard.stacker_height)
+    and is_no_heavier(peak * @density, @yard.load_limit)
+    and (every crossing in @crossings { is_no_heavier(peak * @density, crossing.patch.limit) })
+    and (every lean in @leans { is_no_higher(peak - lean.drop, lean.wall.height) })
 }
 
 // A place whose ceiling holds the peak down, where the heap is `drop` millimetres below that.
@@ -123,14 +124,24 @@ fn pinch_at(bound: Bound, squares: [Square]) -> Pinch? {
   Pinch { spot: nearest.spot, depth: bound.ceiling.depth, limit: bound.ceiling.limit }
 }
 
-pub fn Position.litres(self, peak: Int) -> Int { @squares.sum(square => square.depth(peak)) }
+// Whether the heap weighs at least this many tons. A millimetre on a square is a litre, there are
+// 1,000 of those in a cubic metre, and there are 1,000 kg in a ton.
+pub spec fn Position.weighs(self, peak: Int, tons: Int) -> Bool {
+  @squares.sum(square => max(0, peak - square.drop)) * @density >= 1000 * 1000 * tons
+}
+
+pub fn Position.litres(self, peak: Int) -> Int {
+  claim result == @squares.sum(square => max(0, peak - square.drop))
+
+  @squares.sum(square => square.depth(peak))
+}
 
 pub fn Position.grams(self, peak: Int) -> Int { @litres(peak) * @density }
 
 // The most whole tons that fit.
 pub fn Position.capacity(self) -> Int {
   claim result >= 0
-  claim result * grams_per_ton <= @grams(@highest_peak) < (result + 1) * grams_per_ton
+  claim @weighs(@highest_peak, result) and not @weighs(@highest_peak, result + 1)
 
   @grams(@highest_peak) / grams_per_ton
 }
@@ -139,8 +150,8 @@ pub fn Position.capacity(self) -> Int {
 pub fn Position.peak_for(self, tons: Int) -> Int {
   require 0 <= tons <= @capacity()
   claim 0 <= result <= @highest_peak
-  claim @grams(result) >= tons * grams_per_ton
-  claim result == 0 or @grams(result - 1) < tons * grams_per_ton
+  claim @weighs(result, tons)
+  claim result == 0 or not @weighs(result - 1, tons)
 
   var low = 0, high = @highest_peak
   while low < high {

@@ -2,8 +2,9 @@
 import ./cargo { Cargo }
 import ./geometry { Spot }
 import ./grid { Grid }
+import ./limits { allows }
 import ./position { Position }
-import ./yard { Yard, grams_per_ton }
+import ./yard { Yard }
 
 // The cargo on one square, with its depth in millimetres.
 pub data Column { spot: Spot, depth: Int }
@@ -23,8 +24,10 @@ pub type Stockpile {
   claim @no_room == 0 or @heaped == @capacity
   // The heap really does hold those tons, and wouldn't if it were a millimetre lower.
   claim 0 <= @peak <= @position.highest_peak
-  claim @position.grams(@peak) >= @heaped * grams_per_ton
-  claim @peak == 0 or @position.grams(@peak - 1) < @heaped * grams_per_ton
+  claim @position.weighs(@peak, @heaped)
+  claim @peak == 0 or not @position.weighs(@peak - 1, @heaped)
+  // It keeps every limit at that height, as it would when it's full.
+  claim @position.is_safe_at(@peak)
 
 pub fn Stockpile.new(yard: Yard, cargo: Cargo) -> Stockpile {
   claim result.cargo == cargo and result.position.yard == yard
@@ -40,8 +43,11 @@ pub fn Stockpile.new(yard: Yard, cargo: Cargo) -> Stockpile {
 pub fn Stockpile.columns(self) -> List<Column> {
   // However many tons were asked for, none goes over a wall, off the quay or through the ground.
   claim every column in result {
-    @position.yard.allows(column.spot, column.depth, @cargo.density)
+    allows(@position.yard, column.spot, column.depth, @cargo.density)
   }
+
+  // They're all of it, so what's loaded on the ground is what's said to be in the heap.
+  claim result.sum(column => column.depth) * @cargo.density >= 1000 * 1000 * @heaped
 
   covered = @position.squares.filter(square => square.drop < @peak)
   covered.map(square => Column { spot: square.spot, depth: @peak - square.drop })

@@ -1,7 +1,7 @@
 import ./cargo { Slope }
 import ./geometry { Span }
 import ./samples { cone, is_within_percent }
-import ./yard { Density, Height, Patch, Wall }
+import ./yard { Density, Height, Patch, Wall, grams_per_ton }
 
 test "a heap grows to the height that its tonnage needs" {
   heap = Stockpile(Yard {}, cone(100, 40, tons: 1047))

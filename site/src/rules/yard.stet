@@ -5,6 +5,7 @@
 import json { Json }
 import ./barrier { half_thickness }
 import ./geometry { Point, Span, Spot, longest_side }
+import ./limits { allows, bears }
 
 pub const grams_per_ton = 1_000_000
 
@@ -71,26 +72,15 @@ pub fn Yard.ground_for(self, spot: Spot) -> F64 {
 
 // The most that the ground bears here, in g/m². Where patches overlap, the weakest counts.
 pub fn Yard.bearing(self, spot: Spot) -> Int {
+  claim result >= 0
+  claim every load: Int { bears(self, spot, load) == (load <= result) }
+
   var least = grams(@load_limit)
   for patch in @patches {
     if patch.has(spot) { least = min(least, grams(patch.limit)) }
   }
 
   least
-}
-
-// What it means for cargo to be safe at this depth. The planner never runs this, but proves it.
-pub spec fn Yard.allows(self, spot: Spot, depth: Int, density: Density) -> Bool {
-  depth <= 0
-    or (@is_for_storage(spot)
-      and depth <= millimetres(@stacker_height)
-      and depth * density <= grams(@load_limit)
-      and (every patch in @patches {
-        if patch.has(spot) { depth * density <= grams(patch.limit) }
-      })
-      and (every wall in @walls {
-        if wall.is_beside(spot) { depth <= millimetres(wall.height) }
-      }))
 }
 
 // What stops cargo from lying any deeper. The ground's bearing is in g/m².
@@ -114,7 +104,9 @@ pub fn Yard.ceiling_over(self, bearing: Int, density: Density) -> Ceiling {
 // The deepest that cargo of this density may lie on a square, and why.
 pub fn Yard.ceiling(self, spot: Spot, density: Density) -> Ceiling {
   claim 0 <= result.depth <= millimetres(@stacker_height)
-  claim every depth: Int { @allows(spot, depth, density) == (depth <= result.depth) }
+  claim every depth: Int {
+    allows(self, spot, depth, density) == (depth <= result.depth)
+  }
 
   if not @is_for_storage(spot) {
     return Ceiling { depth: 0, limit: if 0 < spot.y <= @apron { :apron } else { :edge } }
