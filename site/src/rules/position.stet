@@ -2,7 +2,7 @@
 // there.
 import ./cargo { Cargo }
 import ./geometry { Point, Spot }
-import ./limits { allows, is_no_heavier, is_no_higher }
+import ./limits { allows, is_no_heavier, is_no_higher, is_on_wall }
 import ./spread { Spread }
 import ./yard {
   Ceiling, Density, Limit, LoadLimit, Patch, Wall, Yard, grams, grams_per_ton, millimetres,
@@ -32,7 +32,16 @@ pub type Position {
   // This is none if there's no ground under the crest.
   pub readonly pinch: Pinch?,
 }
+  // No square is counted twice, or is off the quay or on a wall.
+  claim @squares.all_distinct(square => square.spot)
+  claim every square in @squares {
+    square.spot.x <= @yard.length
+      and square.spot.y <= @yard.width
+      and square.drop >= 0
+      and every wall in @yard.walls { not is_on_wall(square.spot, wall) }
+  }
   claim @highest_peak >= 0
+  claim (@pinch is none) == @squares.is_empty()
   // At its highest, the heap keeps every limit, and one more millimetre would break one.
   claim @is_safe_at(@highest_peak)
   claim @squares.is_empty() or not @is_safe_at(@highest_peak + 1)
@@ -54,23 +63,76 @@ fn Bound.peak(self) -> Int { @drop + @ceiling.depth }
 
 pub fn Position.new(yard: Yard, cargo: Cargo) -> Position {
   claim result.yard == yard and result.density == cargo.density
+  claim are_squares_of(spread_of(yard, cargo), cargo.gradient(), result.squares)
+  claim are_crossings_of(spread_of(yard, cargo), result.crossings)
+  claim are_leans_of(spread_of(yard, cargo), cargo.gradient(), result.leans)
 
   (density, gradient, spread) = (cargo.density, cargo.gradient(), spread_of(yard, cargo))
-  squares = spread.runs().map(run => Square { spot: run.spot, drop: fall(run.metres, gradient) })
-  crossings = yard.patches.filter_map(patch => {
-    Crossing { point: try spread.tip_over(patch.diagonal.bounds()), patch }
-  })
-
-  leans = yard.walls.filter_map(wall => {
-    contact = try spread.first_contact(wall.line)
-    Lean { point: contact.point, wall, drop: fall(contact.metres, gradient) }
-  })
-
+  squares = squares_of(spread, gradient)
+  (crossings, leans) = (crossings_of(spread), leans_of(spread, gradient))
   first = first_bound(yard, density, squares, crossings, leans)
     else return Position { yard, density, squares, crossings, leans, highest_peak: 0, pinch: none }
 
   pinch = pinch_at(first, squares)
   Position { yard, density, squares, crossings, leans, highest_peak: first.peak(), pinch }
+}
+
+// They're just the squares that cargo runs to, and each is lower by its run times the gradient.
+spec fn are_squares_of(spread: Spread, gradient: F64, squares: [Square]) -> Bool {
+  (every square in squares {
+    spread.run_to(square.spot) is some(metres) and square.drop == fall(metres, gradient)
+  })
+    and every spot: Spot {
+      if spread.run_to(spot) is not none {
+        any square in squares { square.spot == spot }
+      }
+    }
+}
+
+fn squares_of(spread: Spread, gradient: F64) -> List<Square> {
+  claim are_squares_of(spread, gradient, result)
+  claim result.all_distinct(square => square.spot)
+
+  spread.runs().map(run => Square { spot: run.spot, drop: fall(run.metres, gradient) })
+}
+
+// They have just the patches that the crest tips on.
+spec fn are_crossings_of(spread: Spread, crossings: [Crossing]) -> Bool {
+  every patch: Patch {
+    (any crossing in crossings { crossing.patch == patch })
+      == (spread.yard.patches.has(patch) and spread.tip_over(patch.diagonal.bounds()) is not none)
+  }
+}
+
+fn crossings_of(spread: Spread) -> List<Crossing> {
+  claim are_crossings_of(spread, result)
+
+  spread.yard.patches.filter_map(patch => {
+    Crossing { point: try spread.tip_over(patch.diagonal.bounds()), patch }
+  })
+}
+
+// They have just the walls that cargo comes to, where it first does.
+spec fn are_leans_of(spread: Spread, gradient: F64, leans: [Lean]) -> Bool {
+  (every lean in leans {
+    spread.yard.walls.has(lean.wall)
+      and spread.first_contact(lean.wall.line) is some(contact)
+      and lean.drop == fall(contact.metres, gradient)
+  })
+    and every wall in spread.yard.walls {
+      if spread.first_contact(wall.line) is not none {
+        any lean in leans { lean.wall == wall }
+      }
+    }
+}
+
+fn leans_of(spread: Spread, gradient: F64) -> List<Lean> {
+  claim are_leans_of(spread, gradient, result)
+
+  spread.yard.walls.filter_map(wall => {
+    contact = try spread.first_contact(wall.line)
+    Lean { point: contact.point, wall, drop: fall(contact.metres, gradient) }
+  })
 }
 
 // The bound that a growing heap meets first. If there's a tie, it's a square's.
@@ -107,6 +169,8 @@ fn under_crest(point: Point, limit: LoadLimit, yard: Yard, density: Density) -> 
 // Covers the tallest heap that the stacker could build, and a little more, so that its toe is
 // inside.
 fn spread_of(yard: Yard, cargo: Cargo) -> Spread {
+  claim result.yard == yard
+
   Spread(yard, cargo.crest, F64(millimetres(yard.stacker_height)) / cargo.gradient() + 3.0)
 }
 

@@ -3,6 +3,7 @@
 import math { pi }
 import ./barrier { Barrier, is_clear, off_walls, open_parts, skin }
 import ./geometry { Area, Point, Segment, Span, Spot, squares_round }
+import ./limits { is_on_wall }
 import ./yard { Yard }
 
 // This many metres is just over a square's diagonal.
@@ -25,7 +26,7 @@ data Corner { point: Point, hub: Point, route: Route }
 // The ground that's within `radius` metres' run of a crest. The radius only says where to stop, and
 // makes no difference to a run that's inside it.
 pub type Spread {
-  yard: Yard,
+  pub readonly yard: Yard,
   radius: F64,
   area: Area,
   barriers: List<Barrier>,
@@ -36,6 +37,8 @@ pub type Spread {
 }
 
 pub fn Spread.new(yard: Yard, crest: Span, radius: F64) -> Spread {
+  claim result.yard == yard
+
   area = crest.bounds().widened(radius.to_int_clamped() + 1)
 
   // A wall that's just outside may be joined to one that's inside.
@@ -82,18 +85,56 @@ fn Spread.find_corners(edit self) {
   }
 }
 
-// Lists each square that's within the radius, once, with the nearest first.
+// How far cargo runs to a square. It's none if that's off the quay, on a wall or out of reach.
+pub fn Spread.run_to(self, spot: Spot) -> F64? {
+  claim if result is not none {
+    spot.x <= @yard.length
+      and spot.y <= @yard.width
+      and @area.has(spot)
+      and every wall in @yard.walls { not is_on_wall(spot, wall) }
+  }
+
+  if spot.x > @yard.length or spot.y > @yard.width or not @area.has(spot) { return none }
+  route = try @route_to(Point.of(spot))
+  if @yard.walls.any(wall => wall.stands_on(spot)) { none } else { route.metres }
+}
+
+// Lists each square that cargo can run to, once, with the nearest first.
 pub fn Spread.runs(self) -> List<Run> {
+  claim result.all_distinct(run => run.spot)
+  claim every run in result { identical(@run_to(run.spot), some(run.metres)) }
+  claim every spot: Spot {
+    if @run_to(spot) is not none {
+      any run in result { run.spot == spot }
+    }
+  }
+
   var found = List<Run>()
-  for y in max(0, @area.top)..=min(@yard.width, @area.bottom) {
-    for x in max(0, @area.left)..=min(@yard.length, @area.right) {
-      route = @route_to(Point.of(Spot { x, y })) else continue
-      found.push(Run { spot: Spot { x, y }, metres: route.metres })
+  for y in max(0, @area.top)..min(@yard.width, @area.bottom) + 1 {
+    invariant @is_listed_before(found, 0, y)
+
+    for x in max(0, @area.left)..min(@yard.length, @area.right) + 1 {
+      invariant @is_listed_before(found, x, y)
+
+      metres = @run_to(Spot { x, y }) else continue
+      found.push(Run { spot: Spot { x, y }, metres })
     }
   }
 
   found.sort_with((a, b) => a.metres < b.metres)
   found
+}
+
+// The list has the squares of the rows above y, and those of that row that are left of x.
+spec fn Spread.is_listed_before(self, found: [Run], x: Int, y: Int) -> Bool {
+  found.all_distinct(run => run.spot)
+    and (every run in found { identical(@run_to(run.spot), some(run.metres)) })
+    and (every run in found { run.spot.y < y or (run.spot.y == y and run.spot.x < x) })
+    and every spot: Spot {
+      if (spot.y < y or (spot.y == y and spot.x < x)) and @run_to(spot) is not none {
+        any run in found { run.spot == spot }
+      }
+    }
 }
 
 // A place where the crest tips cargo on the area, if it does.

@@ -17,6 +17,8 @@ pub type Stockpile {
   pub readonly no_room: Int,
   pub readonly peak: Int,
 }
+  // It lies where this cargo's own crest and slope put it.
+  claim identical(@position, Position(@position.yard, @cargo))
   claim @position.density == @cargo.density and @capacity == @position.capacity()
   // Every ton is in the heap or has no room, and none is turned away while there's room for it.
   claim @heaped + @no_room == @cargo.tons
@@ -46,10 +48,14 @@ pub fn Stockpile.columns(self) -> List<Column> {
     allows(@position.yard, column.spot, column.depth, @cargo.density)
   }
 
+  claim result.all_distinct(column => column.spot)
+
   // They're all of it, so what's loaded on the ground is what's said to be in the heap.
   claim result.sum(column => column.depth) * @cargo.density >= 1000 * 1000 * @heaped
 
   covered = @position.squares.filter(square => square.drop < @peak)
+  prove covered.sum(square => @peak - square.drop)
+    == @position.squares.sum(square => max(0, @peak - square.drop))
   covered.map(square => Column { spot: square.spot, depth: @peak - square.drop })
 }
 
