@@ -31,6 +31,9 @@ fn Barrier.new(line: Segment, walls: List<Span>) -> Barrier {
 // Cargo doesn't slip between walls whose squares touch, if only at a corner. So a wall that ends
 // next to another goes on to meet it.
 pub fn of_walls(walls: [Span]) -> List<Barrier> {
+  claim every wall in walls { has_wall(result, wall) }
+  claim result.is_empty() == walls.is_empty()
+
   var barriers = walls.map(wall => Barrier(Segment.of(wall), [wall]))
   for own in walls {
     for end in [Point.of(own.from), Point.of(own.to)] {
@@ -43,6 +46,10 @@ pub fn of_walls(walls: [Span]) -> List<Barrier> {
   }
 
   barriers
+}
+
+pub spec fn has_wall(barriers: [Barrier], wall: Span) -> Bool {
+  any barrier in barriers { identical(barrier, Barrier(Segment.of(wall), [wall])) }
 }
 
 // The sides that cargo can lean on, unless another barrier is in the way.

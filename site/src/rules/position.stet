@@ -179,6 +179,8 @@ fn fall(metres: F64, gradient: F64) -> Int { (metres * gradient).round().to_int_
 
 // It's shown on the nearest square.
 fn pinch_at(bound: Bound, squares: [Square]) -> Pinch? {
+  claim (result is none) == squares.is_empty()
+
   var nearest = try squares.first(), least = F64.infinity()
   for square in squares {
     metres = Point.of(square.spot).distance_to(bound.point)

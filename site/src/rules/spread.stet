@@ -35,9 +35,39 @@ pub type Spread {
   // The corners that cargo turns.
   corners: List<Corner>,
 }
+  // Each corner is reached from the crest, or from a corner that's earlier in the list.
+  claim every i, corner in @corners {
+    is_way(@tips, @barriers, @corners[..i], corner.point, corner.route)
+  }
+
+// The route's last leg crosses no barrier. It begins on the crest or at a corner, and the route is
+// as long as its legs.
+spec fn is_way(
+  tips: [Segment],
+  barriers: [Barrier],
+  corners: [Corner],
+  to: Point,
+  route: Route,
+) -> Bool {
+  leg = route.last_turn.distance_to(to)
+  is_clear(barriers, route.last_turn, to)
+    and ((any tip in tips {
+      identical(route.last_turn, tip.nearest_to(to)) and identical(route.metres, leg)
+    })
+      or any corner in corners {
+        identical(route.last_turn, corner.point)
+          and identical(route.metres, corner.route.metres + leg)
+      })
+}
 
 pub fn Spread.new(yard: Yard, crest: Span, radius: F64) -> Spread {
+  require radius < F64.infinity()
   claim result.yard == yard
+
+  // No wall in the area is overlooked.
+  claim every wall in yard.walls {
+    if wall.line.bounds().overlaps(result.area) { barrier.has_wall(result.barriers, wall.line) }
+  }
 
   area = crest.bounds().widened(radius.to_int_clamped() + 1)
 
@@ -64,9 +94,16 @@ fn has_ground(part: Segment, yard: Yard, barriers: [Barrier]) -> Bool {
 
 // This is Dijkstra's search, from the crest over the walls' corners.
 fn Spread.find_corners(edit self) {
+  require @corners.is_empty(), @radius < F64.infinity()
+  claim identical(self, Spread { ..old self, corners: @corners })
+
   var waiting = List<Corner>()
   for barrier in @barriers {
+    invariant every corner in waiting { @may_wait(corner) }
+
     for face in barrier.faces() {
+      invariant every corner in waiting { @may_wait(corner) }
+
       point = face.from
       route = @route_to(point) else Route { metres: F64.infinity(), last_turn: point }
       waiting.push(Corner { point, hub: barrier.line.nearest_to(point), route })
@@ -74,6 +111,9 @@ fn Spread.find_corners(edit self) {
   }
 
   loop {
+    invariant identical(self, Spread { ..old self, corners: @corners })
+    invariant every corner in waiting { @may_wait(corner) }
+
     waiting.sort_with((a, b) => a.route.metres > b.route.metres)
     next = waiting.pop() else return
     if next.route.metres > @radius { return }
@@ -85,6 +125,11 @@ fn Spread.find_corners(edit self) {
   }
 }
 
+spec fn Spread.may_wait(self, corner: Corner) -> Bool {
+  corner.route.metres == F64.infinity()
+    or is_way(@tips, @barriers, @corners, corner.point, corner.route)
+}
+
 // How far cargo runs to a square. It's none if that's off the quay, on a wall or out of reach.
 pub fn Spread.run_to(self, spot: Spot) -> F64? {
   claim if result is not none {
@@ -94,9 +139,18 @@ pub fn Spread.run_to(self, spot: Spot) -> F64? {
       and every wall in @yard.walls { not is_on_wall(spot, wall) }
   }
 
+  claim if result is some(metres) { @has_way(Point.of(spot), metres) }
+
   if spot.x > @yard.length or spot.y > @yard.width or not @area.has(spot) { return none }
   route = try @route_to(Point.of(spot))
   if @yard.walls.any(wall => wall.stands_on(spot)) { none } else { route.metres }
+}
+
+// Whether cargo can get from the crest to a point in this many metres, and cross no barrier.
+pub spec fn Spread.has_way(self, point: Point, metres: F64) -> Bool {
+  any last_turn: Point {
+    is_way(@tips, @barriers, @corners, point, Route { metres, last_turn })
+  }
 }
 
 // Lists each square that cargo can run to, once, with the nearest first.
@@ -175,8 +229,14 @@ fn Spread.contacts(self, face: Segment) -> List<Contact> {
 
 // The shortest way to a point, if there's one within the radius.
 fn Spread.route_to(self, point: Point) -> Route? {
+  claim if result is some(route) { is_way(@tips, @barriers, @corners, point, route) }
+
+  claim @is_no_later(@tips, point, result)
+
   var best: Route? = none, limit = @radius, as_the_crow_flies = F64.infinity()
-  for tip in @tips {
+  for at, tip in @tips {
+    invariant identical(limit, best?.metres else @radius) and @is_no_later(@tips[..at], point, best)
+
     start = tip.nearest_to(point)
     metres = start.distance_to(point)
     as_the_crow_flies = min(as_the_crow_flies, metres)
@@ -187,18 +247,30 @@ fn Spread.route_to(self, point: Point) -> Route? {
 
   if as_the_crow_flies >= limit { return best }
   for corner in @corners {
+    invariant identical(limit, best?.metres else @radius) and @is_no_later(@tips, point, best)
+
     if @route_by(corner, point, limit) is some(route) { (best, limit) = (route, route.metres) }
   }
 
   best
 }
 
+// If one of these tips is in sight and in reach, there's a route, which is no longer than that.
+spec fn Spread.is_no_later(self, tips: [Segment], point: Point, route: Route?) -> Bool {
+  (if route is some(found) { found.metres <= @radius }) and every tip in tips {
+    start = tip.nearest_to(point)
+    if start.distance_to(point) <= @radius and is_clear(@barriers, start, point) {
+      route is some(found) and found.metres <= start.distance_to(point)
+    }
+  }
+}
+
 // The way to a point that turns last at this corner, if there's one that's shorter than the limit.
 fn Spread.route_by(self, corner: Corner, point: Point, limit: F64) -> Route? {
   if not corner.is_grazed_from(point) { return none }
   metres = corner.route.metres + corner.point.distance_to(point)
-  if metres >= limit or not is_clear(@barriers, corner.point, point) { return none }
-  Route { metres, last_turn: corner.point }
+  is_shorter = metres < limit and is_clear(@barriers, corner.point, point)
+  if is_shorter { Route { metres, last_turn: corner.point } } else { none }
 }
 
 // A shortest way only grazes a corner that it turns, within 22.5° of the curve of the wall's end.

@@ -139,3 +139,22 @@ test "cargo comes to no wall sooner than it could by going round the others" (sc
     expect [0.011, 0.06].any(off => contact.metres >= ideal.run_to_face(wall, yard, off) - 0.25)
   }
 }
+
+type Across = Int where 60 <= it <= 340
+
+test "no cargo gets behind a wall that shuts off the quay, whatever its angle" (
+  ends: (Across, Across),
+  offsets: (Near, Near),
+) {
+  wall = Span(ends.0, 0, ends.1, 200)
+  yard = Yard { ..walled([wall]), length: 400, width: 200 }
+
+  // The crest ends on the wall, or just short of it.
+  middle = Spot { x: (ends.0 + ends.1) / 2, y: 100 }
+  crest = Span { from: Spot { x: middle.x - offsets.0, y: 100 }, to: middle }
+  found = runs(yard, crest, F64(offsets.1))
+  expect not found.is_empty()
+  for run in found {
+    expect (ends.1 - ends.0) * run.spot.y - 200 * (run.spot.x - ends.0) > 0
+  }
+}
