@@ -5,6 +5,9 @@ import ./yard { Density }
 pub type Tons = Int where 0 <= it <= 1_000_000, "Enter from 0 to 1,000,000 t."
 pub type Slope = Decimal(1) where 15.0 <= it <= 60.0, "Enter from 15 to 60 degrees."
 
+// Those slopes, in millimetres to the metre.
+pub type Gradient = F64 where 267.0 <= it <= 1733.0
+
 // Days are counted from the start of 1970, and these are the years 2000 to 2099.
 pub type Day = Int where 10_957 <= it <= 47_481
 pub type Stay = Int where 1 <= it <= 999, "Enter from 1 to 999 days."
@@ -58,7 +61,11 @@ pub fn Cargo.last_day(self) -> Int { @arrives + @stay - 1 }
 pub fn Cargo.is_on_quay(self, day: Int) -> Bool { @arrives <= day < @arrives + @stay }
 
 // How many millimetres the heap's side falls in a metre.
-pub fn Cargo.gradient(self) -> F64 { (F64(@slope.units) / 10.0).to_radians().tan() * 1000.0 }
+pub fn Cargo.gradient(self) -> Gradient {
+  tested claim (result.atan2(1000.0).to_degrees() * 10.0).is_near(F64(@slope.units), 0.000_001)
+
+  (F64(@slope.units) / 10.0).to_radians().tan() * 1000.0
+}
 
 // Takes the material's typical figures, and its name too unless the cargo has one of its own.
 pub fn Cargo.set_material(edit self, material: Material) {

@@ -189,6 +189,16 @@ pub fn Segment.outline(self, radius: F64, sides: Int) -> List<Segment> {
 
 pub fn Span.nearest_to(self, point: Point) -> Point { Segment.of(self).nearest_to(point) }
 
+pub fn Span.distance_to(self, spot: Spot) -> F64 {
+  claim 0.0 <= result <= 1000.0
+  claim if spot == @from { result <= 0.000_01 }
+  claim @bounds().widened(result.to_int_clamped() + 1).has(spot)
+
+  proof is_near_its_bounds(self, spot)
+  proof begins_on_itself(Segment.of(self))
+  @nearest_to(Point.of(spot)).distance_to(Point.of(spot))
+}
+
 // The sign says which side of the line from a to b the point is on.
 pub fn turn(a: Point, b: Point, point: Point) -> F64 {
   (b.x - a.x) * (point.y - a.y) - (b.y - a.y) * (point.x - a.x)

@@ -1,6 +1,6 @@
 // The shape that a cargo would take at one place on the quay, and the most that it could hold
 // there.
-import ./cargo { Cargo }
+import ./cargo { Cargo, Gradient }
 import ./geometry { Point, Spot }
 import ./limits { allows, is_no_heavier, is_no_higher, is_on_wall }
 import ./spread { Spread }
@@ -8,8 +8,10 @@ import ./yard {
   Ceiling, Density, Limit, LoadLimit, Patch, Wall, Yard, grams, grams_per_ton, millimetres,
 }
 
+type Drop = Int where it >= 0
+
 // A heap of any size has the same shape: on this square, it's `drop` millimetres below its peak.
-pub data Square { spot: Spot, drop: Int }
+pub data Square { spot: Spot, drop: Drop }
 
 pub fn Square.depth(self, peak: Int) -> Int { max(0, peak - @drop) }
 
@@ -17,7 +19,7 @@ pub fn Square.depth(self, peak: Int) -> Int { max(0, peak - @drop) }
 pub data Crossing { point: Point, patch: Patch }
 
 // The place where a heap is highest against a wall's face, `drop` millimetres below its peak.
-pub data Lean { point: Point, wall: Wall, drop: Int }
+pub data Lean { point: Point, wall: Wall, drop: Drop }
 
 // The place where a growing heap first meets a limit.
 pub data Pinch { spot: Spot, depth: Int, limit: Limit }
@@ -37,7 +39,6 @@ pub type Position {
   claim every square in @squares {
     square.spot.x <= @yard.length
       and square.spot.y <= @yard.width
-      and square.drop >= 0
       and every wall in @yard.walls { not is_on_wall(square.spot, wall) }
   }
   claim @highest_peak >= 0
@@ -46,18 +47,29 @@ pub type Position {
   claim @is_safe_at(@highest_peak)
   claim @squares.is_empty() or not @is_safe_at(@highest_peak + 1)
 
+pub spec fn Position.is_safe_at(self, peak: Int) -> Bool {
+  is_safe(@yard, @density, @squares, @crossings, @leans, peak)
+}
+
 // What it means for a heap to be safe with its peak this high. It can be higher between the
 // squares' middles than on them, so its crest and the walls' faces are judged too.
-pub spec fn Position.is_safe_at(self, peak: Int) -> Bool {
-  (every square in @squares { allows(@yard, square.spot, peak - square.drop, @density) })
-    and is_no_higher(peak, @yard.stacker_height)
-    and is_no_heavier(peak * @density, @yard.load_limit)
-    and (every crossing in @crossings { is_no_heavier(peak * @density, crossing.patch.limit) })
-    and (every lean in @leans { is_no_higher(peak - lean.drop, lean.wall.height) })
+spec fn is_safe(
+  yard: Yard,
+  density: Density,
+  squares: [Square],
+  crossings: [Crossing],
+  leans: [Lean],
+  peak: Int,
+) -> Bool {
+  (every square in squares { allows(yard, square.spot, peak - square.drop, density) })
+    and is_no_higher(peak, yard.stacker_height)
+    and is_no_heavier(peak * density, yard.load_limit)
+    and (every crossing in crossings { is_no_heavier(peak * density, crossing.patch.limit) })
+    and (every lean in leans { is_no_higher(peak - lean.drop, lean.wall.height) })
 }
 
 // A place whose ceiling holds the peak down, where the heap is `drop` millimetres below that.
-data Bound { point: Point, drop: Int, ceiling: Ceiling }
+data Bound { point: Point, drop: Drop, ceiling: Ceiling }
 
 fn Bound.peak(self) -> Int { @drop + @ceiling.depth }
 
@@ -66,7 +78,15 @@ pub fn Position.new(yard: Yard, cargo: Cargo) -> Position {
   claim are_squares_of(spread_of(yard, cargo), cargo.gradient(), result.squares)
   claim are_crossings_of(spread_of(yard, cargo), result.crossings)
   claim are_leans_of(spread_of(yard, cargo), cargo.gradient(), result.leans)
+  claim if yard.walls.is_empty() { lie_round_the_crest(yard, cargo, result.squares) }
 
+  // So there the list is never empty, and no ton is turned away for want of ground.
+  spec start = cargo.crest.from
+  claim if yard.walls.is_empty() and start.x <= yard.length and start.y <= yard.width {
+    result.squares.has(Square { spot: start, drop: 0 })
+  }
+
+  prove fall(cargo.crest.distance_to(start), cargo.gradient()) == 0
   (density, gradient, spread) = (cargo.density, cargo.gradient(), spread_of(yard, cargo))
   squares = squares_of(spread, gradient)
   (crossings, leans) = (crossings_of(spread), leans_of(spread, gradient))
@@ -84,6 +104,22 @@ spec fn are_squares_of(spread: Spread, gradient: F64, squares: [Square]) -> Bool
   })
     and every spot: Spot {
       if spread.run_to(spot) is not none {
+        any square in squares { square.spot == spot }
+      }
+    }
+}
+
+// On a quay with no walls, the heap is a cone or a ridge. It has every square that the tallest heap
+// could cover.
+spec fn lie_round_the_crest(yard: Yard, cargo: Cargo, squares: [Square]) -> Bool {
+  (every square in squares {
+    square.drop == fall(cargo.crest.distance_to(square.spot), cargo.gradient())
+  })
+    and every spot: Spot {
+      drop = fall(cargo.crest.distance_to(spot), cargo.gradient())
+      if spot.x <= yard.length
+          and spot.y <= yard.width
+          and is_no_higher(drop, yard.stacker_height) {
         any square in squares { square.spot == spot }
       }
     }
@@ -143,6 +179,13 @@ fn first_bound(
   crossings: [Crossing],
   leans: [Lean],
 ) -> Bound? {
+  claim (result is none) == squares.is_empty()
+  claim if result is some(bound) {
+    bound.peak() >= 0
+      and is_safe(yard, density, squares, crossings, leans, bound.peak())
+      and not is_safe(yard, density, squares, crossings, leans, bound.peak() + 1)
+  }
+
   tightest = try squares.min_by(square => square.drop + yard.ceiling(square.spot, density).depth)
   on_square = Bound {
     point: Point.of(tightest.spot),
@@ -163,6 +206,12 @@ fn first_bound(
 }
 
 fn under_crest(point: Point, limit: LoadLimit, yard: Yard, density: Density) -> Bound {
+  claim result.drop == 0 and result.ceiling.depth >= 0
+  claim every peak: Int {
+    (peak <= result.ceiling.depth)
+      == (is_no_higher(peak, yard.stacker_height) and is_no_heavier(peak * density, limit))
+  }
+
   Bound { point, drop: 0, ceiling: yard.ceiling_over(grams(limit), density) }
 }
 
@@ -170,12 +219,36 @@ fn under_crest(point: Point, limit: LoadLimit, yard: Yard, density: Density) -> 
 // inside.
 fn spread_of(yard: Yard, cargo: Cargo) -> Spread {
   claim result.yard == yard
+  claim if yard.walls.is_empty() { result.is_open_round(cargo.crest) }
 
-  Spread(yard, cargo.crest, F64(millimetres(yard.stacker_height)) / cargo.gradient() + 3.0)
+  // Whatever is beyond the radius would be past the toe of any heap that the stacker could build.
+  claim every metres: F64 {
+    if result.radius < metres <= 1000.0 {
+      not is_no_higher(fall(metres, cargo.gradient()), yard.stacker_height)
+    }
+  }
+
+  (height, gradient) = (millimetres(yard.stacker_height), cargo.gradient())
+  radius = F64(height) / gradient + 3.0
+  prove 0.0 <= radius <= 1000.0
+  prove every metres: F64 {
+    if radius < metres <= 1000.0 { fall(metres, gradient) > height }
+  } by {
+    falls_further(height, gradient, metres)
+  }
+
+  Spread(yard, cargo.crest, radius)
+}
+
+proof fn falls_further(height: Int, gradient: Gradient, metres: F64) {
+  require 0 <= height <= 30_000, F64(height) / gradient + 3.0 < metres <= 1000.0
+  claim fall(metres, gradient) > height
+
+  prove F64(height) + 100.0 <= metres * gradient <= 2e6
 }
 
 // How many millimetres a heap's side falls in a run of this many metres.
-fn fall(metres: F64, gradient: F64) -> Int { (metres * gradient).round().to_int_clamped(low: 0) }
+fn fall(metres: F64, gradient: F64) -> Drop { (metres * gradient).round().to_int_clamped(low: 0) }
 
 // It's shown on the nearest square.
 fn pinch_at(bound: Bound, squares: [Square]) -> Pinch? {

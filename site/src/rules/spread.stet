@@ -27,7 +27,7 @@ data Corner { point: Point, hub: Point, route: Route }
 // makes no difference to a run that's inside it.
 pub type Spread {
   pub readonly yard: Yard,
-  radius: F64,
+  pub readonly radius: F64,
   area: Area,
   barriers: List<Barrier>,
   // The parts of the crest that tip cargo.
@@ -64,6 +64,9 @@ pub fn Spread.new(yard: Yard, crest: Span, radius: F64) -> Spread {
   require radius < F64.infinity()
   claim result.yard == yard
 
+  claim identical(result.radius, radius)
+  claim if yard.walls.is_empty() and 0.0 <= radius <= 1000.0 { result.is_open_round(crest) }
+
   // No wall in the area is overlooked.
   claim every wall in yard.walls {
     if wall.line.bounds().overlaps(result.area) { barrier.has_wall(result.barriers, wall.line) }
@@ -74,10 +77,23 @@ pub fn Spread.new(yard: Yard, crest: Span, radius: F64) -> Spread {
   // A wall that's just outside may be joined to one that's inside.
   walls = yard.walls.map(wall => wall.line).filter(line => line.bounds().overlaps(area.widened(3)))
   barriers = barrier.of_walls(walls)
-  tips = off_walls(barriers, Segment.of(crest)).filter(part => has_ground(part, yard, barriers))
+  tips = tips_of(Segment.of(crest), yard, barriers)
   var spread = Spread { yard, radius, area, barriers, tips, corners: [] }
   spread.find_corners()
   spread
+}
+
+pub spec fn Spread.is_open_round(self, crest: Span) -> Bool {
+  @barriers.is_empty()
+    and @corners.is_empty()
+    and identical(@tips, [Segment.of(crest)])
+    and 0.0 <= @radius <= 1000.0
+    and @area == crest.bounds().widened(@radius.to_int_clamped() + 1)
+}
+
+fn tips_of(crest: Segment, yard: Yard, barriers: [Barrier]) -> List<Segment> {
+  if barriers.is_empty() { return [crest] }
+  off_walls(barriers, crest).filter(part => has_ground(part, yard, barriers))
 }
 
 // Whether a square of the quay is in sight nearby. A crack between walls may have none, and so
@@ -96,6 +112,7 @@ fn has_ground(part: Segment, yard: Yard, barriers: [Barrier]) -> Bool {
 fn Spread.find_corners(edit self) {
   require @corners.is_empty(), @radius < F64.infinity()
   claim identical(self, Spread { ..old self, corners: @corners })
+  claim if @barriers.is_empty() { @corners.is_empty() }
 
   var waiting = List<Corner>()
   for barrier in @barriers {
@@ -140,6 +157,15 @@ pub fn Spread.run_to(self, spot: Spot) -> F64? {
   }
 
   claim if result is some(metres) { @has_way(Point.of(spot), metres) }
+
+  // With no walls, it runs straight to every square of the quay that's within the radius.
+  claim every crest: Span {
+    if @yard.walls.is_empty() and @is_open_round(crest) {
+      is_in_reach =
+        spot.x <= @yard.length and spot.y <= @yard.width and crest.distance_to(spot) <= @radius
+      if is_in_reach { identical(result, some(crest.distance_to(spot))) } else { result is none }
+    }
+  }
 
   if spot.x > @yard.length or spot.y > @yard.width or not @area.has(spot) { return none }
   route = try @route_to(Point.of(spot))

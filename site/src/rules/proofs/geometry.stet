@@ -96,3 +96,86 @@ proof fn cancels(a: Int, b: Int, by: Int) {
   require a * by <= b * by, by > 0
   claim a <= b
 }
+
+spec fn is_in_range(point: Point) -> Bool { -1.0 <= point.x <= 401.0 and -1.0 <= point.y <= 401.0 }
+
+spec fn is_between(n: F64, a: F64, b: F64) -> Bool { min(a, b) - 0.0001 <= n <= max(a, b) + 0.0001 }
+
+proof fn stays_between_its_ends(line: Segment, point: Point) {
+  require is_in_range(line.from), is_in_range(line.to), is_in_range(point)
+
+  spec nearest = line.nearest_to(point)
+  claim is_between(nearest.x, line.from.x, line.to.x)
+    and is_between(nearest.y, line.from.y, line.to.y)
+
+  (run_x, run_y) = (line.to.x - line.from.x, line.to.y - line.from.y)
+  length_squared = run_x * run_x + run_y * run_y
+  if length_squared == 0.0 { return }
+  along = (point.x - line.from.x) * run_x + (point.y - line.from.y) * run_y
+  prove -1e6 <= along <= 1e6
+  prove 0.0 < length_squared <= 1e6
+  prove not (along / length_squared).is_nan()
+  share = (along / length_squared).clamp(0.0, 1.0)
+  mixes(line.from.x, line.to.x, share)
+  mixes(line.from.y, line.to.y, share)
+}
+
+proof fn mixes(a: F64, b: F64, share: F64) {
+  require -1.0 <= a <= 401.0, -1.0 <= b <= 401.0, 0.0 <= share <= 1.0
+  claim is_between(a + share * (b - a), a, b)
+
+  if a <= b {
+    prove a - 0.00001 <= a + share * (b - a) <= b + 0.00001
+  } else {
+    prove b - 0.00001 <= a + share * (b - a) <= a + 0.00001
+  }
+}
+
+proof fn is_as_far_as_each_way(a: Point, b: Point) {
+  require is_in_range(a), is_in_range(b)
+  claim 0.0 <= a.distance_to(b) <= 1000.0
+  claim (a.x - b.x).abs() <= a.distance_to(b) + 0.0001
+  claim (a.y - b.y).abs() <= a.distance_to(b) + 0.0001
+}
+
+proof fn is_near_its_bounds(line: Span, spot: Spot) {
+  spec nearest = line.nearest_to(Point.of(spot))
+  spec metres = nearest.distance_to(Point.of(spot))
+  claim 0.0 <= metres <= 1000.0
+  claim line.bounds().widened(metres.to_int_clamped() + 1).has(spot)
+
+  stays_between_its_ends(Segment.of(line), Point.of(spot))
+  is_as_far_as_each_way(nearest, Point.of(spot))
+  is_near_one_way(line.from.x, line.to.x, spot.x, nearest.x, metres)
+  is_near_one_way(line.from.y, line.to.y, spot.y, nearest.y, metres)
+}
+
+proof fn is_near_one_way(a: Coordinate, b: Coordinate, n: Coordinate, nearest: F64, metres: F64) {
+  require is_between(nearest, F64(a), F64(b))
+  require 0.0 <= metres <= 1000.0, (nearest - F64(n)).abs() <= metres + 0.0001
+
+  spec whole = metres.to_int_clamped() + 1
+  claim min(a, b) - whole <= n <= max(a, b) + whole
+
+  prove 0 <= whole <= 1001 and metres <= F64(whole)
+  if a <= b {
+    prove F64(a) - 0.001 <= nearest <= F64(b) + 0.001
+    prove F64(a) - F64(whole) - 0.5 <= F64(n) <= F64(b) + F64(whole) + 0.5
+  } else {
+    prove F64(b) - 0.001 <= nearest <= F64(a) + 0.001
+    prove F64(b) - F64(whole) - 0.5 <= F64(n) <= F64(a) + F64(whole) + 0.5
+  }
+}
+
+proof fn begins_on_itself(line: Segment) {
+  require is_in_range(line.from), is_in_range(line.to)
+  claim line.nearest_to(line.from).distance_to(line.from) <= 0.000_01
+
+  (run_x, run_y) = (line.to.x - line.from.x, line.to.y - line.from.y)
+  length_squared = run_x * run_x + run_y * run_y
+  along = (line.from.x - line.from.x) * run_x + (line.from.y - line.from.y) * run_y
+  prove along == 0.0
+  prove if length_squared != 0.0 { along / length_squared == 0.0 }
+  nearest = line.nearest_to(line.from)
+  prove (nearest.x - line.from.x).abs() <= 1e-9 and (nearest.y - line.from.y).abs() <= 1e-9
+}
