@@ -30,7 +30,9 @@ fn Mark.nearest_to(point: Point) -> Mark {
   }
 }
 
-pub fn Mark.distance_squared(self, other: Mark) -> Int {
+fn Mark.distance_squared(self, other: Mark) -> Int {
+  claim result == apart_squared(self, other) and result >= 0
+
   (@x - other.x) * (@x - other.x) + (@y - other.y) * (@y - other.y)
 }
 
@@ -46,8 +48,14 @@ pub type Footprint {
 }
   claim every mark in @marks { mark.is_in(@bounds) }
 
+pub spec fn Footprint.has_squares_of(self, heap: Stockpile) -> Bool {
+  every spot: Spot {
+    if heap.covers(spot) { @marks.has(Mark { x: 100 * spot.x, y: 100 * spot.y }) }
+  }
+}
+
 pub fn Footprint.new(heap: Stockpile) -> Footprint {
-  claim every column in heap.columns() { result.marks.has(Mark.of(column.spot)) }
+  claim result.has_squares_of(heap)
   claim every mark in result.toe { result.marks.has(mark) }
 
   toe = toe_by_squares(heap) else exact_toe(heap)
@@ -140,14 +148,43 @@ fn sampled_reach(heap: Stockpile) -> F64 {
 // The shortest way from one heap to another.
 pub data Approach { from: Mark, to: Mark }
 
-pub fn Approach.centimetres(self) -> Int { @from.distance_squared(@to).isqrt() }
+// It's rounded down.
+pub fn Approach.centimetres(self) -> Int {
+  claim result >= 0 and result * result <= apart_squared(@from, @to) < (result + 1) * (result + 1)
+
+  @from.distance_squared(@to).isqrt()
+}
+
+// The distance that's shown. It's rounded down too, so that it never reads as if the gap were kept.
+pub fn Approach.tenths_of_a_metre(self) -> Int {
+  claim 10 * result <= @centimetres() < 10 * result + 10
+
+  @centimetres() / 10
+}
 
 // Heaps whose marks are this close have nothing between them that would keep them apart.
-pub fn Approach.is_touching(self) -> Bool { @centimetres() < 50 }
+pub fn Approach.is_touching(self) -> Bool {
+  claim result == (apart_squared(@from, @to) < 50 * 50)
+
+  @centimetres() < 50
+}
+
+pub spec fn apart_squared(a: Mark, b: Mark) -> Int {
+  (a.x - b.x) * (a.x - b.x) + (a.y - b.y) * (a.y - b.y)
+}
 
 pub spec fn come_within(ours: [Mark], theirs: [Mark], centimetres: Int) -> Bool {
   any here in ours {
-    any there in theirs { here.distance_squared(there) < centimetres * centimetres }
+    any there in theirs { apart_squared(here, there) < centimetres * centimetres }
+  }
+}
+
+// It goes from a mark of one heap to a mark of the other, and no such way is shorter.
+pub spec fn is_shortest(way: Approach, ours: [Mark], theirs: [Mark]) -> Bool {
+  ours.has(way.from) and theirs.has(way.to) and every here in ours {
+    every there in theirs {
+      apart_squared(way.from, way.to) <= apart_squared(here, there)
+    }
   }
 }
 
@@ -155,6 +192,7 @@ pub spec fn come_within(ours: [Mark], theirs: [Mark], centimetres: Int) -> Bool 
 pub fn approach(a: Footprint, b: Footprint, centimetres: Int) -> Approach? {
   require centimetres > 0
   claim (result is not none) == come_within(a.marks, b.marks, centimetres)
+  claim if result is some(way) { is_shortest(way, a.marks, b.marks) }
 
   // The bounds rule nothing out wrongly, since marks that are near are near in x and in y.
   prove every here in a.marks {
@@ -170,12 +208,16 @@ pub fn approach(a: Footprint, b: Footprint, centimetres: Int) -> Approach? {
 
 fn nearest_pair(ours: [Mark], theirs: [Mark], centimetres: Int) -> Approach? {
   claim (result is not none) == come_within(ours, theirs, centimetres)
+  claim if result is some(way) { is_shortest(way, ours, theirs) }
 
   limit_squared = centimetres * centimetres
   var nearest: Approach? = none, least = limit_squared
   for at, here in ours {
     invariant if nearest is none { least == limit_squared } else { least < limit_squared }
     invariant (nearest is not none) == come_within(ours[..at], theirs, centimetres)
+    invariant if nearest is some(way) {
+      least == apart_squared(way.from, way.to) and is_shortest(way, ours[..at], theirs)
+    }
 
     there = theirs.min_by(mark => here.distance_squared(mark)) else return none
     if here.distance_squared(there) < least {
@@ -188,6 +230,6 @@ fn nearest_pair(ours: [Mark], theirs: [Mark], centimetres: Int) -> Approach? {
 }
 
 spec fn near_is_near_each_way(a: Mark, b: Mark, limit: Int) -> Bool {
-  a.distance_squared(b) >= limit * limit
+  apart_squared(a, b) >= limit * limit
     or (-limit < a.x - b.x < limit and -limit < a.y - b.y < limit)
 }

@@ -8,7 +8,13 @@ pub type Gap = Decimal(1) where 1.0 <= it <= 30.0, "Enter from 1 to 30 m."
 pub data Plan { yard: Yard = Yard {}, gap: Gap = 3.0, cargoes: List<Cargo> }
 pub Plan is Json
 
-pub fn Plan.gap_centimetres(self) -> Int { @gap.units * 10 }
+const one_metre: Gap = 1.0
+
+pub fn Plan.gap_centimetres(self) -> Int {
+  claim result * one_metre.units == 100 * @gap.units
+
+  @gap.units * 10
+}
 
 pub fn Plan.edit_cargo(edit self, id: Int, change: fn(edit Cargo)) {
   for edit cargo in @cargoes {

@@ -41,8 +41,16 @@ pub fn Stockpile.new(yard: Yard, cargo: Cargo) -> Stockpile {
   Stockpile { cargo, position, capacity, heaped, no_room: cargo.tons - heaped, peak }
 }
 
+pub spec fn Stockpile.covers(self, spot: Spot) -> Bool {
+  any square in @position.squares { square.spot == spot and square.drop < @peak }
+}
+
 // The squares that the heap covers.
 pub fn Stockpile.columns(self) -> List<Column> {
+  claim every spot: Spot {
+    @covers(spot) == any column in result { column.spot == spot }
+  }
+
   // However many tons were asked for, none goes over a wall, off the quay or through the ground.
   claim every column in result {
     allows(@position.yard, column.spot, column.depth, @cargo.density)

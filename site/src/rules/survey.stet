@@ -1,6 +1,7 @@
 // A plan with all of its heaps grown, and the pairs of them that come too close.
 import ./cargo { Cargo }
-import ./footprint { Approach, Footprint, approach, come_within }
+import ./footprint { Approach, Footprint, Mark, apart_squared, approach, come_within, is_shortest }
+import ./geometry { Spot }
 import ./plan { Plan }
 import ./schedule { Period }
 import ./stockpile { Stockpile }
@@ -9,6 +10,7 @@ import ./yard { Yard }
 // A cargo's heap, and the ground that it covers.
 pub type Lot { pub readonly heap: Stockpile, pub readonly footprint: Footprint }
   claim @footprint == Footprint(@heap)
+  claim @footprint.has_squares_of(@heap)
 
 pub fn Lot.new(yard: Yard, cargo: Cargo) -> Lot {
   claim result.heap.cargo == cargo and result.heap.position.yard == yard
@@ -28,6 +30,7 @@ spec fn needs_warning(a: Lot, b: Lot, gap: Int) -> Bool {
 pub fn Lot.conflict_with(self, other: Lot, gap: Int) -> Approach? {
   require gap > 0
   claim (result is not none) == needs_warning(self, other, gap)
+  claim if result is some(way) { is_shortest(way, @footprint.marks, other.footprint.marks) }
 
   both_here = max(@heap.cargo.arrives, other.heap.cargo.arrives)
   if not (@heap.cargo.is_on_quay(both_here) and other.heap.cargo.is_on_quay(both_here)) {
@@ -57,15 +60,22 @@ pub type Survey {
         == needs_warning(@lots[first], @lots[second], @plan.gap_centimetres())
     }
   }
+  claim are_all_real(@clashes, @lots, @plan.gap_centimetres())
 
 spec fn is_listed(clashes: [Clash], first: Int, second: Int) -> Bool {
   any clash in clashes { clash.first == first and clash.second == second }
 }
 
+// Each is a pair that needs a warning, with the shortest way between their marks.
 spec fn are_all_real(clashes: [Clash], lots: [Frozen<Lot>], gap: Int) -> Bool {
   every clash in clashes {
     0 <= clash.first < clash.second < lots.size
       and needs_warning(lots[clash.first], lots[clash.second], gap)
+      and is_shortest(
+        clash.approach,
+        lots[clash.first].footprint.marks,
+        lots[clash.second].footprint.marks,
+      )
   }
 }
 
@@ -89,6 +99,7 @@ fn lot_for(yard: Yard, cargo: Cargo, known: [Frozen<Lot>]) -> Frozen<Lot> {
 
 fn clashes_among(lots: [Frozen<Lot>], gap: Int) -> List<Clash> {
   require gap > 0
+  claim are_all_real(result, lots, gap)
   claim every second in 0..lots.size {
     every first in 0..second {
       is_listed(result, first, second) == needs_warning(lots[first], lots[second], gap)
@@ -123,6 +134,37 @@ fn clashes_among(lots: [Frozen<Lot>], gap: Int) -> List<Clash> {
   }
 
   clashes
+}
+
+// The harm, without the marks: two cargoes never lie on squares that are within the gap, on the
+// same day, with no warning. The distance that it gives is no more than theirs.
+pub proof fn near_cargoes_get_a_warning(
+  survey: Survey,
+  first: Int,
+  second: Int,
+  here: Spot,
+  there: Spot,
+  day: Int,
+) {
+  require 0 <= first < second < survey.lots.size
+  require survey.plan.cargoes[first].is_on_quay(day), survey.lots[first].heap.covers(here)
+  require survey.plan.cargoes[second].is_on_quay(day), survey.lots[second].heap.covers(there)
+
+  spec squared =
+    100 * 100 * ((here.x - there.x) * (here.x - there.x) + (here.y - there.y) * (here.y - there.y))
+
+  require squared < survey.plan.gap_centimetres() * survey.plan.gap_centimetres()
+
+  claim any clash in survey.clashes {
+    clash.first == first
+      and clash.second == second
+      and apart_squared(clash.approach.from, clash.approach.to) <= squared
+  }
+
+  prove apart_squared(Mark.of(here), Mark.of(there)) == squared
+  prove survey.lots[first].footprint.marks.has(Mark.of(here))
+  prove survey.lots[second].footprint.marks.has(Mark.of(there))
+  prove needs_warning(survey.lots[first], survey.lots[second], survey.plan.gap_centimetres())
 }
 
 pub data Totals { arriving: Int, heaped: Int, no_room: Int }

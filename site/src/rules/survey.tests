@@ -1,3 +1,4 @@
+import ./geometry { Span }
 import ./samples { cone, monday }
 
 fn pairs(plan: Plan) -> List<(Int, Int)> {
@@ -27,4 +28,13 @@ test "a known lot isn't used once the quay has changed" {
   before = Survey(Plan { cargoes: [cone(50, 40)] })
   weaker = Plan { ..before.plan, yard: Yard { load_limit: 3.0 } }
   expect Survey(weaker, before.lots).totals().heaped == 28
+}
+
+test "the distance that's given is the least, and is rounded down to a tenth of a metre" {
+  // The ridge's nearer end is 12 m from the cone's middle. They run 3.91 m and 4.57 m, and each is
+  // marked 0.2 m further out, which leaves 3.12 m.
+  ridge = Cargo { ..cone(0, 0, tons: 368, id: 2), crest: Span(82, 40, 62, 40) }
+  [clash] = Survey(Plan { cargoes: [cone(50, 40, tons: 100), ridge], gap: 9.0 }).clashes
+    else panic("there should be one")
+  expect clash.approach.tenths_of_a_metre() == 31
 }

@@ -46,8 +46,7 @@ pub fn shortened(name: Str) -> Text {
   if name.size <= 24 { name } else { "{name.first_bytes(22)}…" }
 }
 
-// The distance is rounded down, so that it never reads as if the gap were kept.
 pub fn nearness(approach: Approach) -> Text {
   if approach.is_touching() { return "touching" }
-  "{metres(approach.centimetres().round_down(10) * 10)} apart"
+  "{metres(approach.tenths_of_a_metre() * 100)} apart"
 }
