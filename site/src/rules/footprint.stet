@@ -1,14 +1,17 @@
 // The ground that a heap covers, as marks, and how near two heaps come.
 import ./geometry { Area, Point, Spot }
+import ./grid { Grid }
 import ./spread { Spread }
-import ./stockpile { Stockpile }
+import ./stockpile { Column, Stockpile }
+
+part proofs/footprint
 
 // The toe is marked about once a metre, and curves out a little between the marks. Setting them
 // this many centimetres further out makes any error a warning too many.
 const allowance = 20
 
 // A heap that runs fewer metres than this can bulge out between the squares' middles.
-const least_reach_for_squares = 1.5
+const least_reach_for_squares = 2.5
 
 // A heap that covers fewer squares than this may have much less room than they give it.
 const fewest_squares_to_measure = 30
@@ -57,6 +60,8 @@ pub spec fn Footprint.has_squares_of(self, heap: Stockpile) -> Bool {
 pub fn Footprint.new(heap: Stockpile) -> Footprint {
   claim result.has_squares_of(heap)
   claim every mark in result.toe { result.marks.has(mark) }
+  claim result.marks.is_empty() == (heap.heaped == 0)
+  claim if lies_in_the_open(heap) { is_marked_all_round(heap, result.toe) }
 
   toe = toe_by_squares(heap) else exact_toe(heap)
   marks = heap.columns().map(column => Mark.of(column.spot)) + toe
@@ -75,23 +80,89 @@ fn bounds_of(marks: [Mark]) -> Area {
   }
 }
 
+// It runs 2.5 m or more, and cargo could go on to all eight neighbors of each square that it
+// covers.
+spec fn lies_in_the_open(heap: Stockpile) -> Bool {
+  heap.reach() >= 2.5 and every square in heap.position.squares {
+    if square.drop < heap.peak {
+      every dx in -1..=1 {
+        every dy in -1..=1 {
+          any next in heap.position.squares {
+            next.spot.x == square.spot.x + dx and next.spot.y == square.spot.y + dy
+          }
+        }
+      }
+    }
+  }
+}
+
+// There's a mark on the way from each covered square to each bare one that touches it.
+spec fn is_marked_all_round(heap: Stockpile, toe: [Mark]) -> Bool {
+  every covered in heap.position.squares {
+    every bare in heap.position.squares {
+      (dx, dy) = (bare.spot.x - covered.spot.x, bare.spot.y - covered.spot.y)
+      if covered.drop < heap.peak <= bare.drop and -1 <= dx <= 1 and -1 <= dy <= 1 {
+        has_mark(toe, covered.spot, dx, dy, heap.peak - covered.drop, bare.drop - covered.drop)
+      }
+    }
+  }
+}
+
+// A step of (dx, dy) takes the heap down by `fall`, so it ends `depth / fall` of the way. The mark
+// is past that by 19 to 20 hundredths of the step.
+spec fn has_mark(toe: [Mark], spot: Spot, dx: Int, dy: Int, depth: Int, fall: Int) -> Bool {
+  require fall > 0
+
+  hundredths = 100 * depth / fall + 20
+  any mark in toe {
+    mark.x == 100 * spot.x + dx * hundredths and mark.y == 100 * spot.y + dy * hundredths
+  }
+}
+
 // Marks where the heap ends, between each covered square and each bare one beside it. This is none
 // if the squares can't show how far it goes, because it's tiny or it meets a wall.
 fn toe_by_squares(heap: Stockpile) -> List<Mark>? {
+  claim if lies_in_the_open(heap) { result is not none }
+  claim if result is some(toe) { is_marked_all_round(heap, toe) }
+  claim if heap.peak == 0 { result is some(toe) and toe.is_empty() }
+
   if 0.0 < heap.reach() < least_reach_for_squares { return none }
-  surface = heap.surface()
+  (surface, columns) = (heap.surface(), heap.columns())
   var toe = List<Mark>()
-  for column in heap.columns() {
-    middle = Mark.of(column.spot)
-    for (dx, dy) in compass {
-      next = try surface.at(column.spot.x + dx, column.spot.y + dy)
-      if next > 0 { continue }
-      reach = 100 * column.depth / (column.depth - next) + allowance
-      toe.push(Mark { x: middle.x + dx * reach, y: middle.y + dy * reach })
-    }
+  for at, column in columns {
+    invariant every done in columns[..at] { is_marked(done, surface, compass, toe) }
+    invariant at > 0 or toe.is_empty()
+
+    prove if lies_in_the_open(heap) { is_open_round(column.spot, surface) }
+    if not mark_round(column, surface, edit toe) { return none }
+  }
+
+  prove every dx in -1..=1 {
+    every dy in -1..=1 { (dx == 0 and dy == 0) or compass.has((dx, dy)) }
   }
 
   toe
+}
+
+// Returns false if cargo can't go on to one of the square's neighbors.
+fn mark_round(column: Column, surface: Grid<Int?>, edit toe: List<Mark>) -> Bool {
+  require column.depth > 0
+  claim if is_open_round(column.spot, surface) { result }
+  claim if result { is_marked(column, surface, compass, toe) }
+  claim every mark in old toe { toe.has(mark) }
+
+  middle = Mark.of(column.spot)
+  for at, (dx, dy) in compass {
+    invariant is_marked(column, surface, compass[..at], toe)
+    invariant every mark in old toe { toe.has(mark) }
+
+    next = surface.at(column.spot.x + dx, column.spot.y + dy) else return false
+    if next > 0 { continue }
+    reach = 100 * column.depth / (column.depth - next) + allowance
+    toe.push(Mark { x: middle.x + dx * reach, y: middle.y + dy * reach })
+  }
+
+  true
 }
 
 // Marks the toe without going by squares, and the faces of any walls that the heap leans on.
@@ -227,9 +298,4 @@ fn nearest_pair(ours: [Mark], theirs: [Mark], centimetres: Int) -> Approach? {
   }
 
   nearest
-}
-
-spec fn near_is_near_each_way(a: Mark, b: Mark, limit: Int) -> Bool {
-  apart_squared(a, b) >= limit * limit
-    or (-limit < a.x - b.x < limit and -limit < a.y - b.y < limit)
 }

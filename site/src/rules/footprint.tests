@@ -1,6 +1,6 @@
 import math { pi }
-import ./cargo { Cargo }
-import ./geometry { Point, Span }
+import ./cargo { Cargo, Slope }
+import ./geometry { Point, Segment, Span }
 import ./ideal { Ground, Ideal, Scene, apart }
 import ./samples { cone }
 import ./yard { Density, Wall, Yard }
@@ -28,6 +28,60 @@ test "two cones are never said to be further apart than they are, and seldom muc
 
   // The least gap that can be set is a metre.
   if truth < 100.0 { expect approach(a, b, 100) is not none }
+}
+
+// A ridge of length L, with r = h / tan(slope), has a volume of Lrh + πr²h/3.
+fn reach_by_formula(cargo: Cargo, tons: Int) -> F64 {
+  volume = F64(tons) * 1000.0 / F64(cargo.density)
+  tangent = (F64(cargo.slope.units) / 10.0).to_radians().tan()
+  var low = 0.0, high = 200.0
+  while high - low > 0.001 {
+    r = (low + high) / 2.0
+    if (cargo.crest.length() + pi * r / 3.0) * r * r * tangent < volume {
+      low = r
+    } else {
+      high = r
+    }
+  }
+
+  high
+}
+
+// It's seen from places that are this many metres from the toe.
+fn expect_marked_all_round(cargo: Cargo, distance: Int) {
+  heap = Stockpile(Yard { length: 400, width: 200 }, cargo)
+  toe = Footprint(heap).toe.map(mark => Point { x: F64(mark.x) / 100.0, y: F64(mark.y) / 100.0 })
+  reach = reach_by_formula(cargo, heap.heaped)
+  for side in Segment.of(cargo.crest).outline(reach + F64(distance), 40) {
+    for place in side.points(0.7) {
+      truth = apart(cargo.crest.nearest_to(place), place) - reach
+      marked = toe.map(mark => apart(mark, place)).min() else F64.infinity()
+      expect truth - 0.5 <= marked <= truth
+    }
+  }
+}
+
+type Stretch = Int where -30 <= it <= 30
+type Distance = Int where 1 <= it <= 30
+
+test "any cargo's ridge on open ground is marked all round, and at most half a metre out" (
+  stretch: (Stretch, Stretch),
+  tons: u16,
+  density: Density,
+  slope: Slope,
+  distance: Distance,
+) {
+  set_time_limit(2m)
+  crest = Span(200, 100, 200 + stretch.0, 100 + stretch.1)
+  cargo = Cargo { ..cone(0, 0, tons: Int(tons) + 1), density, slope, crest }
+  expect_marked_all_round(cargo, distance)
+}
+
+test "so is a heap of under 2 m radius, which squares would mark 2 cm short" {
+  expect_marked_all_round(
+    Cargo { ..cone(0, 0, tons: 20), density: 1496, slope: 53.1, crest: Span(200, 100, 200, 101) },
+    1,
+  )
 }
 
 test "a small heap that's buried in a large one touches it" {

@@ -47,8 +47,17 @@ pub spec fn Stockpile.covers(self, spot: Spot) -> Bool {
 
 // The squares that the heap covers.
 pub fn Stockpile.columns(self) -> List<Column> {
-  claim every spot: Spot {
-    @covers(spot) == any column in result { column.spot == spot }
+  claim every column in result {
+    column.depth > 0
+      and @position.squares.any(
+        square => square.spot == column.spot and square.drop == @peak - column.depth
+      )
+  }
+
+  claim every square in @position.squares {
+    if square.drop < @peak {
+      result.has(Column { spot: square.spot, depth: @peak - square.drop })
+    }
   }
 
   // However many tons were asked for, none goes over a wall, off the quay or through the ground.
@@ -76,6 +85,19 @@ pub fn Stockpile.greatest_load(self) -> Int { @peak * @cargo.density }
 // The heap's depth on each square round it. Past the toe that's negative, and it's none where cargo
 // can't go, as inside a wall.
 pub fn Stockpile.surface(self) -> Grid<Int?> {
+  claim every square in @position.squares {
+    result.has(square.spot.x, square.spot.y)
+      and result.cell(square.spot.x, square.spot.y) == some(@peak - square.drop)
+  }
+
+  claim every x: Int {
+    every y: Int {
+      if result.has(x, y) and result.cell(x, y) is not none {
+        any square in @position.squares { square.spot.x == x and square.spot.y == y }
+      }
+    }
+  }
+
   var area = @cargo.crest.bounds()
   for square in @position.squares { area = area.stretched_to(square.spot) }
   var surface = Grid<Int?>.filled(area.widened(1), none)
