@@ -60,6 +60,15 @@ pub fn Cargo.last_day(self) -> Int { @arrives + @stay - 1 }
 // The whole heap counts as being there, even on the days when it's being tipped and taken away.
 pub fn Cargo.is_on_quay(self, day: Int) -> Bool { @arrives <= day < @arrives + @stay }
 
+// Has the heap go just in time for a ship that needs its ground on this day.
+pub fn Cargo.clear_for(edit self, day: Int) {
+  require @arrives < day <= @last_day()
+  claim @is_on_quay(day - 1) and not @is_on_quay(day)
+  claim self == Cargo { ..old self, stay: @stay }
+
+  @stay = day - @arrives
+}
+
 // How many millimetres the heap's side falls in a metre.
 pub fn Cargo.gradient(self) -> Gradient {
   tested claim (result.atan2(1000.0).to_degrees() * 10.0).is_near(F64(@slope.units), 0.000_001)

@@ -20,7 +20,7 @@ pub fn Lot.new(yard: Yard, cargo: Cargo) -> Lot {
 }
 
 // The rule about the gap, in the words of the spec.
-spec fn needs_warning(a: Lot, b: Lot, gap: Int) -> Bool {
+pub spec fn needs_warning(a: Lot, b: Lot, gap: Int) -> Bool {
   (any day: Int {
     a.heap.cargo.is_on_quay(day) and b.heap.cargo.is_on_quay(day)
   }) and come_within(a.footprint.marks, b.footprint.marks, gap)

@@ -37,9 +37,7 @@ view Ship(arrival: Arrival, is_next: Bool) {
 
 view InTheWay(blocker: Blocker, needed_on: Int) {
   fn clear_in_time() {
-    planner.change(
-      plan => plan.edit_cargo(blocker.cargo.id, it => it.stay = needed_on - it.arrives)
-    )
+    planner.change(plan => plan.edit_cargo(blocker.cargo.id, it => it.clear_for(needed_on)))
   }
 
   (name, due) = (blocker.cargo.title(), words.date(needed_on - 1))
