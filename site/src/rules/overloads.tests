@@ -37,3 +37,60 @@ test "two toes can overload a weak strip between their heaps" {
   expect found.map(overload => (overload.spot, overload.bearing))
     == [(Spot { x: 58, y: 40 }, 3_000_000)]
 }
+
+test "an overload isn't dated from a ship that has nothing to do with it" {
+  // The first two are heaviest under the third, which has gone by the time that the last two come.
+  early = [cone(50, 40, stay: 20), cone(50, 40, id: 2, stay: 20), cone(50, 40, tons: 30, id: 3)]
+  late = [4, 5].map(id => cone(150, 40, tons: 30, id: id, arrives: monday + 10))
+  expect on_ground(12.0, early.list() + late)
+      .map(overload => (overload.cargo_ids, overload.day - monday))
+      .sorted()
+    == [([1, 2].list(), 0), ([1, 2, 3].list(), 0)]
+}
+
+type Place = Int where 44 <= it <= 56
+type Offset = Int where 0 <= it <= 5
+type Short = Int where 1 <= it <= 4
+type Few = Int where 20 <= it <= 200
+type Visits = List<(Place, Place, Few, Offset, Short)> where it.size <= 5
+
+// The load is worked out from each cone's peak and the distance to it, on every day.
+test "cones overload the ground just where their depths add up to too much" (visits: Visits) {
+  cargoes = List.filled_by(visits.size, id => {
+    (x, y, tons, offset, stay) = visits[id]
+    cone(x, y, tons: tons, id: id, arrives: monday + offset, stay: stay)
+  })
+
+  yard = Yard {
+    load_limit: 6.0,
+    patches: [Patch { id: 1, diagonal: Span(53, 0, 70, 70), limit: 4.0 }],
+  }
+
+  survey = Survey(Plan { yard, cargoes })
+  found = find(survey)
+  var most = 0
+  for day in monday..monday + 10 {
+    for i in 0..25 * 25 {
+      (x, y) = (38 + i % 25, 38 + i / 25)
+      depths = survey.lots.map(lot => {
+        (cargo, peak) = (lot.heap.cargo, lot.heap.peak)
+        metres = F64(x - cargo.crest.from.x).hypot(F64(y - cargo.crest.from.y))
+        if cargo.is_on_quay(day) {
+          max(0, peak - (1000.0 * metres).round().to_int_clamped())
+        } else {
+          0
+        }
+      })
+
+      excess = 1000 * depths.sum() - if x >= 53 { 4_000_000 } else { 6_000_000 }
+      most = max(most, excess)
+      if excess <= 0 { continue }
+      expect found.any(
+        overload => overload.day <= day
+          and cargoes.all(cargo => depths[cargo.id] == 0 or overload.cargo_ids.has(cargo.id))
+      )
+    }
+  }
+
+  expect (found.map(overload => overload.excess()).max() else 0) == most
+}

@@ -2,7 +2,7 @@
 import ./cargo { Cargo }
 import ./geometry { Spot }
 import ./grid { Grid }
-import ./limits { allows }
+import ./limits { allows, bears }
 import ./position { Position }
 import ./yard { Yard }
 
@@ -45,6 +45,14 @@ pub spec fn Stockpile.covers(self, spot: Spot) -> Bool {
   any square in @position.squares { square.spot == spot and square.drop < @peak }
 }
 
+// In g/m².
+pub spec fn Stockpile.load_on(self, spot: Spot) -> Int {
+  claim result >= 0 and bears(@position.yard, spot, result)
+
+  square = @position.squares.first_where(square => square.spot == spot) else return 0
+  max(0, @peak - square.drop) * @cargo.density
+}
+
 // The squares that the heap covers.
 pub fn Stockpile.columns(self) -> List<Column> {
   claim every column in result {
@@ -59,6 +67,8 @@ pub fn Stockpile.columns(self) -> List<Column> {
       result.has(Column { spot: square.spot, depth: @peak - square.drop })
     }
   }
+
+  claim every column in result { column.depth * @cargo.density == @load_on(column.spot) }
 
   // However many tons were asked for, none goes over a wall, off the quay or through the ground.
   claim every column in result {

@@ -1,0 +1,250 @@
+// Why it's enough to stack the lots that touch, on the days that they arrive.
+part of overloads
+
+spec fn covering(lots: [Frozen<Lot>], spot: Spot) -> [Frozen<Lot>] {
+  lots.filter(lot => lot.heap.covers(spot))
+}
+
+spec fn is_stack_of(stack: Stack?, there: [Frozen<Lot>], spot: Spot) -> Bool {
+  found = stack else return there.is_empty()
+  found.cargo_ids == ids_of(there)
+    and found.load == load_of(there, spot)
+    and (every lot in there { lot.heap.cargo.arrives <= found.since })
+    and (any lot in there { lot.heap.cargo.arrives == found.since })
+}
+
+spec fn is_piled(after: Stack?, before: Stack?, heap: Stockpile, spot: Spot) -> Bool {
+  under = before else Stack {}
+  after is some(stack)
+    and stack.cargo_ids == under.cargo_ids + [heap.cargo.id]
+    and stack.load == under.load + heap.load_on(spot)
+    and stack.since == max(under.since, heap.cargo.arrives)
+}
+
+proof fn one_more_lot(before: Stack?, after: Stack?, lots: [Frozen<Lot>], at: Int, spot: Spot) {
+  require 0 <= at < lots.size, is_stack_of(before, covering(lots[..at], spot), spot)
+  require if lots[at].heap.covers(spot) {
+    is_piled(after, before, lots[at].heap, spot)
+  } else {
+    after == before
+  }
+
+  claim is_stack_of(after, covering(lots[..at + 1], spot), spot)
+
+  if lots[at].heap.covers(spot) {
+    prove identical(covering(lots[..at + 1], spot), covering(lots[..at], spot) + [lots[at]])
+  } else {
+    prove identical(covering(lots[..at + 1], spot), covering(lots[..at], spot))
+  }
+}
+
+proof fn filters_twice(lots: [Frozen<Lot>], day: Int, spot: Spot) {
+  claim identical(
+    covering(lots.filter(lot => lot.heap.cargo.is_on_quay(day)), spot),
+    lying_on(lots, day, spot),
+  )
+}
+
+// If a heap comes to the square that day and overloads it, that's in the list.
+spec fn has_any_from(
+  found: [Overload],
+  day: Int,
+  spot: Spot,
+  lots: [Frozen<Lot>],
+  yard: Yard,
+) -> Bool {
+  there = lying_on(lots, day, spot)
+  if (any lot in there { lot.heap.cargo.arrives == day })
+      and not bears(yard, spot, load_of(there, spot)) {
+    any overload in found { overload.day == day and overload.spot == spot }
+  }
+}
+
+spec fn has_all_from(found: [Overload], day: Int, lots: [Frozen<Lot>], yard: Yard) -> Bool {
+  every spot: Spot { has_any_from(found, day, spot, lots, yard) }
+}
+
+spec fn stands_for(kept: Overload, other: Overload) -> Bool {
+  kept.day == other.day
+    and kept.cargo_ids == other.cargo_ids
+    and kept.load - kept.bearing >= other.load - other.bearing
+}
+
+// The lots whose places in the list are marked true.
+spec fn chosen(lots: [Frozen<Lot>], kept: [Bool]) -> [Frozen<Lot>] {
+  require kept.size == lots.size
+
+  last = lots.size - 1
+  if last < 0 { return [] }
+  chosen(lots[..last], kept[..last]) + if kept[last] { [lots[last]] } else { [] }
+}
+
+spec fn has_all_that_overlap(crowded: [Frozen<Lot>], lots: [Frozen<Lot>]) -> Bool {
+  every day: Int {
+    every spot: Spot { has_all_on(crowded, lots, day, spot) }
+  }
+}
+
+spec fn has_all_on(crowded: [Frozen<Lot>], lots: [Frozen<Lot>], day: Int, spot: Spot) -> Bool {
+  (found, there) = (lying_on(crowded, day, spot), lying_on(lots, day, spot))
+  identical(found, there) or (found.is_empty() and there.size == 1)
+}
+
+spec fn lies_on(lot: Lot, day: Int, spot: Spot) -> Bool {
+  lot.heap.cargo.is_on_quay(day) and lot.heap.covers(spot)
+}
+
+proof fn overlapping_lots_are_kept(survey: Survey, kept: [Bool]) {
+  require kept.size == survey.lots.size
+  require every clash in survey.clashes {
+    if apart_squared(clash.approach.from, clash.approach.to) <= 0 {
+      kept[clash.first] and kept[clash.second]
+    }
+  }
+
+  claim has_all_that_overlap(chosen(survey.lots, kept), survey.lots)
+
+  prove every day: Int {
+    every spot: Spot {
+      has_all_on(chosen(survey.lots, kept), survey.lots, day, spot)
+    }
+  } by {
+    prove every j in 0..survey.lots.size {
+      every i in 0..j {
+        if lies_on(survey.lots[i], day, spot) and lies_on(survey.lots[j], day, spot) {
+          kept[i] and kept[j]
+        }
+      }
+    } by {
+      near_cargoes_get_a_warning(survey, i, j, spot, spot, day)
+    }
+
+    only_a_lone_lot_is_left_out(survey.lots, kept, day, spot)
+  }
+}
+
+spec fn pairs_are_kept(lots: [Frozen<Lot>], kept: [Bool], day: Int, spot: Spot) -> Bool {
+  require kept.size == lots.size
+
+  every j in 0..lots.size {
+    every i in 0..j {
+      if lies_on(lots[i], day, spot) and lies_on(lots[j], day, spot) { kept[i] and kept[j] }
+    }
+  }
+}
+
+proof fn only_a_lone_lot_is_left_out(lots: [Frozen<Lot>], kept: [Bool], day: Int, spot: Spot) {
+  require kept.size == lots.size, pairs_are_kept(lots, kept, day, spot)
+  claim has_all_on(chosen(lots, kept), lots, day, spot)
+  claim if every i in 0..lots.size { kept[i] or not lies_on(lots[i], day, spot) } {
+    identical(lying_on(chosen(lots, kept), day, spot), lying_on(lots, day, spot))
+  }
+
+  claim if every i in 0..lots.size { not lies_on(lots[i], day, spot) } {
+    lying_on(lots, day, spot).is_empty()
+  }
+
+  last = lots.size - 1
+  if last < 0 { return }
+  only_a_lone_lot_is_left_out(lots[..last], kept[..last], day, spot)
+  prove identical(
+    lying_on(lots, day, spot),
+    lying_on(lots[..last], day, spot)
+      + if lies_on(lots[last], day, spot) { [lots[last]] } else { [] },
+  )
+  prove identical(
+    lying_on(chosen(lots, kept), day, spot),
+    lying_on(chosen(lots[..last], kept[..last]), day, spot)
+      + if kept[last] and lies_on(lots[last], day, spot) { [lots[last]] } else { [] },
+  )
+}
+
+proof fn is_real_among_all(
+  overload: Overload,
+  crowded: [Frozen<Lot>],
+  lots: [Frozen<Lot>],
+  yard: Yard,
+) {
+  require has_all_that_overlap(crowded, lots), is_real(overload, crowded, yard)
+  claim is_real(overload, lots, yard)
+
+  prove has_all_on(crowded, lots, overload.day, overload.spot)
+}
+
+proof fn none_is_missed(
+  worst: [Overload],
+  all: [Overload],
+  crowded: [Frozen<Lot>],
+  lots: [Frozen<Lot>],
+  yard: Yard,
+  day: Int,
+  spot: Spot,
+) {
+  require every lot in lots { lot.heap.position.yard == yard }
+  require has_all_that_overlap(crowded, lots)
+  require every overload in all { is_real(overload, lots, yard) }
+  require every lot in crowded { has_all_from(all, lot.heap.cargo.arrives, crowded, yard) }
+  require every overload in all {
+    any kept in worst { stands_for(kept, overload) }
+  }
+
+  claim warn_of(worst, lots, yard, day, spot)
+
+  there = lying_on(lots, day, spot)
+  if bears(yard, spot, load_of(there, spot)) { return }
+
+  // They were all there on the day that the last of them came, so the load was no less.
+  since = last_arrival(there)
+  prove every lot in there { lies_on(lot, day, spot) }
+  earlier = lying_on(lots, since, spot)
+  prove every lot in lots {
+    if lies_on(lot, day, spot) { lies_on(lot, since, spot) }
+  }
+
+  more_lots_weigh_more(lots, day, since, spot)
+  prove every lot in there {
+    any same in earlier { identical(same, lot) }
+  }
+
+  prove not bears(yard, spot, load_of(earlier, spot))
+  one_heap_is_borne(earlier, yard, spot)
+  prove has_all_on(crowded, lots, since, spot)
+  prove identical(lying_on(crowded, since, spot), earlier)
+  prove any lot in earlier { lot.heap.cargo.arrives == since }
+  prove any lot in crowded { lot.heap.cargo.arrives == since }
+  prove has_any_from(all, since, spot, crowded, yard)
+  prove any overload in all {
+    overload.day == since and overload.cargo_ids == ids_of(earlier)
+  }
+
+  prove every lot in there { ids_of(earlier).has(lot.heap.cargo.id) }
+}
+
+spec fn last_arrival(lots: [Frozen<Lot>]) -> Int {
+  claim every lot in lots { lot.heap.cargo.arrives <= result }
+  claim lots.is_empty() or any lot in lots { lot.heap.cargo.arrives == result }
+
+  last = lots.last() else return 0
+  if lots.size == 1 {
+    last.heap.cargo.arrives
+  } else {
+    max(last_arrival(lots[..lots.size - 1]), last.heap.cargo.arrives)
+  }
+}
+
+proof fn more_lots_weigh_more(lots: [Frozen<Lot>], day: Int, since: Int, spot: Spot) {
+  require every lot in lots {
+    if lies_on(lot, day, spot) { lies_on(lot, since, spot) }
+  }
+
+  claim load_of(lying_on(lots, day, spot), spot) <= load_of(lying_on(lots, since, spot), spot)
+
+  if lots.size > 0 {
+    more_lots_weigh_more(lots[..lots.size - 1], day, since, spot)
+  }
+}
+
+proof fn one_heap_is_borne(there: [Frozen<Lot>], yard: Yard, spot: Spot) {
+  require every lot in there { lot.heap.position.yard == yard }
+  claim there.size > 1 or bears(yard, spot, load_of(there, spot))
+}
