@@ -1,5 +1,5 @@
 import test_tabs { BrowserTab, css, wait }
-import ./helpers { capacity, color_on_quay, drag, enter, open_plan_view, place }
+import ./helpers { capacity, color_on_quay, drag, enter, open_plan_view, place, warnings }
 
 with test_tabs
 
@@ -58,4 +58,37 @@ test "the map is worked out again when the plan changes, and goes when no cargo 
   expect tab.is_visible("None of these is large and clear enough.")
   tab.click("Walls")
   expect tab.count(css(".trial")) == 0
+}
+
+test "a place that's called clear gets no warning once it's pressed, and any other gets one" {
+  set_time_limit(2m)
+  tab = open_plan_view()
+  tab.click("Capacity map")
+  wait(2s)
+  var verdicts = Set<Text>()
+  for x in 75..=125 by 10 {
+    for y in [33, 53] {
+      verdict = ["clear", "too_close", "too_small"].first_where(it => tile(tab, it, x, y).size == 1)
+        else panic("there's no tile")
+      holds = tile(tab, verdict, x, y)[0]
+      drag(tab, (x, y), (x, y))
+      expect capacity(tab, 0)[0] == "{holds} t"
+      expect warnings(tab).any(warning => warning.contains("Salt")) == (verdict != "clear")
+      verdicts.add(verdict)
+    }
+  }
+
+  expect verdicts.size == 3
+}
+
+test "a clear place isn't called so once a longer stay makes it too close" {
+  tab = open_plan_view()
+  enter(tab, "Days on the quay", "6")
+  tab.click("Capacity map")
+  wait(2s)
+  expect tile(tab, "clear", 115, 43) == ["14,312"]
+  enter(tab, "Days on the quay", "7")
+  expect tile(tab, "clear", 115, 43) == []
+  wait(2s)
+  expect tile(tab, "too_close", 115, 43) == ["14,312"]
 }

@@ -18,7 +18,7 @@ fn Overload.excess(self) -> Int { @load - @bearing }
 data Stack { cargo_ids: List<Int> = [], load: Int = 0, since: Int = 0 }
 
 // The lots that lie on a square on that day.
-pub spec fn lying_on(lots: [Frozen<Lot>], day: Int, spot: Spot) -> [Frozen<Lot>] {
+spec fn lying_on(lots: [Frozen<Lot>], day: Int, spot: Spot) -> [Frozen<Lot>] {
   lots.filter(lot => lot.heap.cargo.is_on_quay(day) and lot.heap.covers(spot))
 }
 
@@ -73,6 +73,30 @@ pub fn find(survey: Survey) -> List<Overload> {
   }
 
   worst
+}
+
+// No heap overloads the ground by itself, so each that's named is also too close to another.
+pub proof fn needs_two_that_clash(survey: Survey, overload: Overload, index: Int) {
+  require 0 <= index < survey.lots.size, is_real(overload, survey.lots, survey.plan.yard)
+  require every i, cargo in survey.plan.cargoes {
+    i == index or cargo.id != survey.plan.cargoes[index].id
+  }
+
+  require overload.cargo_ids.has(survey.plan.cargoes[index].id)
+  claim any clash in survey.clashes { clash.first == index or clash.second == index }
+
+  (lots, day, spot) = (survey.lots, overload.day, overload.spot)
+  prove every lot in lots { lot.heap.position.yard == survey.plan.yard }
+  one_heap_is_borne(lying_on(lots, day, spot), survey.plan.yard, spot)
+  prove lies_on(lots[index], day, spot)
+  has_another(lots, index, day, spot)
+  prove every i, other in lots {
+    if i != index and lies_on(other, day, spot) {
+      any clash in survey.clashes { clash.first == index or clash.second == index }
+    }
+  } by {
+    near_cargoes_get_a_warning(survey, min(i, index), max(i, index), spot, spot, day)
+  }
 }
 
 // The load on a square only ever rises on a day when a heap comes to it.

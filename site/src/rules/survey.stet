@@ -9,6 +9,7 @@ import ./yard { Yard }
 
 // A cargo's heap, and the ground that it covers.
 pub type Lot { pub readonly heap: Stockpile, pub readonly footprint: Footprint }
+  claim identical(@heap, Stockpile(@heap.position.yard, @heap.cargo))
   claim @footprint == Footprint(@heap)
   claim @footprint.has_squares_of(@heap)
 

@@ -33,6 +33,9 @@ pub live is_unreadable = @saved.is_unreadable
 pub live can_undo = @history.can_undo()
 pub live can_redo = @history.can_redo()
 
+// The rules tell cargoes apart by their ids.
+tested claim Set.of(@plan.cargoes.map(cargo => cargo.id)).size == @plan.cargoes.size
+
 fn local_day() -> Int {
   now = Clock.now()
   (locale.local_date(now) else time.date(now)).day_number()

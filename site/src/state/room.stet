@@ -47,6 +47,6 @@ task fill_in {
 
 pub fn move_to(trial: Trial) {
   id = selection.lot?.heap.cargo.id else return
-  planner.change(plan => plan.edit_cargo(id, cargo => cargo.crest = trial.crest))
+  planner.change(plan => trials.take_up(edit plan, id, trial))
   selection.bring_into_view()
 }

@@ -248,3 +248,11 @@ proof fn one_heap_is_borne(there: [Frozen<Lot>], yard: Yard, spot: Spot) {
   require every lot in there { lot.heap.position.yard == yard }
   claim there.size > 1 or bears(yard, spot, load_of(there, spot))
 }
+
+proof fn has_another(lots: [Frozen<Lot>], index: Int, day: Int, spot: Spot) {
+  claim if every i, lot in lots { i == index or not lies_on(lot, day, spot) } {
+    lying_on(lots, day, spot).size <= if 0 <= index < lots.size { 1 } else { 0 }
+  }
+
+  if lots.size > 0 { has_another(lots[..lots.size - 1], index, day, spot) }
+}
