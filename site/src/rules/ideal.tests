@@ -197,10 +197,28 @@ pub fn Ideal.reach_for(self, cubic_metres: F64) -> F64 {
   }
 }
 
-// The volume is added up at points that are `spacing` apart, in rows that are askew to any wall.
 fn Ideal.reach_within(self, most: F64, cubic_metres: F64, spacing: F64) -> F64 {
+  runs = @runs_within(most, spacing)
+  var low = 0.0, high = most
+  while high - low > 0.001 {
+    reach = (low + high) / 2.0
+    if volume_of(runs, reach, spacing) < cubic_metres { low = reach } else { high = reach }
+  }
+
+  high
+}
+
+// The cubic metres of a heap that runs this far, at 45°.
+pub fn Ideal.volume_at(self, reach: F64) -> F64 { volume_of(@runs_within(reach, 0.2), reach, 0.2) }
+
+fn volume_of(runs: [F64], reach: F64, spacing: F64) -> F64 {
+  runs.sum(run => max(0.0, reach - run)) * spacing * spacing
+}
+
+// The runs to points near the crest that are `spacing` apart, in rows that are askew to any wall.
+fn Ideal.runs_within(self, most: F64, spacing: F64) -> List<F64> {
   tipped = @crest()
-  crest = Rod { a: tipped.first() else return most, b: tipped[tipped.size - 1] }
+  crest = Rod { a: tipped.first() else return [], b: tipped[tipped.size - 1] }
   count = (26.7 / spacing).to_int_clamped()
   (cos, sin) = (0.5.cos(), 0.5.sin())
   var runs = List<F64>()
@@ -212,14 +230,7 @@ fn Ideal.reach_within(self, most: F64, cubic_metres: F64, spacing: F64) -> F64 {
     }
   }
 
-  var low = 0.0, high = most
-  while high - low > 0.001 {
-    reach = (low + high) / 2.0
-    volume = runs.sum(run => max(0.0, reach - run)) * spacing * spacing
-    if volume < cubic_metres { low = reach } else { high = reach }
-  }
-
-  high
+  runs
 }
 
 // The ground that cargo covers when it has run this far, and the points where it leans on a wall.

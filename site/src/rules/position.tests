@@ -181,3 +181,15 @@ test "a full heap is above no wall anywhere on its face" (scene: Scene, heights:
   // Depths are whole millimetres.
   expect overtopping(scene, heights) <= 1.0
 }
+
+// A square in a tight corner counts whole or not at all, which is up to 4 t here.
+test "among walls of 4 m, a capacity is within 10 t and 5% of what the slow model holds" (
+  scene: Scene,
+) {
+  set_time_limit(2m)
+  var yard = scene.yard()
+  for edit wall in yard.walls { wall.height = 4.0 }
+  position = Position(yard, scene.cargo())
+  volume = Ideal(yard, scene.cargo().crest).volume_at(F64(position.highest_peak) / 1000.0)
+  expect F64(position.capacity()).is_near(volume, 10.0 + 0.05 * volume)
+}
