@@ -59,9 +59,6 @@ pub fn arrivals(survey: Survey) -> List<Arrival> {
   var ships = List<Arrival>()
   for at, lot in lots {
     invariant ships.size == at
-    invariant every i, ship in ships {
-      ship.cargo == lots[i].heap.cargo and are_blockers_of(ship.in_the_way, lots[i], lots, gap)
-    }
 
     ships.push(Arrival { cargo: lot.heap.cargo, in_the_way: blockers(lot, lots, gap) })
   }

@@ -154,7 +154,6 @@ fn mark_round(column: Column, surface: Grid<Int?>, edit toe: List<Mark>) -> Bool
   middle = Mark.of(column.spot)
   for at, (dx, dy) in compass {
     invariant is_marked(column, surface, compass[..at], toe)
-    invariant every mark in old toe { toe.has(mark) }
 
     next = surface.at(column.spot.x + dx, column.spot.y + dy) else return false
     if next > 0 { continue }

@@ -61,10 +61,6 @@ pub fn find(survey: Survey) -> List<Overload> {
   (crowded, yard) = (touching_lots(survey), survey.plan.yard)
   all = on_every_square(crowded, yard)
   worst = worst_of(all)
-  prove every lot in survey.lots { lot.heap.position.yard == yard }
-  prove every overload in all { is_real(overload, survey.lots, yard) } by {
-    is_real_among_all(overload, crowded, survey.lots, yard)
-  }
 
   prove every day: Int {
     every spot: Spot { warn_of(worst, survey.lots, yard, day, spot) }
@@ -89,7 +85,6 @@ pub proof fn needs_two_that_clash(survey: Survey, overload: Overload, index: Int
   prove every lot in lots { lot.heap.position.yard == survey.plan.yard }
   one_heap_is_borne(lying_on(lots, day, spot), survey.plan.yard, spot)
   prove lies_on(lots[index], day, spot)
-  has_another(lots, index, day, spot)
   prove every i, other in lots {
     if i != index and lies_on(other, day, spot) {
       any clash in survey.clashes { clash.first == index or clash.second == index }
@@ -133,7 +128,6 @@ fn beginning_on(day: Int, lots: [Frozen<Lot>], yard: Yard) -> List<Overload> {
       _rest.has(done) or has_any_from(found, day, done, lots, yard)
     }
 
-    prove is_stack_of(stack, lying_on(lots, day, spot), spot)
     bearing = yard.bearing(spot)
     if stack.since == day and stack.load > bearing {
       found.push(Overload { cargo_ids: stack.cargo_ids, day, spot, load: stack.load, bearing })
@@ -151,12 +145,7 @@ fn worst_of(overloads: [Overload]) -> List<Overload> {
   }
 
   var worst = List<Overload>()
-  for at, overload in overloads {
-    invariant every kept in worst { overloads.has(kept) }
-    invariant every done in overloads[..at] {
-      any kept in worst { stands_for(kept, done) }
-    }
-
+  for overload in overloads {
     same =
       worst.find_where(kept => kept.day == overload.day and kept.cargo_ids == overload.cargo_ids)
     match same {
@@ -204,10 +193,6 @@ fn stacks(lots: [Frozen<Lot>]) -> Map<Spot, Stack> {
 
   var found = Map<Spot, Stack>()
   for at, lot in lots {
-    invariant every spot: Spot {
-      is_stack_of(found.get(spot), covering(lots[..at], spot), spot)
-    }
-
     spec before = found
     pile_on(edit found, lot.heap)
     prove every spot: Spot {

@@ -116,11 +116,7 @@ fn Spread.find_corners(edit self) {
 
   var waiting = List<Corner>()
   for barrier in @barriers {
-    invariant every corner in waiting { @may_wait(corner) }
-
     for face in barrier.faces() {
-      invariant every corner in waiting { @may_wait(corner) }
-
       point = face.from
       route = @route_to(point) else Route { metres: F64.infinity(), last_turn: point }
       waiting.push(Corner { point, hub: barrier.line.nearest_to(point), route })
@@ -128,7 +124,6 @@ fn Spread.find_corners(edit self) {
   }
 
   loop {
-    invariant identical(self, Spread { ..old self, corners: @corners })
     invariant every corner in waiting { @may_wait(corner) }
 
     waiting.sort_with((a, b) => a.route.metres > b.route.metres)
@@ -191,8 +186,6 @@ pub fn Spread.runs(self) -> List<Run> {
 
   var found = List<Run>()
   for y in max(0, @area.top)..min(@yard.width, @area.bottom) + 1 {
-    invariant @is_listed_before(found, 0, y)
-
     for x in max(0, @area.left)..min(@yard.length, @area.right) + 1 {
       invariant @is_listed_before(found, x, y)
 

@@ -109,15 +109,7 @@ fn clashes_among(lots: [Frozen<Lot>], gap: Int) -> List<Clash> {
 
   var clashes = List<Clash>()
   for second in 0..lots.size {
-    invariant are_all_real(clashes, lots, gap)
-    invariant every j in 0..second {
-      every i in 0..j {
-        if needs_warning(lots[i], lots[j], gap) { is_listed(clashes, i, j) }
-      }
-    }
-
     for first in 0..second {
-      invariant are_all_real(clashes, lots, gap)
       invariant every j in 0..second {
         every i in 0..j {
           if needs_warning(lots[i], lots[j], gap) { is_listed(clashes, i, j) }

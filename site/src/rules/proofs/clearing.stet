@@ -1,3 +1,4 @@
+// Why sorting the ships loses no heap that's in their way.
 part of clearing
 
 proof fn the_order_is_ignored(
@@ -27,32 +28,7 @@ proof fn the_order_is_ignored(
     any b in lots { identical(a, b) }
   }
 
-  prove every a in lots {
-    any b in sorted { identical(a, b) }
-  }
-
-  prove every i, ship in ships { are_blockers_of(ship.in_the_way, sorted[i], lots, gap) } by {
-    has_the_same_blockers(ship.in_the_way, sorted[i], sorted, lots, gap)
-  }
-}
-
-proof fn has_the_same_blockers(
-  listed: [Blocker],
-  arriving: Lot,
-  sorted: [Frozen<Lot>],
-  lots: [Frozen<Lot>],
-  gap: Int,
-) {
-  require every a in sorted {
-    any b in lots { identical(a, b) }
-  }
-
-  require every a in lots {
-    any b in sorted { identical(a, b) }
-  }
-
-  require are_blockers_of(listed, arriving, sorted, gap)
-  claim are_blockers_of(listed, arriving, lots, gap)
+  prove every i, ship in ships { are_blockers_of(ship.in_the_way, sorted[i], lots, gap) }
 }
 
 proof fn the_later_ship_is_held_up(
@@ -73,6 +49,4 @@ proof fn the_later_ship_is_held_up(
   spec a = lots[earlier].heap.cargo
   spec b = lots[later].heap.cargo
   claim if a.id != b.id and a.arrives <= b.arrives { is_held_up(ships, b, a) }
-
-  prove come_within(lots[earlier].footprint.marks, lots[later].footprint.marks, gap)
 }

@@ -1,4 +1,5 @@
-// Why `Span.is_within` need only try one point of the line.
+// Why `Span.is_within` need only try one point of the line, and why rounding can't put
+// `Span.distance_to` far out.
 part of geometry
 
 // As in `scaled_distance`, the line runs from (0, 0) to (u, v), and the spot is at (x, y).
@@ -46,11 +47,6 @@ proof fn the_foot_is_near(u: Int, v: Int, x: Int, y: Int, limit: Int) {
 
   claim 4 * scaled_distance(u, v, x, y, x * u + y * v, length_squared)
     <= limit * length_squared * length_squared
-
-  across = x * v - y * u
-  prove scaled_distance(u, v, x, y, x * u + y * v, length_squared)
-    == across * across * length_squared
-  scales(4 * across * across, limit * length_squared, length_squared)
 }
 
 proof fn none_is_nearer(u: Int, v: Int, x: Int, y: Int, parts: Int, whole: Int, limit: Int) {
@@ -60,6 +56,7 @@ proof fn none_is_nearer(u: Int, v: Int, x: Int, y: Int, parts: Int, whole: Int, 
 
   (along, length_squared) = (x * u + y * v, u * u + v * v)
   if along <= 0 {
+    // The line leads away from the spot.
     the_start_is_nearest(u, v, x, y, parts, whole, limit)
   } else if along >= length_squared {
     // This is the same case, seen from the other end.
@@ -70,6 +67,8 @@ proof fn none_is_nearer(u: Int, v: Int, x: Int, y: Int, parts: Int, whole: Int, 
     // By Pythagoras, the way to any point is the way across the line and the way along it.
     (across, beyond) = (x * v - y * u, whole * along - parts * length_squared)
     distance = scaled_distance(u, v, x, y, parts, whole)
+
+    // This is the theorem itself.
     prove distance * length_squared == across * across * whole * whole + beyond * beyond
     scales(4 * distance, limit * whole * whole, length_squared)
     scales(0, beyond.abs(), beyond.abs())
@@ -81,10 +80,6 @@ proof fn the_start_is_nearest(u: Int, v: Int, x: Int, y: Int, parts: Int, whole:
   require parts >= 0, whole > 0, x * u + y * v <= 0
   require 4 * scaled_distance(u, v, x, y, parts, whole) <= limit * whole * whole
   claim 4 * (x * x + y * y) <= limit
-
-  scales(x * u + y * v, 0, whole * parts)
-  scales(0, u * u + v * v, parts * parts)
-  cancels(4 * (x * x + y * y), limit, whole * whole)
 }
 
 proof fn scales(a: Int, b: Int, by: Int) {
@@ -123,12 +118,6 @@ proof fn stays_between_its_ends(line: Segment, point: Point) {
 proof fn mixes(a: F64, b: F64, share: F64) {
   require -1.0 <= a <= 401.0, -1.0 <= b <= 401.0, 0.0 <= share <= 1.0
   claim is_between(a + share * (b - a), a, b)
-
-  if a <= b {
-    prove a - 0.00001 <= a + share * (b - a) <= b + 0.00001
-  } else {
-    prove b - 0.00001 <= a + share * (b - a) <= a + 0.00001
-  }
 }
 
 proof fn is_as_far_as_each_way(a: Point, b: Point) {

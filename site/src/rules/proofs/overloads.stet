@@ -152,23 +152,6 @@ proof fn only_a_lone_lot_is_left_out(lots: [Frozen<Lot>], kept: [Bool], day: Int
     lying_on(lots[..last], day, spot)
       + if lies_on(lots[last], day, spot) { [lots[last]] } else { [] },
   )
-  prove identical(
-    lying_on(chosen(lots, kept), day, spot),
-    lying_on(chosen(lots[..last], kept[..last]), day, spot)
-      + if kept[last] and lies_on(lots[last], day, spot) { [lots[last]] } else { [] },
-  )
-}
-
-proof fn is_real_among_all(
-  overload: Overload,
-  crowded: [Frozen<Lot>],
-  lots: [Frozen<Lot>],
-  yard: Yard,
-) {
-  require has_all_that_overlap(crowded, lots), is_real(overload, crowded, yard)
-  claim is_real(overload, lots, yard)
-
-  prove has_all_on(crowded, lots, overload.day, overload.spot)
 }
 
 proof fn none_is_missed(
@@ -247,12 +230,4 @@ proof fn more_lots_weigh_more(lots: [Frozen<Lot>], day: Int, since: Int, spot: S
 proof fn one_heap_is_borne(there: [Frozen<Lot>], yard: Yard, spot: Spot) {
   require every lot in there { lot.heap.position.yard == yard }
   claim there.size > 1 or bears(yard, spot, load_of(there, spot))
-}
-
-proof fn has_another(lots: [Frozen<Lot>], index: Int, day: Int, spot: Spot) {
-  claim if every i, lot in lots { i == index or not lies_on(lot, day, spot) } {
-    lying_on(lots, day, spot).size <= if 0 <= index < lots.size { 1 } else { 0 }
-  }
-
-  if lots.size > 0 { has_another(lots[..lots.size - 1], index, day, spot) }
 }

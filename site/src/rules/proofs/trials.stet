@@ -33,6 +33,7 @@ proof fn grows_the_same_way(a: Lot, b: Lot) {
   claim a.heap.capacity == b.heap.capacity and a.heap.no_room == b.heap.no_room
   claim a.footprint.marks == b.footprint.marks
 
+  // A lot's own claims say that its yard and its cargo decide all the rest.
   prove identical(a.heap, b.heap)
 }
 
@@ -47,7 +48,6 @@ proof fn clashes_with_those_that_are_near(survey: Survey, index: Int) {
     needs_warning(survey.lots[index], other, gap) == needs_warning(other, survey.lots[index], gap)
   } by {
     is_mutual(survey.lots[index], other, gap)
-    is_mutual(other, survey.lots[index], gap)
   }
 }
 
