@@ -80,7 +80,7 @@ pub fn Position.new(yard: Yard, cargo: Cargo) -> Position {
   claim are_leans_of(spread_of(yard, cargo), cargo.gradient(), result.leans)
   claim if yard.walls.is_empty() { lie_round_the_crest(yard, cargo, result.squares) }
 
-  // So there the list is never empty, and no ton is turned away for want of ground.
+  // With no walls, a crest that's on the quay always has ground under it.
   spec start = cargo.crest.from
   claim if yard.walls.is_empty() and start.x <= yard.length and start.y <= yard.width {
     result.squares.has(Square { spot: start, drop: 0 })
@@ -248,7 +248,11 @@ proof fn falls_further(height: Int, gradient: Gradient, metres: F64) {
 }
 
 // How many millimetres a heap's side falls in a run of this many metres.
-fn fall(metres: F64, gradient: F64) -> Drop { (metres * gradient).round().to_int_clamped(low: 0) }
+fn fall(metres: F64, gradient: F64) -> Drop {
+  claim if 0.0 <= metres * gradient <= 1e7 { (F64(result) - metres * gradient).abs() <= 0.501 }
+
+  (metres * gradient).round().to_int_clamped(low: 0)
+}
 
 // It's shown on the nearest square.
 fn pinch_at(bound: Bound, squares: [Square]) -> Pinch? {

@@ -62,9 +62,7 @@ spec fn is_way(
 
 pub fn Spread.new(yard: Yard, crest: Span, radius: F64) -> Spread {
   require radius < F64.infinity()
-  claim result.yard == yard
-
-  claim identical(result.radius, radius)
+  claim result.yard == yard and identical(result.radius, radius)
   claim if yard.walls.is_empty() and 0.0 <= radius <= 1000.0 { result.is_open_round(crest) }
 
   // No wall in the area is overlooked.
@@ -97,7 +95,7 @@ fn tips_of(crest: Segment, yard: Yard, barriers: [Barrier]) -> List<Segment> {
 }
 
 // Whether a square of the quay is in sight nearby. A crack between walls may have none, and so
-// nothing that would limit a heap's height there.
+// nowhere to count the cargo that's tipped there.
 fn has_ground(part: Segment, yard: Yard, barriers: [Barrier]) -> Bool {
   quay = Area { left: 0, top: 0, right: yard.length, bottom: yard.width }
   part.points(0.1).any(point => {
@@ -152,6 +150,12 @@ pub fn Spread.run_to(self, spot: Spot) -> F64? {
   }
 
   claim if result is some(metres) { @has_way(Point.of(spot), metres) }
+
+  // Among walls, no open square is left out if a part of the crest that tips is in sight and reach.
+  claim if result is none and spot.x <= @yard.length and spot.y <= @yard.width and @area.has(spot) {
+    (any wall in @yard.walls { is_on_wall(spot, wall) })
+      or @is_no_later(@tips, Point.of(spot), none)
+  }
 
   // With no walls, it runs straight to every square of the quay that's within the radius.
   claim every crest: Span {
