@@ -173,8 +173,8 @@ fn exact_toe(heap: Stockpile) -> List<Mark> {
 
 // How far the cargo may really run, which is never less than it does on whole squares.
 fn real_reach(heap: Stockpile) -> F64 {
-  is_small =
-    heap.reach() < least_reach_for_squares or heap.columns().size < fewest_squares_to_measure
+  is_small = heap.reach() < least_reach_for_squares
+    or heap.position.squares.count(square => square.drop < heap.peak) < fewest_squares_to_measure
   if is_small {
     max(reach_on_cut_squares(heap), sampled_reach(heap))
   } else {

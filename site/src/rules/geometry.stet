@@ -91,6 +91,13 @@ pub fn Span.is_within(self, spot: Spot, half_metres: Coordinate) -> Bool {
   claim result == passes_within(self, spot, half_metres)
 
   proof the_nearest_point_decides(self, spot, half_metres)
+  proof is_near_each_way(self, spot, half_metres)
+
+  // Most squares are nowhere near, and this rules them out sooner.
+  if is_past(spot.x, @from.x, @to.x, half_metres) or is_past(spot.y, @from.y, @to.y, half_metres) {
+    return false
+  }
+
   (run_x, run_y) = (@to.x - @from.x, @to.y - @from.y)
   (x, y) = (spot.x - @from.x, spot.y - @from.y)
   length_squared = run_x * run_x + run_y * run_y
@@ -100,6 +107,10 @@ pub fn Span.is_within(self, spot: Spot, half_metres: Coordinate) -> Bool {
   if along >= length_squared { return 4 * distance_squared(spot, @to) <= limit }
   across = x * run_y - y * run_x
   4 * across * across <= limit * length_squared
+}
+
+fn is_past(n: Coordinate, a: Coordinate, b: Coordinate, half_metres: Coordinate) -> Bool {
+  2 * (n - max(a, b)) > half_metres or 2 * (min(a, b) - n) > half_metres
 }
 
 pub fn distance_squared(a: Spot, b: Spot) -> Int {

@@ -262,6 +262,7 @@ fn pinch_at(bound: Bound, squares: [Square]) -> Pinch? {
   for square in squares {
     metres = Point.of(square.spot).distance_to(bound.point)
     if metres < least { (nearest, least) = (square, metres) }
+    if least == 0.0 { break }
   }
 
   Pinch { spot: nearest.spot, depth: bound.ceiling.depth, limit: bound.ceiling.limit }

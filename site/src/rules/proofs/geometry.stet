@@ -82,6 +82,36 @@ proof fn the_start_is_nearest(u: Int, v: Int, x: Int, y: Int, parts: Int, whole:
   claim 4 * (x * x + y * y) <= limit
 }
 
+proof fn is_near_each_way(line: Span, spot: Spot, half_metres: Coordinate) {
+  spec is_far = is_past(spot.x, line.from.x, line.to.x, half_metres)
+    or is_past(spot.y, line.from.y, line.to.y, half_metres)
+  claim not (is_far and passes_within(line, spot, half_metres))
+
+  (u, v) = (line.to.x - line.from.x, line.to.y - line.from.y)
+  (x, y) = (spot.x - line.from.x, spot.y - line.from.y)
+  prove every share: Share {
+    if is_near_at(line, share, spot, half_metres) { not is_far }
+  } by {
+    is_near_along(u, v, x, y, share.parts, share.whole, half_metres)
+    prove scaled_distance(v, u, y, x, share.parts, share.whole)
+      == scaled_distance(u, v, x, y, share.parts, share.whole)
+    is_near_along(v, u, y, x, share.parts, share.whole, half_metres)
+  }
+}
+
+proof fn is_near_along(u: Int, v: Int, x: Int, y: Int, parts: Int, whole: Int, half_metres: Int) {
+  require 0 <= parts <= whole, whole > 0, half_metres >= 0
+  require 4 * scaled_distance(u, v, x, y, parts, whole) <= half_metres * half_metres * whole * whole
+  claim 2 * (x - max(0, u)) <= half_metres and 2 * (min(0, u) - x) <= half_metres
+
+  (twice, limit) = (2 * (whole * x - parts * u), half_metres * whole)
+  prove twice * twice <= limit * limit
+  prove -limit <= twice <= limit
+  prove whole * min(0, u) <= parts * u <= whole * max(0, u)
+  cancels(2 * (x - max(0, u)), half_metres, whole)
+  cancels(2 * (min(0, u) - x), half_metres, whole)
+}
+
 proof fn scales(a: Int, b: Int, by: Int) {
   require a <= b, by >= 0
   claim a * by <= b * by
