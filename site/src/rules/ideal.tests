@@ -55,12 +55,12 @@ fn Rod.side(self, point: Point) -> F64 {
   (@b.x - @a.x) * (point.y - @a.y) - (@b.y - @a.y) * (point.x - @a.x)
 }
 
-// Points that are this many metres off its two long faces, every 5 cm.
-fn Rod.flanks(self, off: F64) -> List<Point> {
+// Points that are this many metres off its two long faces.
+fn Rod.flanks(self, off: F64, spacing: F64 = 0.05) -> List<Point> {
   if @a == @b { return [] }
   length = apart(@a, @b)
   (x, y) = ((@a.y - @b.y) / length * (0.5 + off), (@b.x - @a.x) / length * (0.5 + off))
-  count = (length * 20.0).to_int_clamped() + 1
+  count = (length / spacing).to_int_clamped() + 1
   cores = List.filled_by(count + 1, i => @at(F64(i) / F64(count)))
   cores.flat_map(core => [
     Point { x: core.x + x, y: core.y + y },
@@ -182,7 +182,9 @@ pub fn Ideal.run_to(self, point: Point) -> F64 {
 pub fn Ideal.run_to_face(self, wall: Wall, yard: Yard, off: F64) -> F64 {
   (own, others) = (rod(wall.line), yard.walls.map(other => rod(other.line)))
   joints = others.flat_map(other => own.joints_to(other) + other.joints_to(own))
-  flanks = own.flanks(off) + joints.flat_map(joint => joint.flanks(off))
+
+  // A joint may show for just a centimetre, at the tip of a wedge.
+  flanks = own.flanks(off) + joints.flat_map(joint => joint.flanks(off, spacing: 0.005))
   points = flanks + ring(own.a, 0.5 + off, 64) + ring(own.b, 0.5 + off, 64)
   points.map(point => @run_to(point)).min() else F64.infinity()
 }

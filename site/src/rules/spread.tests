@@ -128,8 +128,7 @@ test "cargo gets to every square as soon as it could by going round the walls" (
   }
 }
 
-test "cargo comes to no wall sooner than it could by going round the others" (scene: Scene) {
-  set_time_limit(2m)
+fn expect_no_wall_met_too_soon(scene: Scene) {
   (yard, crest) = (scene.yard(), scene.cargo().crest)
   (spread, ideal) = (Spread(yard, crest, 12.0), Ideal(yard, crest))
   for wall in yard.walls {
@@ -138,6 +137,21 @@ test "cargo comes to no wall sooner than it could by going round the others" (sc
     // Only a sliver of the wall may show, which the model could miss at any one distance.
     expect [0.011, 0.06].any(off => contact.metres >= ideal.run_to_face(wall, yard, off) - 0.25)
   }
+}
+
+test "cargo comes to no wall sooner than it could by going round the others" (scene: Scene) {
+  set_time_limit(2m)
+  expect_no_wall_met_too_soon(scene)
+}
+
+test "that holds where a joint only just shows at the tip of a wedge" {
+  more = (some((31, 37, 23, 22)), some((38, 34, 30, 38)))
+  expect_no_wall_met_too_soon(Scene {
+    wall: (31, 38, 23, 32),
+    more,
+    line: (27, 25, 23, 32),
+    tipping: :ridge,
+  })
 }
 
 type Across = Int where 60 <= it <= 340
