@@ -20,40 +20,56 @@ It opens with three ships and two faults to mend: the gravel is too much for its
 
 ## Its rules
 
-The quay is divided into squares of one metre, and depths are whole millimetres. The proofs are about heaps on those squares, and about calls that return.
+The quay is divided into squares of one metre, and depths are whole millimetres. The proofs are about heaps on those squares, and about calls that return. Where a rule is tested against "the slow model", that's one with no squares, among up to three walls at any angle.
 
 **Every ton is in a heap or reported as having no room.**
 - Proved: the two add up to the tonnage, for each cargo and in all. No ton is turned away until the position is full, and any that are get a warning. The heap's squares weigh at least what it's said to hold, and wouldn't if it were a millimetre lower.
-- Only tested: the heap's shape, which is how far cargo runs to each square, and that no square is counted twice or left out. Large cones and ridges match their formulas to 0.05%.
+- Proved: a heap has each square that the search for cargo's way reaches, once, and none that's off the quay or on a wall. Each is below the peak by its run times the slope. On a quay with no walls, that run is the straight distance from the crest, and no square that the heap could cover is left out.
+- Only tested: the sums for a straight distance and for a slope's tangent. Large cones and ridges match their formulas to 0.05%.
+- Only tested, against the slow model: on a quay with walls, which parts of a crest tip, and that the search finds the shortest way to every square. Among walls of 4 m, a capacity is within 10 t and 5% of the model's, since a square in a tight corner counts whole or not at all.
 
 **No cargo gets through a wall.** It lies behind one only where it has run round the wall's end, or where its crest goes on over open ground on that side. The part of a crest that's on a wall tips nothing.
-- Only tested: the squares and the picture are compared with a slow model that has no squares, among up to three walls at any angle.
+- Proved: cargo gets to each of its squares by straight legs from a part of the crest that tips. Each leg has passed a check that it's clear of the walls, and no wall near the crest is left out of that check.
+- Only tested: the check itself, against whole-number geometry, and which parts of a crest are on a wall. The squares and the picture are compared with the slow model.
 
 **Different cargoes on the quay on the same day never come within the gap without a warning.** A wall between them doesn't excuse the gap, which is measured straight through it. To let cargoes share a wall that runs along or across the quay, set the gap to 1 m.
-- Proved: two cargoes get a warning if they share a day and any marks of their footprints are closer than the gap, and no other pair is listed as clashing. The marks include the middle of every covered square.
-- Only tested: the marks along a heap's toe, and the distance that's shown. They're compared with the same model, also where cargo has run round a wall. A warning is never late, and the distance shown is never more than the real one.
+- Proved: two cargoes get a warning if they share a day and any marks of their footprints are closer than the gap, and no other pair does. The marks include the middle of every covered square. The distance in the warning is the least between their marks, rounded down.
+- Proved: if a heap runs 2.5 m or more, and cargo could go on to every square that touches it, each step from a covered square to a bare one is marked a fifth of a step past where the depth comes to nothing.
+- Only tested: the marks of any other heap, and that all marks are outside the real toe, so that a warning is never late. They're compared with the formula for a ridge, for any slope and density, and with the slow model.
 - **How early a warning can come:** each toe is marked about 0.2 m too far out, so it's usually about half a metre, and at most a metre, behind a wall too. The exception is a heap between slanting walls with under about 5 m of ground between them. Whole squares can leave it too little room there, so it's drawn longer than it is, and the warning goes by the longer heap. In a passage under 2 m wide, that can be several metres further.
 
 **A heap's stated capacity respects wall height and the ground's load limit.**
-- Proved: up to its capacity, no square of a heap is above a wall that it's beside or the stacker, or over the load limit of the quay or a patch, or on the apron or an edge. The capacity is the most whole tons for which that holds.
-- Only tested: which squares count as beside a wall or inside a patch, the conversion of units, and the warning when overlapping heaps overload the ground together.
+- Proved: up to its capacity, no square's middle is above a wall whose face is within a metre, or over the load limit of a patch that it's in, or on the apron or an edge. The crest itself is never above the stacker or over the quay's load limit. The claims say what these mean, and their units, in rules/limits.stet, which shares no sums with the code.
+- Proved: the heap is also no higher than a wall at the place where it was found to meet that wall's face first, and its crest isn't over the load limit of any patch that it was found to pass over. The capacity is the most whole tons for which all of this holds.
+- Only tested: finding those places. Against the slow model, a full heap is above no part of any wall's face. Which limit is named as the cause is only tested too.
+- **Where it stops:** away from the crest, a load is judged at the middle of each square metre. So the outer half metre of a patch, as it's drawn, can be deeper than the patch allows on the side that faces the crest.
+
+**Heaps that overlap never overload the ground without a warning.**
+- Proved: if they're too heavy for a square's middle on any day, a warning names them all, from that day or earlier. Each such warning is true on its day, and has the real load and limit. Between the middles, their joint load isn't judged.
+
+**Each ship is told what must clear before it.**
+- Proved: each ship is listed once, in order, with just the other heaps that have come by its day and whose marks are within the gap of its own. Their tons, their days late or to spare, and the least rate that would clear them are right. No ship is told that its ground will be clear while there's a warning that it won't be.
+
+**A place that the capacity map calls clear gets no warning once the heap is moved there.**
+- Proved: if nothing else in the plan has changed, the heap then holds what the map said, and is in a warning of some kind just when the map didn't say clear.
+- Only tested: that the map is worked out again when the plan changes, and that no two cargoes have the same id, which this rule and the one before it rely on.
 
 **Raising or lowering a limit that a full heap doesn't reach never changes what its position holds.**
 - Only tested: for the stacker's height, the ground's load limit and a wall's length.
 
-Which heaps are in a ship's way is only tested. So is all that the page draws and says, which page tests read back and compare with figures that were worked out separately.
+All that the page draws and says is only tested. Page tests read it back, and compare it with figures that were worked out separately. After changing how cargo spreads or is marked, run `stet test --for 10m site/src/rules`, since a fault among walls may show in only one scene of thousands.
 
 ## What it assumes
 
 - Two cargoes of one material are still different cargoes.
 - A heap is at its full size from its ship's day to its last. Walls stand for the whole plan.
 - A heap stops at its first limit, and the rest has no room. A neighbor doesn't limit a heap, but raises a warning.
-- Walls are one metre thick, with round ends and no freeboard. Their own weight and strength aren't checked.
-- A wall whose last square touches another wall's, if only at a corner, is joined to it, and no cargo slips between them. A crest tips nothing into a crack between walls that has no square's middle within about 1.5 m.
+- Walls are one metre thick, with round ends and no freeboard. Cargo that comes within about 2 cm of one counts as leaning on it. Their own weight and strength aren't checked.
+- A wall whose last square touches another wall's, if only at a corner, is joined to it, and no cargo slips between them. The joint is as high as the lower wall. A crest tips nothing into a crack between walls that has no square's middle within about 1.5 m.
 - Tons are metric. The quay can be up to 400 by 200 m, a cargo up to 1,000,000 t, and the gap from 1 to 30 m.
 
 ## The code
 
-In site/src, rules/ has the model and its claims, with no vars or views. picture/ projects and paints it, state/ has what changes as it's used, and views/ has the markup.
+In site/src, rules/ has the model and its claims, with no vars or views, and rules/proofs/ has their longer proofs. picture/ projects and paints it, state/ has what changes as it's used, and views/ has the markup.
 
 It uses Stet's look, data table, undo, tabs, menu, dialog, toasts, shortcuts, uploads and icons. It leaves extra/zoomable, since dragging the picture has to move heaps and not pan, and extra/panes, since the page scrolls and doesn't fill the window. It has no tooltips, since its hints are written out, where a finger can reach them too.
