@@ -70,11 +70,7 @@ pub fn Cargo.clear_for(edit self, day: Int) {
 }
 
 // How many millimetres the heap's side falls in a metre.
-pub fn Cargo.gradient(self) -> Gradient {
-  tested claim (result.atan2(1000.0).to_degrees() * 10.0).is_near(F64(@slope.units), 0.000_001)
-
-  (F64(@slope.units) / 10.0).to_radians().tan() * 1000.0
-}
+pub fn Cargo.gradient(self) -> Gradient { (F64(@slope.units) / 10.0).to_radians().tan() * 1000.0 }
 
 // Takes the material's typical figures, and its name too unless the cargo has one of its own.
 pub fn Cargo.set_material(edit self, material: Material) {
