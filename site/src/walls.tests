@@ -4,7 +4,7 @@ import ./rules/cargo { Cargo, Tons }
 import ./rules/geometry { Span }
 import ./rules/plan { Plan }
 import ./rules/samples { monday }
-import ./rules/yard { Wall, Yard }
+import ./rules/yard { Patch, Wall, Yard }
 
 with test_tabs
 
@@ -40,6 +40,14 @@ test "weak ground that's stretched under the ore cuts what it holds" {
 
 fn salt(crest: Span, tons: Tons = 5000, id: Int = 1) -> Cargo {
   Cargo { ..Cargo(id, :salt, monday, crest), tons }
+}
+
+// The road's edge is 9.5 m from the peak, so h = 5.94, which makes 561 m³.
+test "a road whose limit is 0 is kept clear, right up to the edge that's drawn" {
+  yard = Yard { patches: [Patch { id: 1, diagonal: Span(110, 0, 120, 70), limit: 0.0 }] }
+  tab = open_plan_view(Plan { yard, cargoes: [salt(Span(100, 40, 100, 40))] })
+  expect tab.attribute(css(".patch"), "x") == "109.5"
+  expect capacity(tab, 0) == ["673 t", "The ground, 0.0 t/m²"]
 }
 
 const ridge_to_wall = Plan {
