@@ -189,6 +189,22 @@ pub fn Ideal.run_to_face(self, wall: Wall, yard: Yard, off: F64) -> F64 {
   points.map(point => @run_to(point)).min() else F64.infinity()
 }
 
+// The shortest way from the crest onto the ground that's between these two corners.
+pub fn Ideal.run_onto(self, low: Point, high: Point) -> F64 {
+  if @crest().any(point => low.x <= point.x <= high.x and low.y <= point.y <= high.y) { return 0.0 }
+  corners = [low, Point { x: high.x, y: low.y }, high, Point { x: low.x, y: high.y }, low]
+  var least = F64.infinity()
+  for i in 0..4 {
+    side = Rod { a: corners[i], b: corners[i + 1] }
+    count = (apart(side.a, side.b) / 0.05).to_int_clamped() + 1
+    for step in 0..count {
+      least = min(least, @run_to(side.at(F64(step) / F64(count))))
+    }
+  }
+
+  least
+}
+
 // How far a heap of this many cubic metres runs, at 45°. A small one is measured again, closer up.
 pub fn Ideal.reach_for(self, cubic_metres: F64) -> F64 {
   rough = @reach_within(30.0, cubic_metres, spacing: 1.0 / 3.0)

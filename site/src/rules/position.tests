@@ -134,6 +134,35 @@ test "no ground under a crest is overloaded, among any walls and a patch" (
   }
 }
 
+type Weak = LoadLimit where it <= 4.0
+
+// How far cargo runs to get this many metres inside the patch's edge, as that's drawn.
+fn run_into(patch: Patch, ideal: Ideal, metres: F64) -> F64 {
+  (area, out) = (patch.diagonal.bounds(), 0.5 - metres)
+  low = Point { x: F64(area.left) - out, y: F64(area.top) - out }
+  ideal.run_onto(low, Point { x: F64(area.right) + out, y: F64(area.bottom) + out })
+}
+
+test "a full heap overloads no part of a patch, and stops for it only when it has to" (
+  scene: Scene,
+  corners: Line,
+  limit: Weak,
+) {
+  set_time_limit(2m)
+  patch = Patch { id: 1, diagonal: Span(corners.0, corners.1, corners.2, corners.3), limit }
+  yard = Yard { ..scene.yard(), patches: [patch] }
+  (position, ideal) = (Position(yard, scene.cargo()), Ideal(yard, scene.cargo().crest))
+
+  // At 45° and a ton to the cubic metre, this is the shortest run that would be safe.
+  safe = F64(position.highest_peak) / 1000.0 - F64(limit.units) / 10.0
+  expect run_into(patch, ideal, 0.001) >= safe - 0.001
+
+  // The planner's walls have flat sides at their ends, up to 4 cm inside the model's.
+  if position.highest_peak < Position(scene.yard(), scene.cargo()).highest_peak {
+    expect [0.001, -0.06].any(inside => run_into(patch, ideal, inside) <= safe + 0.25)
+  }
+}
+
 test "a ridge that meets a wall between two squares is no higher than the wall" {
   yard = Yard { walls: [Wall { id: 7, line: Span(100, 10, 100, 69), height: 4.0 }] }
 
