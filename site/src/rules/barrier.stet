@@ -1,5 +1,5 @@
 // The ground that walls take up, exactly and not by squares, and the lines that keep out of it.
-import ./geometry { Area, Point, Segment, Span, squares_round, turn }
+import ./geometry { Point, Rectangle, Segment, Span, squares_round, turn }
 
 pub const half_thickness = 0.5
 
@@ -93,17 +93,23 @@ fn clip(way: Segment, sides: [Side], margin: F64) -> (F64, F64)? {
   if enters < leaves { (enters, leaves) } else { none }
 }
 
-// A point of the line that's on some part of the area's squares, if there is one.
-pub fn point_over(area: Area, line: Segment) -> Point? {
+// A point of the line that's over this ground, if there is one.
+pub fn point_over(ground: Rectangle, line: Segment) -> Point? {
   sides = [
-    Side { x: -1.0, y: 0.0, offset: 0.5 - F64(area.left) },
-    Side { x: 0.0, y: -1.0, offset: 0.5 - F64(area.top) },
-    Side { x: 1.0, y: 0.0, offset: 0.5 + F64(area.right) },
-    Side { x: 0.0, y: 1.0, offset: 0.5 + F64(area.bottom) },
+    Side { x: -1.0, y: 0.0, offset: -ground.left },
+    Side { x: 0.0, y: -1.0, offset: -ground.top },
+    Side { x: 1.0, y: 0.0, offset: ground.right },
+    Side { x: 0.0, y: 1.0, offset: ground.bottom },
   ]
 
   (enters, leaves) = try clip(line, sides, -hair)
   line.at((enters + leaves) / 2.0)
+}
+
+// The stretches of the ground's edge that cargo can cross. They're a tenth of a millimetre inside
+// it, so that a wall whose face is on the edge shuts it, and none ends right on that wall's corner.
+pub fn ways_onto(barriers: [Barrier], ground: Rectangle) -> List<Segment> {
+  ground.outline(0.000_1).flat_map(side => open_parts(barriers, side))
 }
 
 // Whether there's more than a metre between the range from a to b and the one from c to d.

@@ -36,6 +36,16 @@ pub fn Area.stretched_to(self, spot: Spot) -> Area {
   }
 }
 
+// All the ground of its squares, which goes half a metre past their middles.
+pub fn Area.ground(self) -> Rectangle {
+  Rectangle {
+    left: F64(@left) - 0.5,
+    top: F64(@top) - 0.5,
+    right: F64(@right) + 0.5,
+    bottom: F64(@bottom) + 0.5,
+  }
+}
+
 // A straight line, such as a wall or the crest of a heap. Its two ends may be the same.
 pub data Span { from: Spot, to: Spot }
 pub Span is Json
@@ -196,6 +206,17 @@ pub fn Segment.outline(self, radius: F64, sides: Int) -> List<Segment> {
   })
 
   all.filter(side => side.length() > radius / 1_000_000.0)
+}
+
+// A piece of ground whose sides run along and across the quay, in metres.
+pub data Rectangle { left: F64, top: F64, right: F64, bottom: F64 }
+
+// Its four sides, moved in by this many metres.
+pub fn Rectangle.outline(self, inset: F64) -> List<Segment> {
+  (left, top, right, bottom) = (@left + inset, @top + inset, @right - inset, @bottom - inset)
+  corners =
+    [(left, top), (right, top), (right, bottom), (left, bottom)].map(((x, y)) => Point { x, y })
+  List.filled_by(4, i => Segment { from: corners[i], to: corners[(i + 1) % 4] })
 }
 
 pub fn Span.nearest_to(self, point: Point) -> Point { Segment.of(self).nearest_to(point) }

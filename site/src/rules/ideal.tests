@@ -197,9 +197,7 @@ pub fn Ideal.run_onto(self, low: Point, high: Point) -> F64 {
   for i in 0..4 {
     side = Rod { a: corners[i], b: corners[i + 1] }
     count = (apart(side.a, side.b) / 0.05).to_int_clamped() + 1
-    for step in 0..count {
-      least = min(least, @run_to(side.at(F64(step) / F64(count))))
-    }
+    for step in 0..count { least = min(least, @run_to(side.at(F64(step) / F64(count)))) }
   }
 
   least

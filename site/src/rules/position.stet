@@ -15,8 +15,8 @@ pub data Square { spot: Spot, drop: Drop }
 
 pub fn Square.depth(self, peak: Int) -> Int { max(0, peak - @drop) }
 
-// A place where the crest passes over a patch.
-pub data Crossing { point: Point, patch: Patch }
+// The place where a heap is deepest on a patch, `drop` millimetres below its peak.
+pub data Crossing { point: Point, patch: Patch, drop: Drop }
 
 // The place where a heap is highest against a wall's face, `drop` millimetres below its peak.
 pub data Lean { point: Point, wall: Wall, drop: Drop }
@@ -52,7 +52,8 @@ pub spec fn Position.is_safe_at(self, peak: Int) -> Bool {
 }
 
 // What it means for a heap to be safe with its peak this high. It can be higher between the
-// squares' middles than on them, so its crest and the walls' faces are judged too.
+// squares' middles than on them, so its crest, the patches' edges and the walls' faces are judged
+// too.
 spec fn is_safe(
   yard: Yard,
   density: Density,
@@ -64,7 +65,9 @@ spec fn is_safe(
   (every square in squares { allows(yard, square.spot, peak - square.drop, density) })
     and is_no_higher(peak, yard.stacker_height)
     and is_no_heavier(peak * density, yard.load_limit)
-    and (every crossing in crossings { is_no_heavier(peak * density, crossing.patch.limit) })
+    and (every crossing in crossings {
+      is_no_heavier((peak - crossing.drop) * density, crossing.patch.limit)
+    })
     and (every lean in leans { is_no_higher(peak - lean.drop, lean.wall.height) })
 }
 
@@ -76,7 +79,7 @@ fn Bound.peak(self) -> Int { @drop + @ceiling.depth }
 pub fn Position.new(yard: Yard, cargo: Cargo) -> Position {
   claim result.yard == yard and result.density == cargo.density
   claim are_squares_of(spread_of(yard, cargo), cargo.gradient(), result.squares)
-  claim are_crossings_of(spread_of(yard, cargo), result.crossings)
+  claim are_crossings_of(spread_of(yard, cargo), cargo.gradient(), result.crossings)
   claim are_leans_of(spread_of(yard, cargo), cargo.gradient(), result.leans)
   claim if yard.walls.is_empty() { lie_round_the_crest(yard, cargo, result.squares) }
 
@@ -89,7 +92,7 @@ pub fn Position.new(yard: Yard, cargo: Cargo) -> Position {
   prove fall(cargo.crest.distance_to(start), cargo.gradient()) == 0
   (density, gradient, spread) = (cargo.density, cargo.gradient(), spread_of(yard, cargo))
   squares = squares_of(spread, gradient)
-  (crossings, leans) = (crossings_of(spread), leans_of(spread, gradient))
+  (crossings, leans) = (crossings_of(spread, gradient), leans_of(spread, gradient))
   first = first_bound(yard, density, squares, crossings, leans)
     else return Position { yard, density, squares, crossings, leans, highest_peak: 0, pinch: none }
 
@@ -132,19 +135,26 @@ fn squares_of(spread: Spread, gradient: F64) -> List<Square> {
   spread.runs().map(run => Square { spot: run.spot, drop: fall(run.metres, gradient) })
 }
 
-// They have just the patches that the crest tips on.
-spec fn are_crossings_of(spread: Spread, crossings: [Crossing]) -> Bool {
-  every patch: Patch {
-    (any crossing in crossings { crossing.patch == patch })
-      == (spread.yard.patches.has(patch) and spread.tip_over(patch.diagonal.bounds()) is not none)
-  }
+// They have just the patches that cargo comes onto, where it first does.
+spec fn are_crossings_of(spread: Spread, gradient: F64, crossings: [Crossing]) -> Bool {
+  (every crossing in crossings {
+    spread.yard.patches.has(crossing.patch)
+      and spread.first_on(crossing.patch.ground()) is some(contact)
+      and crossing.drop == fall(contact.metres, gradient)
+  })
+    and every patch in spread.yard.patches {
+      if spread.first_on(patch.ground()) is not none {
+        any crossing in crossings { crossing.patch == patch }
+      }
+    }
 }
 
-fn crossings_of(spread: Spread) -> List<Crossing> {
-  claim are_crossings_of(spread, result)
+fn crossings_of(spread: Spread, gradient: F64) -> List<Crossing> {
+  claim are_crossings_of(spread, gradient, result)
 
   spread.yard.patches.filter_map(patch => {
-    Crossing { point: try spread.tip_over(patch.diagonal.bounds()), patch }
+    contact = try spread.first_on(patch.ground())
+    Crossing { point: contact.point, patch, drop: fall(contact.metres, gradient) }
   })
 }
 
@@ -193,9 +203,9 @@ fn first_bound(
     ceiling: yard.ceiling(tightest.spot, density),
   }
 
-  var bounds =
-    [on_square, under_crest(Point.of(squares[0].spot), yard.load_limit, yard, density)].list()
-  bounds.append(crossings.map(it => under_crest(it.point, it.patch.limit, yard, density)))
+  on_crest = on_ground(Point.of(squares[0].spot), 0, yard.load_limit, yard, density)
+  var bounds = [on_square, on_crest].list()
+  bounds.append(crossings.map(it => on_ground(it.point, it.drop, it.patch.limit, yard, density)))
   bounds.append(leans.map(it => Bound {
     point: it.point,
     drop: it.drop,
@@ -205,14 +215,14 @@ fn first_bound(
   bounds.min_by(bound => bound.peak())
 }
 
-fn under_crest(point: Point, limit: LoadLimit, yard: Yard, density: Density) -> Bound {
-  claim result.drop == 0 and result.ceiling.depth >= 0
-  claim every peak: Int {
-    (peak <= result.ceiling.depth)
-      == (is_no_higher(peak, yard.stacker_height) and is_no_heavier(peak * density, limit))
+fn on_ground(point: Point, drop: Drop, limit: LoadLimit, yard: Yard, density: Density) -> Bound {
+  claim result.drop == drop and result.ceiling.depth >= 0
+  claim every depth: Int {
+    (depth <= result.ceiling.depth)
+      == (is_no_higher(depth, yard.stacker_height) and is_no_heavier(depth * density, limit))
   }
 
-  Bound { point, drop: 0, ceiling: yard.ceiling_over(grams(limit), density) }
+  Bound { point, drop, ceiling: yard.ceiling_over(grams(limit), density) }
 }
 
 // Covers the tallest heap that the stacker could build, and a little more, so that its toe is

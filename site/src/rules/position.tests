@@ -26,7 +26,8 @@ test "dense cargo stops when the ground under its peak is at the limit" {
 
 test "weak ground under a heap's side limits it too" {
   yard = Yard { patches: [Patch { id: 1, diagonal: Span(106, 0, 120, 70), limit: 3.0 }] }
-  expect Position(yard, cone(100, 40)).highest_peak == 6000 + 3000
+  position = Position(yard, cone(100, 40))
+  expect position.highest_peak == 5500 + 3000 and position.pinch?.spot == Spot { x: 106, y: 40 }
 }
 
 test "a cone against a long wall is half a cone, as high as the wall" {
@@ -110,8 +111,9 @@ test "a crest that's over no square's middle is still under the stacker and the 
 }
 
 test "a crest that passes over any part of a patch is no heavier than the patch bears" {
-  // At x = 104.5 to 105.5, the crest runs from y = 40.45 to 40.55.
-  (y, peak) = each((39, 3000 + 1493), (40, 3000), (41, 3000), (42, 3000 + 1493))
+  // At x = 104.5 to 105.5, the crest runs from y = 40.45 to 40.55, which is 0.945 m from the
+  // nearest corner of the next patch each way.
+  (y, peak) = each((39, 3000 + 945), (40, 3000), (41, 3000), (42, 3000 + 945))
   yard = Yard { patches: [Patch { id: 1, diagonal: Span(105, y, 105, y), limit: 3.0 }] }
   position = Position(yard, Cargo { ..cone(0, 0), crest: Span(100, 40, 110, 41) })
   expect position.highest_peak == peak
@@ -161,6 +163,13 @@ test "a full heap overloads no part of a patch, and stops for it only when it ha
   if position.highest_peak < Position(scene.yard(), scene.cargo()).highest_peak {
     expect [0.001, -0.06].any(inside => run_into(patch, ideal, inside) <= safe + 0.25)
   }
+}
+
+test "a wall whose face is on a patch's edge keeps the heap off it, as far as the wall's end" {
+  road = Patch { id: 1, diagonal: Span(105, 0, 110, 70), limit: 0.0 }
+  (end, peak) = each((69, 4000 + 9000), (44, 6021))
+  wall = Wall { id: 1, line: Span(105, 10, 105, end), height: 9.0 }
+  expect Position(Yard { walls: [wall], patches: [road] }, cone(100, 40)).highest_peak == peak
 }
 
 test "a ridge that meets a wall between two squares is no higher than the wall" {

@@ -2,7 +2,7 @@
 // otherwise round the end of a wall, so a heap leans on a wall and curls round behind it.
 import math { pi }
 import ./barrier { Barrier, is_clear, off_walls, open_parts, skin }
-import ./geometry { Area, Point, Segment, Span, Spot, squares_round }
+import ./geometry { Area, Point, Rectangle, Segment, Span, Spot, squares_round }
 import ./limits { is_on_wall }
 import ./yard { Yard }
 
@@ -14,7 +14,7 @@ const golden_ratio = 1.618_033_988_749_895
 
 pub data Run { spot: Spot, metres: F64 }
 
-// A point on a wall's face, and how far cargo runs to get there.
+// A point that cargo comes to, and how far it runs to get there.
 pub data Contact { point: Point, metres: F64 }
 
 // A way to a place: how long it is, and where its last straight leg begins.
@@ -214,24 +214,33 @@ spec fn Spread.is_listed_before(self, found: [Run], x: Int, y: Int) -> Bool {
     }
 }
 
-// A place where the crest tips cargo on the area, if it does.
-pub fn Spread.tip_over(self, area: Area) -> Point? {
-  @tips.filter_map(tip => barrier.point_over(area, tip)).first()
+// Where cargo first comes onto this ground, which is where it lies deepest there.
+pub fn Spread.first_on(self, ground: Rectangle) -> Contact? {
+  for tip in @tips {
+    if barrier.point_over(ground, tip) is some(point) { return Contact { point, metres: 0.0 } }
+  }
+
+  @first_across(barrier.ways_onto(@barriers, ground))
 }
 
 // Where cargo first comes to a wall's face, which is where it stands highest against that wall.
 pub fn Spread.first_contact(self, wall: Span) -> Contact? {
+  faces = @barriers.flat_map(barrier => barrier.skin_of(wall))
+  first = try @first_across(faces.flat_map(face => open_parts(@barriers, face)))
+
+  // A tip goes on through the skin, so its end can be that far from it.
+  Contact { ..first, metres: max(0.0, first.metres - skin) }
+}
+
+fn Spread.first_across(self, lines: [Segment]) -> Contact? {
   var first: Contact? = none
-  for barrier in @barriers {
-    for face in barrier.skin_of(wall).flat_map(face => open_parts(@barriers, face)) {
-      for contact in @contacts(face) {
-        if contact.metres < (first?.metres else F64.infinity()) { first = contact }
-      }
+  for line in lines {
+    for contact in @contacts(line) {
+      if contact.metres < (first?.metres else F64.infinity()) { first = contact }
     }
   }
 
-  // A tip goes on through the skin, so its end can be that far from it.
-  first.map(contact => Contact { ..contact, metres: max(0.0, contact.metres - skin) })
+  first
 }
 
 // The shortest way to a line ends at one of its ends, or else meets it square on, from the end of a

@@ -4,7 +4,7 @@
 // density in kg/m³ is both the square's weight in grams and its load in g/m², with no rounding.
 import json { Json }
 import ./barrier { half_thickness }
-import ./geometry { Point, Span, Spot, longest_side }
+import ./geometry { Point, Rectangle, Span, Spot, longest_side }
 import ./limits { allows, bears }
 
 pub const grams_per_ton = 1_000_000
@@ -34,6 +34,8 @@ pub data Patch { key id: Int, diagonal: Span, limit: LoadLimit }
 pub Patch is Json
 
 pub fn Patch.has(self, spot: Spot) -> Bool { @diagonal.bounds().has(spot) }
+
+pub fn Patch.ground(self) -> Rectangle { @diagonal.bounds().ground() }
 
 pub data Yard {
   length: Length = 200,

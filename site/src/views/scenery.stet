@@ -56,14 +56,14 @@ view Deck(yard: Yard) {
   <rect class="apron" width={yard.length} height={yard.apron}/>
   <path class="apron-line" d="M0 {yard.apron}H{yard.length}"/>
   for patch in yard.patches {
-    area = patch.diagonal.bounds()
+    ground = patch.ground()
     <rect
       class="patch"
       fill="url(#hatching)"
-      x={F64(area.left) - 0.5}
-      y={F64(area.top) - 0.5}
-      width={area.right - area.left + 1}
-      height={area.bottom - area.top + 1}
+      x={ground.left}
+      y={ground.top}
+      width={ground.right - ground.left}
+      height={ground.bottom - ground.top}
     />
   }
   <path class="coping" d="M-500 0H1000"/>
