@@ -46,6 +46,14 @@ test "a wall along the edge lets a heap hold more" {
   expect Position(yard, cone(100, 62)).highest_peak == 6000 + 5000
 }
 
+test "a heap that runs along a slanting wall stops where that wall's face meets the apron" {
+  yard = Yard { walls: [Wall { id: 1, line: Span(79, 10, 141, 6), height: 30.0 }] }
+
+  // The face comes to y = 8 at x = 117.77, and the nearest open square of the apron is at x = 118.
+  position = Position(yard, cone(110, 9))
+  expect position.highest_peak == 7830 and position.pinch?.limit == some(:apron)
+}
+
 test "there's no room on a wall, on the apron or off the quay" {
   yard = Yard { walls: [Wall { id: 1, line: Span(90, 40, 110, 40), height: 5.0 }] }
   expect Position(yard, each(cone(100, 40), cone(50, 4), cone(300, 40))).capacity() == 0
