@@ -2,7 +2,7 @@ import math { pi }
 import ./geometry { Span }
 import ./ideal { Ideal, Line, Scene }
 import ./samples { cone, is_within_percent }
-import ./yard { Height, LoadLimit, Patch, Wall }
+import ./yard { Apron, Height, LoadLimit, Patch, Wall }
 
 test "an open cone holds what the formula for a cone says, up to the stacker's height" {
   position = Position(Yard {}, Cargo { ..cone(100, 40), density: 1200, slope: 32.0 })
@@ -170,6 +170,25 @@ test "a full heap overloads no part of a patch, and stops for it only when it ha
   // The planner's walls have flat sides at their ends, up to 4 cm inside the model's.
   if position.highest_peak < Position(scene.yard(), scene.cargo()).highest_peak {
     expect [0.001, -0.06].any(inside => run_into(patch, ideal, inside) <= safe + 0.25)
+  }
+}
+
+type Wide = Apron where it >= 20
+
+test "no part of a full heap is on the apron or over an edge, among any walls" (
+  scene: Scene,
+  apron: Wide,
+) {
+  set_time_limit(2m)
+  yard = Yard { ..scene.yard(), length: 40, width: 38, apron }
+  (position, ideal) = (Position(yard, scene.cargo()), Ideal(yard, scene.cargo().crest))
+  for (left, top, right, bottom) in [
+    (15.0, 15.0, 45.0, F64(apron) - 0.001),
+    (15.0, 38.001, 45.0, 45.0),
+    (40.001, 15.0, 45.0, 45.0),
+  ] {
+    run = ideal.run_onto(Point { x: left, y: top }, Point { x: right, y: bottom })
+    expect run >= F64(position.highest_peak) / 1000.0 - 0.001
   }
 }
 
