@@ -40,8 +40,8 @@ The quay is divided into squares of one metre, and depths are whole millimetres.
 
 **A heap's stated capacity respects wall height and the ground's load limit.**
 - Proved: up to its capacity, no square's middle is above a wall whose face is within a metre, or over the load limit of a patch that it's in, or on the apron or an edge. The crest itself is never above the stacker or over the quay's load limit. The claims say what these mean, and their units, in rules/limits.stet, which shares no sums with the code.
-- Proved: the heap is also no higher than a wall at the place where it was found to meet that wall's face first, and no heavier than a patch bears at the place where it was found to come onto that patch first. The capacity is the most whole tons for which all of this holds.
-- Only tested: finding those places. Against the slow model, a full heap is above no part of any wall's face, and overloads no part of a patch as that's drawn, which is half a metre past its corners' figures. Which limit is named as the cause is only tested too.
+- Proved: the heap is also no higher than a wall at the place where it was found to meet that wall's face first, no heavier than a patch bears at the place where it was found to come onto that patch first, and down to nothing where it was found to come to the apron or an edge first. The capacity is the most whole tons for which all of this holds.
+- Only tested: finding those places. Against the slow model, a full heap is above no part of any wall's face, is on no part of the apron, is over no edge, and overloads no part of a patch as that's drawn, which is half a metre past its corners' figures. Which limit is named as the cause is only tested too.
 
 **Heaps that overlap never overload the ground without a warning.**
 - Proved: if they're too heavy for a square's middle on any day, a warning names them all, from that day or earlier. Each such warning is true on its day, and has the real load and limit. Between the middles, their joint load isn't judged.

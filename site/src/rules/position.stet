@@ -5,7 +5,7 @@ import ./geometry { Point, Spot }
 import ./limits { allows, is_no_heavier, is_no_higher, is_on_wall }
 import ./spread { Spread }
 import ./yard {
-  Ceiling, Density, Limit, LoadLimit, Patch, Wall, Yard, grams, grams_per_ton, millimetres,
+  Ceiling, Density, Limit, LoadLimit, Margin, Patch, Wall, Yard, grams, grams_per_ton, millimetres,
 }
 
 type Drop = Int where it >= 0
@@ -21,6 +21,9 @@ pub data Crossing { point: Point, patch: Patch, drop: Drop }
 // The place where a heap is highest against a wall's face, `drop` millimetres below its peak.
 pub data Lean { point: Point, wall: Wall, drop: Drop }
 
+// The place where a heap would first run onto the apron or over an edge, once it's `drop` high.
+pub data Spill { point: Point, margin: Margin, drop: Drop }
+
 // The place where a growing heap first meets a limit.
 pub data Pinch { spot: Spot, depth: Int, limit: Limit }
 
@@ -30,6 +33,7 @@ pub type Position {
   pub readonly squares: List<Square>,
   pub readonly crossings: List<Crossing>,
   pub readonly leans: List<Lean>,
+  pub readonly spills: List<Spill>,
   pub readonly highest_peak: Int,
   // This is none if there's no ground under the crest.
   pub readonly pinch: Pinch?,
@@ -48,18 +52,19 @@ pub type Position {
   claim @squares.is_empty() or not @is_safe_at(@highest_peak + 1)
 
 pub spec fn Position.is_safe_at(self, peak: Int) -> Bool {
-  is_safe(@yard, @density, @squares, @crossings, @leans, peak)
+  is_safe(@yard, @density, @squares, @crossings, @leans, @spills, peak)
 }
 
 // What it means for a heap to be safe with its peak this high. It can be higher between the
-// squares' middles than on them, so its crest, the patches' edges and the walls' faces are judged
-// too.
+// squares' middles than on them, so its crest, the walls' faces and the edges of the patches and
+// of the storage ground are judged too.
 spec fn is_safe(
   yard: Yard,
   density: Density,
   squares: [Square],
   crossings: [Crossing],
   leans: [Lean],
+  spills: [Spill],
   peak: Int,
 ) -> Bool {
   (every square in squares { allows(yard, square.spot, peak - square.drop, density) })
@@ -69,6 +74,7 @@ spec fn is_safe(
       is_no_heavier((peak - crossing.drop) * density, crossing.patch.limit)
     })
     and (every lean in leans { is_no_higher(peak - lean.drop, lean.wall.height) })
+    and (every spill in spills { peak <= spill.drop })
 }
 
 // A place whose ceiling holds the peak down, where the heap is `drop` millimetres below that.
@@ -81,6 +87,7 @@ pub fn Position.new(yard: Yard, cargo: Cargo) -> Position {
   claim are_squares_of(spread_of(yard, cargo), cargo.gradient(), result.squares)
   claim are_crossings_of(spread_of(yard, cargo), cargo.gradient(), result.crossings)
   claim are_leans_of(spread_of(yard, cargo), cargo.gradient(), result.leans)
+  claim are_spills_of(spread_of(yard, cargo), cargo.gradient(), result.spills)
   claim if yard.walls.is_empty() { lie_round_the_crest(yard, cargo, result.squares) }
 
   // With no walls, a crest that's on the quay always has ground under it.
@@ -93,11 +100,20 @@ pub fn Position.new(yard: Yard, cargo: Cargo) -> Position {
   (density, gradient, spread) = (cargo.density, cargo.gradient(), spread_of(yard, cargo))
   squares = squares_of(spread, gradient)
   (crossings, leans) = (crossings_of(spread, gradient), leans_of(spread, gradient))
-  first = first_bound(yard, density, squares, crossings, leans)
-    else return Position { yard, density, squares, crossings, leans, highest_peak: 0, pinch: none }
+  spills = spills_of(spread, gradient)
+  first = first_bound(yard, density, squares, crossings, leans, spills) else return Position {
+    yard,
+    density,
+    squares,
+    crossings,
+    leans,
+    spills,
+    highest_peak: 0,
+    pinch: none,
+  }
 
   pinch = pinch_at(first, squares)
-  Position { yard, density, squares, crossings, leans, highest_peak: first.peak(), pinch }
+  Position { yard, density, squares, crossings, leans, spills, highest_peak: first.peak(), pinch }
 }
 
 // They're just the squares that cargo runs to, and each is lower by its run times the gradient.
@@ -181,6 +197,29 @@ fn leans_of(spread: Spread, gradient: F64) -> List<Lean> {
   })
 }
 
+// They have just the margins that cargo comes onto, where it first does.
+spec fn are_spills_of(spread: Spread, gradient: F64, spills: [Spill]) -> Bool {
+  (every spill in spills {
+    (any margin in spread.yard.margins() { identical(spill.margin, margin) })
+      and spread.first_on(spill.margin.ground) is some(contact)
+      and spill.drop == fall(contact.metres, gradient)
+  })
+    and every margin in spread.yard.margins() {
+      if spread.first_on(margin.ground) is not none {
+        any spill in spills { identical(spill.margin, margin) }
+      }
+    }
+}
+
+fn spills_of(spread: Spread, gradient: F64) -> List<Spill> {
+  claim are_spills_of(spread, gradient, result)
+
+  spread.yard.margins().filter_map(margin => {
+    contact = try spread.first_on(margin.ground)
+    Spill { point: contact.point, margin, drop: fall(contact.metres, gradient) }
+  })
+}
+
 // The bound that a growing heap meets first. If there's a tie, it's a square's.
 fn first_bound(
   yard: Yard,
@@ -188,12 +227,13 @@ fn first_bound(
   squares: [Square],
   crossings: [Crossing],
   leans: [Lean],
+  spills: [Spill],
 ) -> Bound? {
   claim (result is none) == squares.is_empty()
   claim if result is some(bound) {
     bound.peak() >= 0
-      and is_safe(yard, density, squares, crossings, leans, bound.peak())
-      and not is_safe(yard, density, squares, crossings, leans, bound.peak() + 1)
+      and is_safe(yard, density, squares, crossings, leans, spills, bound.peak())
+      and not is_safe(yard, density, squares, crossings, leans, spills, bound.peak() + 1)
   }
 
   tightest = try squares.min_by(square => square.drop + yard.ceiling(square.spot, density).depth)
@@ -210,6 +250,12 @@ fn first_bound(
     point: it.point,
     drop: it.drop,
     ceiling: it.wall.ceiling(),
+  }))
+
+  bounds.append(spills.map(it => Bound {
+    point: it.point,
+    drop: it.drop,
+    ceiling: Ceiling { depth: 0, limit: it.margin.limit },
   }))
 
   bounds.min_by(bound => bound.peak())

@@ -49,9 +49,9 @@ test "a wall along the edge lets a heap hold more" {
 test "a heap that runs along a slanting wall stops where that wall's face meets the apron" {
   yard = Yard { walls: [Wall { id: 1, line: Span(79, 10, 141, 6), height: 30.0 }] }
 
-  // The face comes to y = 8 at x = 117.77, and the nearest open square of the apron is at x = 118.
+  // The face is 0.1 mm onto the apron at x = 117.768, and the nearest open square is at x = 118.
   position = Position(yard, cone(110, 9))
-  expect position.highest_peak == 7830 and position.pinch?.limit == some(:apron)
+  expect position.highest_peak == 7832 and position.pinch?.limit == some(:apron)
 }
 
 test "there's no room on a wall, on the apron or off the quay" {

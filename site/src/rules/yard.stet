@@ -88,6 +88,21 @@ pub fn Yard.bearing(self, spot: Spot) -> Int {
 // What stops cargo from lying any deeper. The ground's bearing is in g/m².
 pub type Limit = edge | apron | stacker | ground(bearing: Int) | wall(id: Int, height: Height)
 
+// A strip along one side of the storage ground, where no cargo may lie.
+pub data Margin { ground: Rectangle, limit: Limit }
+
+pub fn Yard.margins(self) -> List<Margin> {
+  (length, width) = (F64(@length), F64(@width))
+  all = Rectangle { left: -1.0, top: -1.0, right: length + 1.0, bottom: width + 1.0 }
+  by_the_water = if @apron > 0 { Limit.apron } else { :edge }
+  [
+    Margin { ground: Rectangle { ..all, bottom: F64(@apron) }, limit: by_the_water },
+    Margin { ground: Rectangle { ..all, top: width }, limit: :edge },
+    Margin { ground: Rectangle { ..all, right: 0.0 }, limit: :edge },
+    Margin { ground: Rectangle { ..all, left: length }, limit: :edge },
+  ]
+}
+
 pub data Ceiling { depth: Int, limit: Limit }
 
 pub fn Wall.ceiling(self) -> Ceiling {
