@@ -258,3 +258,13 @@ test "among walls of 4 m, a capacity is within 10 t and 5% of what the slow mode
   volume = Ideal(yard, scene.cargo().crest).volume_at(F64(position.highest_peak) / 1000.0)
   expect F64(position.capacity()).is_near(volume, 10.0 + 0.05 * volume)
 }
+
+// The walls' faces are 1.83 m apart. A slice is 6.48 m² and the crest is 84.85 m long, and the two
+// ends add 28 m³.
+test "a ridge between walls at 45° holds what there's room for between their faces" {
+  lines = [Span(20, 20, 160, 160), Span(24, 20, 164, 160)]
+  walls = List.filled_by(2, id => Wall { id, line: lines[id], height: 4.0 })
+  ridge = Cargo { ..cone(0, 0), crest: Span(62, 60, 122, 120) }
+  position = Position(Yard { width: 200, walls }, ridge)
+  expect position.highest_peak == 4000 and is_within_percent(position.capacity(), 577.4, 1.0)
+}
