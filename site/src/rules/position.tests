@@ -268,3 +268,49 @@ test "a ridge between walls at 45° holds what there's room for between their fa
   position = Position(Yard { width: 200, walls }, ridge)
   expect position.highest_peak == 4000 and is_within_percent(position.capacity(), 577.4, 1.0)
 }
+
+// The cubic metres of a ridge at 45°, whose crest is parallel to two faces that are this far off.
+fn volume_between(faces: (F64, F64), length: F64, peak: F64) -> F64 {
+  slice_width = (faces.0 + faces.1) / 200.0
+  var volume = 0.0
+  for slice in 0..200 {
+    aside = (F64(slice) + 0.5) * slice_width - faces.0
+    ends =
+      List.filled_by(300, i => max(0.0, peak - aside.hypot((F64(i) + 0.5) / 20.0))).sum() / 10.0
+    volume += (max(0.0, peak - aside.abs()) * length + ends) * slice_width
+  }
+
+  volume
+}
+
+type Step = Int where 1 <= it <= 12
+type Slant = Int where -12 <= it <= 12
+type Rows = Int where 1 <= it <= 8
+
+test "a long ridge between walls at any angle holds what fits there, and that tops neither wall" (
+  along: Step,
+  across: Slant,
+  rows: (Rows, Rows),
+  height: Low,
+) {
+  set_time_limit(2m)
+
+  // The walls go on for half the crest's length past each of its ends.
+  steps = 24 / max(along, across.abs())
+  (dx, dy) = (steps * along, steps * across)
+  crest = Span(100 - dx, 100 - dy, 100 + dx, 100 + dy)
+  walls = [-rows.0, rows.1].map(row => {
+    (x, y) = if along > across.abs() { (100, 100 + row) } else { (100 + row, 100) }
+    Wall { id: row, line: Span(x - 2 * dx, y - 2 * dy, x + 2 * dx, y + 2 * dy), height }
+  })
+
+  position = Position(Yard { width: 200, walls }, Cargo { ..cone(0, 0), crest })
+  (tons, length) = (F64(position.capacity()), crest.length())
+  row_metres = F64(max(along, across.abs())) / F64(along).hypot(F64(across))
+  faces = (F64(rows.0) * row_metres - 0.5, F64(rows.1) * row_metres - 0.5)
+  expect tons <= volume_between(faces, length, F64(height.units) / 10.0 + min(faces.0, faces.1))
+
+  // A square is weighed by the depth at its middle, which is out at a crest or a face.
+  volume = volume_between(faces, length, F64(position.highest_peak) / 1000.0)
+  expect tons.is_near(volume, 0.5 * length)
+}
