@@ -24,9 +24,10 @@ The quay is divided into squares of one metre, and depths are whole millimetres.
 
 **Every ton is in a heap or reported as having no room.**
 - Proved: the two add up to the tonnage, for each cargo and in all. No ton is turned away until the position is full, and any that are get a warning. The heap's squares weigh at least what it's said to hold, and wouldn't if it were a millimetre lower.
-- Proved: a heap has each square that the search for cargo's way reaches, once, and none that's off the quay or on a wall. Each is below the peak by its run times the slope. On a quay with no walls, that run is the straight distance from the crest, and no square that the heap could cover is left out.
-- Only tested: the sums for a straight distance and for a slope's tangent. Large cones and ridges match their formulas to 0.05%.
-- Only tested, against the slow model: on a quay with walls, which parts of a crest tip, and that the search finds the shortest way to every square. Among walls of 4 m, a capacity is within 10 t and 5% of the model's, since a square in a tight corner counts whole or not at all.
+- Proved: a heap has each square that the search for cargo's way reaches, once, and none that's off the quay or on a wall. Each is below the peak by its run times the slope. On a quay with no walls, each counts as a square metre, that run is the straight distance from the crest, and no square that the heap could cover is left out.
+- Only tested: the sums for a straight distance and for a slope's tangent. A cone or a ridge that runs a whole 14 m matches its formula to 0.05%.
+- Only tested, against the slow model: on a quay with walls, which parts of a crest tip, that the search finds the shortest way to every square, and how much ground a square beside a slanting wall stands for. Among short walls of 4 m, a capacity is within 10 m³ and 5% of the model's. Between two long walls at any angle, it's over by at most half a cubic metre for each metre of crest, and what it holds tops neither wall. Those figures are for a slope of 45°.
+- **Where it stops:** a square is weighed by the depth at its middle. So a ridge that runs along a row of squares is said to hold up to a quarter of a cubic metre too much for each metre of its crest, at 45°. Tipping that makes it about 1 cm higher than is shown if it's 10 m high, 5 cm if it's 2.5 m, and 20 cm if it's 0.5 m. A square in a tight corner can be out by a few cubic metres, and a crack under a metre wide can be said to hold less than it does.
 
 **No cargo gets through a wall.** It lies behind one only where it has run round the wall's end, or where its crest goes on over open ground on that side. The part of a crest that's on a wall tips nothing.
 - Proved: cargo gets to each of its squares by straight legs from a part of the crest that tips. Each leg has passed a check that it's clear of the walls, and no wall near the crest is left out of that check.

@@ -171,36 +171,18 @@ fn exact_toe(heap: Stockpile) -> List<Mark> {
   (spread.toe(spacing) + spread.leaning(spacing)).map(point => Mark.nearest_to(point))
 }
 
-// How far the cargo may really run, which is never less than it does on whole squares.
+// How far the cargo may really run, which is never less than it does on the squares.
 fn real_reach(heap: Stockpile) -> F64 {
   is_small = heap.reach() < least_reach_for_squares
     or heap.position.squares.count(square => square.drop < heap.peak) < fewest_squares_to_measure
-  if is_small {
-    max(reach_on_cut_squares(heap), sampled_reach(heap))
-  } else {
-    reach_on_cut_squares(heap)
-  }
-}
-
-// Whole squares can give a heap too much room beside a slanting wall.
-fn reach_on_cut_squares(heap: Stockpile) -> F64 {
-  (position, gradient) = (heap.position, heap.cargo.gradient())
-  near = position.squares.filter(square => F64(square.drop - heap.peak) < gradient)
-  areas = near.map(square => (square, position.yard.ground_for(square.spot)))
-  litres = F64(position.litres(heap.peak))
-  var peak = heap.peak
-  while areas.sum(((square, area)) => F64(square.depth(peak)) * area) < litres {
-    peak += (0.02 * gradient).to_int_clamped()
-  }
-
-  F64(peak) / gradient
+  if is_small { sampled_reach(heap) } else { heap.reach() }
 }
 
 // Measures the ground round the crest without going by squares, and then more widely if that's too
 // little for the heap.
 fn sampled_reach(heap: Stockpile) -> F64 {
   (yard, crest, gradient) = (heap.position.yard, heap.cargo.crest, heap.cargo.gradient())
-  litres = F64(heap.position.litres(heap.peak))
+  litres = F64(heap.position.centilitres(heap.peak)) / 100.0
   var radius = heap.reach() / 2.0 + 0.25
   for _ in 0..3 {
     radius *= 2.0

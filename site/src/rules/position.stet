@@ -5,13 +5,14 @@ import ./geometry { Point, Spot }
 import ./limits { allows, is_no_heavier, is_no_higher, is_on_wall }
 import ./spread { Spread }
 import ./yard {
-  Ceiling, Density, Limit, LoadLimit, Margin, Patch, Wall, Yard, grams, grams_per_ton, millimetres,
+  Ceiling, Density, Ground, Limit, LoadLimit, Margin, Patch, Wall, Yard, centigrams_per_ton, grams,
+  millimetres,
 }
 
 type Drop = Int where it >= 0
 
 // A heap of any size has the same shape: on this square, it's `drop` millimetres below its peak.
-pub data Square { spot: Spot, drop: Drop }
+pub data Square { spot: Spot, drop: Drop, ground: Ground }
 
 pub fn Square.depth(self, peak: Int) -> Int { max(0, peak - @drop) }
 
@@ -93,7 +94,7 @@ pub fn Position.new(yard: Yard, cargo: Cargo) -> Position {
   // With no walls, a crest that's on the quay always has ground under it.
   spec start = cargo.crest.from
   claim if yard.walls.is_empty() and start.x <= yard.length and start.y <= yard.width {
-    result.squares.has(Square { spot: start, drop: 0 })
+    result.squares.has(Square { spot: start, drop: 0, ground: 100 })
   }
 
   prove fall(cargo.crest.distance_to(start), cargo.gradient()) == 0
@@ -119,7 +120,9 @@ pub fn Position.new(yard: Yard, cargo: Cargo) -> Position {
 // They're just the squares that cargo runs to, and each is lower by its run times the gradient.
 spec fn are_squares_of(spread: Spread, gradient: F64, squares: [Square]) -> Bool {
   (every square in squares {
-    spread.run_to(square.spot) is some(metres) and square.drop == fall(metres, gradient)
+    spread.run_to(square.spot) is some(metres)
+      and square.drop == fall(metres, gradient)
+      and square.ground == spread.yard.ground_for(square.spot)
   })
     and every spot: Spot {
       if spread.run_to(spot) is not none {
@@ -133,6 +136,7 @@ spec fn are_squares_of(spread: Spread, gradient: F64, squares: [Square]) -> Bool
 spec fn lie_round_the_crest(yard: Yard, cargo: Cargo, squares: [Square]) -> Bool {
   (every square in squares {
     square.drop == fall(cargo.crest.distance_to(square.spot), cargo.gradient())
+      and square.ground == 100
   })
     and every spot: Spot {
       drop = fall(cargo.crest.distance_to(spot), cargo.gradient())
@@ -148,7 +152,11 @@ fn squares_of(spread: Spread, gradient: F64) -> List<Square> {
   claim are_squares_of(spread, gradient, result)
   claim result.all_distinct(square => square.spot)
 
-  spread.runs().map(run => Square { spot: run.spot, drop: fall(run.metres, gradient) })
+  spread.runs().map(run => Square {
+    spot: run.spot,
+    drop: fall(run.metres, gradient),
+    ground: spread.yard.ground_for(run.spot),
+  })
 }
 
 // They have just the patches that cargo comes onto, where it first does.
@@ -324,26 +332,27 @@ fn pinch_at(bound: Bound, squares: [Square]) -> Pinch? {
   Pinch { spot: nearest.spot, depth: bound.ceiling.depth, limit: bound.ceiling.limit }
 }
 
-// Whether the heap weighs at least this many tons. A millimetre on a square is a litre, there are
-// 1,000 of those in a cubic metre, and there are 1,000 kg in a ton.
+// Whether the heap weighs at least this many tons. A millimetre on a hundredth of a square metre
+// is a hundredth of a litre, there are 1,000 litres in a cubic metre, and 1,000 kg in a ton.
 pub spec fn Position.weighs(self, peak: Int, tons: Int) -> Bool {
-  @squares.sum(square => max(0, peak - square.drop)) * @density >= 1000 * 1000 * tons
+  @squares.sum(square => max(0, peak - square.drop) * square.ground) * @density
+    >= 100 * 1000 * 1000 * tons
 }
 
-pub fn Position.litres(self, peak: Int) -> Int {
-  claim result == @squares.sum(square => max(0, peak - square.drop))
+pub fn Position.centilitres(self, peak: Int) -> Int {
+  claim result == @squares.sum(square => max(0, peak - square.drop) * square.ground)
 
-  @squares.sum(square => square.depth(peak))
+  @squares.sum(square => square.depth(peak) * square.ground)
 }
 
-pub fn Position.grams(self, peak: Int) -> Int { @litres(peak) * @density }
+fn Position.centigrams(self, peak: Int) -> Int { @centilitres(peak) * @density }
 
 // The most whole tons that fit.
 pub fn Position.capacity(self) -> Int {
   claim result >= 0
   claim @weighs(@highest_peak, result) and not @weighs(@highest_peak, result + 1)
 
-  @grams(@highest_peak) / grams_per_ton
+  @centigrams(@highest_peak) / centigrams_per_ton
 }
 
 // The peak at which the heap comes to weigh this much.
@@ -356,7 +365,7 @@ pub fn Position.peak_for(self, tons: Int) -> Int {
   var low = 0, high = @highest_peak
   while low < high {
     middle = (low + high) / 2
-    if @grams(middle) >= tons * grams_per_ton { high = middle } else { low = middle + 1 }
+    if @centigrams(middle) >= tons * centigrams_per_ton { high = middle } else { low = middle + 1 }
   }
 
   high

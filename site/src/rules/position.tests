@@ -312,5 +312,8 @@ test "a long ridge between walls at any angle holds what fits there, and that to
 
   // A square is weighed by the depth at its middle, which is out at a crest or a face.
   volume = volume_between(faces, length, F64(position.highest_peak) / 1000.0)
-  expect tons.is_near(volume, 0.5 * length)
+  expect tons <= volume + 0.5 * length
+
+  // A crack that's under a metre wide has rows with no square's middle, which count for nothing.
+  expect tons >= volume - 0.5 * length or faces.0 + faces.1 < 1.0
 }

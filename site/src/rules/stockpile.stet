@@ -4,10 +4,10 @@ import ./geometry { Spot }
 import ./grid { Grid }
 import ./limits { allows, bears }
 import ./position { Position }
-import ./yard { Yard }
+import ./yard { Ground, Yard }
 
 // The cargo on one square, with its depth in millimetres.
-pub data Column { spot: Spot, depth: Int }
+pub data Column { spot: Spot, depth: Int, ground: Ground }
 
 pub type Stockpile {
   pub readonly cargo: Cargo,
@@ -64,7 +64,7 @@ pub fn Stockpile.columns(self) -> List<Column> {
 
   claim every square in @position.squares {
     if square.drop < @peak {
-      result.has(Column { spot: square.spot, depth: @peak - square.drop })
+      result.has(Column { spot: square.spot, depth: @peak - square.drop, ground: square.ground })
     }
   }
 
@@ -78,12 +78,17 @@ pub fn Stockpile.columns(self) -> List<Column> {
   claim result.all_distinct(column => column.spot)
 
   // They're all of it, so what's loaded on the ground is what's said to be in the heap.
-  claim result.sum(column => column.depth) * @cargo.density >= 1000 * 1000 * @heaped
+  claim result.sum(column => column.depth * column.ground) * @cargo.density
+    >= 100 * 1000 * 1000 * @heaped
 
   covered = @position.squares.filter(square => square.drop < @peak)
-  prove covered.sum(square => @peak - square.drop)
-    == @position.squares.sum(square => max(0, @peak - square.drop))
-  covered.map(square => Column { spot: square.spot, depth: @peak - square.drop })
+  prove covered.sum(square => (@peak - square.drop) * square.ground)
+    == @position.squares.sum(square => max(0, @peak - square.drop) * square.ground)
+  covered.map(square => Column {
+    spot: square.spot,
+    depth: @peak - square.drop,
+    ground: square.ground,
+  })
 }
 
 // How many metres the cargo runs from its crest to its toe.

@@ -1,7 +1,7 @@
 import ./cargo { Slope }
 import ./geometry { Span }
 import ./samples { cone, is_within_percent }
-import ./yard { Density, Height, Patch, Wall, grams_per_ton }
+import ./yard { Density, Height, Patch, Wall, centigrams_per_ton }
 
 test "a heap grows to the height that its tonnage needs" {
   heap = Stockpile(Yard {}, cone(100, 40, tons: 1047))
@@ -49,6 +49,7 @@ test "a heap's columns weigh what it's said to hold, among any wall and weak gro
   })
 
   columns = heap.columns()
-  surplus = columns.sum(column => column.depth) * density - heap.heaped * grams_per_ton
-  expect 0 <= surplus <= columns.size * density
+  surplus =
+    columns.sum(column => column.depth * column.ground) * density - heap.heaped * centigrams_per_ton
+  expect 0 <= surplus <= columns.sum(column => Int(column.ground)) * density
 }

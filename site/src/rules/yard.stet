@@ -1,13 +1,13 @@
 // The quay, what stands on it, and how deep cargo may lie on each of its squares.
 //
 // Depths are whole millimetres. On a square metre, a millimetre is a litre, so a depth times a
-// density in kg/m³ is both the square's weight in grams and its load in g/m², with no rounding.
+// density in kg/m³ is a load in g/m², with no rounding.
 import json { Json }
 import ./barrier { half_thickness }
 import ./geometry { Point, Rectangle, Span, Spot, longest_side }
 import ./limits { allows, bears }
 
-pub const grams_per_ton = 1_000_000
+pub const centigrams_per_ton = 100_000_000
 
 pub type Length = Int where 40 <= it <= longest_side, "Enter from 40 to 400 m."
 pub type Width = Int where 30 <= it <= 200, "Enter from 30 to 200 m."
@@ -15,6 +15,9 @@ pub type Apron = Int where 0 <= it <= 25, "Enter from 0 to 25 m."
 pub type Height = Decimal(1) where 0.5 <= it <= 30.0, "Enter from 0.5 to 30 m."
 pub type LoadLimit = Decimal(1) where 0.0 <= it <= 200.0, "Enter from 0 to 200 t/m²."
 pub type Density = Int where 100 <= it <= 8000, "Enter from 100 to 8,000 kg/m³."
+
+// The area that a square stands for, in hundredths of a square metre.
+pub type Ground = Int where 0 <= it <= 400
 
 pub fn millimetres(height: Height) -> Int { height.units * 100 }
 
@@ -56,20 +59,31 @@ pub fn Yard.is_for_storage(self, spot: Spot) -> Bool {
   0 < spot.x < @length and @apron < spot.y < @width
 }
 
-// How many square metres an open square really stands for. A slanting wall takes whole squares, so
-// the last square before it has from a half to one and a half metres of ground, up to its face.
-pub fn Yard.ground_for(self, spot: Spot) -> F64 {
-  var area = 1.0
+// The ground that an open square stands for. A slanting wall takes whole squares, so the last
+// square of a row before it has from a half to one and a half metres, up to the wall's face.
+pub fn Yard.ground_for(self, spot: Spot) -> Ground {
+  claim if @walls.is_empty() { result == 100 }
+
+  // The metres from its middle to the nearest face to its left and right, and above and below it.
+  var to_faces = [1.0; 4]
   for wall in @walls {
     if not wall.is_beside(spot) { continue }
-    (line, core) = (wall.line, wall.line.nearest_to(Point.of(spot)))
+    (line, middle, core) = (wall.line, Point.of(spot), wall.line.nearest_to(Point.of(spot)))
     if core == Point.of(line.from) or core == Point.of(line.to) { continue }
-    steps = max((line.to.x - line.from.x).abs(), (line.to.y - line.from.y).abs())
-    to_face = (core.distance_to(Point.of(spot)) - half_thickness) * line.length() / F64(steps)
-    if to_face < 1.0 { area *= 0.5 + to_face }
+    (along, across) = ((line.to.x - line.from.x).abs(), (line.to.y - line.from.y).abs())
+    side = if across >= along {
+      if core.x < middle.x { 0 } else { 1 }
+    } else {
+      if core.y < middle.y { 2 } else { 3 }
+    }
+
+    metres = (core.distance_to(middle) - half_thickness) * line.length() / F64(max(along, across))
+    to_faces[side] = min(to_faces[side], metres)
   }
 
-  area
+  // A face that's a metre off leaves room for another square, which has half of the way.
+  sides = to_faces.map(metres => if metres < 1.0 { metres } else { 0.5 })
+  (100.0 * (sides[0] + sides[1]) * (sides[2] + sides[3])).round().to_int_clamped(0, 400)
 }
 
 // The most that the ground bears here, in g/m². Where patches overlap, the weakest counts.
