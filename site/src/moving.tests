@@ -1,6 +1,7 @@
 import test_tabs { css, role }
 import ./helpers {
-  begin_drag, capacity, drag, is_covered, open_plan_view, pixel_of, place, point_on_quay, row,
+  begin_drag, capacity, drag, enter, is_covered, open_plan_view, pixel_of, place, point_on_quay,
+  row,
 }
 
 with test_tabs
@@ -67,4 +68,11 @@ test "the arrow keys move a heap by a metre, or by five with Shift" {
   tab.press_in("Move Iron ore", "right")
   tab.press("shift+down")
   expect place(tab) == "129 51 157 33"
+}
+
+test "a figure that's past the quay's edge takes that end to the edge, and leaves the other" {
+  tab = open_plan_view()
+  expect place(tab) == "80 38 94 42"
+  enter(tab, "End, along the quay", "250")
+  expect place(tab) == "80 38 190 42"
 }
