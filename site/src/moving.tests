@@ -76,3 +76,26 @@ test "a figure that's past the quay's edge takes that end to the edge, and leave
   enter(tab, "End, along the quay", "250")
   expect place(tab) == "80 38 190 42"
 }
+
+test "each figure of any item's position changes only itself, and stays on the quay" {
+  set_time_limit(2m)
+  tab = open_plan_view()
+  labels = [
+    "Start, along the quay",
+    "Start, from the water",
+    "End, along the quay",
+    "End, from the water",
+  ]
+  for page in ["Cargoes", "Walls", "Weak ground"] {
+    tab.click(page)
+    var figures = place(tab).words().list().map(word => "{word}")
+    for i, label in labels {
+      edge = if label.contains("along") { 190 } else { 70 }
+      for typed in [edge + 1, 400, 30] {
+        enter(tab, label, "{typed}")
+        figures[i] = "{min(typed, edge)}"
+        expect place(tab) == figures.join(" ")
+      }
+    }
+  }
+}
