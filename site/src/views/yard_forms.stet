@@ -43,26 +43,41 @@ pub view PlaceFields(item: Item, span: Span) {
   fn change(make_change: fn(edit Span)) {
     var changed = span
     make_change(edit changed)
-    planner.change(plan => {
-      layout.place(edit plan, item, changed)
-      layout.gather(edit plan)
-    })
+    planner.change(plan => layout.place(edit plan, item, changed))
   }
+
+  (length, width) = (planner.plan.yard.length, planner.plan.yard.width)
 
   <details>
     <summary>"Exact position"</summary>
     <div class="fields">
       <Field label="Start, along the quay" unit="m">
-        <input inputmode="decimal" value={span.from.x} on.change={change(it => it.from.x = value)}/>
+        <input
+          inputmode="decimal"
+          value={span.from.x}
+          on.change={change(it => it.from.x = min(value, length))}
+        />
       </Field>
       <Field label="Start, from the water" unit="m">
-        <input inputmode="decimal" value={span.from.y} on.change={change(it => it.from.y = value)}/>
+        <input
+          inputmode="decimal"
+          value={span.from.y}
+          on.change={change(it => it.from.y = min(value, width))}
+        />
       </Field>
       <Field label="End, along the quay" unit="m">
-        <input inputmode="decimal" value={span.to.x} on.change={change(it => it.to.x = value)}/>
+        <input
+          inputmode="decimal"
+          value={span.to.x}
+          on.change={change(it => it.to.x = min(value, length))}
+        />
       </Field>
       <Field label="End, from the water" unit="m">
-        <input inputmode="decimal" value={span.to.y} on.change={change(it => it.to.y = value)}/>
+        <input
+          inputmode="decimal"
+          value={span.to.y}
+          on.change={change(it => it.to.y = min(value, width))}
+        />
       </Field>
     </div>
   </details>
