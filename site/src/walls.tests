@@ -38,6 +38,14 @@ test "weak ground that's stretched under the ore cuts what it holds" {
   expect tab.texts(css(".patch-words")) == ["Max 12.5 t/m²"]
 }
 
+test "weak ground is where it was once a mistyped quay length has been put right" {
+  tab = open_tab("/")
+  tab.click("Quay")
+  for length in ["170", "190"] { enter(tab, "Quay length", length) }
+  expect tab.attribute(css(".patch"), "x") == "167.5"
+  expect capacity(tab, 2) == ["14,940 t", "The ground, 25.0 t/m²"]
+}
+
 fn salt(crest: Span, tons: Tons = 5000, id: Int = 1) -> Cargo {
   Cargo { ..Cargo(id, :salt, monday, crest), tons }
 }
