@@ -144,6 +144,9 @@ pub fn moved(span: Span, grip: Grip, dx: Int, dy: Int, yard: Yard) -> Span {
 
 // Brings back whatever a smaller quay has left outside, where it couldn't be reached.
 pub fn gather(edit plan: Plan) {
+  // Whatever the quay's size, its ground bears what it did.
+  claim plan.yard.patches == old plan.yard.patches
+
   for item in all_items(plan) {
     span = span_of(plan, item) else panic("an item of the plan has no place")
     place(edit plan, item, moved(span, :whole, 0, 0, plan.yard))
