@@ -66,6 +66,7 @@ All that the page draws and says is only tested. Page tests read it back, and co
 - A heap stops at its first limit, and the rest has no room. A neighbor doesn't limit a heap, but raises a warning.
 - Walls are one metre thick, with round ends and no freeboard. Cargo that comes within about 2 cm of one counts as leaning on it. Their own weight and strength aren't checked.
 - A wall whose last square touches another wall's, if only at a corner, is joined to it, and no cargo slips between them. The joint is as high as the lower wall. A crest tips nothing into a crack between walls that has no square's middle within about 1.5 m.
+- A smaller quay brings in any heap or wall that it would leave outside, each by itself. Weak ground stays where it is, which is proved.
 - Tons are metric. The quay can be up to 400 by 200 m, a cargo up to 1,000,000 t, and the gap from 1 to 30 m.
 
 ## The code

@@ -1,5 +1,7 @@
 import test_tabs { css, open_tab, wait }
-import ./helpers { capacity, enter, is_covered, open_plan_view, row, to_clear, totals, warnings }
+import ./helpers {
+  capacity, enter, is_covered, open_plan_view, place, row, to_clear, totals, warnings,
+}
 import ./rules/cargo { Cargo, Tons }
 import ./rules/geometry { Span }
 import ./rules/plan { Plan }
@@ -44,6 +46,16 @@ test "weak ground is where it was once a mistyped quay length has been put right
   for length in ["170", "190"] { enter(tab, "Quay length", length) }
   expect tab.attribute(css(".patch"), "x") == "167.5"
   expect capacity(tab, 2) == ["14,940 t", "The ground, 25.0 t/m²"]
+}
+
+test "weak ground that's off a smaller quay can still be chosen and removed" {
+  tab = open_tab("/")
+  tab.click("Quay")
+  enter(tab, "Quay length", "100")
+  tab.press_in("Move Patch 1", "enter")
+  expect place(tab) == "168 9 190 70"
+  tab.click("Remove patch")
+  expect tab.count(css(".patch")) == 0
 }
 
 fn salt(crest: Span, tons: Tons = 5000, id: Int = 1) -> Cargo {

@@ -142,15 +142,17 @@ pub fn moved(span: Span, grip: Grip, dx: Int, dy: Int, yard: Yard) -> Span {
   }
 }
 
-// Brings back whatever a smaller quay has left outside, where it couldn't be reached.
+// Brings back the heaps and walls that a smaller quay has left outside.
 pub fn gather(edit plan: Plan) {
+  claim every cargo in plan.cargoes { is_on_quay(cargo.crest, plan.yard) }
+  claim every wall in plan.yard.walls { is_on_quay(wall.line, plan.yard) }
+
   // Whatever the quay's size, its ground bears what it did.
   claim plan.yard.patches == old plan.yard.patches
 
-  for item in all_items(plan) {
-    span = span_of(plan, item) else panic("an item of the plan has no place")
-    place(edit plan, item, moved(span, :whole, 0, 0, plan.yard))
-  }
+  yard = copy plan.yard
+  for edit cargo in plan.cargoes { cargo.crest = moved(cargo.crest, :whole, 0, 0, yard) }
+  for edit wall in plan.yard.walls { wall.line = moved(wall.line, :whole, 0, 0, yard) }
 }
 
 // Cargo would pour through a slit at a corner, so a wall's end jumps to another's that's near.

@@ -97,6 +97,9 @@ pub fn nudge(item: Item, grip: Grip, event: KeyEvent) {
   event.prevent_default()
   step = if event.shift { 5 } else { 1 }
   selection.choose(item)
+
+  // Choosing a patch that's past the quay's edge mustn't bring it in.
+  if (dx, dy) == (0, 0) { return }
   planner.change(plan => {
     layout.place(edit plan, item, layout.moved(span, grip, dx * step, dy * step, plan.yard))
   })
