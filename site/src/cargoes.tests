@@ -23,6 +23,15 @@ test "the slider sets the tonnage, and saves it" {
   expect row(tab, 0)[2] == "5,000 t"
 }
 
+test "a touch on the slider that turns into a scroll leaves the tonnage as it was" {
+  tab = open_plan_view()
+  tab.finger_down("Tip more or less", 40.0, 14.0)
+  tab.finger_move("Tip more or less", 60.0, 14.0)
+  expect row(tab, 0)[2] != "11,000 t"
+  tab.cancel_touch()
+  expect row(tab, 0)[2] == "11,000 t" and tab.value("Tip more or less") == "11000"
+}
+
 test "density and slope change what the chosen cargo's position holds" {
   tab = open_tab("/")
   tab.click(css(".choice", text: "Iron ore"))
