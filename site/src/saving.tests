@@ -1,5 +1,5 @@
 import test_tabs { BrowserTab, css, open_tab, role }
-import ./helpers { capacity, enter, totals }
+import ./helpers { capacity, enter, open_plan_view, pixel_of, totals }
 
 with test_tabs
 
@@ -22,6 +22,30 @@ test "a change can be undone and redone, and outlasts a reload" {
   tab.click("Redo")
   tab.reload()
   expect capacity(tab, 2)[0] == "3,198 t"
+}
+
+test "however a touch ends, what's shown then is what a reload brings back" {
+  set_time_limit(2m)
+  tab = open_plan_view()
+  for ending in ["cancel", "escape", "lift"] {
+    // These are the slider, a heap, a wall and a patch.
+    for place in [none, some((87, 48)), some((46, 50)), some((180, 60))] {
+      target = if place is none { "Tip more or less" } else { css(".picture") }
+      (x, y) = place.map(it => pixel_of(tab, it.0, it.1)) else (200.0, 14.0)
+      before = tab.texts(css(".manifest td"))
+      tab.finger_down(target, x, y)
+      tab.finger_move(target, x - 90.0, y)
+      expect tab.texts(css(".manifest td")) != before
+      if ending == "escape" { tab.press("escape") }
+      if ending == "cancel" { tab.cancel_touch() } else { tab.finger_up() }
+      shown = tab.texts(css(".manifest td"))
+      tab.reload()
+      expect tab.texts(css(".manifest td")) == shown
+      tab.store(:local, "plan", none)
+      tab.reload()
+      tab.click("Plan")
+    }
+  }
 }
 
 test "a figure that's blank, out of range or not a number changes nothing" {
