@@ -82,6 +82,7 @@ view Capacity(heap: Stockpile) {
         on.input={tip(value)}
         on.change={planner.keep_draft()}
         on.pointerup={planner.keep_draft()}
+        on.pointercancel={planner.drop_draft()}
       />
     </div>
     <p class="hint">"Limit: {words.limit(heap)}"</p>
