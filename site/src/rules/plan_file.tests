@@ -18,6 +18,11 @@ test "a figure out of range, or an id that's used twice, is refused" {
   expect read_changed(`"id":2`, `"id":1`) is none
 }
 
+test "a name that's misspelled is refused, and doesn't get a default" {
+  name = each("yard", "length", "apron", "load_limit", "stacker_height", "walls", "patches", "gap")
+  expect read_changed("\"{name}\":", "\"{name}_\":") is none
+}
+
 test "what's off the quay is brought onto it" {
   plan = read_changed(`"length":190`, `"length":140`) else panic("it should be read")
   expect plan.cargoes[2].crest.to.x == 140
