@@ -4,7 +4,8 @@ import ./layout
 import ./plan { Plan }
 
 pub fn read(text: Str) -> Plan? {
-  var plan = try json.try_decode<Plan>(text)
+  // A limit whose name is misspelled would otherwise take its default.
+  var plan = json.decode_strict<Plan>(text) catch _ { return none }
   items = layout.all_items(plan)
   if Set.of(items).size < items.size { return none }
   layout.gather(edit plan)
