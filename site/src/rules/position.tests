@@ -54,6 +54,18 @@ test "a heap that runs along a slanting wall stops where that wall's face meets 
   expect position.highest_peak == 7832 and position.pinch?.limit == some(:apron)
 }
 
+// Cargo runs 10.11 m to the wall's end, and 0.77 m round it. The next square is 0.35 m further.
+test "a heap stops where it comes round the end of a wall, on each side of the storage ground" {
+  (line, x, y, limit) = each(
+    (Span(0, 10, 0, 40), 2, 30, Limit.edge),
+    (Span(200, 10, 200, 40), 198, 30, Limit.edge),
+    (Span(70, 70, 100, 70), 90, 68, Limit.edge),
+    (Span(70, 8, 100, 8), 90, 10, Limit.apron),
+  )
+  position = Position(Yard { walls: [Wall { id: 1, line, height: 30.0 }] }, cone(x, y))
+  expect position.highest_peak == 10_877 and position.pinch?.limit == some(limit)
+}
+
 test "there's no room on a wall, on the apron or off the quay" {
   yard = Yard { walls: [Wall { id: 1, line: Span(90, 40, 110, 40), height: 5.0 }] }
   expect Position(yard, each(cone(100, 40), cone(50, 4), cone(300, 40))).capacity() == 0
