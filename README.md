@@ -8,15 +8,23 @@ It's written in Stet, whose pages are experimental, and has only been tried in C
     stet test           # runs the tests, which need Chromium
     stet prove          # proves the claims
 
+## Questions for the owner
+
+1. **Are squares of a metre fine enough for a low ridge?** One that runs along a row of squares is said to hold a little too much, as the first rule below explains. That puts about 0.1% too much on the ground under a 10 m crest, 2% under 2.5 m, and 40% under 0.5 m. Weighing each square by its average depth would end that, and change nearly every capacity slightly.
+2. **Should overlapping heaps be judged between the squares' middles?** They always get a warning that they're touching, but may get none about the load: 3.1 t/m² at the edge of a patch that bears 3.0 got none. The alternative is to judge each square at its worst, and sometimes warn of an overload that isn't real.
+3. **Is a slit of up to 0.9 m between two walls really shut?** It's drawn open, but counts as a joint, so no cargo is shown behind it. The alternative is to let cargo through, and have the planner close each corner exactly.
+4. **Should a full heap come right up to a wall's top?** It's usually short of that by its fall in half a metre, which is 0.4 m of gravel, since the square beside the wall is kept under the top too. Judging only the face would raise most capacities that a wall limits.
+5. **Should a smaller quay move heaps and walls?** Each is brought in by itself, which can pull a bay apart, and only Undo puts them back. They could stay outside, as weak ground does.
+
 ## Using it
 
 It opens with three ships and two faults to mend: the gravel is too much for its bay, and the salt is still there when the ore arrives.
 
 - **Drag** a heap, a wall or a patch of weak ground. Drag its knobs to stretch it, as from a cone to a ridge. The arrow keys work too, and Escape cancels a drag.
-- **Enter figures** in the panel, whose slider tips more or less cargo. A slice through the heap shows what limits it.
+- **Enter figures** in the panel, whose slider tips more or less cargo. They count once you press Enter or leave the field. A slice through the heap shows what limits it.
 - **Pick a day** on the timeline, or play the plan through.
 - **Ground load** colors the heaps by their weight on the ground. **Capacity map** shows what the chosen heap would hold all over the quay, and moves it to the place that you press.
-- The plan is saved in the browser, and changes can be undone. The menu saves it to a file, opens one or prints it.
+- The plan is saved in the browser, and changes can be undone. The menu saves it to a file, opens one or prints it. A file with a name or a figure that the page doesn't know is refused.
 
 ## Its rules
 
@@ -25,8 +33,8 @@ The quay is divided into squares of one metre, and depths are whole millimetres.
 **Every ton is in a heap or reported as having no room.**
 - Proved: the two add up to the tonnage, for each cargo and in all. No ton is turned away until the position is full, and any that are get a warning. The heap's squares weigh at least what it's said to hold, and wouldn't if it were a millimetre lower.
 - Proved: a heap has each square that the search for cargo's way reaches, once, and none that's off the quay or on a wall. Each is below the peak by its run times the slope. On a quay with no walls, each counts as a square metre, that run is the straight distance from the crest, and no square that the heap could cover is left out.
-- Only tested: the sums for a straight distance and for a slope's tangent. A cone or a ridge that runs a whole 14 m matches its formula to 0.05%.
-- Only tested, against the slow model: on a quay with walls, which parts of a crest tip, that the search finds the shortest way to every square, and how much ground a square beside a slanting wall stands for. Among short walls of 4 m, a capacity is within 10 m³ and 5% of the model's. Between two long walls at any angle, it's over by at most half a cubic metre for each metre of crest, and what it holds tops neither wall. Those figures are for a slope of 45°.
+- Only tested: the sums for a straight distance and for a slope's tangent. A large cone, and a ridge that runs a whole number of metres, match their formulas to 0.05%.
+- Only tested, against the slow model: on a quay with walls, which parts of a crest tip, that the search finds the shortest way to every square, and how much ground a square beside a slanting wall stands for. Among short walls of 4 m, a capacity is within 10 m³ and 5% of the model's. Between two long walls at any angle, it's over the formula's by at most half a cubic metre for each metre of crest, and what it holds tops neither wall. Those figures are for a slope of 45°.
 - **Where it stops:** a square is weighed by the depth at its middle. So a ridge that runs along a row of squares is said to hold up to a quarter of a cubic metre too much for each metre of its crest, at 45°. Tipping that makes it about 1 cm higher than is shown if it's 10 m high, 5 cm if it's 2.5 m, and 20 cm if it's 0.5 m. A square in a tight corner can be out by a few cubic metres, and a crack under a metre wide can be said to hold less than it does.
 
 **No cargo gets through a wall.** It lies behind one only where it has run round the wall's end, or where its crest goes on over open ground on that side. The part of a crest that's on a wall tips nothing.
@@ -37,7 +45,7 @@ The quay is divided into squares of one metre, and depths are whole millimetres.
 - Proved: two cargoes get a warning if they share a day and any marks of their footprints are closer than the gap, and no other pair does. The marks include the middle of every covered square. The distance in the warning is the least between their marks, rounded down.
 - Proved: if a heap runs 2.5 m or more, and cargo could go on to every square that touches it, each step from a covered square to a bare one is marked a fifth of a step past where the depth comes to nothing.
 - Only tested: the marks of any other heap, and that all marks are outside the real toe, so that a warning is never late. They're compared with the formula for a ridge, for any slope and density, and with the slow model.
-- **How early a warning can come:** each toe is marked about 0.2 m too far out, so it's usually about half a metre, and at most a metre, behind a wall too. The exception is a heap between slanting walls with under about 5 m of ground between them. Whole squares can leave it too little room there, so it's drawn longer than it is, and the warning goes by the longer heap. In a passage under 2 m wide, that can be several metres further.
+- **How early a warning can come:** each toe is marked about 0.2 m too far out, so it's usually about half a metre, and at most a metre, behind a wall too. The exception is a heap in a crack between walls that has just one square across it. The squares can leave it too little room there, so it's drawn longer than it is, and the warning goes by the longer heap. In a crack under a metre wide, that can be several metres further.
 
 **A heap's stated capacity respects wall height and the ground's load limit.**
 - Proved: up to its capacity, no square's middle is above a wall whose face is within a metre, or over the load limit of a patch that it's in, or on the apron or an edge. The crest itself is never above the stacker or over the quay's load limit. The claims say what these mean, and their units, in rules/limits.stet, which shares no sums with the code.
@@ -64,7 +72,7 @@ All that the page draws and says is only tested. Page tests read it back, and co
 - Two cargoes of one material are still different cargoes.
 - A heap is at its full size from its ship's day to its last. Walls stand for the whole plan.
 - A heap stops at its first limit, and the rest has no room. A neighbor doesn't limit a heap, but raises a warning.
-- Walls are one metre thick, with round ends and no freeboard. Cargo that comes within about 2 cm of one counts as leaning on it. Their own weight and strength aren't checked.
+- Walls are one metre thick, with round ends, and no freeboard can be set. Cargo that comes within about 2 cm of one counts as leaning on it. Their own weight and strength aren't checked.
 - A wall whose last square touches another wall's, if only at a corner, is joined to it, and no cargo slips between them. The joint is as high as the lower wall. A crest tips nothing into a crack between walls that has no square's middle within about 1.5 m.
 - A smaller quay brings in any heap or wall that it would leave outside, each by itself. Weak ground stays where it is, which is proved.
 - Tons are metric. The quay can be up to 400 by 200 m, a cargo up to 1,000,000 t, and the gap from 1 to 30 m.
