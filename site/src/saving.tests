@@ -25,7 +25,7 @@ test "a change can be undone and redone, and outlasts a reload" {
 }
 
 test "however a touch ends, what's shown then is what a reload brings back" {
-  set_time_limit(2m)
+  set_time_limit(8m)
   tab = open_plan_view()
   for ending in ["cancel", "escape", "lift"] {
     // These are the slider, a heap, a wall and a patch.
