@@ -322,10 +322,22 @@ test "a long ridge between walls at any angle holds what fits there, and that to
   faces = (F64(rows.0) * row_metres - 0.5, F64(rows.1) * row_metres - 0.5)
   expect tons <= volume_between(faces, length, F64(height.units) / 10.0 + min(faces.0, faces.1))
 
-  // A square is weighed by the depth at its middle, which is out at a crest or a face.
+  // The squares fit exactly between walls that run along or across the quay.
   volume = volume_between(faces, length, F64(position.highest_peak) / 1000.0)
-  expect tons <= volume + 0.5 * length
+  expect tons <= volume + if across == 0 { 0.0 } else { 0.2 * length }
 
   // A crack that's under a metre wide has rows with no square's middle, which count for nothing.
   expect tons >= volume - 0.5 * length or faces.0 + faces.1 < 1.0
+}
+
+test "a low ridge that leans on a wall along the quay holds no more than fits" (
+  rows: Rows,
+  height: Low,
+  limit: Weak,
+) {
+  wall = Wall { id: 1, line: Span(20, 40 - rows, 180, 40 - rows), height }
+  ridge = Cargo { ..cone(0, 0), crest: Span(50, 40, 150, 40) }
+  position = Position(Yard { load_limit: limit, walls: [wall] }, ridge)
+  volume = volume_between((F64(rows) - 0.5, 4.5), 100.0, F64(position.highest_peak) / 1000.0)
+  expect volume - 12.0 <= F64(position.capacity()) <= volume
 }
