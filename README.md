@@ -10,11 +10,10 @@ It's written in Stet, whose pages are experimental, and has only been tried in C
 
 ## Questions for the owner
 
-1. **Are squares of a metre fine enough for a low ridge?** One that runs along a row of squares is said to hold a little too much, as the first rule below explains. That puts about 0.1% too much on the ground under a 10 m crest, 2% under 2.5 m, and 40% under 0.5 m. Weighing each square by its average depth would end that, and change nearly every capacity slightly.
-2. **Should overlapping heaps be judged between the squares' middles?** They always get a warning that they're touching, but may get none about the load: 3.1 t/m² at the edge of a patch that bears 3.0 got none. The alternative is to judge each square at its worst, and sometimes warn of an overload that isn't real.
-3. **Is a slit of up to 0.9 m between two walls really shut?** It's drawn open, but counts as a joint, so no cargo is shown behind it. The alternative is to let cargo through, and have the planner close each corner exactly.
-4. **Should a full heap come right up to a wall's top?** It's usually short of that by its fall in half a metre, which is 0.4 m of gravel, since the square beside the wall is kept under the top too. Judging only the face would raise most capacities that a wall limits.
-5. **Should a smaller quay move heaps and walls?** Each is brought in by itself, which can pull a bay apart, and only Undo puts them back. They could stay outside, as weak ground does.
+1. **Should overlapping heaps be judged between the squares' middles?** They always get a warning that they're touching, but may get none about the load: 3.1 t/m² at the edge of a patch that bears 3.0 got none. The alternative is to judge each square at its worst, and sometimes warn of an overload that isn't real.
+2. **Is a slit of up to 0.9 m between two walls really shut?** It's drawn open, but counts as a joint, so no cargo is shown behind it. The alternative is to let cargo through, and have the planner close each corner exactly.
+3. **Should a full heap come right up to a wall's top?** It's usually short of that by its fall in half a metre, which is 0.4 m of gravel, since the square beside the wall is kept under the top too. Judging only the face would raise most capacities that a wall limits.
+4. **Should a smaller quay move heaps and walls?** Each is brought in by itself, which can pull a bay apart, and only Undo puts them back. They could stay outside, as weak ground does.
 
 ## Using it
 
@@ -31,11 +30,12 @@ It opens with three ships and two faults to mend: the gravel is too much for its
 The quay is divided into squares of one metre, and depths are whole millimetres. The proofs are about heaps on those squares, and about calls that return. Where a rule is tested against "the slow model", that's one with no squares, among up to three walls at any angle.
 
 **Every ton is in a heap or reported as having no room.**
-- Proved: the two add up to the tonnage, for each cargo and in all. No ton is turned away until the position is full, and any that are get a warning. The heap's squares weigh at least what it's said to hold, and wouldn't if it were a millimetre lower.
+- Proved: the two add up to the tonnage, for each cargo and in all. No ton is turned away until the position is full, and any that are get a warning. The heap's squares weigh at least what it's said to hold, both by their middles and by their quarters, and wouldn't if it were a millimetre lower.
 - Proved: a heap has each square that the search for cargo's way reaches, once, and none that's off the quay or on a wall. Each is below the peak by its run times the slope. On a quay with no walls, each counts as a square metre, that run is the straight distance from the crest, and no square that the heap could cover is left out.
-- Only tested: the sums for a straight distance and for a slope's tangent. A large cone, and a ridge that runs a whole number of metres, match their formulas to 0.05%.
-- Only tested, against the slow model: on a quay with walls, which parts of a crest tip, that the search finds the shortest way to every square, and how much ground a square beside a slanting wall stands for. Among short walls of 4 m, a capacity is within 10 m³ and 5% of the model's. Between two long walls at any angle, it's over the formula's by at most half a cubic metre for each metre of crest, and what it holds tops neither wall. Those figures are for a slope of 45°.
-- **Where it stops:** a square is weighed by the depth at its middle. So a ridge that runs along a row of squares is said to hold up to a quarter of a cubic metre too much for each metre of its crest, at 45°. Tipping that makes it about 1 cm higher than is shown if it's 10 m high, 5 cm if it's 2.5 m, and 20 cm if it's 0.5 m. A square in a tight corner can be out by a few cubic metres, and a crack under a metre wide can be said to hold less than it does.
+- Only tested: the sums for a straight distance, for a slope's tangent and for a quarter's depth. With no walls near, a capacity is never more than the real cone or ridge holds at its limit, so tipping it never makes the heap too high, heavy or wide. The height and greatest load of any tonnage are never under the real heap's, until they're rounded to be shown. These are compared with the formula, for any direction, slope, density and kind of limit.
+- Only tested, against the slow model: on a quay with walls, which parts of a crest tip, that the search finds the shortest way to every square, and how much ground a square beside a slanting wall stands for. Among short walls of 4 m, a capacity is within 10 m³ and 5% of the model's. Between two long walls at any angle, it's over the formula's by at most 0.2 m³ for each metre of crest, and under by at most 0.5 m³, and what it holds tops neither wall. Beside long walls that run along the quay, it's never over. Those figures are for a slope of 45°.
+- **How low a capacity can be:** each quarter of a square is weighed by the average of its corners, which leaves out a little at the crest and the toe. With no walls near, at 45°, that's at most 1/15 m³ for each metre of crest and 1/4 m³ for each metre from crest to toe. Those go with the slope's tangent, and rounding takes up to a ton and a layer 4 mm deep. It comes to 0.1% to 0.3% of a heap that's 10 m high, and at most 20 t of a 100 m ridge of ore that's under 3 m. A ridge whose toe can't get 0.25 m from its crest may be said to hold nothing.
+- **Where it stops:** a square in a tight corner can be out by a few cubic metres, and a crack under a metre wide can be said to hold less than it does.
 
 **No cargo gets through a wall.** It lies behind one only where it has run round the wall's end, or where its crest goes on over open ground on that side. The part of a crest that's on a wall tips nothing.
 - Proved: cargo gets to each of its squares by straight legs from a part of the crest that tips. Each leg has passed a check that it's clear of the walls, and no wall near the crest is left out of that check.

@@ -8,7 +8,8 @@ import ./rules/yard { Yard }
 
 with test_tabs
 
-// A ridge of length L and height h, with r = h / tan(slope), has a volume of Lrh + πr²h/3.
+// A ridge of length L and height h, with r = h / tan(slope), has a volume of Lrh + πr²h/3. The page
+// says a little less, here and in the other tests, by as much as README.md allows.
 test "the table says where every ton goes, and what each position holds" {
   tab = open_tab("/")
 
@@ -19,13 +20,13 @@ test "the table says where every ton goes, and what each position holds" {
     "11,000 t",
     "11,000 t",
     "0 t",
-    "14,312 t",
+    "14,302 t",
     "The stacker, 14.0 m high",
   ]
 
   // There's no formula for the gravel in its bay. Adding it up on 10 cm squares gives 9,559 t.
   expect row(tab, 1)
-    == ["Gravel", "Mar 3 – Mar 13", "10,500 t", "9,566 t", "934 t", "9,566 t", "Wall 3, 4.0 m high"]
+    == ["Gravel", "Mar 3 – Mar 13", "10,500 t", "9,553 t", "947 t", "9,553 t", "Wall 3, 4.0 m high"]
 
   // L = 33.29, h = 10 and r = 12.80 make 5,976 m³, at 2.5 t/m³.
   expect row(tab, 2) == [
@@ -34,10 +35,10 @@ test "the table says where every ton goes, and what each position holds" {
     "14,000 t",
     "14,000 t",
     "0 t",
-    "14,940 t",
+    "14,924 t",
     "The ground, 25.0 t/m²",
   ]
-  expect totals(tab) == ["35,500 t", "34,566 t", "934 t"]
+  expect totals(tab) == ["35,500 t", "34,553 t", "947 t"]
 }
 
 test "the page fits a phone" {

@@ -5,15 +5,15 @@ with test_tabs
 
 test "more tonnage spreads the heap, until the rest has no room" {
   tab = open_plan_view()
-  expect tab.texts(css(".capacity .badge")) == ["3,312 t spare"]
+  expect tab.texts(css(".capacity .badge")) == ["3,302 t spare"]
 
   // The toe goes from 20.2 m to 22.4 m from the end of the crest, which is at x = 80.
   expect is_covered(tab, 61, 38) and not is_covered(tab, 59, 38)
   enter(tab, "Tonnage", "20000")
   expect is_covered(tab, 58, 38) and not is_covered(tab, 57, 38)
-  expect row(tab, 0)[2..5] == ["20,000 t", "14,312 t", "5,688 t"]
-  expect tab.texts(css(".capacity strong, .capacity .badge")) == ["14,312 t", "5,688 t over"]
-  expect totals(tab) == ["44,500 t", "37,878 t", "6,622 t"]
+  expect row(tab, 0)[2..5] == ["20,000 t", "14,302 t", "5,698 t"]
+  expect tab.texts(css(".capacity strong, .capacity .badge")) == ["14,302 t", "5,698 t over"]
+  expect totals(tab) == ["44,500 t", "37,855 t", "6,645 t"]
 }
 
 test "the slider sets the tonnage, and saves it" {
@@ -38,9 +38,9 @@ test "density and slope change what the chosen cargo's position holds" {
   enter(tab, "Density", "5000")
   enter(tab, "Natural slope", "45")
 
-  // L = 33.29 and h = r = 5 make 963 m³, or 4,815 t, which whole squares miss by 0.07%.
-  expect capacity(tab, 2) == ["4,812 t", "The ground, 25.0 t/m²"]
-  expect capacity(tab, 0)[0] == "14,312 t"
+  // L = 33.29 and h = r = 5 make 963 m³, or 4,815 t, which the squares put 0.4% lower.
+  expect capacity(tab, 2) == ["4,796 t", "The ground, 25.0 t/m²"]
+  expect capacity(tab, 0)[0] == "14,302 t"
 }
 
 test "a figure that's left typed goes to the cargo that it was typed for" {

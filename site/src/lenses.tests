@@ -38,12 +38,12 @@ test "the map says what each position holds, and a press moves the heap there" {
   tab.click("Capacity map")
   wait(2s)
   expect tab.count(css(".trial")) == 19 * 6
-  expect tile(tab, "clear", 85, 33) == ["14,312"] and tile(tab, "too_close", 115, 43) == ["14,312"]
+  expect tile(tab, "clear", 85, 33) == ["14,302"] and tile(tab, "too_close", 115, 43) == ["14,302"]
 
   // The crest would end 15 m from the edge, so r = 15 and h = 9.37, which makes 4,256 m³.
-  expect tile(tab, "too_small", 75, 53) == ["5,106"]
+  expect tile(tab, "too_small", 75, 53) == ["5,101"]
   drag(tab, (75, 53), (75, 53))
-  expect capacity(tab, 0)[0] == "5,106 t"
+  expect capacity(tab, 0)[0] == "5,101 t"
   tab.click("Move to the nearest that fits")
   expect place(tab) == "78 31 92 35" and tab.count(css(".clash")) == 0
 }
@@ -54,7 +54,7 @@ test "the map is worked out again when the plan changes, and goes when no cargo 
   wait(200ms)
   enter(tab, "Density", "600")
   wait(2s)
-  expect tab.count(css(".trial")) == 19 * 6 and tile(tab, "too_small", 85, 33) == ["7,156"]
+  expect tab.count(css(".trial")) == 19 * 6 and tile(tab, "too_small", 85, 33) == ["7,151"]
   expect tab.is_visible("None of these is large and clear enough.")
   tab.click("Walls")
   expect tab.count(css(".trial")) == 0
@@ -86,9 +86,9 @@ test "a clear place isn't called so once a longer stay makes it too close" {
   enter(tab, "Days on the quay", "6")
   tab.click("Capacity map")
   wait(2s)
-  expect tile(tab, "clear", 115, 43) == ["14,312"]
+  expect tile(tab, "clear", 115, 43) == ["14,302"]
   enter(tab, "Days on the quay", "7")
   expect tile(tab, "clear", 115, 43) == []
   wait(2s)
-  expect tile(tab, "too_close", 115, 43) == ["14,312"]
+  expect tile(tab, "too_close", 115, 43) == ["14,302"]
 }

@@ -11,7 +11,7 @@ test "a heap follows the pointer, and one Undo takes back the whole drag" {
   begin_drag(tab, (87, 50), (77, 68))
 
   // The crest now ends 10 m from the edge, so r = 10 and h = 6.25, which makes 1,564 m³.
-  expect capacity(tab, 0) == ["1,876 t", "The quay's edge"]
+  expect capacity(tab, 0) == ["1,873 t", "The quay's edge"]
   tab.pointer_up()
   expect is_covered(tab, 77, 58) and not is_covered(tab, 87, 40)
   expect place(tab) == "70 56 84 60"
@@ -42,9 +42,9 @@ test "a second finger doesn't take over a drag, and a canceled touch moves nothi
   tab.finger_down(css(".picture"), ore_x, y, finger: 2)
   tab.finger_move(css(".picture"), ore_x, y + 100.0, finger: 2)
   tab.finger_up(finger: 2)
-  expect capacity(tab, 0)[1] == "The quay's edge" and capacity(tab, 2)[0] == "14,940 t"
+  expect capacity(tab, 0)[1] == "The quay's edge" and capacity(tab, 2)[0] == "14,924 t"
   tab.cancel_touch()
-  expect capacity(tab, 0)[0] == "14,312 t" and tab.is_disabled("Undo")
+  expect capacity(tab, 0)[0] == "14,302 t" and tab.is_disabled("Undo")
 }
 
 test "a figure that's left typed is kept when another heap is pressed or touched" {

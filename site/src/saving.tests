@@ -15,13 +15,13 @@ test "a change can be undone and redone, and outlasts a reload" {
 
   // The ore can now be only 5 m high, with r = 6.40, which makes 1,279.5 m³.
   enter(tab, "Ground load limit", "12.5")
-  expect capacity(tab, 2) == ["3,198 t", "The ground, 12.5 t/m²"]
+  expect capacity(tab, 2) == ["3,189 t", "The ground, 12.5 t/m²"]
   tab.click("Undo")
-  expect capacity(tab, 2)[0] == "14,940 t"
+  expect capacity(tab, 2)[0] == "14,924 t"
     and tab.value(role(:field, "Ground load limit")) == "25.0"
   tab.click("Redo")
   tab.reload()
-  expect capacity(tab, 2)[0] == "3,198 t"
+  expect capacity(tab, 2)[0] == "3,189 t"
 }
 
 test "however a touch ends, what's shown then is what a reload brings back" {
@@ -51,14 +51,14 @@ test "however a touch ends, what's shown then is what a reload brings back" {
 test "a figure that's blank, out of range or not a number changes nothing" {
   tab = open_quay_form()
   for text in ["", "-1", "201", "lots"] { enter(tab, "Ground load limit", text) }
-  expect tab.is_disabled("Undo") and capacity(tab, 2)[0] == "14,940 t"
+  expect tab.is_disabled("Undo") and capacity(tab, 2)[0] == "14,924 t"
 }
 
 test "another tab's change shows here, and Undo can't erase it" {
   (here, there) = (open_quay_form(), open_quay_form())
   enter(here, "Ground load limit", "20")
   enter(there, "Ground load limit", "12.5")
-  expect capacity(here, 2)[0] == "3,198 t" and here.is_disabled("Undo")
+  expect capacity(here, 2)[0] == "3,189 t" and here.is_disabled("Undo")
 }
 
 test "a saved plan that can't be read is reported" {

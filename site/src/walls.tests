@@ -34,7 +34,7 @@ test "weak ground that's stretched under the ore cuts what it holds" {
   enter(tab, "Load limit here", "12.5")
   tab.click("Exact position")
   enter(tab, "Start, along the quay", "150")
-  expect capacity(tab, 2) == ["3,198 t", "The ground, 12.5 t/m²"]
+  expect capacity(tab, 2) == ["3,189 t", "The ground, 12.5 t/m²"]
   expect tab.attribute(css(".patch"), "x") == "149.5"
     and tab.attribute(css(".patch"), "width") == "41"
   expect tab.texts(css(".patch-words")) == ["Max 12.5 t/m²"]
@@ -45,7 +45,7 @@ test "weak ground is where it was once a mistyped quay length has been put right
   tab.click("Quay")
   for length in ["170", "190"] { enter(tab, "Quay length", length) }
   expect tab.attribute(css(".patch"), "x") == "167.5"
-  expect capacity(tab, 2) == ["14,940 t", "The ground, 25.0 t/m²"]
+  expect capacity(tab, 2) == ["14,924 t", "The ground, 25.0 t/m²"]
 }
 
 test "weak ground that's off a smaller quay can still be chosen and removed" {
@@ -67,7 +67,7 @@ test "a road whose limit is 0 is kept clear, right up to the edge that's drawn" 
   yard = Yard { patches: [Patch { id: 1, diagonal: Span(110, 0, 120, 70), limit: 0.0 }] }
   tab = open_plan_view(Plan { yard, cargoes: [salt(Span(100, 40, 100, 40))] })
   expect tab.attribute(css(".patch"), "x") == "109.5"
-  expect capacity(tab, 0) == ["673 t", "The ground, 0.0 t/m²"]
+  expect capacity(tab, 0) == ["671 t", "The ground, 0.0 t/m²"]
 }
 
 const ridge_to_wall = Plan {
@@ -78,7 +78,7 @@ const ridge_to_wall = Plan {
 // h = 6 and r = 9.60, so 19.5 m of ridge and half a cone make 1,413 m³, or about 1,696 t.
 test "a ridge that ends on a wall stays on its own side" {
   tab = open_plan_view(ridge_to_wall)
-  expect row(tab, 0)[2..] == ["5,000 t", "1,699 t", "3,301 t", "1,699 t", "Wall 1, 6.0 m high"]
+  expect row(tab, 0)[2..] == ["5,000 t", "1,693 t", "3,307 t", "1,693 t", "Wall 1, 6.0 m high"]
   expect is_covered(tab, 97, 40) and not is_covered(tab, 103, 40)
 }
 
@@ -92,7 +92,7 @@ test "it holds the same with a lower stacker, a longer wall, a shorter crest or 
     else => plan.cargoes[0].crest = Span(100, 40, 120, 40)
   }
 
-  expect capacity(open_plan_view(plan), 0) == ["1,699 t", "Wall 1, 6.0 m high"]
+  expect capacity(open_plan_view(plan), 0) == ["1,693 t", "Wall 1, 6.0 m high"]
 }
 
 test "the capacity map stops a ridge at a wall too" {
@@ -103,7 +103,7 @@ test "the capacity map stops a ridge at a wall too" {
   wait(2s)
 
   // With its middle at (95, 43), the ridge would end on the wall.
-  expect tab.texts(css(".trial[transform^='translate(95 43)']")) == ["1,699"]
+  expect tab.texts(css(".trial[transform^='translate(95 43)']")) == ["1,693"]
 }
 
 test "a cargo that's well behind the wall isn't near the ridge" {
@@ -118,7 +118,7 @@ test "a cargo that's well behind the wall isn't near the ridge" {
 
 test "a ridge that crosses a wall lies on both sides" {
   tab = open_plan_view(Plan { ..ridge_to_wall, cargoes: [salt(Span(80, 40, 110, 40))] })
-  expect capacity(tab, 0) == ["2,706 t", "Wall 1, 6.0 m high"]
+  expect capacity(tab, 0) == ["2,696 t", "Wall 1, 6.0 m high"]
   expect is_covered(tab, 97, 40) and is_covered(tab, 103, 40)
 }
 

@@ -8,7 +8,7 @@ with test_tabs
 test "a clash is listed on every day, and marked on the days that it happens" {
   tab = open_plan_view()
   tab.type("Day", "0")
-  expect warnings(tab) == ["Salt and Iron ore: 1.1 m apart", "Gravel: no room for 934 t"]
+  expect warnings(tab) == ["Salt and Iron ore: 1.1 m apart", "Gravel: no room for 947 t"]
   expect tab.texts(css("#warnings .hint")) == [
     "Both are on the quay Mar 7 – Mar 8, and should be 3.0 m apart.",
     "More would spill over Wall 3. Raise it, or move it or the heap.",
@@ -31,7 +31,7 @@ test "a clash ends when the heap is moved, the cargo leaves sooner or the gap is
     }
   }
 
-  expect warnings(tab) == ["Gravel: no room for 934 t"]
+  expect warnings(tab) == ["Gravel: no room for 947 t"]
   drag(tab, (46, 50), (48, 50))
   expect tab.is_visible("Every ton has room, and every cargo keeps its distance.")
 }
@@ -42,9 +42,9 @@ test "ore that's dragged onto the salt touches it, and overloads the quay" {
   expect warnings(tab)[..2]
     == ["Salt and Iron ore overload the quay", "Salt and Iron ore: touching"]
 
-  // The peaks are on one spot: 12.65 m at 1.2 t/m³, and 9.72 m at 2.5 t/m³.
+  // The peaks are on one spot: 12.66 m at 1.2 t/m³, and 9.73 m at 2.5 t/m³.
   expect tab.texts(css("#warnings .hint"))[0]
-    == "From Mar 7 they put 39.5 t/m² on ground that bears 25.0 t/m²."
+    == "From Mar 7 they put 39.6 t/m² on ground that bears 25.0 t/m²."
 }
 
 test "the salt must clear before the ore's ship, and a button has it do so" {
@@ -56,7 +56,7 @@ test "the salt must clear before the ore's ship, and a button has it do so" {
   ]
   tab.click("Clear Salt by Mar 6")
   expect to_clear(tab)[2] == "Salt, 11,000 t, must clear by Mar 6. It goes just in time."
-  expect warnings(tab) == ["Gravel: no room for 934 t"]
+  expect warnings(tab) == ["Gravel: no room for 947 t"]
   enter(tab, "Days on the quay", "5")
   expect to_clear(tab)[2] == "Salt, 11,000 t, must clear by Mar 6. It goes with 1 day to spare."
 }

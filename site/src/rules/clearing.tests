@@ -29,7 +29,7 @@ test "cargoes that arrive together are in each other's way" {
 
 test "only the tons that were heaped have to be cleared" {
   cargoes = [cone(50, 18, tons: 9000), cone(50, 30, id: 2, arrives: monday + 1)]
-  expect arrivals(Survey(Plan { cargoes }))[1].in_the_way[0].tons == 1046
+  expect arrivals(Survey(Plan { cargoes }))[1].in_the_way[0].tons == 1044
 }
 
 // Cones of 4.57 m radius. Those in one bay overlap, neighbors are 1.86 m apart, and the rest clear.

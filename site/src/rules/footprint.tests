@@ -23,7 +23,7 @@ test "two cones are never said to be further apart than they are, and seldom muc
   (a, b) = (footprint(50, 40, first), footprint(50 + dx, 40 + dy, second))
   truth = 100.0 * (F64(dx).hypot(F64(dy)) - radius(first) - radius(second))
   found = approach(a, b, 4000) else panic("they're within 40 m")
-  expect F64(found.centimetres()) >= truth - 60.0
+  expect F64(found.centimetres()) >= truth - 63.0
   if truth >= 100.0 { expect F64(found.centimetres()) <= truth }
 
   // The least gap that can be set is a metre.

@@ -183,6 +183,8 @@ pub fn Segment.nearest_to(self, point: Point) -> Point {
   @at((along / length_squared).clamp(0.0, 1.0))
 }
 
+pub fn Segment.distance_to(self, point: Point) -> F64 { @nearest_to(point).distance_to(point) }
+
 // The line, moved this far to each side.
 pub fn Segment.flanks(self, metres: F64) -> List<Segment> {
   [@heading() - pi / 2.0, @heading() + pi / 2.0].map(aside => {

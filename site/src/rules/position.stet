@@ -1,7 +1,7 @@
 // The shape that a cargo would take at one place on the quay, and the most that it could hold
 // there.
 import ./cargo { Cargo, Gradient }
-import ./geometry { Point, Spot }
+import ./geometry { Point, Segment, Span, Spot }
 import ./limits { allows, is_no_heavier, is_no_higher, is_on_wall }
 import ./spread { Spread }
 import ./yard {
@@ -11,10 +11,21 @@ import ./yard {
 
 type Drop = Int where it >= 0
 
-// A heap of any size has the same shape: on this square, it's `drop` millimetres below its peak.
-pub data Square { spot: Spot, drop: Drop, ground: Ground }
+// A quarter's drop and a limit's are each rounded to the nearest millimetre. Weighing a heap as if
+// it were this many lower covers both.
+const rounding = 2
+
+// A heap of any size has the same shape: at this square's middle, it's `drop` millimetres below its
+// peak. Over each quarter of the square, it's on average no further below than `quarters` says.
+pub data Square { spot: Spot, drop: Drop, quarters: (Drop, Drop, Drop, Drop), ground: Ground }
 
 pub fn Square.depth(self, peak: Int) -> Int { max(0, peak - @drop) }
+
+// The depths of its four quarters, added up.
+fn Square.quarter_depths(self, peak: Int) -> Int {
+  (a, b, c, d) = @quarters
+  max(0, peak - a) + max(0, peak - b) + max(0, peak - c) + max(0, peak - d)
+}
 
 // The place where a heap is deepest on a patch, `drop` millimetres below its peak.
 pub data Crossing { point: Point, patch: Patch, drop: Drop }
@@ -85,7 +96,7 @@ fn Bound.peak(self) -> Int { @drop + @ceiling.depth }
 
 pub fn Position.new(yard: Yard, cargo: Cargo) -> Position {
   claim result.yard == yard and result.density == cargo.density
-  claim are_squares_of(spread_of(yard, cargo), cargo.gradient(), result.squares)
+  claim are_squares_of(spread_of(yard, cargo), cargo.crest, cargo.gradient(), result.squares)
   claim are_crossings_of(spread_of(yard, cargo), cargo.gradient(), result.crossings)
   claim are_leans_of(spread_of(yard, cargo), cargo.gradient(), result.leans)
   claim are_spills_of(spread_of(yard, cargo), cargo.gradient(), result.spills)
@@ -94,12 +105,14 @@ pub fn Position.new(yard: Yard, cargo: Cargo) -> Position {
   // With no walls, a crest that's on the quay always has ground under it.
   spec start = cargo.crest.from
   claim if yard.walls.is_empty() and start.x <= yard.length and start.y <= yard.width {
-    result.squares.has(Square { spot: start, drop: 0, ground: 100 })
+    any square in result.squares {
+      square.spot == start and square.drop == 0 and square.ground == 100
+    }
   }
 
   prove fall(cargo.crest.distance_to(start), cargo.gradient()) == 0
   (density, gradient, spread) = (cargo.density, cargo.gradient(), spread_of(yard, cargo))
-  squares = squares_of(spread, gradient)
+  squares = squares_of(spread, cargo.crest, gradient)
   (crossings, leans) = (crossings_of(spread, gradient), leans_of(spread, gradient))
   spills = spills_of(spread, gradient)
   first = first_bound(yard, density, squares, crossings, leans, spills) else return Position {
@@ -118,10 +131,11 @@ pub fn Position.new(yard: Yard, cargo: Cargo) -> Position {
 }
 
 // They're just the squares that cargo runs to, and each is lower by its run times the gradient.
-spec fn are_squares_of(spread: Spread, gradient: F64, squares: [Square]) -> Bool {
+spec fn are_squares_of(spread: Spread, crest: Span, gradient: F64, squares: [Square]) -> Bool {
   (every square in squares {
     spread.run_to(square.spot) is some(metres)
       and square.drop == fall(metres, gradient)
+      and square.quarters == quarters_of(square.spot, metres, crest, gradient)
       and square.ground == spread.yard.ground_for(square.spot)
   })
     and every spot: Spot {
@@ -148,15 +162,41 @@ spec fn lie_round_the_crest(yard: Yard, cargo: Cargo, squares: [Square]) -> Bool
     }
 }
 
-fn squares_of(spread: Spread, gradient: F64) -> List<Square> {
-  claim are_squares_of(spread, gradient, result)
+fn squares_of(spread: Spread, crest: Span, gradient: F64) -> List<Square> {
+  claim are_squares_of(spread, crest, gradient, result)
   claim result.all_distinct(square => square.spot)
 
   spread.runs().map(run => Square {
     spot: run.spot,
     drop: fall(run.metres, gradient),
+    quarters: quarters_of(run.spot, run.metres, crest, gradient),
     ground: spread.yard.ground_for(run.spot),
   })
+}
+
+// A cone or a ridge never sags between two points, so the average of a quarter's four corners is
+// never above its real surface. Any way round a wall adds the same to all of a square's corners.
+fn quarters_of(spot: Spot, run: F64, crest: Span, gradient: F64) -> (Drop, Drop, Drop, Drop) {
+  (line, x, y) = (Segment.of(crest), F64(spot.x), F64(spot.y))
+  (top_left, top, top_right) = distances_along(line, x, y - 0.5)
+  (left, middle, right) = distances_along(line, x, y)
+  (bottom_left, bottom, bottom_right) = distances_along(line, x, y + 0.5)
+  detour = run - middle
+  (
+    fall(detour + (top_left + top + left + middle) / 4.0, gradient) + rounding,
+    fall(detour + (top_right + top + right + middle) / 4.0, gradient) + rounding,
+    fall(detour + (bottom_left + bottom + left + middle) / 4.0, gradient) + rounding,
+    fall(detour + (bottom_right + bottom + right + middle) / 4.0, gradient) + rounding,
+  )
+}
+
+// How far the crest is from a point, and from those half a metre to its left and right.
+fn distances_along(crest: Segment, x: F64, y: F64) -> (F64, F64, F64) {
+  (
+    crest.distance_to(Point { x: x - 0.5, y }),
+    crest.distance_to(Point { x, y }),
+    crest.distance_to(Point { x: x + 0.5, y }),
+  )
 }
 
 // They have just the patches that cargo comes onto, where it first does.
@@ -332,17 +372,44 @@ fn pinch_at(bound: Bound, squares: [Square]) -> Pinch? {
   Pinch { spot: nearest.spot, depth: bound.ceiling.depth, limit: bound.ceiling.limit }
 }
 
-// Whether the heap weighs at least this many tons. A millimetre on a hundredth of a square metre
-// is a hundredth of a litre, there are 1,000 litres in a cubic metre, and 1,000 kg in a ton.
+// Whether the heap weighs at least this many tons, both by its squares' quarters, which never make
+// too much of a crest, and by their middles, from which it's drawn and marked. A millimetre on a
+// hundredth of a square metre is a hundredth of a litre, there are 1,000 litres in a cubic metre,
+// and 1,000 kg in a ton.
 pub spec fn Position.weighs(self, peak: Int, tons: Int) -> Bool {
-  @squares.sum(square => max(0, peak - square.drop) * square.ground) * @density
-    >= 100 * 1000 * 1000 * tons
+  volume_by_quarters(@squares, peak) / 4 * @density >= 100 * 1000 * 1000 * tons
+    and volume_by_middles(@squares, peak) * @density >= 100 * 1000 * 1000 * tons
+}
+
+// In quarters of a centilitre.
+spec fn volume_by_quarters(squares: [Square], peak: Int) -> Int {
+  claim result >= 0
+
+  squares.sum(square => {
+    (a, b, c, d) = square.quarters
+    (max(0, peak - a) + max(0, peak - b) + max(0, peak - c) + max(0, peak - d)) * square.ground
+  })
+}
+
+spec fn volume_by_middles(squares: [Square], peak: Int) -> Int {
+  claim result >= 0
+
+  squares.sum(square => max(0, peak - square.drop) * square.ground)
 }
 
 pub fn Position.centilitres(self, peak: Int) -> Int {
-  claim result == @squares.sum(square => max(0, peak - square.drop) * square.ground)
+  claim result == min(volume_by_quarters(@squares, peak) / 4, volume_by_middles(@squares, peak))
 
-  @squares.sum(square => square.depth(peak) * square.ground)
+  var by_quarters = 0, by_middles = 0
+  for at, square in @squares {
+    invariant by_quarters == volume_by_quarters(@squares[..at], peak)
+    invariant by_middles == volume_by_middles(@squares[..at], peak)
+
+    by_quarters += square.quarter_depths(peak) * square.ground
+    by_middles += square.depth(peak) * square.ground
+  }
+
+  min(by_quarters / 4, by_middles)
 }
 
 fn Position.centigrams(self, peak: Int) -> Int { @centilitres(peak) * @density }

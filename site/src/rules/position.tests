@@ -1,20 +1,20 @@
 import math { pi }
 import ./geometry { Span }
 import ./ideal { Ideal, Line, Scene }
-import ./samples { cone, is_within_percent }
+import ./samples { cone, is_just_under, is_within_percent }
 import ./yard { Apron, Height, LoadLimit, Patch, Wall }
 
 test "an open cone holds what the formula for a cone says, up to the stacker's height" {
   position = Position(Yard {}, Cargo { ..cone(100, 40), density: 1200, slope: 32.0 })
   radius = 14.0 / 32.0.to_radians().tan()
-  expect is_within_percent(position.capacity(), pi * radius * radius * 14.0 / 3.0 * 1.2, 0.05)
+  expect is_just_under(position.capacity(), pi * radius * radius * 14.0 / 3.0 * 1.2, 0.1)
   expect position.pinch?.limit == some(:stacker)
 }
 
 test "a ridge holds a prism and a cone, whichever way it lies" {
   crest = each(Span(60, 40, 110, 40), Span(60, 24, 100, 54))
   position = Position(Yard {}, Cargo { ..cone(0, 0), crest })
-  expect is_within_percent(position.capacity(), 50.0 * 196.0 + pi * 2744.0 / 3.0, 0.05)
+  expect is_just_under(position.capacity(), 50.0 * 196.0 + pi * 2744.0 / 3.0, 0.1)
 }
 
 test "dense cargo stops when the ground under its peak is at the limit" {
@@ -278,7 +278,7 @@ test "a ridge between walls at 45° holds what there's room for between their fa
   walls = List.filled_by(2, id => Wall { id, line: lines[id], height: 4.0 })
   ridge = Cargo { ..cone(0, 0), crest: Span(62, 60, 122, 120) }
   position = Position(Yard { width: 200, walls }, ridge)
-  expect position.highest_peak == 4000 and is_within_percent(position.capacity(), 577.4, 1.0)
+  expect position.highest_peak == 4000 and is_just_under(position.capacity(), 577.4, 3.0)
 }
 
 // The cubic metres of a ridge at 45°, whose crest is parallel to two faces that are this far off.

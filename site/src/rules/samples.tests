@@ -27,6 +27,10 @@ pub fn cone(
   }
 }
 
+pub fn is_just_under(found: Int, real: F64, percent: F64) -> Bool {
+  real * (1.0 - percent / 100.0) <= F64(found) <= real
+}
+
 pub fn is_within_percent(found: Int, expected: F64, percent: F64) -> Bool {
   F64(found).is_near(expected, expected * percent / 100.0)
 }

@@ -1,13 +1,13 @@
 import ./cargo { Slope }
 import ./geometry { Span }
-import ./samples { cone, is_within_percent }
+import ./samples { cone }
 import ./yard { Density, Height, Patch, Wall, centigrams_per_ton }
 
 test "a heap grows to the height that its tonnage needs" {
   heap = Stockpile(Yard {}, cone(100, 40, tons: 1047))
   expect (heap.heaped, heap.no_room) == (1047, 0)
-  expect is_within_percent(heap.peak, 10_000.0, 0.05)
-  expect is_within_percent(heap.greatest_load(), 10_000_000.0, 0.05)
+  expect 10_000 <= heap.peak <= 10_010
+  expect 10_000_000 <= heap.greatest_load() <= 10_010_000
 }
 
 test "one ton more than the capacity is one ton with no room" {
@@ -51,5 +51,8 @@ test "a heap's columns weigh what it's said to hold, among any wall and weak gro
   columns = heap.columns()
   surplus =
     columns.sum(column => column.depth * column.ground) * density - heap.heaped * centigrams_per_ton
-  expect 0 <= surplus <= columns.sum(column => Int(column.ground)) * density
+
+  // A quarter's corners are on average 0.43 m from its square's middle, and rounding adds 4 mm.
+  most_depth = (0.43 * heap.cargo.gradient()).to_int_clamped() + 4
+  expect 0 <= surplus <= columns.sum(column => Int(column.ground)) * density * most_depth
 }

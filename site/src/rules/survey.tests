@@ -27,7 +27,7 @@ test "the totals count what has no room" {
 test "a known lot isn't used once the quay has changed" {
   before = Survey(Plan { cargoes: [cone(50, 40)] })
   weaker = Plan { ..before.plan, yard: Yard { load_limit: 3.0 } }
-  expect Survey(weaker, before.lots).totals().heaped == 28
+  expect Survey(weaker, before.lots).totals().heaped == 27
 }
 
 test "the distance that's given is the least, and is rounded down to a tenth of a metre" {
