@@ -21,7 +21,7 @@ It opens with three ships and two faults to mend: the gravel is too much for its
 
 - **Drag** a heap, a wall or a patch of weak ground. Drag its knobs to stretch it, as from a cone to a ridge. The arrow keys work too, and Escape cancels a drag.
 - **Enter figures** in the panel, whose slider tips more or less cargo. They count once you press Enter or leave the field. A slice through the heap shows what limits it.
-- **Pick a day** on the timeline, or play the plan through.
+- **Pick a day** on the timeline, or play the plan through. A date that isn't in the current year, by the browser's clock, is always written with its year.
 - **Ground load** colors the heaps by their weight on the ground. **Capacity map** shows what the chosen heap would hold all over the quay, and moves it to the place that you press.
 - The plan is saved in the browser, and changes can be undone. The menu saves it to a file, opens one or prints it. A file with a name or a figure that the page doesn't know is refused.
 

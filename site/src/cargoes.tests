@@ -63,12 +63,13 @@ test "a material brings its own figures, and its name unless one was given" {
 test "a late ship keeps the length of its stay, and the picture follows it" {
   tab = open_tab("/")
   tab.type("Arrives", "2099-12-30")
-  expect row(tab, 0)[1] == "Dec 30 – Jan 6" and day_shown(tab).contains("December 30, 2099")
+  expect row(tab, 0)[1] == "Dec 30, 2099 – Jan 6, 2100"
+    and day_shown(tab).contains("December 30, 2099")
 
   // A year that's left half typed is turned down.
   tab.type("Arrives", "0002-12-30")
   enter(tab, "Days on the quay", "1")
-  expect row(tab, 0)[1] == "Dec 30" and tab.value("Arrives") == "2099-12-30"
+  expect row(tab, 0)[1] == "Dec 30, 2099" and tab.value("Arrives") == "2099-12-30"
 }
 
 test "every cargo can be removed, and another added" {

@@ -29,10 +29,12 @@ test "a ship that's due next year is shown with its year" {
   expect row(tab, 0)[1] == "Dec 28 – Jan 3, 2028"
 }
 
+const digits = ascii_set("0123456789")
+
 // What follows the day in each of this month's dates, anywhere on the page.
 fn after_dates(tab: BrowserTab, month: Str) -> List<Text> {
   parts = tab.screen().split_text("{month} ").list().map(part => "{part}")
-  parts[1..].map(part => "{part[if part[1].is_digit() { 2 } else { 1 }..]}")
+  parts[1..].map(part => "{part[part.bytes.skip(0, digits)..]}")
 }
 
 test "every date on the page and its printout has its year, unless that's this year" {

@@ -1,15 +1,14 @@
 // The plan that's open. Each finished change to it is saved in the browser, and can be undone.
-import locale
 import storage
-import time
 import extra/undo
 import ../rules/example
 import ../rules/plan { Plan }
 import ../rules/plan_file
 import ../rules/survey { Lot, Survey }
 import ../rules/warnings
+import ./calendar
 
-pub var today = local_day()
+pub var today = calendar.local_date().day_number()
 
 var history = undo.History<Plan>.new()
 
@@ -35,11 +34,6 @@ pub live can_redo = @history.can_redo()
 
 // The rules tell cargoes apart by their ids.
 tested claim Set.of(@plan.cargoes.map(cargo => cargo.id)).size == @plan.cargoes.size
-
-fn local_day() -> Int {
-  now = Clock.now()
-  (locale.local_date(now) else time.date(now)).day_number()
-}
 
 // Shows a change without saving it, until it's kept or dropped.
 pub fn try_out(make_change: fn(edit Plan)) {

@@ -9,14 +9,18 @@ h2 { min-height: 2.5em; line-height: 1.25; }
 .scale input { position: absolute; inset: 0; width: 100%; height: 100%; margin: 0; opacity: 0; cursor: ew-resize; }
 .chart:has(input:focus-visible) .cursor { outline: 2px solid var(--primary-text); outline-offset: -2px; }
 
+/* Where there's no room for a date's year beside it, that goes on a second line. */
 .tick {
   position: absolute;
+  inset-block: 0;
+  display: flex;
+  align-items: center;
+  min-width: 3.6rem;
   padding-left: 0.35rem;
   border-left: 1px solid var(--border);
   color: var(--muted-foreground);
   font-size: 0.72rem;
-  line-height: 1.7rem;
-  white-space: nowrap;
+  line-height: 0.8rem;
 }
 
 .cursor {

@@ -17,13 +17,16 @@ fn offset(day: Int) -> F64 {
 fn width(days: Int) -> F64 { 100.0 * F64(days) / F64(viewing.period.days()) }
 
 pub view Timeline() {
+  live days_a_tick = viewing.period.days().ceil_div(most_ticks)
+
   <section class="timeline panel" aria-label="Timeline">
     <DayButtons/>
     <div class="chart">
       <div class="scale">
-        for day in viewing.period.first..viewing.period.last by viewing.period.days()
-            .ceil_div(most_ticks) {
-          <span class="tick" style.left="{offset(day)}%">{words.date(day)}</span>
+        for day in viewing.period.first..viewing.period.last by @days_a_tick {
+          <span class="tick" style.left="{offset(day)}%" style.max-width="{width(@days_a_tick)}%">
+            {words.date(day)}
+          </span>
         }
         <input
           type="range"

@@ -5,6 +5,7 @@ import ../rules/footprint { Approach }
 import ../rules/layout { Item }
 import ../rules/plan { Plan }
 import ../rules/stockpile { Stockpile }
+import ../state/calendar
 
 pub fn tons(count: Int) -> Text { "{count.with_commas()} t" }
 
@@ -12,8 +13,13 @@ pub fn metres(millimetres: Int) -> Text { "{(F64(millimetres) / 1000.0).to_fixed
 
 pub fn load(grams: Int) -> Text { "{(F64(grams) / 1_000_000.0).to_fixed(1)} t/m²" }
 
+// Only a date in this year goes without its year, so that a mistyped one shows.
 pub fn date(day: Int) -> Text {
-  locale.date(time.Date.from_day_number(day), style: :month_and_day)
+  its_date = time.Date.from_day_number(day)
+  locale.date(
+    its_date,
+    style: if its_date.year == calendar.this_year { :month_and_day } else { :medium },
+  )
 }
 
 pub fn dates(first: Int, last: Int) -> Text {
