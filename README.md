@@ -20,7 +20,7 @@ It's written in Stet, whose pages are experimental, and has only been tried in C
 It opens with three ships and two faults to mend: the gravel is too much for its bay, and the salt is still there when the ore arrives.
 
 - **Drag** a heap, a wall or a patch of weak ground. Drag its knobs to stretch it, as from a cone to a ridge. The arrow keys work too, and Escape cancels a drag.
-- **Enter figures** in the panel, whose slider tips more or less cargo. They count once you press Enter or leave the field. A slice through the heap shows what limits it.
+- **Enter figures** in the panel, where they count once you press Enter or leave the field. Its slider tips more or less cargo, in steps of 50 t. That reaches a third past the capacity, or just past the tonnage if that's more, and keeps its scale until it's let go. A slice through the heap shows what limits it.
 - **Pick a day** on the timeline, or play the plan through. A date that isn't in the current year, by the browser's clock, is always written with its year.
 - **Ground load** colors the heaps by their weight on the ground. **Capacity map** shows what the chosen heap would hold all over the quay, and moves it to the place that you press.
 - The plan is saved in the browser, and changes can be undone. The menu saves it to a file, opens one or prints it. A file with a name or a figure that the page doesn't know is refused.

@@ -25,7 +25,8 @@ live saved = storage.slot(
   on.outside_change: forget_own_changes(),
 )
 
-pub live plan = @draft else @saved.value
+pub live saved_plan = @saved.value
+pub live plan = @draft else @saved_plan
 pub live survey = Survey(@plan, known: @known_lots)
 pub live problems = warnings.find(@survey)
 pub live is_unreadable = @saved.is_unreadable

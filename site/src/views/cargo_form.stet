@@ -56,7 +56,11 @@ pub view CargoForm(heap: Stockpile) {
 
 // What the position holds, over a slider that tips more or less cargo onto it.
 view Capacity(heap: Stockpile) {
-  live most = (heap.capacity * 4 / 3).round_up(100).clamp(1000, 1_000_000)
+  // The scale goes by the tonnage that's saved, so that it stays still during a drag. It leaves
+  // room past that for an arrow key's step.
+  live saved =
+    planner.saved_plan.cargoes.first_where(cargo => cargo.id == heap.cargo.id) else heap.cargo
+  live most = max(heap.capacity * 4 / 3, @saved.tons + 100).round_up(100).clamp(1000, 1_000_000)
 
   fn tip(tons: Int) {
     planner.try_out(plan => plan.edit_cargo(heap.cargo.id, cargo => cargo.tons = tons))
