@@ -1,6 +1,6 @@
 // What the page tests share.
 import json
-import test_tabs { BrowserTab, TestColor, css, open_blank_tab, role }
+import test_tabs { BrowserTab, TestColor, css, open_blank_tab, open_tab, role }
 import ./rules/plan { Plan }
 
 // The cells of the table's row for a cargo, counting from 0.
@@ -29,6 +29,23 @@ pub fn open_plan_view(plan: Plan? = none) -> BrowserTab {
 
   tab.click("Plan")
   tab
+}
+
+pub fn open_quay_form() -> BrowserTab {
+  tab = open_tab("/")
+  tab.click("Quay")
+  tab
+}
+
+pub fn pick(tab: BrowserTab, label: Str) {
+  tab.click("Menu")
+  tab.click(label)
+}
+
+pub fn open_file(tab: BrowserTab, contents: [u8]) {
+  pick(tab, "Open a file…")
+  tab.add_file("plan.json", "application/json", contents)
+  tab.drop_files(css(".drop-zone"), ["plan.json"])
 }
 
 pub fn pixel_of(tab: BrowserTab, x: Int, y: Int) -> (F64, F64) {

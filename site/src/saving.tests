@@ -1,13 +1,9 @@
-import test_tabs { BrowserTab, css, open_tab, role }
-import ./helpers { capacity, enter, open_plan_view, pixel_of, totals }
+import test_tabs { css, open_tab, role }
+import ./helpers {
+  capacity, enter, open_file, open_plan_view, open_quay_form, pick, pixel_of, totals,
+}
 
 with test_tabs
-
-fn open_quay_form() -> BrowserTab {
-  tab = open_tab("/")
-  tab.click("Quay")
-  tab
-}
 
 test "a change can be undone and redone, and outlasts a reload" {
   tab = open_quay_form()
@@ -67,17 +63,6 @@ test "a saved plan that can't be read is reported" {
   tab.reload()
   expect tab.is_visible("The saved plan couldn't be read, so this is the example.")
   expect totals(tab)[0] == "35,500 t"
-}
-
-fn pick(tab: BrowserTab, label: Str) {
-  tab.click("Menu")
-  tab.click(label)
-}
-
-fn open_file(tab: BrowserTab, contents: [u8]) {
-  pick(tab, "Open a file…")
-  tab.add_file("plan.json", "application/json", contents)
-  tab.drop_files(css(".drop-zone"), ["plan.json"])
 }
 
 test "a plan that's saved to a file can be opened again" {
