@@ -1,10 +1,12 @@
 // The message about what a smaller quay has brought in.
 import json
-import test_tabs { BrowserTab, css, open_tab, role }
+import test_tabs { BrowserTab, css, role, wait }
 import ./helpers { enter, open_file, open_quay_form, place }
 import ./rules/example
+import ./rules/geometry { Span }
 import ./rules/plan { Plan }
 import ./rules/samples { monday }
+import ./rules/yard { Yard }
 
 with test_tabs
 
@@ -38,4 +40,66 @@ test "so does a file that has a heap outside its quay" {
   tab.click(its_undo)
   tab.click("Quay")
   expect tab.value(role(:field, "Quay length")) == "190"
+}
+
+fn saved_plan(tab: BrowserTab) -> Plan {
+  json.decode<Plan>(tab.stored(:local, "plan") else panic("nothing has been saved"))
+}
+
+test "whatever the size, the message names just what moved, and its Undo puts that back" {
+  set_time_limit(4m)
+  (tab, before) = (open_quay_form(), example.plan(monday))
+  tab.set_reduced_motion(true)
+  for (length, width) in [
+    (156, 70), (155, 70), (93, 70), (45, 70), (190, 56), (190, 55), (190, 30),
+  ] {
+    for is_from_a_file in [false, true] {
+      tab.store(:local, "plan", json.encode(before))
+      tab.click("Quay")
+      if is_from_a_file {
+        open_file(tab, json.encode(Plan { ..before, yard: Yard { ..before.yard, length, width } }))
+      } else if width == 70 {
+        enter(tab, "Quay length", "{length}")
+      } else {
+        enter(tab, "Quay width", "{width}")
+      }
+
+      (after, said) = (saved_plan(tab), messages(tab).join(" "))
+      expect (after.yard.length, after.yard.width) == (length, width)
+      for i, cargo in before.cargoes {
+        expect said.contains(cargo.name) == (after.cargoes[i] != cargo)
+      }
+
+      for i, wall in before.yard.walls {
+        expect said.contains("Wall {wall.id}") == (after.yard.walls[i] != wall)
+      }
+
+      has_moved = after.cargoes != before.cargoes or after.yard.walls != before.yard.walls
+      expect messages(tab).size == (if has_moved { 1 } else { 0 }) and not said.contains("Patch")
+      if has_moved { tab.click(its_undo) } else { tab.press_in("Undo", "enter") }
+      expect saved_plan(tab) == before and messages(tab) == []
+    }
+  }
+}
+
+test "the message waits while the length is put right, and its Undo then brings back the heap" {
+  tab = open_quay_form()
+  for length in ["100", "190"] { enter(tab, "Quay length", length) }
+  wait(1m)
+  tab.click(its_undo)
+  expect saved_plan(tab).cargoes[2].crest == Span(128, 46, 156, 28) and tab.is_disabled("Undo")
+}
+
+test "the message goes once its Undo would take back anything else" {
+  set_time_limit(2m)
+  tab = open_quay_form()
+  enter(tab, "Quay length", "100")
+  expect messages(tab).size == 1
+  match each(0..3) {
+    0 => enter(tab, "Gap between cargoes", "5")
+    1 => tab.press_in("Move Salt", "ctrl+z")
+    else => enter(open_quay_form(), "Quay length", "120")
+  }
+
+  expect messages(tab) == []
 }
