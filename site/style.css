@@ -70,5 +70,5 @@ h2 { margin: 0 0 0.6rem; font-size: 0.95rem; }
 @media print {
   .app { background: none; print-color-adjust: exact; }
   .panel { break-inside: avoid; }
-  .inspector, main button.small { display: none; }
+  .inspector, .toasts, main button.small { display: none; }
 }

@@ -1,9 +1,9 @@
-import widgets/toasts
 import ./state/commands
 import ./state/planner
 import ./views/arrivals { Arrivals }
 import ./views/inspector { Inspector }
 import ./views/manifest { Manifest }
+import ./views/messages { Messages }
 import ./views/stage { Stage }
 import ./views/timeline { Timeline }
 import ./views/top_bar { TopBar }
@@ -24,6 +24,6 @@ view Page() {
       <div class="findings"><WarningList/><Arrivals/></div>
       <Manifest/>
     </main>
-    <toasts.ToastList/>
+    <Messages/>
   </div>
 }

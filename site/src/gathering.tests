@@ -17,6 +17,7 @@ fn messages(tab: BrowserTab) -> List<Text> {
 }
 
 test "a smaller quay names what it moves, and offers to undo that" {
+  set_time_limit(2m)
   tab = open_quay_form()
   enter(tab, "Quay length", "100")
   expect messages(tab) == ["Moved Iron ore to fit on the quay."]
@@ -32,6 +33,7 @@ test "a smaller quay names what it moves, and offers to undo that" {
 }
 
 test "so does a file that has a heap outside its quay" {
+  set_time_limit(2m)
   tab = open_quay_form()
   var short = example.plan(monday)
   short.yard.length = 100
@@ -83,9 +85,13 @@ test "whatever the size, the message names just what moved, and its Undo puts th
 }
 
 test "the message waits while the length is put right, and its Undo then brings back the heap" {
+  set_time_limit(2m)
   tab = open_quay_form()
   for length in ["100", "190"] { enter(tab, "Quay length", length) }
   wait(1m)
+  tab.set_printing(true)
+  expect messages(tab) == []
+  tab.set_printing(false)
   tab.click(its_undo)
   expect saved_plan(tab).cargoes[2].crest == Span(128, 46, 156, 28) and tab.is_disabled("Undo")
 }

@@ -142,17 +142,41 @@ pub fn moved(span: Span, grip: Grip, dx: Int, dy: Int, yard: Yard) -> Span {
   }
 }
 
-// Brings back the heaps and walls that a smaller quay has left outside.
-pub fn gather(edit plan: Plan) {
+// Brings back the heaps and walls that a smaller quay has left outside, and returns which.
+pub fn gather(edit plan: Plan) -> List<Item> {
   claim every cargo in plan.cargoes { is_on_quay(cargo.crest, plan.yard) }
   claim every wall in plan.yard.walls { is_on_quay(wall.line, plan.yard) }
 
   // Whatever the quay's size, its ground bears what it did.
   claim plan.yard.patches == old plan.yard.patches
 
+  // Each one that moves is listed, and no other.
+  claim plan.cargoes.size == old plan.cargoes.size
+    and plan.yard.walls.size == old plan.yard.walls.size
+  claim every item: Item { result.has(item) == has_moved(item, old plan, plan) }
+
   yard = copy plan.yard
-  for edit cargo in plan.cargoes { cargo.crest = moved(cargo.crest, :whole, 0, 0, yard) }
-  for edit wall in plan.yard.walls { wall.line = moved(wall.line, :whole, 0, 0, yard) }
+  cargoes = plan.cargoes.filter(cargo => brought_in(cargo.crest, yard) != cargo.crest)
+  walls = yard.walls.filter(wall => brought_in(wall.line, yard) != wall.line)
+  outside = cargoes.map(it => Item { kind: :cargo, id: it.id })
+    + walls.map(it => Item { kind: :wall, id: it.id })
+  for edit cargo in plan.cargoes { cargo.crest = brought_in(cargo.crest, yard) }
+  for edit wall in plan.yard.walls { wall.line = brought_in(wall.line, yard) }
+  outside
+}
+
+fn brought_in(span: Span, yard: Yard) -> Span { moved(span, :whole, 0, 0, yard) }
+
+spec fn has_moved(item: Item, before: Plan, after: Plan) -> Bool {
+  match item.kind {
+    :cargo => any i, cargo in before.cargoes {
+      cargo.id == item.id and after.cargoes.get(i) != cargo
+    }
+    :wall => any i, wall in before.yard.walls {
+      wall.id == item.id and after.yard.walls.get(i) != wall
+    }
+    :patch => false
+  }
 }
 
 // Cargo would pour through a slit at a corner, so a wall's end jumps to another's that's near.

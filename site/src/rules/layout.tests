@@ -30,7 +30,7 @@ test "each grip moves its own part of a line, up to the quay's edge" {
 test "a shorter quay brings in a heap that it would have left outside, but not the ground" {
   var plan = example.plan(monday)
   plan.yard.length = 140
-  gather(edit plan)
+  expect gather(edit plan) == [Item { kind: :cargo, id: 3 }]
   expect plan.cargoes[2].crest == Span(112, 46, 140, 28)
   expect plan.yard.patches[0].diagonal == Span(168, 9, 190, 70)
   expect plan.yard.walls == example.plan(monday).yard.walls

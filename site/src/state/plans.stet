@@ -5,13 +5,15 @@ import widgets/toasts
 import ../rules/plan { Plan }
 import ../rules/plan_file
 import ../rules/schedule
+import ./gathering
 import ./planner
 import ./selection
 import ./viewing
 
 pub fn switch_to(other: Plan) {
-  if other == planner.plan { return toasts.show("That plan is already open.") }
-  planner.change(plan => plan = other)
+  before = copy planner.plan
+  gathering.change(plan => plan = other)
+  if planner.plan == before { return toasts.show("That plan is already open.") }
   viewing.show_day(schedule.busiest_day(other.cargoes) else planner.today)
   selection.show_kind(:cargo)
   toasts.show("Undo brings back the plan that you had.")
@@ -20,7 +22,7 @@ pub fn switch_to(other: Plan) {
 pub action open(file: File) {
   restart if running
 
-  if plan_file.read(await Files.read_text(file) else "") is some(opened) {
+  if plan_file.read_as_written(await Files.read_text(file) else "") is some(opened) {
     switch_to(opened)
   } else {
     toasts.show("That file isn't a plan, so nothing has changed.", kind: :error)

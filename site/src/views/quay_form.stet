@@ -1,14 +1,9 @@
-import ../rules/layout
 import ../rules/yard { Yard }
+import ../state/gathering
 import ../state/planner
 import ./inputs { Field }
 
-fn change_yard(make_change: fn(edit Yard)) {
-  planner.change(plan => {
-    make_change(edit plan.yard)
-    layout.gather(edit plan)
-  })
-}
+fn change_yard(make_change: fn(edit Yard)) { gathering.change(plan => make_change(edit plan.yard)) }
 
 pub view QuayForm() {
   live yard = planner.plan.yard
