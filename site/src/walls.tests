@@ -1,6 +1,6 @@
 import test_tabs { css, open_tab, wait }
 import ./helpers {
-  capacity, enter, is_covered, open_plan_view, place, row, to_clear, totals, warnings,
+  capacity, enter, is_covered, open_plan_view, pixel_of, place, row, to_clear, totals, warnings,
 }
 import ./rules/cargo { Cargo, Tons }
 import ./rules/geometry { Span }
@@ -154,4 +154,16 @@ test "a ridge that crosses a wall between two squares is as high as the wall, an
   tab = open_plan_view(plan)
   expect capacity(tab, 0)[1] == "Wall 1, 6.0 m high"
   expect tab.texts(css(".profile dd"))[0] == "6.0 m"
+}
+
+test "a slit between two walls is drawn shut if it counts as shut, and open if it doesn't" {
+  (start, y, is_shut) = each((41, 40, true), (43, 41, false))
+  lines = [Span(100, 20, 100, 40), Span(101, start, 101, 60)]
+  walls = List.filled_by(2, i => Wall { id: i + 1, line: lines[i], height: 6.0 })
+  tab = open_plan_view(Plan { yard: Yard { walls }, cargoes: [] })
+
+  // This is halfway between the middles of two squares.
+  (a, b) = (pixel_of(tab, 100, y), pixel_of(tab, 101, y + 1))
+  color = tab.color_at(css("#heaps"), (a.0 + b.0) / 2.0, (a.1 + b.1) / 2.0)
+  expect color.a == if is_shut { 255 } else { 0 }
 }
