@@ -18,7 +18,8 @@ pub type Frame {
   pub readonly scale: F64,
   pub readonly rows: Int,
   pub readonly rgba: List<u8>,
-  heights: List<F32>,
+  // How many metres above the ground each pixel's paint is.
+  pub readonly heights: List<F32>,
 }
 
 pub fn Frame.new(camera: Camera) -> Frame {

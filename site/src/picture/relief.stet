@@ -158,7 +158,11 @@ const concrete = Color(226.0, 221.0, 208.0)
 const half_thickness = 0.55
 const block_length = 2.0
 
-pub fn paint_wall(edit frame: Frame, wall: Wall) {
+pub fn paint_walls(edit frame: Frame, walls: [Wall]) {
+  for wall in walls { paint_wall(edit frame, wall) }
+}
+
+fn paint_wall(edit frame: Frame, wall: Wall) {
   (camera, area) = (frame.camera, wall.line.bounds().widened(1))
   height = F64(millimetres(wall.height)) / 1000.0
   for y in area.top..area.bottom {

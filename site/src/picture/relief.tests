@@ -1,7 +1,7 @@
 import ../rules/geometry { Span }
-import ../rules/ideal { Ideal, Scene }
+import ../rules/ideal { Ideal, Scene, height_near, solids }
 import ../rules/samples { cone }
-import ../rules/yard { Yard }
+import ../rules/yard { Height, Yard }
 import ./camera { Camera, overhead, tilted }
 
 fn painted_square_metres(picture: Frame) -> F64 {
@@ -17,8 +17,33 @@ test "a cone of 10 m radius is painted over 314 m², and a quarter of that when 
 
 test "a wall's face is painted as high as the wall is" {
   var picture = Frame(Camera(Yard {}, tilted))
-  paint_wall(edit picture, Wall { id: 1, line: Span(50, 40, 149, 40), height: 5.0 })
+  paint_walls(edit picture, [Wall { id: 1, line: Span(50, 40, 149, 40), height: 5.0 }])
   expect painted_square_metres(picture).is_near(100.0 * (5.0 * 0.8 + 1.1 * 0.74), 20.0)
+}
+
+type Low = Height where it <= 12.0
+
+test "every wall and joint is painted as high as it is, in plan and in 3D, and nothing else is" (
+  scene: Scene,
+  heights: (Low, Low, Low),
+  is_tilted: Bool,
+) {
+  set_time_limit(2m)
+  var yard = scene.yard()
+  for i, edit wall in yard.walls { wall.height = [heights.0, heights.1, heights.2][i] }
+  var picture = Frame(Camera(Yard {}, if is_tilted { tilted } else { overhead }))
+  paint_walls(edit picture, yard.walls)
+  all = solids(yard)
+  for i in 0..20 * 20 {
+    for_each_pixel(picture.camera, Point { x: F64(20 + i % 20), y: F64(20 + i / 20) }, point => {
+      height = height_near(all, point, 0.5)
+      painted = F64(picture.heights[pixel_at(picture, point, height)])
+      expect painted >= height - 0.001
+
+      // Walls are painted 5 cm too thick on each side. In 3D, another may stand in front.
+      if not is_tilted { expect painted <= height_near(all, point, 0.551) + 0.001 }
+    })
+  }
 }
 
 test "beside a wall, cargo is painted where it has run to, and nowhere else" (scene: Scene) {
@@ -44,8 +69,13 @@ fn squares_beside(wall: Wall) -> List<Spot> {
   all.filter(spot => wall.is_beside(spot))
 }
 
-fn is_painted(picture: Frame, point: Point) -> Bool {
+fn pixel_at(picture: Frame, ground: Point, height: F64 = 0.0) -> Int {
+  point = picture.camera.project(ground, height)
   column = ((point.x - picture.camera.left) * picture.scale).to_int_clamped()
   row = ((point.y - picture.camera.top) * picture.scale).to_int_clamped()
-  picture.rgba[(row * frame.pixels_across + column) * 4 + 3] > 0
+  row * frame.pixels_across + column
+}
+
+fn is_painted(picture: Frame, point: Point) -> Bool {
+  picture.rgba[pixel_at(picture, point) * 4 + 3] > 0
 }

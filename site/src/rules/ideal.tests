@@ -120,6 +120,22 @@ fn Rod.joints_to(self, other: Rod) -> List<Rod> {
   touching.map(end => Rod { a: end, b: other.foot(end) }).filter(joint => joint.a != joint.b)
 }
 
+// A wall or a joint, and its height in metres.
+pub type Solid { rod: Rod, height: F64 }
+
+// A joint is as high as the lower of its two walls.
+pub fn solids(yard: Yard) -> List<Solid> {
+  walls = yard.walls.map(it => Solid { rod: rod(it.line), height: F64(it.height.units) / 10.0 })
+  walls + walls.flat_map(a => walls.flat_map(b => {
+    a.rod.joints_to(b.rod).map(joint => Solid { rod: joint, height: min(a.height, b.height) })
+  }))
+}
+
+// The highest of them whose line is within this many metres of the point.
+pub fn height_near(all: [Solid], point: Point, metres: F64) -> F64 {
+  all.filter(it => apart(it.rod.foot(point), point) <= metres).map(it => it.height).max() else 0.0
+}
+
 fn squares_round(point: Point) -> List<Point> {
   (x, y) = (point.x.round(), point.y.round())
   List.filled_by(9, i => Point { x: x + F64(i % 3 - 1), y: y + F64(i / 3 - 1) })

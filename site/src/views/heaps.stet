@@ -54,7 +54,7 @@ fn painted(peaks: Map<Int, Int>) -> Frame {
     )
   }
 
-  for wall in planner.plan.yard.walls { relief.paint_wall(edit picture, wall) }
+  relief.paint_walls(edit picture, planner.plan.yard.walls)
   picture
 }
 
