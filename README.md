@@ -11,7 +11,6 @@ It's written in Stet, whose pages are experimental, and has only been tried in C
 ## Questions for the owner
 
 1. **Should overlapping heaps be judged between the squares' middles?** They always get a warning that they're touching, but may get none about the load: 3.1 t/m² at the edge of a patch that bears 3.0 got none. The alternative is to judge each square at its worst, and sometimes warn of an overload that isn't real.
-2. **Is a slit of up to 0.9 m between two walls really shut?** It's drawn open, but counts as a joint, so no cargo is shown behind it. The alternative is to let cargo through, and have the planner close each corner exactly.
 3. **Should a full heap come right up to a wall's top?** It's usually short of that by its fall in half a metre, which is 0.4 m of gravel, since the square beside the wall is kept under the top too. Judging only the face would raise most capacities that a wall limits.
 
 ## Using it
@@ -72,7 +71,7 @@ All that the page draws and says is only tested. Page tests read it back, and co
 - A heap is at its full size from its ship's day to its last. Walls stand for the whole plan.
 - A heap stops at its first limit, and the rest has no room. A neighbor doesn't limit a heap, but raises a warning.
 - Walls are one metre thick, with round ends, and no freeboard can be set. Cargo that comes within about 2 cm of one counts as leaning on it. Their own weight and strength aren't checked.
-- A wall whose last square touches another wall's, if only at a corner, is joined to it, and no cargo slips between them. The joint is as high as the lower wall. A crest tips nothing into a crack between walls that has no square's middle within about 1.5 m.
+- A wall whose last square touches another wall's, if only at a corner, is joined to it, and no cargo slips between them. That shuts a slit of up to 0.9 m. The joint is as high as the lower wall, and is drawn so, in 3D and in plan. A crest tips nothing into a crack between walls that has no square's middle within about 1.5 m.
 - A smaller quay, or an opened file, brings in any heap or wall that it would leave outside, each by itself. A message names them and offers Undo. It stays until it's dismissed, or anything but the quay's size changes, and its Undo takes back any sizes that were tried since. That the list has just what moved is proved, and so is that weak ground stays where it is. The message itself is only tested.
 - Tons are metric. The quay can be up to 400 by 200 m, a cargo up to 1,000,000 t, and the gap from 1 to 30 m.
 

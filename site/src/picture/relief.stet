@@ -1,10 +1,10 @@
 // Paints the heaps and the walls, lit by a sun that's low on the left.
 import ../rules/barrier { Barrier, is_clear }
 import ../rules/cargo { Material }
-import ../rules/geometry { Point, Spot }
+import ../rules/geometry { Point, Segment, Spot }
 import ../rules/grid { Grid }
 import ../rules/stockpile { Stockpile }
-import ../rules/yard { Wall, millimetres }
+import ../rules/yard { Height, Wall, millimetres }
 import ./frame { Color, Frame, for_each_pixel }
 
 // The grain is how much the light varies from one lump to the next.
@@ -159,22 +159,27 @@ const half_thickness = 0.55
 const block_length = 2.0
 
 pub fn paint_walls(edit frame: Frame, walls: [Wall]) {
-  for wall in walls { paint_wall(edit frame, wall) }
+  // The joints go first, so that they show only where no wall is.
+  for joint in barrier.joints(walls.map(wall => wall.line)) {
+    paint_wall(edit frame, joint.line, min(walls[joint.first].height, walls[joint.second].height))
+  }
+
+  for wall in walls { paint_wall(edit frame, Segment.of(wall.line), wall.height) }
 }
 
-fn paint_wall(edit frame: Frame, wall: Wall) {
-  (camera, area) = (frame.camera, wall.line.bounds().widened(1))
-  height = F64(millimetres(wall.height)) / 1000.0
+fn paint_wall(edit frame: Frame, line: Segment, top: Height) {
+  (camera, area) = (frame.camera, line.bounds().widened(1))
+  height = F64(millimetres(top)) / 1000.0
   for y in area.top..area.bottom {
     for x in area.left..area.right {
       corner = Point { x: F64(x), y: F64(y) }
-      if wall.line.nearest_to(corner).distance_to(corner) > 2.0 { continue }
+      if line.distance_to(corner) > 2.0 { continue }
       for_each_pixel(camera, corner, point => {
-        core = wall.line.nearest_to(point)
+        core = line.nearest_to(point)
         outward = core.distance_to(point)
         if outward > half_thickness { return }
-        is_joint = fraction(core.distance_to(Point.of(wall.line.from)) / block_length) > 0.9
-        shade = if is_joint { 0.86 } else { 1.0 }
+        is_seam = fraction(core.distance_to(line.from) / block_length) > 0.9
+        shade = if is_seam { 0.86 } else { 1.0 }
         sunward = (core.x - point.x) / max(outward, 0.01)
         frame.stick(point, height, 0.0, concrete, shade * (0.76 + 0.2 * sunward))
         frame.stick(point, height, height, concrete, shade * 1.05)

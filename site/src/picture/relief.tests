@@ -37,8 +37,11 @@ test "every wall and joint is painted as high as it is, in plan and in 3D, and n
   for i in 0..20 * 20 {
     for_each_pixel(picture.camera, Point { x: F64(20 + i % 20), y: F64(20 + i / 20) }, point => {
       height = height_near(all, point, 0.5)
-      painted = F64(picture.heights[pixel_at(picture, point, height)])
-      expect painted >= height - 0.001
+      painted = F64(picture.heights[pixel_at(picture, point, height - 0.001)])
+
+      // In 3D, a top that's right on a pixel's edge may go to the pixel above.
+      expect painted
+        >= height - 0.001 - if is_tilted { 1.0 / (tilted.lift * picture.scale) } else { 0.0 }
 
       // Walls are painted 5 cm too thick on each side. In 3D, another may stand in front.
       if not is_tilted { expect painted <= height_near(all, point, 0.551) + 0.001 }

@@ -28,24 +28,33 @@ fn Barrier.new(line: Segment, walls: List<Span>) -> Barrier {
   Barrier { line, walls, sides }
 }
 
+// The line from one wall's end to another wall, which are named by their places in the list.
+pub data Joint { line: Segment, first: Int, second: Int }
+
 // Cargo doesn't slip between walls whose squares touch, if only at a corner. So a wall that ends
 // next to another goes on to meet it.
-pub fn of_walls(walls: [Span]) -> List<Barrier> {
-  claim every wall in walls { has_wall(result, wall) }
-  claim result.is_empty() == walls.is_empty()
-
-  var barriers = walls.map(wall => Barrier(Segment.of(wall), [wall]))
-  for own in walls {
+pub fn joints(walls: [Span]) -> List<Joint> {
+  var found = List<Joint>()
+  for first, own in walls {
     for end in [Point.of(own.from), Point.of(own.to)] {
       squares = squares_round(end)
-      for wall in walls.filter(wall => squares.any(square => wall.is_within(square, 1))) {
-        joint = Segment { from: end, to: wall.nearest_to(end) }
-        if joint.length() > hair { barriers.push(Barrier(joint, [own, wall])) }
+      for second, wall in walls {
+        if not squares.any(square => wall.is_within(square, 1)) { continue }
+        line = Segment { from: end, to: wall.nearest_to(end) }
+        if line.length() > hair { found.push(Joint { line, first, second }) }
       }
     }
   }
 
-  barriers
+  found
+}
+
+pub fn of_walls(walls: [Span]) -> List<Barrier> {
+  claim every wall in walls { has_wall(result, wall) }
+  claim result.is_empty() == walls.is_empty()
+
+  walls.map(wall => Barrier(Segment.of(wall), [wall]))
+    + joints(walls).map(joint => Barrier(joint.line, [walls[joint.first], walls[joint.second]]))
 }
 
 pub spec fn has_wall(barriers: [Barrier], wall: Span) -> Bool {

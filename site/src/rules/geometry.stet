@@ -160,6 +160,16 @@ pub fn Segment.of(span: Span) -> Segment {
   Segment { from: Point.of(span.from), to: Point.of(span.to) }
 }
 
+// The least area whose squares' middles have all of the line between them.
+pub fn Segment.bounds(self) -> Area {
+  Area {
+    left: min(@from.x, @to.x).floor().to_int_clamped(),
+    top: min(@from.y, @to.y).floor().to_int_clamped(),
+    right: max(@from.x, @to.x).ceil().to_int_clamped(),
+    bottom: max(@from.y, @to.y).ceil().to_int_clamped(),
+  }
+}
+
 pub fn Segment.length(self) -> F64 { @from.distance_to(@to) }
 
 pub fn Segment.heading(self) -> F64 { (@to.y - @from.y).atan2(@to.x - @from.x) }
