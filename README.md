@@ -8,11 +8,6 @@ It's written in Stet, whose pages are experimental, and has only been tried in C
     stet test           # runs the tests, which need Chromium
     stet prove          # proves the claims
 
-## Questions for the owner
-
-1. **Should overlapping heaps be judged between the squares' middles?** They always get a warning that they're touching, but may get none about the load: 3.1 t/m² at the edge of a patch that bears 3.0 got none. The alternative is to judge each square at its worst, and sometimes warn of an overload that isn't real.
-3. **Should a full heap come right up to a wall's top?** It's usually short of that by its fall in half a metre, which is 0.4 m of gravel, since the square beside the wall is kept under the top too. Judging only the face would raise most capacities that a wall limits.
-
 ## Using it
 
 It opens with three ships and two faults to mend: the gravel is too much for its bay, and the salt is still there when the ore arrives.
@@ -21,7 +16,7 @@ It opens with three ships and two faults to mend: the gravel is too much for its
 - **Enter figures** in the panel, where they count once you press Enter or leave the field. Its slider tips more or less cargo, in steps of 50 t. That reaches a third past the capacity, or just past the tonnage if that's more, and keeps its scale until it's let go. A slice through the heap shows what limits it.
 - **Pick a day** on the timeline, or play the plan through. A date that isn't in the current year, by the browser's clock, is always written with its year.
 - **Ground load** colors the heaps by their weight on the ground. **Capacity map** shows what the chosen heap would hold all over the quay, and moves it to the place that you press.
-- The plan is saved in the browser, and changes can be undone. The menu saves it to a file, opens one or prints it. A file with a name or a figure that the page doesn't know is refused.
+- The plan is saved in the browser, and changes can be undone. The menu saves it to a file, opens one or prints it. A file with a name or a figure that the page doesn't know is refused, but a field that's left out takes its default.
 
 ## Its rules
 
@@ -37,7 +32,7 @@ The quay is divided into squares of one metre, and depths are whole millimetres.
 
 **No cargo gets through a wall.** It lies behind one only where it has run round the wall's end, or where its crest goes on over open ground on that side. The part of a crest that's on a wall tips nothing.
 - Proved: cargo gets to each of its squares by straight legs from a part of the crest that tips. Each leg has passed a check that it's clear of the walls, and no wall near the crest is left out of that check.
-- Only tested: the check itself, against whole-number geometry, and which parts of a crest are on a wall. The squares and the picture are compared with the slow model.
+- Only tested: the check itself, against whole-number geometry, and which parts of a crest are on a wall. The squares, and the picture of the cargo, the walls and their joints, are compared with the slow model.
 
 **Different cargoes on the quay on the same day never come within the gap without a warning.** A wall between them doesn't excuse the gap, which is measured straight through it. To let cargoes share a wall that runs along or across the quay, set the gap to 1 m.
 - Proved: two cargoes get a warning if they share a day and any marks of their footprints are closer than the gap, and no other pair does. The marks include the middle of every covered square. The distance in the warning is the least between their marks, rounded down.
@@ -47,11 +42,13 @@ The quay is divided into squares of one metre, and depths are whole millimetres.
 
 **A heap's stated capacity respects wall height and the ground's load limit.**
 - Proved: up to its capacity, no square's middle is above a wall whose face is within a metre, or over the load limit of a patch that it's in, or on the apron or an edge. The crest itself is never above the stacker or over the quay's load limit. The claims say what these mean, and their units, in rules/limits.stet, which shares no sums with the code.
-- Proved: the heap is also no higher than a wall at the place where it was found to meet that wall's face first, no heavier than a patch bears at the place where it was found to come onto that patch first, and down to nothing where it was found to come to the apron or an edge first. The capacity is the most whole tons for which all of this holds.
+- Proved: the heap is also no higher than a wall at the place where it was found to meet that wall's face first, no heavier than a patch bears at the place where it was found to come onto that patch first, and down to nothing where it was found to come to the apron or an edge first. The capacity is the most whole tons, as the squares weigh them, for which all of this holds.
 - Only tested: finding those places. Against the slow model, a full heap is above no part of any wall's face, is on no part of the apron, is over no edge, and overloads no part of a patch as that's drawn, which is half a metre past its corners' figures. Which limit is named as the cause is only tested too.
+- **Where it stops:** a full heap is usually short of a wall's top by its fall in half a metre, which is 0.4 m of gravel, since the square beside the wall is kept under the top too.
 
 **Heaps that overlap never overload the ground without a warning.**
-- Proved: if they're too heavy for a square's middle on any day, a warning names them all, from that day or earlier. Each such warning is true on its day, and has the real load and limit. Between the middles, their joint load isn't judged.
+- Proved: if they're too heavy for a square's middle on any day, a warning names them all, from that day or earlier. Each such warning is true on its day, and has the real load and limit.
+- **Where it stops:** between the middles, their joint load isn't judged, so 3.1 t/m² at the edge of a patch that bears 3.0 may get no warning about the load. They always get the warning that they're touching.
 
 **Each ship is told what must clear before it.**
 - Proved: each ship is listed once, in order, with just the other heaps that have come by its day and whose marks are within the gap of its own. Their tons, their days late or to spare, and the least rate that would clear them are right. No ship is told that its ground will be clear while there's a warning that it won't be.
