@@ -14,7 +14,8 @@ It opens with three ships and two faults to mend: the gravel is too much for its
 
 - **Drag** a heap, a wall or a patch of weak ground. Drag its knobs to stretch it, as from a cone to a ridge. The arrow keys work too, and Escape cancels a drag.
 - **Enter figures** in the panel, where they count once you press Enter or leave the field. Its slider tips more or less cargo, in steps of 50 t. That reaches a third past the capacity, or just past the tonnage if that's more, and keeps its scale until it's let go. A slice through the heap shows what limits it.
-- **Pick a day** on the timeline, or play the plan through. A date that isn't in the current year, by the browser's clock, is always written with its year.
+- **Have lorries collect** a cargo, at so many tons a day, after a wait, and with or without weekends. The three settings are printed under the table.
+- **Pick a day** on the timeline, or play the plan through, which stops on each day that a heap comes, is smaller or has gone. The picture, its labels, the ground load and the table's last two columns have that morning's stock. The capacity, the slider, the slice and the totals have the heap as it was tipped. A date that isn't in the current year, by the browser's clock, is always written with its year.
 - **Ground load** colors the heaps by their weight on the ground. **Capacity map** shows what the chosen heap would hold all over the quay, and moves it to the place that you press.
 - The plan is saved in the browser, and changes can be undone. The menu saves it to a file, opens one or prints it. A file with a name or a figure that the page doesn't know is refused, but a field that's left out takes its default.
 
@@ -30,11 +31,13 @@ The quay is divided into squares of one metre, and depths are whole millimetres.
 - **How low a capacity can be:** each quarter of a square is weighed by the average of its corners, which leaves out a little at the crest and the toe. With no walls near, at 45°, that's at most 1/15 m³ for each metre of crest and 1/4 m³ for each metre from crest to toe. Those go with the slope's tangent, and rounding takes up to a ton and a layer 4 mm deep. It comes to 0.1% to 0.3% of a heap that's 10 m high, and at most 20 t of a 100 m ridge of ore that's under 3 m. A ridge whose toe can't get 0.25 m from its crest may be said to hold nothing.
 - **Where it stops:** a square in a tight corner can be out by a few cubic metres, and a crack under a metre wide can be said to hold less than it does.
 
+**On every day from its ship's, each ton is still there, collected, or reported as having no room.** Each collection day takes the rate, or what's left, and a heap counts at its morning stock all day. Tons with no room are never collected, and never join the heap. An emptied heap is gone the next morning, and its dates end there, but one that starts empty keeps its dates. All that's left goes on the last of its days on the quay.
+
 **No cargo gets through a wall.** It lies behind one only where it has run round the wall's end, or where its crest goes on over open ground on that side. The part of a crest that's on a wall tips nothing.
 - Proved: cargo gets to each of its squares by straight legs from a part of the crest that tips. Each leg has passed a check that it's clear of the walls, and no wall near the crest is left out of that check.
 - Only tested: the check itself, against whole-number geometry, and which parts of a crest are on a wall. The squares, and the picture of the cargo, the walls and their joints, are compared with the slow model.
 
-**Different cargoes on the quay on the same day never come within the gap without a warning.** A wall between them doesn't excuse the gap, which is measured straight through it. To let cargoes share a wall that runs along or across the quay, set the gap to 1 m.
+**Different cargoes on the quay on the same day never come within the gap without a warning.** A wall between them doesn't excuse the gap, which is measured straight through it. To let cargoes share a wall that runs along or across the quay, set the gap to 1 m. A warning goes by each day's heaps, and gives just the days on which they're too close, and their least distance.
 - Proved: two cargoes get a warning if they share a day and any marks of their footprints are closer than the gap, and no other pair does. The marks include the middle of every covered square. The distance in the warning is the least between their marks, rounded down.
 - Proved: if a heap runs 2.5 m or more, and cargo could go on to every square that touches it, each step from a covered square to a bare one is marked a fifth of a step past where the depth comes to nothing.
 - Only tested: the marks of any other heap, and that all marks are outside the real toe, so that a warning is never late. They're compared with the formula for a ridge, for any slope and density, and with the slow model.
@@ -46,11 +49,11 @@ The quay is divided into squares of one metre, and depths are whole millimetres.
 - Only tested: finding those places. Against the slow model, a full heap is above no part of any wall's face, is on no part of the apron, is over no edge, and overloads no part of a patch as that's drawn, which is half a metre past its corners' figures. Which limit is named as the cause is only tested too.
 - **Where it stops:** a full heap is usually short of a wall's top by its fall in half a metre, which is 0.4 m of gravel, since the square beside the wall is kept under the top too.
 
-**Heaps that overlap never overload the ground without a warning.**
+**Heaps that overlap never overload the ground without a warning.** That goes by each day's heaps too.
 - Proved: if they're too heavy for a square's middle on any day, a warning names them all, from that day or earlier. Each such warning is true on its day, and has the real load and limit.
 - **Where it stops:** between the middles, their joint load isn't judged, so 3.1 t/m² at the edge of a patch that bears 3.0 may get no warning about the load. They always get the warning that they're touching.
 
-**Each ship is told what must clear before it.**
+**Each ship is told the least that must go before it.** For each heap that would be within the gap at full size, that's the tons, the days late or to spare, and for a late heap the least daily rate, if any collection day comes before the ship. Once that rate is set the pair has no gap warning, and a ton a day less would bring one back.
 - Proved: each ship is listed once, in order, with just the other heaps that have come by its day and whose marks are within the gap of its own. Their tons, their days late or to spare, and the least rate that would clear them are right. No ship is told that its ground will be clear while there's a warning that it won't be.
 
 **A place that the capacity map calls clear gets no warning once the heap is moved there.**
@@ -65,7 +68,8 @@ All that the page draws and says is only tested. Page tests read it back, and co
 ## What it assumes
 
 - Two cargoes of one material are still different cargoes.
-- A heap is at its full size from its ship's day to its last. Walls stand for the whole plan.
+- Each day's heap is the one that its stock would make if it were tipped at that crest. **That assumes the crew trims it evenly.** A heap that's dug from one side keeps its far toe where it was, and may be nearer a neighbor than the page says.
+- Walls stand for the whole plan.
 - A heap stops at its first limit, and the rest has no room. A neighbor doesn't limit a heap, but raises a warning.
 - Walls are one metre thick, with round ends, and no freeboard can be set. Cargo that comes within about 2 cm of one counts as leaning on it. Their own weight and strength aren't checked.
 - A wall whose last square touches another wall's, if only at a corner, is joined to it, and no cargo slips between them. That shuts a slit of up to 0.9 m. The joint is as high as the lower wall, and is drawn so, in 3D and in plan. A crest tips nothing into a crack between walls that has no square's middle within about 1.5 m.
