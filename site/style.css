@@ -37,7 +37,7 @@ main {
 
 .fields { display: grid; grid-template-columns: repeat(2, minmax(0, 1fr)); gap: 0.55rem 0.75rem; }
 .fields label { gap: 0.15rem; font-size: 0.8rem; }
-.fields input, .fields select { width: 100%; min-width: 0; }
+.fields input:not([type="checkbox"]), .fields select { width: 100%; min-width: 0; }
 .input:has(:invalid) { border-color: var(--bad); }
 .hint { margin: 0; color: var(--muted-foreground); font-size: 0.8rem; }
 

@@ -11,6 +11,7 @@ pub type Gradient = F64 where 267.0 <= it <= 1733.0
 // Days are counted from the start of 1970, and these are the years 2000 to 2099.
 pub type Day = Int where 10_957 <= it <= 47_481
 pub type Stay = Int where 1 <= it <= 999, "Enter from 1 to 999 days."
+pub type Wait = Int where 0 <= it <= 998, "Enter from 0 to 998 days."
 
 // The figures are typical ones, to start from.
 pub table Material | label: Str   | density: Density | slope: Slope {
@@ -38,6 +39,11 @@ pub data Cargo {
   stay: Stay,
   // Where it's tipped. One spot makes a cone, and a line makes a ridge.
   crest: Span,
+  // Lorries take this many tons on each collection day.
+  rate: Tons = 0,
+  // The calendar days from its ship's until they begin.
+  wait: Wait = 0,
+  collects_at_weekends: Bool = true,
 }
 
 pub Cargo is Json

@@ -28,3 +28,5 @@ strong { font-size: 1.25rem; font-variant-numeric: tabular-nums; }
 .gauge input::-webkit-slider-runnable-track { background: none; }
 .gauge input::-webkit-slider-thumb { background: var(--primary-text); box-shadow: 0 0 0 2px var(--card); }
 .gauge input::-moz-range-track { background: none; }
+
+.both-columns { grid-column: 1 / -1; }

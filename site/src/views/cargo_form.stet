@@ -39,6 +39,20 @@ pub view CargoForm(heap: Stockpile) {
     <Field label="Days on the quay" unit="to {words.date(@cargo.last_day())}">
       <input inputmode="decimal" value={@cargo.stay} on.change={change(it => it.stay = value)}/>
     </Field>
+    <Field label="Collected a day" unit="t">
+      <input inputmode="decimal" value={@cargo.rate} on.change={change(it => it.rate = value)}/>
+    </Field>
+    <Field label="Days before collection" unit="days">
+      <input inputmode="decimal" value={@cargo.wait} on.change={change(it => it.wait = value)}/>
+    </Field>
+    <label class="both-columns">
+      <input
+        type="checkbox"
+        checked={@cargo.collects_at_weekends}
+        on.change={change(it => it.collects_at_weekends = checked)}
+      />
+      "Collect at weekends"
+    </label>
     <label>
       "Name" <input value={@cargo.name} on.change={change(it => it.name = value.trim())}/>
     </label>

@@ -69,5 +69,20 @@ pub view Manifest() {
         }
       }
     </data_table.Table>
+    <Settings/>
   </section>
+}
+
+// The panel that has these isn't printed.
+view Settings() {
+  <ul class="settings">
+    for cargo in planner.plan.cargoes {
+      weekends = if cargo.collects_at_weekends { "yes" } else { "no" }
+      <li class="hint">
+        <strong>"{cargo.title()}. "</strong>
+        "Collected a day: {words.tons(cargo.rate)}. Days before collection: {cargo.wait}. "
+        "Collect at weekends: {weekends}."
+      </li>
+    }
+  </ul>
 }

@@ -1,0 +1,90 @@
+// The tests' clock begins on Monday, March 1, 2027.
+import test_tabs { BrowserTab, css, open_tab, role }
+import ./helpers { enter, open_file, pick, warnings }
+
+with test_tabs
+
+fn settings(tab: BrowserTab) -> (Text, Text, Bool) {
+  (
+    tab.value(role(:field, "Collected a day")),
+    tab.value(role(:field, "Days before collection")),
+    tab.is_checked("Collect at weekends"),
+  )
+}
+
+fn change_each_setting(tab: BrowserTab) {
+  enter(tab, "Collected a day", "800")
+  enter(tab, "Days before collection", "2")
+  tab.click("Collect at weekends")
+}
+
+test "each of the three settings can be undone, and they're saved in the browser and in a file" {
+  tab = open_tab("/")
+  change_each_setting(tab)
+  for before in [("800", "2", true), ("800", "0", true), ("0", "0", true)] {
+    tab.click("Undo")
+    expect settings(tab) == before
+  }
+
+  for _ in 0..3 { tab.click("Redo") }
+  tab.reload()
+  expect settings(tab) == ("800", "2", false)
+  pick(tab, "Save to a file")
+  pick(tab, "Start with the example")
+  expect settings(tab) == ("0", "0", true)
+  open_file(tab, tab.downloads()[0].body)
+  expect settings(tab) == ("800", "2", false)
+}
+
+test "each cargo's settings are printed" {
+  tab = open_tab("/")
+  change_each_setting(tab)
+  tab.set_printing(true)
+  expect tab.texts(css(".settings li")) == [
+    "Salt. Collected a day: 800 t. Days before collection: 2. Collect at weekends: no.",
+    "Gravel. Collected a day: 0 t. Days before collection: 0. Collect at weekends: yes.",
+    "Iron ore. Collected a day: 0 t. Days before collection: 0. Collect at weekends: yes.",
+  ]
+}
+
+test "a rate or a wait that's out of range or not whole is refused, and the largest is taken" {
+  tab = open_tab("/")
+  for text in ["-1", "2.5", "1000001", "1,000,001", ""] { enter(tab, "Collected a day", text) }
+  for text in ["-1", "2.5", "999", ""] { enter(tab, "Days before collection", text) }
+  expect tab.is_disabled("Undo")
+  enter(tab, "Collected a day", "1000000")
+  enter(tab, "Days before collection", "998")
+  tab.reload()
+  expect settings(tab) == ("1000000", "998", true)
+}
+
+// This is the example, as it was saved before cargo could be collected.
+const old_plan = `{"yard":{"length":190,"width":70,"apron":8,"load_limit":25.0,`
+  + `"stacker_height":14.0,"walls":[`
+  + `{"id":1,"line":{"from":{"x":8,"y":26},"to":{"x":8,"y":56}},"height":6.0},`
+  + `{"id":2,"line":{"from":{"x":8,"y":26},"to":{"x":46,"y":26}},"height":5.5},`
+  + `{"id":3,"line":{"from":{"x":46,"y":26},"to":{"x":46,"y":56}},"height":4.0}],"patches":[`
+  + `{"id":1,"diagonal":{"from":{"x":168,"y":9},"to":{"x":190,"y":70}},"limit":6.0}]},`
+  + `"gap":3.0,"cargoes":[`
+  + `{"id":1,"name":"Salt","ship":"Arklow Tern","material":"salt","tons":11000,"density":1200,`
+  + `"slope":32.0,"arrives":20878,"stay":8,"crest":{"from":{"x":80,"y":38},"to":{"x":94,"y":42}}},`
+  + `{"id":2,"name":"Gravel","ship":"Nordic Stone","material":"gravel","tons":10500,`
+  + `"density":1650,"slope":37.0,"arrives":20880,"stay":11,`
+  + `"crest":{"from":{"x":19,"y":37},"to":{"x":34,"y":37}}},`
+  + `{"id":3,"name":"Iron ore","ship":"Cape Kestrel","material":"ore","tons":14000,`
+  + `"density":2500,"slope":38.0,"arrives":20884,"stay":9,`
+  + `"crest":{"from":{"x":128,"y":46},"to":{"x":156,"y":28}}}]}`
+
+test "a plan or a file from before has the defaults, and the warnings that it had" {
+  tab = open_tab("/")
+  change_each_setting(tab)
+  if each(true, false) {
+    open_file(tab, old_plan)
+  } else {
+    tab.store(:local, "plan", old_plan)
+    tab.reload()
+  }
+
+  expect settings(tab) == ("0", "0", true) and tab.count(role(:alert)) == 0
+  expect warnings(tab) == ["Salt and Iron ore: 1.1 m apart", "Gravel: no room for 947 t"]
+}
