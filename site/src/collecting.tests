@@ -1,6 +1,9 @@
-// The tests' clock begins on Monday, March 1, 2027.
 import test_tabs { BrowserTab, css, open_tab, role }
-import ./helpers { enter, open_file, pick, warnings }
+import ./helpers {
+  enter, open_file, open_plan_view, pick, row, salt_cone, show_march, stock, totals, warnings,
+}
+import ./rules/cargo { Cargo }
+import ./rules/plan { Plan }
 
 with test_tabs
 
@@ -87,4 +90,51 @@ test "a plan or a file from before has the defaults, and the warnings that it ha
 
   expect settings(tab) == ("0", "0", true) and tab.count(role(:alert)) == 0
   expect warnings(tab) == ["Salt and Iron ore: 1.1 m apart", "Gravel: no room for 947 t"]
+}
+
+fn stock_on(tab: BrowserTab, date: Int, index: Int = 0) -> List<Text> {
+  show_march(tab, date)
+  stock(tab, index)
+}
+
+test "the table has each morning's stock, and the heap's dates end when it's empty" {
+  tab = open_plan_view(Plan { cargoes: [salt_cone(5000, 800)] })
+  expect tab.texts(css(".manifest th"))[7..] == ["Collected", "Still there"]
+  for (date, collected, left) in [
+    (1, "0 t", "5,000 t"),
+    (4, "2,400 t", "2,600 t"),
+    (7, "4,800 t", "200 t"),
+    (8, "5,000 t", "0 t"),
+  ] {
+    expect stock_on(tab, date) == [collected, left]
+    expect tab.is_visible("The last two columns are for the morning of Mar {date}.")
+    expect row(tab, 0)[1..6] == ["Mar 1 – Mar 7", "5,000 t", "5,000 t", "0 t", "8,824 t"]
+    expect totals(tab) == ["5,000 t", "5,000 t", "0 t"]
+    expect tab.texts(css(".profile dd")) == ["11.6 m", "4,166 m³", "13.9 t/m²"]
+    expect tab.value("Tip more or less") == "5000"
+  }
+}
+
+test "lorries wait and keep to weekdays, and the panel says what's left for the last day" {
+  tab = open_plan_view(Plan { cargoes: [salt_cone(5000, 0)] })
+  expect tab.count(css(".last-load")) == 0
+  change_each_setting(tab)
+  expect [3, 4, 6, 7, 8, 11].map(date => stock_on(tab, date)[1])
+    == ["5,000 t", "4,200 t", "2,600 t", "2,600 t", "2,600 t", "200 t"]
+  expect row(tab, 0)[1] == "Mar 1 – Mar 11" and tab.count(css(".last-load")) == 0
+  enter(tab, "Days on the quay", "8")
+  expect tab.texts(css(".last-load"))
+    == ["That rate won't empty it, so 2,600 t go on Mar 8, its last day."]
+  expect warnings(tab) == [] and stock_on(tab, 9) == ["5,000 t", "0 t"]
+}
+
+test "tons with no room are never collected, and never join the heap" {
+  tab = open_plan_view()
+  tab.click(css(".choice", text: "Gravel"))
+  enter(tab, "Collected a day", "1000")
+  expect stock_on(tab, 2, index: 1) == ["0 t", "0 t"]
+  expect stock_on(tab, 7, index: 1) == ["4,000 t", "5,553 t"]
+  expect row(tab, 1)[1..5] == ["Mar 3 – Mar 12", "10,500 t", "9,553 t", "947 t"]
+  expect warnings(tab).has("Gravel: no room for 947 t")
+  expect stock_on(tab, 13, index: 1) == ["9,553 t", "0 t"]
 }

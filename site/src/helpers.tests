@@ -1,11 +1,28 @@
 // What the page tests share.
 import json
 import test_tabs { BrowserTab, TestColor, css, open_blank_tab, open_tab, role }
+import ./rules/cargo { Cargo, Tons }
+import ./rules/geometry { Span }
 import ./rules/plan { Plan }
 
-// The cells of the table's row for a cargo, counting from 0.
+// The tests' clock begins on this Monday, in 2027.
+pub const march_1 = 20_878
+
+pub fn salt_cone(tons: Tons, rate: Tons) -> Cargo {
+  Cargo { ..Cargo(1, :salt, march_1, Span(60, 40, 60, 40)), tons, rate, stay: 14 }
+}
+
+// The plan has to begin on March 1.
+pub fn show_march(tab: BrowserTab, date: Int) { tab.type("Day", "{date - 1}") }
+
+// The cells of the table's row for a cargo, counting from 0, that don't depend on the day.
 pub fn row(tab: BrowserTab, index: Int) -> List<Text> {
-  tab.texts(css(".manifest td"))[index * 7..index * 7 + 7]
+  tab.texts(css(".manifest td"))[index * 9..index * 9 + 7]
+}
+
+// What has been collected, and what's still there.
+pub fn stock(tab: BrowserTab, index: Int) -> List<Text> {
+  tab.texts(css(".manifest td"))[index * 9 + 7..index * 9 + 9]
 }
 
 pub fn totals(tab: BrowserTab) -> List<Text> { tab.texts(css(".totals dd"))[..3] }

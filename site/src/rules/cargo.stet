@@ -61,18 +61,46 @@ pub fn Cargo.ship_title(self) -> Text {
   if @ship.is_blank() { "Ship {@id}" } else { @ship }
 }
 
+// This is the latest that it stays. Lorries may empty its heap sooner.
 pub fn Cargo.last_day(self) -> Int { @arrives + @stay - 1 }
 
-// The whole heap counts as being there, even on the days when it's being tipped and taken away.
-pub fn Cargo.is_on_quay(self, day: Int) -> Bool { @arrives <= day < @arrives + @stay }
+pub fn Cargo.is_within_stay(self, day: Int) -> Bool { @arrives <= day < @arrives + @stay }
 
 // Has the heap go just in time for a ship that needs its ground on this day.
 pub fn Cargo.clear_for(edit self, day: Int) {
   require @arrives < day <= @last_day()
-  claim @is_on_quay(day - 1) and not @is_on_quay(day)
+  claim @is_within_stay(day - 1) and not @is_within_stay(day)
   claim self == Cargo { ..old self, stay: @stay }
 
   @stay = day - @arrives
+}
+
+// Day 0 was a Thursday, so these are Saturdays and Sundays.
+spec fn is_weekend(day: Int) -> Bool { day % 7 == 2 or day % 7 == 3 }
+
+pub spec fn Cargo.is_collected_on(self, day: Int) -> Bool {
+  day >= @arrives + @wait and (@collects_at_weekends or not is_weekend(day))
+}
+
+// A day that's in some cargo's stay, or just after it.
+pub type PlannedDay = Int where 10_957 <= it <= 47_481 + 999
+
+// How many days there are for collecting, before the morning of this one.
+pub fn Cargo.collection_days_before(self, day: PlannedDay) -> Int {
+  claim 0 <= result <= max(0, day - @arrives)
+
+  first = @arrives + @wait
+  if day <= first { return 0 }
+  if @collects_at_weekends { day - first } else { weekdays_before(day) - weekdays_before(first) }
+}
+
+// They're counted from the last Monday of 1969.
+fn weekdays_before(day: PlannedDay) -> Int { (day + 3) / 7 * 5 + min((day + 3) % 7, 5) }
+
+pub proof fn each_collection_day_counts(cargo: Cargo, day: PlannedDay, next: PlannedDay) {
+  require next == day + 1
+  claim cargo.collection_days_before(next)
+    == cargo.collection_days_before(day) + if cargo.is_collected_on(day) { 1 } else { 0 }
 }
 
 // How many millimetres the heap's side falls in a metre.

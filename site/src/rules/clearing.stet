@@ -125,7 +125,7 @@ spec fn is_true_of(timing: Timing, cargo: Cargo, tons: Int, needed_on: Int) -> B
 fn timing(cargo: Cargo, tons: Int, needed_on: Int) -> Timing {
   require cargo.arrives <= needed_on
   claim is_true_of(result, cargo, tons, needed_on)
-  claim (result is :in_time(_)) == not cargo.is_on_quay(needed_on)
+  claim (result is :in_time(_)) == not cargo.is_within_stay(needed_on)
 
   // Taking a late heap away at the rate that's given would clear it in time.
   claim if result is :late(_, tons_a_day) { tons_a_day * (needed_on - cargo.arrives) >= tons }

@@ -55,7 +55,7 @@ test "clearing each late heap as it's told to leaves warnings only for ships of 
     expect ship.in_the_way.map(blocker => blocker.cargo.id).sorted() == expected
     for blocker in ship.in_the_way {
       edit cargo = cargoes[blocker.cargo.id]
-      if blocker.timing is :late(_, _) and cargo.is_on_quay(ship.cargo.arrives) {
+      if blocker.timing is :late(_, _) and cargo.is_within_stay(ship.cargo.arrives) {
         cargo.clear_for(ship.cargo.arrives)
       }
     }

@@ -19,7 +19,7 @@ data Stack { cargo_ids: List<Int> = [], load: Int = 0, since: Int = 0 }
 
 // The lots that lie on a square on that day.
 spec fn lying_on(lots: [Frozen<Lot>], day: Int, spot: Spot) -> [Frozen<Lot>] {
-  lots.filter(lot => lot.heap.cargo.is_on_quay(day) and lot.heap.covers(spot))
+  lots.filter(lot => lot.heap.cargo.is_within_stay(day) and lot.heap.covers(spot))
 }
 
 spec fn load_of(lots: [Frozen<Lot>], spot: Spot) -> Int { lots.sum(lot => lot.heap.load_on(spot)) }
@@ -116,7 +116,7 @@ fn beginning_on(day: Int, lots: [Frozen<Lot>], yard: Yard) -> List<Overload> {
   claim every overload in result { is_real(overload, lots, yard) }
   claim has_all_from(result, day, lots, yard)
 
-  all = stacks(lots.filter(lot => lot.heap.cargo.is_on_quay(day)))
+  all = stacks(lots.filter(lot => lot.heap.cargo.is_within_stay(day)))
   prove every spot: Spot { is_stack_of(all.get(spot), lying_on(lots, day, spot), spot) } by {
     filters_twice(lots, day, spot)
   }

@@ -75,7 +75,7 @@ test "cones overload the ground just where their depths add up to too much" (vis
       depths = survey.lots.map(lot => {
         (cargo, peak) = (lot.heap.cargo, lot.heap.peak)
         metres = F64(x - cargo.crest.from.x).hypot(F64(y - cargo.crest.from.y))
-        if cargo.is_on_quay(day) {
+        if cargo.is_within_stay(day) {
           max(0, peak - (1000.0 * metres).round().to_int_clamped())
         } else {
           0

@@ -13,7 +13,7 @@ pub fn stay_of(cargo: Cargo) -> Period { Period { first: cargo.arrives, last: ca
 // The days that two cargoes share. If there are none, it ends before it begins.
 pub fn shared(a: Cargo, b: Cargo) -> Period {
   claim every day: Int {
-    (result.first <= day <= result.last) == (a.is_on_quay(day) and b.is_on_quay(day))
+    (result.first <= day <= result.last) == (a.is_within_stay(day) and b.is_within_stay(day))
   }
 
   Period { first: max(a.arrives, b.arrives), last: min(a.last_day(), b.last_day()) }
@@ -33,7 +33,7 @@ pub fn whole(cargoes: [Cargo], today: Int) -> Period {
 // The first day with the most cargoes on the quay.
 pub fn busiest_day(cargoes: [Cargo]) -> Int? {
   arrivals = cargoes.map(cargo => Int(cargo.arrives))
-  arrivals.min_by(day => (-cargoes.count(cargo => cargo.is_on_quay(day)), day))
+  arrivals.min_by(day => (-cargoes.count(cargo => cargo.is_within_stay(day)), day))
 }
 
 // The next day on which a heap appears or has gone.

@@ -1,9 +1,10 @@
 // A cargo's heap, grown to its tonnage or until it meets a limit.
-import ./cargo { Cargo }
+import ./cargo { Cargo, PlannedDay }
 import ./geometry { Spot }
 import ./grid { Grid }
 import ./limits { allows, bears }
 import ./position { Position }
+import ./schedule { Period }
 import ./yard { Ground, Yard }
 
 // The cargo on one square, with its depth in millimetres.
@@ -39,6 +40,96 @@ pub fn Stockpile.new(yard: Yard, cargo: Cargo) -> Stockpile {
   heaped = min(cargo.tons, capacity)
   peak = position.peak_for(heaped)
   Stockpile { cargo, position, capacity, heaped, no_room: cargo.tons - heaped, peak }
+}
+
+// The tons that are there in the morning, which count for all of that day.
+pub fn Stockpile.stock_on(self, day: Int) -> Int {
+  claim 0 <= result <= @heaped
+  claim if day == @cargo.arrives or (@cargo.rate == 0 and @cargo.is_within_stay(day)) {
+    result == @heaped
+  }
+
+  if @cargo.is_within_stay(day) { @left_by_lorries(day) } else { 0 }
+}
+
+fn Stockpile.left_by_lorries(self, day: PlannedDay) -> Int {
+  max(0, @heaped - @cargo.rate * @cargo.collection_days_before(day))
+}
+
+// The tons that have gone by the morning of this day.
+pub fn Stockpile.collected_before(self, day: Int) -> Int {
+  claim if day <= @cargo.arrives { result == 0 }
+  claim if day >= @cargo.arrives { @stock_on(day) + result + @no_room == @cargo.tons }
+
+  if day < @cargo.arrives { 0 } else { @heaped - @stock_on(day) }
+}
+
+// Each collection day takes the rate or what's left, the last day takes all, and no other takes
+// any.
+pub proof fn each_day_takes_its_share(heap: Stockpile, day: PlannedDay, next: PlannedDay) {
+  require day >= heap.cargo.arrives, next == day + 1
+
+  spec stock = heap.stock_on(day)
+  claim heap.collected_before(next) - heap.collected_before(day)
+    == if day == heap.cargo.last_day() {
+      stock
+    } else if heap.cargo.is_collected_on(day) {
+      min(heap.cargo.rate, stock)
+    } else {
+      0
+    }
+
+  cargo.each_collection_day_counts(heap.cargo, day, next)
+}
+
+pub proof fn stock_never_rises(heap: Stockpile, day: Int, later: Int) {
+  require heap.cargo.arrives <= day <= later
+  claim heap.stock_on(later) <= heap.stock_on(day)
+}
+
+// The first morning on which there are no more than this many tons.
+pub fn Stockpile.first_morning_with(self, most: Int) -> Int {
+  require 0 <= most < @heaped
+  claim @cargo.arrives < result <= @cargo.last_day() + 1
+  claim every day: Int {
+    if day >= @cargo.arrives { (@stock_on(day) <= most) == (day >= result) }
+  }
+
+  var early: Int = @cargo.arrives, late = @cargo.last_day() + 1
+  while late - early > 1 {
+    invariant @cargo.arrives <= early < late <= @cargo.last_day() + 1
+    invariant @stock_on(late) <= most < @stock_on(early)
+
+    middle = (early + late) / 2
+    if @stock_on(middle) <= most { late = middle } else { early = middle }
+  }
+
+  late
+}
+
+// A heap that's been emptied has gone, but one that starts empty keeps its dates.
+pub fn Stockpile.is_on_quay(self, day: Int) -> Bool {
+  if @heaped == 0 { @cargo.is_within_stay(day) } else { @stock_on(day) > 0 }
+}
+
+pub fn Stockpile.dates(self) -> Period {
+  claim every day: Int { (result.first <= day <= result.last) == @is_on_quay(day) }
+
+  last = if @heaped == 0 { @cargo.last_day() } else { @first_morning_with(0) - 1 }
+  Period { first: @cargo.arrives, last }
+}
+
+// All that goes on its last day, if there's a rate that won't have emptied it by then.
+pub fn Stockpile.last_load(self) -> Int? {
+  spec last = @cargo.last_day()
+  claim (result is none)
+    == (@cargo.rate == 0
+      or @stock_on(last) == 0
+      or (@cargo.is_collected_on(last) and @stock_on(last) <= @cargo.rate))
+  claim if result is some(tons) { tons == @stock_on(last) }
+
+  if @cargo.rate == 0 or @left_by_lorries(@cargo.last_day() + 1) == 0 { return none }
+  @stock_on(@cargo.last_day())
 }
 
 pub spec fn Stockpile.covers(self, spot: Spot) -> Bool {

@@ -1,4 +1,5 @@
-import ./cargo { Slope }
+import time
+import ./cargo { Day, Slope }
 import ./geometry { Span }
 import ./samples { cone }
 import ./yard { Density, Height, Patch, Wall, centigrams_per_ton }
@@ -55,4 +56,49 @@ test "a heap's columns weigh what it's said to hold, among any wall and weak gro
   // A quarter's corners are on average 0.43 m from its square's middle, and rounding adds 4 mm.
   most_depth = (0.43 * heap.cargo.gradient()).to_int_clamped() + 4
   expect 0 <= surplus <= columns.sum(column => Int(column.ground)) * density * most_depth
+}
+
+type Rate = Int where 0 <= it <= 300
+type Days = Int where 0 <= it <= 20
+
+// This near the apron, a position holds 1,044 t.
+fn expect_drawn_down_a_day_at_a_time(cargo: Cargo) {
+  heap = Stockpile(Yard {}, cargo)
+  var left = heap.heaped, gone = 0, days_there = List<Int>(), last_load: Int? = none
+  expect (heap.stock_on(cargo.arrives - 1), heap.collected_before(cargo.arrives - 1)) == (0, 0)
+  for since in 0..cargo.stay + 3 {
+    day = cargo.arrives + since
+    expect (heap.stock_on(day), heap.collected_before(day)) == (left, gone)
+    expect left + gone + heap.no_room == cargo.tons
+    if left > 0 or (heap.heaped == 0 and since < cargo.stay) { days_there.push(day) }
+    is_weekday = time.Date.from_day_number(day).weekday() <= 5
+    do_lorries_come = since >= cargo.wait and (is_weekday or cargo.collects_at_weekends)
+    var taken = if do_lorries_come { min(cargo.rate, left) } else { 0 }
+    if since == cargo.stay - 1 {
+      if cargo.rate > 0 and taken < left { last_load = left }
+      taken = left
+    }
+
+    (left, gone) = (left - taken, gone + taken)
+  }
+
+  expect heap.dates() == Period { first: days_there[0], last: days_there[days_there.size - 1] }
+  expect heap.last_load() == last_load
+}
+
+test "the stock is what taking lorries' loads away a day at a time leaves" (
+  arrives: Day,
+  tons: u16,
+  rate: Rate,
+  days: (Days, Days),
+  collects_at_weekends: Bool,
+) {
+  cargo = cone(50, 18, tons: Int(tons), arrives: arrives, stay: days.0 + 1)
+  expect_drawn_down_a_day_at_a_time(Cargo { ..cargo, rate, wait: days.1, collects_at_weekends })
+}
+
+test "so it is for the longest stay and wait, the largest rate, and a heap that starts empty" {
+  (tons, rate, wait) = (each(0, 700, 1_000_000), each(1, 1_000_000), each(0, 998))
+  cargo = cone(50, 18, tons: tons, arrives: 47_481, stay: 999)
+  expect_drawn_down_a_day_at_a_time(Cargo { ..cargo, rate, wait, collects_at_weekends: false })
 }

@@ -23,7 +23,7 @@ pub fn Lot.new(yard: Yard, cargo: Cargo) -> Lot {
 // The rule about the gap, in the words of the spec.
 pub spec fn needs_warning(a: Lot, b: Lot, gap: Int) -> Bool {
   (any day: Int {
-    a.heap.cargo.is_on_quay(day) and b.heap.cargo.is_on_quay(day)
+    a.heap.cargo.is_within_stay(day) and b.heap.cargo.is_within_stay(day)
   }) and come_within(a.footprint.marks, b.footprint.marks, gap)
 }
 
@@ -34,7 +34,7 @@ pub fn Lot.conflict_with(self, other: Lot, gap: Int) -> Approach? {
   claim if result is some(way) { is_shortest(way, @footprint.marks, other.footprint.marks) }
 
   both_here = max(@heap.cargo.arrives, other.heap.cargo.arrives)
-  if not (@heap.cargo.is_on_quay(both_here) and other.heap.cargo.is_on_quay(both_here)) {
+  if not (@heap.cargo.is_within_stay(both_here) and other.heap.cargo.is_within_stay(both_here)) {
     return none
   }
 
@@ -140,8 +140,8 @@ pub proof fn near_cargoes_get_a_warning(
   day: Int,
 ) {
   require 0 <= first < second < survey.lots.size
-  require survey.plan.cargoes[first].is_on_quay(day), survey.lots[first].heap.covers(here)
-  require survey.plan.cargoes[second].is_on_quay(day), survey.lots[second].heap.covers(there)
+  require survey.plan.cargoes[first].is_within_stay(day), survey.lots[first].heap.covers(here)
+  require survey.plan.cargoes[second].is_within_stay(day), survey.lots[second].heap.covers(there)
 
   spec squared =
     100 * 100 * ((here.x - there.x) * (here.x - there.x) + (here.y - there.y) * (here.y - there.y))
@@ -174,7 +174,7 @@ pub fn Survey.totals(self) -> Totals {
 }
 
 pub fn Survey.lots_on(self, day: Int) -> List<Frozen<Lot>> {
-  @lots.filter(lot => lot.heap.cargo.is_on_quay(day))
+  @lots.filter(lot => lot.heap.cargo.is_within_stay(day))
 }
 
 // The days of each clash that the lot at this place in the list is in.

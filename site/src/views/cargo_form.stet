@@ -53,6 +53,11 @@ pub view CargoForm(heap: Stockpile) {
       />
       "Collect at weekends"
     </label>
+    if heap.last_load() is some(tons) {
+      <p class="hint both-columns last-load">
+        "That rate won't empty it, so {words.tons(tons)} go on {words.date(@cargo.last_day())}, its last day."
+      </p>
+    }
     <label>
       "Name" <input value={@cargo.name} on.change={change(it => it.name = value.trim())}/>
     </label>

@@ -4,6 +4,7 @@ import extra/data_table { Query, column }
 import ../rules/cargo { Material }
 import ../rules/stockpile { Stockpile }
 import ../state/planner
+import ../state/viewing
 import ./words
 
 pub data Entry {
@@ -17,23 +18,27 @@ pub data Entry {
   no_room: Int,
   capacity: Int,
   limit: Text,
+  collected: Int,
+  still_there: Int,
 }
 
 pub Entry is fields.Fields
 
-fn Entry.new(heap: Stockpile) -> Entry {
+fn Entry.new(heap: Stockpile, day: Int) -> Entry {
   cargo = heap.cargo
   Entry {
     id: cargo.id,
     material: cargo.material,
     name: cargo.title(),
     arrives: cargo.arrives,
-    last_day: cargo.last_day(),
+    last_day: heap.dates().last,
     tons: cargo.tons,
     heaped: heap.heaped,
     no_room: heap.no_room,
     capacity: heap.capacity,
     limit: words.limit(heap),
+    collected: heap.collected_before(day),
+    still_there: heap.stock_on(day),
   }
 }
 
@@ -45,17 +50,20 @@ const columns = [
   column("no_room", "No room"),
   column("capacity", "Position holds"),
   column("limit", "Limited by"),
+  column("collected", "Collected"),
+  column("still_there", "Still there"),
 ]
 
 pub view Manifest() {
   // There's no pager, so the one page has to hold every cargo.
   var query = Query { page_size: 1_000_000 }
-  live entries = planner.survey.lots.map(lot => Entry(lot.heap))
+  live entries = planner.survey.lots.map(lot => Entry(lot.heap, viewing.day))
   live table =
     data_table.table(@entries, entry => "{entry.id}", columns, @query, on.query: @query = value)
 
   <section class="manifest panel">
     <h2>"Where every ton goes"</h2>
+    <p class="hint">"The last two columns are for the morning of {words.date(viewing.day)}."</p>
     <data_table.Table table={@table} label="Cargoes" empty="There's no cargo yet.">
       view cell(entry, field) {
         match field {
@@ -65,6 +73,8 @@ pub view Manifest() {
           "heaped" => "{words.tons(entry.heaped)}"
           "no_room" => <span class.danger={entry.no_room > 0}>{words.tons(entry.no_room)}</span>
           "capacity" => <strong>{words.tons(entry.capacity)}</strong>
+          "collected" => "{words.tons(entry.collected)}"
+          "still_there" => "{words.tons(entry.still_there)}"
           else => "{entry.limit}"
         }
       }

@@ -11,7 +11,7 @@ import ./words
 pub view Markers() {
   <g class="markers">
     if selection.lot is some(lot)
-        and lot.heap.cargo.is_on_quay(viewing.day)
+        and lot.heap.cargo.is_within_stay(viewing.day)
         and lot.heap.no_room > 0 {
       if lot.heap.position.pinch is some(pinch) {
         <g
@@ -57,7 +57,7 @@ pub view Pill(text: Str, y: Int, tone: Tone) {
 pub view GroundMarks() {
   for lot in planner.survey.lots key lot.heap.cargo.id {
     toe = shapes.dots(lot.footprint.toe)
-    if lot.heap.cargo.is_on_quay(viewing.day) {
+    if lot.heap.cargo.is_within_stay(viewing.day) {
       <path class="gap" d={toe} stroke-width={F64(planner.plan.gap_centimetres()) / 50.0}/>
     } else {
       <path class="absent {lot.heap.cargo.material.name}" d={toe}/>

@@ -40,7 +40,7 @@ proof fn one_more_lot(before: Stack?, after: Stack?, lots: [Frozen<Lot>], at: In
 
 proof fn filters_twice(lots: [Frozen<Lot>], day: Int, spot: Spot) {
   claim identical(
-    covering(lots.filter(lot => lot.heap.cargo.is_on_quay(day)), spot),
+    covering(lots.filter(lot => lot.heap.cargo.is_within_stay(day)), spot),
     lying_on(lots, day, spot),
   )
 }
@@ -91,7 +91,7 @@ spec fn has_all_on(crowded: [Frozen<Lot>], lots: [Frozen<Lot>], day: Int, spot: 
 }
 
 spec fn lies_on(lot: Lot, day: Int, spot: Spot) -> Bool {
-  lot.heap.cargo.is_on_quay(day) and lot.heap.covers(spot)
+  lot.heap.cargo.is_within_stay(day) and lot.heap.covers(spot)
 }
 
 proof fn overlapping_lots_are_kept(survey: Survey, kept: [Bool]) {
