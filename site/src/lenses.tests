@@ -1,5 +1,8 @@
 import test_tabs { BrowserTab, css, wait }
-import ./helpers { capacity, color_on_quay, drag, enter, open_plan_view, place, warnings }
+import ./helpers {
+  capacity, color_on_quay, drag, enter, open_plan_view, place, salt_cone, show_march, warnings,
+}
+import ./rules/plan { Plan }
 
 with test_tabs
 
@@ -27,6 +30,17 @@ test "each place is colored by the weight that's on it" {
   expect load_band(tab, 94, 42) == "overloaded"
   tab.type("Day", "9")
   expect load_band(tab, 94, 42) == "to 100%"
+}
+
+test "the load is that of the day's stock" {
+  tab = open_plan_view(Plan { cargoes: [salt_cone(8000, 1500)] })
+  tab.click("Ground load")
+
+  // These days have 8,000, 3,500 and 500 t, with 16.3, 12.3 and 6.4 t/m² under the peak, out of 20.
+  for (date, band) in [(1, "to 100%"), (4, "to 75%"), (6, "to 50%")] {
+    show_march(tab, date)
+    expect load_band(tab, 60, 40) == band
+  }
 }
 
 fn tile(tab: BrowserTab, verdict: Str, x: Int, y: Int) -> List<Text> {

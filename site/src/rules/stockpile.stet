@@ -42,6 +42,15 @@ pub fn Stockpile.new(yard: Yard, cargo: Cargo) -> Stockpile {
   Stockpile { cargo, position, capacity, heaped, no_room: cargo.tons - heaped, peak }
 }
 
+// The heap that this many of its tons would make, if they were tipped at the same crest.
+pub fn Stockpile.holding(self, tons: Int) -> Stockpile {
+  require 0 <= tons <= @heaped
+  claim identical(result, Stockpile(@position.yard, @cargo.uncollected(tons)))
+
+  peak = if tons == @heaped { @peak } else { @position.peak_for(tons) }
+  Stockpile { ..self, cargo: @cargo.uncollected(tons), heaped: tons, no_room: 0, peak }
+}
+
 // The tons that are there in the morning, which count for all of that day.
 pub fn Stockpile.stock_on(self, day: Int) -> Int {
   claim 0 <= result <= @heaped
@@ -117,6 +126,12 @@ pub fn Stockpile.dates(self) -> Period {
 
   last = if @heaped == 0 { @cargo.last_day() } else { @first_morning_with(0) - 1 }
   Period { first: @cargo.arrives, last }
+}
+
+pub fn Stockpile.next_change(self, after: Int) -> Int? {
+  if after < @cargo.arrives { return @cargo.arrives }
+  if not @is_on_quay(after) { return none }
+  if @heaped == 0 { @cargo.last_day() + 1 } else { @first_morning_with(@stock_on(after) - 1) }
 }
 
 // All that goes on its last day, if there's a rate that won't have emptied it by then.

@@ -1,6 +1,7 @@
 import time
 import ./cargo { Day, Slope }
 import ./geometry { Span }
+import ./ideal { Scene }
 import ./samples { cone }
 import ./yard { Density, Height, Patch, Wall, centigrams_per_ton }
 
@@ -56,6 +57,16 @@ test "a heap's columns weigh what it's said to hold, among any wall and weak gro
   // A quarter's corners are on average 0.43 m from its square's middle, and rounding adds 4 mm.
   most_depth = (0.43 * heap.cargo.gradient()).to_int_clamped() + 4
   expect 0 <= surplus <= columns.sum(column => Int(column.ground)) * density * most_depth
+}
+
+test "a heap that's drawn down is the one that its stock would make, among walls too" (
+  scene: Scene,
+  tons: u8,
+  taken: u8,
+) {
+  full = Stockpile(scene.yard(), scene.cargo(tons: Int(tons) + taken))
+  left = min(Int(tons), full.heaped)
+  expect full.holding(left).columns() == Stockpile(scene.yard(), scene.cargo(tons: left)).columns()
 }
 
 type Rate = Int where 0 <= it <= 300

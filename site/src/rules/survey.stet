@@ -20,6 +20,15 @@ pub fn Lot.new(yard: Yard, cargo: Cargo) -> Lot {
   Lot { footprint: Footprint(heap), heap }
 }
 
+// The lot as it is when this many tons are left.
+pub fn holding(lot: Frozen<Lot>, tons: Int) -> Frozen<Lot> {
+  require 0 <= tons <= lot.heap.heaped
+
+  if tons == lot.heap.heaped { return lot }
+  heap = lot.heap.holding(tons)
+  Frozen.of(Lot { footprint: Footprint(heap), heap })
+}
+
 // The rule about the gap, in the words of the spec.
 pub spec fn needs_warning(a: Lot, b: Lot, gap: Int) -> Bool {
   (any day: Int {
@@ -173,8 +182,17 @@ pub fn Survey.totals(self) -> Totals {
   }
 }
 
+// The heaps that are on the quay that day, each at the size of its morning stock.
 pub fn Survey.lots_on(self, day: Int) -> List<Frozen<Lot>> {
-  @lots.filter(lot => lot.heap.cargo.is_within_stay(day))
+  there = @lots.filter(lot => lot.heap.is_on_quay(day))
+  there.map(lot => holding(lot, lot.heap.stock_on(day)))
+}
+
+pub fn Survey.stays(self) -> List<Period> { @lots.map(lot => lot.heap.dates()) }
+
+// The next day on which a heap appears, is smaller or has gone.
+pub fn Survey.next_change(self, after: Int) -> Int? {
+  @lots.filter_map(lot => lot.heap.next_change(after)).min()
 }
 
 // The days of each clash that the lot at this place in the list is in.

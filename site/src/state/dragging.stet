@@ -65,6 +65,9 @@ pub fn release(event: PointerEvent) {
   if @drag?.pointer != event.id { return }
   @drag = none
   planner.keep_draft()
+
+  // Where there's room for less, a heap is emptied sooner.
+  selection.bring_into_view()
 }
 
 pub fn cancel() {
@@ -103,4 +106,6 @@ pub fn nudge(item: Item, grip: Grip, event: KeyEvent) {
   planner.change(plan => {
     layout.place(edit plan, item, layout.moved(span, grip, dx * step, dy * step, plan.yard))
   })
+
+  selection.bring_into_view()
 }

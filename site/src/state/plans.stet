@@ -14,7 +14,7 @@ pub fn switch_to(other: Plan) {
   before = copy planner.plan
   gathering.change(plan => plan = other)
   if planner.plan == before { return toasts.show("That plan is already open.") }
-  viewing.show_day(schedule.busiest_day(other.cargoes) else planner.today)
+  viewing.show_day(schedule.busiest_day(planner.survey.stays()) else planner.today)
   selection.show_kind(:cargo)
   toasts.show("Undo brings back the plan that you had.")
 }

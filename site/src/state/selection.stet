@@ -1,7 +1,6 @@
 // What the panel beside the picture is showing.
 import ../rules/cargo { Day }
 import ../rules/layout { Item, Kind }
-import ../rules/schedule
 import ./planner
 import ./viewing
 
@@ -28,7 +27,7 @@ pub fn choose(wanted: Item) {
 // Goes to the nearest day on which the chosen cargo's heap can be seen.
 pub fn bring_into_view() {
   if @lot is some(lot) {
-    viewing.show_day(schedule.stay_of(lot.heap.cargo).nearest_to(viewing.day))
+    viewing.show_day(lot.heap.dates().nearest_to(viewing.day))
   }
 }
 

@@ -14,8 +14,8 @@ pub var is_tilted = true
 pub live camera = Camera(planner.plan.yard, if @is_tilted { tilted } else { overhead })
 
 pub var is_playing = false
-var chosen_day = schedule.busiest_day(planner.plan.cargoes) else planner.today
-pub live period = schedule.whole(planner.plan.cargoes, planner.today)
+var chosen_day = schedule.busiest_day(planner.survey.stays()) else planner.today
+pub live period = schedule.whole(planner.survey.stays(), planner.today)
 pub live day = @period.nearest_to(@chosen_day)
 pub live lots = planner.survey.lots_on(@day)
 
@@ -41,7 +41,7 @@ pub fn play_from_start() {
 task play {
   run while @is_playing
 
-  while schedule.next_change(planner.plan.cargoes, @day) is some(next) {
+  while planner.survey.next_change(@day) is some(next) {
     await sleep(1.4s)
     @chosen_day = next
   }

@@ -2,6 +2,7 @@ import ../rules/cargo { Cargo, Material }
 import ../rules/stockpile { Stockpile }
 import ../state/planner
 import ../state/selection
+import ../state/viewing
 import ./inputs { DayField, Field }
 import ./profile { Profile }
 import ./words
@@ -53,6 +54,12 @@ pub view CargoForm(heap: Stockpile) {
       />
       "Collect at weekends"
     </label>
+    if viewing.lots.first_where(lot => lot.heap.cargo.id == @cargo.id) is some(shown)
+        and shown.heap.heaped < heap.heaped {
+      <p class="hint both-columns drawn-down">
+        "On {words.date(viewing.day)} it's down to {words.tons(shown.heap.heaped)}, and {words.metres(shown.heap.peak)} high."
+      </p>
+    }
     if heap.last_load() is some(tons) {
       <p class="hint both-columns last-load">
         "That rate won't empty it, so {words.tons(tons)} go on {words.date(@cargo.last_day())}, its last day."

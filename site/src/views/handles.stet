@@ -74,7 +74,10 @@ view Pieces() {
     </Grabbable>
   }
   <Markers/>
-  for lot in viewing.lots key lot.heap.cargo.id { <Tag heap={lot.heap}/> }
+  for lot in viewing.lots key lot.heap.cargo.id {
+    tipped = planner.survey.lots.first_where(other => other.heap.cargo.id == lot.heap.cargo.id)
+    <Tag heap={lot.heap} no_room={tipped?.heap.no_room else 0}/>
+  }
   for piece in @shown key piece.item {
     if piece.item == selection.item {
       <End piece={piece} grip={:start}/> <End piece={piece} grip={:end}/>
@@ -116,7 +119,7 @@ view End(piece: Piece, grip: Grip) {
 
 // A heap's name and tonnage. It can be dragged too, even when there's no room for any heap under
 // it.
-view Tag(heap: Stockpile) {
+view Tag(heap: Stockpile, no_room: Int) {
   cargo = heap.cargo
   title = "{words.shortened(cargo.title())} · {words.tons(heap.heaped)}"
 
@@ -132,8 +135,8 @@ view Tag(heap: Stockpile) {
         y={-32}
         tone={if selection.lot?.heap.cargo.id == cargo.id { :chosen } else { :usual }}
       />
-      if heap.no_room > 0 {
-        <Pill text="No room for {words.tons(heap.no_room)}" y={-54} tone={:bad}/>
+      if no_room > 0 {
+        <Pill text="No room for {words.tons(no_room)}" y={-54} tone={:bad}/>
       }
     </g>
   </g>

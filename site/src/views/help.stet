@@ -16,8 +16,11 @@ pub view Help(on.close) {
       "the chosen heap marks what stopped it."
     </p>
     <p>
-      "A neighbor never stops a heap, but you're warned if two come within the gap on the same day. "
-      "A heap counts at its full size from its ship's day to its last."
+      "A neighbor never stops a heap, but you're warned if two come within the gap on the same day."
+    </p>
+    <p>
+      "Lorries take a cargo's daily rate on each collection day, and all that's left on its last. A "
+      "heap counts at its morning stock all day, as if the crew had trimmed it evenly round its crest."
     </p>
     <p>
       "These are estimates for planning, on squares of one metre. They leave out a wall's own "

@@ -11,7 +11,7 @@ import ./words
 pub view Markers() {
   <g class="markers">
     if selection.lot is some(lot)
-        and lot.heap.cargo.is_within_stay(viewing.day)
+        and lot.heap.is_on_quay(viewing.day)
         and lot.heap.no_room > 0 {
       if lot.heap.position.pinch is some(pinch) {
         <g
@@ -56,11 +56,10 @@ pub view Pill(text: Str, y: Int, tone: Tone) {
 // These lie on the ground: the gap round each heap, and the outlines of other days' heaps.
 pub view GroundMarks() {
   for lot in planner.survey.lots key lot.heap.cargo.id {
-    toe = shapes.dots(lot.footprint.toe)
-    if lot.heap.cargo.is_within_stay(viewing.day) {
-      <path class="gap" d={toe} stroke-width={F64(planner.plan.gap_centimetres()) / 50.0}/>
+    if viewing.lots.first_where(shown => shown.heap.cargo.id == lot.heap.cargo.id) is some(shown) {
+      <path class="gap" d={shapes.dots(shown.footprint.toe)} stroke-width={F64(planner.plan.gap_centimetres()) / 50.0}/>
     } else {
-      <path class="absent {lot.heap.cargo.material.name}" d={toe}/>
+      <path class="absent {lot.heap.cargo.material.name}" d={shapes.dots(lot.footprint.toe)}/>
     }
   }
 }

@@ -47,13 +47,22 @@ h2 { min-height: 2.5em; line-height: 1.25; }
   overflow: hidden;
   border: 1px solid var(--cargo);
   border-radius: 4px;
-  background: color-mix(in srgb, var(--cargo) 42%, var(--card));
+  background: var(--card);
+  isolation: isolate;
   font-size: 0.8rem;
   white-space: nowrap;
 }
 
 .bar[aria-current="true"] { border-color: var(--foreground); }
 .bar :global(svg) { flex: none; margin-left: 0.45rem; }
+.bar .stock { position: absolute; inset: 0; z-index: -1; width: 100%; height: 100%; margin: 0; }
+
+/* The line shows the fall of a pale cargo too. */
+.stock path {
+  fill: color-mix(in srgb, var(--cargo) 42%, var(--card));
+  stroke: color-mix(in srgb, var(--cargo) 75%, var(--foreground));
+  vector-effect: non-scaling-stroke;
+}
 
 .too-close {
   position: absolute;

@@ -1,7 +1,7 @@
 // When each cargo is on the quay, and a slider that picks the day for the picture.
 import icons { Icon }
-import ../rules/cargo { Cargo }
 import ../rules/schedule { Period }
+import ../rules/stockpile { Stockpile }
 import ../state/planner
 import ../state/selection
 import ../state/viewing
@@ -39,8 +39,8 @@ pub view Timeline() {
           on.input={viewing.show_day(viewing.period.first + value)}
         />
       </div>
-      for i, cargo in planner.plan.cargoes {
-        <Stay cargo={cargo} too_close={planner.survey.days_too_close(i)}/>
+      for i, lot in planner.survey.lots key lot.heap.cargo.id {
+        <Stay heap={lot.heap} too_close={planner.survey.days_too_close(i)}/>
       }
       <div class="cursor" style.left="{offset(viewing.day)}%" style.width="{width(1)}%"></div>
     </div>
@@ -83,15 +83,18 @@ view DayButtons() {
   </div>
 }
 
-view Stay(cargo: Cargo, too_close: [Period]) {
+view Stay(heap: Stockpile, too_close: [Period]) {
+  (cargo, dates) = (heap.cargo, heap.dates())
+
   <div class="lane {cargo.material.name}">
     <button
       class="plain bar"
       aria-current={selection.lot?.heap.cargo.id == cargo.id}
       style.left="{offset(cargo.arrives)}%"
-      style.width="{width(cargo.stay)}%"
+      style.width="{width(dates.days())}%"
       on.click={selection.choose_cargo(cargo.id)}
     >
+      <Stock mornings={List.filled_by(dates.days(), i => heap.stock_on(dates.first + i))}/>
       <Icon name={icons.ship}/><strong>{cargo.title()}</strong>" {cargo.ship_title()}"
     </button>
     for i, days in too_close key i {
@@ -102,4 +105,13 @@ view Stay(cargo: Cargo, too_close: [Period]) {
       ></div>
     }
   </div>
+}
+
+// Fills each day of a bar as high as that morning's stock.
+view Stock(mornings: [Int]) {
+  most = max(1, mornings[0])
+
+  <svg class="stock" viewBox="0 0 {mornings.size} {most}" preserveAspectRatio="none" aria-hidden="true">
+    <path d="M0 {most}{mornings.map(tons => "V{most - tons}h1").join("")}V{most}"/>
+  </svg>
 }
