@@ -12,6 +12,10 @@ pub fn salt_cone(tons: Tons, rate: Tons) -> Cargo {
   Cargo { ..Cargo(1, :salt, march_1, Span(60, 40, 60, 40)), tons, rate, stay: 14 }
 }
 
+pub fn ore_cone(tons: Tons, x: Int, date: Int) -> Cargo {
+  Cargo { ..Cargo(2, :ore, march_1 + date - 1, Span(x, 40, x, 40)), tons }
+}
+
 // The plan has to begin on March 1.
 pub fn show_march(tab: BrowserTab, date: Int) { tab.type("Day", "{date - 1}") }
 

@@ -1,6 +1,7 @@
 import test_tabs { BrowserTab, css, wait }
 import ./helpers {
-  capacity, color_on_quay, drag, enter, open_plan_view, place, salt_cone, show_march, warnings,
+  capacity, color_on_quay, drag, enter, open_plan_view, ore_cone, place, salt_cone, show_march,
+  warnings,
 }
 import ./rules/plan { Plan }
 
@@ -105,4 +106,15 @@ test "a clear place isn't called so once a longer stay makes it too close" {
   expect tile(tab, "clear", 115, 43) == []
   wait(2s)
   expect tile(tab, "too_close", 115, 43) == ["14,302"]
+}
+
+test "the map's verdict goes by what's left of a neighbor on the day" {
+  (rate, verdict, count) = each((1500, "clear", 0), (0, "too_close", 1))
+  tab = open_plan_view(Plan { cargoes: [salt_cone(8000, rate), ore_cone(2000, 150, 6)] })
+  tab.click(css(".choice", text: "Iron ore"))
+  tab.click("Capacity map")
+  wait(2s)
+  expect tile(tab, verdict, 85, 43).size == 1
+  drag(tab, (85, 43), (85, 43))
+  expect place(tab) == "85 43 85 43" and warnings(tab).size == count
 }

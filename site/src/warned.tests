@@ -1,5 +1,9 @@
-import test_tabs { css }
-import ./helpers { day_shown, drag, enter, open_plan_view, to_clear, warnings }
+import test_tabs { BrowserTab, css }
+import ./helpers {
+  day_shown, drag, enter, open_plan_view, ore_cone, salt_cone, show_march, to_clear, warnings,
+}
+import ./rules/cargo { Cargo }
+import ./rules/plan { Plan }
 
 with test_tabs
 
@@ -68,4 +72,29 @@ test "ships are listed as they arrive, and the next is the first after the day t
   tab.type("Arrives", "2027-03-07")
   expect tab.texts(css(".arrivals strong")) == ["Nordic Stone", "Arklow Tern", "Cape Kestrel"]
   expect to_clear(tab)[2] == "Salt arrives that day too, so one of the heaps has to move."
+}
+
+fn reasons(tab: BrowserTab) -> List<Text> { tab.texts(css("#warnings .hint")) }
+
+// The ore's radius is 9.93 m, and the salt's 20.23, 18.53 and 16.45 m on March 2, 3 and 4. That
+// leaves 0.84, 2.54 and 4.62 m between them, and their marks take about 0.45 m of it.
+test "a gap warning has just the days when they're too close, and each day has its own distance" {
+  tab = open_plan_view(Plan { cargoes: [salt_cone(8000, 1500), ore_cone(2000, 91, 2)] })
+  expect warnings(tab) == ["Salt and Iron ore: touching"]
+  expect reasons(tab) == ["They're too close Mar 2 – Mar 3, and should be 3.0 m apart."]
+  for (date, marked) in [(1, ""), (2, "touching"), (3, "2.1 m apart"), (4, "")] {
+    show_march(tab, date)
+    expect tab.texts(css(".pill-bad")).join("") == marked
+  }
+
+  tab.click(css(".choice", text: "Iron ore"))
+  tab.type("Arrives", "2027-03-04")
+  expect warnings(tab) == []
+}
+
+// The ore has 1,000 t on March 3, with a radius of 7.88 m, which leaves 4.59 m.
+test "a warning ends sooner if the later heap is collected too" {
+  ore = Cargo { ..ore_cone(2000, 91, 2), rate: 1000 }
+  tab = open_plan_view(Plan { cargoes: [salt_cone(8000, 1500), ore] })
+  expect reasons(tab) == ["They're too close Mar 2, and should be 3.0 m apart."]
 }

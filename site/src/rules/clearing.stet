@@ -1,7 +1,8 @@
 // What has to leave the quay before each ship can unload.
 import ./cargo { Cargo }
 import ./footprint { approach, come_within }
-import ./survey { Clash, Lot, Survey, needs_warning }
+import ./nearness { needs_warning }
+import ./survey { Clash, Lot, Survey }
 
 part proofs/clearing
 

@@ -240,6 +240,13 @@ pub spec fn is_shortest(way: Approach, ours: [Mark], theirs: [Mark]) -> Bool {
   }
 }
 
+pub fn are_within(a: Footprint, b: Footprint, centimetres: Int) -> Bool {
+  require centimetres > 0
+  claim result == come_within(a.marks, b.marks, centimetres)
+
+  approach(a, b, centimetres) is not none
+}
+
 // Where two heaps are nearest, if they come within this distance.
 pub fn approach(a: Footprint, b: Footprint, centimetres: Int) -> Approach? {
   require centimetres > 0

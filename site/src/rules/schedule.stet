@@ -1,5 +1,4 @@
 // The days that a plan covers.
-import ./cargo { Cargo }
 
 // A run of days, with both ends included.
 pub data Period { first: Int, last: Int }
@@ -9,15 +8,6 @@ pub fn Period.days(self) -> Int { @last - @first + 1 }
 pub fn Period.nearest_to(self, day: Int) -> Int { day.clamp(@first, @last) }
 
 pub fn Period.has(self, day: Int) -> Bool { @first <= day <= @last }
-
-// The days that two cargoes share. If there are none, it ends before it begins.
-pub fn shared(a: Cargo, b: Cargo) -> Period {
-  claim every day: Int {
-    (result.first <= day <= result.last) == (a.is_within_stay(day) and b.is_within_stay(day))
-  }
-
-  Period { first: max(a.arrives, b.arrives), last: min(a.last_day(), b.last_day()) }
-}
 
 // From the first arrival to the day that the quay is empty again, and at least two weeks.
 pub fn whole(stays: [Period], today: Int) -> Period {

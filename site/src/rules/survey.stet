@@ -2,6 +2,7 @@
 import ./cargo { Cargo }
 import ./footprint { Approach, Footprint, Mark, apart_squared, approach, come_within, is_shortest }
 import ./geometry { Spot }
+import ./nearness { needs_warning }
 import ./plan { Plan }
 import ./schedule { Period }
 import ./stockpile { Stockpile }
@@ -20,6 +21,12 @@ pub fn Lot.new(yard: Yard, cargo: Cargo) -> Lot {
   Lot { footprint: Footprint(heap), heap }
 }
 
+pub spec fn Lot.marks_with(self, tons: Int) -> [Mark] {
+  require 0 <= tons <= @heap.heaped
+
+  Footprint(@heap.holding(tons)).marks
+}
+
 // The lot as it is when this many tons are left.
 pub fn holding(lot: Frozen<Lot>, tons: Int) -> Frozen<Lot> {
   require 0 <= tons <= lot.heap.heaped
@@ -29,29 +36,8 @@ pub fn holding(lot: Frozen<Lot>, tons: Int) -> Frozen<Lot> {
   Frozen.of(Lot { footprint: Footprint(heap), heap })
 }
 
-// The rule about the gap, in the words of the spec.
-pub spec fn needs_warning(a: Lot, b: Lot, gap: Int) -> Bool {
-  (any day: Int {
-    a.heap.cargo.is_within_stay(day) and b.heap.cargo.is_within_stay(day)
-  }) and come_within(a.footprint.marks, b.footprint.marks, gap)
-}
-
-// Where two lots come within the gap, if they're ever on the quay together.
-pub fn Lot.conflict_with(self, other: Lot, gap: Int) -> Approach? {
-  require gap > 0
-  claim (result is not none) == needs_warning(self, other, gap)
-  claim if result is some(way) { is_shortest(way, @footprint.marks, other.footprint.marks) }
-
-  both_here = max(@heap.cargo.arrives, other.heap.cargo.arrives)
-  if not (@heap.cargo.is_within_stay(both_here) and other.heap.cargo.is_within_stay(both_here)) {
-    return none
-  }
-
-  approach(@footprint, other.footprint, gap)
-}
-
 // Two lots that are too close, by their places in the survey's list.
-pub data Clash { first: Int, second: Int, approach: Approach }
+pub data Clash { first: Int, second: Int, days: Period, approach: Approach }
 
 pub type Survey {
   pub readonly plan: Plan,
@@ -129,8 +115,8 @@ fn clashes_among(lots: [Frozen<Lot>], gap: Int) -> List<Clash> {
         if needs_warning(lots[i], lots[second], gap) { is_listed(clashes, i, second) }
       }
 
-      if lots[first].conflict_with(lots[second], gap) is some(approach) {
-        clashes.push(Clash { first, second, approach })
+      if nearness.conflict(lots[first], lots[second], gap) is some(found) {
+        clashes.push(Clash { first, second, days: found.days, approach: found.approach })
       }
     }
   }
@@ -198,9 +184,16 @@ pub fn Survey.next_change(self, after: Int) -> Int? {
 // The days of each clash that the lot at this place in the list is in.
 pub fn Survey.days_too_close(self, index: Int) -> List<Period> {
   ours = @clashes.filter(clash => clash.first == index or clash.second == index)
-  ours.map(clash => @days_of(clash))
+  ours.map(clash => clash.days)
 }
 
-pub fn Survey.days_of(self, clash: Clash) -> Period {
-  schedule.shared(@plan.cargoes[clash.first], @plan.cargoes[clash.second])
+// Where a clash's heaps are nearest on one of its days. If that day's marks happen to keep the gap,
+// those of its last day stand in, since those heaps lie inside these.
+pub fn Survey.approach_on(self, day: Int, clash: Clash) -> Approach {
+  (a, b, gap) = (@lots[clash.first], @lots[clash.second], @plan.gap_centimetres())
+  is_unchanged = [a, b].all(lot => lot.heap.stock_on(day) == lot.heap.stock_on(clash.days.first))
+  if is_unchanged { return clash.approach }
+  nearness.approach_on(day, a, b, gap)
+    else nearness.approach_on(clash.days.last, a, b, gap)
+    else clash.approach
 }

@@ -2,9 +2,10 @@
 import ./cargo { Cargo }
 import ./geometry { Span, Spot, distance_squared }
 import ./layout
+import ./nearness { are_ever_too_close, needs_warning }
 import ./overloads { Overload, is_real }
 import ./plan { Plan }
-import ./survey { Lot, Survey, needs_warning }
+import ./survey { Lot, Survey }
 import ./warnings { Warning, is_true }
 import ./yard { Yard }
 
@@ -72,7 +73,7 @@ pub fn try_at(survey: Survey, cargo: Cargo, spot: Spot) -> Trial {
 
   (yard, middle) = (survey.plan.yard, cargo.crest.middle())
   crest = layout.moved(cargo.crest, :whole, spot.x - middle.x, spot.y - middle.y, yard)
-  lot = Lot(yard, Cargo { ..cargo, crest })
+  lot = Frozen.of(Lot(yard, Cargo { ..cargo, crest }))
   Trial { spot, crest, capacity: lot.heap.capacity, verdict: verdict_on(lot, survey) }
 }
 
@@ -96,14 +97,14 @@ pub proof fn the_map_is_right(
   it_lies_as_it_was_tried(before, after, index, Lot(before.plan.yard, moved))
 }
 
-fn verdict_on(lot: Lot, survey: Survey) -> Verdict {
+fn verdict_on(lot: Frozen<Lot>, survey: Survey) -> Verdict {
   claim (result == :too_small) == (lot.heap.no_room > 0)
   claim (result == :clear) == is_clear(lot, survey)
 
   if lot.heap.no_room > 0 { return :too_small }
   gap = survey.plan.gap_centimetres()
   others = survey.lots.filter(other => other.heap.cargo.id != lot.heap.cargo.id)
-  if others.any(other => lot.conflict_with(other, gap) is not none) { :too_close } else { :clear }
+  if others.any(other => are_ever_too_close(lot, other, gap)) { :too_close } else { :clear }
 }
 
 // Moves a cargo's heap to where it was tried.

@@ -23,8 +23,9 @@ pub view Markers() {
       }
     }
     for i, clash in planner.survey.clashes key i {
-      days = planner.survey.days_of(clash)
-      if days.first <= viewing.day <= days.last { <ClashMarker approach={clash.approach}/> }
+      if clash.days.has(viewing.day) {
+        <ClashMarker approach={planner.survey.approach_on(viewing.day, clash)}/>
+      }
     }
   </g>
 }

@@ -37,15 +37,17 @@ view Overloaded(overload: Overload) {
 }
 
 view TooClose(clash: Clash) {
-  (first, second) = (planner.plan.cargoes[clash.first], planner.plan.cargoes[clash.second])
-  days = planner.survey.days_of(clash)
+  (first, second) = (planner.survey.lots[clash.first].heap, planner.survey.lots[clash.second].heap)
+  days = clash.days
+  do_both_stay = first.is_on_quay(days.last + 1) and second.is_on_quay(days.last + 1)
+  state = if do_both_stay { "They're too close" } else { "Both are on the quay" }
 
   <Notice
-    title="{first.title()} and {second.title()}: {words.nearness(clash.approach)}"
-    cargo_id={second.id}
+    title="{first.cargo.title()} and {second.cargo.title()}: {words.nearness(clash.approach)}"
+    cargo_id={second.cargo.id}
     day={days.first}
   >
-    "Both are on the quay {words.dates(days.first, days.last)}, and should be {planner.plan.gap} m apart."
+    "{state} {words.dates(days.first, days.last)}, and should be {planner.plan.gap} m apart."
   </Notice>
 }
 
