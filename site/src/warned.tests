@@ -98,3 +98,13 @@ test "a warning ends sooner if the later heap is collected too" {
   tab = open_plan_view(Plan { cargoes: [salt_cone(8000, 1500), ore] })
   expect reasons(tab) == ["They're too close Mar 2, and should be 3.0 m apart."]
 }
+
+// On March 3 the salt's 3,000 t are 9.77 m high, and the ore is 3.60 m. A day later it's 8.54 m.
+test "the joint load goes by what's left when the second ship comes" {
+  tab = open_plan_view(Plan { cargoes: [salt_cone(5000, 1000), ore_cone(200, 60, 3)] })
+  expect reasons(tab)[0] == "From Mar 3 they put 20.8 t/m² on ground that bears 20.0 t/m²."
+  tab.click(css(".choice", text: "Iron ore"))
+  tab.type("Arrives", "2027-03-04")
+  expect warnings(tab) == ["Salt and Iron ore: touching"]
+  expect reasons(tab) == ["Both are on the quay Mar 4 – Mar 5, and should be 3.0 m apart."]
+}

@@ -1,4 +1,5 @@
 // No heap overloads the ground by itself, but heaps that run into each other can.
+import ./cargo { Cargo }
 import ./footprint { apart_squared }
 import ./geometry { Spot }
 import ./limits { bears }
@@ -19,10 +20,12 @@ data Stack { cargo_ids: List<Int> = [], load: Int = 0, since: Int = 0 }
 
 // The lots that lie on a square on that day.
 spec fn lying_on(lots: [Frozen<Lot>], day: Int, spot: Spot) -> [Frozen<Lot>] {
-  lots.filter(lot => lot.heap.cargo.is_within_stay(day) and lot.heap.covers(spot))
+  lots.filter(lot => lot.heap.lies_on(day, spot))
 }
 
-spec fn load_of(lots: [Frozen<Lot>], spot: Spot) -> Int { lots.sum(lot => lot.heap.load_on(spot)) }
+spec fn load_of(lots: [Frozen<Lot>], day: Int, spot: Spot) -> Int {
+  lots.sum(lot => lot.heap.load_that_day(day, spot))
+}
 
 spec fn ids_of(lots: [Frozen<Lot>]) -> [Int] { lots.map(lot => lot.heap.cargo.id) }
 
@@ -30,7 +33,7 @@ spec fn ids_of(lots: [Frozen<Lot>]) -> [Int] { lots.map(lot => lot.heap.cargo.id
 pub spec fn is_real(overload: Overload, lots: [Frozen<Lot>], yard: Yard) -> Bool {
   there = lying_on(lots, overload.day, overload.spot)
   overload.cargo_ids == ids_of(there)
-    and overload.load == load_of(there, overload.spot)
+    and overload.load == load_of(there, overload.day, overload.spot)
     and (any lot in there { lot.heap.cargo.arrives == overload.day })
     and bears(yard, overload.spot, overload.bearing)
     and not bears(yard, overload.spot, overload.bearing + 1)
@@ -47,7 +50,7 @@ pub spec fn warn_of(
   spot: Spot,
 ) -> Bool {
   there = lying_on(lots, day, spot)
-  bears(yard, spot, load_of(there, spot)) or any overload in overloads {
+  bears(yard, spot, load_of(there, day, spot)) or any overload in overloads {
     overload.day <= day and every lot in there { overload.cargo_ids.has(lot.heap.cargo.id) }
   }
 }
@@ -83,10 +86,10 @@ pub proof fn needs_two_that_clash(survey: Survey, overload: Overload, index: Int
 
   (lots, day, spot) = (survey.lots, overload.day, overload.spot)
   prove every lot in lots { lot.heap.position.yard == survey.plan.yard }
-  one_heap_is_borne(lying_on(lots, day, spot), survey.plan.yard, spot)
-  prove lies_on(lots[index], day, spot)
+  one_heap_is_borne(lying_on(lots, day, spot), survey.plan.yard, day, spot)
+  prove lots[index].heap.lies_on(day, spot)
   prove every i, other in lots {
-    if i != index and lies_on(other, day, spot) {
+    if i != index and other.heap.lies_on(day, spot) {
       any clash in survey.clashes { clash.first == index or clash.second == index }
     }
   } by {
@@ -116,11 +119,7 @@ fn beginning_on(day: Int, lots: [Frozen<Lot>], yard: Yard) -> List<Overload> {
   claim every overload in result { is_real(overload, lots, yard) }
   claim has_all_from(result, day, lots, yard)
 
-  all = stacks(lots.filter(lot => lot.heap.cargo.is_within_stay(day)))
-  prove every spot: Spot { is_stack_of(all.get(spot), lying_on(lots, day, spot), spot) } by {
-    filters_twice(lots, day, spot)
-  }
-
+  all = stacks(lots, day)
   var found = List<Overload>()
   for spot, stack in all {
     invariant every overload in found { is_real(overload, lots, yard) }
@@ -157,10 +156,10 @@ fn worst_of(overloads: [Overload]) -> List<Overload> {
   worst
 }
 
-// The load of these lots on each square that they cover, where 1 is all that the ground bears.
-pub fn strains(yard: Yard, lots: [Frozen<Lot>]) -> Map<Spot, F64> {
+// The day's load on each square that's covered, where 1 is all that the ground bears.
+pub fn strains(yard: Yard, lots: [Frozen<Lot>], day: Int) -> Map<Spot, F64> {
   var found = Map<Spot, F64>()
-  for spot, stack in stacks(lots) { found[spot] = F64(stack.load) / F64(yard.bearing(spot)) }
+  for spot, stack in stacks(lots, day) { found[spot] = F64(stack.load) / F64(yard.bearing(spot)) }
   found
 }
 
@@ -188,17 +187,19 @@ fn touching_lots(survey: Survey) -> List<Frozen<Lot>> {
   lots
 }
 
-fn stacks(lots: [Frozen<Lot>]) -> Map<Spot, Stack> {
-  claim every spot: Spot { is_stack_of(result.get(spot), covering(lots, spot), spot) }
+fn stacks(lots: [Frozen<Lot>], day: Int) -> Map<Spot, Stack> {
+  claim every spot: Spot {
+    is_stack_of(result.get(spot), lying_on(lots, day, spot), day, spot)
+  }
 
   var found = Map<Spot, Stack>()
   for at, lot in lots {
     spec before = found
-    pile_on(edit found, lot.heap)
+    if lot.heap.stock_on(day) > 0 { pile_on(edit found, lot.heap.on(day)) }
     prove every spot: Spot {
-      is_stack_of(found.get(spot), covering(lots[..at + 1], spot), spot)
+      is_stack_of(found.get(spot), lying_on(lots[..at + 1], day, spot), day, spot)
     } by {
-      one_more_lot(before.get(spot), found.get(spot), lots, at, spot)
+      one_more_lot(before.get(spot), found.get(spot), lots, at, day, spot)
     }
   }
 
@@ -208,7 +209,7 @@ fn stacks(lots: [Frozen<Lot>]) -> Map<Spot, Stack> {
 fn pile_on(edit found: Map<Spot, Stack>, heap: Stockpile) {
   claim every spot: Spot {
     if heap.covers(spot) {
-      is_piled(found.get(spot), (old found).get(spot), heap, spot)
+      is_piled(found.get(spot), (old found).get(spot), heap.cargo, heap.load_on(spot))
     } else {
       found.get(spot) == (old found).get(spot)
     }
@@ -217,7 +218,12 @@ fn pile_on(edit found: Map<Spot, Stack>, heap: Stockpile) {
   columns = heap.columns()
   for at, column in columns {
     invariant every done in columns[..at] {
-      is_piled(found.get(done.spot), (old found).get(done.spot), heap, done.spot)
+      is_piled(
+        found.get(done.spot),
+        (old found).get(done.spot),
+        heap.cargo,
+        heap.load_on(done.spot),
+      )
     }
 
     invariant every spot: Spot {

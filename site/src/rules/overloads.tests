@@ -52,13 +52,17 @@ type Place = Int where 44 <= it <= 56
 type Offset = Int where 0 <= it <= 5
 type Short = Int where 1 <= it <= 4
 type Few = Int where 20 <= it <= 200
-type Visits = List<(Place, Place, Few, Offset, Short)> where it.size <= 5
+type Rate = Int where 0 <= it <= 60
+type Visits = List<(Place, Place, Few, Offset, Short, Rate?)> where it.size <= 5
 
 // The load is worked out from each cone's peak and the distance to it, on every day.
 test "cones overload the ground just where their depths add up to too much" (visits: Visits) {
   cargoes = List.filled_by(visits.size, id => {
-    (x, y, tons, offset, stay) = visits[id]
-    cone(x, y, tons: tons, id: id, arrives: monday + offset, stay: stay)
+    (x, y, tons, offset, stay, rate) = visits[id]
+    Cargo {
+      ..cone(x, y, tons: tons, id: id, arrives: monday + offset, stay: stay),
+      rate: rate else 0,
+    }
   })
 
   yard = Yard {
@@ -70,10 +74,16 @@ test "cones overload the ground just where their depths add up to too much" (vis
   found = find(survey)
   var most = 0
   for day in monday..monday + 10 {
+    peaks = survey.lots.map(lot => {
+      cargo = lot.heap.cargo
+      left = max(0, lot.heap.heaped - cargo.rate * max(0, day - cargo.arrives))
+      Stockpile(yard, Cargo { ..cargo, tons: left }).peak
+    })
+
     for i in 0..25 * 25 {
       (x, y) = (38 + i % 25, 38 + i / 25)
       depths = survey.lots.map(lot => {
-        (cargo, peak) = (lot.heap.cargo, lot.heap.peak)
+        (cargo, peak) = (lot.heap.cargo, peaks[lot.heap.cargo.id])
         metres = F64(x - cargo.crest.from.x).hypot(F64(y - cargo.crest.from.y))
         if cargo.is_within_stay(day) {
           max(0, peak - (1000.0 * metres).round().to_int_clamped())

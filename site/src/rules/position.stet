@@ -422,6 +422,16 @@ pub fn Position.capacity(self) -> Int {
   @centigrams(@highest_peak) / centigrams_per_ton
 }
 
+// The lowest peak, up to this one, at which the heap weighs that much.
+pub spec fn Position.least_peak(self, tons: Int, high: Int) -> Int {
+  require high >= 0
+  claim 0 <= result <= high
+  claim result == high or @weighs(result, tons)
+  claim result == 0 or not @weighs(result - 1, tons)
+
+  if high > 0 and @weighs(high - 1, tons) { @least_peak(tons, high - 1) } else { high }
+}
+
 // The peak at which the heap comes to weigh this much.
 pub fn Position.peak_for(self, tons: Int) -> Int {
   require 0 <= tons <= @capacity()

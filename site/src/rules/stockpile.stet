@@ -159,6 +159,31 @@ pub spec fn Stockpile.load_on(self, spot: Spot) -> Int {
   max(0, @peak - square.drop) * @cargo.density
 }
 
+pub spec fn Stockpile.peak_on(self, day: Int) -> Int {
+  claim 0 <= result <= @peak
+
+  @position.least_peak(@stock_on(day), @peak)
+}
+
+pub spec fn Stockpile.lies_on(self, day: Int, spot: Spot) -> Bool {
+  any square in @position.squares { square.spot == spot and square.drop < @peak_on(day) }
+}
+
+pub spec fn Stockpile.load_that_day(self, day: Int, spot: Spot) -> Int {
+  claim 0 <= result <= @load_on(spot)
+
+  square = @position.squares.first_where(square => square.spot == spot) else return 0
+  max(0, @peak_on(day) - square.drop) * @cargo.density
+}
+
+// The heap that the morning's stock makes.
+pub fn Stockpile.on(self, day: Int) -> Stockpile {
+  claim result.peak == @peak_on(day) and identical(result.position, @position)
+  claim result.cargo == @cargo.uncollected(@stock_on(day))
+
+  @holding(@stock_on(day))
+}
+
 // The squares that the heap covers.
 pub fn Stockpile.columns(self) -> List<Column> {
   claim every column in result {

@@ -39,7 +39,7 @@ pub view Heaps() {
 
 fn painted(peaks: Map<Int, Int>) -> Frame {
   strains = if viewing.lens == :load {
-    some(overloads.strains(planner.plan.yard, viewing.lots))
+    some(overloads.strains(planner.plan.yard, planner.survey.lots, viewing.day))
   } else {
     none
   }

@@ -1,48 +1,47 @@
 // Why it's enough to stack the lots that touch, on the days that they arrive.
 part of overloads
 
-spec fn covering(lots: [Frozen<Lot>], spot: Spot) -> [Frozen<Lot>] {
-  lots.filter(lot => lot.heap.covers(spot))
-}
-
-spec fn is_stack_of(stack: Stack?, there: [Frozen<Lot>], spot: Spot) -> Bool {
+spec fn is_stack_of(stack: Stack?, there: [Frozen<Lot>], day: Int, spot: Spot) -> Bool {
   found = stack else return there.is_empty()
   found.cargo_ids == ids_of(there)
-    and found.load == load_of(there, spot)
+    and found.load == load_of(there, day, spot)
     and (every lot in there { lot.heap.cargo.arrives <= found.since })
     and (any lot in there { lot.heap.cargo.arrives == found.since })
 }
 
-spec fn is_piled(after: Stack?, before: Stack?, heap: Stockpile, spot: Spot) -> Bool {
+spec fn is_piled(after: Stack?, before: Stack?, cargo: Cargo, load: Int) -> Bool {
   under = before else Stack {}
   after is some(stack)
-    and stack.cargo_ids == under.cargo_ids + [heap.cargo.id]
-    and stack.load == under.load + heap.load_on(spot)
-    and stack.since == max(under.since, heap.cargo.arrives)
+    and stack.cargo_ids == under.cargo_ids + [cargo.id]
+    and stack.load == under.load + load
+    and stack.since == max(under.since, cargo.arrives)
 }
 
-proof fn one_more_lot(before: Stack?, after: Stack?, lots: [Frozen<Lot>], at: Int, spot: Spot) {
-  require 0 <= at < lots.size, is_stack_of(before, covering(lots[..at], spot), spot)
-  require if lots[at].heap.covers(spot) {
-    is_piled(after, before, lots[at].heap, spot)
+proof fn one_more_lot(
+  before: Stack?,
+  after: Stack?,
+  lots: [Frozen<Lot>],
+  at: Int,
+  day: Int,
+  spot: Spot,
+) {
+  require 0 <= at < lots.size, is_stack_of(before, lying_on(lots[..at], day, spot), day, spot)
+  require if lots[at].heap.lies_on(day, spot) {
+    is_piled(after, before, lots[at].heap.cargo, lots[at].heap.load_that_day(day, spot))
   } else {
     after == before
   }
 
-  claim is_stack_of(after, covering(lots[..at + 1], spot), spot)
+  claim is_stack_of(after, lying_on(lots[..at + 1], day, spot), day, spot)
 
-  if lots[at].heap.covers(spot) {
-    prove identical(covering(lots[..at + 1], spot), covering(lots[..at], spot) + [lots[at]])
+  if lots[at].heap.lies_on(day, spot) {
+    prove identical(
+      lying_on(lots[..at + 1], day, spot),
+      lying_on(lots[..at], day, spot) + [lots[at]],
+    )
   } else {
-    prove identical(covering(lots[..at + 1], spot), covering(lots[..at], spot))
+    prove identical(lying_on(lots[..at + 1], day, spot), lying_on(lots[..at], day, spot))
   }
-}
-
-proof fn filters_twice(lots: [Frozen<Lot>], day: Int, spot: Spot) {
-  claim identical(
-    covering(lots.filter(lot => lot.heap.cargo.is_within_stay(day)), spot),
-    lying_on(lots, day, spot),
-  )
 }
 
 // If a heap comes to the square that day and overloads it, that's in the list.
@@ -55,7 +54,7 @@ spec fn has_any_from(
 ) -> Bool {
   there = lying_on(lots, day, spot)
   if (any lot in there { lot.heap.cargo.arrives == day })
-      and not bears(yard, spot, load_of(there, spot)) {
+      and not bears(yard, spot, load_of(there, day, spot)) {
     any overload in found { overload.day == day and overload.spot == spot }
   }
 }
@@ -90,10 +89,6 @@ spec fn has_all_on(crowded: [Frozen<Lot>], lots: [Frozen<Lot>], day: Int, spot: 
   identical(found, there) or (found.is_empty() and there.size == 1)
 }
 
-spec fn lies_on(lot: Lot, day: Int, spot: Spot) -> Bool {
-  lot.heap.cargo.is_within_stay(day) and lot.heap.covers(spot)
-}
-
 proof fn overlapping_lots_are_kept(survey: Survey, kept: [Bool]) {
   require kept.size == survey.lots.size
   require every clash in survey.clashes {
@@ -111,7 +106,7 @@ proof fn overlapping_lots_are_kept(survey: Survey, kept: [Bool]) {
   } by {
     prove every j in 0..survey.lots.size {
       every i in 0..j {
-        if lies_on(survey.lots[i], day, spot) and lies_on(survey.lots[j], day, spot) {
+        if survey.lots[i].heap.lies_on(day, spot) and survey.lots[j].heap.lies_on(day, spot) {
           kept[i] and kept[j]
         }
       }
@@ -128,7 +123,7 @@ spec fn pairs_are_kept(lots: [Frozen<Lot>], kept: [Bool], day: Int, spot: Spot) 
 
   every j in 0..lots.size {
     every i in 0..j {
-      if lies_on(lots[i], day, spot) and lies_on(lots[j], day, spot) { kept[i] and kept[j] }
+      if lots[i].heap.lies_on(day, spot) and lots[j].heap.lies_on(day, spot) { kept[i] and kept[j] }
     }
   }
 }
@@ -136,11 +131,11 @@ spec fn pairs_are_kept(lots: [Frozen<Lot>], kept: [Bool], day: Int, spot: Spot) 
 proof fn only_a_lone_lot_is_left_out(lots: [Frozen<Lot>], kept: [Bool], day: Int, spot: Spot) {
   require kept.size == lots.size, pairs_are_kept(lots, kept, day, spot)
   claim has_all_on(chosen(lots, kept), lots, day, spot)
-  claim if every i in 0..lots.size { kept[i] or not lies_on(lots[i], day, spot) } {
+  claim if every i in 0..lots.size { kept[i] or not lots[i].heap.lies_on(day, spot) } {
     identical(lying_on(chosen(lots, kept), day, spot), lying_on(lots, day, spot))
   }
 
-  claim if every i in 0..lots.size { not lies_on(lots[i], day, spot) } {
+  claim if every i in 0..lots.size { not lots[i].heap.lies_on(day, spot) } {
     lying_on(lots, day, spot).is_empty()
   }
 
@@ -150,7 +145,7 @@ proof fn only_a_lone_lot_is_left_out(lots: [Frozen<Lot>], kept: [Bool], day: Int
   prove identical(
     lying_on(lots, day, spot),
     lying_on(lots[..last], day, spot)
-      + if lies_on(lots[last], day, spot) { [lots[last]] } else { [] },
+      + if lots[last].heap.lies_on(day, spot) { [lots[last]] } else { [] },
   )
 }
 
@@ -174,14 +169,14 @@ proof fn none_is_missed(
   claim warn_of(worst, lots, yard, day, spot)
 
   there = lying_on(lots, day, spot)
-  if bears(yard, spot, load_of(there, spot)) { return }
+  if bears(yard, spot, load_of(there, day, spot)) { return }
 
   // They were all there on the day that the last of them came, so the load was no less.
   since = last_arrival(there)
-  prove every lot in there { lies_on(lot, day, spot) }
+  prove every lot in there { lot.heap.lies_on(day, spot) }
   earlier = lying_on(lots, since, spot)
   prove every lot in lots {
-    if lies_on(lot, day, spot) { lies_on(lot, since, spot) }
+    if lot.heap.lies_on(day, spot) { lot.heap.lies_on(since, spot) }
   }
 
   more_lots_weigh_more(lots, day, since, spot)
@@ -189,8 +184,8 @@ proof fn none_is_missed(
     any same in earlier { identical(same, lot) }
   }
 
-  prove not bears(yard, spot, load_of(earlier, spot))
-  one_heap_is_borne(earlier, yard, spot)
+  prove not bears(yard, spot, load_of(earlier, since, spot))
+  one_heap_is_borne(earlier, yard, since, spot)
   prove has_all_on(crowded, lots, since, spot)
   prove identical(lying_on(crowded, since, spot), earlier)
   prove any lot in earlier { lot.heap.cargo.arrives == since }
@@ -217,17 +212,18 @@ spec fn last_arrival(lots: [Frozen<Lot>]) -> Int {
 
 proof fn more_lots_weigh_more(lots: [Frozen<Lot>], day: Int, since: Int, spot: Spot) {
   require every lot in lots {
-    if lies_on(lot, day, spot) { lies_on(lot, since, spot) }
+    if lot.heap.lies_on(day, spot) { lot.heap.lies_on(since, spot) }
   }
 
-  claim load_of(lying_on(lots, day, spot), spot) <= load_of(lying_on(lots, since, spot), spot)
+  claim load_of(lying_on(lots, day, spot), day, spot)
+    <= load_of(lying_on(lots, since, spot), since, spot)
 
   if lots.size > 0 {
     more_lots_weigh_more(lots[..lots.size - 1], day, since, spot)
   }
 }
 
-proof fn one_heap_is_borne(there: [Frozen<Lot>], yard: Yard, spot: Spot) {
+proof fn one_heap_is_borne(there: [Frozen<Lot>], yard: Yard, day: Int, spot: Spot) {
   require every lot in there { lot.heap.position.yard == yard }
-  claim there.size > 1 or bears(yard, spot, load_of(there, spot))
+  claim there.size > 1 or bears(yard, spot, load_of(there, day, spot))
 }
