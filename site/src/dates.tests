@@ -24,7 +24,7 @@ test "a ship that's due next year is shown with its year" {
   tab = open_salt_and_ore("2027-03-01", "2028-03-03")
   expect (row(tab, 0)[1], row(tab, 1)[1]) == ("Mar 1 – Mar 7", "Mar 3, 2028 – Mar 9, 2028")
   expect to_clear(tab)[1]
-    == "Salt, 3,000 t, must clear by Mar 2, 2028. It goes with 361 days to spare."
+    == "Salt: all 3,000 t must go by Mar 2, 2028. It goes with 361 days to spare."
   tab.type("Arrives", "2027-12-28")
   expect row(tab, 0)[1] == "Dec 28 – Jan 3, 2028"
 }

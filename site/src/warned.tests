@@ -1,4 +1,4 @@
-import test_tabs { BrowserTab, css }
+import test_tabs { BrowserTab, css, role }
 import ./helpers {
   day_shown, drag, enter, open_plan_view, ore_cone, salt_cone, show_march, to_clear, warnings,
 }
@@ -51,18 +51,61 @@ test "ore that's dragged onto the salt touches it, and overloads the quay" {
     == "From Mar 7 they put 39.6 t/m² on ground that bears 25.0 t/m²."
 }
 
-test "the salt must clear before the ore's ship, and a button has it do so" {
+// To keep 3 m from the ore, the salt's toe has to come in by 1.46 m, which takes 1,931 t. A metre
+// more would take 3,119 t.
+test "some of the salt must go before the ore's ship, and a button clears it all" {
   tab = open_plan_view()
   expect to_clear(tab) == [
     "Nothing is in its way.",
     "Nothing is in its way.",
-    "Salt, 11,000 t, must clear by Mar 6. It stays 2 days too long, and would have to leave at 1,834 t a day from Mar 1.",
+    "Salt: 2,434 t must go by Mar 6. It's 2 days late, and 406 t a day would do.",
   ]
   tab.click("Clear Salt by Mar 6")
-  expect to_clear(tab)[2] == "Salt, 11,000 t, must clear by Mar 6. It goes just in time."
+  expect to_clear(tab)[2] == "Salt: 2,434 t must go by Mar 6. It goes just in time."
   expect warnings(tab) == ["Gravel: no room for 947 t"]
   enter(tab, "Days on the quay", "5")
-  expect to_clear(tab)[2] == "Salt, 11,000 t, must clear by Mar 6. It goes with 1 day to spare."
+  expect to_clear(tab)[2] == "Salt: 2,434 t must go by Mar 6. It goes with 1 day to spare."
+}
+
+test "a button sets the rate, which is enough and no more, and one Undo takes it back" {
+  tab = open_plan_view()
+  tab.click("Collect Salt at 406 t a day")
+  expect warnings(tab) == ["Gravel: no room for 947 t"]
+  expect to_clear(tab)[2] == "Salt: 2,434 t must go by Mar 6. It goes just in time."
+  tab.click("Undo")
+  expect tab.value(role(:field, "Collected a day")) == "0" and tab.is_disabled("Undo")
+  enter(tab, "Collected a day", "405")
+  expect warnings(tab) == ["Salt and Iron ore: 2.9 m apart", "Gravel: no room for 947 t"]
+  expect to_clear(tab)[2]
+    == "Salt: 2,434 t must go by Mar 6. It's 1 day late, and 406 t a day would do."
+}
+
+test "the rate allows for weekends and the wait, and there's none without a collection day" {
+  tab = open_plan_view()
+  tab.click("Collect at weekends")
+  expect tab.texts(css(".arrivals button"))
+    == ["Collect Salt at 487 t a day", "Clear Salt by Mar 6"]
+  enter(tab, "Days before collection", "5")
+  expect to_clear(tab)[2]
+    == "Salt: 2,434 t must go by Mar 6. It's 2 days late, and no collection day comes before this ship."
+  expect tab.texts(css(".arrivals button")) == ["Clear Salt by Mar 6"]
+}
+
+// The real heaps are 3 m apart once 3,364 t have gone, and 4 m once 4,092 t have.
+test "the days are counted to the first morning on which enough has gone" {
+  (date, timing) = each(
+    (2, "It's 2 days late, and 3,667 t a day would do."),
+    (4, "It goes just in time."),
+    (6, "It goes with 2 days to spare."),
+  )
+  tab = open_plan_view(Plan { cargoes: [salt_cone(8000, 1500), ore_cone(2000, 91, date)] })
+  expect to_clear(tab)[1] == "Salt: 3,667 t must go by Mar {date - 1}. {timing}"
+}
+
+test "all of a heap must go before a ship that tips on the same spot" {
+  tab = open_plan_view(Plan { cargoes: [salt_cone(5000, 1000), ore_cone(200, 60, 4)] })
+  expect to_clear(tab)[1]
+    == "Salt: all 5,000 t must go by Mar 3. It's 2 days late, and 1,667 t a day would do."
 }
 
 test "ships are listed as they arrive, and the next is the first after the day that's shown" {

@@ -1,17 +1,23 @@
 // What has to leave the quay before each ship can unload.
-import ./cargo { Cargo }
-import ./footprint { approach, come_within }
-import ./nearness { needs_warning }
+import ./cargo { Cargo, Tons }
+import ./footprint { are_within, come_within }
+import ./nearness { most_to_leave, needs_warning }
 import ./survey { Clash, Lot, Survey }
 
 part proofs/clearing
 
 pub data Arrival { cargo: Cargo, in_the_way: List<Blocker> }
 
-// A heap that's within the gap of where an arriving cargo will lie.
-pub data Blocker { cargo: Cargo, tons: Int, timing: Timing }
+// A heap that, at its full size, is within the gap of where an arriving cargo will lie.
+pub type Blocker { pub readonly lot: Frozen<Lot>, pub readonly arriving: Frozen<Lot>, gap: Int }
+  claim @gap > 0 and must_clear(@lot, @arriving, @gap)
 
-pub type Timing = in_time(days_spare: Int) | late(days: Int, tons_a_day: Int) | same_day
+// The least tons that must have gone before the ship, and when they will have. A late heap has no
+// rate if no collection day comes before the ship.
+pub type Demand =
+  | in_time(tons: Int, days_spare: Int)
+  | late(tons: Int, days: Int, rate: Tons?)
+  | same_day
 
 // The rule: another cargo that has come by then, and lies within the gap of where this one will.
 spec fn must_clear(lot: Lot, arriving: Lot, gap: Int) -> Bool {
@@ -20,23 +26,25 @@ spec fn must_clear(lot: Lot, arriving: Lot, gap: Int) -> Bool {
     and come_within(lot.footprint.marks, arriving.footprint.marks, gap)
 }
 
-spec fn describes(blocker: Blocker, lot: Lot, needed_on: Int) -> Bool {
-  blocker.cargo == lot.heap.cargo
-    and blocker.tons == lot.heap.heaped
-    and is_true_of(blocker.timing, blocker.cargo, blocker.tons, needed_on)
+spec fn describes(blocker: Blocker, lot: Frozen<Lot>, arriving: Frozen<Lot>, gap: Int) -> Bool {
+  identical(blocker.lot, lot) and identical(blocker.arriving, arriving) and blocker.gap == gap
 }
 
 // Every heap that must clear is listed, and no other.
-spec fn are_blockers_of(listed: [Blocker], arriving: Lot, lots: [Frozen<Lot>], gap: Int) -> Bool {
-  day = arriving.heap.cargo.arrives
+spec fn are_blockers_of(
+  listed: [Blocker],
+  arriving: Frozen<Lot>,
+  lots: [Frozen<Lot>],
+  gap: Int,
+) -> Bool {
   (every lot in lots {
     if must_clear(lot, arriving, gap) {
-      any blocker in listed { describes(blocker, lot, day) }
+      any blocker in listed { describes(blocker, lot, arriving, gap) }
     }
   })
     and every blocker in listed {
       any lot in lots {
-        must_clear(lot, arriving, gap) and describes(blocker, lot, day)
+        must_clear(lot, arriving, gap) and describes(blocker, lot, arriving, gap)
       }
     }
 }
@@ -52,7 +60,7 @@ pub fn arrivals(survey: Survey) -> List<Arrival> {
     }
   }
 
-  // No ship is told that its ground will be clear, if there's a warning that it won't be.
+  // Each pair that has a warning is listed, with the heaps that the warning is about.
   claim every clash in survey.clashes { holds_up_a_ship(clash, survey.plan.cargoes, result) }
 
   gap = survey.plan.gap_centimetres()
@@ -87,52 +95,59 @@ spec fn holds_up_a_ship(clash: Clash, cargoes: [Cargo], ships: [Arrival]) -> Boo
 spec fn is_held_up(ships: [Arrival], cargo: Cargo, by: Cargo) -> Bool {
   any ship in ships {
     ship.cargo == cargo and any blocker in ship.in_the_way {
-      blocker.cargo == by and blocker.timing is not :in_time(_)
+      blocker.lot.heap.cargo == by and needs_warning(blocker.lot, blocker.arriving, blocker.gap)
     }
   }
 }
 
-fn blockers(arriving: Lot, lots: [Frozen<Lot>], gap: Int) -> List<Blocker> {
+fn blockers(arriving: Frozen<Lot>, lots: [Frozen<Lot>], gap: Int) -> List<Blocker> {
   require gap > 0
   claim are_blockers_of(result, arriving, lots, gap)
 
-  lots.filter(lot => is_in_the_way(lot, arriving, gap)).map(lot => {
-    (cargo, tons) = (lot.heap.cargo, lot.heap.heaped)
-    Blocker { cargo, tons, timing: timing(cargo, tons, arriving.heap.cargo.arrives) }
+  lots.filter_map(lot => {
+    if is_in_the_way(lot, arriving, gap) { some(Blocker { lot, arriving, gap }) } else { none }
   })
 }
 
 fn is_in_the_way(lot: Lot, arriving: Lot, gap: Int) -> Bool {
   lot.heap.cargo.id != arriving.heap.cargo.id
     and lot.heap.cargo.arrives <= arriving.heap.cargo.arrives
-    and approach(lot.footprint, arriving.footprint, gap) is not none
+    and are_within(lot.footprint, arriving.footprint, gap)
 }
 
-// The days are counted to the first on which the heap has gone. A late heap's rate is the least
-// that would clear it in time.
-spec fn is_true_of(timing: Timing, cargo: Cargo, tons: Int, needed_on: Int) -> Bool {
-  (gone_on, days_to_clear) = (cargo.arrives + cargo.stay, needed_on - cargo.arrives)
-  match timing {
-    :same_day => days_to_clear == 0
-    :in_time(days_spare) => days_spare >= 0 and gone_on + days_spare == needed_on
-    :late(days, tons_a_day) => days > 0
-      and gone_on - days == needed_on
-      and days_to_clear > 0
-      and (tons_a_day - 1) * days_to_clear < tons <= tons_a_day * days_to_clear
+// The tons are all but the most that may be left, and they've first gone by the morning of that
+// day.
+spec fn Blocker.is_cleared(self, tons: Int, gone_on: Int) -> Bool {
+  heap = @lot.heap
+  tons == heap.heaped - most_to_leave(@lot, @arriving, @gap)
+    and heap.collected_before(gone_on - 1) < tons <= heap.collected_before(gone_on)
+}
+
+// This takes a search, so it's left until it's wanted.
+pub fn Blocker.demand(self) -> Demand {
+  spec needed_on = @arriving.heap.cargo.arrives
+  spec days_to_collect = @lot.heap.cargo.collection_days_before(needed_on)
+  claim (result is :same_day) == (@lot.heap.cargo.arrives == needed_on)
+  claim if result is :in_time(tons, days_spare) {
+    days_spare >= 0 and @is_cleared(tons, needed_on - days_spare)
   }
-}
 
-// Whether a heap is gone when a ship needs its ground.
-fn timing(cargo: Cargo, tons: Int, needed_on: Int) -> Timing {
-  require cargo.arrives <= needed_on
-  claim is_true_of(result, cargo, tons, needed_on)
-  claim (result is :in_time(_)) == not cargo.is_within_stay(needed_on)
+  claim if result is :late(tons, days, rate) {
+    days > 0 and @is_cleared(tons, needed_on + days) and match rate {
+      some(least) => (least - 1) * days_to_collect < tons <= least * days_to_collect
+      none => days_to_collect == 0
+    }
+  }
 
-  // Taking a late heap away at the rate that's given would clear it in time.
-  claim if result is :late(_, tons_a_day) { tons_a_day * (needed_on - cargo.arrives) >= tons }
+  // No ship is told that its ground will be clear if there's a warning that it won't be, or that a
+  // heap is late if there's none.
+  claim (result is :in_time(_, _)) == not needs_warning(@lot, @arriving, @gap)
 
-  if cargo.arrives == needed_on { return :same_day }
-  days_late = cargo.last_day() - (needed_on - 1)
-  if days_late <= 0 { return :in_time(-days_late) }
-  :late(days_late, tons.ceil_div(needed_on - cargo.arrives))
+  (heap, day) = (@lot.heap, @arriving.heap.cargo.arrives)
+  if heap.cargo.arrives == day { return :same_day }
+  most = most_to_leave(@lot, @arriving, @gap)
+  (tons, gone_on) = (heap.heaped - most, heap.first_morning_with(most))
+  if gone_on <= day { return :in_time(tons, day - gone_on) }
+  days = heap.cargo.collection_days_before(day)
+  :late(tons, gone_on - day, if days > 0 { some(tons.ceil_div(days)) } else { none })
 }

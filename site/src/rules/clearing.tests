@@ -1,18 +1,24 @@
+import ./geometry { Span }
+import ./ideal { Scene }
 import ./plan { Plan }
 import ./samples { cone, monday }
+import ./yard { Wall, Yard }
 
-fn summary(cargoes: List<Cargo>) -> List<(Int, List<(Int, Timing)>)> {
+fn summary(cargoes: List<Cargo>) -> List<(Int, List<(Int, Demand)>)> {
   arrivals(Survey(Plan { cargoes })).map(arrival => {
-    (arrival.cargo.id, arrival.in_the_way.map(blocker => (blocker.cargo.id, blocker.timing)))
+    (
+      arrival.cargo.id,
+      arrival.in_the_way.map(blocker => (blocker.lot.heap.cargo.id, blocker.demand())),
+    )
   })
 }
 
 test "a heap has to be gone by the day before the ship that needs its ground" {
   (day, expected) = each(
-    (3, Timing.late(2, 334)),
-    (4, Timing.late(1, 250)),
-    (5, Timing.in_time(0)),
-    (8, Timing.in_time(3)),
+    (3, Demand.late(1000, 2, 334)),
+    (4, Demand.late(1000, 1, 250)),
+    (5, Demand.in_time(1000, 0)),
+    (8, Demand.in_time(1000, 3)),
   )
   cargoes = [cone(60, 40, id: 2, arrives: monday + day), cone(50, 40, tons: 1000)]
   expect summary(cargoes) == [(1, []), (2, [(1, expected)])]
@@ -29,7 +35,7 @@ test "cargoes that arrive together are in each other's way" {
 
 test "only the tons that were heaped have to be cleared" {
   cargoes = [cone(50, 18, tons: 9000), cone(50, 30, id: 2, arrives: monday + 1)]
-  expect arrivals(Survey(Plan { cargoes }))[1].in_the_way[0].tons == 1044
+  expect summary(cargoes)[1] == (2, [(1, :late(1044, 4, 1044))])
 }
 
 // Cones of 4.57 m radius. Those in one bay overlap, neighbors are 1.86 m apart, and the rest clear.
@@ -52,10 +58,10 @@ test "clearing each late heap as it's told to leaves warnings only for ships of 
       id != ship.cargo.id and (visits[id].0 - bay).abs() <= 1 and visits[id].1 <= offset
     })
 
-    expect ship.in_the_way.map(blocker => blocker.cargo.id).sorted() == expected
+    expect ship.in_the_way.map(blocker => blocker.lot.heap.cargo.id).sorted() == expected
     for blocker in ship.in_the_way {
-      edit cargo = cargoes[blocker.cargo.id]
-      if blocker.timing is :late(_, _) and cargo.is_within_stay(ship.cargo.arrives) {
+      edit cargo = cargoes[blocker.lot.heap.cargo.id]
+      if blocker.demand() is :late(_, _, _) and cargo.is_within_stay(ship.cargo.arrives) {
         cargo.clear_for(ship.cargo.arrives)
       }
     }
@@ -63,5 +69,55 @@ test "clearing each late heap as it's told to leaves warnings only for ships of 
 
   for clash in Survey(Plan { cargoes }).clashes {
     expect cargoes[clash.first].arrives == cargoes[clash.second].arrives
+  }
+}
+
+fn is_warned(yard: Yard, first: Cargo, second: Cargo) -> Bool {
+  not Survey(Plan { yard, cargoes: [first, second] }).clashes.is_empty()
+}
+
+type Tonnage = Int where 1 <= it <= 600
+type Place = Int where 20 <= it <= 45
+
+test "among any walls, the rate is enough and no more, and the days late are those of the warning" (
+  scene: Scene,
+  tons: (Tonnage, Tonnage),
+  place: (Place, Place),
+  days: (Offset, Offset),
+  rate: u8,
+  collects_at_weekends: Bool,
+) {
+  set_time_limit(2m)
+  (yard, wait) = (scene.yard(), days.0 / 2)
+  first = Cargo { ..scene.cargo(tons: tons.0), stay: 9, rate, wait, collects_at_weekends }
+  second = cone(place.0, place.1, tons: tons.1, id: 2, arrives: monday + 1 + days.1, stay: 20)
+  survey = Survey(Plan { yard, cargoes: [second, first] })
+  demand = arrivals(survey)[1].in_the_way.first()?.demand()
+  some(:late(_, days_late, told)) = demand else {
+    expect survey.clashes.is_empty()
+    return
+  }
+
+  expect survey.clashes.map(clash => clash.days.days()) == [days_late]
+  expect is_warned(yard, Cargo { ..first, rate: told else 1_000_000 }, second) == (told is none)
+  if told is some(least) {
+    expect is_warned(yard, Cargo { ..first, rate: least - 1 }, second)
+  }
+}
+
+// By their own marks, 356 and 357 t of the first are too close, and 358 to 367 t, which lean on the
+// wall, aren't. The search ends below that stretch for one of these tonnages, and above for the
+// other.
+test "where the marks shrink unevenly, each rate is still warned of just when it's too little" {
+  set_time_limit(2m)
+  (tons, most) = each((476, 355), (480, 367))
+  yard = Yard { walls: [Wall { id: 1, line: Span(42, 20, 42, 60), height: 9.0 }] }
+  (first, second) = (cone(50, 40, tons: tons), cone(60, 50, tons: 48, id: 2, arrives: monday + 1))
+  demand = arrivals(Survey(Plan { yard, cargoes: [first, second] }))[1].in_the_way[0].demand()
+  expect demand == :late(tons - most, 4, tons - most)
+  for left in 354..370 {
+    clashes = Survey(Plan { yard, cargoes: [Cargo { ..first, rate: tons - left }, second] }).clashes
+    expect clashes.map(clash => clash.approach.tenths_of_a_metre())
+      == if left > most { [29].list() } else { [] }
   }
 }

@@ -1,4 +1,5 @@
 // What must clear before each ship.
+import ../rules/cargo { Cargo, Tons }
 import ../rules/clearing { Arrival, Blocker }
 import ../state/planner
 import ../state/viewing
@@ -28,34 +29,51 @@ view Ship(arrival: Arrival, is_next: Bool) {
       <strong class="swatch {cargo.material.name}">{cargo.ship_title()}</strong>
       if is_next { <span class="badge primary">"Next"</span> }
       if arrival.in_the_way.is_empty() { <span class="hint">"Nothing is in its way."</span> }
-      for blocker in arrival.in_the_way key blocker.cargo.id {
-        <InTheWay blocker={blocker} needed_on={cargo.arrives}/>
+      for blocker in arrival.in_the_way key blocker.lot.heap.cargo.id {
+        <InTheWay blocker={blocker}/>
       }
     </div>
   </li>
 }
 
-view InTheWay(blocker: Blocker, needed_on: Int) {
-  fn clear_in_time() {
-    planner.change(plan => plan.edit_cargo(blocker.cargo.id, it => it.clear_for(needed_on)))
+view InTheWay(blocker: Blocker) {
+  live heap = blocker.lot.heap
+  live needed_on = blocker.arriving.heap.cargo.arrives
+  live demand = blocker.demand()
+
+  fn change(make_change: fn(edit Cargo)) {
+    planner.change(plan => plan.edit_cargo(@heap.cargo.id, make_change))
   }
 
-  (name, due) = (blocker.cargo.title(), words.date(needed_on - 1))
-  demand = "{name}, {words.tons(blocker.tons)}, must clear by {due}."
+  fn must_go(tons: Int) -> Text {
+    share = if tons == @heap.heaped { "all {words.tons(tons)}" } else { words.tons(tons) }
+    "{@heap.cargo.title()}: {share} must go by {words.date(@needed_on - 1)}."
+  }
 
-  match blocker.timing {
+  name = words.shortened(@heap.cargo.title())
+
+  match @demand {
     :same_day => <p class="hint late">
-      "{name} arrives that day too, so one of the heaps has to move."
+      "{@heap.cargo.title()} arrives that day too, so one of the heaps has to move."
     </p>
-    :in_time(0) => <p class="hint">"{demand} It goes just in time."</p>
-    :in_time(days) => <p class="hint">"{demand} It goes with {days.with_noun("day")} to spare."</p>
-    :late(days, tons_a_day) => {
-      <p class="hint late">
-        "{demand} It stays {days.with_noun("day")} too long, and would have to leave at {words.tons(tons_a_day)} a day from {words.date(blocker.cargo.arrives)}."
-      </p>
-      <button class="small" on.click={clear_in_time()}>
-        "Clear {words.shortened(name)} by {due}"
+    :in_time(tons, 0) => <p class="hint">"{must_go(tons)} It goes just in time."</p>
+    :in_time(tons, days) =>
+      <p class="hint">"{must_go(tons)} It goes with {days.with_noun("day")} to spare."</p>
+    :late(tons, days, rate) => {
+      <p class="hint late">"{must_go(tons)} It's {days.with_noun("day")} late, and {remedy(rate)}."</p>
+      if rate is some(least) {
+        <button class="small" on.click={change(it => it.rate = least)}>
+          "Collect {name} at {words.tons(least)} a day"
+        </button>
+      }
+      <button class="small" on.click={change(it => it.clear_for(@needed_on))}>
+        "Clear {name} by {words.date(@needed_on - 1)}"
       </button>
     }
   }
+}
+
+fn remedy(rate: Tons?) -> Text {
+  least = rate else return "no collection day comes before this ship"
+  "{words.tons(least)} a day would do"
 }

@@ -30,3 +30,4 @@ strong { font-size: 1.25rem; font-variant-numeric: tabular-nums; }
 .gauge input::-moz-range-track { background: none; }
 
 .both-columns { grid-column: 1 / -1; }
+.fields label.both-columns { gap: 0.45rem; }
