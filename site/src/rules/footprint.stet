@@ -240,11 +240,41 @@ pub spec fn is_shortest(way: Approach, ours: [Mark], theirs: [Mark]) -> Bool {
   }
 }
 
+// A search through a heap's sizes asks this many times, and doesn't need the distance.
 pub fn are_within(a: Footprint, b: Footprint, centimetres: Int) -> Bool {
   require centimetres > 0
   claim result == come_within(a.marks, b.marks, centimetres)
 
-  approach(a, b, centimetres) is not none
+  have_a_near_pair(a.marks, b.marks, centimetres)
+}
+
+// Marks that span no more centimetres than this are compared one by one.
+const least_span_to_halve = 400
+
+// Slanting ridges have bounds that overlap, but their halves, and halves of those, soon don't.
+fn have_a_near_pair(ours: [Mark], theirs: [Mark], centimetres: Int) -> Bool {
+  require centimetres > 0
+  claim result == come_within(ours, theirs, centimetres)
+
+  prove every here in ours {
+    every there in theirs { near_is_near_each_way(here, there, centimetres) }
+  }
+
+  reach = bounds_of(theirs).widened(centimetres)
+  near = ours.filter(mark => mark.is_in(reach))
+  Area { left, top, right, bottom } = bounds_of(near)
+  if max(right - left, bottom - top) <= least_span_to_halve {
+    return nearest_pair(near, theirs, centimetres) is not none
+  }
+
+  half = if right - left > bottom - top {
+    Area { left, top, right: (left + right) / 2, bottom }
+  } else {
+    Area { left, top, right, bottom: (top + bottom) / 2 }
+  }
+
+  have_a_near_pair(theirs, near.filter(mark => mark.is_in(half)), centimetres)
+    or have_a_near_pair(theirs, near.filter(mark => not mark.is_in(half)), centimetres)
 }
 
 // Where two heaps are nearest, if they come within this distance.

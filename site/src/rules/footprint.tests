@@ -84,6 +84,20 @@ test "so is a heap of under 2 m radius, which squares would mark 2 cm short" {
   )
 }
 
+test "two slanting ridges are within a distance just when their nearest marks are" (
+  stretch: (Stretch, Stretch),
+  dx: Offset,
+  tons: Few,
+) {
+  [a, b] = [100, 112 + dx].map(x => {
+    crest = Span(x, 50, x + stretch.0, 50 + stretch.1)
+    Footprint(Stockpile(Yard { width: 100 }, Cargo { ..cone(0, 0, tons: tons), crest }))
+  }) else panic("there are two")
+
+  least = approach(a, b, 4000)?.centimetres() else panic("they're within 40 m")
+  expect are_within(a, b, least + 1) and (least == 0 or not are_within(a, b, least))
+}
+
 test "a small heap that's buried in a large one touches it" {
   expect approach(footprint(50, 40, 2000), footprint(52, 40, 5), 100)?.is_touching() == true
 }

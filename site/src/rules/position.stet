@@ -439,11 +439,22 @@ pub fn Position.peak_for(self, tons: Int) -> Int {
   claim @weighs(result, tons)
   claim result == 0 or not @weighs(result - 1, tons)
 
-  var low = 0, high = @highest_peak
+  wanted = tons * centigrams_per_ton
+  var low = 0, high = @highest_peak, guess = @highest_peak, tries = 0
   while low < high {
-    middle = (low + high) / 2
-    if @centigrams(middle) >= tons * centigrams_per_ton { high = middle } else { low = middle + 1 }
+    peak = if tries < most_guesses { guess.clamp(low, high - 1) } else { (low + high) / 2 }
+    weight = @centigrams(peak)
+    if weight >= wanted { high = peak } else { low = peak + 1 }
+    (guess, tries) = (scaled(peak, weight, wanted), tries + 1)
   }
 
   high
+}
+
+// Guessing usually finds a peak in five or six tries. If it hasn't after this many, halving does.
+const most_guesses = 10
+
+// A ridge's weight goes with the square of its height, and a cone's with the cube.
+fn scaled(peak: Int, weight: Int, wanted: Int) -> Int {
+  (F64(peak) * (F64(wanted) / F64(max(1, weight))).pow(0.4)).to_int_clamped()
 }

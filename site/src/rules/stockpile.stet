@@ -12,14 +12,14 @@ pub data Column { spot: Spot, depth: Int, ground: Ground }
 
 pub type Stockpile {
   pub readonly cargo: Cargo,
-  pub readonly position: Position,
+  pub readonly position: Frozen<Position>,
   pub readonly capacity: Int,
   pub readonly heaped: Int,
   pub readonly no_room: Int,
   pub readonly peak: Int,
 }
   // It lies where this cargo's own crest and slope put it.
-  claim identical(@position, Position(@position.yard, @cargo))
+  claim identical(@position.value, Position(@position.yard, @cargo))
   claim @position.density == @cargo.density and @capacity == @position.capacity()
   // Every ton is in the heap or has no room, and none is turned away while there's room for it.
   claim @heaped + @no_room == @cargo.tons
@@ -35,7 +35,7 @@ pub type Stockpile {
 pub fn Stockpile.new(yard: Yard, cargo: Cargo) -> Stockpile {
   claim result.cargo == cargo and result.position.yard == yard
 
-  position = Position(yard, cargo)
+  position = Frozen.of(Position(yard, cargo))
   capacity = position.capacity()
   heaped = min(cargo.tons, capacity)
   peak = position.peak_for(heaped)
