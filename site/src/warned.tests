@@ -1,6 +1,7 @@
-import test_tabs { BrowserTab, css, role }
+import test_tabs { BrowserTab, css, role, wait }
 import ./helpers {
-  day_shown, drag, enter, open_plan_view, ore_cone, salt_cone, show_march, to_clear, warnings,
+  begin_drag, day_shown, drag, enter, open_plan_view, ore_cone, salt_cone, show_march, to_clear,
+  warnings,
 }
 import ./rules/cargo { Cargo }
 import ./rules/plan { Plan }
@@ -150,4 +151,40 @@ test "the joint load goes by what's left when the second ship comes" {
   tab.type("Arrives", "2027-03-04")
   expect warnings(tab) == ["Salt and Iron ore: touching"]
   expect reasons(tab) == ["Both are on the quay Mar 4 – Mar 5, and should be 3.0 m apart."]
+}
+
+// With the ore 3 m nearer, there's 1.62 m between them on March 4, and 4.19 m a day later.
+test "a warning follows a drag, and its days and the ship's figures follow once that rests" {
+  tab = open_plan_view(Plan { cargoes: [salt_cone(8000, 1500), ore_cone(2000, 91, 2)] })
+  show_march(tab, 4)
+  before = (reasons(tab), to_clear(tab))
+  begin_drag(tab, (91, 45), (88, 45))
+  expect tab.texts(css(".pill-bad")) == ["1.2 m apart"]
+  expect (reasons(tab), to_clear(tab)) == before and tab.count(css(".behind")) == 1
+  if each(true, false) { wait(300ms) } else { tab.pointer_up() }
+  expect reasons(tab) == ["They're too close Mar 2 – Mar 4, and should be 3.0 m apart."]
+  expect to_clear(tab)[1].contains("3 days late") and tab.count(css(".behind")) == 0
+}
+
+test "a drag that's canceled after a rest leaves the figures as they were" {
+  tab = open_plan_view()
+  before = to_clear(tab)
+  begin_drag(tab, (87, 50), (83, 50))
+  wait(300ms)
+  expect to_clear(tab)[2] == "Nothing is in its way."
+  tab.press("escape")
+  expect to_clear(tab) == before
+}
+
+test "a ship's figures follow each press of an arrow key, and one that's held once it rests" {
+  tab = open_plan_view()
+  before = to_clear(tab)
+  tab.focus("Move Salt")
+  tab.key_down("left")
+  after_one = to_clear(tab)
+  tab.key_repeat("left")
+  expect after_one != before and to_clear(tab) == after_one
+  tab.key_up("left")
+  wait(300ms)
+  expect to_clear(tab)[2] == "Nothing is in its way."
 }

@@ -98,7 +98,7 @@ test "among any walls, the rate is enough and no more, and the days late are tho
     return
   }
 
-  expect survey.clashes.map(clash => clash.days.days()) == [days_late]
+  expect survey.clashes.map(clash => survey.days_of(clash).days()) == [days_late]
   expect is_warned(yard, Cargo { ..first, rate: told else 1_000_000 }, second) == (told is none)
   if told is some(least) {
     expect is_warned(yard, Cargo { ..first, rate: least - 1 }, second)

@@ -92,11 +92,15 @@ pub spec fn needs_warning(a: Lot, b: Lot, gap: Int) -> Bool {
   }
 }
 
+fn in_order(a: Frozen<Lot>, b: Frozen<Lot>) -> (Frozen<Lot>, Frozen<Lot>) {
+  if a.heap.cargo.arrives <= b.heap.cargo.arrives { (a, b) } else { (b, a) }
+}
+
 pub fn are_ever_too_close(a: Frozen<Lot>, b: Frozen<Lot>, gap: Int) -> Bool {
   require gap > 0
   claim result == needs_warning(a, b, gap)
 
-  (earlier, later) = if a.heap.cargo.arrives <= b.heap.cargo.arrives { (a, b) } else { (b, a) }
+  (earlier, later) = in_order(a, b)
   (heap, day) = (earlier.heap, later.heap.cargo.arrives)
   heap.stock_on(day) > 0
     and are_within(earlier.footprint, later.footprint, gap)
@@ -104,37 +108,29 @@ pub fn are_ever_too_close(a: Frozen<Lot>, b: Frozen<Lot>, gap: Int) -> Bool {
       > day
 }
 
-// The days on which two heaps are too close, and where they're nearest, which is on the first.
-pub data Conflict { days: Period, approach: Approach }
-
-pub fn conflict(a: Frozen<Lot>, b: Frozen<Lot>, gap: Int) -> Conflict? {
+// Where two heaps are nearest, if they're ever too close. That's on the first day that they share.
+pub fn conflict(a: Frozen<Lot>, b: Frozen<Lot>, gap: Int) -> Approach? {
   require gap > 0
   claim (result is not none) == needs_warning(a, b, gap)
 
-  (earlier, later) = if a.heap.cargo.arrives <= b.heap.cargo.arrives { (a, b) } else { (b, a) }
-  days = try days_too_close(earlier, later, gap)
-  Conflict {
-    days,
-    approach: approach_on(days.first, a, b, gap) else first_approach(earlier, later, gap),
-  }
+  if not are_ever_too_close(a, b, gap) { return none }
+  (earlier, later) = in_order(a, b)
+  approach_on(later.heap.cargo.arrives, a, b, gap) else first_approach(earlier, later, gap)
 }
 
-fn days_too_close(earlier: Frozen<Lot>, later: Frozen<Lot>, gap: Int) -> Period? {
-  require gap > 0, earlier.heap.cargo.arrives <= later.heap.cargo.arrives
-  claim (result is not none) == holds_up(earlier, later, gap)
+// This takes a search for a cargo that's collected, so it's left until it's wanted.
+pub fn days_too_close(a: Frozen<Lot>, b: Frozen<Lot>, gap: Int) -> Period {
+  proved require needs_warning(a, b, gap)
 
+  (earlier, later) = in_order(a, b)
   (heap, first) = (earlier.heap, later.heap.cargo.arrives)
-  if heap.stock_on(first) == 0 or not are_within(earlier.footprint, later.footprint, gap) {
-    return none
-  }
 
   // For as long as the later heap is full, the days are just those that its ship is told of.
   shrinks_on = later.heap.first_morning_with(later.heap.heaped - 1)
   clear_on =
     clear_day(heap, later.footprint, gap, 0, heap.heaped, Period { first, last: shrinks_on })
-  if clear_on == first { return none }
-  if clear_on < shrinks_on { return Period { first, last: clear_on - 1 } }
-  Period { first, last: last_near_day(earlier, later, gap, shrinks_on - 1) }
+  last = if clear_on < shrinks_on { clear_on - 1 } else { last_near_day(a, b, gap, shrinks_on - 1) }
+  Period { first, last }
 }
 
 // They're too close on the day that's given.

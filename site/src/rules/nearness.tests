@@ -19,6 +19,10 @@ fn visiting(visit: Visit, yard: Yard, crest: Span) -> Frozen<Lot> {
   Frozen.of(Lot(yard, Cargo { ..cargo, crest, rate, wait: wait / 3, collects_at_weekends }))
 }
 
+fn days_warned(a: Frozen<Lot>, b: Frozen<Lot>) -> Period? {
+  if are_ever_too_close(a, b, 300) { days_too_close(a, b, 300) } else { none }
+}
+
 fn radius(tons: Int) -> F64 { (3.0 * F64(tons) / pi).cbrt() }
 
 test "two cones are warned of on each day that they're within the gap, and at most a metre early" (
@@ -30,17 +34,18 @@ test "two cones are warned of on each day that they're within the gap, and at mo
   b = visiting(second, Yard {}, Span(50 + apart.0, 40 + apart.1, 50 + apart.0, 40 + apart.1))
   found = conflict(a, b, 300)
   expect are_ever_too_close(a, b, 300) == (found is not none)
+  days = days_warned(a, b)
   var least = F64.infinity()
   for day in monday - 1..monday + 20 {
     (ours, theirs) = (a.heap.stock_on(day), b.heap.stock_on(day))
     between = F64(apart.0).hypot(F64(apart.1)) - radius(ours) - radius(theirs)
     metres = if min(ours, theirs) == 0 { F64.infinity() } else { between }
     least = min(least, metres)
-    if found?.days.has(day) == true { expect metres < 4.0 } else { expect metres >= 3.0 }
+    if days?.has(day) == true { expect metres < 4.0 } else { expect metres >= 3.0 }
   }
 
   if found is some(warning) {
-    expect least - 1.0 <= F64(warning.approach.centimetres()) / 100.0 <= max(least, 1.0)
+    expect least - 1.0 <= F64(warning.centimetres()) / 100.0 <= max(least, 1.0)
   }
 }
 
@@ -54,13 +59,13 @@ test "among walls, the days are those on which heaps of each day's stock would b
   set_time_limit(2m)
   (yard, crest) = (scene.yard(), Span(30 + place, 42, 30 + place, 42))
   (a, b) = (visiting(first, yard, scene.cargo().crest), visiting(second, yard, crest))
-  found = conflict(a, b, 300)
+  days = days_warned(a, b)
   for day in monday..monday + 16 {
     [ours, theirs] = [a, b].map(lot => {
       Lot(yard, Cargo { ..lot.heap.cargo, tons: lot.heap.stock_on(day) }).footprint
     }) else panic("there are two")
 
-    if found?.days.has(day) == true {
+    if days?.has(day) == true {
       expect approach(ours, theirs, 315) is not none
     } else {
       expect approach(ours, theirs, 285) is none
@@ -73,7 +78,7 @@ test "a warning ends on the right day of a stay of 999" {
   [a, b] = [50, 72].map(
     x => Frozen.of(Lot(Yard {}, Cargo { ..cone(x, 40, tons: 1400, stay: 999), rate: 1 }))
   ) else panic("there are two")
-  last = conflict(a, b, 300)?.days.last else panic("they start too close")
+  last = days_warned(a, b)?.last else panic("they start too close")
   expect approach_on(last, a, b, 300) is not none and approach_on(last + 1, a, b, 300) is none
   expect 830 <= a.heap.stock_on(last) <= 845
 }

@@ -37,7 +37,7 @@ pub fn holding(lot: Frozen<Lot>, tons: Int) -> Frozen<Lot> {
 }
 
 // Two lots that are too close, by their places in the survey's list.
-pub data Clash { first: Int, second: Int, days: Period, approach: Approach }
+pub data Clash { first: Int, second: Int, approach: Approach }
 
 pub type Survey {
   pub readonly plan: Plan,
@@ -75,12 +75,12 @@ spec fn are_all_real(clashes: [Clash], lots: [Frozen<Lot>], gap: Int) -> Bool {
   }
 }
 
-// Any of the `known` lots that still fits the plan is used again, which keeps dragging smooth.
-pub fn Survey.new(plan: Plan, known: [Frozen<Lot>] = []) -> Survey {
+// Any `known` lot or clash that still fits the plan is used again, which keeps dragging smooth.
+pub fn Survey.new(plan: Plan, known: Survey? = none) -> Survey {
   claim result.plan == plan
 
-  lots = plan.cargoes.map(cargo => lot_for(plan.yard, cargo, known))
-  Survey { plan, clashes: clashes_among(lots, plan.gap_centimetres()), lots }
+  lots = plan.cargoes.map(cargo => lot_for(plan.yard, cargo, known?.lots else []))
+  Survey { plan, clashes: clashes_among(lots, plan.gap_centimetres(), known), lots }
 }
 
 fn lot_for(yard: Yard, cargo: Cargo, known: [Frozen<Lot>]) -> Frozen<Lot> {
@@ -93,7 +93,30 @@ fn lot_for(yard: Yard, cargo: Cargo, known: [Frozen<Lot>]) -> Frozen<Lot> {
   Frozen.of(Lot(yard, cargo))
 }
 
-fn clashes_among(lots: [Frozen<Lot>], gap: Int) -> List<Clash> {
+fn conflict_of(
+  lots: [Frozen<Lot>],
+  first: Int,
+  second: Int,
+  gap: Int,
+  known: Survey?,
+) -> Approach? {
+  require 0 <= first < second < lots.size, gap > 0
+
+  if known is some(before)
+      and before.plan.gap_centimetres() == gap
+      and before.has_at(first, lots[first])
+      and before.has_at(second, lots[second]) {
+    return before.clashes.first_where(it => it.first == first and it.second == second)?.approach
+  }
+
+  nearness.conflict(lots[first], lots[second], gap)
+}
+
+fn Survey.has_at(self, index: Int, lot: Lot) -> Bool {
+  @plan.cargoes.get(index) == lot.heap.cargo and @plan.yard == lot.heap.position.yard
+}
+
+fn clashes_among(lots: [Frozen<Lot>], gap: Int, known: Survey?) -> List<Clash> {
   require gap > 0
   claim are_all_real(result, lots, gap)
   claim every second in 0..lots.size {
@@ -115,8 +138,8 @@ fn clashes_among(lots: [Frozen<Lot>], gap: Int) -> List<Clash> {
         if needs_warning(lots[i], lots[second], gap) { is_listed(clashes, i, second) }
       }
 
-      if nearness.conflict(lots[first], lots[second], gap) is some(found) {
-        clashes.push(Clash { first, second, days: found.days, approach: found.approach })
+      if conflict_of(lots, first, second, gap, known) is some(approach) {
+        clashes.push(Clash { first, second, approach })
       }
     }
   }
@@ -181,19 +204,14 @@ pub fn Survey.next_change(self, after: Int) -> Int? {
   @lots.filter_map(lot => lot.heap.next_change(after)).min()
 }
 
-// The days of each clash that the lot at this place in the list is in.
-pub fn Survey.days_too_close(self, index: Int) -> List<Period> {
-  ours = @clashes.filter(clash => clash.first == index or clash.second == index)
-  ours.map(clash => clash.days)
+pub fn Survey.days_of(self, clash: Clash) -> Period {
+  require @clashes.has(clash)
+
+  nearness.days_too_close(@lots[clash.first], @lots[clash.second], @plan.gap_centimetres())
 }
 
-// Where a clash's heaps are nearest on one of its days. If that day's marks happen to keep the gap,
-// those of its last day stand in, since those heaps lie inside these.
-pub fn Survey.approach_on(self, day: Int, clash: Clash) -> Approach {
-  (a, b, gap) = (@lots[clash.first], @lots[clash.second], @plan.gap_centimetres())
-  is_unchanged = [a, b].all(lot => lot.heap.stock_on(day) == lot.heap.stock_on(clash.days.first))
-  if is_unchanged { return clash.approach }
-  nearness.approach_on(day, a, b, gap)
-    else nearness.approach_on(clash.days.last, a, b, gap)
-    else clash.approach
+// The days on which both of a clash's heaps are there.
+pub fn Survey.days_shared(self, clash: Clash) -> Period {
+  (ours, theirs) = (@lots[clash.first].heap.dates(), @lots[clash.second].heap.dates())
+  Period { first: max(ours.first, theirs.first), last: min(ours.last, theirs.last) }
 }

@@ -27,7 +27,20 @@ test "the totals count what has no room" {
 test "a known lot isn't used once the quay has changed" {
   before = Survey(Plan { cargoes: [cone(50, 40)] })
   weaker = Plan { ..before.plan, yard: Yard { load_limit: 3.0 } }
-  expect Survey(weaker, before.lots).totals().heaped == 27
+  expect Survey(weaker, before).totals().heaped == 27
+}
+
+test "a known clash isn't used once either cargo, their order or the gap has changed" {
+  (a, b, far) = (cone(50, 40), cone(72, 40, id: 2, arrives: monday + 2), cone(150, 40, id: 3))
+  before = Survey(Plan { cargoes: [a, b, far] })
+  plan = each(
+    Plan { cargoes: [a, b, Cargo { ..far, tons: 5 }] },
+    Plan { cargoes: [Cargo { ..a, rate: 400 }, b, far] },
+    Plan { cargoes: [a, Cargo { ..b, tons: 5 }, far] },
+    Plan { cargoes: [a, far, b] },
+    Plan { cargoes: [a, b, far], gap: 1.0 },
+  )
+  expect Survey(plan, before).clashes == Survey(plan).clashes
 }
 
 test "the distance that's given is the least, and is rounded down to a tenth of a metre" {

@@ -3,6 +3,7 @@ import ../rules/geometry { Point, Span }
 import ../rules/layout { Grip, Item }
 import ./planner
 import ./selection
+import ./settled
 import ./viewing
 
 // A press that wanders by fewer pixels than this only chooses the item.
@@ -103,6 +104,7 @@ pub fn nudge(item: Item, grip: Grip, event: KeyEvent) {
 
   // Choosing a patch that's past the quay's edge mustn't bring it in.
   if (dx, dy) == (0, 0) { return }
+  if event.repeat { settled.wait_for_key() }
   planner.change(plan => {
     layout.place(edit plan, item, layout.moved(span, grip, dx * step, dy * step, plan.yard))
   })

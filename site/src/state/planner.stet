@@ -4,7 +4,7 @@ import extra/undo
 import ../rules/example
 import ../rules/plan { Plan }
 import ../rules/plan_file
-import ../rules/survey { Lot, Survey }
+import ../rules/survey { Survey }
 import ../rules/warnings
 import ./calendar
 
@@ -15,8 +15,8 @@ var history = undo.History<Plan>.new()
 // The plan as it would be if the drag that's under way were let go.
 var draft: Plan? = none
 
-// The heaps from before the latest change, most of which needn't be grown again.
-var known_lots = List<Frozen<Lot>>()
+// The survey from before the latest change, most of which needn't be done again.
+var known: Survey? = none
 
 live saved = storage.slot(
   "plan",
@@ -27,7 +27,8 @@ live saved = storage.slot(
 
 pub live saved_plan = @saved.value
 pub live plan = @draft else @saved_plan
-pub live survey = Survey(@plan, known: @known_lots)
+pub live is_trying_out = @draft is not none
+pub live survey = Survey(@plan, known: @known)
 pub live problems = warnings.find(@survey)
 pub live is_unreadable = @saved.is_unreadable
 pub live can_undo = @history.can_undo()
@@ -40,7 +41,7 @@ tested claim Set.of(@plan.cargoes.map(cargo => cargo.id)).size == @plan.cargoes.
 pub fn try_out(make_change: fn(edit Plan)) {
   var changed = @plan
   make_change(edit changed)
-  @known_lots = @survey.lots
+  @known = @survey
   @draft = changed
 }
 

@@ -1,7 +1,11 @@
 // What the picture of the quay is showing. None of this is part of the plan.
 import ../picture/camera { Camera, overhead, tilted }
+import ../rules/footprint { Approach, approach }
+import ../rules/nearness
 import ../rules/schedule
+import ../rules/survey { Clash, Lot }
 import ./planner
+import ./settled
 
 pub table Lens | label: Str {
   heaps        | "Heaps"
@@ -18,6 +22,29 @@ var chosen_day = schedule.busiest_day(planner.survey.stays()) else planner.today
 pub live period = schedule.whole(planner.survey.stays(), planner.today)
 pub live day = @period.nearest_to(@chosen_day)
 pub live lots = planner.survey.lots_on(@day)
+
+// Where each pair that's too close on this day is nearest.
+pub live clashes = planner.survey.clashes.filter_map(clash => nearest_today(clash))
+
+// A cargo's heap as it is on this day.
+pub fn lot_of(id: Int) -> Frozen<Lot>? { @lots.first_where(lot => lot.heap.cargo.id == id) }
+
+fn nearest_today(clash: Clash) -> Approach? {
+  (a, b) = (planner.survey.lots[clash.first], planner.survey.lots[clash.second])
+  (ours, theirs) = (try lot_of(a.heap.cargo.id), try lot_of(b.heap.cargo.id))
+  (days, gap) = (settled.days_of(clash), planner.plan.gap_centimetres())
+  if [a, b].all(lot => lot.heap.stock_on(@day) == lot.heap.stock_on(days.first)) {
+    return clash.approach
+  }
+
+  if settled.is_behind { return approach(ours.footprint, theirs.footprint, gap) }
+  if not days.has(@day) { return none }
+
+  // If the day's marks happen to keep the gap, those of the last day's smaller heaps stand in.
+  approach(ours.footprint, theirs.footprint, gap)
+    else nearness.approach_on(days.last, a, b, gap)
+    else clash.approach
+}
 
 pub fn set_lens(wanted: Lens) {
   @lens = wanted

@@ -2,18 +2,18 @@
 import ../rules/cargo { Cargo, Tons }
 import ../rules/clearing { Arrival, Blocker }
 import ../state/planner
+import ../state/settled
 import ../state/viewing
 import ./words
 
 pub view Arrivals() {
-  live ships = clearing.arrivals(planner.survey)
-  live next_day = @ships.first_where(ship => ship.cargo.arrives > viewing.day)?.cargo.arrives
+  live next_day = settled.ships.first_where(ship => ship.cargo.arrives > viewing.day)?.cargo.arrives
 
   <section class="arrivals panel">
     <h2>"What must clear before each ship"</h2>
-    if @ships.is_empty() { <p class="hint">"No ships are due."</p> }
-    <ol>
-      for ship in @ships key ship.cargo.id {
+    if settled.ships.is_empty() { <p class="hint">"No ships are due."</p> }
+    <ol class.behind={settled.is_behind}>
+      for ship in settled.ships key ship.cargo.id {
         <Ship arrival={ship} is_next={ship.cargo.arrives == @next_day}/>
       }
     </ol>

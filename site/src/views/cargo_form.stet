@@ -54,8 +54,7 @@ pub view CargoForm(heap: Stockpile) {
       />
       "Collect at weekends"
     </label>
-    if viewing.lots.first_where(lot => lot.heap.cargo.id == @cargo.id) is some(shown)
-        and shown.heap.heaped < heap.heaped {
+    if viewing.lot_of(@cargo.id) is some(shown) and shown.heap.heaped < heap.heaped {
       <p class="hint both-columns drawn-down">
         "On {words.date(viewing.day)} it's down to {words.tons(shown.heap.heaped)}, and {words.metres(shown.heap.peak)} high."
       </p>

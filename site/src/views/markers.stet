@@ -22,11 +22,7 @@ pub view Markers() {
         </g>
       }
     }
-    for i, clash in planner.survey.clashes key i {
-      if clash.days.has(viewing.day) {
-        <ClashMarker approach={planner.survey.approach_on(viewing.day, clash)}/>
-      }
-    }
+    for i, approach in viewing.clashes key i { <ClashMarker approach={approach}/> }
   </g>
 }
 
@@ -57,7 +53,7 @@ pub view Pill(text: Str, y: Int, tone: Tone) {
 // These lie on the ground: the gap round each heap, and the outlines of other days' heaps.
 pub view GroundMarks() {
   for lot in planner.survey.lots key lot.heap.cargo.id {
-    if viewing.lots.first_where(shown => shown.heap.cargo.id == lot.heap.cargo.id) is some(shown) {
+    if viewing.lot_of(lot.heap.cargo.id) is some(shown) {
       <path class="gap" d={shapes.dots(shown.footprint.toe)} stroke-width={F64(planner.plan.gap_centimetres()) / 50.0}/>
     } else {
       <path class="absent {lot.heap.cargo.material.name}" d={shapes.dots(lot.footprint.toe)}/>

@@ -4,6 +4,7 @@ import ../rules/schedule { Period }
 import ../rules/stockpile { Stockpile }
 import ../state/planner
 import ../state/selection
+import ../state/settled
 import ../state/viewing
 import ./words
 
@@ -40,7 +41,8 @@ pub view Timeline() {
         />
       </div>
       for i, lot in planner.survey.lots key lot.heap.cargo.id {
-        <Stay heap={lot.heap} too_close={planner.survey.days_too_close(i)}/>
+        clashes = planner.survey.clashes.filter(clash => clash.first == i or clash.second == i)
+        <Stay heap={lot.heap} too_close={clashes.map(clash => settled.days_of(clash))}/>
       }
       <div class="cursor" style.left="{offset(viewing.day)}%" style.width="{width(1)}%"></div>
     </div>

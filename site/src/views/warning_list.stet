@@ -4,6 +4,7 @@ import ../rules/stockpile { Stockpile }
 import ../rules/survey { Clash }
 import ../state/planner
 import ../state/selection
+import ../state/settled
 import ../state/viewing
 import ./words
 
@@ -37,14 +38,14 @@ view Overloaded(overload: Overload) {
 }
 
 view TooClose(clash: Clash) {
-  (first, second) = (planner.survey.lots[clash.first].heap, planner.survey.lots[clash.second].heap)
-  days = clash.days
-  do_both_stay = first.is_on_quay(days.last + 1) and second.is_on_quay(days.last + 1)
-  state = if do_both_stay { "They're too close" } else { "Both are on the quay" }
+  (first, second) = (planner.plan.cargoes[clash.first], planner.plan.cargoes[clash.second])
+  days = settled.days_of(clash)
+  is_throughout = days == planner.survey.days_shared(clash)
+  state = if is_throughout { "Both are on the quay" } else { "They're too close" }
 
   <Notice
-    title="{first.cargo.title()} and {second.cargo.title()}: {words.nearness(clash.approach)}"
-    cargo_id={second.cargo.id}
+    title="{first.title()} and {second.title()}: {words.nearness(clash.approach)}"
+    cargo_id={second.id}
     day={days.first}
   >
     "{state} {words.dates(days.first, days.last)}, and should be {planner.plan.gap} m apart."
