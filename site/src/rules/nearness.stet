@@ -6,6 +6,7 @@
 import ./footprint {
   Approach, Footprint, Mark, apart_squared, approach, are_within, come_within, is_shortest,
 }
+import ./geometry { Span }
 import ./schedule { Period }
 import ./stockpile { Stockpile }
 import ./survey { Lot, holding }
@@ -37,6 +38,14 @@ fn is_near_with(heap: Stockpile, tons: Int, theirs: Footprint, gap: Int) -> Bool
   are_within(Footprint(heap.holding(tons)), theirs, gap)
 }
 
+// Ships often tip where the last one did. All of that heap has to go, which one try shows.
+fn next_try(crest: Span, theirs: Footprint, low: Int, high: Int) -> Int {
+  require 0 <= low < high - 1
+  claim low < result < high
+
+  if low == 0 and theirs.marks.has(Mark.of(crest.middle())) { 1 } else { (low + high) / 2 }
+}
+
 // The heap keeps the gap with `low` tons, and doesn't with `high`.
 fn most_between(heap: Stockpile, theirs: Footprint, gap: Int, low: Int, high: Int) -> Int {
   require 0 <= low < high <= heap.heaped, gap > 0
@@ -45,11 +54,11 @@ fn most_between(heap: Stockpile, theirs: Footprint, gap: Int, low: Int, high: In
   claim result + 1 == high or is_near_with(heap, result + 1, theirs, gap)
 
   if high - low == 1 { return low }
-  middle = (low + high) / 2
-  if is_near_with(heap, middle, theirs, gap) {
-    most_between(heap, theirs, gap, low, middle)
+  tons = next_try(heap.cargo.crest, theirs, low, high)
+  if is_near_with(heap, tons, theirs, gap) {
+    most_between(heap, theirs, gap, low, tons)
   } else {
-    most_between(heap, theirs, gap, middle, high)
+    most_between(heap, theirs, gap, tons, high)
   }
 }
 
@@ -69,11 +78,11 @@ fn clear_day(
 
   soonest = days.nearest_to(heap.first_morning_with(high - 1))
   if soonest == days.nearest_to(heap.first_morning_with(low)) { return soonest }
-  middle = (low + high) / 2
-  if is_near_with(heap, middle, theirs, gap) {
-    clear_day(heap, theirs, gap, low, middle, days)
+  tons = next_try(heap.cargo.crest, theirs, low, high)
+  if is_near_with(heap, tons, theirs, gap) {
+    clear_day(heap, theirs, gap, low, tons, days)
   } else {
-    clear_day(heap, theirs, gap, middle, high, days)
+    clear_day(heap, theirs, gap, tons, high, days)
   }
 }
 
