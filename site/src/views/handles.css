@@ -1,5 +1,5 @@
 .handles { position: absolute; inset: 0; width: 100%; height: 100%; outline: none; touch-action: none; }
-.grabbable, .tag { cursor: grab; outline: none; }
+.grabbable { cursor: grab; outline: none; }
 .dragging, .dragging * { cursor: grabbing; }
 
 .piece {
@@ -20,5 +20,3 @@
 .reach { fill: transparent; }
 .knob { fill: #fff; stroke: #0f6175; stroke-width: 2.5; }
 .grabbable:is(:hover, :focus-visible) .reach { fill: #7fe3ff88; }
-
-.stem { stroke: #1d2528; stroke-width: 1.2; }

@@ -2,14 +2,14 @@
 import ../picture/shapes
 import ../rules/geometry { Point, Span }
 import ../rules/layout { Grip, Item }
-import ../rules/stockpile { Stockpile }
 import ../rules/yard { millimetres }
 import ../state/dragging
 import ../state/planner
 import ../state/selection
 import ../state/viewing
-import ./markers { Markers, Pill }
+import ./markers { Markers }
 import ./room_map { RoomMap }
+import ./tags { Tags }
 import ./words
 
 // Something that can be dragged. Its height is in metres.
@@ -74,10 +74,7 @@ view Pieces() {
     </Grabbable>
   }
   <Markers/>
-  for lot in viewing.lots key lot.heap.cargo.id {
-    tipped = planner.survey.lots.first_where(other => other.heap.cargo.id == lot.heap.cargo.id)
-    <Tag heap={lot.heap} no_room={tipped?.heap.no_room else 0}/>
-  }
+  <Tags/>
   for piece in @shown key piece.item {
     if piece.item == selection.item {
       <End piece={piece} grip={:start}/> <End piece={piece} grip={:end}/>
@@ -100,9 +97,7 @@ view Grabbable(item: Item, grip: Grip, label: Str, children: view()) {
 
 view End(piece: Piece, grip: Grip) {
   (spot, side) = if grip == :start { (piece.span.from, -1) } else { (piece.span.to, 1) }
-
-  // A cone's two ends are in one place, so their knobs stand to either side of it.
-  aside = if piece.span.length() < 3.0 { 16 * side } else { 0 }
+  aside = shapes.knob_aside(piece.span) * side
 
   <Grabbable
     item={piece.item}
@@ -115,29 +110,4 @@ view End(piece: Piece, grip: Grip) {
       </g>
     </g>
   </Grabbable>
-}
-
-// A heap's name and tonnage. It can be dragged too, even when there's no room for any heap under
-// it.
-view Tag(heap: Stockpile, no_room: Int) {
-  cargo = heap.cargo
-  title = "{words.shortened(cargo.title())} · {words.tons(heap.heaped)}"
-
-  <g
-    class="tag"
-    transform={viewing.camera.pin(Point.of(cargo.crest.middle()), F64(heap.peak) / 1000.0)}
-    on.pointerdown={dragging.grab(Item { kind: :cargo, id: cargo.id }, :whole, event)}
-  >
-    <g class="legible">
-      <path class="stem" d="M0 0V-22"/>
-      <Pill
-        text={title}
-        y={-32}
-        tone={if selection.lot?.heap.cargo.id == cargo.id { :chosen } else { :usual }}
-      />
-      if no_room > 0 {
-        <Pill text="No room for {words.tons(no_room)}" y={-54} tone={:bad}/>
-      }
-    </g>
-  </g>
 }

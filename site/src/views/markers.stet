@@ -1,13 +1,11 @@
-// The labels that stand on the picture.
-import ../picture/shapes { point_of }
-import ../rules/footprint { Approach }
+// The marks on the picture that have no words.
+import ../picture/shapes
 import ../rules/geometry { Point }
 import ../state/planner
 import ../state/selection
 import ../state/viewing
-import ./words
 
-// Marks the day's clashes, and the place where the chosen heap would meet its limit.
+// Marks the place where the chosen heap would meet its limit.
 pub view Markers() {
   <g class="markers">
     if selection.lot is some(lot)
@@ -22,31 +20,6 @@ pub view Markers() {
         </g>
       }
     }
-    for i, approach in viewing.clashes key i { <ClashMarker approach={approach}/> }
-  </g>
-}
-
-view ClashMarker(approach: Approach) {
-  (from, to) = (point_of(approach.from), point_of(approach.to))
-  middle = Point { x: (from.x + to.x) / 2.0, y: (from.y + to.y) / 2.0 }
-
-  <g class="clash" transform={viewing.camera.pin(middle)}>
-    <g class="legible">
-      <circle r="13"/>
-      <path d="M0 13V24"/>
-      <Pill text={words.nearness(approach)} y={33} tone={:bad}/>
-    </g>
-  </g>
-}
-
-pub type Tone = usual | chosen | bad
-
-pub view Pill(text: Str, y: Int, tone: Tone) {
-  width = F64(text.char_count()) * 6.0 + 16.0
-
-  <g class="pill pill-{tone.name}">
-    <rect x={-width / 2.0} y={y - 10} width={width} height="20" rx="10"/>
-    <text y={y + 4}>{text}</text>
   </g>
 }
 
