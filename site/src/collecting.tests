@@ -50,6 +50,15 @@ test "each cargo's settings are printed" {
   ]
 }
 
+test "the whole table fits on paper, with the largest figures and dates in another year" {
+  salt = Cargo { ..salt_cone(1_000_000, 1), arrives: 21_500, stay: 999 }
+  tab = open_plan_view(Plan { cargoes: [salt] })
+  tab.resize(700, 1000)
+  tab.set_printing(true)
+  (table, panel) = (tab.bounding_box(css(".manifest table")), tab.bounding_box(css(".manifest")))
+  expect table.x + table.width <= panel.x + panel.width
+}
+
 test "a rate or a wait that's out of range or not whole is refused, and the largest is taken" {
   tab = open_tab("/")
   for text in ["-1", "2.5", "1000001", "1,000,001", ""] { enter(tab, "Collected a day", text) }
@@ -107,7 +116,7 @@ test "the table has each morning's stock, and the heap's dates end when it's emp
     (8, "5,000 t", "0 t"),
   ] {
     expect stock_on(tab, date) == [collected, left]
-    expect tab.is_visible("The last two columns are for the morning of Mar {date}.")
+    expect tab.is_visible("What's collected and still there is for the morning of Mar {date}.")
     expect row(tab, 0)[1..6] == ["Mar 1 – Mar 7", "5,000 t", "5,000 t", "0 t", "8,824 t"]
     expect totals(tab) == ["5,000 t", "5,000 t", "0 t"]
     expect tab.texts(css(".profile dd")) == ["11.6 m", "4,166 m³", "13.9 t/m²"]

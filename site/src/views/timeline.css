@@ -60,7 +60,7 @@ h2 { min-height: 2.5em; line-height: 1.25; }
 /* The line shows the fall of a pale cargo too. */
 .stock path {
   fill: color-mix(in srgb, var(--cargo) 42%, var(--card));
-  stroke: color-mix(in srgb, var(--cargo) 75%, var(--foreground));
+  stroke: color-mix(in srgb, var(--cargo) 60%, var(--foreground));
   vector-effect: non-scaling-stroke;
 }
 
