@@ -28,9 +28,11 @@ fn overlap(a: Rectangle, b: Rectangle) -> Bool {
 const unmoved = Point { x: 0.0, y: 0.0 }
 
 // The ways to move a label, with the least first. Up is best, since the heaps are below.
-const moves: List<Point> = List.filled_by(13 * 49, i => {
-  Point { x: F64(i / 49 - 6) * 68.0, y: F64(i % 49 - 24) * 11.0 }
-}).sorted_by(move => (move.x.abs() + max(-move.y, 3.0 * move.y)).ordered_bits())
+const moves: List<Point> = List
+  .filled_by(13 * 49, i => {
+    Point { x: F64(i / 49 - 6) * 68.0, y: F64(i % 49 - 24) * 11.0 }
+  })
+  .sorted_by(move => (move.x.abs() + max(-move.y, 3.0 * move.y)).ordered_bits())
 
 // How far to move each label, to be inside the picture and clear of the knobs and the labels before
 // it. One that finds no such place stays where it is.

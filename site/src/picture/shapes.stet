@@ -33,7 +33,9 @@ pub fn patch(camera: Camera, diagonal: Span) -> Text {
 }
 
 // A cone's two ends are in one place, so their knobs stand this far to either side of it.
-pub fn knob_aside(span: Span) -> Int { if span.length() < 3.0 { 16 } else { 0 } }
+pub fn knob_aside(span: Span) -> Int {
+  if span.length() < 3.0 { 16 } else { 0 }
+}
 
 fn ends(camera: Camera, span: Span, height: F64) -> List<Point> {
   [span.from, span.to].map(spot => camera.project(Point.of(spot), height))

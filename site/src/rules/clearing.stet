@@ -1,7 +1,8 @@
 // What has to leave the quay before each ship can unload.
 import ./cargo { Cargo, Tons }
 import ./footprint { are_within, come_within }
-import ./nearness { most_to_leave, needs_warning }
+import ./nearness { most_allowed, most_to_leave, needs_warning }
+import ./stockpile
 import ./survey { Clash, Lot, Survey }
 
 part proofs/clearing
@@ -119,7 +120,7 @@ fn is_in_the_way(lot: Lot, arriving: Lot, gap: Int) -> Bool {
 // day.
 spec fn Blocker.is_cleared(self, tons: Int, gone_on: Int) -> Bool {
   heap = @lot.heap
-  tons == heap.heaped - most_to_leave(@lot, @arriving, @gap)
+  tons == heap.heaped - most_allowed(@lot, @arriving, @gap)
     and heap.collected_before(gone_on - 1) < tons <= heap.collected_before(gone_on)
 }
 
@@ -150,4 +151,23 @@ pub fn Blocker.demand(self) -> Demand {
   if gone_on <= day { return :in_time(tons, day - gone_on) }
   days = heap.cargo.collection_days_before(day)
   :late(tons, gone_on - day, if days > 0 { some(tons.ceil_div(days)) } else { none })
+}
+
+// The rate that a ship is told is enough, and no more. If it's told none, no rate would do.
+pub proof fn the_rate_is_the_least(blocker: Blocker, demand: Demand, rate: Tons, collected: Lot) {
+  require blocker.demand() == demand
+  require collected.heap.cargo == Cargo { ..blocker.lot.heap.cargo, rate }
+  require collected.heap.position.yard == blocker.lot.heap.position.yard
+
+  claim if demand is :late(_, _, told) {
+    needs_warning(collected, blocker.arriving, blocker.gap)
+      == (told is none or rate < (told else 0))
+  }
+
+  (before, after) = (blocker.lot.heap, collected.heap)
+  prove identical(before.position, after.position)
+  stockpile.grows_one_way(before.uncollected(), after.uncollected())
+  prove collected.footprint.marks == blocker.lot.footprint.marks
+  prove most_allowed(collected, blocker.arriving, blocker.gap)
+    == most_allowed(blocker.lot, blocker.arriving, blocker.gap)
 }

@@ -68,6 +68,23 @@ pub fn Footprint.new(heap: Stockpile) -> Footprint {
   Footprint { marks, toe, bounds: bounds_of(marks) }
 }
 
+// Only claims call this, and to them it's none if the call wouldn't return.
+pub fn with_tons(heap: Stockpile, tons: Int) -> Footprint? { Footprint(heap.holding(tons)) }
+
+// The marks that a heap would have with this many of its tons, which include its squares' middles.
+pub spec fn marks_with(heap: Stockpile, tons: Int) -> [Mark] {
+  opaque
+
+  claim tons != 0 or result.is_empty()
+  claim every square in heap.position.squares {
+    if square.drop < heap.peak_with(tons) { result.has(Mark.of(square.spot)) }
+  }
+
+  covered = heap.position.squares.filter(square => square.drop < heap.peak_with(tons))
+  found = with_tons(heap, tons) else return covered.map(square => Mark.of(square.spot))
+  found.marks
+}
+
 fn bounds_of(marks: [Mark]) -> Area {
   claim every mark in marks { mark.is_in(result) }
 

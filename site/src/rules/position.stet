@@ -422,6 +422,14 @@ pub fn Position.capacity(self) -> Int {
   @centigrams(@highest_peak) / centigrams_per_ton
 }
 
+pub proof fn more_weighs_more(position: Position, low: Int, high: Int, fewer: Int, tons: Int) {
+  require low <= high, fewer <= tons, position.weighs(low, tons)
+  claim position.weighs(high, fewer)
+
+  prove volume_by_quarters(position.squares, low) <= volume_by_quarters(position.squares, high)
+  prove volume_by_middles(position.squares, low) <= volume_by_middles(position.squares, high)
+}
+
 // The lowest peak, up to this one, at which the heap weighs that much.
 pub spec fn Position.least_peak(self, tons: Int, high: Int) -> Int {
   require high >= 0

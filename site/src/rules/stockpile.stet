@@ -3,9 +3,11 @@ import ./cargo { Cargo, PlannedDay }
 import ./geometry { Spot }
 import ./grid { Grid }
 import ./limits { allows, bears }
-import ./position { Position }
+import ./position { Position, more_weighs_more }
 import ./schedule { Period }
 import ./yard { Ground, Yard }
+
+part proofs/stockpile
 
 // The cargo on one square, with its depth in millimetres.
 pub data Column { spot: Spot, depth: Int, ground: Ground }
@@ -42,13 +44,21 @@ pub fn Stockpile.new(yard: Yard, cargo: Cargo) -> Stockpile {
   Stockpile { cargo, position, capacity, heaped, no_room: cargo.tons - heaped, peak }
 }
 
+// The same heap, with nothing about it that depends on its rate.
+pub fn Stockpile.uncollected(self) -> Stockpile {
+  Stockpile { ..self, cargo: @cargo.uncollected(@heaped), no_room: 0 }
+}
+
 // The heap that this many of its tons would make, if they were tipped at the same crest.
 pub fn Stockpile.holding(self, tons: Int) -> Stockpile {
   require 0 <= tons <= @heaped
-  claim identical(result, Stockpile(@position.yard, @cargo.uncollected(tons)))
+  claim result.cargo == @cargo.uncollected(tons) and identical(result.position, @position)
+  claim result.heaped == tons and result.peak == @peak_with(tons)
 
   peak = if tons == @heaped { @peak } else { @position.peak_for(tons) }
-  Stockpile { ..self, cargo: @cargo.uncollected(tons), heaped: tons, no_room: 0, peak }
+  heap = Stockpile { ..self, cargo: @cargo.uncollected(tons), heaped: tons, no_room: 0, peak }
+  proof is_the_least_peak(self, heap)
+  heap
 }
 
 // The tons that are there in the morning, which count for all of that day.
@@ -159,13 +169,17 @@ pub spec fn Stockpile.load_on(self, spot: Spot) -> Int {
   max(0, @peak - square.drop) * @cargo.density
 }
 
-pub spec fn Stockpile.peak_on(self, day: Int) -> Int {
+pub spec fn Stockpile.peak_with(self, tons: Int) -> Int {
   claim 0 <= result <= @peak
 
-  @position.least_peak(@stock_on(day), @peak)
+  @position.least_peak(tons, @peak)
 }
 
+pub spec fn Stockpile.peak_on(self, day: Int) -> Int { @peak_with(@stock_on(day)) }
+
 pub spec fn Stockpile.lies_on(self, day: Int, spot: Spot) -> Bool {
+  claim if result { @stock_on(day) > 0 }
+
   any square in @position.squares { square.spot == spot and square.drop < @peak_on(day) }
 }
 

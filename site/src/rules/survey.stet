@@ -1,8 +1,8 @@
 // A plan with all of its heaps grown, and the pairs of them that come too close.
 import ./cargo { Cargo }
-import ./footprint { Approach, Footprint, Mark, apart_squared, approach, come_within, is_shortest }
+import ./footprint { Approach, Footprint, Mark, apart_squared, marks_with }
 import ./geometry { Spot }
-import ./nearness { needs_warning }
+import ./nearness { is_nearest, needs_warning }
 import ./plan { Plan }
 import ./schedule { Period }
 import ./stockpile { Stockpile }
@@ -10,30 +10,40 @@ import ./yard { Yard }
 
 // A cargo's heap, and the ground that it covers.
 pub type Lot { pub readonly heap: Stockpile, pub readonly footprint: Footprint }
-  claim identical(@heap, Stockpile(@heap.position.yard, @heap.cargo))
-  claim @footprint == Footprint(@heap)
+  // It goes by the tons that are in the heap, and not by how they're collected.
+  claim footprint.with_tons(@heap.uncollected(), @heap.heaped) == some(@footprint)
+  claim @footprint.marks == marks_with(@heap.uncollected(), @heap.heaped)
   claim @footprint.has_squares_of(@heap)
 
 pub fn Lot.new(yard: Yard, cargo: Cargo) -> Lot {
   claim result.heap.cargo == cargo and result.heap.position.yard == yard
 
   heap = Stockpile(yard, cargo)
-  Lot { footprint: Footprint(heap), heap }
+  Lot { footprint: Footprint(heap.uncollected().holding(heap.heaped)), heap }
 }
 
-pub spec fn Lot.marks_with(self, tons: Int) -> [Mark] {
-  require 0 <= tons <= @heap.heaped
-
-  Footprint(@heap.holding(tons)).marks
-}
+pub spec fn Lot.marks_with(self, tons: Int) -> [Mark] { marks_with(@heap.uncollected(), tons) }
 
 // The lot as it is when this many tons are left.
 pub fn holding(lot: Frozen<Lot>, tons: Int) -> Frozen<Lot> {
   require 0 <= tons <= lot.heap.heaped
+  claim result.heap.heaped == tons and result.footprint.marks == lot.marks_with(tons)
 
   if tons == lot.heap.heaped { return lot }
-  heap = lot.heap.holding(tons)
-  Frozen.of(Lot { footprint: Footprint(heap), heap })
+  heap = lot.heap.uncollected().holding(tons)
+  prove identical(heap.uncollected(), heap)
+  prove identical(heap.holding(tons), heap)
+  outline = Footprint(heap)
+  prove footprint.with_tons(heap, tons) == some(outline)
+  prove marks_with(heap, tons) == outline.marks
+  Frozen.of(Lot { footprint: outline, heap })
+}
+
+pub proof fn grows_the_same_way(a: Lot, b: Lot) {
+  require a.heap.cargo == b.heap.cargo, a.heap.position.yard == b.heap.position.yard
+  claim identical(a, b)
+
+  stockpile.grows_one_way(a.heap, b.heap)
 }
 
 // Two lots that are too close, by their places in the survey's list.
@@ -67,11 +77,7 @@ spec fn are_all_real(clashes: [Clash], lots: [Frozen<Lot>], gap: Int) -> Bool {
   every clash in clashes {
     0 <= clash.first < clash.second < lots.size
       and needs_warning(lots[clash.first], lots[clash.second], gap)
-      and is_shortest(
-        clash.approach,
-        lots[clash.first].footprint.marks,
-        lots[clash.second].footprint.marks,
-      )
+      and is_nearest(clash.approach, lots[clash.first], lots[clash.second], gap)
   }
 }
 
@@ -101,11 +107,15 @@ fn conflict_of(
   known: Survey?,
 ) -> Approach? {
   require 0 <= first < second < lots.size, gap > 0
+  claim (result is not none) == needs_warning(lots[first], lots[second], gap)
+  claim if result is some(way) { is_nearest(way, lots[first], lots[second], gap) }
 
   if known is some(before)
       and before.plan.gap_centimetres() == gap
       and before.has_at(first, lots[first])
       and before.has_at(second, lots[second]) {
+    proof grows_the_same_way(before.lots[first], lots[first])
+    proof grows_the_same_way(before.lots[second], lots[second])
     return before.clashes.first_where(it => it.first == first and it.second == second)?.approach
   }
 
@@ -158,8 +168,8 @@ pub proof fn near_cargoes_get_a_warning(
   day: Int,
 ) {
   require 0 <= first < second < survey.lots.size
-  require survey.plan.cargoes[first].is_within_stay(day), survey.lots[first].heap.covers(here)
-  require survey.plan.cargoes[second].is_within_stay(day), survey.lots[second].heap.covers(there)
+  require survey.lots[first].heap.lies_on(day, here)
+  require survey.lots[second].heap.lies_on(day, there)
 
   spec squared =
     100 * 100 * ((here.x - there.x) * (here.x - there.x) + (here.y - there.y) * (here.y - there.y))
@@ -173,9 +183,14 @@ pub proof fn near_cargoes_get_a_warning(
   }
 
   prove apart_squared(Mark.of(here), Mark.of(there)) == squared
-  prove survey.lots[first].footprint.marks.has(Mark.of(here))
-  prove survey.lots[second].footprint.marks.has(Mark.of(there))
-  prove needs_warning(survey.lots[first], survey.lots[second], survey.plan.gap_centimetres())
+  nearness.near_squares_are_warned_of(
+    survey.lots[first],
+    survey.lots[second],
+    survey.plan.gap_centimetres(),
+    here,
+    there,
+    day,
+  )
 }
 
 pub data Totals { arriving: Int, heaped: Int, no_room: Int }
@@ -206,6 +221,12 @@ pub fn Survey.next_change(self, after: Int) -> Int? {
 
 pub fn Survey.days_of(self, clash: Clash) -> Period {
   require @clashes.has(clash)
+  claim nearness.are_days_too_close(
+    result,
+    @lots[clash.first],
+    @lots[clash.second],
+    @plan.gap_centimetres(),
+  )
 
   nearness.days_too_close(@lots[clash.first], @lots[clash.second], @plan.gap_centimetres())
 }

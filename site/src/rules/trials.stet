@@ -5,7 +5,7 @@ import ./layout
 import ./nearness { are_ever_too_close, needs_warning }
 import ./overloads { Overload, is_real }
 import ./plan { Plan }
-import ./survey { Lot, Survey }
+import ./survey { Lot, Survey, grows_the_same_way }
 import ./warnings { Warning, is_true }
 import ./yard { Yard }
 

@@ -26,9 +26,7 @@ pub fn choose(wanted: Item) {
 
 // Goes to the nearest day on which the chosen cargo's heap can be seen.
 pub fn bring_into_view() {
-  if @lot is some(lot) {
-    viewing.show_day(lot.heap.dates().nearest_to(viewing.day))
-  }
+  if @lot is some(lot) { viewing.show_day(lot.heap.dates().nearest_to(viewing.day)) }
 }
 
 pub fn choose_cargo(id: Int) { choose(Item { kind: :cargo, id }) }

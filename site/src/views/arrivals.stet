@@ -57,10 +57,13 @@ view InTheWay(blocker: Blocker) {
       "{@heap.cargo.title()} arrives that day too, so one of the heaps has to move."
     </p>
     :in_time(tons, 0) => <p class="hint">"{must_go(tons)} It goes just in time."</p>
-    :in_time(tons, days) =>
-      <p class="hint">"{must_go(tons)} It goes with {days.with_noun("day")} to spare."</p>
+    :in_time(tons, days) => <p class="hint">
+      "{must_go(tons)} It goes with {days.with_noun("day")} to spare."
+    </p>
     :late(tons, days, rate) => {
-      <p class="hint late">"{must_go(tons)} It's {days.with_noun("day")} late, and {remedy(rate)}."</p>
+      <p class="hint late">
+        "{must_go(tons)} It's {days.with_noun("day")} late, and {remedy(rate)}."
+      </p>
       if rate is some(least) {
         <button class="small" on.click={change(it => it.rate = least)}>
           "Collect {name} at {words.tons(least)} a day"

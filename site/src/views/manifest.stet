@@ -63,7 +63,9 @@ pub view Manifest() {
 
   <section class="manifest panel">
     <h2>"Where every ton goes"</h2>
-    <p class="hint">"What's collected and still there is for the morning of {words.date(viewing.day)}."</p>
+    <p class="hint">
+      "What's collected and still there is for the morning of {words.date(viewing.day)}."
+    </p>
     <data_table.Table table={@table} label="Cargoes" empty="There's no cargo yet.">
       view cell(entry, field) {
         match field {

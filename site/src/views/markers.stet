@@ -8,9 +8,7 @@ import ../state/viewing
 // Marks the place where the chosen heap would meet its limit.
 pub view Markers() {
   <g class="markers">
-    if selection.lot is some(lot)
-        and lot.heap.is_on_quay(viewing.day)
-        and lot.heap.no_room > 0 {
+    if selection.lot is some(lot) and lot.heap.is_on_quay(viewing.day) and lot.heap.no_room > 0 {
       if lot.heap.position.pinch is some(pinch) {
         <g
           class="pinch"
@@ -27,7 +25,11 @@ pub view Markers() {
 pub view GroundMarks() {
   for lot in planner.survey.lots key lot.heap.cargo.id {
     if viewing.lot_of(lot.heap.cargo.id) is some(shown) {
-      <path class="gap" d={shapes.dots(shown.footprint.toe)} stroke-width={F64(planner.plan.gap_centimetres()) / 50.0}/>
+      <path
+        class="gap"
+        d={shapes.dots(shown.footprint.toe)}
+        stroke-width={F64(planner.plan.gap_centimetres()) / 50.0}
+      />
     } else {
       <path class="absent {lot.heap.cargo.material.name}" d={shapes.dots(lot.footprint.toe)}/>
     }

@@ -41,7 +41,11 @@ fn heap_label(heap: Stockpile) -> Label {
   var pills: List<Pill> = [Pill { text, y: -32.0, tone }]
   for tipped in planner.survey.lots {
     if tipped.heap.cargo.id == cargo.id and tipped.heap.no_room > 0 {
-      pills.push(Pill { text: "No room for {words.tons(tipped.heap.no_room)}", y: -54.0, tone: :bad })
+      pills.push(Pill {
+        text: "No room for {words.tons(tipped.heap.no_room)}",
+        y: -54.0,
+        tone: :bad,
+      })
     }
   }
 
@@ -51,7 +55,11 @@ fn heap_label(heap: Stockpile) -> Label {
 fn clash_label(approach: Approach) -> Label {
   (from, to) = (shapes.point_of(approach.from), shapes.point_of(approach.to))
   point = Point { x: (from.x + to.x) / 2.0, y: (from.y + to.y) / 2.0 }
-  Label { point, height: 0.0, pills: [Pill { text: words.nearness(approach), y: 33.0, tone: :bad }] }
+  Label {
+    point,
+    height: 0.0,
+    pills: [Pill { text: words.nearness(approach), y: 33.0, tone: :bad }],
+  }
 }
 
 // Every heap's are kept clear, so that choosing one doesn't move the labels.
@@ -59,7 +67,9 @@ fn knobs_of(heap: Stockpile) -> List<Pinned> {
   crest = heap.cargo.crest
   half = 6.0 + F64(shapes.knob_aside(crest))
   box = Rectangle { left: -half, top: -6.0, right: half, bottom: 6.0 }
-  [crest.from, crest.to].map(end => Pinned(viewing.camera, Point.of(end), F64(heap.peak) / 1000.0, box))
+  [crest.from, crest.to].map(
+    end => Pinned(viewing.camera, Point.of(end), F64(heap.peak) / 1000.0, box)
+  )
 }
 
 // A heap's label can be dragged too, even when there's no room for any heap under it.

@@ -113,7 +113,12 @@ view Stay(heap: Stockpile, too_close: [Period]) {
 view Stock(mornings: [Int]) {
   most = max(1, mornings[0])
 
-  <svg class="stock" viewBox="0 0 {mornings.size} {most}" preserveAspectRatio="none" aria-hidden="true">
+  <svg
+    class="stock"
+    viewBox="0 0 {mornings.size} {most}"
+    preserveAspectRatio="none"
+    aria-hidden="true"
+  >
     <path d="M0 {most}{mornings.map(tons => "V{most - tons}h1").join("")}V{most}"/>
   </svg>
 }

@@ -176,7 +176,13 @@ proof fn none_is_missed(
   prove every lot in there { lot.heap.lies_on(day, spot) }
   earlier = lying_on(lots, since, spot)
   prove every lot in lots {
-    if lot.heap.lies_on(day, spot) { lot.heap.lies_on(since, spot) }
+    if lot.heap.lies_on(day, spot) {
+      lot.heap.lies_on(since, spot)
+        and lot.heap.load_that_day(day, spot) <= lot.heap.load_that_day(since, spot)
+    }
+  } by {
+    prove lot.heap.cargo.arrives <= since <= day
+    stockpile.only_shrinks(lot.heap, since, day, spot)
   }
 
   more_lots_weigh_more(lots, day, since, spot)
@@ -212,7 +218,10 @@ spec fn last_arrival(lots: [Frozen<Lot>]) -> Int {
 
 proof fn more_lots_weigh_more(lots: [Frozen<Lot>], day: Int, since: Int, spot: Spot) {
   require every lot in lots {
-    if lot.heap.lies_on(day, spot) { lot.heap.lies_on(since, spot) }
+    if lot.heap.lies_on(day, spot) {
+      lot.heap.lies_on(since, spot)
+        and lot.heap.load_that_day(day, spot) <= lot.heap.load_that_day(since, spot)
+    }
   }
 
   claim load_of(lying_on(lots, day, spot), day, spot)

@@ -28,15 +28,6 @@ proof fn it_lies_as_it_was_tried(before: Survey, after: Survey, index: Int, trie
   is_warned_for_room_or_a_clash(after, index)
 }
 
-proof fn grows_the_same_way(a: Lot, b: Lot) {
-  require a.heap.cargo == b.heap.cargo, a.heap.position.yard == b.heap.position.yard
-  claim a.heap.capacity == b.heap.capacity and a.heap.no_room == b.heap.no_room
-  claim a.footprint.marks == b.footprint.marks
-
-  // A lot's own claims say that its yard and its cargo decide all the rest.
-  prove identical(a.heap, b.heap)
-}
-
 proof fn clashes_with_those_that_are_near(survey: Survey, index: Int) {
   require 0 <= index < survey.lots.size
 
