@@ -164,10 +164,8 @@ pub proof fn the_rate_is_the_least(blocker: Blocker, demand: Demand, rate: Tons,
       == (told is none or rate < (told else 0))
   }
 
-  (before, after) = (blocker.lot.heap, collected.heap)
-  prove identical(before.position, after.position)
-  stockpile.grows_one_way(before.uncollected(), after.uncollected())
-  prove collected.footprint.marks == blocker.lot.footprint.marks
+  // The rate makes no difference to the most that may be left.
+  stockpile.grows_one_way(blocker.lot.heap.uncollected(), collected.heap.uncollected())
   prove most_allowed(collected, blocker.arriving, blocker.gap)
     == most_allowed(blocker.lot, blocker.arriving, blocker.gap)
 }

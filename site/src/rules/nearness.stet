@@ -190,8 +190,6 @@ pub fn days_too_close(a: Frozen<Lot>, b: Frozen<Lot>, gap: Int) -> Period {
   last = if clear_on < shrinks_on { clear_on - 1 } else { last_near_day(a, b, gap, shrinks_on - 1) }
   days = Period { first, last }
   proof ends_where_it_should(earlier, later, gap, last)
-  prove if are_near_on(last, a, b, gap) { break_gap_on(last, a, b, gap) }
-  prove are_near_on(last + 1, a, b, gap) or keep_gap_on(last + 1, a, b, gap)
   proof either_way_round(last, a, b, gap)
   proof either_way_round(last + 1, a, b, gap)
   prove every day: Int {
@@ -298,6 +296,7 @@ pub proof fn the_unwarned_keep_the_gap(a: Lot, b: Lot, gap: Int, day: Int) {
   require not needs_warning(a, b, gap)
   claim keep_gap_on(day, a, b, gap)
 
+  // Whichever came first was small enough by the other's day, and has only shrunk since.
   if a.heap.cargo.arrives <= b.heap.cargo.arrives {
     keep_it_unless_held_up(a, b, gap, day)
   } else {

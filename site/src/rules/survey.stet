@@ -35,7 +35,6 @@ pub fn holding(lot: Frozen<Lot>, tons: Int) -> Frozen<Lot> {
   prove identical(heap.holding(tons), heap)
   outline = Footprint(heap)
   prove footprint.with_tons(heap, tons) == some(outline)
-  prove marks_with(heap, tons) == outline.marks
   Frozen.of(Lot { footprint: outline, heap })
 }
 

@@ -74,9 +74,6 @@ proof fn keep_it_unless_held_up(earlier: Lot, later: Lot, gap: Int, day: Int) {
     keep_the_gap_before(day, earlier, later, gap)
   } else if are_near_when_full(earlier, later, gap) {
     stock_never_rises(earlier.heap, later.heap.cargo.arrives, day)
-    prove not are_near(earlier, most_allowed(earlier, later, gap), later, later.heap.heaped, gap)
-  } else {
-    prove not are_near(earlier, earlier.heap.heaped, later, later.heap.heaped, gap)
   }
 }
 

@@ -7,7 +7,6 @@ proof fn is_the_least_peak(heap: Stockpile, smaller: Stockpile) {
   spec least = heap.position.least_peak(smaller.heaped, heap.peak)
   claim smaller.peak == least
 
-  fewer_tons_lie_lower(smaller, heap)
   if least < smaller.peak {
     more_weighs_more(heap.position, least, smaller.peak - 1, smaller.heaped, smaller.heaped)
   } else if smaller.peak < least {
