@@ -1,6 +1,6 @@
 # Quayside Stockpile Planner
 
-A page for planning heaps of bulk cargo on a quay. Enter each cargo's tonnage, density, natural slope and dates, and its heap grows to that volume, leaning on any walls and spilling round their ends. The page shows what each position holds, when cargoes would touch or overload the quay, and what must clear before each ship.
+A page for planning heaps of bulk cargo on a quay. Enter each cargo's tonnage, density, natural slope and dates, and its heap grows to that volume, leaning on any walls and spilling round their ends. Lorries then draw it down day by day. The page shows what each position holds, when cargoes would touch or overload the quay, and the least that must go before each ship.
 
 It's written in Stet, whose pages are experimental, and has only been tried in Chromium.
 
@@ -12,10 +12,10 @@ It's written in Stet, whose pages are experimental, and has only been tried in C
 
 It opens with three ships and two faults to mend: the gravel is too much for its bay, and the salt is still there when the ore arrives.
 
-- **Drag** a heap, a wall or a patch of weak ground. Drag its knobs to stretch it, as from a cone to a ridge. The arrow keys work too, and Escape cancels a drag.
+- **Drag** a heap, a wall or a patch of weak ground. Drag its knobs to stretch it, as from a cone to a ridge. The arrow keys work too, and Escape cancels a drag. The warnings follow at once. The ships' list, and the last day of a warning about collected cargo, take a search, so they catch up when the drag rests for 0.2 s or ends. A held arrow key and the tonnage slider count as drags.
 - **Enter figures** in the panel, where they count once you press Enter or leave the field. Its slider tips more or less cargo, in steps of 50 t. That reaches a third past the capacity, or just past the tonnage if that's more, and keeps its scale until it's let go. A slice through the heap shows what limits it.
 - **Have lorries collect** a cargo, at so many tons a day, after a wait, and with or without weekends. The three settings are printed under the table.
-- **Pick a day** on the timeline, or play the plan through, which stops on each day that a heap comes, is smaller or has gone. The picture, its labels, the ground load and the table's last two columns have that morning's stock. The capacity, the slider, the slice and the totals have the heap as it was tipped. A date that isn't in the current year, by the browser's clock, is always written with its year.
+- **Pick a day** on the timeline, or play the plan through, which stops on each day that a heap comes, is smaller or has gone. The picture, its labels, the ground load and the table's last two columns have that morning's stock. The capacity, the slider, the slice and the totals have the heap as it was tipped. Labels move aside for each other, for as long as the picture has room. A date that isn't in the current year, by the browser's clock, is always written with its year.
 - **Ground load** colors the heaps by their weight on the ground. **Capacity map** shows what the chosen heap would hold all over the quay, and moves it to the place that you press.
 - The plan is saved in the browser, and changes can be undone. The menu saves it to a file, opens one or prints it. A file with a name or a figure that the page doesn't know is refused, but a field that's left out takes its default.
 
@@ -32,13 +32,18 @@ The quay is divided into squares of one metre, and depths are whole millimetres.
 - **Where it stops:** a square in a tight corner can be out by a few cubic metres, and a crack under a metre wide can be said to hold less than it does.
 
 **On every day from its ship's, each ton is still there, collected, or reported as having no room.** Each collection day takes the rate, or what's left, and a heap counts at its morning stock all day. Tons with no room are never collected, and never join the heap. An emptied heap is gone the next morning, and its dates end there, but one that starts empty keeps its dates. All that's left goes on the last of its days on the quay.
+- Proved: the three add up to the tonnage, each day takes just that much, and the dates are just the days that it's there. What goes on a last day is worked out just when a rate won't have emptied it. Each day's heap is the one that its stock would make if it were tipped there, and never covers more or weighs more than the day before's.
+- Only tested, against the calendar: which days are Saturdays and Sundays.
 
 **No cargo gets through a wall.** It lies behind one only where it has run round the wall's end, or where its crest goes on over open ground on that side. The part of a crest that's on a wall tips nothing.
 - Proved: cargo gets to each of its squares by straight legs from a part of the crest that tips. Each leg has passed a check that it's clear of the walls, and no wall near the crest is left out of that check.
 - Only tested: the check itself, against whole-number geometry, and which parts of a crest are on a wall. The squares, and the picture of the cargo, the walls and their joints, are compared with the slow model.
 
 **Different cargoes on the quay on the same day never come within the gap without a warning.** A wall between them doesn't excuse the gap, which is measured straight through it. To let cargoes share a wall that runs along or across the quay, set the gap to 1 m. A warning goes by each day's heaps, and gives just the days on which they're too close, and their least distance.
-- Proved: two cargoes get a warning if they share a day and any marks of their footprints are closer than the gap, and no other pair does. The marks include the middle of every covered square. The distance in the warning is the least between their marks, rounded down.
+- Proved: with no rate set, two cargoes get a warning if they share a day and any marks of their footprints are closer than the gap, and no other pair does. It's for all the days that they share, and its distance is the least between their marks, rounded down. The marks include the middle of every covered square.
+- Proved, with any rates: on each day of a warning, some heaps that are no larger than that day's have marks within the gap. On every other day, and for every other pair, some that are no smaller have marks that keep it. So if two heaps cover squares within the gap on some day, a warning has that day, and no more than their distance. The distance is the least between the first day's marks, if those are within the gap.
+- **Why it isn't just each day's own marks:** those shrink unevenly, usually by a few centimetres, as when a heap comes away from a wall. By their own marks, 357 t can be too close where 367 t aren't. So one search finds the most that may be left, and the warning, the capacity map and the ship's figures all go by it. Within such a stretch, tipping a day's stock afresh may get a different answer. Both are early, and neither is late.
+- Only tested: that the days and the distance are never late and at most a metre early for two real cones, and that among walls the days are those of heaps tipped afresh, give or take 15 cm.
 - Proved: if a heap runs 2.5 m or more, and cargo could go on to every square that touches it, each step from a covered square to a bare one is marked a fifth of a step past where the depth comes to nothing.
 - Only tested: the marks of any other heap, and that all marks are outside the real toe, so that a warning is never late. They're compared with the formula for a ridge, for any slope and density, and with the slow model.
 - **How early a warning can come:** each toe is marked about 0.2 m too far out, so it's usually about half a metre, and at most a metre, behind a wall too. The exception is a heap in a crack between walls that has just one square across it. The squares can leave it too little room there, so it's drawn longer than it is, and the warning goes by the longer heap. In a crack under a metre wide, that can be several metres further.
@@ -54,7 +59,9 @@ The quay is divided into squares of one metre, and depths are whole millimetres.
 - **Where it stops:** between the middles, their joint load isn't judged, so 3.1 t/m² at the edge of a patch that bears 3.0 may get no warning about the load. They always get the warning that they're touching.
 
 **Each ship is told the least that must go before it.** For each heap that would be within the gap at full size, that's the tons, the days late or to spare, and for a late heap the least daily rate, if any collection day comes before the ship. Once that rate is set the pair has no gap warning, and a ton a day less would bring one back.
-- Proved: each ship is listed once, in order, with just the other heaps that have come by its day and whose marks are within the gap of its own. Their tons, their days late or to spare, and the least rate that would clear them are right. No ship is told that its ground will be clear while there's a warning that it won't be.
+- Proved: each ship is listed once, in order, with just the other heaps that have come by its day and whose marks at full size are within the gap of its own. Once the tons that it's told have gone, the marks keep the gap, and with a ton more left they don't. The days are counted to the first morning on which those have gone.
+- Proved: a heap that came earlier is called late just when the pair has a warning. With all else as it is, the pair then has one at every rate below the one that's told, and at no other. If no rate is told, there's no collection day before the ship, and it has one at every rate.
+- Only tested: that while the later heap is full, the warning lasts for as many days as the earlier is late.
 
 **A place that the capacity map calls clear gets no warning once the heap is moved there.**
 - Proved: if nothing else in the plan has changed, the heap then holds what the map said, and is in a warning of some kind just when the map didn't say clear.
