@@ -205,10 +205,16 @@ pub fn Survey.totals(self) -> Totals {
   }
 }
 
-// The heaps that are on the quay that day, each at the size of its morning stock.
-pub fn Survey.lots_on(self, day: Int) -> List<Frozen<Lot>> {
-  there = @lots.filter(lot => lot.heap.is_on_quay(day))
-  there.map(lot => holding(lot, lot.heap.stock_on(day)))
+// The heaps that are on the quay that day, each at the size of its morning stock. Any of the
+// `known` ones that's still right is used again.
+pub fn Survey.lots_on(self, day: Int, known: [Frozen<Lot>] = []) -> List<Frozen<Lot>> {
+  @lots.filter(lot => lot.heap.is_on_quay(day)).map(lot => {
+    stock = lot.heap.stock_on(day)
+    if stock == lot.heap.heaped { return lot }
+    left = lot.heap.cargo.uncollected(stock)
+    known.first_where(it => it.heap.cargo == left and it.heap.position.yard == @plan.yard)
+      else holding(lot, stock)
+  })
 }
 
 pub fn Survey.stays(self) -> List<Period> { @lots.map(lot => lot.heap.dates()) }

@@ -1,5 +1,6 @@
 import ./geometry { Span }
 import ./samples { cone, monday }
+import ./yard { Wall }
 
 fn pairs(plan: Plan) -> List<(Int, Int)> {
   Survey(plan).clashes.map(clash => (clash.first, clash.second))
@@ -28,6 +29,20 @@ test "a known lot isn't used once the quay has changed" {
   before = Survey(Plan { cargoes: [cone(50, 40)] })
   weaker = Plan { ..before.plan, yard: Yard { load_limit: 3.0 } }
   expect Survey(weaker, before).totals().heaped == 27
+}
+
+test "a day's known heap isn't used once the day, its cargo or the quay has changed" {
+  cargo = Cargo { ..cone(50, 40), rate: 100 }
+  known = Survey(Plan { cargoes: [cargo] }).lots_on(monday + 2)
+  walled = Yard { walls: [Wall { id: 1, line: Span(54, 20, 54, 60), height: 12.0 }] }
+  (plan, day) = each(
+    (Plan { cargoes: [cargo] }, 2),
+    (Plan { cargoes: [cargo] }, 3),
+    (Plan { cargoes: [Cargo { ..cargo, crest: Span(60, 40, 60, 40) }] }, 2),
+    (Plan { yard: walled, cargoes: [cargo] }, 2),
+  )
+  afresh = Lot(plan.yard, Cargo { ..plan.cargoes[0], tons: 1047 - 100 * day })
+  expect Survey(plan).lots_on(monday + day, known).map(lot => lot.footprint) == [afresh.footprint]
 }
 
 test "a known clash isn't used once either cargo, their order or the gap has changed" {

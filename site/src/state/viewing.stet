@@ -21,7 +21,16 @@ pub var is_playing = false
 var chosen_day = schedule.busiest_day(planner.survey.stays()) else planner.today
 pub live period = schedule.whole(planner.survey.stays(), planner.today)
 pub live day = @period.nearest_to(@chosen_day)
-pub live lots = planner.survey.lots_on(@day)
+pub live lots = planner.survey.lots_on(@day, known: @known_lots)
+
+// Dragging one heap needn't draw the others down again.
+var known_lots = List<Frozen<Lot>>()
+
+task remember_lots {
+  restart on @lots
+
+  @known_lots = @lots
+}
 
 // Where each pair that's too close on this day is nearest.
 pub live clashes = planner.survey.clashes.filter_map(clash => nearest_today(clash))
