@@ -1,6 +1,6 @@
 import json
 import test_tabs { css, open_tab }
-import ./helpers { row, totals }
+import ./helpers { march_1, open_plan_view, row, salt_cone, stock, totals }
 import ./rules/cargo { Cargo }
 import ./rules/geometry { Span }
 import ./rules/plan { Plan }
@@ -59,6 +59,33 @@ test "the largest quay takes the largest cargoes, one on top of another" {
   expect totals(tab)[0] == "2,000,000 t"
   expect tab.texts(css("#warnings strong"))[..2]
     == ["Salt and Ore overload the quay", "Salt and Ore: touching"]
+}
+
+test "the largest heaps are drawn down through the longest stays" {
+  set_time_limit(2m)
+  yard = Yard { length: 400, width: 200, apron: 0, load_limit: 200.0, stacker_height: 30.0 }
+  first = Cargo {
+    ..salt_cone(400_000, 300),
+    slope: 15.0,
+    stay: 999,
+    crest: Span(100, 100, 120, 100),
+  }
+
+  second = Cargo {
+    ..first,
+    id: 2,
+    name: "More",
+    arrives: march_1 + 2,
+    crest: Span(280, 100, 300, 100),
+  }
+
+  tab = open_plan_view(Plan { yard, cargoes: [first, second] })
+
+  // The toes are 78.5 m from the crests with 201,700 t, which is some 660 days on, in December
+  // 2028.
+  expect tab.texts(css("#warnings .hint"))[0].starts_with("They're too close Mar 3 – Dec ")
+  tab.type("Day", "998")
+  expect row(tab, 0)[1] == "Mar 1 – Nov 23, 2029" and stock(tab, 0) == ["299,400 t", "100,600 t"]
 }
 
 test "random use doesn't break the page" {
