@@ -59,7 +59,7 @@ The quay is divided into squares of one metre, and depths are whole millimetres.
 - **Where it stops:** between the middles, their joint load isn't judged, so 3.1 t/m² at the edge of a patch that bears 3.0 may get no warning about the load. They always get the warning that they're touching.
 
 **Each ship is told the least that must go before it.** For each heap that would be within the gap at full size, that's the tons, the days late or to spare, and for a late heap the least daily rate, if any collection day comes before the ship. Once that rate is set the pair has no gap warning, and a ton a day less would bring one back.
-- Proved: each ship is listed once, in order, with just the other heaps that have come by its day and whose marks at full size are within the gap of its own. Once the tons that it's told have gone, the marks keep the gap, and with a ton more left they don't. The days are counted to the first morning on which those have gone.
+- Proved: each ship is listed once, in order, with just the other heaps that have come by its day and whose marks at full size are within the gap of its own. With just the tons that it's told gone, the marks keep the gap, and with a ton more left they don't. The days are counted to the first morning on which those have gone.
 - Proved: a heap that came earlier is called late just when the pair has a warning. With all else as it is, the pair then has one at every rate below the one that's told, and at no other. If no rate is told, there's no collection day before the ship, and it has one at every rate.
 - Only tested: that while the later heap is full, the warning lasts for as many days as the earlier is late.
 
