@@ -14,7 +14,7 @@ It opens with three ships and two faults to mend: the gravel is too much for its
 
 - **Drag** a heap, a wall or a patch of weak ground. Drag its knobs to stretch it, as from a cone to a ridge. The arrow keys work too, and Escape cancels a drag. The warnings follow at once. The ships' list, and the last day of a warning about collected cargo, take a search, so they catch up when the drag rests for 0.2 s or ends. A held arrow key and the tonnage slider count as drags.
 - **Enter figures** in the panel, where they count once you press Enter or leave the field. Its slider tips more or less cargo, in steps of 50 t. That reaches a third past the capacity, or just past the tonnage if that's more, and keeps its scale until it's let go. A slice through the heap shows what limits it.
-- **Have lorries collect** a cargo, at so many tons a day, after a wait, and with or without weekends. The three settings are printed under the table.
+- **Have lorries collect** a cargo, at so many tons a day, after a wait, and with or without weekends. With a lorry load, of up to 100 t, the panel counts the lorries for each day and for the last one. With 0 they aren't counted. The four settings are printed under the table.
 - **Pick a day** on the timeline, or play the plan through, which stops on each day that a heap comes, is smaller or has gone. The picture, its labels, the ground load and the table's last two columns have that morning's stock. The capacity, the slider, the slice and the totals have the heap as it was tipped. Labels move aside for each other, for as long as the picture has room. A date that isn't in the current year, by the browser's clock, is always written with its year.
 - **Ground load** colors the heaps by their weight on the ground. **Capacity map** shows what the chosen heap would hold all over the quay, and moves it to the place that you press.
 - The plan is saved in the browser, and changes can be undone. The menu saves it to a file, opens one or prints it. A file with a name or a figure that the page doesn't know is refused, but a field that's left out takes its default.
@@ -31,9 +31,11 @@ The quay is divided into squares of one metre, and depths are whole millimetres.
 - **How low a capacity can be:** each quarter of a square is weighed by the average of its corners, which leaves out a little at the crest and the toe. With no walls near, at 45°, that's at most 1/15 m³ for each metre of crest and 1/4 m³ for each metre from crest to toe. Those go with the slope's tangent, and rounding takes up to a ton and a layer 4 mm deep. It comes to 0.1% to 0.3% of a heap that's 10 m high, and at most 20 t of a 100 m ridge of ore that's under 3 m. A ridge whose toe can't get 0.25 m from its crest may be said to hold nothing.
 - **Where it stops:** a square in a tight corner can be out by a few cubic metres, and a crack under a metre wide can be said to hold less than it does.
 
-**On every day from its ship's, each ton is still there, collected, or reported as having no room.** Each collection day takes the rate, or what's left, and a heap counts at its morning stock all day. Tons with no room are never collected, and never join the heap. An emptied heap is gone the next morning, and its dates end there, but one that starts empty keeps its dates. All that's left goes on the last of its days on the quay.
+**On every day from its ship's, each ton is still there, collected, or reported as having no room.** Each collection day takes what its lorries carry, or what's left, and a heap counts at its morning stock all day. Tons with no room are never collected, and never join the heap. An emptied heap is gone the next morning, and its dates end there, but one that starts empty keeps its dates. All that's left goes on the last of its days on the quay.
 - Proved: the three add up to the tonnage, each day takes just that much, and the dates are just the days that it's there. What goes on a last day is worked out just when a rate won't have emptied it. Each day's heap is the one that its stock would make if it were tipped there, and never covers more or weighs more than the day before's.
 - Only tested, against the calendar: which days are Saturdays and Sundays.
+
+**With a lorry load set, each day but the heap's last takes a whole number of full lorries, and no more than the rate.** A collection day has as many as fit within the rate, which stays as it was typed. A rate under one load fills none, so nothing goes before the last day, and that isn't a warning. With a load of 0, they carry just the rate.
 
 **No cargo gets through a wall.** It lies behind one only where it has run round the wall's end, or where its crest goes on over open ground on that side. The part of a crest that's on a wall tips nothing.
 - Proved: cargo gets to each of its squares by straight legs from a part of the crest that tips. Each leg has passed a check that it's clear of the walls, and no wall near the crest is left out of that check.
@@ -58,7 +60,7 @@ The quay is divided into squares of one metre, and depths are whole millimetres.
 - Proved: if they're too heavy for a square's middle on any day, a warning names them all, from that day or earlier. Each such warning is true on its day, and has the real load and limit.
 - **Where it stops:** between the middles, their joint load isn't judged, so 3.1 t/m² at the edge of a patch that bears 3.0 may get no warning about the load. They always get the warning that they're touching.
 
-**Each ship is told the least that must go before it.** For each heap that would be within the gap at full size, that's the tons, the days late or to spare, and for a late heap the least daily rate, if any collection day comes before the ship. Once that rate is set the pair has no gap warning, and a ton a day less would bring one back.
+**Each ship is told the least that must go before it.** For each heap that would be within the gap at full size, that's the tons, the days late or to spare, and for a late heap the least daily rate, if any collection day comes before the ship. Once that rate is set the pair has no gap warning, and a ton a day less would bring one back. With a lorry load, it's a whole number of loads. If that's over 1,000,000 t, which can't be entered, the ship is told that no rate would do.
 - Proved: each ship is listed once, in order, with just the other heaps that have come by its day and whose marks at full size are within the gap of its own. With just the tons that it's told gone, the marks keep the gap, and with a ton more left they don't. The days are counted to the first morning on which those have gone.
 - Proved: a heap that came earlier is called late just when the pair has a warning. With all else as it is, the pair then has one at every rate below the one that's told, and at no other. If no rate is told, there's no collection day before the ship, and it has one at every rate.
 - Only tested: that while the later heap is full, the warning lasts for as many days as the earlier is late.
