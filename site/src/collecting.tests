@@ -7,9 +7,10 @@ import ./rules/plan { Plan }
 
 with test_tabs
 
-fn settings(tab: BrowserTab) -> (Text, Text, Bool) {
+fn settings(tab: BrowserTab) -> (Text, Text, Text, Bool) {
   (
     tab.value(role(:field, "Collected a day")),
+    tab.value(role(:field, "Lorry load")),
     tab.value(role(:field, "Days before collection")),
     tab.is_checked("Collect at weekends"),
   )
@@ -17,26 +18,32 @@ fn settings(tab: BrowserTab) -> (Text, Text, Bool) {
 
 fn change_each_setting(tab: BrowserTab) {
   enter(tab, "Collected a day", "800")
+  enter(tab, "Lorry load", "28")
   enter(tab, "Days before collection", "2")
   tab.click("Collect at weekends")
 }
 
-test "each of the three settings can be undone, and they're saved in the browser and in a file" {
+test "each of the four settings can be undone, and they're saved in the browser and in a file" {
   tab = open_tab("/")
   change_each_setting(tab)
-  for before in [("800", "2", true), ("800", "0", true), ("0", "0", true)] {
+  for before in [
+    ("800", "28", "2", true),
+    ("800", "28", "0", true),
+    ("800", "0", "0", true),
+    ("0", "0", "0", true),
+  ] {
     tab.click("Undo")
     expect settings(tab) == before
   }
 
-  for _ in 0..3 { tab.click("Redo") }
+  for _ in 0..4 { tab.click("Redo") }
   tab.reload()
-  expect settings(tab) == ("800", "2", false)
+  expect settings(tab) == ("800", "28", "2", false)
   pick(tab, "Save to a file")
   pick(tab, "Start with the example")
-  expect settings(tab) == ("0", "0", true)
+  expect settings(tab) == ("0", "0", "0", true)
   open_file(tab, tab.downloads()[0].body)
-  expect settings(tab) == ("800", "2", false)
+  expect settings(tab) == ("800", "28", "2", false)
 }
 
 test "each cargo's settings are printed" {
@@ -44,9 +51,9 @@ test "each cargo's settings are printed" {
   change_each_setting(tab)
   tab.set_printing(true)
   expect tab.texts(css(".settings li")) == [
-    "Salt. Collected a day: 800 t. Days before collection: 2. Collect at weekends: no.",
-    "Gravel. Collected a day: 0 t. Days before collection: 0. Collect at weekends: yes.",
-    "Iron ore. Collected a day: 0 t. Days before collection: 0. Collect at weekends: yes.",
+    "Salt. Collected a day: 800 t. Lorry load: 28 t. Days before collection: 2. Collect at weekends: no.",
+    "Gravel. Collected a day: 0 t. Lorry load: 0 t. Days before collection: 0. Collect at weekends: yes.",
+    "Iron ore. Collected a day: 0 t. Lorry load: 0 t. Days before collection: 0. Collect at weekends: yes.",
   ]
 }
 
@@ -59,15 +66,17 @@ test "the whole table fits on paper, with the largest figures and dates in anoth
   expect table.x + table.width <= panel.x + panel.width
 }
 
-test "a rate or a wait that's out of range or not whole is refused, and the largest is taken" {
+test "a rate, a load or a wait that's out of range or not whole is refused, and the largest is taken" {
   tab = open_tab("/")
   for text in ["-1", "2.5", "1000001", "1,000,001", ""] { enter(tab, "Collected a day", text) }
+  for text in ["-1", "2.5", "101", ""] { enter(tab, "Lorry load", text) }
   for text in ["-1", "2.5", "999", ""] { enter(tab, "Days before collection", text) }
   expect tab.is_disabled("Undo")
   enter(tab, "Collected a day", "1000000")
+  enter(tab, "Lorry load", "100")
   enter(tab, "Days before collection", "998")
   tab.reload()
-  expect settings(tab) == ("1000000", "998", true)
+  expect settings(tab) == ("1000000", "100", "998", true)
 }
 
 // This is the example, as it was saved before cargo could be collected.
@@ -97,8 +106,23 @@ test "a plan or a file from before has the defaults, and the warnings that it ha
     tab.reload()
   }
 
-  expect settings(tab) == ("0", "0", true) and tab.count(role(:alert)) == 0
+  expect settings(tab) == ("0", "0", "0", true) and tab.count(role(:alert)) == 0
   expect warnings(tab) == ["Salt and Iron ore: 1.1 m apart", "Gravel: no room for 947 t"]
+}
+
+test "one from before lorries were counted keeps its other settings, and has no load" {
+  collected =
+    old_plan.replace(`"stay":8,`, `"stay":8,"rate":800,"wait":2,"collects_at_weekends":false,`)
+  tab = open_tab("/")
+  enter(tab, "Lorry load", "28")
+  if each(true, false) {
+    open_file(tab, collected)
+  } else {
+    tab.store(:local, "plan", collected)
+    tab.reload()
+  }
+
+  expect settings(tab) == ("800", "0", "2", false) and tab.count(role(:alert)) == 0
 }
 
 fn stock_on(tab: BrowserTab, date: Int, index: Int = 0) -> List<Text> {
@@ -128,6 +152,7 @@ test "lorries wait and keep to weekdays, and the panel says what's left for the 
   tab = open_plan_view(Plan { cargoes: [salt_cone(5000, 0)] })
   expect tab.count(css(".last-load")) == 0
   change_each_setting(tab)
+  enter(tab, "Lorry load", "0")
   expect [3, 4, 6, 7, 8, 11].map(date => stock_on(tab, date)[1])
     == ["5,000 t", "4,200 t", "2,600 t", "2,600 t", "2,600 t", "200 t"]
   expect row(tab, 0)[1] == "Mar 1 – Mar 11" and tab.count(css(".last-load")) == 0

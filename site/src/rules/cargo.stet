@@ -12,6 +12,7 @@ pub type Gradient = F64 where 267.0 <= it <= 1733.0
 pub type Day = Int where 10_957 <= it <= 47_481
 pub type Stay = Int where 1 <= it <= 999, "Enter from 1 to 999 days."
 pub type Wait = Int where 0 <= it <= 998, "Enter from 0 to 998 days."
+pub type LorryLoad = Int where 0 <= it <= 100, "Enter from 0 to 100 t."
 
 // The figures are typical ones, to start from.
 pub table Material | label: Str   | density: Density | slope: Slope {
@@ -39,11 +40,13 @@ pub data Cargo {
   stay: Stay,
   // Where it's tipped. One spot makes a cone, and a line makes a ridge.
   crest: Span,
-  // Lorries take this many tons on each collection day.
+  // Lorries take up to this many tons on each collection day.
   rate: Tons = 0,
   // The calendar days from its ship's until they begin.
   wait: Wait = 0,
   collects_at_weekends: Bool = true,
+  // The tons in a full lorry, or 0 if lorries aren't counted.
+  lorry_load: LorryLoad = 0,
 }
 
 pub Cargo is Json

@@ -15,6 +15,7 @@ test "other JSON isn't taken for an empty plan" {
 
 test "a figure out of range, or an id that's used twice, is refused" {
   expect read_changed(`"density":1200`, `"density":0`) is none
+  expect read_changed(`"lorry_load":0`, `"lorry_load":` + each("-1", "2.5", "101")) is none
   expect read_changed(`"id":2`, `"id":1`) is none
 }
 

@@ -30,4 +30,4 @@ strong { font-size: 1.25rem; font-variant-numeric: tabular-nums; }
 .gauge input::-moz-range-track { background: none; }
 
 .both-columns { grid-column: 1 / -1; }
-.fields label.both-columns { gap: 0.45rem; }
+.fields label.weekends { align-self: end; gap: 0.45rem; padding-block: 0.4rem; }

@@ -43,10 +43,17 @@ pub view CargoForm(heap: Stockpile) {
     <Field label="Collected a day" unit="t">
       <input inputmode="decimal" value={@cargo.rate} on.change={change(it => it.rate = value)}/>
     </Field>
+    <Field label="Lorry load" unit="t">
+      <input
+        inputmode="decimal"
+        value={@cargo.lorry_load}
+        on.change={change(it => it.lorry_load = value)}
+      />
+    </Field>
     <Field label="Days before collection" unit="days">
       <input inputmode="decimal" value={@cargo.wait} on.change={change(it => it.wait = value)}/>
     </Field>
-    <label class="both-columns">
+    <label class="weekends">
       <input
         type="checkbox"
         checked={@cargo.collects_at_weekends}

@@ -92,8 +92,8 @@ view Settings() {
       weekends = if cargo.collects_at_weekends { "yes" } else { "no" }
       <li class="hint">
         <strong>"{cargo.title()}. "</strong>
-        "Collected a day: {words.tons(cargo.rate)}. Days before collection: {cargo.wait}. "
-        "Collect at weekends: {weekends}."
+        "Collected a day: {words.tons(cargo.rate)}. Lorry load: {words.tons(cargo.lorry_load)}. "
+        "Days before collection: {cargo.wait}. Collect at weekends: {weekends}."
       </li>
     }
   </ul>
