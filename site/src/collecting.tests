@@ -1,6 +1,6 @@
 import test_tabs { BrowserTab, css, open_tab, role }
 import ./helpers {
-  enter, open_file, open_plan_view, pick, row, salt_cone, show_march, stock, totals, warnings,
+  enter, open_file, open_plan_view, pick, row, salt_cone, stock_on, totals, warnings,
 }
 import ./rules/cargo { Cargo }
 import ./rules/plan { Plan }
@@ -123,11 +123,6 @@ test "one from before lorries were counted keeps its other settings, and has no 
   }
 
   expect settings(tab) == ("800", "0", "2", false) and tab.count(role(:alert)) == 0
-}
-
-fn stock_on(tab: BrowserTab, date: Int, index: Int = 0) -> List<Text> {
-  show_march(tab, date)
-  stock(tab, index)
 }
 
 test "the table has each morning's stock, and the heap's dates end when it's empty" {

@@ -29,6 +29,11 @@ pub fn stock(tab: BrowserTab, index: Int) -> List<Text> {
   tab.texts(css(".manifest td"))[index * 9 + 7..index * 9 + 9]
 }
 
+pub fn stock_on(tab: BrowserTab, date: Int, index: Int = 0) -> List<Text> {
+  show_march(tab, date)
+  stock(tab, index)
+}
+
 pub fn totals(tab: BrowserTab) -> List<Text> { tab.texts(css(".totals dd"))[..3] }
 
 pub fn day_shown(tab: BrowserTab) -> Text { tab.texts(css(".timeline h2"))[0] }

@@ -85,6 +85,25 @@ pub spec fn Cargo.is_collected_on(self, day: Int) -> Bool {
   day >= @arrives + @wait and (@collects_at_weekends or not is_weekend(day))
 }
 
+// The full lorries that fit within the rate.
+pub fn Cargo.lorries_a_day(self) -> Int {
+  require @lorry_load > 0
+  claim result * @lorry_load <= @rate < (result + 1) * @lorry_load
+
+  @rate / @lorry_load
+}
+
+// What a collection day takes, if there's that much left.
+pub fn Cargo.tons_a_day(self) -> Tons {
+  claim if @lorry_load == 0 {
+    result == @rate
+  } else {
+    result % @lorry_load == 0 and result <= @rate < result + @lorry_load
+  }
+
+  if @lorry_load == 0 { @rate } else { @lorries_a_day() * @lorry_load }
+}
+
 // A day that's in some cargo's stay, or just after it.
 pub type PlannedDay = Int where 10_957 <= it <= 47_481 + 999
 

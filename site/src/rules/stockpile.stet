@@ -72,7 +72,7 @@ pub fn Stockpile.stock_on(self, day: Int) -> Int {
 }
 
 fn Stockpile.left_by_lorries(self, day: PlannedDay) -> Int {
-  max(0, @heaped - @cargo.rate * @cargo.collection_days_before(day))
+  max(0, @heaped - @cargo.tons_a_day() * @cargo.collection_days_before(day))
 }
 
 // The tons that have gone by the morning of this day.
@@ -83,8 +83,8 @@ pub fn Stockpile.collected_before(self, day: Int) -> Int {
   if day < @cargo.arrives { 0 } else { @heaped - @stock_on(day) }
 }
 
-// Each collection day takes the rate or what's left, the last day takes all, and no other takes
-// any.
+// Each collection day takes what its lorries carry or what's left, the last day takes all, and no
+// other takes any.
 pub proof fn each_day_takes_its_share(heap: Stockpile, day: PlannedDay, next: PlannedDay) {
   require day >= heap.cargo.arrives, next == day + 1
 
@@ -93,12 +93,23 @@ pub proof fn each_day_takes_its_share(heap: Stockpile, day: PlannedDay, next: Pl
     == if day == heap.cargo.last_day() {
       stock
     } else if heap.cargo.is_collected_on(day) {
-      min(heap.cargo.rate, stock)
+      min(heap.cargo.tons_a_day(), stock)
     } else {
       0
     }
 
   cargo.each_collection_day_counts(heap.cargo, day, next)
+}
+
+// The harm: while a heap is still there the next morning, no lorry has left it part full, and no
+// more has gone than the customer takes.
+pub proof fn lorries_leave_full(heap: Stockpile, day: PlannedDay, next: PlannedDay) {
+  require heap.cargo.lorry_load > 0, next == day + 1, day < heap.dates().last
+
+  spec taken = heap.collected_before(next) - heap.collected_before(day)
+  claim taken % heap.cargo.lorry_load == 0 and 0 <= taken <= heap.cargo.rate
+
+  if day >= heap.cargo.arrives { each_day_takes_its_share(heap, day, next) }
 }
 
 pub proof fn stock_never_rises(heap: Stockpile, day: Int, later: Int) {
@@ -150,7 +161,7 @@ pub fn Stockpile.last_load(self) -> Int? {
   claim (result is none)
     == (@cargo.rate == 0
       or @stock_on(last) == 0
-      or (@cargo.is_collected_on(last) and @stock_on(last) <= @cargo.rate))
+      or (@cargo.is_collected_on(last) and @stock_on(last) <= @cargo.tons_a_day()))
   claim if result is some(tons) { tons == @stock_on(last) }
 
   if @cargo.rate == 0 or @left_by_lorries(@cargo.last_day() + 1) == 0 { return none }

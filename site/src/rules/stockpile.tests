@@ -1,5 +1,5 @@
 import time
-import ./cargo { Day, Slope }
+import ./cargo { Day, LorryLoad, Slope }
 import ./geometry { Span }
 import ./ideal { Scene }
 import ./samples { cone }
@@ -72,6 +72,18 @@ test "a heap that's drawn down is the one that its stock would make, among walls
 type Rate = Int where 0 <= it <= 300
 type Days = Int where 0 <= it <= 20
 
+// Lorries are filled one at a time, for as long as another full one is within the rate.
+fn carried_off(cargo: Cargo, stock: Int) -> Int {
+  if cargo.lorry_load == 0 { return min(cargo.rate, stock) }
+  var booked = 0, left = stock
+  while left > 0 and booked + cargo.lorry_load <= cargo.rate {
+    booked += cargo.lorry_load
+    left -= min(left, cargo.lorry_load)
+  }
+
+  stock - left
+}
+
 // This near the apron, a position holds 1,044 t.
 fn expect_drawn_down_a_day_at_a_time(cargo: Cargo) {
   heap = Stockpile(Yard {}, cargo)
@@ -84,7 +96,7 @@ fn expect_drawn_down_a_day_at_a_time(cargo: Cargo) {
     if left > 0 or (heap.heaped == 0 and since < cargo.stay) { days_there.push(day) }
     is_weekday = time.Date.from_day_number(day).weekday() <= 5
     do_lorries_come = since >= cargo.wait and (is_weekday or cargo.collects_at_weekends)
-    var taken = if do_lorries_come { min(cargo.rate, left) } else { 0 }
+    var taken = if do_lorries_come { carried_off(cargo, left) } else { 0 }
     if since == cargo.stay - 1 {
       if cargo.rate > 0 and taken < left { last_load = left }
       taken = left
@@ -103,13 +115,26 @@ test "the stock is what taking lorries' loads away a day at a time leaves" (
   rate: Rate,
   days: (Days, Days),
   collects_at_weekends: Bool,
+  load: LorryLoad,
 ) {
   cargo = cone(50, 18, tons: Int(tons), arrives: arrives, stay: days.0 + 1)
-  expect_drawn_down_a_day_at_a_time(Cargo { ..cargo, rate, wait: days.1, collects_at_weekends })
+  for lorry_load in [0, load] {
+    expect_drawn_down_a_day_at_a_time(Cargo {
+      ..cargo,
+      rate,
+      wait: days.1,
+      collects_at_weekends,
+      lorry_load,
+    })
+  }
 }
 
-test "so it is for the longest stay and wait, the largest rate, and a heap that starts empty" {
+test "so it is for the longest stay and wait, the largest rate and load, and a heap that starts empty" {
   (tons, rate, wait) = (each(0, 700, 1_000_000), each(1, 1_000_000), each(0, 998))
-  cargo = cone(50, 18, tons: tons, arrives: 47_481, stay: 999)
+  cargo = Cargo {
+    ..cone(50, 18, tons: tons, arrives: 47_481, stay: 999),
+    lorry_load: each(0, 1, 100),
+  }
+
   expect_drawn_down_a_day_at_a_time(Cargo { ..cargo, rate, wait, collects_at_weekends: false })
 }

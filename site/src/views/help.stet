@@ -23,6 +23,10 @@ pub view Help(on.close) {
       "heap counts at its morning stock all day, as if the crew had trimmed it evenly round its crest."
     </p>
     <p>
+      "With a lorry load set, a day takes only as many full lorries as fit within the rate. Leave it "
+      "at 0 if you don't count lorries."
+    </p>
+    <p>
       "These are estimates for planning, on squares of one metre. They leave out a wall's own "
       "weight, and whether it can stand the cargo's push."
     </p>

@@ -1,0 +1,77 @@
+import test_tabs { BrowserTab, css, role }
+import ./helpers { enter, open_plan_view, row, salt_cone, stock_on, warnings }
+import ./rules/cargo { Cargo, LorryLoad, Tons }
+import ./rules/plan { Plan }
+
+with test_tabs
+
+fn open_salt(tons: Tons, rate: Tons, lorry_load: LorryLoad) -> BrowserTab {
+  open_plan_view(Plan { cargoes: [Cargo { ..salt_cone(tons, rate), lorry_load }] })
+}
+
+fn dates(tab: BrowserTab) -> Text { row(tab, 0)[1] }
+
+test "the stock and the picture fall by what full lorries take, and the rate stays as typed" {
+  tab = open_salt(5000, 800, 0)
+  enter(tab, "Lorry load", "28")
+  expect tab.value(role(:field, "Collected a day")) == "800"
+  expect stock_on(tab, 4) == ["2,352 t", "2,648 t"]
+  expect tab.texts(css(".tag")) == ["Salt · 2,648 t"]
+  expect stock_on(tab, 7) == ["4,704 t", "296 t"] and dates(tab) == "Mar 1 – Mar 7"
+}
+
+test "a load that doesn't divide the rate can take a day longer, and one Undo takes it back" {
+  tab = open_salt(4000, 800, 0)
+  expect dates(tab) == "Mar 1 – Mar 5"
+  enter(tab, "Lorry load", "25")
+  expect dates(tab) == "Mar 1 – Mar 5"
+  enter(tab, "Lorry load", "28")
+  expect stock_on(tab, 6)[1] == "80 t" and dates(tab) == "Mar 1 – Mar 6"
+  tab.click("Undo")
+  expect tab.value(role(:field, "Lorry load")) == "25" and dates(tab) == "Mar 1 – Mar 5"
+}
+
+test "the last lorry may go part full, but no extra one comes for what's within the rate" {
+  tab = open_salt(780, 800, 28)
+  expect stock_on(tab, 2) == ["780 t", "0 t"] and dates(tab) == "Mar 1"
+  enter(tab, "Tonnage", "790")
+  expect stock_on(tab, 2) == ["784 t", "6 t"] and dates(tab) == "Mar 1 – Mar 2"
+}
+
+test "full lorries wait and keep to weekdays, and the rest goes on the last day" {
+  tab = open_salt(5000, 800, 28)
+  enter(tab, "Days before collection", "2")
+  tab.click("Collect at weekends")
+  enter(tab, "Days on the quay", "8")
+  expect [4, 6, 7, 8].map(date => stock_on(tab, date)[1])
+    == ["4,216 t", "2,648 t", "2,648 t", "2,648 t"]
+  expect stock_on(tab, 9) == ["5,000 t", "0 t"]
+}
+
+test "a rate under one load takes nothing before the last day, and gets no warning" {
+  tab = open_salt(5000, 27, 28)
+  expect stock_on(tab, 14) == ["0 t", "5,000 t"] and warnings(tab) == []
+  enter(tab, "Collected a day", "28")
+  expect stock_on(tab, 14) == ["364 t", "4,636 t"]
+}
+
+test "lorries take only the example's gravel that had room" {
+  tab = open_plan_view()
+  tab.click(css(".choice", text: "Gravel"))
+  enter(tab, "Collected a day", "1000")
+  enter(tab, "Lorry load", "29")
+  expect stock_on(tab, 7, index: 1) == ["3,944 t", "5,609 t"]
+  expect row(tab, 1)[1..5] == ["Mar 3 – Mar 12", "10,500 t", "9,553 t", "947 t"]
+  tab.reload()
+  tab.click(css(".choice", text: "Gravel"))
+  expect tab.value(role(:field, "Lorry load")) == "29"
+}
+
+// 2,434 t must go in six days. Fourteen lorries a day take 2,352 t.
+test "a rate that was enough for the next ship gets a warning once its lorries take less" {
+  tab = open_plan_view()
+  enter(tab, "Collected a day", "406")
+  expect warnings(tab) == ["Gravel: no room for 947 t"]
+  enter(tab, "Lorry load", "28")
+  expect warnings(tab) == ["Salt and Iron ore: 2.9 m apart", "Gravel: no room for 947 t"]
+}
