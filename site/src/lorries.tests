@@ -1,7 +1,9 @@
 import test_tabs { BrowserTab, css, role }
-import ./helpers { enter, open_plan_view, row, salt_cone, stock_on, warnings }
+import ./helpers { enter, open_plan_view, row, salt_cone, stock_on, to_clear, warnings }
 import ./rules/cargo { Cargo, LorryLoad, Tons }
+import ./rules/geometry { Span }
 import ./rules/plan { Plan }
+import ./rules/yard { Yard }
 
 with test_tabs
 
@@ -74,4 +76,33 @@ test "a rate that was enough for the next ship gets a warning once its lorries t
   expect warnings(tab) == ["Gravel: no room for 947 t"]
   enter(tab, "Lorry load", "28")
   expect warnings(tab) == ["Salt and Iron ore: 2.9 m apart", "Gravel: no room for 947 t"]
+}
+
+test "a ship is told a rate of whole loads, which is enough and no more" {
+  tab = open_plan_view()
+  enter(tab, "Lorry load", "28")
+  enter(tab, "Collected a day", "419")
+  expect to_clear(tab)[2]
+    == "Salt: 2,434 t must go by Mar 6. It's 1 day late, and 420 t a day would do."
+  tab.click("Collect Salt at 420 t a day")
+  expect warnings(tab) == ["Gravel: no room for 947 t"]
+  expect to_clear(tab)[2] == "Salt: 2,434 t must go by Mar 6. It goes just in time."
+}
+
+// At the highest rate, lorries of 28 t take 999,992 t.
+test "no rate is offered if its lorries would need more than can be entered" {
+  set_time_limit(2m)
+  yard = Yard { length: 400, width: 200, apron: 0, load_limit: 200.0, stacker_height: 30.0 }
+  crest = Span(100, 100, 300, 100)
+  first = Cargo { ..salt_cone(1_000_000, 1_000_000), density: 5000, crest, lorry_load: 28 }
+  second = Cargo { ..first, id: 2, tons: 5000, arrives: first.arrives + 1 }
+  tab = open_plan_view(Plan { yard, cargoes: [first, second] })
+  expect tab.texts(css(".arrivals .late")) == [
+    "Salt: all 1,000,000 t must go by Mar 1. It's 1 day late, and no rate up to 1,000,000 t a day would do in these lorries.",
+  ]
+  expect tab.texts(css(".arrivals button")) == ["Clear Salt by Mar 1"]
+  enter(tab, "Collected a day", "0")
+  enter(tab, "Lorry load", "25")
+  expect tab.texts(css(".arrivals button"))
+    == ["Collect Salt at 1,000,000 t a day", "Clear Salt by Mar 1"]
 }

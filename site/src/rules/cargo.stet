@@ -104,6 +104,15 @@ pub fn Cargo.tons_a_day(self) -> Tons {
   if @lorry_load == 0 { @rate } else { @lorries_a_day() * @lorry_load }
 }
 
+// The least rate at which a collection day takes this many tons, if one can be entered.
+pub fn Cargo.rate_to_take(self, tons: Tons) -> Tons? {
+  claim every rate: Tons {
+    (Cargo { ..self, rate }.tons_a_day() < tons) == (result is none or rate < (result else 0))
+  }
+
+  if @lorry_load == 0 { tons } else { Tons.of(tons.round_up(@lorry_load)) }
+}
+
 // A day that's in some cargo's stay, or just after it.
 pub type PlannedDay = Int where 10_957 <= it <= 47_481 + 999
 

@@ -14,7 +14,8 @@ pub type Blocker { pub readonly lot: Frozen<Lot>, pub readonly arriving: Frozen<
   claim @gap > 0 and must_clear(@lot, @arriving, @gap)
 
 // The least tons that must have gone before the ship, and when they will have. A late heap has no
-// rate if no collection day comes before the ship.
+// rate if no collection day comes before the ship, or if its lorries would need more than the
+// highest rate.
 pub type Demand =
   | in_time(tons: Int, days_spare: Int)
   | late(tons: Int, days: Int, rate: Tons?)
@@ -128,6 +129,7 @@ spec fn Blocker.is_cleared(self, tons: Int, gone_on: Int) -> Bool {
 pub fn Blocker.demand(self) -> Demand {
   spec needed_on = @arriving.heap.cargo.arrives
   spec days_to_collect = @lot.heap.cargo.collection_days_before(needed_on)
+  spec step = max(1, @lot.heap.cargo.lorry_load)
   claim (result is :same_day) == (@lot.heap.cargo.arrives == needed_on)
   claim if result is :in_time(tons, days_spare) {
     days_spare >= 0 and @is_cleared(tons, needed_on - days_spare)
@@ -135,8 +137,9 @@ pub fn Blocker.demand(self) -> Demand {
 
   claim if result is :late(tons, days, rate) {
     days > 0 and @is_cleared(tons, needed_on + days) and match rate {
-      some(least) => (least - 1) * days_to_collect < tons <= least * days_to_collect
-      none => days_to_collect == 0
+      some(least) =>
+        least % step == 0 and (least - step) * days_to_collect < tons <= least * days_to_collect
+      none => days_to_collect == 0 or 1_000_000 / step * step * days_to_collect < tons
     }
   }
 
@@ -150,7 +153,8 @@ pub fn Blocker.demand(self) -> Demand {
   (tons, gone_on) = (heap.heaped - most, heap.first_morning_with(most))
   if gone_on <= day { return :in_time(tons, day - gone_on) }
   days = heap.cargo.collection_days_before(day)
-  :late(tons, gone_on - day, if days > 0 { some(tons.ceil_div(days)) } else { none })
+  rate = if days > 0 { heap.cargo.rate_to_take(tons.ceil_div(days)) } else { none }
+  :late(tons, gone_on - day, rate)
 }
 
 // The rate that a ship is told is enough, and no more. If it's told none, no rate would do.

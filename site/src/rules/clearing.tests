@@ -1,3 +1,4 @@
+import ./cargo { LorryLoad }
 import ./geometry { Span }
 import ./ideal { Scene }
 import ./plan { Plan }
@@ -22,6 +23,13 @@ test "a heap has to be gone by the day before the ship that needs its ground" {
   )
   cargoes = [cone(60, 40, id: 2, arrives: monday + day), cone(50, 40, tons: 1000)]
   expect summary(cargoes) == [(1, []), (2, [(1, expected)])]
+}
+
+test "with a lorry load, the rate is the fewest whole loads that are enough" {
+  (lorry_load, rate) = each((1, 250), (25, 250), (28, 252), (83, 332), (100, 300))
+  first = Cargo { ..cone(50, 40, tons: 1000), lorry_load }
+  expect summary([first, cone(60, 40, id: 2, arrives: monday + 4)])[1]
+    == (2, [(1, :late(1000, 1, rate))])
 }
 
 test "a heap that's outside the gap needn't clear" {
@@ -86,10 +94,19 @@ test "among any walls, the rate is enough and no more, and the days late are tho
   days: (Offset, Offset),
   rate: u8,
   collects_at_weekends: Bool,
+  load: LorryLoad?,
 ) {
   set_time_limit(2m)
   (yard, wait) = (scene.yard(), days.0 / 2)
-  first = Cargo { ..scene.cargo(tons: tons.0), stay: 9, rate, wait, collects_at_weekends }
+  first = Cargo {
+    ..scene.cargo(tons: tons.0),
+    stay: 9,
+    rate,
+    wait,
+    collects_at_weekends,
+    lorry_load: load else 0,
+  }
+
   second = cone(place.0, place.1, tons: tons.1, id: 2, arrives: monday + 1 + days.1, stay: 20)
   survey = Survey(Plan { yard, cargoes: [second, first] })
   demand = arrivals(survey)[1].in_the_way.first()?.demand()

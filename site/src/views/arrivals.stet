@@ -50,6 +50,15 @@ view InTheWay(blocker: Blocker) {
     "{@heap.cargo.title()}: {share} must go by {words.date(@needed_on - 1)}."
   }
 
+  fn remedy(rate: Tons?) -> Text {
+    if rate is some(least) { return "{words.tons(least)} a day would do" }
+    if @heap.cargo.collection_days_before(@needed_on) == 0 {
+      "no collection day comes before this ship"
+    } else {
+      "no rate up to 1,000,000 t a day would do in these lorries"
+    }
+  }
+
   name = words.shortened(@heap.cargo.title())
 
   match @demand {
@@ -74,9 +83,4 @@ view InTheWay(blocker: Blocker) {
       </button>
     }
   }
-}
-
-fn remedy(rate: Tons?) -> Text {
-  least = rate else return "no collection day comes before this ship"
-  "{words.tons(least)} a day would do"
 }
