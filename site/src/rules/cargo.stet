@@ -93,6 +93,14 @@ pub fn Cargo.lorries_a_day(self) -> Int {
   @rate / @lorry_load
 }
 
+// The lorries that these tons need, counting one that's part full.
+pub fn Cargo.lorries_for(self, tons: Tons) -> Int {
+  require @lorry_load > 0
+  claim (result - 1) * @lorry_load < tons <= result * @lorry_load
+
+  tons.ceil_div(@lorry_load)
+}
+
 // What a collection day takes, if there's that much left.
 pub fn Cargo.tons_a_day(self) -> Tons {
   claim if @lorry_load == 0 {

@@ -1,4 +1,4 @@
-import ../rules/cargo { Cargo, Material }
+import ../rules/cargo { Cargo, Material, Tons }
 import ../rules/stockpile { Stockpile }
 import ../state/planner
 import ../state/selection
@@ -61,6 +61,9 @@ pub view CargoForm(heap: Stockpile) {
       />
       "Collect at weekends"
     </label>
+    if @cargo.lorry_load > 0 and @cargo.rate > 0 {
+      <p class="hint both-columns lorries">{daily_lorries(@cargo)}</p>
+    }
     if viewing.lot_of(@cargo.id) is some(shown) and shown.heap.heaped < heap.heaped {
       <p class="hint both-columns drawn-down">
         "On {words.date(viewing.day)} it's down to {words.tons(shown.heap.heaped)}, and {words.metres(shown.heap.peak)} high."
@@ -68,7 +71,8 @@ pub view CargoForm(heap: Stockpile) {
     }
     if heap.last_load() is some(tons) {
       <p class="hint both-columns last-load">
-        "That rate won't empty it, so {words.tons(tons)} go on {words.date(@cargo.last_day())}, its last day."
+        "That rate won't empty it, so {words.tons(tons)} go on {words.date(@cargo.last_day())}, "
+        "its last day{in_lorries(@cargo, tons)}."
       </p>
     }
     <label>
@@ -84,6 +88,18 @@ pub view CargoForm(heap: Stockpile) {
     </label>
   </div>
   <Profile heap={heap}/>
+}
+
+fn daily_lorries(cargo: Cargo) -> Text {
+  match cargo.lorries_a_day() {
+    0 => "{words.tons(cargo.rate)} a day fills no lorry, so nothing goes before the last day."
+    1 => "1 lorry takes {words.tons(cargo.tons_a_day())} a day."
+    count => "{words.lorries(count)} take {words.tons(cargo.tons_a_day())} a day."
+  }
+}
+
+fn in_lorries(cargo: Cargo, tons: Tons) -> Text {
+  if cargo.lorry_load == 0 { "" } else { ", in {words.lorries(cargo.lorries_for(tons))}" }
 }
 
 // What the position holds, over a slider that tips more or less cargo onto it.

@@ -9,6 +9,8 @@ import ../state/calendar
 
 pub fn tons(count: Int) -> Text { "{count.with_commas()} t" }
 
+pub fn lorries(count: Int) -> Text { count.with_noun("lorry", "lorries") }
+
 pub fn metres(millimetres: Int) -> Text { "{(F64(millimetres) / 1000.0).to_fixed(1)} m" }
 
 pub fn load(grams: Int) -> Text { "{(F64(grams) / 1_000_000.0).to_fixed(1)} t/m²" }
