@@ -95,6 +95,22 @@ test "a bar ends with its heap, and steps down with each morning's stock" {
   expect tab.attribute(css(".salt .stock path"), "d") == "M0 11000V0h1V3000h1V6000h1V9000h1V11000"
 }
 
+test "no falling stock crosses the names on its bar, on a desk or a phone" {
+  tab = open_plan_view()
+  tab.click(css(".choice", text: "Gravel"))
+  enter(tab, "Collected a day", "1000")
+  enter(tab, "Lorry load", "29")
+  names = css(".gravel .bar :is(strong, span)")
+  for width in [1440, 360] {
+    tab.resize(width, 1000)
+    (bar, stock) = (tab.bounding_box(css(".gravel .bar")), tab.bounding_box(css(".gravel .stock")))
+    expect tab.texts(names) == ["Gravel", "Nordic Stone"] and stock.height >= 16.0
+    for name in tab.bounding_boxes(names) {
+      expect bar.y <= name.y and name.y + name.height <= stock.y
+    }
+  }
+}
+
 test "Play stops on each day that a heap is smaller, and passes over the others" {
   salt = Cargo { ..salt_cone(5000, 1000), wait: 2, collects_at_weekends: false }
   tab = open_plan_view(Plan { cargoes: [salt] })

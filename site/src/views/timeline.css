@@ -34,7 +34,8 @@ h2 { min-height: 2.5em; line-height: 1.25; }
   transition: left 150ms;
 }
 
-.lane { position: relative; height: 1.6rem; margin-block: 0.25rem; }
+/* The names have a row above the stock, so that its outline never crosses them. */
+.lane { --stock-height: 1.15rem; position: relative; height: 2.5rem; margin-block: 0.25rem; }
 
 .bar {
   position: absolute;
@@ -44,18 +45,18 @@ h2 { min-height: 2.5em; line-height: 1.25; }
   justify-content: start;
   gap: 0.4rem;
   min-width: 4px;
+  padding-bottom: var(--stock-height);
   overflow: hidden;
   border: 1px solid var(--cargo);
   border-radius: 4px;
   background: var(--card);
-  isolation: isolate;
   font-size: 0.8rem;
   white-space: nowrap;
 }
 
 .bar[aria-current="true"] { border-color: var(--foreground); }
 .bar :global(svg) { flex: none; margin-left: 0.45rem; }
-.bar .stock { position: absolute; inset: 0; z-index: -1; width: 100%; height: 100%; margin: 0; }
+.bar .stock { position: absolute; inset: auto 0 0; width: 100%; height: var(--stock-height); margin: 0; overflow: visible; }
 
 /* The line shows the fall of a pale cargo too. */
 .stock path {

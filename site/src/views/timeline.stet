@@ -97,7 +97,7 @@ view Stay(heap: Stockpile, too_close: [Period]) {
       on.click={selection.choose_cargo(cargo.id)}
     >
       <Stock mornings={List.filled_by(dates.days(), i => heap.stock_on(dates.first + i))}/>
-      <Icon name={icons.ship}/><strong>{cargo.title()}</strong>" {cargo.ship_title()}"
+      <Icon name={icons.ship}/><strong>{cargo.title()}</strong><span>" {cargo.ship_title()}"</span>
     </button>
     for i, days in too_close key i {
       <div
