@@ -130,6 +130,7 @@ pub fn Blocker.demand(self) -> Demand {
   spec needed_on = @arriving.heap.cargo.arrives
   spec days_to_collect = @lot.heap.cargo.collection_days_before(needed_on)
   spec step = max(1, @lot.heap.cargo.lorry_load)
+  spec most_a_day = Cargo { ..@lot.heap.cargo, rate: 1_000_000 }.tons_a_day()
   claim (result is :same_day) == (@lot.heap.cargo.arrives == needed_on)
   claim if result is :in_time(tons, days_spare) {
     days_spare >= 0 and @is_cleared(tons, needed_on - days_spare)
@@ -139,7 +140,7 @@ pub fn Blocker.demand(self) -> Demand {
     days > 0 and @is_cleared(tons, needed_on + days) and match rate {
       some(least) =>
         least % step == 0 and (least - step) * days_to_collect < tons <= least * days_to_collect
-      none => days_to_collect == 0 or 1_000_000 / step * step * days_to_collect < tons
+      none => days_to_collect == 0 or most_a_day * days_to_collect < tons
     }
   }
 
