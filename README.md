@@ -15,7 +15,7 @@ It opens with three ships and two faults to mend: the gravel is too much for its
 - **Drag** a heap, a wall or a patch of weak ground. Drag its knobs to stretch it, as from a cone to a ridge. The arrow keys work too, and Escape cancels a drag. The warnings follow at once. The ships' list, and the last day of a warning about collected cargo, take a search, so they catch up when the drag rests for 0.2 s or ends. A held arrow key and the tonnage slider count as drags.
 - **Enter figures** in the panel, where they count once you press Enter or leave the field. Its slider tips more or less cargo, in steps of 50 t. That reaches a third past the capacity, or just past the tonnage if that's more, and keeps its scale until it's let go. A slice through the heap shows what limits it.
 - **Have lorries collect** a cargo, at so many tons a day, after a wait, and with or without weekends. With a lorry load, of up to 100 t, the panel counts the lorries for each day and for the last one. With 0 they aren't counted. The four settings are printed under the table.
-- **Pick a day** on the timeline, or play the plan through, which stops on each day that a heap comes, is smaller or has gone. The picture, its labels, the ground load and the table's last two columns have that morning's stock. The capacity, the slider, the slice and the totals have the heap as it was tipped. Labels move aside for each other, for as long as the picture has room. A date that isn't in the current year, by the browser's clock, is always written with its year.
+- **Pick a day** on the timeline, or play the plan through, which stops on each day that a heap comes, is smaller or has gone. Each bar has its names above its stock. The picture, its labels, the ground load and the table's last two columns have that morning's stock. The capacity, the slider, the slice and the totals have the heap as it was tipped. Labels move aside for each other, for as long as the picture has room. A date that isn't in the current year, by the browser's clock, is always written with its year.
 - **Ground load** colors the heaps by their weight on the ground. **Capacity map** shows what the chosen heap would hold all over the quay, and moves it to the place that you press.
 - The plan is saved in the browser, and changes can be undone. The menu saves it to a file, opens one or prints it. A file with a name or a figure that the page doesn't know is refused, but a field that's left out takes its default.
 
@@ -36,6 +36,8 @@ The quay is divided into squares of one metre, and depths are whole millimetres.
 - Only tested, against the calendar: which days are Saturdays and Sundays.
 
 **With a lorry load set, each day but the heap's last takes a whole number of full lorries, and no more than the rate.** A collection day has as many as fit within the rate, which stays as it was typed. A rate under one load fills none, so nothing goes before the last day, and that isn't a warning. With a load of 0, they carry just the rate.
+- Proved: what's collected on those days is whole loads, and within the rate. A day's lorries are the most that fit, and with a load of 0 a day takes the rate. The lorries for a last day's tons are the fewest that carry them.
+- Only tested: that a rate under one load gets no warning of its own, and that the panel shows those counts.
 
 **No cargo gets through a wall.** It lies behind one only where it has run round the wall's end, or where its crest goes on over open ground on that side. The part of a crest that's on a wall tips nothing.
 - Proved: cargo gets to each of its squares by straight legs from a part of the crest that tips. Each leg has passed a check that it's clear of the walls, and no wall near the crest is left out of that check.
@@ -62,7 +64,7 @@ The quay is divided into squares of one metre, and depths are whole millimetres.
 
 **Each ship is told the least that must go before it.** For each heap that would be within the gap at full size, that's the tons, the days late or to spare, and for a late heap the least daily rate, if any collection day comes before the ship. Once that rate is set the pair has no gap warning, and a ton a day less would bring one back. With a lorry load, it's a whole number of loads. If that's over 1,000,000 t, which can't be entered, the ship is told that no rate would do.
 - Proved: each ship is listed once, in order, with just the other heaps that have come by its day and whose marks at full size are within the gap of its own. With just the tons that it's told gone, the marks keep the gap, and with a ton more left they don't. The days are counted to the first morning on which those have gone.
-- Proved: a heap that came earlier is called late just when the pair has a warning. With all else as it is, the pair then has one at every rate below the one that's told, and at no other. If no rate is told, there's no collection day before the ship, and it has one at every rate.
+- Proved: a heap that came earlier is called late just when the pair has a warning. With all else as it is, the pair then has one at every rate below the one that's told, and at no other. If no rate is told, there's no collection day before the ship or the highest rate's lorries take too little, and it has one at every rate.
 - Only tested: that while the later heap is full, the warning lasts for as many days as the earlier is late.
 
 **A place that the capacity map calls clear gets no warning once the heap is moved there.**
