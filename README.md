@@ -21,60 +21,63 @@ It opens with three ships and two faults to mend: the gravel is too much for its
 
 ## Its rules
 
-The quay is divided into squares of one metre, and depths are whole millimetres. The proofs are about heaps on those squares, and about calls that return. Where a rule is tested against "the slow model", that's one with no squares, among up to three walls at any angle.
+The quay is divided into squares of one metre, and depths are whole millimetres. The proofs are about heaps on those squares, and about calculations that finish. **That a real heap of those tons is no higher, heavier or wider is only tested, and so is all that the page draws and says.** Tests compare heaps with the formula for a cone or a ridge, and with "the slow model", which has no squares and up to three walls at any angle. REVIEWS.md has the known bugs.
 
 **Every ton is in a heap or reported as having no room.**
-- Proved: the two add up to the tonnage, for each cargo and in all. No ton is turned away until the position is full, and any that are get a warning. The heap's squares weigh at least what it's said to hold, both by their middles and by their quarters, and wouldn't if it were a millimetre lower.
-- Proved: a heap has each square that the search for cargo's way reaches, once, and none that's off the quay or on a wall. Each is below the peak by its run times the slope. On a quay with no walls, each counts as a square metre, that run is the straight distance from the crest, and no square that the heap could cover is left out.
-- Only tested: the sums for a straight distance, for a slope's tangent and for a quarter's depth. With no walls near, a capacity is never more than the real cone or ridge holds at its limit, so tipping it never makes the heap too high, heavy or wide. The height and greatest load of any tonnage are never under the real heap's, until they're rounded to be shown. These are compared with the formula, for any direction, slope, density and kind of limit.
-- Only tested, against the slow model: on a quay with walls, which parts of a crest tip, that the search finds the shortest way to every square, and how much ground a square beside a slanting wall stands for. Among short walls of 4 m, a capacity is within 10 m³ and 5% of the model's. Between two long walls at any angle, it's over the formula's by at most 0.2 m³ for each metre of crest, and under by at most 0.5 m³, and what it holds tops neither wall. Beside long walls that run along the quay, it's never over. Those figures are for a slope of 45°.
+- Proved: the two add up to the tonnage, for each cargo and in all. No ton is turned away until the position is full, and any that are get a warning. A heap is the lowest, to the millimetre, whose squares weigh what it's said to hold.
+- Proved: no square is counted twice, or is off the quay or on a wall, and a heap falls at its slope as it runs from its crest. On a quay with no walls, it runs straight, each square counts as a square metre, and none that it could cover is left out.
+- Only tested: the sums for a straight distance, for a slope's tangent and for the depth over each quarter of a square, by which a heap is weighed. With no walls near, a capacity is never more than the real cone or ridge holds at its limit, so tipping it never makes the heap too high, heavy or wide. The height and greatest load of any tonnage are never under the real heap's, until they're rounded to be shown. These are compared with the formula, for any direction, slope, density and kind of limit.
+- Only tested, against the slow model: on a quay with walls, which parts of a crest tip, that cargo takes the shortest way to every square, and how much ground a square beside a slanting wall stands for. Among short walls of 4 m, a capacity is within 10 m³ and 5% of the model's. Between two long walls at any angle, it's over the formula's by at most 0.2 m³ for each metre of crest, and under by at most 0.5 m³, and what it holds tops neither wall. Beside long walls that run along the quay, it's never over. Those figures are for a slope of 45°.
 - **How low a capacity can be:** each quarter of a square is weighed by the average of its corners, which leaves out a little at the crest and the toe. With no walls near, at 45°, that's at most 1/15 m³ for each metre of crest and 1/4 m³ for each metre from crest to toe. Those go with the slope's tangent, and rounding takes up to a ton and a layer 4 mm deep. It comes to 0.1% to 0.3% of a heap that's 10 m high, and at most 20 t of a 100 m ridge of ore that's under 3 m. A ridge whose toe can't get 0.25 m from its crest may be said to hold nothing.
 - **Where it stops:** a square in a tight corner can be out by a few cubic metres, and a crack under a metre wide can be said to hold less than it does.
 
 **On every day from its ship's, each ton is still there, collected, or reported as having no room.** Each collection day takes what its lorries carry, or what's left, and a heap counts at its morning stock all day. Tons with no room are never collected, and never join the heap. An emptied heap is gone the next morning, and its dates end there, but one that starts empty keeps its dates. All that's left goes on the last of its days on the quay.
-- Proved: the three add up to the tonnage, each day takes just that much, and the dates are just the days that it's there. What goes on a last day is worked out just when a rate won't have emptied it. Each day's heap is the one that its stock would make if it were tipped there, and never covers more or weighs more than the day before's.
+- Proved: the three add up to the tonnage, each day takes what this rule says, and a heap's dates are the days that it's there. If a rate won't empty it, the tons given for its last day are that morning's stock. Each day's heap is the one that its stock would make if it were tipped there, and never covers more or weighs more than the day before's.
 - Only tested, against the calendar: which days are Saturdays and Sundays.
 
-**With a lorry load set, each day but the heap's last takes a whole number of full lorries, and no more than the rate.** A collection day has as many as fit within the rate, which stays as it was typed. A rate under one load fills none, so nothing goes before the last day, and that isn't a warning. With a load of 0, they carry just the rate.
+**With a lorry load set, each day but the heap's last takes a whole number of full lorries, and no more than the rate.** A collection day has as many as fit within the rate, which stays as it was typed. A rate under one load fills none, so nothing goes before the last day, and that isn't a warning. With a load of 0, lorries aren't counted, and a day takes the rate.
 - Proved: what's collected on those days is whole loads, and within the rate. A day's lorries are the most that fit, and with a load of 0 a day takes the rate. The lorries for a last day's tons are the fewest that carry them.
 - Only tested: that a rate under one load gets no warning of its own, and that the panel shows those counts.
 
 **No cargo gets through a wall.** It lies behind one only where it has run round the wall's end, or where its crest goes on over open ground on that side. The part of a crest that's on a wall tips nothing.
-- Proved: cargo gets to each of its squares by straight legs from a part of the crest that tips. Each leg has passed a check that it's clear of the walls, and no wall near the crest is left out of that check.
-- Only tested: the check itself, against whole-number geometry, and which parts of a crest are on a wall. The squares, and the picture of the cargo, the walls and their joints, are compared with the slow model.
+- Proved: cargo gets to each of its squares along straight lines, each of which has been checked against the walls near the crest.
+- Only tested: the check itself, against whole-number geometry, and that those lines begin on a part of the crest that's off the walls. The squares, and the picture of the cargo, the walls and their joints, are compared with the slow model.
 
-**Different cargoes on the quay on the same day never come within the gap without a warning.** A wall between them doesn't excuse the gap, which is measured straight through it. To let cargoes share a wall that runs along or across the quay, set the gap to 1 m. A warning goes by each day's heaps, and gives just the days on which they're too close, and their least distance.
-- Proved: with no rate set, two cargoes get a warning if they share a day and any marks of their footprints are closer than the gap, and no other pair does. It's for all the days that they share, and its distance is the least between their marks, rounded down. The marks include the middle of every covered square.
-- Proved, with any rates: on each day of a warning, some heaps that are no larger than that day's have marks within the gap. On every other day, and for every other pair, some that are no smaller have marks that keep it. So if two heaps cover squares within the gap on some day, a warning has that day, and no more than their distance. The distance is the least between the first day's marks, if those are within the gap.
-- **Why it isn't just each day's own marks:** those shrink unevenly, usually by a few centimetres, as when a heap comes away from a wall. By their own marks, 357 t can be too close where 367 t aren't. So one search finds the most that may be left, and the warning, the capacity map and the ship's figures all go by it. Within such a stretch, tipping a day's stock afresh may get a different answer. Both are early, and neither is late.
+**Different cargoes on the quay on the same day never come within the gap without a warning.** A wall between them doesn't excuse the gap, which is measured straight through it. To let cargoes share a wall that runs along or across the quay, set the gap to 1 m. A warning goes by each day's heaps, and gives the days on which they're too close, and their least distance. Distances are measured between a heap's *marks*, which are the middles of the squares that it covers, and points just outside its toe.
+- Proved: if two heaps cover squares whose middles are within the gap on some day, a warning has that day, and no more than that distance. A toe goes past those middles, and that the marks cover all of it is only tested.
+- Proved, with no rate set: two cargoes get a warning if they share a day and their marks are within the gap, and no other pair does. It's for all the days that they share, and gives the least distance between their marks, rounded down.
+- Proved, with any rates: on a day with a warning, the marks are within the gap at that day's sizes or at some smaller ones. On a day without one, they keep the gap at that day's sizes or at some larger ones. If the first day's marks are within the gap, the warning gives their least distance.
+- **Why other sizes come into it:** marks shrink unevenly, usually by a few centimetres, as when a heap comes away from a wall. So 357 t can be too close where 367 t aren't. One search finds how much may be left, and the warning, the capacity map and the ship's figures all go by it. Tipping that day's stock as a new cargo may get a different answer.
 - Only tested: that the days and the distance are never late and at most a metre early for two real cones, and that among walls the days are those of heaps tipped afresh, give or take 15 cm.
-- Proved: if a heap runs 2.5 m or more, and cargo could go on to every square that touches it, each step from a covered square to a bare one is marked a fifth of a step past where the depth comes to nothing.
+- Proved: if a heap is clear of walls and edges, and runs 2.5 m or more from crest to toe, it's marked all round, 0.2 to 0.3 m past where its squares come down to nothing.
 - Only tested: the marks of any other heap, and that all marks are outside the real toe, so that a warning is never late. They're compared with the formula for a ridge, for any slope and density, and with the slow model.
 - **How early a warning can come:** each toe is marked about 0.2 m too far out, so it's usually about half a metre, and at most a metre, behind a wall too. The exception is a heap in a crack between walls that has just one square across it. The squares can leave it too little room there, so it's drawn longer than it is, and the warning goes by the longer heap. In a crack under a metre wide, that can be several metres further.
 
 **A heap's stated capacity respects wall height and the ground's load limit.**
-- Proved: up to its capacity, no square's middle is above a wall whose face is within a metre, or over the load limit of a patch that it's in, or on the apron or an edge. The crest itself is never above the stacker or over the quay's load limit. The claims say what these mean, and their units, in rules/limits.stet, which shares no sums with the code.
-- Proved: the heap is also no higher than a wall at the place where it was found to meet that wall's face first, no heavier than a patch bears at the place where it was found to come onto that patch first, and down to nothing where it was found to come to the apron or an edge first. The capacity is the most whole tons, as the squares weigh them, for which all of this holds.
+- Proved: up to its capacity, a heap is never above the stacker or over the quay's load limit. At each square's middle, it's no higher than any wall within a metre, no heavier than a patch there bears, and off the apron and the edges. rules/limits.stet says what these mean, and shares no sums with the code.
+- Proved: it also keeps those limits at the places where it was found to first meet each wall, each patch, the apron and each edge. The capacity is the most whole tons for which all of this holds.
 - Only tested: finding those places. Against the slow model, a full heap is above no part of any wall's face, is on no part of the apron, is over no edge, and overloads no part of a patch as that's drawn, which is half a metre past its corners' figures. Which limit is named as the cause is only tested too.
-- **Where it stops:** a full heap is usually short of a wall's top by its fall in half a metre, which is 0.4 m of gravel, since the square beside the wall is kept under the top too.
+- **Where it stops:** a full heap is usually short of a wall's top by its fall in half a metre, which is 0.4 m of gravel, since the square beside the wall is kept under the top too. Beside a slanting wall it can be the fall in a whole metre, which took 13% off one capacity.
 
 **Heaps that overlap never overload the ground without a warning.** That goes by each day's heaps too.
-- Proved: if they're too heavy for a square's middle on any day, a warning names them all, from that day or earlier. Each such warning is true on its day, and has the real load and limit.
-- **Where it stops:** between the middles, their joint load isn't judged, so 3.1 t/m² at the edge of a patch that bears 3.0 may get no warning about the load. They always get the warning that they're touching.
+- Proved: if they're too heavy at a square's middle on any day, a warning names them all, from that day or earlier. Each warning gives the load and the limit at a square's middle that's overloaded on its day.
+- **Where it stops:** their joint load isn't judged between the middles, and can be much more at a patch's edge. Two heaps of ore put 4.8 t/m² on the edge of a patch that bears 3.0, and were only warned of as touching. With more ore, the warning said 3.7 t/m² where the edge had 5.6.
 
 **Each ship is told the least that must go before it.** For each heap that would be within the gap at full size, that's the tons, the days late or to spare, and for a late heap the least daily rate, if any collection day comes before the ship. Once that rate is set the pair has no gap warning, and a ton a day less would bring one back. With a lorry load, it's a whole number of loads. If that's over 1,000,000 t, which can't be entered, the ship is told that no rate would do.
-- Proved: each ship is listed once, in order, with just the other heaps that have come by its day and whose marks at full size are within the gap of its own. With just the tons that it's told gone, the marks keep the gap, and with a ton more left they don't. The days are counted to the first morning on which those have gone.
-- Proved: a heap that came earlier is called late just when the pair has a warning. With all else as it is, the pair then has one at every rate below the one that's told, and at no other. If no rate is told, there's no collection day before the ship or the highest rate's lorries take too little, and it has one at every rate.
+- Proved: each ship is listed once, in order. Its list has every other heap that has come by its day and whose marks, at full size, are within the gap of its own, and no more. Once the tons that it's told have gone, the marks keep the gap, and with a ton more left they don't. The days are counted to the first morning on which those have gone.
+- Proved: an earlier heap is called late if the pair has a warning, and only then. With nothing else changed, the rate that's told or any higher one clears the warning, and no lower one does. If no rate is told, none would clear it.
+- **Where it stops:** since marks shrink unevenly, a few tons fewer may sometimes do.
 - Only tested: that while the later heap is full, the warning lasts for as many days as the earlier is late.
 
 **A place that the capacity map calls clear gets no warning once the heap is moved there.**
-- Proved: if nothing else in the plan has changed, the heap then holds what the map said, and is in a warning of some kind just when the map didn't say clear.
-- Only tested: that the map is worked out again when the plan changes, and that no two cargoes have the same id, which this rule and the one before it rely on.
+- Proved: if nothing else in the plan has changed, the heap then holds what the map said, and gets no warning if the map said clear. If the map didn't, it gets one.
+- Only tested: that the heap goes to the place that's pressed, that the map is worked out again when the plan changes, and that no two cargoes have the same id, which this rule and the one before it rely on.
 
 **Raising or lowering a limit that a full heap doesn't reach never changes what its position holds.**
 - Only tested: for the stacker's height, the ground's load limit and a wall's length.
+- **It doesn't yet hold for a wall's height.** A wall limits every square within a metre of it, even through another wall. So a low wall behind a slanting tall one can take most of a capacity.
 
-All that the page draws and says is only tested. Page tests read it back, and compare it with figures that were worked out separately. After changing how cargo spreads or is marked, run `stet test --for 10m site/src/rules`, since a fault among walls may show in only one scene of thousands.
+Page tests read the page back, and compare it with figures that were worked out separately. After changing how cargo spreads or is marked, run `stet test --for 10m site/src/rules`, since a fault among walls may show in only one scene of thousands.
 
 ## What it assumes
 
