@@ -42,3 +42,44 @@ The first six are gaps that README.md names.
 7. **Should a replaced plan outlast a reload?** After "Start with an empty quay" or opening a file, only Undo has the old plan, and a reload loses it. The page doesn't ask first.
 8. **Should weak ground jump when it's nudged?** In the example, make the quay 180 m long, and press Up on the patch. It also moves 10 m along the quay, to get back onto it.
 9. **Should a refused figure say what's allowed?** Leaving a lorry load of 101 gives "Lorry loadt: This isn't valid.", with the unit run into the label, and not "Enter from 0 to 100 t."
+
+## January 9, 2027, a second review, at 8a4c6c6
+
+This looked where the first didn't, in Chromium, with the same defaults. The code hasn't changed, so the three bugs above still stand.
+
+**What was tried, and held**
+- 1,845 random edits, drags, keys and Undos gave no panic. After every tenth, the totals, warnings, ships' list, table and labels matched a fresh load of the saved plan.
+- 1,460 random heaps among walls and weak ground held the same, within 2 t or 0.5%, when the quay was mirrored or turned, lines were reversed, and walls were cut in two or doubled.
+- 672 presses on the capacity map, in 140 plans with walls and lorries: each place held what it said, and got a warning just when it wasn't called clear.
+- 150 pairs of cargoes that shared a wall, with a gap of 1 m, got no gap warning.
+- Numbers in German and French form, time zones from -11 to +14, touch on a phone, dark mode, sorting the table, a PDF of 40 cargoes, 55 walls, and a tab that was frozen or left while another changed the plan.
+
+### Bugs, worst first
+
+**4. A year's ships in walled bays freeze the page for over a minute, at each load and each change to a wall.**
+- Input: make four bays from 5 m walls, with five from (x, 25) to (x, 65) at x = 10, 55, 100, 145 and 190, and one from (10, 65) to (190, 65). From March 1, 2027, a ship brings 8,000 t every second day, which stays 2 days. They take the bays in turn, on crests from (27, 48) to (38, 48), and the same 45, 90 and 135 m further on.
+- Right answer: a few seconds. No two cargoes share a day, none is collected, and there's no warning. Nothing limits the number of ships, and with a gap of 1 m all 180 load in 9 s.
+- What it did: 180 ships took 88 s to load, and 88 s again to raise one wall to 6 m. 120 ships took 38 s for each, and three presses of an arrow key on a wall took 106 s. 60 ships took 8 to 10 s.
+- A mixed year of 104 ships in those bays, with lorries, took 37 s to load and 34 s to change the gap.
+
+**5. A second change to the quay's size drops the message about the first, and Undo leaves its heaps moved.**
+- Input: in the example, enter a quay length of 50 by mistake, and put it back to 190. The page still says "Moved Salt and Iron ore to fit on the quay." Enter a width of 50, and press the message's Undo.
+- Right answer: the salt and the ore are still named, and Undo puts them back. README.md says that the message "stays until it's dismissed, or anything but the quay's size changes, and its Undo takes back any sizes that were tried since".
+- What it did: the message became "Moved Wall 1 and Wall 3 to fit on the quay." After its Undo the quay is 190 by 70 m again and there's no message, but the salt is 44 m from where it was, and the ore 106 m. Two presses of the top bar's Undo bring them back.
+- A length of 100 and then a width of 50 does it too, with the ore.
+
+**More on bug 2: it needs no slant.** A plain T of walls has it too, so a fix should cover that.
+- Input: Wall 1 is 8 m high, from (20, 40) to (180, 40). Wall 2 is a 2 m divider behind it, from (100, 40) to (100, 69). Tip 3,000 t at (100, 34), in front of Wall 1.
+- Right answer: it holds 3,406 t, as it does with no divider, since no cargo can get behind Wall 1.
+- What it did: it holds 413 t, with "More would spill over Wall 2". If the divider is 8 m high, or begins at (100, 41), it holds 3,406 t.
+
+### For the owner to decide
+
+README.md names the first two.
+
+10. **Should a ship be told that its ground is clear only if the heap is trimmed?** Collect 8,000 t at (60, 40) at 1,200 t a day, and tip 5,000 t at (94, 40) six days later. The page says "every cargo keeps its distance" and "It goes just in time". If the lorries load from the far side, the old toe is about 6 m inside the new heap. On the page, only "How it works" mentions trimming.
+11. **Should "just in time" say when it depends on the last day?** In the example, give the salt 100 t a day, a load of 28 t and 6 days. The ore's ship is told "It goes just in time", with no gap warning, though that takes 10,580 t in 378 lorries on one day. Only the salt's panel says so, and that isn't printed.
+12. **Should a ship's list have heaps that left long ago?** In bug 4 the list has 10,035 lines for 180 ships, such as "It goes with 352 days to spare".
+13. **Should a short bar still show its names?** Beside a stay of 60 days, on a screen 1,440 pixels wide, a 3-day bar reads "Ir" for "Iron ore", and a 1-day bar has no name. The ticket asks for names that are easy to read.
+14. **Should cargoes with one name be told apart?** With several called "Salt", the panel's buttons, the table, the lines of what must go and the printed settings all say just "Salt", and not which ship brought it.
+15. **Should a swipe on the capacity map move the heap?** On a phone its figures are too small to read, and a pinch to zoom or a swipe to scroll moves the heap to where the first finger lands. In the example, one swipe took the tons with no room from 947 to 10,454. Undo takes it back.
