@@ -1,4 +1,4 @@
-import test_tabs { css, open_tab, wait }
+import test_tabs { BrowserTab, css, open_tab, wait }
 import ./helpers {
   capacity, enter, is_covered, open_plan_view, pixel_of, place, row, to_clear, totals, warnings,
 }
@@ -166,4 +166,49 @@ test "a slit between two walls is drawn shut if it counts as shut, and open if i
   (a, b) = (pixel_of(tab, 100, y), pixel_of(tab, 101, y + 1))
   color = tab.color_at(css("#heaps"), (a.0 + b.0) / 2.0, (a.1 + b.1) / 2.0)
   expect color.a == if is_shut { 255 } else { 0 }
+}
+
+const tall = Wall { id: 1, line: Span(20, 40, 180, 40), height: 8.0 }
+const divider = Wall { id: 2, line: Span(100, 40, 100, 69), height: 2.0 }
+
+fn open_salt_among(walls: List<Wall>, x: Int, y: Int) -> BrowserTab {
+  open_plan_view(Plan { yard: Yard { walls }, cargoes: [salt(Span(x, y, x, y), tons: 3000)] })
+}
+
+test "a divider against the back of a wall takes no room from the salt in front" {
+  set_time_limit(2m)
+  tab = open_salt_among([divider, tall], 100, 34)
+  tab.click("Walls")
+  tab.click(css(".choice", text: "Wall 2"))
+  for height in ["2", "0.5", "8"] {
+    enter(tab, "Wall height", height)
+    expect capacity(tab, 0) == ["3,406 t", "Wall 1, 8.0 m high"] and warnings(tab) == []
+  }
+
+  tab.click("Remove wall")
+  expect capacity(tab, 0) == ["3,406 t", "Wall 1, 8.0 m high"]
+}
+
+test "nor does one that's behind a slanting wall" {
+  set_time_limit(2m)
+  (front, behind, x, y, room) = each(
+    (Span(40, 10, 99, 69), Span(71, 40, 100, 40), 66, 44, "2,970 t"),
+    (Span(68, 10, 72, 69), Span(71, 47, 100, 47), 64, 40, "3,410 t"),
+  )
+  tab = open_salt_among([Wall { ..tall, line: front }, Wall { ..divider, line: behind }], x, y)
+  expect capacity(tab, 0) == [room, "Wall 1, 8.0 m high"]
+}
+
+test "a divider still limits salt that it sticks out into, or that's tipped on its side" {
+  set_time_limit(2m)
+  (start, x, y, room) = each((37, 100, 34, "106 t"), (40, 106, 50, "413 t"))
+  tab = open_salt_among([tall, Wall { ..divider, line: Span(100, start, 100, 69) }], x, y)
+  expect capacity(tab, 0) == [room, "Wall 2, 2.0 m high"]
+}
+
+test "salt that runs round a short wall is limited where it gets to the divider" {
+  tab = open_salt_among([Wall { ..tall, line: Span(96, 40, 104, 40) }, divider], 100, 34)
+  [room, limit] = capacity(tab, 0) else panic("there are two cells")
+  tons = room.replace(",", "").replace(" t", "").to_int() else panic("it isn't a tonnage")
+  expect 2000 <= tons <= 2400 and limit == "Wall 2, 2.0 m high"
 }
