@@ -1,6 +1,6 @@
 import math { pi }
 import ./geometry { Span }
-import ./ideal { Ideal, Line, Scene }
+import ./ideal { Ideal, Line, Near, Scene }
 import ./samples { cone, is_just_under, is_within_percent }
 import ./yard { Apron, Height, LoadLimit, Patch, Wall }
 
@@ -239,10 +239,85 @@ test "a low wall that ends against the back of a tall one doesn't limit a heap i
   expect Position(Yard { walls: [tall, low] }, cone(99, 40)).highest_peak == 9000
 }
 
-// The most that a full heap stands above any wall's face, in millimetres, at 45°.
-fn overtopping(scene: Scene, heights: (Low, Low, Low)) -> F64 {
+type Side = Int where 5 <= it <= 55
+type Back = Int where 0 <= it <= 2
+
+// A wall that begins on or just behind a line of tall ones, and ends further behind.
+data Divider { xs: (Near, Near), back: (Back, Back), height: Height }
+
+// The first row that's on or behind all of these lines, at this place along the quay.
+fn row_behind(lines: [Span], x: Int) -> Int {
+  rows = lines.map(line => {
+    Span { from, to } = line
+    from.y + ((to.y - from.y) * (x - from.x)).ceil_div(to.x - from.x)
+  })
+
+  rows.max() else panic("there's a line")
+}
+
+test "no wall that's shut off behind tall ones makes a difference, however high it is" (
+  sides: (Side, Side),
+  is_bent: Bool,
+  dividers: (Divider, Divider?),
+  crest: (Near, Near, Back, Back),
+) {
+  set_time_limit(2m)
+  lines: List<Span> = if is_bent {
+    [Span(0, sides.0, 30, 30), Span(30, 30, 60, sides.1)]
+  } else {
+    [Span(0, sides.0, 60, 60 - sides.0)]
+  }
+
+  talls = List.filled_by(lines.size, id => Wall { id, line: lines[id], height: 6.0 })
+  hidden = [some(dividers.0), dividers.1].filter_map(it => it).map(divider => {
+    (x1, x2) = divider.xs
+    (y1, y2) = (row_behind(lines, x1), row_behind(lines, x2))
+    line = Span(x1, y1 + divider.back.0 / 2, x2, y2 + 1 + 4 * divider.back.1)
+    Wall { id: 9, line, height: divider.height }
+  })
+
+  in_front = [(crest.0, crest.2), (crest.1, crest.3)].map(((x, rows)) => {
+    Spot { x, y: (lines.map(line => row_behind([line], x)).min() else 0) - 1 - 2 * rows }
+  })
+
+  cargo = Cargo { ..cone(0, 0), crest: Span { from: in_front[0], to: in_front[1] } }
+  yard = Yard { length: 60, width: 60, apron: 0, walls: hidden + talls }
+  position = Position(yard, cargo)
+  for height in [Height.units(5), Height.units(60), Height.units(300)] {
+    other = Position(Yard { ..yard, walls: hidden.map(it => Wall { ..it, height }) + talls }, cargo)
+    expect (other.capacity(), other.pinch) == (position.capacity(), position.pinch)
+  }
+
+  // Round a bend, a divider's end can lengthen the way by a centimetre or two.
+  if not is_bent {
+    expect position.capacity() == Position(Yard { ..yard, walls: talls }, cargo).capacity()
+  }
+}
+
+fn with_heights(scene: Scene, heights: (Low, Low, Low)) -> Yard {
   var yard = scene.yard()
   for i, edit wall in yard.walls { wall.height = [heights.0, heights.1, heights.2][i] }
+  yard
+}
+
+test "a heap stops for a wall only where it gets to that wall, near its top" (
+  scene: Scene,
+  heights: (Low, Low, Low),
+) {
+  set_time_limit(2m)
+  yard = with_heights(scene, heights)
+  (position, ideal) = (Position(yard, scene.cargo()), Ideal(yard, scene.cargo().crest))
+  some(:wall(id, height)) = position.pinch?.limit else return
+
+  // At 45°, this is how far cargo runs to come down to the wall's top. A square that's a diagonal
+  // step from the wall is kept under it too, and a way round a wall's end is a little short.
+  run = F64(position.highest_peak) / 1000.0 - F64(height.units) / 10.0
+  expect [0.011, 0.06].any(off => ideal.run_to_face(yard.walls[id], yard, off) <= run + 1.45 + 0.25)
+}
+
+// The most that a full heap stands above any wall's face, in millimetres, at 45°.
+fn overtopping(scene: Scene, heights: (Low, Low, Low)) -> F64 {
+  yard = with_heights(scene, heights)
   peak = F64(Position(yard, scene.cargo()).highest_peak)
   ideal = Ideal(yard, scene.cargo().crest)
   excesses = yard.walls.map(wall => {
