@@ -54,9 +54,9 @@ The quay is divided into squares of one metre, and depths are whole millimetres.
 - **How early a warning can come:** each toe is marked about 0.2 m too far out, so it's usually about half a metre, and at most a metre, behind a wall too. The exception is a heap in a crack between walls that has just one square across it. The squares can leave it too little room there, so it's drawn longer than it is, and the warning goes by the longer heap. In a crack under a metre wide, that can be several metres further.
 
 **A heap's stated capacity respects wall height and the ground's load limit.**
-- Proved: up to its capacity, a heap is never above the stacker or over the quay's load limit. At each square's middle, it's no higher than any wall within a metre, no heavier than a patch there bears, and off the apron and the edges. rules/limits.stet says what these mean, and shares no sums with the code.
+- Proved: up to its capacity, a heap is never above the stacker or over the quay's load limit. At each square's middle, it's no higher than any wall within a metre, unless that one was found to be out of sight and another there wasn't. It's also no heavier than a patch there bears, and off the apron and the edges. rules/limits.stet says what these mean, and shares no sums with the code, apart from what's in sight.
 - Proved: it also keeps those limits at the places where it was found to first meet each wall, each patch, the apron and each edge. The capacity is the most whole tons for which all of this holds.
-- Only tested: finding those places. Against the slow model, a full heap is above no part of any wall's face, is on no part of the apron, is over no edge, and overloads no part of a patch as that's drawn, which is half a metre past its corners' figures. Which limit is named as the cause is only tested too.
+- Only tested: finding those places, and which walls are in sight. Against the slow model, a full heap is above no part of any wall's face that it gets to, is on no part of the apron, is over no edge, and overloads no part of a patch as that's drawn, which is half a metre past its corners' figures. Which limit is named as the cause is only tested too.
 - **Where it stops:** a full heap is usually short of a wall's top by its fall in half a metre, which is 0.4 m of gravel, since the square beside the wall is kept under the top too. Beside a slanting wall it can be the fall in a whole metre, which took 13% off one capacity.
 
 **Heaps that overlap never overload the ground without a warning.** That goes by each day's heaps too.
@@ -75,7 +75,10 @@ The quay is divided into squares of one metre, and depths are whole millimetres.
 
 **Raising or lowering a limit that a full heap doesn't reach never changes what its position holds.**
 - Only tested: for the stacker's height, the ground's load limit and a wall's length.
-- **It doesn't yet hold for a wall's height.** A wall limits every square within a metre of it, even through another wall. So a low wall behind a slanting tall one can take most of a capacity.
+- **Where it stops:** a wall in plain sight can limit a heap whose toe stops just short of it, since the square beside the wall is kept under its top.
+
+**A wall limits only cargo that can get to it.** Raising or lowering one that no cargo can reach never changes what a position holds. A divider against the back of a wall doesn't limit the heap in front, unless it sticks out there, or cargo runs round the wall's end to it. Where two walls overlap along one line, cargo leans on the taller.
+- Only tested: with dividers of any height behind a line of tall walls, at any angle and with a bend. Against the slow model, a heap stops for a wall only where it gets to that wall, within 1.7 m of run from its top.
 
 Page tests read the page back, and compare it with figures that were worked out separately. After changing how cargo spreads or is marked, run `stet test --for 10m site/src/rules`, since a fault among walls may show in only one scene of thousands.
 

@@ -39,7 +39,7 @@ data Tile { top_left: Vertex, top_right: Vertex, bottom_left: Vertex, bottom_rig
 pub fn paint_heap(edit frame: Frame, heap: Stockpile, sunk: Int, strains: Map<Spot, F64>? = none) {
   (camera, look) = (frame.camera, look_of(heap.cargo.material))
   vertices = lit(heap.surface(), sunk, strains else Map())
-  barriers = barrier.of_walls(heap.position.yard.walls.map(wall => wall.line))
+  barriers = barrier.of_walls(heap.position.yard.walls)
 
   // Each stick has to reach down to the top of the next, or there would be holes in the slope.
   reach = heap.cargo.gradient() / 1000.0 * 1.6 / (frame.scale * camera.angle.squash)

@@ -1,5 +1,6 @@
 // The ground that walls take up, exactly and not by squares, and the lines that keep out of it.
 import ./geometry { Point, Rectangle, Segment, Span, squares_round, turn }
+import ./yard { Height, Wall }
 
 pub const half_thickness = 0.5
 
@@ -13,13 +14,17 @@ pub const skin = 0.011
 // Whatever lies along a wall is kept this far off it, so that rounding can't put it inside.
 const hair = 0.000_000_01
 
+// To settle which of them shows where two walls' round ends meet, each is set back this far. A wall
+// that sticks out of another does so by at least 2 mm.
+const setback = 0.000_1
+
 // A point is behind this side if `x * point.x + y * point.y` is less than the offset.
 data Side { x: F64, y: F64, offset: F64 }
 
 // A barrier is one wall, or the joint between two.
-pub type Barrier { pub readonly line: Segment, walls: List<Span>, sides: List<Side> }
+pub type Barrier { pub readonly line: Segment, walls: List<Wall>, sides: List<Side> }
 
-fn Barrier.new(line: Segment, walls: List<Span>) -> Barrier {
+fn Barrier.new(line: Segment, walls: List<Wall>) -> Barrier {
   sides = line.outline(half_thickness, sides_of_an_end).map(side => {
     (x, y) = ((side.to.y - side.from.y) / side.length(), (side.from.x - side.to.x) / side.length())
     Side { x, y, offset: x * side.from.x + y * side.from.y }
@@ -27,6 +32,11 @@ fn Barrier.new(line: Segment, walls: List<Span>) -> Barrier {
 
   Barrier { line, walls, sides }
 }
+
+fn Barrier.is_joint(self) -> Bool { @walls.size > 1 }
+
+// A joint is as low as the lower of its two walls.
+fn Barrier.height(self) -> Height { min(@walls[0].height, @walls[@walls.size - 1].height) }
 
 // The line from one wall's end to another wall, which are named by their places in the list.
 pub data Joint { line: Segment, first: Int, second: Int }
@@ -49,16 +59,17 @@ pub fn joints(walls: [Span]) -> List<Joint> {
   found
 }
 
-pub fn of_walls(walls: [Span]) -> List<Barrier> {
+pub fn of_walls(walls: [Wall]) -> List<Barrier> {
   claim every wall in walls { has_wall(result, wall) }
   claim result.is_empty() == walls.is_empty()
 
-  walls.map(wall => Barrier(Segment.of(wall), [wall]))
-    + joints(walls).map(joint => Barrier(joint.line, [walls[joint.first], walls[joint.second]]))
+  lines = walls.map(wall => wall.line)
+  walls.map(wall => Barrier(Segment.of(wall.line), [wall]))
+    + joints(lines).map(joint => Barrier(joint.line, [walls[joint.first], walls[joint.second]]))
 }
 
-pub spec fn has_wall(barriers: [Barrier], wall: Span) -> Bool {
-  any barrier in barriers { identical(barrier, Barrier(Segment.of(wall), [wall])) }
+pub spec fn has_wall(barriers: [Barrier], wall: Wall) -> Bool {
+  any barrier in barriers { identical(barrier, Barrier(Segment.of(wall.line), [wall])) }
 }
 
 // The sides that cargo can lean on, unless another barrier is in the way.
@@ -66,12 +77,63 @@ pub fn Barrier.faces(self) -> List<Segment> {
   @line.outline(half_thickness + 3.0 * hair, sides_of_an_end)
 }
 
-// Lines that cargo has to cross to lean on this wall. They're outside the curve of its ends, by up
-// to `skin`. A joint is as low as the lower of its two walls, and its round ends are theirs.
-pub fn Barrier.skin_of(self, wall: Span) -> List<Segment> {
-  if not @walls.has(wall) { return [] }
+// Lines that cargo has to cross to lean on this wall or its joints. They're up to `skin` outside
+// its face, so they'd reach through a wall that it only ends against, and those are left out.
+pub fn ways_to(barriers: [Barrier], wall: Wall) -> List<Segment> {
+  barriers.filter(it => it.walls.has(wall)).flat_map(own => {
+    margins = barriers.map(other => if other.buries(own) { skin + hair } else { hair })
+    parts = own.skin_lines().flat_map(line => {
+      crossings = List.filled_by(barriers.size, i => barriers[i].crossing(line, margins[i]))
+      without(line, crossings.filter_map(it => it))
+    })
+
+    parts.filter(part => own.shows_behind(part, barriers))
+  })
+}
+
+// They're outside the curve of a wall's ends. A joint's round ends are those of its walls.
+fn Barrier.skin_lines(self) -> List<Segment> {
   radius = half_thickness + skin
-  if @walls.size == 1 { @line.outline(radius, 2 * sides_of_an_end) } else { @line.flanks(radius) }
+  if @is_joint() { @line.flanks(radius) } else { @line.outline(radius, 2 * sides_of_an_end) }
+}
+
+// Where two stand on one line, cargo leans on a wall rather than a joint, or else on the taller.
+fn Barrier.buries(self, other: Barrier) -> Bool {
+  is_first = if @is_joint() == other.is_joint() {
+    @height() > other.height()
+  } else {
+    other.is_joint()
+  }
+
+  is_first and is_along(@line, other.line) and is_along(other.line, @line)
+}
+
+fn is_along(line: Segment, other: Segment) -> Bool {
+  [other.from, other.to].all(end => turn(line.from, line.to, end).abs() < hair)
+}
+
+// Whether any of the face that's just behind this line is outside all the walls. A face that two of
+// them share is the taller one's.
+fn Barrier.shows_behind(self, line: Segment, barriers: [Barrier]) -> Bool {
+  steps = 8 + (line.length() / 0.02).to_int_clamped()
+  for step in 0..=steps {
+    point = line.at(F64(step) / F64(steps))
+    outward = Segment { from: @core().nearest_to(point), to: point }
+    face = outward.at(half_thickness / outward.length())
+    is_covered = barriers.any(other => {
+      margin = if other.height() > @height() { hair } else { -hair }
+      not other.is_joint() and other.core().distance_to(face) < half_thickness + margin
+    })
+
+    if not is_covered { return true }
+  }
+
+  false
+}
+
+fn Barrier.core(self) -> Segment {
+  share = setback / max(@line.length(), 1.0)
+  Segment { from: @line.at(share), to: @line.at(1.0 - share) }
 }
 
 // Sets a point of a slanting face 2 cm into the wall, so that it can be rounded to centimetres

@@ -11,7 +11,8 @@ fn cross(a: Span, b: Span) -> Bool {
 }
 
 fn expect_blocked_by_the_wall_alone(wall: Span, way: Span) {
-  is_open = is_clear(of_walls([wall]), Point.of(way.from), Point.of(way.to))
+  barriers = of_walls([Wall { id: 1, line: wall, height: 4.0 }])
+  is_open = is_clear(barriers, Point.of(way.from), Point.of(way.to))
   starts_inside = wall.is_within(way.from, 0) or wall.is_within(way.to, 0)
   meets_an_end = way.is_within(wall.from, 0) or way.is_within(wall.to, 0)
   comes_near = wall.is_within(way.from, 1)

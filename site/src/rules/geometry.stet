@@ -6,6 +6,9 @@ part proofs/geometry
 
 pub const longest_side = 400
 
+// This many metres is just over a square's diagonal.
+pub const nearby = 1.45
+
 pub type Coordinate = Int where 0 <= it <= longest_side
 
 // The middle of a square, in metres along the berth and back from the water.

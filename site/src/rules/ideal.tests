@@ -195,14 +195,26 @@ pub fn Ideal.run_to(self, point: Point) -> F64 {
 }
 
 // The shortest way from the crest to this many metres off a wall, or off its joint with another.
+// Cargo doesn't get to a face that's inside a taller wall or joint, or flush with one.
 pub fn Ideal.run_to_face(self, wall: Wall, yard: Yard, off: F64) -> F64 {
   (own, others) = (rod(wall.line), yard.walls.map(other => rod(other.line)))
   joints = others.flat_map(other => own.joints_to(other) + other.joints_to(own))
+  taller = solids(yard).filter(solid => solid.height > F64(wall.height.units) / 10.0)
+  outline = own.flanks(off) + ring(own.a, 0.5 + off, 64) + ring(own.b, 0.5 + off, 64)
 
   // A joint may show for just a centimetre, at the tip of a wedge.
-  flanks = own.flanks(off) + joints.flat_map(joint => joint.flanks(off, spacing: 0.005))
-  points = flanks + ring(own.a, 0.5 + off, 64) + ring(own.b, 0.5 + off, 64)
+  points = own.bare(outline, taller)
+    + joints.flat_map(joint => joint.bare(joint.flanks(off, spacing: 0.005), taller))
   points.map(point => @run_to(point)).min() else F64.infinity()
+}
+
+// The points that are off a part of its face which none of the others covers.
+fn Rod.bare(self, points: [Point], others: [Solid]) -> List<Point> {
+  points.filter(point => {
+    foot = @foot(point)
+    face = Rod { a: foot, b: point }.at(0.5 / apart(foot, point))
+    height_near(others, face, 0.500_000_01) == 0.0
+  })
 }
 
 // The shortest way from the crest onto the ground that's between these two corners.

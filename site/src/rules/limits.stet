@@ -1,5 +1,6 @@
 // What the limits mean, in the units that the planner enters. None of this is ever run. The code is
-// proved against it, so it has to call none of that code's helpers.
+// proved against it, so it has to call none of that code's helpers. The one exception is which
+// walls are in sight of a square, which is only tested.
 import ./geometry { Spot, passes_within }
 import ./yard { Density, Height, LoadLimit, Patch, Wall, Yard }
 
@@ -20,7 +21,16 @@ pub spec fn is_no_heavier(load: Int, limit: LoadLimit) -> Bool {
 pub spec fn is_on_wall(spot: Spot, wall: Wall) -> Bool { passes_within(wall.line, spot, 1) }
 
 // The square's middle is within a metre of the wall's face.
-pub spec fn is_by_wall(spot: Spot, wall: Wall) -> Bool { passes_within(wall.line, spot, 1 + 2) }
+spec fn is_by_wall(spot: Spot, wall: Wall) -> Bool { passes_within(wall.line, spot, 1 + 2) }
+
+// Each wall by a square limits it, unless that's out of sight and another isn't. So a square that's
+// by any walls is always under at least one of them.
+pub spec fn is_limited_by(yard: Yard, spot: Spot, wall: Wall) -> Bool {
+  is_by_wall(spot, wall)
+    and (yard.is_in_sight(spot, wall) or every other in yard.walls {
+      not (is_by_wall(spot, other) and yard.is_in_sight(spot, other))
+    })
+}
 
 pub spec fn is_in_patch(spot: Spot, patch: Patch) -> Bool {
   (from, to) = (patch.diagonal.from, patch.diagonal.to)
@@ -43,6 +53,6 @@ pub spec fn allows(yard: Yard, spot: Spot, depth: Int, density: Density) -> Bool
       and is_no_higher(depth, yard.stacker_height)
       and bears(yard, spot, depth * density)
       and (every wall in yard.walls {
-        if is_by_wall(spot, wall) { is_no_higher(depth, wall.height) }
+        if is_limited_by(yard, spot, wall) { is_no_higher(depth, wall.height) }
       }))
 }

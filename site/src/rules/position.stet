@@ -226,11 +226,11 @@ fn crossings_of(spread: Spread, gradient: F64) -> List<Crossing> {
 spec fn are_leans_of(spread: Spread, gradient: F64, leans: [Lean]) -> Bool {
   (every lean in leans {
     spread.yard.walls.has(lean.wall)
-      and spread.first_contact(lean.wall.line) is some(contact)
+      and spread.first_contact(lean.wall) is some(contact)
       and lean.drop == fall(contact.metres, gradient)
   })
     and every wall in spread.yard.walls {
-      if spread.first_contact(wall.line) is not none {
+      if spread.first_contact(wall) is not none {
         any lean in leans { lean.wall == wall }
       }
     }
@@ -240,7 +240,7 @@ fn leans_of(spread: Spread, gradient: F64) -> List<Lean> {
   claim are_leans_of(spread, gradient, result)
 
   spread.yard.walls.filter_map(wall => {
-    contact = try spread.first_contact(wall.line)
+    contact = try spread.first_contact(wall)
     Lean { point: contact.point, wall, drop: fall(contact.metres, gradient) }
   })
 }

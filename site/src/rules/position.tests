@@ -239,6 +239,27 @@ test "a low wall that ends against the back of a tall one doesn't limit a heap i
   expect Position(Yard { walls: [tall, low] }, cone(99, 40)).highest_peak == 9000
 }
 
+// The last two have a joint that runs along inside the tall wall, from its end to the divider.
+test "nor does one that's buried in a tall wall, or whose joint is" {
+  (lines, low) = each(
+    ([Span(20, 40, 180, 40)].list(), Span(90, 40, 110, 40)),
+    ([Span(20, 40, 180, 40)].list(), Span(20, 40, 180, 40)),
+    ([Span(20, 40, 180, 40)].list(), Span(60, 40, 190, 40)),
+    ([Span(20, 40, 100, 40), Span(100, 40, 180, 40)].list(), Span(101, 40, 101, 69)),
+    ([Span(20, 40, 100, 40), Span(101, 40, 180, 40)].list(), Span(100, 40, 100, 69)),
+  )
+  talls = List.filled_by(lines.size, id => Wall { id, line: lines[id], height: 8.0 })
+  walls = [Wall { id: 9, line: low, height: 2.0 }].list() + talls
+  expect Position(Yard { walls }, cone(100, 37)).highest_peak == 2000 + 8000
+}
+
+test "a low wall that goes on from the end of a tall one limits the squares beside that end" {
+  tall = Wall { id: 1, line: Span(20, 40, 100, 40), height: 8.0 }
+  low = Wall { id: 2, line: Span(100, 40, 180, 40), height: 2.0 }
+  expect Position(Yard { walls: [tall, low] }, cone(96, 35)).pinch
+    == Pinch { spot: Spot { x: 99, y: 39 }, depth: 2000, limit: :wall(2, 2.0) }
+}
+
 type Side = Int where 5 <= it <= 55
 type Back = Int where 0 <= it <= 2
 
@@ -305,9 +326,9 @@ test "a heap stops for a wall only where it gets to that wall, near its top" (
   heights: (Low, Low, Low),
 ) {
   set_time_limit(2m)
-  yard = with_heights(scene, heights)
-  (position, ideal) = (Position(yard, scene.cargo()), Ideal(yard, scene.cargo().crest))
+  position = Position(with_heights(scene, heights), scene.cargo())
   some(:wall(id, height)) = position.pinch?.limit else return
+  (yard, ideal) = (scene.yard(), Ideal(scene.yard(), scene.cargo().crest))
 
   // At 45°, this is how far cargo runs to come down to the wall's top. A square that's a diagonal
   // step from the wall is kept under it too, and a way round a wall's end is a little short.

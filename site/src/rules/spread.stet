@@ -2,12 +2,9 @@
 // otherwise round the end of a wall, so a heap leans on a wall and curls round behind it.
 import math { pi }
 import ./barrier { Barrier, is_clear, off_walls, open_parts, skin }
-import ./geometry { Area, Point, Rectangle, Segment, Span, Spot, squares_round }
+import ./geometry { Area, Point, Rectangle, Segment, Span, Spot, nearby, squares_round }
 import ./limits { is_on_wall }
-import ./yard { Yard }
-
-// This many metres is just over a square's diagonal.
-const nearby = 1.45
+import ./yard { Wall, Yard }
 
 const sample_count = 2000
 const golden_ratio = 1.618_033_988_749_895
@@ -67,13 +64,13 @@ pub fn Spread.new(yard: Yard, crest: Span, radius: F64) -> Spread {
 
   // No wall in the area is overlooked.
   claim every wall in yard.walls {
-    if wall.line.bounds().overlaps(result.area) { barrier.has_wall(result.barriers, wall.line) }
+    if wall.line.bounds().overlaps(result.area) { barrier.has_wall(result.barriers, wall) }
   }
 
   area = crest.bounds().widened(radius.to_int_clamped() + 1)
 
   // A wall that's just outside may be joined to one that's inside.
-  walls = yard.walls.map(wall => wall.line).filter(line => line.bounds().overlaps(area.widened(3)))
+  walls = yard.walls.filter(wall => wall.line.bounds().overlaps(area.widened(3)))
   barriers = barrier.of_walls(walls)
   tips = tips_of(Segment.of(crest), yard, barriers)
   var spread = Spread { yard, radius, area, barriers, tips, corners: [] }
@@ -224,9 +221,8 @@ pub fn Spread.first_on(self, ground: Rectangle) -> Contact? {
 }
 
 // Where cargo first comes to a wall's face, which is where it stands highest against that wall.
-pub fn Spread.first_contact(self, wall: Span) -> Contact? {
-  faces = @barriers.flat_map(barrier => barrier.skin_of(wall))
-  first = try @first_across(faces.flat_map(face => open_parts(@barriers, face)))
+pub fn Spread.first_contact(self, wall: Wall) -> Contact? {
+  first = try @first_across(barrier.ways_to(@barriers, wall))
 
   // A tip goes on through the skin, so its end can be that far from it.
   Contact { ..first, metres: max(0.0, first.metres - skin) }

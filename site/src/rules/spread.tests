@@ -132,7 +132,7 @@ fn expect_no_wall_met_too_soon(scene: Scene) {
   (yard, crest) = (scene.yard(), scene.cargo().crest)
   (spread, ideal) = (Spread(yard, crest, 12.0), Ideal(yard, crest))
   for wall in yard.walls {
-    contact = spread.first_contact(wall.line) else continue
+    contact = spread.first_contact(wall) else continue
 
     // Only a sliver of the wall may show, which the model could miss at any one distance.
     expect [0.011, 0.06].any(off => contact.metres >= ideal.run_to_face(wall, yard, off) - 0.25)

@@ -3,9 +3,9 @@
 // Depths are whole millimetres. On a square metre, a millimetre is a litre, so a depth times a
 // density in kg/m³ is a load in g/m², with no rounding.
 import json { Json }
-import ./barrier { half_thickness }
-import ./geometry { Point, Rectangle, Span, Spot, longest_side }
-import ./limits { allows, bears }
+import ./barrier { half_thickness, is_clear }
+import ./geometry { Point, Rectangle, Span, Spot, longest_side, nearby }
+import ./limits { allows, bears, is_limited_by }
 
 pub const centigrams_per_ton = 100_000_000
 
@@ -29,7 +29,7 @@ pub Wall is Json
 
 pub fn Wall.stands_on(self, spot: Spot) -> Bool { @line.is_within(spot, 1) }
 
-// Whether cargo on this square would lean on the wall.
+// Whether the square's middle is within a metre of the wall's face.
 pub fn Wall.is_beside(self, spot: Spot) -> Bool { @line.is_within(spot, 3) }
 
 // A rectangle of weaker ground, such as a suspended deck or a culvert.
@@ -59,6 +59,26 @@ pub fn Yard.is_for_storage(self, spot: Spot) -> Bool {
   0 < spot.x < @length and @apron < spot.y < @width
 }
 
+// Whether cargo on this square would lean on the wall. It's beside it, and not shut off by another.
+fn Yard.leans_on(self, spot: Spot, wall: Wall) -> Bool {
+  claim result == is_limited_by(self, spot, wall)
+
+  if not wall.is_beside(spot) { return false }
+  others = @walls.filter(other => other != wall and other.is_beside(spot))
+  others.is_empty() or @is_in_sight(spot, wall) or not others.any(it => @is_in_sight(spot, it))
+}
+
+// Whether there's a straight way from a square's middle to some of the wall's face that's nearby.
+pub fn Yard.is_in_sight(self, spot: Spot, wall: Wall) -> Bool {
+  // No wall that's over 4 m off has a joint that could be in the way.
+  barriers = barrier.of_walls(@walls.filter(other => other.line.is_within(spot, 8)))
+  middle = Point.of(spot)
+  barrier.ways_to(barriers, wall).any(line => {
+    point = line.nearest_to(middle)
+    point.distance_to(middle) <= nearby and is_clear(barriers, middle, point)
+  })
+}
+
 // The ground that an open square stands for. A slanting wall takes whole squares, so the last
 // square of a row before it has from a half to one and a half metres, up to the wall's face.
 pub fn Yard.ground_for(self, spot: Spot) -> Ground {
@@ -67,7 +87,7 @@ pub fn Yard.ground_for(self, spot: Spot) -> Ground {
   // The metres from its middle to the nearest face to its left and right, and above and below it.
   var to_faces = [1.0; 4]
   for wall in @walls {
-    if not wall.is_beside(spot) { continue }
+    if not @leans_on(spot, wall) { continue }
     (line, middle, core) = (wall.line, Point.of(spot), wall.line.nearest_to(Point.of(spot)))
     if core == Point.of(line.from) or core == Point.of(line.to) { continue }
     (along, across) = ((line.to.x - line.from.x).abs(), (line.to.y - line.from.y).abs())
@@ -145,7 +165,7 @@ pub fn Yard.ceiling(self, spot: Spot, density: Density) -> Ceiling {
 
   var lowest = @ceiling_over(@bearing(spot), density)
   for wall in @walls {
-    if wall.is_beside(spot) and millimetres(wall.height) < lowest.depth { lowest = wall.ceiling() }
+    if millimetres(wall.height) < lowest.depth and @leans_on(spot, wall) { lowest = wall.ceiling() }
   }
 
   lowest
