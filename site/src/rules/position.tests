@@ -355,6 +355,12 @@ test "a full heap is above no wall anywhere on its face" (scene: Scene, heights:
   expect overtopping(scene, heights) <= 1.0
 }
 
+test "that holds for a crest that tips only in the very tip of a wedge" {
+  more: (Line?, Line?) = (none, some((32, 28, 28, 32)))
+  scene = Scene { wall: (28, 31, 29, 28), more, line: (29, 31, 28, 30), tipping: :ridge }
+  expect overtopping(scene, (0.5, 0.5, 0.5)) <= 1.0
+}
+
 // A square in a tight corner counts whole or not at all, which is up to 4 t here.
 test "among walls of 4 m, a capacity is within 10 t and 5% of what the slow model holds" (
   scene: Scene,
