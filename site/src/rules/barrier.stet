@@ -91,6 +91,12 @@ pub fn ways_to(barriers: [Barrier], wall: Wall) -> List<Segment> {
   })
 }
 
+pub fn is_in_skin(barriers: [Barrier], wall: Wall, point: Point) -> Bool {
+  own = barriers.first_where(it => it.walls == [wall]) else return false
+  own.line.distance_to(point) <= half_thickness + skin
+    and own.shows_behind(Segment { from: point, to: point }, barriers)
+}
+
 // They're outside the curve of a wall's ends. A joint's round ends are those of its walls.
 fn Barrier.skin_lines(self) -> List<Segment> {
   radius = half_thickness + skin

@@ -222,6 +222,11 @@ pub fn Spread.first_on(self, ground: Rectangle) -> Contact? {
 
 // Where cargo first comes to a wall's face, which is where it stands highest against that wall.
 pub fn Spread.first_contact(self, wall: Wall) -> Contact? {
+  // In the tip of a wedge, a crest can tip without ever coming out of the skin.
+  for point in @tips.flat_map(tip => [tip.from, tip.to]) {
+    if barrier.is_in_skin(@barriers, wall, point) { return Contact { point, metres: 0.0 } }
+  }
+
   first = try @first_across(barrier.ways_to(@barriers, wall))
 
   // A tip goes on through the skin, so its end can be that far from it.
