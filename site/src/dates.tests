@@ -1,6 +1,6 @@
 // The tests' clock begins on March 1, 2027.
 import clock { FakeClock }
-import test_tabs { BrowserTab, css, open_blank_tab, wait }
+import test_tabs { BrowserTab, css, open_blank_tab, role, wait }
 import time
 import ./helpers { open_plan_view, row, to_clear }
 import ./rules/cargo { Cargo, Day }
@@ -64,4 +64,53 @@ test "the year turns by the browser's clock while the page is open, and the plan
   expect row(tab, 0)[1] == "Dec 31 – Jan 7, 2028"
   wait(32s)
   expect row(tab, 0)[1] == "Dec 31, 2027 – Jan 7"
+}
+
+// Presses each digit, from the field's first part.
+fn type_keys(tab: BrowserTab, keys: Str) {
+  tab.focus(role(:field, "Natural slope"))
+  tab.press("tab")
+  for digit in keys.chars {
+    if digit != ' ' { tab.press("{digit}") }
+  }
+}
+
+fn leave(tab: BrowserTab) { tab.click(role(:field, "Ship")) }
+
+fn refusals(tab: BrowserTab) -> List<Text> { tab.texts(css(".toast > :first-child")) }
+
+const refusal = "That date was refused. Enter a whole date that exists, from 2000 to 2099."
+
+test "a mistyped date is refused, and the plan stays as it was" {
+  set_time_limit(2m)
+  keys = each("04 31 2027", "02 29 2027", "01 15 28", "03 15 1999")
+  tab = open_plan_view()
+  type_keys(tab, keys)
+  tab.press("enter")
+  leave(tab)
+  expect row(tab, 0)[1] == "Mar 1 – Mar 8" and tab.value("Arrives") == "2027-03-01"
+  expect refusals(tab) == [refusal] and tab.is_disabled("Undo")
+}
+
+test "a typed date counts once it's entered, as one change" {
+  tab = open_plan_view()
+  type_keys(tab, "12 31 2028")
+  expect row(tab, 0)[1] == "Mar 1 – Mar 8"
+  if each(true, false) { tab.press("enter") } else { leave(tab) }
+  expect row(tab, 0)[1] == "Dec 31, 2028 – Jan 7, 2029" and refusals(tab) == []
+  tab.click("Undo")
+  expect row(tab, 0)[1] == "Mar 1 – Mar 8" and tab.is_disabled("Undo")
+  expect tab.value("Arrives") == "2027-03-01"
+}
+
+test "a date that's picked from the calendar counts at once, even after a mistyped one" {
+  tab = open_plan_view()
+  type_keys(tab, each("", "03 0"))
+  tab.press("space")
+  wait(1s)
+  for key in ["down", "enter"] { tab.press(key) }
+  picked = tab.value("Arrives")
+  expect picked != "2027-03-01" and refusals(tab) == []
+  tab.reload()
+  expect tab.value("Arrives") == picked
 }
