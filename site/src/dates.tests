@@ -2,7 +2,7 @@
 import clock { FakeClock }
 import test_tabs { BrowserTab, css, open_blank_tab, role, wait }
 import time
-import ./helpers { open_plan_view, row, to_clear }
+import ./helpers { drag, open_plan_view, row, salt_cone, saved_plan, to_clear }
 import ./rules/cargo { Cargo, Day }
 import ./rules/geometry { Span }
 import ./rules/plan { Plan }
@@ -113,4 +113,88 @@ test "a date that's picked from the calendar counts at once, even after a mistyp
   expect picked != "2027-03-01" and refusals(tab) == []
   tab.reload()
   expect tab.value("Arrives") == picked
+}
+
+// The browser has its own ways with a bad part. It makes 13 into 12 and 00 into 01, and moves the 5
+// of a 25th month on to the day.
+test "whatever is typed, the plan takes just that date, or keeps its own and says so" {
+  set_time_limit(4m)
+  (tab, is_left) = (open_plan_view(Plan { cargoes: [salt_cone(100, 0)] }), each(true, false))
+  var kept = "2027-03-01", count = 0
+  for month in [0, 2, 12, 13, 25] {
+    for day in [0, 1, 29, 32, 40] {
+      for year in [[2028, 1999, 2000, 28, 2099, 2100][count % 6], 2027] {
+        type_keys(tab, "{month.zero_pad(2)} {day.zero_pad(2)} {year}")
+        expect saved_date(tab) == kept
+        if not is_left { tab.press("enter") }
+        leave(tab)
+        typed = if 2000 <= year <= 2099 { time.Date.of(year, month, day) } else { none }
+        if typed is some(date) { kept = "{date}" }
+        expect (saved_date(tab), tab.value("Arrives")) == (kept, kept)
+        expect refusals(tab).size == if typed is none { 1 } else { 0 }
+        if typed is none { tab.press_in(css(".toast button"), "enter") }
+      }
+
+      count += 1
+    }
+  }
+}
+
+fn saved_date(tab: BrowserTab) -> Text {
+  "{time.Date.from_day_number(saved_plan(tab).cargoes[0].arrives)}"
+}
+
+test "a part that's left unfinished is refused, however the field is left" {
+  set_time_limit(2m)
+  keys = each("0", "backspace")
+  tab = open_plan_view()
+  for way in 0..4 {
+    type_keys(tab, "")
+    tab.press(keys)
+    match way {
+      0 => tab.press("enter")
+      1 => for _ in 0..4 { tab.press("tab") }
+      2 => {
+        tab.point_at("Arrives", 18.0, 16.0)
+        tab.click("Arrives")
+      }
+      else => {}
+    }
+
+    leave(tab)
+    expect tab.value("Arrives") == "2027-03-01" and tab.is_disabled("Undo")
+    expect refusals(tab) == [refusal]
+    tab.press_in(css(".toast button"), "enter")
+  }
+}
+
+test "a date can be typed in part, stepped, or put right before it's entered" {
+  set_time_limit(2m)
+  (keys, date) = each(
+    ("4", "2027-04-01"),
+    ("1 tab 5 2 0 2 8", "2028-01-05"),
+    ("right up up", "2027-03-03"),
+    ("0 4 3 1 2 0 2 8 left 3 0", "2028-04-30"),
+    ("1 3 left 1 1", "2027-11-01"),
+  )
+  tab = open_plan_view()
+  type_keys(tab, "")
+  for key in keys.words() { tab.press(key) }
+  expect tab.is_disabled("Undo")
+  tab.press("enter")
+  expect saved_date(tab) == date and refusals(tab) == []
+}
+
+test "a date that's left typed goes to the cargo that it was typed for" {
+  set_time_limit(2m)
+  tab = open_plan_view()
+  type_keys(tab, "03 02")
+  match each(0..4) {
+    0 => tab.click(css(".choice", text: "Gravel"))
+    1 => tab.click("Walls")
+    2 => tab.tap("Walls")
+    else => drag(tab, (142, 42), (142, 40))
+  }
+
+  expect (row(tab, 0)[1], row(tab, 1)[1]) == ("Mar 2 – Mar 9", "Mar 3 – Mar 13")
 }

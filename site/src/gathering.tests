@@ -1,7 +1,7 @@
 // The message about what a smaller quay has brought in.
 import json
 import test_tabs { BrowserTab, css, role, wait }
-import ./helpers { enter, open_file, open_quay_form, place }
+import ./helpers { enter, open_file, open_quay_form, place, saved_plan }
 import ./rules/example
 import ./rules/geometry { Span }
 import ./rules/plan { Plan }
@@ -42,10 +42,6 @@ test "so does a file that has a heap outside its quay" {
   tab.click(its_undo)
   tab.click("Quay")
   expect tab.value(role(:field, "Quay length")) == "190"
-}
-
-fn saved_plan(tab: BrowserTab) -> Plan {
-  json.decode<Plan>(tab.stored(:local, "plan") else panic("nothing has been saved"))
 }
 
 test "whatever the size, the message names just what moved, and its Undo puts that back" {

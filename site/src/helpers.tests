@@ -57,6 +57,10 @@ pub fn open_plan_view(plan: Plan? = none) -> BrowserTab {
   tab
 }
 
+pub fn saved_plan(tab: BrowserTab) -> Plan {
+  json.decode<Plan>(tab.stored(:local, "plan") else panic("nothing has been saved"))
+}
+
 pub fn open_quay_form() -> BrowserTab {
   tab = open_tab("/")
   tab.click("Quay")
