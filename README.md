@@ -14,6 +14,7 @@ It opens with three ships and two faults to mend: the gravel is too much for its
 
 - **Drag** a heap, a wall or a patch of weak ground. Drag its knobs to stretch it, as from a cone to a ridge. The arrow keys work too, and Escape cancels a drag. The warnings follow at once. The ships' list, and the last day of a warning about collected cargo, take a search, so they catch up when the drag rests for 0.2 s or ends. A held arrow key and the tonnage slider count as drags.
 - **Enter figures** in the panel, where they count once you press Enter or leave the field. Its slider tips more or less cargo, in steps of 50 t. That reaches a third past the capacity, or just past the tonnage if that's more, and keeps its scale until it's let go. A slice through the heap shows what limits it.
+- **Type a date,** which counts in the same way, as one change. If it doesn't exist, is unfinished or is outside 2000 to 2099, the date stays as it was and a message says so. One that's picked from the calendar counts at once.
 - **Have lorries collect** a cargo, at so many tons a day, after a wait, and with or without weekends. With a lorry load, of up to 100 t, the panel counts the lorries for each day and for the last one. With 0 they aren't counted. The four settings are printed under the table.
 - **Pick a day** on the timeline, or play the plan through, which stops on each day that a heap comes, is smaller or has gone. Each bar has its names above its stock. The picture, its labels, the ground load and the table's last two columns have that morning's stock. The capacity, the slider, the slice and the totals have the heap as it was tipped. Labels move aside for each other, for as long as the picture has room. A date that isn't in the current year, by the browser's clock, is always written with its year.
 - **Ground load** colors the heaps by their weight on the ground. **Capacity map** shows what the chosen heap would hold all over the quay, and moves it to the place that you press.
@@ -79,6 +80,9 @@ The quay is divided into squares of one metre, and depths are whole millimetres.
 
 **A wall limits only cargo that can get to it.** Raising or lowering one that no cargo can reach never changes what a position holds. A divider against the back of a wall doesn't limit the heap in front, unless it sticks out there, or cargo runs round the wall's end to it. Where two walls overlap along one line, cargo leans on the taller.
 - Only tested: with dividers of any height behind a line of tall walls, at any angle and with a bend. Against the slow model, a heap stops for a wall only where it gets to that wall, within 1.7 m of run from its top.
+
+**The plan never takes a date that wasn't entered.** The browser turns some slips into other dates, such as a 13th month into December, so a date is also refused unless the digits that were pressed spell it. Going back in the field to put a part right begins those digits afresh, and the rest counts as it's shown.
+- Only tested, key by key, in Chromium and in US English.
 
 Page tests read the page back, and compare it with figures that were worked out separately. After changing how cargo spreads or is marked, run `stet test --for 10m site/src/rules`, since a fault among walls may show in only one scene of thousands.
 

@@ -62,7 +62,7 @@ test "a material brings its own figures, and its name unless one was given" {
 
 test "a late ship keeps the length of its stay, and the picture follows it" {
   tab = open_tab("/")
-  tab.type("Arrives", "2099-12-30")
+  enter(tab, "Arrives", "2099-12-30")
   expect row(tab, 0)[1] == "Dec 30, 2099 – Jan 6, 2100"
     and day_shown(tab).contains("December 30, 2099")
 

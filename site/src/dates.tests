@@ -2,7 +2,7 @@
 import clock { FakeClock }
 import test_tabs { BrowserTab, css, open_blank_tab, role, wait }
 import time
-import ./helpers { drag, open_plan_view, row, salt_cone, saved_plan, to_clear }
+import ./helpers { drag, enter, open_plan_view, row, salt_cone, saved_plan, to_clear }
 import ./rules/cargo { Cargo, Day }
 import ./rules/geometry { Span }
 import ./rules/plan { Plan }
@@ -25,7 +25,7 @@ test "a ship that's due next year is shown with its year" {
   expect (row(tab, 0)[1], row(tab, 1)[1]) == ("Mar 1 – Mar 7", "Mar 3, 2028 – Mar 9, 2028")
   expect to_clear(tab)[1]
     == "Salt: all 3,000 t must go by Mar 2, 2028. It goes with 361 days to spare."
-  tab.type("Arrives", "2027-12-28")
+  enter(tab, "Arrives", "2027-12-28")
   expect row(tab, 0)[1] == "Dec 28 – Jan 3, 2028"
 }
 

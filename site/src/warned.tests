@@ -113,7 +113,7 @@ test "ships are listed as they arrive, and the next is the first after the day t
   tab = open_plan_view()
   tab.type("Day", "0")
   expect tab.texts(css(".arrivals li:has(.badge) strong")) == ["Nordic Stone"]
-  tab.type("Arrives", "2027-03-07")
+  enter(tab, "Arrives", "2027-03-07")
   expect tab.texts(css(".arrivals strong")) == ["Nordic Stone", "Arklow Tern", "Cape Kestrel"]
   expect to_clear(tab)[2] == "Salt arrives that day too, so one of the heaps has to move."
 }
@@ -132,7 +132,7 @@ test "a gap warning has just the days when they're too close, and each day has i
   }
 
   tab.click(css(".choice", text: "Iron ore"))
-  tab.type("Arrives", "2027-03-04")
+  enter(tab, "Arrives", "2027-03-04")
   expect warnings(tab) == []
 }
 
@@ -148,7 +148,7 @@ test "the joint load goes by what's left when the second ship comes" {
   tab = open_plan_view(Plan { cargoes: [salt_cone(5000, 1000), ore_cone(200, 60, 3)] })
   expect reasons(tab)[0] == "From Mar 3 they put 20.8 t/m² on ground that bears 20.0 t/m²."
   tab.click(css(".choice", text: "Iron ore"))
-  tab.type("Arrives", "2027-03-04")
+  enter(tab, "Arrives", "2027-03-04")
   expect warnings(tab) == ["Salt and Iron ore: touching"]
   expect reasons(tab) == ["Both are on the quay Mar 4 – Mar 5, and should be 3.0 m apart."]
 }

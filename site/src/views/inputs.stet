@@ -1,6 +1,8 @@
 // The parts that the forms are made of.
 import time
+import widgets/toasts
 import ../rules/cargo { Day }
+import ../rules/date_entry { DateEntry }
 
 // A label and a unit, round an input.
 pub view Field(label: Str, unit: Str, children: view()) {
@@ -10,21 +12,37 @@ pub view Field(label: Str, unit: Str, children: view()) {
   </label>
 }
 
-// A date passes through years such as 0002 as it's typed, so it's kept here until it makes sense.
+// A date passes through others as it's typed, so it's kept here until Enter is pressed or the field
+// is left. One that's picked from the calendar counts at once.
 pub view DayField(label: Str, day: Day, on.enter: Day) {
-  var typed: time.Date? = time.Date.from_day_number(day)
+  var shown: time.Date? = time.Date.from_day_number(day)
+  var entry = DateEntry()
 
-  fn reset() { @typed = time.Date.from_day_number(day) }
+  fn show(wanted: Day) { (@shown, @entry) = (time.Date.from_day_number(wanted), DateEntry()) }
 
-  fn report() {
-    date = @typed else return
-    on.enter(Day.of(date.day_number()) else return)
+  fn finish() {
+    entered = @entry.day(@shown) else {
+      toasts.show(
+        "That date was refused. Enter a whole date that exists, from 2000 to 2099.",
+        kind: :error,
+      )
+      return show(day)
+    }
+
+    show(entered)
+    if entered != day { on.enter(entered) }
+  }
+
+  fn take_if_picked() {
+    if not @entry.is_picked(@shown) { return }
+    @entry = DateEntry()
+    finish()
   }
 
   task follow_plan {
     restart on day
 
-    reset()
+    show(day)
   }
 
   <label>
@@ -33,9 +51,13 @@ pub view DayField(label: Str, day: Day, on.enter: Day) {
       type="date"
       min="2000-01-01"
       max="2099-12-31"
-      value={edit @typed}
-      on.change={report()}
-      on.blur={reset()}
+      value={edit @shown}
+      on.keydown={
+        if event.key == "Enter" { finish() } else { @entry.press(event.key, event.shift, event.alt) }
+      }
+      on.click={@entry.click()}
+      on.change={take_if_picked()}
+      on.blur={finish()}
     />
   </label>
 }
