@@ -4,7 +4,9 @@ import ./helpers {
   warnings,
 }
 import ./rules/cargo { Cargo }
+import ./rules/geometry { Span }
 import ./rules/plan { Plan }
+import ./rules/yard { Patch, Yard }
 
 with test_tabs
 
@@ -151,6 +153,23 @@ test "the joint load goes by what's left when the second ship comes" {
   enter(tab, "Arrives", "2027-03-04")
   expect warnings(tab) == ["Salt and Iron ore: touching"]
   expect reasons(tab) == ["Both are on the quay Mar 4 – Mar 5, and should be 3.0 m apart."]
+}
+
+// The patch's edge is 8.5 m from both peaks. Two cones of 1,880 t have a radius of 9.72 m, so each
+// is 0.96 m deep there, which makes 4.78 t/m². The others make 5.57, 3.53 and 2.41.
+test "two lots of ore that overload a patch's edge are warned of, with the load there" {
+  set_time_limit(2m)
+  (tons, load) = each((1880, "4.8"), (2000, "5.6"), (1700, "3.6"), (1550, ""))
+  patch = Patch { id: 1, diagonal: Span(69, 10, 100, 69), limit: 3.0 }
+  cargoes = [1, 2].map(id => Cargo { ..ore_cone(tons, 60, 1), id })
+  tab = open_plan_view(Plan { yard: Yard { load_limit: 60.0, patches: [patch] }, cargoes })
+  if load == "" {
+    expect warnings(tab) == ["Iron ore and Iron ore: touching"]
+  } else {
+    expect warnings(tab)
+      == ["Iron ore and Iron ore overload the quay", "Iron ore and Iron ore: touching"]
+    expect reasons(tab)[0] == "From Mar 1 they put {load} t/m² on ground that bears 3.0 t/m²."
+  }
 }
 
 // With the ore 3 m nearer, there's 1.62 m between them on March 4, and 4.19 m a day later.
