@@ -1,5 +1,6 @@
 import ./cargo { Cargo }
-import ./geometry { Span }
+import ./geometry { Point, Segment, Span }
+import ./ideal { Ideal, Line, Near, Scene }
 import ./plan { Plan }
 import ./samples { cone, is_within_percent, monday }
 import ./yard { LoadLimit, Patch, Yard }
@@ -103,4 +104,60 @@ test "cones overload the ground just where their depths add up to too much" (vis
   }
 
   expect (found.map(overload => overload.excess()).max() else 0) == most
+}
+
+type Weak = LoadLimit where 1.0 <= it <= 3.0
+type Later = (Near, Near, Offset, Rate?)
+
+// Points all round a patch, a millimetre inside its edge as that's drawn.
+fn round_the_edge(corners: Line) -> List<Point> {
+  (x1, y1, x2, y2) = corners
+  (left, right) = (F64(min(x1, x2)) - 0.499, F64(max(x1, x2)) + 0.499)
+  (top, bottom) = (F64(min(y1, y2)) - 0.499, F64(max(y1, y2)) + 0.499)
+  ends =
+    [(left, top), (right, top), (right, bottom), (left, bottom)].map(((x, y)) => Point { x, y })
+  [0, 1, 2, 3].flat_map(i => Segment { from: ends[i], to: ends[(i + 1) % 4] }.points(0.037))
+}
+
+// At 45° and a ton to the cubic metre, a depth in metres is a load in t/m². The ground round the
+// patch bears any three of these heaps.
+test "among any walls, heaps are warned of if they overload a patch's edge on any day" (
+  scene: Scene,
+  others: (Later, Later?),
+  corners: Line,
+  limit: Weak,
+) {
+  set_time_limit(2m)
+  patch = Patch { id: 1, diagonal: Span(corners.0, corners.1, corners.2, corners.3), limit }
+  yard = Yard { ..scene.yard(), load_limit: 50.0, patches: [patch] }
+  var cargoes = [Cargo { ..scene.cargo(), id: 0, rate: 40, stay: 7 }].list()
+  for (x, y, offset, rate) in [some(others.0), others.1].filter_map(it => it) {
+    cargoes.push(Cargo {
+      ..cone(x, y, id: cargoes.size, arrives: monday + offset),
+      rate: rate else 0,
+    })
+  }
+
+  (survey, points) = (Survey(Plan { yard, cargoes }), round_the_edge(corners))
+  found = find(survey)
+  runs = cargoes.map(cargo => {
+    ideal = Ideal(yard, cargo.crest)
+    points.map(point => ideal.run_to(point))
+  })
+
+  for day in monday..monday + 10 {
+    peaks = survey.lots.map(lot => F64(lot.heap.on(day).peak) / 1000.0)
+    for at in 0..points.size {
+      depths = cargoes.map(cargo => max(0.0, peaks[cargo.id] - runs[cargo.id][at]))
+
+      // Depths are whole millimetres.
+      load = depths.sum() - 0.003
+      if load <= F64(limit.units) / 10.0 { continue }
+      expect found.any(overload => {
+        overload.day <= day
+          and F64(overload.load) / 1_000_000.0 >= load
+          and cargoes.all(cargo => depths[cargo.id] < 0.001 or overload.cargo_ids.has(cargo.id))
+      })
+    }
+  }
 }
