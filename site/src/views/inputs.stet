@@ -18,7 +18,9 @@ pub view DayField(label: Str, day: Day, on.enter: Day) {
   var shown: time.Date? = time.Date.from_day_number(day)
   var entry = DateEntry()
 
-  fn show(wanted: Day) { (@shown, @entry) = (time.Date.from_day_number(wanted), DateEntry()) }
+  fn show(wanted: Day) {
+    (@shown, @entry) = (time.Date.from_day_number(wanted), DateEntry())
+  }
 
   fn finish() {
     entered = @entry.day(@shown) else {
@@ -53,7 +55,11 @@ pub view DayField(label: Str, day: Day, on.enter: Day) {
       max="2099-12-31"
       value={edit @shown}
       on.keydown={
-        if event.key == "Enter" { finish() } else { @entry.press(event.key, event.shift, event.alt) }
+        if event.key == "Enter" {
+          finish()
+        } else {
+          @entry.press(event.key, event.shift, event.alt)
+        }
       }
       on.click={@entry.click()}
       on.change={take_if_picked()}
