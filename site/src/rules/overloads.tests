@@ -3,7 +3,7 @@ import ./geometry { Point, Segment, Span }
 import ./ideal { Ideal, Line, Near, Scene }
 import ./plan { Plan }
 import ./samples { cone, is_within_percent, monday }
-import ./yard { LoadLimit, Patch, Yard }
+import ./yard { LoadLimit, Patch, Wall, Yard }
 
 fn on_ground(load_limit: LoadLimit, cargoes: List<Cargo>) -> List<Overload> {
   find(Survey(Plan { yard: Yard { load_limit }, cargoes }))
@@ -35,7 +35,7 @@ test "heaps that each touch a third, on different days, aren't added together" {
 test "two toes can overload a weak strip between their heaps" {
   yard = Yard { patches: [Patch { id: 1, diagonal: Span(58, 0, 58, 70), limit: 3.0 }] }
   found = find(Survey(Plan { yard, cargoes: [cone(50, 40), cone(66, 40, id: 2)] }))
-  expect found.map(overload => (overload.spot, overload.bearing))
+  expect found.map(overload => (overload.place.spot, overload.bearing))
     == [(Spot { x: 58, y: 40 }, 3_000_000)]
 }
 
@@ -49,12 +49,12 @@ test "an overload isn't dated from a ship that has nothing to do with it" {
     == [([1, 2].list(), 0), ([1, 2, 3].list(), 0)]
 }
 
-type Place = Int where 44 <= it <= 56
+type Middle = Int where 44 <= it <= 56
 type Offset = Int where 0 <= it <= 5
 type Short = Int where 1 <= it <= 4
 type Few = Int where 20 <= it <= 200
 type Rate = Int where 0 <= it <= 60
-type Visits = List<(Place, Place, Few, Offset, Short, Rate?)> where it.size <= 5
+type Visits = List<(Middle, Middle, Few, Offset, Short, Rate?)> where it.size <= 5
 
 // The load is worked out from each cone's peak and the distance to it, on every day.
 test "cones overload the ground just where their depths add up to too much" (visits: Visits) {
@@ -73,13 +73,26 @@ test "cones overload the ground just where their depths add up to too much" (vis
 
   survey = Survey(Plan { yard, cargoes })
   found = find(survey)
-  var most = 0
+  var most = 0, most_on_the_edge = 0.0
   for day in monday..monday + 10 {
     peaks = survey.lots.map(lot => {
       cargo = lot.heap.cargo
       left = max(0, lot.heap.heaped - cargo.rate * max(0, day - cargo.arrives))
       Stockpile(yard, Cargo { ..cargo, tons: left }).peak
     })
+
+    // Each heap counts at its deepest on each 10 cm of the patch's edge, which is a centimetre
+    // wide.
+    for tenth in 380..630 {
+      depths = cargoes.filter(cargo => cargo.is_within_stay(day)).map(cargo => {
+        Point { x, y } = Point.of(cargo.crest.from)
+        (top, bottom) = (F64(tenth) / 10.0, F64(tenth + 1) / 10.0)
+        metres = (x - x.clamp(52.5, 52.51)).hypot(y - y.clamp(top, bottom))
+        max(0.0, F64(peaks[cargo.id]) - 1000.0 * metres)
+      })
+
+      most_on_the_edge = max(most_on_the_edge, 1000.0 * depths.sum() - 4_000_000.0)
+    }
 
     for i in 0..25 * 25 {
       (x, y) = (38 + i % 25, 38 + i / 25)
@@ -103,7 +116,14 @@ test "cones overload the ground just where their depths add up to too much" (vis
     }
   }
 
-  expect (found.map(overload => overload.excess()).max() else 0) == most
+  // On the edge, each of five depths may be rounded by up to a millimetre.
+  worst = found.max_by(overload => overload.excess())
+  excess = worst?.excess() else 0
+  if worst?.place.strip is none {
+    expect excess == most and most_on_the_edge <= F64(most) + 5000.0
+  } else {
+    expect excess >= most and F64(excess).is_near(most_on_the_edge, 5000.0)
+  }
 }
 
 type Weak = LoadLimit where 1.0 <= it <= 3.0
@@ -160,4 +180,12 @@ test "among any walls, heaps are warned of if they overload a patch's edge on an
       })
     }
   }
+}
+
+test "a wall whose face is on a patch's edge keeps the heaps' load off it" {
+  patch = Patch { id: 1, diagonal: Span(58, 0, 70, 70), limit: 3.0 }
+  wall = Wall { id: 1, line: Span(58, 10, 58, 69), height: 9.0 }
+  (walls, count) = each((List<Wall>(), 1), ([wall].list(), 0))
+  yard = Yard { load_limit: 25.0, walls, patches: [patch] }
+  expect find(Survey(Plan { yard, cargoes: [cone(50, 40), cone(50, 40, id: 2)] })).size == count
 }

@@ -3,6 +3,7 @@
 import ./cargo { Cargo, Gradient }
 import ./geometry { Point, Segment, Span, Spot }
 import ./limits { allows, is_no_heavier, is_no_higher, is_on_wall }
+import ./place { Strip }
 import ./spread { Spread }
 import ./yard {
   Ceiling, Density, Ground, Limit, LoadLimit, Margin, Patch, Wall, Yard, centigrams_per_ton, grams,
@@ -49,6 +50,9 @@ pub type Position {
   pub readonly highest_peak: Int,
   // This is none if there's no ground under the crest.
   pub readonly pinch: Pinch?,
+  crest: Span,
+  gradient: Gradient,
+  spread: Spread,
 }
   // No square is counted twice, or is off the quay or on a wall.
   claim @squares.all_distinct(square => square.spot)
@@ -115,19 +119,35 @@ pub fn Position.new(yard: Yard, cargo: Cargo) -> Position {
   squares = squares_of(spread, cargo.crest, gradient)
   (crossings, leans) = (crossings_of(spread, gradient), leans_of(spread, gradient))
   spills = spills_of(spread, gradient)
-  first = first_bound(yard, density, squares, crossings, leans, spills) else return Position {
+  first = first_bound(yard, density, squares, crossings, leans, spills)
+  Position {
     yard,
     density,
     squares,
     crossings,
     leans,
     spills,
-    highest_peak: 0,
-    pinch: none,
+    highest_peak: first?.peak() else 0,
+    pinch: if first is some(bound) { pinch_at(bound, squares) } else { none },
+    crest: cargo.crest,
+    gradient,
+    spread,
   }
+}
 
-  pinch = pinch_at(first, squares)
-  Position { yard, density, squares, crossings, leans, spills, highest_peak: first.peak(), pinch }
+// No part of this square is nearer the peak than this, since none is 0.71 m from its middle.
+pub fn Position.least_drop(self, spot: Spot) -> Int {
+  claim result >= 0
+
+  fall(@crest.distance_to(spot) - 0.71, @gradient)
+}
+
+// How far the heap is below its peak where it's deepest on a strip, if cargo can get there.
+pub fn Position.drop_on(self, spot: Spot, strip: Strip) -> Int? {
+  claim if result is some(drop) { drop >= @least_drop(spot) }
+
+  contact = try @spread.first_on(strip.ground(spot))
+  max(@least_drop(spot), fall(contact.metres, @gradient))
 }
 
 // They're just the squares that cargo runs to, and each is lower by its run times the gradient.

@@ -3,7 +3,7 @@ import ./cargo { Cargo }
 import ./geometry { Span, Spot, distance_squared }
 import ./layout
 import ./nearness { are_ever_too_close, needs_warning }
-import ./overloads { Overload, is_real }
+import ./overloads { Overload, is_real_in }
 import ./plan { Plan }
 import ./survey { Lot, Survey, grows_the_same_way }
 import ./warnings { Warning, is_true }

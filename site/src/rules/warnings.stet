@@ -1,6 +1,5 @@
 // All that's wrong with a plan, on any of its days.
-import ./geometry { Spot }
-import ./overloads { Overload, is_real, warn_of }
+import ./overloads { Overload, is_real_in, miss_none }
 import ./survey { Clash, Survey }
 
 // A lot is named by its place in the survey's list.
@@ -8,7 +7,7 @@ pub type Warning = overload(Overload) | too_close(Clash) | no_room(lot: Int, ton
 
 pub spec fn is_true(warning: Warning, survey: Survey) -> Bool {
   match warning {
-    :overload(overload) => is_real(overload, survey.lots, survey.plan.yard)
+    :overload(overload) => is_real_in(overload, survey)
     :too_close(clash) => survey.clashes.has(clash)
     :no_room(i, tons) =>
       0 <= i < survey.lots.size and tons == survey.lots[i].heap.no_room and tons > 0
@@ -21,12 +20,7 @@ spec fn overloads_in(warnings: [Warning]) -> [Overload] {
 
 pub fn find(survey: Survey) -> List<Warning> {
   claim every warning in result { is_true(warning, survey) }
-  claim every day: Int {
-    every spot: Spot {
-      warn_of(overloads_in(result), survey.lots, survey.plan.yard, day, spot)
-    }
-  }
-
+  claim miss_none(overloads_in(result), survey)
   claim every clash in survey.clashes { result.has(:too_close(clash)) }
   claim every i, lot in survey.lots {
     lot.heap.heaped == lot.heap.cargo.tons

@@ -1,10 +1,10 @@
 // Why it's enough to stack the lots that touch, on the days that they arrive.
 part of overloads
 
-spec fn is_stack_of(stack: Stack?, there: [Frozen<Lot>], day: Int, spot: Spot) -> Bool {
+spec fn is_stack_of(stack: Stack?, there: [Frozen<Lot>], day: Int, place: Place) -> Bool {
   found = stack else return there.is_empty()
   found.cargo_ids == ids_of(there)
-    and found.load == load_of(there, day, spot)
+    and found.load == load_of(there, day, place)
     and (every lot in there { lot.heap.cargo.arrives <= found.since })
     and (any lot in there { lot.heap.cargo.arrives == found.since })
 }
@@ -23,44 +23,80 @@ proof fn one_more_lot(
   lots: [Frozen<Lot>],
   at: Int,
   day: Int,
-  spot: Spot,
+  place: Place,
 ) {
-  require 0 <= at < lots.size, is_stack_of(before, lying_on(lots[..at], day, spot), day, spot)
-  require if lots[at].heap.lies_on(day, spot) {
-    is_piled(after, before, lots[at].heap.cargo, lots[at].heap.load_that_day(day, spot))
+  require 0 <= at < lots.size, is_stack_of(before, lying_on(lots[..at], day, place), day, place)
+  require if lies_at(lots[at].heap, day, place) {
+    is_piled(after, before, lots[at].heap.cargo, load_at(lots[at].heap, day, place))
   } else {
     after == before
   }
 
-  claim is_stack_of(after, lying_on(lots[..at + 1], day, spot), day, spot)
+  claim is_stack_of(after, lying_on(lots[..at + 1], day, place), day, place)
 
-  if lots[at].heap.lies_on(day, spot) {
+  if lies_at(lots[at].heap, day, place) {
     prove identical(
-      lying_on(lots[..at + 1], day, spot),
-      lying_on(lots[..at], day, spot) + [lots[at]],
+      lying_on(lots[..at + 1], day, place),
+      lying_on(lots[..at], day, place) + [lots[at]],
     )
   } else {
-    prove identical(lying_on(lots[..at + 1], day, spot), lying_on(lots[..at], day, spot))
+    prove identical(lying_on(lots[..at + 1], day, place), lying_on(lots[..at], day, place))
   }
 }
 
-// If a heap comes to the square that day and overloads it, that's in the list.
+// A heap comes to the place that day, and it's overloaded.
+spec fn begins_at(place: Place, day: Int, lots: [Frozen<Lot>], yard: Yard) -> Bool {
+  there = lying_on(lots, day, place)
+  (any lot in there { lot.heap.cargo.arrives == day })
+    and not bears(yard, place.spot, load_of(there, day, place))
+}
+
 spec fn has_any_from(
   found: [Overload],
   day: Int,
-  spot: Spot,
+  place: Place,
   lots: [Frozen<Lot>],
   yard: Yard,
 ) -> Bool {
-  there = lying_on(lots, day, spot)
-  if (any lot in there { lot.heap.cargo.arrives == day })
-      and not bears(yard, spot, load_of(there, day, spot)) {
-    any overload in found { overload.day == day and overload.spot == spot }
+  if begins_at(place, day, lots, yard) {
+    any overload in found { overload.day == day and overload.place == place }
   }
 }
 
 spec fn has_all_from(found: [Overload], day: Int, lots: [Frozen<Lot>], yard: Yard) -> Bool {
-  every spot: Spot { has_any_from(found, day, spot, lots, yard) }
+  every spot: Spot { has_any_from(found, day, Place { spot }, lots, yard) }
+}
+
+spec fn has_all_along(found: [Overload], day: Int, lots: [Frozen<Lot>], yard: Yard) -> Bool {
+  every place: Place {
+    if is_along(yard.patches, place) { has_any_from(found, day, place, lots, yard) }
+  }
+}
+
+spec fn has_all_on_edge(
+  found: [Overload],
+  day: Int,
+  edge: Edge,
+  lots: [Frozen<Lot>],
+  yard: Yard,
+) -> Bool {
+  every number in 0..strips_a_metre { has_any_from(found, day, edge.place(number), lots, yard) }
+}
+
+spec fn are_real_on_strips(found: [Overload], lots: [Frozen<Lot>], yard: Yard) -> Bool {
+  every overload in found {
+    is_real(overload, lots, yard) and overload.place.strip is not none
+  }
+}
+
+spec fn is_most_on_strips(load: Int, spot: Spot, day: Int, lots: [Frozen<Lot>]) -> Bool {
+  every strip: Strip {
+    load_of(lying_on(lots, day, Place { spot, strip }), day, Place { spot, strip }) <= load
+  }
+}
+
+spec fn are_peaks_on(day: Int, peaks: [Int], lots: [Frozen<Lot>]) -> Bool {
+  peaks.size == lots.size and every i, lot in lots { peaks[i] == lot.heap.peak_on(day) }
 }
 
 spec fn stands_for(kept: Overload, other: Overload) -> Bool {
@@ -85,7 +121,7 @@ spec fn has_all_that_overlap(crowded: [Frozen<Lot>], lots: [Frozen<Lot>]) -> Boo
 }
 
 spec fn has_all_on(crowded: [Frozen<Lot>], lots: [Frozen<Lot>], day: Int, spot: Spot) -> Bool {
-  (found, there) = (lying_on(crowded, day, spot), lying_on(lots, day, spot))
+  (found, there) = (lying_on(crowded, day, Place { spot }), lying_on(lots, day, Place { spot }))
   identical(found, there) or (found.is_empty() and there.size == 1)
 }
 
@@ -132,19 +168,22 @@ proof fn only_a_lone_lot_is_left_out(lots: [Frozen<Lot>], kept: [Bool], day: Int
   require kept.size == lots.size, pairs_are_kept(lots, kept, day, spot)
   claim has_all_on(chosen(lots, kept), lots, day, spot)
   claim if every i in 0..lots.size { kept[i] or not lots[i].heap.lies_on(day, spot) } {
-    identical(lying_on(chosen(lots, kept), day, spot), lying_on(lots, day, spot))
+    identical(
+      lying_on(chosen(lots, kept), day, Place { spot }),
+      lying_on(lots, day, Place { spot }),
+    )
   }
 
   claim if every i in 0..lots.size { not lots[i].heap.lies_on(day, spot) } {
-    lying_on(lots, day, spot).is_empty()
+    lying_on(lots, day, Place { spot }).is_empty()
   }
 
   last = lots.size - 1
   if last < 0 { return }
   only_a_lone_lot_is_left_out(lots[..last], kept[..last], day, spot)
   prove identical(
-    lying_on(lots, day, spot),
-    lying_on(lots[..last], day, spot)
+    lying_on(lots, day, Place { spot }),
+    lying_on(lots[..last], day, Place { spot })
       + if lots[last].heap.lies_on(day, spot) { [lots[last]] } else { [] },
   )
 }
@@ -156,51 +195,64 @@ proof fn none_is_missed(
   lots: [Frozen<Lot>],
   yard: Yard,
   day: Int,
-  spot: Spot,
+  place: Place,
 ) {
   require every lot in lots { lot.heap.position.yard == yard }
-  require has_all_that_overlap(crowded, lots)
-  require every overload in all { is_real(overload, lots, yard) }
-  require every lot in crowded { has_all_from(all, lot.heap.cargo.arrives, crowded, yard) }
+  require if place.strip is none {
+    has_all_that_overlap(crowded, lots)
+  } else {
+    identical(crowded, lots)
+  }
+
+  require every overload in all { overload.place != place or is_real(overload, lots, yard) }
+  require every lot in crowded {
+    has_any_from(all, lot.heap.cargo.arrives, place, crowded, yard)
+  }
+
   require every overload in all {
     any kept in worst { stands_for(kept, overload) }
   }
 
-  claim warn_of(worst, lots, yard, day, spot)
+  claim warn_of(worst, lots, yard, day, place)
 
-  there = lying_on(lots, day, spot)
-  if bears(yard, spot, load_of(there, day, spot)) { return }
+  there = lying_on(lots, day, place)
+  if bears(yard, place.spot, load_of(there, day, place)) { return }
 
   // They were all there on the day that the last of them came, so the load was no less.
   since = last_arrival(there)
-  prove every lot in there { lot.heap.lies_on(day, spot) }
-  earlier = lying_on(lots, since, spot)
+  prove every lot in there { lies_at(lot.heap, day, place) }
+  earlier = lying_on(lots, since, place)
   prove every lot in lots {
-    if lot.heap.lies_on(day, spot) {
-      lot.heap.lies_on(since, spot)
-        and lot.heap.load_that_day(day, spot) <= lot.heap.load_that_day(since, spot)
+    if lies_at(lot.heap, day, place) {
+      lies_at(lot.heap, since, place)
+        and load_at(lot.heap, day, place) <= load_at(lot.heap, since, place)
     }
   } by {
     prove lot.heap.cargo.arrives <= since <= day
-    stockpile.only_shrinks(lot.heap, since, day, spot)
+    stockpile.only_shrinks(lot.heap, since, day, place.spot)
+    stockpile.peak_rises_with_tons(lot.heap, lot.heap.stock_on(day), lot.heap.stock_on(since))
   }
 
-  more_lots_weigh_more(lots, day, since, spot)
+  more_lots_weigh_more(lots, day, since, place)
   prove every lot in there {
     any same in earlier { identical(same, lot) }
   }
 
-  prove not bears(yard, spot, load_of(earlier, since, spot))
-  one_heap_is_borne(earlier, yard, since, spot)
-  prove has_all_on(crowded, lots, since, spot)
-  prove identical(lying_on(crowded, since, spot), earlier)
+  prove not bears(yard, place.spot, load_of(earlier, since, place))
+  if place.strip is none {
+    one_heap_is_borne(earlier, yard, since, place.spot)
+    prove has_all_on(crowded, lots, since, place.spot)
+  }
+
+  prove identical(lying_on(crowded, since, place), earlier)
   prove any lot in earlier { lot.heap.cargo.arrives == since }
   prove any lot in crowded { lot.heap.cargo.arrives == since }
-  prove has_any_from(all, since, spot, crowded, yard)
+  prove has_any_from(all, since, place, crowded, yard)
   prove any overload in all {
     overload.day == since and overload.cargo_ids == ids_of(earlier)
   }
 
+  prove any kept in worst { kept.day == since and kept.cargo_ids == ids_of(earlier) }
   prove every lot in there { ids_of(earlier).has(lot.heap.cargo.id) }
 }
 
@@ -216,23 +268,23 @@ spec fn last_arrival(lots: [Frozen<Lot>]) -> Int {
   }
 }
 
-proof fn more_lots_weigh_more(lots: [Frozen<Lot>], day: Int, since: Int, spot: Spot) {
+proof fn more_lots_weigh_more(lots: [Frozen<Lot>], day: Int, since: Int, place: Place) {
   require every lot in lots {
-    if lot.heap.lies_on(day, spot) {
-      lot.heap.lies_on(since, spot)
-        and lot.heap.load_that_day(day, spot) <= lot.heap.load_that_day(since, spot)
+    if lies_at(lot.heap, day, place) {
+      lies_at(lot.heap, since, place)
+        and load_at(lot.heap, day, place) <= load_at(lot.heap, since, place)
     }
   }
 
-  claim load_of(lying_on(lots, day, spot), day, spot)
-    <= load_of(lying_on(lots, since, spot), since, spot)
+  claim load_of(lying_on(lots, day, place), day, place)
+    <= load_of(lying_on(lots, since, place), since, place)
 
   if lots.size > 0 {
-    more_lots_weigh_more(lots[..lots.size - 1], day, since, spot)
+    more_lots_weigh_more(lots[..lots.size - 1], day, since, place)
   }
 }
 
 proof fn one_heap_is_borne(there: [Frozen<Lot>], yard: Yard, day: Int, spot: Spot) {
   require every lot in there { lot.heap.position.yard == yard }
-  claim there.size > 1 or bears(yard, spot, load_of(there, day, spot))
+  claim there.size > 1 or bears(yard, spot, load_of(there, day, Place { spot }))
 }

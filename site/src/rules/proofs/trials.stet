@@ -59,8 +59,7 @@ proof fn is_warned_for_room_or_a_clash(survey: Survey, index: Int) {
   prove if tons > 0 { is_true(:no_room(index, tons), survey) }
   prove every clash in survey.clashes { is_true(:too_close(clash), survey) }
   prove every overload: Overload {
-    if is_real(overload, survey.lots, survey.plan.yard)
-        and overload.cargo_ids.has(survey.plan.cargoes[index].id) {
+    if is_real_in(overload, survey) and overload.cargo_ids.has(survey.plan.cargoes[index].id) {
       is_in_a_clash(survey, index)
     }
   } by {
