@@ -21,10 +21,14 @@ pub type Demand =
   | late(tons: Int, days: Int, rate: Tons?)
   | same_day
 
-// The rule: another cargo that has come by then, and lies within the gap of where this one will.
+// The rule: another cargo that has come by then, hadn't gone over a week before, and lies within
+// the gap of where this one will.
 spec fn must_clear(lot: Lot, arriving: Lot, gap: Int) -> Bool {
   lot.heap.cargo.id != arriving.heap.cargo.id
     and lot.heap.cargo.arrives <= arriving.heap.cargo.arrives
+    and (any day: Int {
+      day >= arriving.heap.cargo.arrives - 7 and lot.heap.is_on_quay(day)
+    })
     and come_within(lot.footprint.marks, arriving.footprint.marks, gap)
 }
 

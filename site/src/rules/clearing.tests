@@ -80,6 +80,20 @@ test "clearing each late heap as it's told to leaves warnings only for ships of 
   }
 }
 
+type Days = Int where 1 <= it <= 20
+
+test "a ship is told of a heap unless its last day was more than a week before" (
+  stay: Days,
+  later: Days,
+  days_to_empty: Days?,
+) {
+  rate = days_to_empty.map(days => 1000.ceil_div(days)) else 0
+  first = Cargo { ..cone(50, 40, tons: 1000, stay: stay), rate }
+  last_day = min(stay, days_to_empty else stay) - 1
+  listed = summary([first, cone(50, 40, id: 2, arrives: monday + later)])[1].1
+  expect listed.is_empty() == (later - last_day > 7)
+}
+
 fn is_warned(yard: Yard, first: Cargo, second: Cargo) -> Bool {
   not Survey(Plan { yard, cargoes: [first, second] }).clashes.is_empty()
 }
