@@ -66,11 +66,12 @@ The quay is divided into squares of one metre, and depths are whole millimetres.
 - **How early a warning can come:** each heap counts at its deepest on a strip, which can add its fall in 10 cm, or 0.2 t/m² of ore.
 - **What can still be missed:** nothing along a patch's edge, since the strips leave no gaps. Everywhere else, inside a patch too, only the middles are judged. Between them each heap can be deeper by its fall in 0.7 m, which is 1.4 t/m² of ore, or about twice that against a slanting wall. Two ridges of ore that cross in an X between four middles are 1.4 t/m² heavier there than is judged.
 
-**Each ship is told the least that must go before it.** For each heap that would be within the gap at full size, that's the tons, the days late or to spare, and for a late heap the least daily rate, if any collection day comes before the ship. Once that rate is set the pair has no gap warning, and a ton a day less would bring one back. With a lorry load, it's a whole number of loads. If that's over 1,000,000 t, which can't be entered, the ship is told that no rate would do.
-- Proved: each ship is listed once, in order. Its list has every other heap that has come by its day and whose marks, at full size, are within the gap of its own, and no more. Once the tons that it's told have gone, the marks keep the gap, and with a ton more left they don't. The days are counted to the first morning on which those have gone.
+**Each ship is told the least that must go before it.** Its list leaves out every heap whose last day was more than 7 days before the ship's. For each other that would be within the gap at full size, that's the tons, the days late or to spare, and for a late heap the least daily rate, if any collection day comes before the ship. Once that rate is set the pair has no gap warning, and a ton a day less would bring one back. With a lorry load, it's a whole number of loads. If that's over 1,000,000 t, which can't be entered, the ship is told that no rate would do.
+- Proved: each ship is listed once, in order. Its list has every other heap that has come by its day, whose last day was at most 7 days before, and whose marks, at full size, are within the gap of its own, and no more. Once the tons that it's told have gone, the marks keep the gap, and with a ton more left they don't. The days are counted to the first morning on which those have gone.
 - Proved: an earlier heap is called late if the pair has a warning, and only then. With nothing else changed, the rate that's told or any higher one clears the warning, and no lower one does. If no rate is told, none would clear it.
 - **Where it stops:** since marks shrink unevenly, a few tons fewer may sometimes do.
 - Only tested: that while the later heap is full, the warning lasts for as many days as the earlier is late.
+- Only tested: that 180 ships in four walled bays take under 10 s to open, and to raise a wall. Each takes about 3 s.
 
 **A place that the capacity map calls clear gets no warning once the heap is moved there.**
 - Proved: if nothing else in the plan has changed, the heap then holds what the map said, and gets no warning if the map said clear. If the map didn't, it gets one.

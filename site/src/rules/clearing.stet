@@ -7,6 +7,10 @@ import ./survey { Clash, Lot, Survey }
 
 part proofs/clearing
 
+// A heap is listed for this many days after its last. Each one takes a search, so listing them all
+// would freeze the page on a year's ships.
+const days_listed = 7
+
 pub data Arrival { cargo: Cargo, in_the_way: List<Blocker> }
 
 // A heap that, at its full size, is within the gap of where an arriving cargo will lie.
@@ -26,9 +30,7 @@ pub type Demand =
 spec fn must_clear(lot: Lot, arriving: Lot, gap: Int) -> Bool {
   lot.heap.cargo.id != arriving.heap.cargo.id
     and lot.heap.cargo.arrives <= arriving.heap.cargo.arrives
-    and (any day: Int {
-      day >= arriving.heap.cargo.arrives - 7 and lot.heap.is_on_quay(day)
-    })
+    and arriving.heap.cargo.arrives - lot.heap.dates().last <= 7
     and come_within(lot.footprint.marks, arriving.footprint.marks, gap)
 }
 
@@ -118,6 +120,7 @@ fn blockers(arriving: Frozen<Lot>, lots: [Frozen<Lot>], gap: Int) -> List<Blocke
 fn is_in_the_way(lot: Lot, arriving: Lot, gap: Int) -> Bool {
   lot.heap.cargo.id != arriving.heap.cargo.id
     and lot.heap.cargo.arrives <= arriving.heap.cargo.arrives
+    and lot.heap.dates().last >= arriving.heap.cargo.arrives - days_listed
     and are_within(lot.footprint, arriving.footprint, gap)
 }
 
