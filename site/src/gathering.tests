@@ -1,7 +1,7 @@
 // The message about what a smaller quay has brought in.
 import json
 import test_tabs { BrowserTab, css, role, wait }
-import ./helpers { enter, open_file, open_quay_form, place, saved_plan }
+import ./helpers { enter, march_1, open_file, open_quay_form, place, saved_plan }
 import ./rules/example
 import ./rules/geometry { Span }
 import ./rules/plan { Plan }
@@ -104,4 +104,31 @@ test "the message goes once its Undo would take back anything else" {
   }
 
   expect messages(tab) == []
+}
+
+test "a second size adds to the message, and its Undo goes back to before the first" {
+  set_time_limit(2m)
+  (lengths, names) = each(
+    (["50", "190"].list(), "Salt, Iron ore, Wall 1, and Wall 3"),
+    (["100"].list(), "Iron ore, Wall 1, and Wall 3"),
+  )
+  tab = open_quay_form()
+  for length in lengths { enter(tab, "Quay length", length) }
+  enter(tab, "Quay width", "50")
+  expect messages(tab) == ["Moved {names} to fit on the quay."]
+  tab.click(its_undo)
+  expect saved_plan(tab) == example.plan(march_1) and messages(tab) == []
+}
+
+fn dismiss(tab: BrowserTab) { tab.press_in(css(".toast button[aria-label]"), "enter") }
+
+test "once the message has been dismissed, the next one starts afresh" {
+  tab = open_quay_form()
+  enter(tab, "Quay length", "100")
+  shortened = saved_plan(tab)
+  dismiss(tab)
+  enter(tab, "Quay width", "50")
+  expect messages(tab) == ["Moved Wall 1 and Wall 3 to fit on the quay."]
+  tab.click(its_undo)
+  expect saved_plan(tab) == shortened
 }
