@@ -6,7 +6,7 @@ import ./rules/example
 import ./rules/geometry { Span }
 import ./rules/plan { Plan }
 import ./rules/samples { monday }
-import ./rules/yard { Yard }
+import ./rules/yard { Length, Width, Yard }
 
 with test_tabs
 
@@ -131,4 +131,43 @@ test "once the message has been dismissed, the next one starts afresh" {
   expect messages(tab) == ["Moved Wall 1 and Wall 3 to fit on the quay."]
   tab.click(its_undo)
   expect saved_plan(tab) == shortened
+}
+
+type Step = length(Length) | width(Width) | dismiss | undo | other_change
+type Steps = List<Step> where 3 <= it.size <= 6
+
+fn names_moved(before: Plan, after: Plan) -> List<Text> {
+  before.cargoes.filter(it => not after.cargoes.has(it)).map(it => it.name)
+    + before.yard.walls.filter(it => not after.yard.walls.has(it)).map(it => "Wall {it.id}")
+}
+
+test "after any sizes, the message names all that they've moved, and its Undo puts all of it back" (
+  steps: Steps,
+) {
+  set_time_limit(4m)
+  tab = open_quay_form()
+  tab.set_reduced_motion(true)
+  enter(tab, "Crane apron", "7")
+
+  // The plan from before the first move that the planner is still being told of.
+  var start = saved_plan(tab)
+  for at, step in steps + [:length(120), :width(50), :undo] {
+    has_message = not messages(tab).is_empty()
+    match step {
+      :length(metres) => enter(tab, "Quay length", "{metres}")
+      :width(metres) => enter(tab, "Quay width", "{metres}")
+      :dismiss => if has_message { dismiss(tab) }
+      :undo => if has_message { tab.press_in(its_undo, "enter") }
+      :other_change => enter(tab, "Crane apron", "{at}")
+    }
+
+    now = saved_plan(tab)
+    if step is :undo { expect now == start }
+    if step is :dismiss | :other_change or names_moved(start, now).is_empty() { start = copy now }
+    (moved, said) = (names_moved(start, now), messages(tab))
+    expect said.size == min(1, moved.size)
+    for name in ["Salt", "Gravel", "Iron ore", "Wall 1", "Wall 2", "Wall 3"] {
+      expect said.join("").split_text(name).list().size - 1 == moved.count(it => it == name)
+    }
+  }
 }
