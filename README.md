@@ -97,7 +97,7 @@ Page tests read the page back, and compare it with figures that were worked out 
 - A heap stops at its first limit, and the rest has no room. A neighbor doesn't limit a heap, but raises a warning.
 - Walls are one metre thick, with round ends, and no freeboard can be set. Cargo that comes within about 2 cm of one counts as leaning on it. Their own weight and strength aren't checked.
 - A wall whose last square touches another wall's, if only at a corner, is joined to it, and no cargo slips between them. That shuts a slit of up to 0.9 m. The joint is as high as the lower wall, and is drawn so, in 3D and in plan. A crest tips nothing into a crack between walls that has no square's middle within about 1.5 m.
-- A smaller quay, or an opened file, brings in any heap or wall that it would leave outside, each by itself. A message names them and offers Undo. It stays until it's dismissed, or anything but the quay's size changes, and its Undo takes back any sizes that were tried since. That the list has just what moved is proved, and so is that weak ground stays where it is. The message itself is only tested.
+- A smaller quay, or an opened file, brings in any heap or wall that it would leave outside, each by itself. A message names them and offers Undo. It stays until it's dismissed, its moves are undone, or anything but the quay's size changes. Until then it names all that each size has moved, and its Undo brings back the plan from before the first of those moves. Once it has gone, the next one starts afresh. That one size's list has just what it moved is proved, and so is that weak ground stays where it is. The message itself is only tested.
 - Tons are metric. The quay can be up to 400 by 200 m, a cargo up to 1,000,000 t, and the gap from 1 to 30 m.
 
 ## The code

@@ -1,12 +1,13 @@
 // The message about what a smaller quay has brought in.
 import json
+import random { Rng }
 import test_tabs { BrowserTab, css, role, wait }
 import ./helpers { enter, march_1, open_file, open_quay_form, place, saved_plan }
 import ./rules/example
 import ./rules/geometry { Span }
 import ./rules/plan { Plan }
 import ./rules/samples { monday }
-import ./rules/yard { Length, Width, Yard }
+import ./rules/yard { Yard }
 
 with test_tabs
 
@@ -133,41 +134,61 @@ test "once the message has been dismissed, the next one starts afresh" {
   expect saved_plan(tab) == shortened
 }
 
-type Step = length(Length) | width(Width) | dismiss | undo | other_change
-type Steps = List<Step> where 3 <= it.size <= 6
+test "undoing the second size leaves the message about the first" {
+  tab = open_quay_form()
+  enter(tab, "Quay length", "100")
+  enter(tab, "Quay width", "50")
+  tab.press_in("Move Salt", "ctrl+z")
+  expect messages(tab) == ["Moved Iron ore to fit on the quay."]
+  tab.click(its_undo)
+  expect saved_plan(tab) == example.plan(march_1)
+}
+
+type Step = length(Int) | width(Int) | dismiss | undo | other_change
+
+fn any_step(edit rng: Rng) -> Step {
+  match rng.below(9) {
+    0..=2 => :length(40 + rng.below(151))
+    3..=5 => :width(30 + rng.below(41))
+    6 => :dismiss
+    7 => :undo
+    else => :other_change
+  }
+}
 
 fn names_moved(before: Plan, after: Plan) -> List<Text> {
   before.cargoes.filter(it => not after.cargoes.has(it)).map(it => it.name)
     + before.yard.walls.filter(it => not after.yard.walls.has(it)).map(it => "Wall {it.id}")
 }
 
-test "after any sizes, the message names all that they've moved, and its Undo puts all of it back" (
-  steps: Steps,
-) {
+// A new tab for each run of steps would take minutes, so these are drawn here and share one.
+test "after any sizes, the message names all that they've moved, and its Undo puts all of it back" {
   set_time_limit(4m)
   tab = open_quay_form()
   tab.set_reduced_motion(true)
-  enter(tab, "Crane apron", "7")
+  var rng = random.new(1)
+  for _ in 0..12 {
+    // The plan from before the first move that the planner is still being told of.
+    var start = example.plan(march_1)
+    tab.store(:local, "plan", json.encode(start))
+    for at, step in List.filled_by(5, _ => any_step(edit rng)) + [:undo] {
+      has_message = not messages(tab).is_empty()
+      match step {
+        :length(metres) => enter(tab, "Quay length", "{metres}")
+        :width(metres) => enter(tab, "Quay width", "{metres}")
+        :dismiss => if has_message { dismiss(tab) }
+        :undo => if has_message { tab.press_in(its_undo, "enter") }
+        :other_change => enter(tab, "Crane apron", "{at}")
+      }
 
-  // The plan from before the first move that the planner is still being told of.
-  var start = saved_plan(tab)
-  for at, step in steps + [:length(120), :width(50), :undo] {
-    has_message = not messages(tab).is_empty()
-    match step {
-      :length(metres) => enter(tab, "Quay length", "{metres}")
-      :width(metres) => enter(tab, "Quay width", "{metres}")
-      :dismiss => if has_message { dismiss(tab) }
-      :undo => if has_message { tab.press_in(its_undo, "enter") }
-      :other_change => enter(tab, "Crane apron", "{at}")
-    }
-
-    now = saved_plan(tab)
-    if step is :undo { expect now == start }
-    if step is :dismiss | :other_change or names_moved(start, now).is_empty() { start = copy now }
-    (moved, said) = (names_moved(start, now), messages(tab))
-    expect said.size == min(1, moved.size)
-    for name in ["Salt", "Gravel", "Iron ore", "Wall 1", "Wall 2", "Wall 3"] {
-      expect said.join("").split_text(name).list().size - 1 == moved.count(it => it == name)
+      now = saved_plan(tab)
+      if step is :undo { expect now == start }
+      if step is :dismiss | :other_change or names_moved(start, now).is_empty() { start = copy now }
+      (moved, said) = (names_moved(start, now), messages(tab))
+      expect said.size == min(1, moved.size)
+      for name in ["Salt", "Gravel", "Iron ore", "Wall 1", "Wall 2", "Wall 3"] {
+        expect said.join("").split_text(name).list().size - 1 == moved.count(it => it == name)
+      }
     }
   }
 }
