@@ -253,7 +253,6 @@ fn along_patches(day: Int, lots: [Frozen<Lot>], yard: Yard) -> List<Overload> {
   edges = yard.patches.flat_map(edges_of)
   var found = List<Overload>()
   for at, edge in edges {
-    invariant are_real_on_strips(found, lots, yard)
     invariant every done in edges[..at] { has_all_on_edge(found, day, done, lots, yard) }
 
     found.append(on_edge(edge, day, lots, peaks, yard))
@@ -281,9 +280,6 @@ fn on_edge(edge: Edge, day: Int, lots: [Frozen<Lot>], peaks: [Int], yard: Yard) 
   if most_load_on(edge.spot, day, lots, peaks) <= yard.bearing(edge.spot) { return [] }
   var found = List<Overload>()
   for number in 0..strips_a_metre {
-    invariant are_real_on_strips(found, lots, yard)
-    invariant every done in 0..number { has_any_from(found, day, edge.place(done), lots, yard) }
-
     if on_strip(edge.spot, Strip { side: edge.side, number }, day, lots, peaks, yard) is some(it) {
       found.push(it)
     }

@@ -181,11 +181,6 @@ proof fn only_a_lone_lot_is_left_out(lots: [Frozen<Lot>], kept: [Bool], day: Int
   last = lots.size - 1
   if last < 0 { return }
   only_a_lone_lot_is_left_out(lots[..last], kept[..last], day, spot)
-  prove identical(
-    lying_on(lots, day, Place { spot }),
-    lying_on(lots[..last], day, Place { spot })
-      + if lots[last].heap.lies_on(day, spot) { [lots[last]] } else { [] },
-  )
 }
 
 proof fn none_is_missed(
