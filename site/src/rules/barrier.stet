@@ -18,6 +18,10 @@ const hair = 0.000_000_01
 // that sticks out of another does so by at least 2 mm.
 const setback = 0.000_1
 
+// A face is looked at in this many steps. All that's looked at is within `skin` of showing, so what
+// they could step over sticks out by under a millimetre.
+const steps_along_a_face = 24
+
 // A point is behind this side if `x * point.x + y * point.y` is less than the offset.
 data Side { x: F64, y: F64, offset: F64 }
 
@@ -121,9 +125,8 @@ fn is_along(line: Segment, other: Segment) -> Bool {
 // Whether any of the face that's just behind this line is outside all the walls. A face that two of
 // them share is the taller one's.
 fn Barrier.shows_behind(self, line: Segment, barriers: [Barrier]) -> Bool {
-  steps = 8 + (line.length() / 0.02).to_int_clamped()
-  for step in 0..=steps {
-    point = line.at(F64(step) / F64(steps))
+  for step in 0..=steps_along_a_face {
+    point = line.at(F64(step) / F64(steps_along_a_face))
     outward = Segment { from: @core().nearest_to(point), to: point }
     face = outward.at(half_thickness / outward.length())
     is_covered = barriers.any(other => {

@@ -26,10 +26,10 @@ spec fn is_by_wall(spot: Spot, wall: Wall) -> Bool { passes_within(wall.line, sp
 // Each wall by a square limits it, unless that's out of sight and another isn't. So a square that's
 // by any walls is always under at least one of them.
 pub spec fn is_limited_by(yard: Yard, spot: Spot, wall: Wall) -> Bool {
+  in_sight = yard.walls_in_sight(spot)
   is_by_wall(spot, wall)
-    and (yard.is_in_sight(spot, wall) or every other in yard.walls {
-      not (is_by_wall(spot, other) and yard.is_in_sight(spot, other))
-    })
+    and (in_sight.has(wall)
+      or every other in yard.walls { not (is_by_wall(spot, other) and in_sight.has(other)) })
 }
 
 pub spec fn is_in_patch(spot: Spot, patch: Patch) -> Bool {

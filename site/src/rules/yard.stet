@@ -59,23 +59,29 @@ pub fn Yard.is_for_storage(self, spot: Spot) -> Bool {
   0 < spot.x < @length and @apron < spot.y < @width
 }
 
-// Whether cargo on this square would lean on the wall. It's beside it, and not shut off by another.
-fn Yard.leans_on(self, spot: Spot, wall: Wall) -> Bool {
-  claim result == is_limited_by(self, spot, wall)
+// The walls that cargo on this square would lean on. They're beside it, and not shut off by others.
+fn Yard.walls_at(self, spot: Spot) -> List<Wall> {
+  claim every wall: Wall {
+    result.has(wall) == (@walls.has(wall) and is_limited_by(self, spot, wall))
+  }
 
-  if not wall.is_beside(spot) { return false }
-  others = @walls.filter(other => other != wall and other.is_beside(spot))
-  others.is_empty() or @is_in_sight(spot, wall) or not others.any(it => @is_in_sight(spot, it))
+  beside = @walls.filter(wall => wall.is_beside(spot))
+  if beside.size < 2 { return beside }
+  in_sight = @walls_in_sight(spot)
+  bare = beside.filter(wall => in_sight.has(wall))
+  if bare.is_empty() { beside } else { bare }
 }
 
-// Whether there's a straight way from a square's middle to some of the wall's face that's nearby.
-pub fn Yard.is_in_sight(self, spot: Spot, wall: Wall) -> Bool {
-  // No wall that's over 4 m off has a joint that could be in the way.
-  barriers = barrier.of_walls(@walls.filter(other => other.line.is_within(spot, 8)))
-  middle = Point.of(spot)
-  barrier.ways_to(barriers, wall).any(line => {
-    point = line.nearest_to(middle)
-    point.distance_to(middle) <= nearby and is_clear(barriers, middle, point)
+// The walls that have some of their face nearby, with a straight way to it from a square's middle.
+pub fn Yard.walls_in_sight(self, spot: Spot) -> List<Wall> {
+  // Nothing that's over 2 m off could be in the way, but a wall that's 4 m off may have a joint.
+  (middle, walls) = (Point.of(spot), @walls.filter(wall => wall.line.is_within(spot, 8)))
+  barriers = barrier.of_walls(walls).filter(it => it.line.distance_to(middle) <= 2.0)
+  walls.filter(wall => {
+    barrier.ways_to(barriers, wall).any(line => {
+      point = line.nearest_to(middle)
+      point.distance_to(middle) <= nearby and is_clear(barriers, middle, point)
+    })
   })
 }
 
@@ -86,8 +92,7 @@ pub fn Yard.ground_for(self, spot: Spot) -> Ground {
 
   // The metres from its middle to the nearest face to its left and right, and above and below it.
   var to_faces = [1.0; 4]
-  for wall in @walls {
-    if not @leans_on(spot, wall) { continue }
+  for wall in @walls_at(spot) {
     (line, middle, core) = (wall.line, Point.of(spot), wall.line.nearest_to(Point.of(spot)))
     if core == Point.of(line.from) or core == Point.of(line.to) { continue }
     (along, across) = ((line.to.x - line.from.x).abs(), (line.to.y - line.from.y).abs())
@@ -163,10 +168,9 @@ pub fn Yard.ceiling(self, spot: Spot, density: Density) -> Ceiling {
     return Ceiling { depth: 0, limit: if 0 < spot.y <= @apron { :apron } else { :edge } }
   }
 
-  var lowest = @ceiling_over(@bearing(spot), density)
-  for wall in @walls {
-    if millimetres(wall.height) < lowest.depth and @leans_on(spot, wall) { lowest = wall.ceiling() }
-  }
-
-  lowest
+  (open, walls) = (@ceiling_over(@bearing(spot), density), @walls_at(spot))
+  prove every wall in walls { @walls.has(wall) and is_limited_by(self, spot, wall) }
+  prove every wall in @walls { walls.has(wall) == is_limited_by(self, spot, wall) }
+  lowest = walls.min_by(wall => millimetres(wall.height)) else return open
+  if millimetres(lowest.height) < open.depth { lowest.ceiling() } else { open }
 }
