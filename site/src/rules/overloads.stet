@@ -153,6 +153,12 @@ pub proof fn needs_two_that_clash(survey: Survey, overload: Overload, index: Int
   claim any clash in survey.clashes { clash.first == index or clash.second == index }
 
   if overload.place.strip is not none {
+    prove every lot in survey.lots {
+      if is_clashing(lot, survey) and lot.heap.cargo.id == survey.plan.cargoes[index].id {
+        any clash in survey.clashes { clash.first == index or clash.second == index }
+      }
+    }
+
     there = lying_on(counted_at(overload.place, survey), overload.day, overload.place)
     prove every lot in there { is_clashing(lot, survey) }
     prove any lot in there {
@@ -166,6 +172,7 @@ pub proof fn needs_two_that_clash(survey: Survey, overload: Overload, index: Int
   prove every lot in lots { lot.heap.position.yard == survey.plan.yard }
   one_heap_is_borne(lying_on(lots, day, Place { spot }), survey.plan.yard, day, spot)
   prove lots[index].heap.lies_on(day, spot)
+  one_lot_lies_alone(lots, index, day, spot)
   prove every i, other in lots {
     if i != index and other.heap.lies_on(day, spot) {
       any clash in survey.clashes { clash.first == index or clash.second == index }
@@ -325,7 +332,8 @@ fn on_strip(
 
     spec before = found
     (position, peak) = (lot.heap.position, peaks[at])
-    if peak > position.least_drop(spot)
+    if peak > 0
+        and peak > position.least_drop(spot)
         and position.drop_on(spot, strip) is some(drop)
         and drop < peak {
       var stack = found else Stack {}

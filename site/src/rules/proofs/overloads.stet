@@ -279,6 +279,14 @@ proof fn more_lots_weigh_more(lots: [Frozen<Lot>], day: Int, since: Int, place: 
   }
 }
 
+proof fn one_lot_lies_alone(lots: [Frozen<Lot>], index: Int, day: Int, spot: Spot) {
+  claim if every i, lot in lots { i == index or not lot.heap.lies_on(day, spot) } {
+    lying_on(lots, day, Place { spot }).size <= if index < lots.size { 1 } else { 0 }
+  }
+
+  if lots.size > 0 { one_lot_lies_alone(lots[..lots.size - 1], index, day, spot) }
+}
+
 proof fn one_heap_is_borne(there: [Frozen<Lot>], yard: Yard, day: Int, spot: Spot) {
   require every lot in there { lot.heap.position.yard == yard }
   claim there.size > 1 or bears(yard, spot, load_of(there, day, Place { spot }))
