@@ -5,7 +5,7 @@ A page for planning heaps of bulk cargo on a quay. Enter each cargo's tonnage, d
 It's written in Stet, whose pages are experimental, and has only been tried in Chromium.
 
     stet run --watch    # serves the page
-    stet test           # runs the tests, which need Chromium
+    stet test           # runs the tests, which need Chromium. --scripts times a year of ships too
     stet prove          # proves the claims
 
 ## Using it
@@ -22,7 +22,7 @@ It opens with three ships and two faults to mend: the gravel is too much for its
 
 ## Its rules
 
-The quay is divided into squares of one metre, and depths are whole millimetres. The proofs are about heaps on those squares, and about calculations that finish. **That a real heap of those tons is no higher, heavier or wider is only tested, and so is all that the page draws and says.** Tests compare heaps with the formula for a cone or a ridge, and with "the slow model", which has no squares and up to three walls at any angle. REVIEWS.md has the known bugs.
+The quay is divided into squares of one metre, and depths are whole millimetres. The proofs are about heaps on those squares, and about calculations that finish. **That a real heap of those tons is no higher, heavier or wider is only tested, and so is all that the page draws and says.** Tests compare heaps with the formula for a cone or a ridge, and with "the slow model", which has no squares and up to three walls at any angle. REVIEWS.md has the known bugs, of which only number 3 is still open.
 
 **Every ton is in a heap or reported as having no room.**
 - Proved: the two add up to the tonnage, for each cargo and in all. No ton is turned away until the position is full, and any that are get a warning. A heap is the lowest, to the millimetre, whose squares weigh what it's said to hold.
@@ -60,10 +60,10 @@ The quay is divided into squares of one metre, and depths are whole millimetres.
 - Only tested: finding those places, and which walls are in sight. Against the slow model, a full heap is above no part of any wall's face that it gets to, is on no part of the apron, is over no edge, and overloads no part of a patch as that's drawn, which is half a metre past its corners' figures. Which limit is named as the cause is only tested too.
 - **Where it stops:** a full heap is usually short of a wall's top by its fall in half a metre, which is 0.4 m of gravel, since the square beside the wall is kept under the top too. Beside a slanting wall it can be the fall in a whole metre, which took 13% off one capacity.
 
-**Heaps that overlap never overload the ground without a warning.** That goes by each day's heaps too. Their joint load is judged at each square's middle, and all along each patch's edge as that's drawn, in strips of 10 cm. A warning gives the place where they're furthest over the limit.
+**Heaps that overlap never overload the ground without a warning.** That goes by each day's heaps too. Their joint load is judged at each square's middle, and all along each patch's edge as that's drawn, in strips of 10 cm. A warning gives the load where they're furthest over the limit.
 - Proved: if they're too heavy at a square's middle on any day, a warning names them all, from that day or earlier. So it is on each strip, for the heaps that have a gap warning, at the depths that were found there. Each warning gives the load and the limit at one of those places that's overloaded on its day.
-- Only tested: finding a heap's depth on a strip, and that heaps which share a strip have a gap warning. Against the slow model, wherever an edge is overloaded, a warning has at least that load.
-- **How early a warning can come:** each heap counts at its deepest on a strip, which can add its fall in 10 cm, or 0.2 t/m² of ore.
+- Only tested: where each strip lies, finding a heap's depth on it, that heaps which share one have a gap warning, and that the load given is the worst. Against the slow model, wherever an edge is overloaded, a warning has at least that load.
+- **How early a warning can come:** each heap counts at its deepest on a strip, which can add its fall in 10 cm, or 0.2 t/m² for each heap of ore.
 - **What can still be missed:** nothing along a patch's edge, since the strips leave no gaps. Everywhere else, inside a patch too, only the middles are judged. Between them each heap can be deeper by its fall in 0.7 m, which is 1.4 t/m² of ore, or about twice that against a slanting wall. Two ridges of ore that cross in an X between four middles are 1.4 t/m² heavier there than is judged.
 
 **Each ship is told the least that must go before it.** Its list leaves out every heap whose last day was more than 7 days before the ship's. For each other that would be within the gap at full size, that's the tons, the days late or to spare, and for a late heap the least daily rate, if any collection day comes before the ship. Once that rate is set the pair has no gap warning, and a ton a day less would bring one back. With a lorry load, it's a whole number of loads. If that's over 1,000,000 t, which can't be entered, the ship is told that no rate would do.
