@@ -23,10 +23,12 @@ fn open_salt_and_ore(salt_arrives: Str, ore_arrives: Str, yard: Yard = Yard {}) 
 test "a ship that's due next year is shown with its year" {
   tab = open_salt_and_ore("2027-03-01", "2028-03-03")
   expect (row(tab, 0)[1], row(tab, 1)[1]) == ("Mar 1 – Mar 7", "Mar 3, 2028 – Mar 9, 2028")
-  expect to_clear(tab)[1]
-    == "Salt: all 3,000 t must go by Mar 2, 2028. It goes with 361 days to spare."
+  expect to_clear(tab)[1] == "Nothing is in its way."
   enter(tab, "Arrives", "2027-12-28")
   expect row(tab, 0)[1] == "Dec 28 – Jan 3, 2028"
+  enter(tab, "Days on the quay", "60")
+  expect to_clear(tab)[1]
+    == "Salt: all 3,000 t must go by Mar 2, 2028. It goes with 6 days to spare."
 }
 
 const digits = ascii_set("0123456789")
