@@ -1,6 +1,6 @@
 import json
 import test_tabs { css, open_tab }
-import ./helpers { march_1, open_plan_view, row, salt_cone, stock, totals }
+import ./helpers { march_1, open_plan_view, pick, row, salt_cone, stock, totals }
 import ./rules/cargo { Cargo }
 import ./rules/geometry { Span }
 import ./rules/plan { Plan }
@@ -39,6 +39,20 @@ test "the table says where every ton goes, and what each position holds" {
     "The ground, 25.0 t/m²",
   ]
   expect totals(tab) == ["35,500 t", "34,553 t", "947 t"]
+}
+
+test "a heading sorts the table and then reverses it, which leaves nothing to undo" {
+  tab = open_tab("/")
+  for names in ["Gravel, Salt, Iron ore", "Iron ore, Salt, Gravel"] {
+    tab.click("Position holds")
+    expect tab.texts(css(".manifest .swatch")).join(", ") == names and tab.is_disabled("Undo")
+  }
+}
+
+test "starting with the plan that's open says so, and leaves nothing to undo" {
+  tab = open_tab("/")
+  pick(tab, "Start with the example")
+  expect tab.is_visible("That plan is already open.") and tab.is_disabled("Undo")
 }
 
 test "the page fits a phone" {

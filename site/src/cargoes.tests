@@ -1,5 +1,5 @@
 import test_tabs { css, open_tab, role }
-import ./helpers { capacity, day_shown, enter, is_covered, open_plan_view, row, totals }
+import ./helpers { capacity, day_shown, enter, is_covered, open_plan_view, row, totals, warnings }
 
 with test_tabs
 
@@ -90,4 +90,20 @@ test "the slice has the heap's height, volume and load, and shows how much highe
   expect (heap.height / full.height).is_near(12.65 / 14.0, 0.01)
   tab.click(css(".choice", text: "Gravel"))
   expect tab.count(css(".profile .wall")) == 2
+}
+
+test "a long name is whole in the table and the warnings, and is cut short on labels and buttons" {
+  tab = open_plan_view()
+  enter(tab, "Name", "Rock salt for the county roads")
+  expect row(tab, 0)[0] == "Rock salt for the county roads"
+  expect warnings(tab)[0] == "Rock salt for the county roads and Iron ore: 1.1 m apart"
+  expect tab.is_visible("Rock salt for the coun… · 11,000 t")
+  expect tab.texts(css(".arrivals button"))[1] == "Clear Rock salt for the coun… by Mar 6"
+}
+
+test "a cargo with no name goes by its material, and a ship with none by its number" {
+  tab = open_tab("/")
+  enter(tab, "Name", "Lot 12")
+  for label in ["Name", "Ship"] { enter(tab, label, "") }
+  expect row(tab, 0)[0] == "Salt" and tab.texts(css(".arrivals strong"))[0] == "Ship 1"
 }

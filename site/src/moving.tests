@@ -1,7 +1,7 @@
 import test_tabs { css, role }
 import ./helpers {
-  begin_drag, capacity, drag, enter, is_covered, open_plan_view, pixel_of, place, point_on_quay,
-  row,
+  begin_drag, capacity, day_shown, drag, enter, is_covered, open_plan_view, pixel_of, place,
+  point_on_quay, row, warnings,
 }
 
 with test_tabs
@@ -97,5 +97,20 @@ test "each figure of any item's position changes only itself, and stays on the q
         expect place(tab) == figures.join(" ")
       }
     }
+  }
+}
+
+test "with the focus on a heap, keys change the day, and undo and redo a move" {
+  tab = open_plan_view()
+  expect day_shown(tab).contains("March 7,")
+  tab.press_in("Move Salt", "]")
+  expect day_shown(tab).contains("March 8,")
+  for _ in 0..2 { tab.press("[") }
+  expect day_shown(tab).contains("March 6,")
+  for (key, distance) in [
+    ("right", "touching"), ("ctrl+z", "1.1 m apart"), ("ctrl+shift+z", "touching"),
+  ] {
+    tab.press(key)
+    expect warnings(tab)[0] == "Salt and Iron ore: {distance}"
   }
 }

@@ -212,3 +212,22 @@ test "a ship's figures follow each press of an arrow key, and one that's held on
   wait(300ms)
   expect to_clear(tab)[2] == "Nothing is in its way."
 }
+
+test "the load on a patch's edge goes by what's left of the first ore when the second comes" {
+  patch = Patch { id: 1, diagonal: Span(69, 10, 100, 69), limit: 3.0 }
+  cargoes = [Cargo { ..ore_cone(2000, 60, 1), id: 1, rate: 300 }, ore_cone(1880, 60, 2)]
+  tab = open_plan_view(Plan { yard: Yard { load_limit: 60.0, patches: [patch] }, cargoes })
+  expect reasons(tab)[0] == "From Mar 2 they put 4.2 t/m² on ground that bears 3.0 t/m²."
+  tab.click(css(".choice:nth-child(2)"))
+  enter(tab, "Arrives", "2027-03-04")
+  expect warnings(tab) == ["Iron ore and Iron ore: touching"]
+}
+
+test "a ship is told of a heap for a week after lorries have emptied it" {
+  (date, told) = each(
+    (12, "Salt: all 5,000 t must go by Mar 11. It goes with 6 days to spare."),
+    (13, "Nothing is in its way."),
+  )
+  tab = open_plan_view(Plan { cargoes: [salt_cone(5000, 1000), ore_cone(200, 60, date)] })
+  expect to_clear(tab)[1] == told
+}
