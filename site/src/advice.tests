@@ -1,16 +1,15 @@
 // What the page says is stopping a heap, and what to do about it.
 import test_tabs { BrowserTab, css }
-import ./helpers { capacity, enter, march_1, open_plan_view }
-import ./rules/cargo { Cargo }
+import ./helpers { capacity, enter, open_plan_view, reasons, salt_along }
 import ./rules/geometry { Span }
 import ./rules/plan { Plan }
-import ./rules/yard { Wall, Yard }
+import ./rules/samples { walled }
+import ./rules/yard { Yard }
 
 with test_tabs
 
 fn open_salt_at(y: Int, yard: Yard = Yard {}) -> BrowserTab {
-  salt = Cargo { ..Cargo(1, :salt, march_1, Span(100, y, 100, y)), tons: 10_000 }
-  open_plan_view(Plan { yard, cargoes: [salt] })
+  open_plan_view(Plan { yard, cargoes: [salt_along(Span(100, y, 100, y), tons: 10_000)] })
 }
 
 test "each kind of limit has its own advice for the tons with no room" {
@@ -37,14 +36,13 @@ test "each kind of limit has its own advice for the tons with no room" {
     ),
   )
   tab = open_salt_at(y, yard)
-  expect capacity(tab, 0)[0] == room and tab.texts(css("#warnings .hint")) == [advice]
+  expect capacity(tab, 0)[0] == room and reasons(tab) == [advice]
 }
 
 test "a heap that's tipped on a wall has no room, and is told to move" {
-  tab = open_salt_at(40, Yard { walls: [Wall { id: 1, line: Span(90, 40, 110, 40), height: 4.0 }] })
+  tab = open_salt_at(40, walled([Span(90, 40, 110, 40)]))
   expect capacity(tab, 0) == ["0 t", "No ground to tip on"]
-  expect tab.texts(css("#warnings .hint"))
-    == ["It's being tipped on a wall. Move it to open ground."]
+  expect reasons(tab) == ["It's being tipped on a wall. Move it to open ground."]
 }
 
 test "the stacker and the apron each become the limit as they're changed" {

@@ -1,10 +1,10 @@
 import json
 import test_tabs { css, open_tab }
-import ./helpers { march_1, open_plan_view, pick, row, salt_cone, stock, totals }
+import ./helpers { open_plan_view, pick, reasons, row, salt_cone, stock, totals, warnings }
 import ./rules/cargo { Cargo }
 import ./rules/geometry { Span }
 import ./rules/plan { Plan }
-import ./rules/yard { Yard }
+import ./rules/samples { largest_quay, march_1 }
 
 with test_tabs
 
@@ -63,21 +63,18 @@ test "the page fits a phone" {
 
 test "the largest quay takes the largest cargoes, one on top of another" {
   set_time_limit(2m)
-  yard = Yard { length: 400, width: 200, apron: 0, load_limit: 200.0, stacker_height: 30.0 }
   salt = Cargo { ..Cargo(1, :salt, 20_900, Span(100, 100, 300, 100)), tons: 1_000_000, slope: 15.0 }
   ore = Cargo { ..salt, id: 2, name: "Ore", density: 8000, slope: 60.0 }
   tab = open_tab("/")
   tab.set_reduced_motion(true)
-  tab.store(:local, "plan", json.encode(Plan { yard, cargoes: [salt, ore] }))
+  tab.store(:local, "plan", json.encode(Plan { yard: largest_quay, cargoes: [salt, ore] }))
   tab.reload()
   expect totals(tab)[0] == "2,000,000 t"
-  expect tab.texts(css("#warnings strong"))[..2]
-    == ["Salt and Ore overload the quay", "Salt and Ore: touching"]
+  expect warnings(tab)[..2] == ["Salt and Ore overload the quay", "Salt and Ore: touching"]
 }
 
 test "the largest heaps are drawn down through the longest stays" {
   set_time_limit(2m)
-  yard = Yard { length: 400, width: 200, apron: 0, load_limit: 200.0, stacker_height: 30.0 }
   first = Cargo {
     ..salt_cone(400_000, 300),
     slope: 15.0,
@@ -93,11 +90,11 @@ test "the largest heaps are drawn down through the longest stays" {
     crest: Span(280, 100, 300, 100),
   }
 
-  tab = open_plan_view(Plan { yard, cargoes: [first, second] })
+  tab = open_plan_view(Plan { yard: largest_quay, cargoes: [first, second] })
 
   // The toes are 78.5 m from the crests with 201,700 t, which is some 660 days on, in December
   // 2028.
-  expect tab.texts(css("#warnings .hint"))[0].starts_with("They're too close Mar 3 – Dec ")
+  expect reasons(tab)[0].starts_with("They're too close Mar 3 – Dec ")
   tab.type("Day", "998")
   expect row(tab, 0)[1] == "Mar 1 – Nov 23, 2029" and stock(tab, 0) == ["299,400 t", "100,600 t"]
 }

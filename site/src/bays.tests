@@ -1,23 +1,23 @@
 // Ships that take four walled bays in turn. test/year_of_ships.mjs times a whole year of them.
 import test_tabs { css }
-import ./helpers { enter, march_1, open_plan_view, to_clear, warnings }
+import ./helpers { enter, open_plan_view, to_clear, warnings }
 import ./rules/cargo { Cargo }
 import ./rules/geometry { Span }
 import ./rules/plan { Plan }
-import ./rules/yard { Wall, Yard }
+import ./rules/samples { march_1, walled }
+import ./rules/yard { Wall }
 
 with test_tabs
 
 fn forty_ships(tons_fewer_each_time: Int) -> Plan {
   lines = List.filled_by(5, i => Span(10 + 45 * i, 25, 10 + 45 * i, 65)) + [Span(10, 65, 190, 65)]
-  walls = List.filled_by(6, i => Wall { id: i + 1, line: lines[i], height: 5.0 })
   cargoes = List.filled_by(40, i => {
     x = 27 + 45 * (i % 4)
     cargo = Cargo(i + 1, :salt, march_1 + 2 * i, Span(x, 48, x + 11, 48))
     Cargo { ..cargo, tons: 8000 - tons_fewer_each_time * i, stay: 2 }
   })
 
-  Plan { yard: Yard { walls }, cargoes }
+  Plan { yard: walled(lines, height: 5.0), cargoes }
 }
 
 // The page's clock is simulated, so this goes by the lines in the ships' list. Each takes a search,

@@ -2,7 +2,7 @@
 import clock { FakeClock }
 import test_tabs { BrowserTab, css, open_blank_tab, role, wait }
 import time
-import ./helpers { drag, enter, open_plan_view, row, salt_cone, saved_plan, to_clear }
+import ./helpers { drag, enter, open_plan_view, row, salt_cone, saved_plan, to_clear, toasts }
 import ./rules/cargo { Cargo, Day }
 import ./rules/geometry { Span }
 import ./rules/plan { Plan }
@@ -79,8 +79,6 @@ fn type_keys(tab: BrowserTab, keys: Str) {
 
 fn leave(tab: BrowserTab) { tab.click(role(:field, "Ship")) }
 
-fn refusals(tab: BrowserTab) -> List<Text> { tab.texts(css(".toast > :first-child")) }
-
 const refusal = "That date was refused. Enter a whole date that exists, from 2000 to 2099."
 
 test "a mistyped date is refused, and the plan stays as it was" {
@@ -91,7 +89,7 @@ test "a mistyped date is refused, and the plan stays as it was" {
   tab.press("enter")
   leave(tab)
   expect row(tab, 0)[1] == "Mar 1 – Mar 8" and tab.value("Arrives") == "2027-03-01"
-  expect refusals(tab) == [refusal] and tab.is_disabled("Undo")
+  expect toasts(tab) == [refusal] and tab.is_disabled("Undo")
 }
 
 test "a typed date counts once it's entered, as one change" {
@@ -99,7 +97,7 @@ test "a typed date counts once it's entered, as one change" {
   type_keys(tab, "12 31 2028")
   expect row(tab, 0)[1] == "Mar 1 – Mar 8"
   if each(true, false) { tab.press("enter") } else { leave(tab) }
-  expect row(tab, 0)[1] == "Dec 31, 2028 – Jan 7, 2029" and refusals(tab) == []
+  expect row(tab, 0)[1] == "Dec 31, 2028 – Jan 7, 2029" and toasts(tab) == []
   tab.click("Undo")
   expect row(tab, 0)[1] == "Mar 1 – Mar 8" and tab.is_disabled("Undo")
   expect tab.value("Arrives") == "2027-03-01"
@@ -112,7 +110,7 @@ test "a date that's picked from the calendar counts at once, even after a mistyp
   wait(1s)
   for key in ["down", "enter"] { tab.press(key) }
   picked = tab.value("Arrives")
-  expect picked != "2027-03-01" and refusals(tab) == []
+  expect picked != "2027-03-01" and toasts(tab) == []
   tab.reload()
   expect tab.value("Arrives") == picked
 }
@@ -133,7 +131,7 @@ test "whatever is typed, the plan takes just that date, or keeps its own and say
         typed = if 2000 <= year <= 2099 { time.Date.of(year, month, day) } else { none }
         if typed is some(date) { kept = "{date}" }
         expect (saved_date(tab), tab.value("Arrives")) == (kept, kept)
-        expect refusals(tab).size == if typed is none { 1 } else { 0 }
+        expect toasts(tab).size == if typed is none { 1 } else { 0 }
         if typed is none { tab.press_in(css(".toast button"), "enter") }
       }
 
@@ -165,7 +163,7 @@ test "a part that's left unfinished is refused, however the field is left" {
 
     leave(tab)
     expect tab.value("Arrives") == "2027-03-01" and tab.is_disabled("Undo")
-    expect refusals(tab) == [refusal]
+    expect toasts(tab) == [refusal]
     tab.press_in(css(".toast button"), "enter")
   }
 }
@@ -184,7 +182,7 @@ test "a date can be typed in part, stepped, or put right before it's entered" {
   for key in keys.words() { tab.press(key) }
   expect tab.is_disabled("Undo")
   tab.press("enter")
-  expect saved_date(tab) == date and refusals(tab) == []
+  expect saved_date(tab) == date and toasts(tab) == []
 }
 
 test "a date that's left typed goes to the cargo that it was typed for" {

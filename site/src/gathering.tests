@@ -2,20 +2,18 @@
 import json
 import random { Rng }
 import test_tabs { BrowserTab, css, role, wait }
-import ./helpers { enter, march_1, open_file, open_quay_form, place, saved_plan }
+import ./helpers { enter, open_file, open_quay_form, place, saved_plan, toasts }
 import ./rules/example
 import ./rules/geometry { Span }
 import ./rules/plan { Plan }
-import ./rules/samples { monday }
+import ./rules/samples { march_1 }
 import ./rules/yard { Yard }
 
 with test_tabs
 
 const its_undo = css(".toast button", text: "Undo")
 
-fn messages(tab: BrowserTab) -> List<Text> {
-  tab.texts(css(".toast > :first-child")).filter(text => text.starts_with("Moved"))
-}
+fn messages(tab: BrowserTab) -> List<Text> { toasts(tab).filter(text => text.starts_with("Moved")) }
 
 test "a smaller quay names what it moves, and offers to undo that" {
   set_time_limit(2m)
@@ -36,7 +34,7 @@ test "a smaller quay names what it moves, and offers to undo that" {
 test "so does a file that has a heap outside its quay" {
   set_time_limit(2m)
   tab = open_quay_form()
-  var short = example.plan(monday)
+  var short = example.plan(march_1)
   short.yard.length = 100
   open_file(tab, json.encode(short))
   expect messages(tab) == ["Moved Iron ore to fit on the quay."]
@@ -47,7 +45,7 @@ test "so does a file that has a heap outside its quay" {
 
 test "whatever the size, the message names just what moved, and its Undo puts that back" {
   set_time_limit(4m)
-  (tab, before) = (open_quay_form(), example.plan(monday))
+  (tab, before) = (open_quay_form(), example.plan(march_1))
   tab.set_reduced_motion(true)
   for (length, width) in [
     (156, 70), (155, 70), (93, 70), (45, 70), (190, 56), (190, 55), (190, 30),

@@ -4,12 +4,14 @@ import test_tabs { BrowserTab, TestColor, css, open_blank_tab, open_tab, role }
 import ./rules/cargo { Cargo, Tons }
 import ./rules/geometry { Span }
 import ./rules/plan { Plan }
+import ./rules/samples { march_1 }
 
-// The tests' clock begins on this Monday, in 2027.
-pub const march_1 = 20_878
+pub fn salt_along(crest: Span, tons: Tons = 5000, id: Int = 1) -> Cargo {
+  Cargo { ..Cargo(id, :salt, march_1, crest), tons }
+}
 
 pub fn salt_cone(tons: Tons, rate: Tons) -> Cargo {
-  Cargo { ..Cargo(1, :salt, march_1, Span(60, 40, 60, 40)), tons, rate, stay: 14 }
+  Cargo { ..salt_along(Span(60, 40, 60, 40), tons: tons), rate, stay: 14 }
 }
 
 pub fn ore_cone(tons: Tons, x: Int, date: Int) -> Cargo {
@@ -22,6 +24,11 @@ pub fn show_march(tab: BrowserTab, date: Int) { tab.type("Day", "{date - 1}") }
 // The cells of the table's row for a cargo, counting from 0, that don't depend on the day.
 pub fn row(tab: BrowserTab, index: Int) -> List<Text> {
   tab.texts(css(".manifest td"))[index * 9..index * 9 + 7]
+}
+
+// The number in a cell such as "1,500 t".
+pub fn tons_of(cell: Str) -> Int {
+  cell.replace(",", "").replace(" t", "").to_int() else panic("it isn't in tons")
 }
 
 // What has been collected, and what's still there.
@@ -39,6 +46,11 @@ pub fn totals(tab: BrowserTab) -> List<Text> { tab.texts(css(".totals dd"))[..3]
 pub fn day_shown(tab: BrowserTab) -> Text { tab.texts(css(".timeline h2"))[0] }
 
 pub fn warnings(tab: BrowserTab) -> List<Text> { tab.texts(css("#warnings strong")) }
+
+// The sentence under each warning.
+pub fn reasons(tab: BrowserTab) -> List<Text> { tab.texts(css("#warnings .hint")) }
+
+pub fn toasts(tab: BrowserTab) -> List<Text> { tab.texts(css(".toast > :first-child")) }
 
 pub fn to_clear(tab: BrowserTab) -> List<Text> { tab.texts(css(".arrivals .hint")) }
 

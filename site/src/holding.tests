@@ -1,10 +1,10 @@
 // What the page says that a position holds, beside what the real cone or ridge would.
 import test_tabs { BrowserTab, css, open_tab }
-import ./helpers { open_plan_view, row, warnings }
+import ./helpers { open_plan_view, row, tons_of, warnings }
 import ./rules/cargo { Cargo, Tons }
 import ./rules/geometry { Span }
 import ./rules/plan { Plan }
-import ./rules/samples { monday }
+import ./rules/samples { march_1 }
 import ./rules/yard { LoadLimit, Patch, Yard }
 
 with test_tabs
@@ -13,14 +13,12 @@ const deck = Span(10, 10, 190, 68)
 
 fn open_ore(diagonal: Span, limit: LoadLimit, crest: Span, tons: Tons = 5000) -> BrowserTab {
   yard = Yard { patches: [Patch { id: 1, diagonal, limit }] }
-  open_plan_view(Plan { yard, cargoes: [Cargo { ..Cargo(1, :ore, monday, crest), tons }] })
+  open_plan_view(Plan { yard, cargoes: [Cargo { ..Cargo(1, :ore, march_1, crest), tons }] })
 }
 
 // The tons in a row's cells: arriving, in the heap, with no room, and what the position holds.
 fn tons_in(tab: BrowserTab, index: Int) -> List<Int> {
-  row(tab, index)[2..6].map(cell => {
-    cell.replace(",", "").replace(" t", "").to_int() else panic("it isn't in tons")
-  })
+  row(tab, index)[2..6].map(cell => tons_of(cell))
 }
 
 fn expect_holds(tab: BrowserTab, least: Int, most: Int) {

@@ -1,8 +1,9 @@
 import test_tabs { BrowserTab, css }
-import ./helpers { march_1, open_plan_view, ore_cone, place, salt_cone, show_march }
+import ./helpers { open_plan_view, ore_cone, place, salt_cone, show_march }
 import ./rules/cargo { Cargo }
 import ./rules/geometry { Span }
 import ./rules/plan { Plan }
+import ./rules/samples { march_1 }
 
 with test_tabs
 

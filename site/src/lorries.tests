@@ -3,7 +3,7 @@ import ./helpers { enter, open_plan_view, row, salt_cone, stock_on, to_clear, wa
 import ./rules/cargo { Cargo, LorryLoad, Tons }
 import ./rules/geometry { Span }
 import ./rules/plan { Plan }
-import ./rules/yard { Yard }
+import ./rules/samples { largest_quay }
 
 with test_tabs
 
@@ -124,11 +124,10 @@ test "a ship is told a rate of whole loads, which is enough and no more" {
 // At the highest rate, lorries of 28 t take 999,992 t.
 test "no rate is offered if its lorries would need more than can be entered" {
   set_time_limit(2m)
-  yard = Yard { length: 400, width: 200, apron: 0, load_limit: 200.0, stacker_height: 30.0 }
   crest = Span(100, 100, 300, 100)
   first = Cargo { ..salt_cone(1_000_000, 1_000_000), density: 5000, crest, lorry_load: 28 }
   second = Cargo { ..first, id: 2, tons: 5000, arrives: first.arrives + 1 }
-  tab = open_plan_view(Plan { yard, cargoes: [first, second] })
+  tab = open_plan_view(Plan { yard: largest_quay, cargoes: [first, second] })
   expect counted(tab) == ["35,714 lorries take 999,992 t a day."]
   expect tab.texts(css(".arrivals .late")) == [
     "Salt: all 1,000,000 t must go by Mar 1. It's 1 day late, and no rate up to 1,000,000 t a day would do in these lorries.",

@@ -1,14 +1,12 @@
 // The slider that tips more or less cargo.
 import test_tabs { BrowserTab }
-import ./helpers { enter, open_plan_view, row }
+import ./helpers { enter, open_plan_view, row, tons_of }
 
 with test_tabs
 
 const slider = "Tip more or less"
 
-fn tonnage(tab: BrowserTab) -> Int {
-  row(tab, 0)[2].replace(",", "").replace(" t", "").to_int() else panic("it isn't in tons")
-}
+fn tonnage(tab: BrowserTab) -> Int { tons_of(row(tab, 0)[2]) }
 
 test "Left takes one step from a tonnage that's far more than the position holds" {
   tab = open_plan_view()

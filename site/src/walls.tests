@@ -1,11 +1,12 @@
 import test_tabs { BrowserTab, css, open_tab, wait }
 import ./helpers {
-  capacity, enter, is_covered, open_plan_view, pixel_of, place, row, to_clear, totals, warnings,
+  capacity, enter, is_covered, open_plan_view, pixel_of, place, row, salt_along, to_clear, tons_of,
+  totals, warnings,
 }
-import ./rules/cargo { Cargo, Tons }
+import ./rules/cargo { Cargo }
 import ./rules/geometry { Span }
 import ./rules/plan { Plan }
-import ./rules/samples { monday }
+import ./rules/samples { march_1, walled }
 import ./rules/yard { Patch, Wall, Yard }
 
 with test_tabs
@@ -58,21 +59,17 @@ test "weak ground that's off a smaller quay can still be chosen and removed" {
   expect tab.count(css(".patch")) == 0
 }
 
-fn salt(crest: Span, tons: Tons = 5000, id: Int = 1) -> Cargo {
-  Cargo { ..Cargo(id, :salt, monday, crest), tons }
-}
-
 // The road's edge is 9.5 m from the peak, so h = 5.94, which makes 561 m³.
 test "a road whose limit is 0 is kept clear, right up to the edge that's drawn" {
   yard = Yard { patches: [Patch { id: 1, diagonal: Span(110, 0, 120, 70), limit: 0.0 }] }
-  tab = open_plan_view(Plan { yard, cargoes: [salt(Span(100, 40, 100, 40))] })
+  tab = open_plan_view(Plan { yard, cargoes: [salt_along(Span(100, 40, 100, 40))] })
   expect tab.attribute(css(".patch"), "x") == "109.5"
   expect capacity(tab, 0) == ["671 t", "The ground, 0.0 t/m²"]
 }
 
 const ridge_to_wall = Plan {
-  yard: Yard { walls: [Wall { id: 1, line: Span(100, 25, 100, 55), height: 6.0 }] },
-  cargoes: [salt(Span(80, 40, 100, 40))],
+  yard: walled([Span(100, 25, 100, 55)], height: 6.0),
+  cargoes: [salt_along(Span(80, 40, 100, 40))],
 }
 
 // h = 6 and r = 9.60, so 19.5 m of ridge and half a cone make 1,413 m³, or about 1,696 t.
@@ -108,8 +105,8 @@ test "the capacity map stops a ridge at a wall too" {
 
 test "a cargo that's well behind the wall isn't near the ridge" {
   cargoes = [
-    salt(Span(80, 40, 100, 40), tons: 1600),
-    salt(Span(114, 40, 114, 40), tons: 300, id: 2),
+    salt_along(Span(80, 40, 100, 40), tons: 1600),
+    salt_along(Span(114, 40, 114, 40), tons: 300, id: 2),
   ]
   tab = open_plan_view(Plan { ..ridge_to_wall, cargoes })
   expect warnings(tab) == []
@@ -117,16 +114,16 @@ test "a cargo that's well behind the wall isn't near the ridge" {
 }
 
 test "a ridge that crosses a wall lies on both sides" {
-  tab = open_plan_view(Plan { ..ridge_to_wall, cargoes: [salt(Span(80, 40, 110, 40))] })
+  tab = open_plan_view(Plan { ..ridge_to_wall, cargoes: [salt_along(Span(80, 40, 110, 40))] })
   expect capacity(tab, 0) == ["2,696 t", "Wall 1, 6.0 m high"]
   expect is_covered(tab, 97, 40) and is_covered(tab, 103, 40)
 }
 
 fn ore_behind_a_wall(x: Int, y: Int) -> Plan {
-  ore = Cargo { ..Cargo(2, :ore, monday, Span(x, y, x, y)), tons: 20 }
+  ore = Cargo { ..Cargo(2, :ore, march_1, Span(x, y, x, y)), tons: 20 }
   Plan {
-    yard: Yard { walls: [Wall { id: 1, line: Span(108, 10, 108, 40), height: 12.0 }] },
-    cargoes: [salt(Span(100, 40, 100, 40)), ore],
+    yard: walled([Span(108, 10, 108, 40)], height: 12.0),
+    cargoes: [salt_along(Span(100, 40, 100, 40)), ore],
   }
 }
 
@@ -150,7 +147,7 @@ test "ore that's over 5 m from that salt gets none" {
 
 // The crest comes to the face at y = 40.53, which is 0.46 m from the nearest square beside it.
 test "a ridge that crosses a wall between two squares is as high as the wall, and no higher" {
-  plan = Plan { ..ridge_to_wall, cargoes: [salt(Span(90, 39, 121, 44), tons: 20_000)] }
+  plan = Plan { ..ridge_to_wall, cargoes: [salt_along(Span(90, 39, 121, 44), tons: 20_000)] }
   tab = open_plan_view(plan)
   expect capacity(tab, 0)[1] == "Wall 1, 6.0 m high"
   expect tab.texts(css(".profile dd"))[0] == "6.0 m"
@@ -158,9 +155,8 @@ test "a ridge that crosses a wall between two squares is as high as the wall, an
 
 test "a slit between two walls is drawn shut if it counts as shut, and open if it doesn't" {
   (start, y, is_shut) = each((41, 40, true), (43, 41, false))
-  lines = [Span(100, 20, 100, 40), Span(101, start, 101, 60)]
-  walls = List.filled_by(2, i => Wall { id: i + 1, line: lines[i], height: 6.0 })
-  tab = open_plan_view(Plan { yard: Yard { walls }, cargoes: [] })
+  yard = walled([Span(100, 20, 100, 40), Span(101, start, 101, 60)], height: 6.0)
+  tab = open_plan_view(Plan { yard, cargoes: [] })
 
   // This is halfway between the middles of two squares.
   (a, b) = (pixel_of(tab, 100, y), pixel_of(tab, 101, y + 1))
@@ -172,7 +168,7 @@ const tall = Wall { id: 1, line: Span(20, 40, 180, 40), height: 8.0 }
 const divider = Wall { id: 2, line: Span(100, 40, 100, 69), height: 2.0 }
 
 fn open_salt_among(walls: List<Wall>, x: Int, y: Int) -> BrowserTab {
-  open_plan_view(Plan { yard: Yard { walls }, cargoes: [salt(Span(x, y, x, y), tons: 3000)] })
+  open_plan_view(Plan { yard: Yard { walls }, cargoes: [salt_along(Span(x, y, x, y), tons: 3000)] })
 }
 
 test "a divider against the back of a wall takes no room from the salt in front" {
@@ -209,6 +205,5 @@ test "a divider still limits salt that it sticks out into, or that's tipped on i
 test "salt that runs round a short wall is limited where it gets to the divider" {
   tab = open_salt_among([Wall { ..tall, line: Span(96, 40, 104, 40) }, divider], 100, 34)
   [room, limit] = capacity(tab, 0) else panic("there are two cells")
-  tons = room.replace(",", "").replace(" t", "").to_int() else panic("it isn't a tonnage")
-  expect 2000 <= tons <= 2400 and limit == "Wall 2, 2.0 m high"
+  expect 2000 <= tons_of(room) <= 2400 and limit == "Wall 2, 2.0 m high"
 }

@@ -1,7 +1,7 @@
-import test_tabs { BrowserTab, css, role, wait }
+import test_tabs { css, role, wait }
 import ./helpers {
-  begin_drag, day_shown, drag, enter, open_plan_view, ore_cone, salt_cone, show_march, to_clear,
-  warnings,
+  begin_drag, day_shown, drag, enter, open_plan_view, ore_cone, reasons, salt_cone, show_march,
+  to_clear, warnings,
 }
 import ./rules/cargo { Cargo }
 import ./rules/geometry { Span }
@@ -16,7 +16,7 @@ test "a clash is listed on every day, and marked on the days that it happens" {
   tab = open_plan_view()
   tab.type("Day", "0")
   expect warnings(tab) == ["Salt and Iron ore: 1.1 m apart", "Gravel: no room for 947 t"]
-  expect tab.texts(css("#warnings .hint")) == [
+  expect reasons(tab) == [
     "Both are on the quay Mar 7 – Mar 8, and should be 3.0 m apart.",
     "More would spill over Wall 3. Raise it, or move it or the heap.",
   ]
@@ -50,8 +50,7 @@ test "ore that's dragged onto the salt touches it, and overloads the quay" {
     == ["Salt and Iron ore overload the quay", "Salt and Iron ore: touching"]
 
   // The peaks are on one spot: 12.66 m at 1.2 t/m³, and 9.73 m at 2.5 t/m³.
-  expect tab.texts(css("#warnings .hint"))[0]
-    == "From Mar 7 they put 39.6 t/m² on ground that bears 25.0 t/m²."
+  expect reasons(tab)[0] == "From Mar 7 they put 39.6 t/m² on ground that bears 25.0 t/m²."
 }
 
 // To keep 3 m from the ore, the salt's toe has to come in by 1.46 m, which takes 1,931 t. A metre
@@ -119,8 +118,6 @@ test "ships are listed as they arrive, and the next is the first after the day t
   expect tab.texts(css(".arrivals strong")) == ["Nordic Stone", "Arklow Tern", "Cape Kestrel"]
   expect to_clear(tab)[2] == "Salt arrives that day too, so one of the heaps has to move."
 }
-
-fn reasons(tab: BrowserTab) -> List<Text> { tab.texts(css("#warnings .hint")) }
 
 // The ore's radius is 9.93 m, and the salt's 20.23, 18.53 and 16.45 m on March 2, 3 and 4. That
 // leaves 0.84, 2.54 and 4.62 m between them, and their marks take about 0.45 m of it.

@@ -29,8 +29,7 @@ test "every wall and joint is painted as high as it is, in plan and in 3D, and n
   is_tilted: Bool,
 ) {
   set_time_limit(2m)
-  var yard = scene.yard()
-  for i, edit wall in yard.walls { wall.height = [heights.0, heights.1, heights.2][i] }
+  yard = scene.with_heights(heights)
   var picture = Frame(Camera(Yard {}, if is_tilted { tilted } else { overhead }))
   paint_walls(edit picture, yard.walls)
   all = solids(yard)

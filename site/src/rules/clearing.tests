@@ -2,8 +2,8 @@ import ./cargo { LorryLoad }
 import ./geometry { Span }
 import ./ideal { Scene }
 import ./plan { Plan }
-import ./samples { cone, monday }
-import ./yard { Wall, Yard }
+import ./samples { cone, march_1, walled }
+import ./yard { Yard }
 
 fn summary(cargoes: List<Cargo>) -> List<(Int, List<(Int, Demand)>)> {
   arrivals(Survey(Plan { cargoes })).map(arrival => {
@@ -21,19 +21,19 @@ test "a heap has to be gone by the day before the ship that needs its ground" {
     (5, Demand.in_time(1000, 0)),
     (8, Demand.in_time(1000, 3)),
   )
-  cargoes = [cone(60, 40, id: 2, arrives: monday + day), cone(50, 40, tons: 1000)]
+  cargoes = [cone(60, 40, id: 2, arrives: march_1 + day), cone(50, 40, tons: 1000)]
   expect summary(cargoes) == [(1, []), (2, [(1, expected)])]
 }
 
 test "with a lorry load, the rate is the fewest whole loads that are enough" {
   (lorry_load, rate) = each((1, 250), (25, 250), (28, 252), (83, 332), (100, 300))
   first = Cargo { ..cone(50, 40, tons: 1000), lorry_load }
-  expect summary([first, cone(60, 40, id: 2, arrives: monday + 4)])[1]
+  expect summary([first, cone(60, 40, id: 2, arrives: march_1 + 4)])[1]
     == (2, [(1, :late(1000, 1, rate))])
 }
 
 test "a heap that's outside the gap needn't clear" {
-  expect summary([cone(50, 40), cone(74, 40, id: 2, arrives: monday + 1)]) == [(1, []), (2, [])]
+  expect summary([cone(50, 40), cone(74, 40, id: 2, arrives: march_1 + 1)]) == [(1, []), (2, [])]
 }
 
 test "cargoes that arrive together are in each other's way" {
@@ -42,7 +42,7 @@ test "cargoes that arrive together are in each other's way" {
 }
 
 test "only the tons that were heaped have to be cleared" {
-  cargoes = [cone(50, 18, tons: 9000), cone(50, 30, id: 2, arrives: monday + 1)]
+  cargoes = [cone(50, 18, tons: 9000), cone(50, 30, id: 2, arrives: march_1 + 1)]
   expect summary(cargoes)[1] == (2, [(1, :late(1044, 4, 1044))])
 }
 
@@ -57,7 +57,7 @@ test "clearing each late heap as it's told to leaves warnings only for ships of 
 ) {
   var cargoes = List.filled_by(visits.size, id => {
     (bay, offset, stay) = visits[id]
-    cone(50 + 11 * bay, 40, tons: 100, id: id, arrives: monday + offset, stay: stay)
+    cone(50 + 11 * bay, 40, tons: 100, id: id, arrives: march_1 + offset, stay: stay)
   })
 
   for ship in arrivals(Survey(Plan { cargoes })) {
@@ -90,7 +90,7 @@ test "a ship is told of a heap unless its last day was more than a week before" 
   rate = days_to_empty.map(days => 1000.ceil_div(days)) else 0
   first = Cargo { ..cone(50, 40, tons: 1000, stay: stay), rate }
   last_day = min(stay, days_to_empty else stay) - 1
-  listed = summary([first, cone(50, 40, id: 2, arrives: monday + later)])[1].1
+  listed = summary([first, cone(50, 40, id: 2, arrives: march_1 + later)])[1].1
   expect listed.is_empty() == (later - last_day > 7)
 }
 
@@ -121,7 +121,7 @@ test "among any walls, the rate is enough and no more, and the days late are tho
     lorry_load: load else 0,
   }
 
-  second = cone(place.0, place.1, tons: tons.1, id: 2, arrives: monday + 1 + days.1, stay: 20)
+  second = cone(place.0, place.1, tons: tons.1, id: 2, arrives: march_1 + 1 + days.1, stay: 20)
   survey = Survey(Plan { yard, cargoes: [second, first] })
   demand = arrivals(survey)[1].in_the_way.first()?.demand()
   some(:late(_, days_late, told)) = demand else {
@@ -142,8 +142,8 @@ test "among any walls, the rate is enough and no more, and the days late are tho
 test "where the marks shrink unevenly, each rate is still warned of just when it's too little" {
   set_time_limit(2m)
   (tons, most) = each((476, 355), (480, 367))
-  yard = Yard { walls: [Wall { id: 1, line: Span(42, 20, 42, 60), height: 9.0 }] }
-  (first, second) = (cone(50, 40, tons: tons), cone(60, 50, tons: 48, id: 2, arrives: monday + 1))
+  yard = walled([Span(42, 20, 42, 60)], height: 9.0)
+  (first, second) = (cone(50, 40, tons: tons), cone(60, 50, tons: 48, id: 2, arrives: march_1 + 1))
   demand = arrivals(Survey(Plan { yard, cargoes: [first, second] }))[1].in_the_way[0].demand()
   expect demand == :late(tons - most, 4, tons - most)
   for left in 354..370 {

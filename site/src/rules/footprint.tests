@@ -2,14 +2,12 @@ import math { pi }
 import ./cargo { Cargo, Slope }
 import ./geometry { Point, Segment, Span }
 import ./ideal { Ground, Ideal, Scene, apart }
-import ./samples { cone }
-import ./yard { Density, Wall, Yard }
+import ./samples { cone, cone_radius, walled }
+import ./yard { Density, Yard }
 
 fn footprint(x: Int, y: Int, tons: Int, yard: Yard = Yard { width: 100 }) -> Footprint {
   Footprint(Stockpile(yard, cone(x, y, tons: tons)))
 }
-
-fn radius(tons: Int) -> F64 { (3.0 * F64(tons) / pi).cbrt() }
 
 type Offset = Int where 0 <= it <= 22
 type Few = Int where 1 <= it <= 600
@@ -21,7 +19,7 @@ test "two cones are never said to be further apart than they are, and seldom muc
   second: Few,
 ) {
   (a, b) = (footprint(50, 40, first), footprint(50 + dx, 40 + dy, second))
-  truth = 100.0 * (F64(dx).hypot(F64(dy)) - radius(first) - radius(second))
+  truth = 100.0 * (F64(dx).hypot(F64(dy)) - cone_radius(first) - cone_radius(second))
   found = approach(a, b, 4000) else panic("they're within 40 m")
   expect F64(found.centimetres()) >= truth - 63.0
   if truth >= 100.0 { expect F64(found.centimetres()) <= truth }
@@ -103,7 +101,7 @@ test "a small heap that's buried in a large one touches it" {
 }
 
 test "the gap is measured straight through a wall" {
-  yard = Yard { walls: [Wall { id: 1, line: Span(60, 10, 60, 69), height: 9.0 }] }
+  yard = walled([Span(60, 10, 60, 69)], height: 9.0)
   (a, b) = (footprint(56, 40, 500, yard), footprint(64, 40, 500, yard))
   expect approach(a, b, 200)?.centimetres() == 100
   expect approach(a, b, 100) is none
@@ -178,10 +176,6 @@ fn fills_a_crack(heap: Stockpile) -> Bool {
   })
 }
 
-fn walled(lines: [Span]) -> Yard {
-  Yard { walls: List.filled_by(lines.size, id => Wall { id, line: lines[id], height: 20.0 }) }
-}
-
 test "that holds in a slanting passage, where whole squares have too much room or too little" {
   set_time_limit(2m)
   (first, second) = each(
@@ -189,7 +183,8 @@ test "that holds in a slanting passage, where whole squares have too much room o
     (Span(15, 15, 45, 45), Span(21, 15, 51, 45)),
     (Span(10, 19, 50, 39), Span(10, 22, 50, 42)),
   )
-  (least, most) = earliness(Stockpile(walled([first, second]), cone(32, 31, tons: 130)))
+  (least, most) =
+    earliness(Stockpile(walled([first, second], height: 20.0), cone(32, 31, tons: 130)))
   expect least >= -0.01 and most <= 0.5
 }
 
@@ -210,20 +205,21 @@ test "that holds for the small heaps in tight corners that long searches found" 
     ([Span(28, 32, 34, 26)].list(), Span(31, 34, 32, 33), 2),
     ([Span(22, 22, 22, 22), Span(22, 30, 36, 22)].list(), Span(35, 23, 22, 22), 1),
   )
-  (least, most) = earliness(Stockpile(walled(walls), Cargo { ..cone(0, 0, tons: tons), crest }))
+  (least, most) =
+    earliness(Stockpile(walled(walls, height: 20.0), Cargo { ..cone(0, 0, tons: tons), crest }))
   expect least >= -0.01 and most <= 0.5
 }
 
 test "heaps that lean on the two sides of a wall are a metre apart, whatever its angle" {
   (x, y) = each((30, 1), (30, 7), (30, 15), (20, 20), (-9, 25), (1, 25))
-  yard = walled([Span(60 - x, 40 - y, 60 + x, 40 + y)])
+  yard = walled([Span(60 - x, 40 - y, 60 + x, 40 + y)], height: 20.0)
   (dx, dy) = if x > y { (0, 3) } else { (3, 0) }
   (a, b) = (footprint(60 - dx, 40 - dy, 300, yard), footprint(60 + dx, 40 + dy, 300, yard))
   expect 90 <= (approach(a, b, 200)?.centimetres() else 200) <= 100
 }
 
 test "with a gap of a metre, cargoes can share walls that run along or across the quay" {
-  yard = walled([Span(60, 20, 60, 40), Span(60, 40, 60, 60), Span(40, 61, 80, 61)])
+  yard = walled([Span(60, 20, 60, 40), Span(60, 40, 60, 60), Span(40, 61, 80, 61)], height: 20.0)
   (a, b) = (footprint(57, 50, 1500, yard), footprint(63, 50, 1500, yard))
   expect approach(a, b, 110)?.centimetres() == 100
   expect approach(a, b, 100) is none

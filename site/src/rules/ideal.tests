@@ -3,8 +3,8 @@
 import math { pi }
 import ./cargo { Cargo, Tons }
 import ./geometry { Point, Span }
-import ./samples { cone }
-import ./yard { Wall, Yard }
+import ./samples { cone, walls_along }
+import ./yard { Height, Wall, Yard }
 
 pub type Near = Int where 22 <= it <= 38
 pub type Line = (Near, Near, Near, Near)
@@ -15,10 +15,15 @@ pub type Tipping = cone | ridge | to_wall | to_walls_end
 // Up to three walls and a crest, which are crowded together in the middle of a quay.
 pub data Scene { wall: Line, more: (Line?, Line?), line: Line, tipping: Tipping }
 
-pub fn Scene.yard(self) -> Yard {
-  lines = [some(@wall), @more.0, @more.1].filter_map(line => line)
-  walls = List.filled_by(lines.size, id => Wall { id, line: span(lines[id]), height: 9.0 })
-  Yard { length: 60, width: 60, apron: 0, walls }
+pub fn Scene.yard(self, height: Height = 9.0) -> Yard {
+  lines = [some(@wall), @more.0, @more.1].filter_map(line => line).map(span)
+  Yard { length: 60, width: 60, apron: 0, walls: walls_along(lines, height) }
+}
+
+pub fn Scene.with_heights(self, heights: (Height, Height, Height)) -> Yard {
+  var yard = @yard()
+  for i, edit wall in yard.walls { wall.height = [heights.0, heights.1, heights.2][i] }
+  yard
 }
 
 pub fn Scene.cargo(self, tons: Tons = 1047) -> Cargo {

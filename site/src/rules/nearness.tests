@@ -1,9 +1,8 @@
-import math { pi }
 import ./cargo { Cargo }
 import ./geometry { Span }
 import ./ideal { Scene }
-import ./samples { cone, monday }
-import ./yard { Wall, Yard }
+import ./samples { cone, cone_radius, march_1 }
+import ./yard { Yard }
 
 type Few = Int where 1 <= it <= 600
 type Rate = Int where 0 <= it <= 150
@@ -15,15 +14,13 @@ type Visit = (Few, Rate, Days, Bool, Days, Days)
 
 fn visiting(visit: Visit, yard: Yard, crest: Span) -> Frozen<Lot> {
   (tons, rate, wait, collects_at_weekends, offset, more_days) = visit
-  cargo = cone(0, 0, tons: tons, arrives: monday + offset / 2, stay: more_days + 3)
+  cargo = cone(0, 0, tons: tons, arrives: march_1 + offset / 2, stay: more_days + 3)
   Frozen.of(Lot(yard, Cargo { ..cargo, crest, rate, wait: wait / 3, collects_at_weekends }))
 }
 
 fn days_warned(a: Frozen<Lot>, b: Frozen<Lot>) -> Period? {
   if are_ever_too_close(a, b, 300) { days_too_close(a, b, 300) } else { none }
 }
-
-fn radius(tons: Int) -> F64 { (3.0 * F64(tons) / pi).cbrt() }
 
 test "two cones are warned of on each day that they're within the gap, and at most a metre early" (
   first: Visit,
@@ -36,9 +33,9 @@ test "two cones are warned of on each day that they're within the gap, and at mo
   expect are_ever_too_close(a, b, 300) == (found is not none)
   days = days_warned(a, b)
   var least = F64.infinity()
-  for day in monday - 1..monday + 20 {
+  for day in march_1 - 1..march_1 + 20 {
     (ours, theirs) = (a.heap.stock_on(day), b.heap.stock_on(day))
-    between = F64(apart.0).hypot(F64(apart.1)) - radius(ours) - radius(theirs)
+    between = F64(apart.0).hypot(F64(apart.1)) - cone_radius(ours) - cone_radius(theirs)
     metres = if min(ours, theirs) == 0 { F64.infinity() } else { between }
     least = min(least, metres)
     if days?.has(day) == true { expect metres < 4.0 } else { expect metres >= 3.0 }
@@ -60,7 +57,7 @@ test "among walls, the days are those on which heaps of each day's stock would b
   (yard, crest) = (scene.yard(), Span(30 + place, 42, 30 + place, 42))
   (a, b) = (visiting(first, yard, scene.cargo().crest), visiting(second, yard, crest))
   days = days_warned(a, b)
-  for day in monday..monday + 16 {
+  for day in march_1..march_1 + 16 {
     [ours, theirs] = [a, b].map(lot => {
       Lot(yard, Cargo { ..lot.heap.cargo, tons: lot.heap.stock_on(day) }).footprint
     }) else panic("there are two")

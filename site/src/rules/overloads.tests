@@ -2,7 +2,7 @@ import ./cargo { Cargo }
 import ./geometry { Point, Segment, Span }
 import ./ideal { Ideal, Line, Near, Scene }
 import ./plan { Plan }
-import ./samples { cone, is_within_percent, monday }
+import ./samples { cone, is_within_percent, march_1 }
 import ./yard { LoadLimit, Patch, Wall, Yard }
 
 fn on_ground(load_limit: LoadLimit, cargoes: List<Cargo>) -> List<Overload> {
@@ -11,15 +11,15 @@ fn on_ground(load_limit: LoadLimit, cargoes: List<Cargo>) -> List<Overload> {
 
 test "the loads of overlapping heaps add up, from the day that the second arrives" {
   // Between the peaks of two 10 m cones that are 4 m apart, there are 16 m of cargo.
-  found = on_ground(12.0, [cone(50, 40, arrives: monday + 2), cone(54, 40, id: 2)])
+  found = on_ground(12.0, [cone(50, 40, arrives: march_1 + 2), cone(54, 40, id: 2)])
   [overload] = found else panic("there should be one")
-  expect overload.cargo_ids == [1, 2] and overload.day == monday + 2
+  expect overload.cargo_ids == [1, 2] and overload.day == march_1 + 2
   expect is_within_percent(overload.load, 16_000_000.0, 0.1) and overload.bearing == 12_000_000
 }
 
 test "there's no overload on strong ground, or on different days" {
   expect on_ground(16.1, [cone(50, 40), cone(54, 40, id: 2)]).is_empty()
-  expect on_ground(12.0, [cone(50, 40), cone(54, 40, id: 2, arrives: monday + 5)]).is_empty()
+  expect on_ground(12.0, [cone(50, 40), cone(54, 40, id: 2, arrives: march_1 + 5)]).is_empty()
 }
 
 test "three heaps can overload ground that bears any two" {
@@ -28,7 +28,7 @@ test "three heaps can overload ground that bears any two" {
 }
 
 test "heaps that each touch a third, on different days, aren't added together" {
-  cargoes = [cone(50, 40, stay: 20), cone(50, 40, id: 2), cone(50, 40, id: 3, arrives: monday + 9)]
+  cargoes = [cone(50, 40, stay: 20), cone(50, 40, id: 2), cone(50, 40, id: 3, arrives: march_1 + 9)]
   expect on_ground(25.0, cargoes).is_empty()
 }
 
@@ -42,9 +42,9 @@ test "two toes can overload a weak strip between their heaps" {
 test "an overload isn't dated from a ship that has nothing to do with it" {
   // The first two are heaviest under the third, which has gone by the time that the last two come.
   early = [cone(50, 40, stay: 20), cone(50, 40, id: 2, stay: 20), cone(50, 40, tons: 30, id: 3)]
-  late = [4, 5].map(id => cone(150, 40, tons: 30, id: id, arrives: monday + 10))
+  late = [4, 5].map(id => cone(150, 40, tons: 30, id: id, arrives: march_1 + 10))
   expect on_ground(12.0, early.list() + late)
-      .map(overload => (overload.cargo_ids, overload.day - monday))
+      .map(overload => (overload.cargo_ids, overload.day - march_1))
       .sorted()
     == [([1, 2].list(), 0), ([1, 2, 3].list(), 0)]
 }
@@ -61,7 +61,7 @@ test "cones overload the ground just where their depths add up to too much" (vis
   cargoes = List.filled_by(visits.size, id => {
     (x, y, tons, offset, stay, rate) = visits[id]
     Cargo {
-      ..cone(x, y, tons: tons, id: id, arrives: monday + offset, stay: stay),
+      ..cone(x, y, tons: tons, id: id, arrives: march_1 + offset, stay: stay),
       rate: rate else 0,
     }
   })
@@ -74,7 +74,7 @@ test "cones overload the ground just where their depths add up to too much" (vis
   survey = Survey(Plan { yard, cargoes })
   found = find(survey)
   var most = 0, most_on_the_edge = 0.0
-  for day in monday..monday + 10 {
+  for day in march_1..march_1 + 10 {
     peaks = survey.lots.map(lot => {
       cargo = lot.heap.cargo
       left = max(0, lot.heap.heaped - cargo.rate * max(0, day - cargo.arrives))
@@ -153,7 +153,7 @@ test "among any walls, heaps are warned of if they overload a patch's edge on an
   var cargoes = [Cargo { ..scene.cargo(), id: 0, rate: 40, stay: 7 }].list()
   for (x, y, offset, rate) in [some(others.0), others.1].filter_map(it => it) {
     cargoes.push(Cargo {
-      ..cone(x, y, id: cargoes.size, arrives: monday + offset),
+      ..cone(x, y, id: cargoes.size, arrives: march_1 + offset),
       rate: rate else 0,
     })
   }
@@ -165,7 +165,7 @@ test "among any walls, heaps are warned of if they overload a patch's edge on an
     points.map(point => ideal.run_to(point))
   })
 
-  for day in monday..monday + 10 {
+  for day in march_1..march_1 + 10 {
     peaks = survey.lots.map(lot => F64(lot.heap.on(day).peak) / 1000.0)
     for at in 0..points.size {
       depths = cargoes.map(cargo => max(0.0, peaks[cargo.id] - runs[cargo.id][at]))

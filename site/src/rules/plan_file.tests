@@ -1,13 +1,13 @@
 import ./example
-import ./samples { monday }
+import ./samples { march_1 }
 
 fn read_changed(before: Str, after: Str) -> Plan? {
-  text = json.encode(example.plan(monday))
+  text = json.encode(example.plan(march_1))
   expect text.contains(before)
   read(text.replace(before, after))
 }
 
-expect read(json.encode(example.plan(monday))) == example.plan(monday)
+expect read(json.encode(example.plan(march_1))) == example.plan(march_1)
 
 test "other JSON isn't taken for an empty plan" {
   expect read(each("", "[]", `{}`, `{"name": "left-pad"}`)) is none

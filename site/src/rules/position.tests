@@ -1,7 +1,7 @@
 import math { pi }
 import ./geometry { Span }
 import ./ideal { Ideal, Line, Near, Scene }
-import ./samples { cone, is_just_under, is_within_percent }
+import ./samples { cone, is_just_under, is_within_percent, walled, walls_along }
 import ./yard { Apron, Height, LoadLimit, Patch, Wall }
 
 test "an open cone holds what the formula for a cone says, up to the stacker's height" {
@@ -42,12 +42,12 @@ test "a cone against a long wall is half a cone, as high as the wall" {
 test "a wall along the edge lets a heap hold more" {
   open = Position(Yard {}, cone(100, 62))
   expect open.highest_peak == 8000 and open.pinch?.limit == some(:edge)
-  yard = Yard { walls: [Wall { id: 1, line: Span(70, 69, 130, 69), height: 5.0 }] }
+  yard = walled([Span(70, 69, 130, 69)], height: 5.0)
   expect Position(yard, cone(100, 62)).highest_peak == 6000 + 5000
 }
 
 test "a heap that runs along a slanting wall stops where that wall's face meets the apron" {
-  yard = Yard { walls: [Wall { id: 1, line: Span(79, 10, 141, 6), height: 30.0 }] }
+  yard = walled([Span(79, 10, 141, 6)], height: 30.0)
 
   // The face is 0.1 mm onto the apron at x = 117.768, and the nearest open square is at x = 118.
   position = Position(yard, cone(110, 9))
@@ -62,12 +62,12 @@ test "a heap stops where it comes round the end of a wall, on each side of the s
     (Span(70, 70, 100, 70), 90, 68, Limit.edge),
     (Span(70, 8, 100, 8), 90, 10, Limit.apron),
   )
-  position = Position(Yard { walls: [Wall { id: 1, line, height: 30.0 }] }, cone(x, y))
+  position = Position(walled([line], height: 30.0), cone(x, y))
   expect position.highest_peak == 10_877 and position.pinch?.limit == some(limit)
 }
 
 test "there's no room on a wall, on the apron or off the quay" {
-  yard = Yard { walls: [Wall { id: 1, line: Span(90, 40, 110, 40), height: 5.0 }] }
+  yard = walled([Span(90, 40, 110, 40)], height: 5.0)
   expect Position(yard, each(cone(100, 40), cone(50, 4), cone(300, 40))).capacity() == 0
 }
 
@@ -78,8 +78,7 @@ test "a limit that the full heap doesn't reach makes no difference to what it ho
   height: Low,
 ) {
   set_time_limit(2m)
-  var yard = scene.yard()
-  for edit wall in yard.walls { wall.height = height }
+  yard = scene.yard(height: height)
   position = Position(yard, scene.cargo())
   peak = position.highest_peak
   reached = position.squares.filter(square => square.drop <= peak)
@@ -113,12 +112,7 @@ test "a limit that the full heap doesn't reach makes no difference to what it ho
 // Both ends of this crest are on walls, and it passes half a metre from the only square between.
 const between_squares = Cargo { ..cone(0, 0), crest: Span(100, 40, 102, 41) }
 
-const passage = Yard {
-  walls: [
-    Wall { id: 1, line: Span(100, 10, 100, 69), height: 30.0 },
-    Wall { id: 2, line: Span(102, 10, 102, 69), height: 30.0 },
-  ],
-}
+const passage = walled([Span(100, 10, 100, 69), Span(102, 10, 102, 69)], height: 30.0)
 
 test "a crest that's over no square's middle is still under the stacker and the load limit" {
   (yard, limit) = each(
@@ -248,7 +242,7 @@ test "nor does one that's buried in a tall wall, or whose joint is" {
     ([Span(20, 40, 100, 40), Span(100, 40, 180, 40)].list(), Span(101, 40, 101, 69)),
     ([Span(20, 40, 100, 40), Span(101, 40, 180, 40)].list(), Span(100, 40, 100, 69)),
   )
-  talls = List.filled_by(lines.size, id => Wall { id, line: lines[id], height: 8.0 })
+  talls = walls_along(lines, 8.0)
   walls = [Wall { id: 9, line: low, height: 2.0 }].list() + talls
   expect Position(Yard { walls }, cone(100, 37)).highest_peak == 2000 + 8000
 }
@@ -289,7 +283,7 @@ test "no wall that's shut off behind tall ones makes a difference, however high 
     [Span(0, sides.0, 60, 60 - sides.0)]
   }
 
-  talls = List.filled_by(lines.size, id => Wall { id, line: lines[id], height: 6.0 })
+  talls = walls_along(lines, 6.0)
   hidden = [some(dividers.0), dividers.1].filter_map(it => it).map(divider => {
     (x1, x2) = divider.xs
     (y1, y2) = (row_behind(lines, x1), row_behind(lines, x2))
@@ -315,30 +309,26 @@ test "no wall that's shut off behind tall ones makes a difference, however high 
   }
 }
 
-fn with_heights(scene: Scene, heights: (Low, Low, Low)) -> Yard {
-  var yard = scene.yard()
-  for i, edit wall in yard.walls { wall.height = [heights.0, heights.1, heights.2][i] }
-  yard
-}
-
 test "a heap stops for a wall only where it gets to that wall, near its top" (
   scene: Scene,
   heights: (Low, Low, Low),
 ) {
   set_time_limit(2m)
-  position = Position(with_heights(scene, heights), scene.cargo())
+  position = Position(scene.with_heights(heights), scene.cargo())
   some(:wall(id, height)) = position.pinch?.limit else return
   (yard, ideal) = (scene.yard(), Ideal(scene.yard(), scene.cargo().crest))
 
   // At 45°, this is how far cargo runs to come down to the wall's top. A square that's a diagonal
   // step from the wall is kept under it too, and a way round a wall's end is a little short.
   run = F64(position.highest_peak) / 1000.0 - F64(height.units) / 10.0
-  expect [0.011, 0.06].any(off => ideal.run_to_face(yard.walls[id], yard, off) <= run + 1.45 + 0.25)
+  expect [0.011, 0.06].any(
+    off => ideal.run_to_face(yard.walls[id - 1], yard, off) <= run + 1.45 + 0.25
+  )
 }
 
 // The most that a full heap stands above any wall's face, in millimetres, at 45°.
 fn overtopping(scene: Scene, heights: (Low, Low, Low)) -> F64 {
-  yard = with_heights(scene, heights)
+  yard = scene.with_heights(heights)
   peak = F64(Position(yard, scene.cargo()).highest_peak)
   ideal = Ideal(yard, scene.cargo().crest)
   excesses = yard.walls.map(wall => {
@@ -366,8 +356,7 @@ test "among walls of 4 m, a capacity is within 10 t and 5% of what the slow mode
   scene: Scene,
 ) {
   set_time_limit(2m)
-  var yard = scene.yard()
-  for edit wall in yard.walls { wall.height = 4.0 }
+  yard = scene.yard(height: 4.0)
   position = Position(yard, scene.cargo())
   volume = Ideal(yard, scene.cargo().crest).volume_at(F64(position.highest_peak) / 1000.0)
   expect F64(position.capacity()).is_near(volume, 10.0 + 0.05 * volume)
@@ -376,8 +365,7 @@ test "among walls of 4 m, a capacity is within 10 t and 5% of what the slow mode
 // The walls' faces are 1.83 m apart. A slice is 6.48 m² and the crest is 84.85 m long, and the two
 // ends add 28 m³.
 test "a ridge between walls at 45° holds what there's room for between their faces" {
-  lines = [Span(20, 20, 160, 160), Span(24, 20, 164, 160)]
-  walls = List.filled_by(2, id => Wall { id, line: lines[id], height: 4.0 })
+  walls = walls_along([Span(20, 20, 160, 160), Span(24, 20, 164, 160)], 4.0)
   ridge = Cargo { ..cone(0, 0), crest: Span(62, 60, 122, 120) }
   position = Position(Yard { width: 200, walls }, ridge)
   expect position.highest_peak == 4000 and is_just_under(position.capacity(), 577.4, 3.0)

@@ -1,11 +1,11 @@
 import ./cargo { Cargo }
 import ./geometry { Span }
-import ./samples { cone }
-import ./yard { Patch, Wall, Yard }
+import ./samples { cone, walled }
+import ./yard { Patch, Yard }
 
 test "the slice runs from the peak to the wall that limits the heap" {
   (line, is_along_quay) = each((Span(103, 20, 103, 60), true), (Span(80, 43, 120, 43), false))
-  yard = Yard { walls: [Wall { id: 1, line, height: 2.0 }] }
+  yard = walled([line], height: 2.0)
   section = through(Stockpile(yard, cone(100, 40, tons: 1))) else panic("it has ground under it")
   expect section.is_along_quay == is_along_quay and section.pinch_at == 8
   expect section.samples.map(it => it.when_full / 1000) == [0, 0, 0, 1, 2, 3, 4, 3, 2, 0, 0]
@@ -15,7 +15,7 @@ test "the slice runs from the peak to the wall that limits the heap" {
 }
 
 test "a slice along a ridge that ends on a wall has nothing behind the wall" {
-  yard = Yard { walls: [Wall { id: 1, line: Span(90, 40, 110, 40), height: 4.0 }] }
+  yard = walled([Span(90, 40, 110, 40)])
   ridge = Stockpile(yard, Cargo { ..cone(0, 0), crest: Span(100, 30, 100, 40) })
   section = through(ridge) else panic("it has ground under it")
   expect section.samples[section.pinch_at..].map(it => (it.when_full, it.wall))

@@ -1,9 +1,5 @@
 import ./ideal { Ideal, Scene }
-import ./yard { Wall }
-
-fn walled(lines: [Span]) -> Yard {
-  Yard { walls: lines.map(line => Wall { id: 0, line, height: 4.0 }) }
-}
+import ./samples { walled }
 
 fn runs(yard: Yard, crest: Span, radius: F64) -> List<Run> { Spread(yard, crest, radius).runs() }
 

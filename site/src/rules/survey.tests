@@ -1,6 +1,5 @@
 import ./geometry { Span }
-import ./samples { cone, monday }
-import ./yard { Wall }
+import ./samples { cone, march_1, walled }
 
 fn pairs(plan: Plan) -> List<(Int, Int)> {
   Survey(plan).clashes.map(clash => (clash.first, clash.second))
@@ -15,7 +14,7 @@ test "cones of 10 m radius clash when their middles are 22 m apart, and not at 2
 
 test "one shared day is a clash, whichever cargo is listed first" {
   (offset, count) = each((-5, 0), (-4, 1), (0, 1), (4, 1), (5, 0), (20_000, 0))
-  cargoes = [cone(50, 40), cone(50, 40, id: 2, arrives: monday + offset)]
+  cargoes = [cone(50, 40), cone(50, 40, id: 2, arrives: march_1 + offset)]
   expect pairs(Plan { cargoes }).size == count
 }
 
@@ -33,20 +32,20 @@ test "a known lot isn't used once the quay has changed" {
 
 test "a day's known heap isn't used once the day, its cargo or the quay has changed" {
   cargo = Cargo { ..cone(50, 40), rate: 100 }
-  known = Survey(Plan { cargoes: [cargo] }).lots_on(monday + 2)
-  walled = Yard { walls: [Wall { id: 1, line: Span(54, 20, 54, 60), height: 12.0 }] }
+  known = Survey(Plan { cargoes: [cargo] }).lots_on(march_1 + 2)
+  yard = walled([Span(54, 20, 54, 60)], height: 12.0)
   (plan, day) = each(
     (Plan { cargoes: [cargo] }, 2),
     (Plan { cargoes: [cargo] }, 3),
     (Plan { cargoes: [Cargo { ..cargo, crest: Span(60, 40, 60, 40) }] }, 2),
-    (Plan { yard: walled, cargoes: [cargo] }, 2),
+    (Plan { yard, cargoes: [cargo] }, 2),
   )
   afresh = Lot(plan.yard, Cargo { ..plan.cargoes[0], tons: 1047 - 100 * day })
-  expect Survey(plan).lots_on(monday + day, known).map(lot => lot.footprint) == [afresh.footprint]
+  expect Survey(plan).lots_on(march_1 + day, known).map(lot => lot.footprint) == [afresh.footprint]
 }
 
 test "a known clash isn't used once either cargo, their order or the gap has changed" {
-  (a, b, far) = (cone(50, 40), cone(72, 40, id: 2, arrives: monday + 2), cone(150, 40, id: 3))
+  (a, b, far) = (cone(50, 40), cone(72, 40, id: 2, arrives: march_1 + 2), cone(150, 40, id: 3))
   before = Survey(Plan { cargoes: [a, b, far] })
   plan = each(
     Plan { cargoes: [a, b, Cargo { ..far, tons: 5 }] },

@@ -1,3 +1,5 @@
+import ./samples { walled }
+
 const yard = Yard {
   walls: [
     Wall { id: 1, line: Span(100, 20, 100, 40), height: 4.0 },
@@ -52,7 +54,7 @@ test "every square next to a wall's own counts as beside it" (line: Span) {
 }
 
 test "a square beside a slanting wall stands for the ground up to its face" {
-  slanting = Yard { walls: [Wall { id: 1, line: Span(20, 20, 40, 40), height: 4.0 }] }
+  slanting = walled([Span(20, 20, 40, 40)])
 
   // Along its row, the face is √2/2 from the wall's line, and the square's far side is 1.5 m.
   expect slanting.ground_for(Spot { x: 31, y: 30 }) == 79
@@ -62,8 +64,7 @@ test "a square beside a slanting wall stands for the ground up to its face" {
 
 test "a square between two walls has the ground between their faces, however many stand there" {
   lines = [Span(20, 20, 40, 40), Span(22, 20, 42, 40), Span(40, 40, 20, 20)]
-  walls = List.filled_by(each(2, 3), id => Wall { id, line: lines[id], height: 4.0 })
 
   // Its row has 2 m between the walls' lines, of which they take √2.
-  expect Yard { walls }.ground_for(Spot { x: 31, y: 30 }) == 59
+  expect walled(lines[..each(2, 3)]).ground_for(Spot { x: 31, y: 30 }) == 59
 }
