@@ -96,7 +96,7 @@ const old_plan = `{"yard":{"length":190,"width":70,"apron":8,"load_limit":25.0,`
   + `"density":2500,"slope":38.0,"arrives":20884,"stay":9,`
   + `"crest":{"from":{"x":128,"y":46},"to":{"x":156,"y":28}}}]}`
 
-test "a plan or a file from before has the defaults, and the warnings that it had" {
+test "a plan or a file from before cargo was collected has the defaults, and the warnings that it had" {
   tab = open_tab("/")
   change_each_setting(tab)
   if each(true, false) {
@@ -110,7 +110,7 @@ test "a plan or a file from before has the defaults, and the warnings that it ha
   expect warnings(tab) == ["Salt and Iron ore: 1.1 m apart", "Gravel: no room for 947 t"]
 }
 
-test "one from before lorries were counted keeps its other settings, and has no load" {
+test "a plan or a file from before lorries were counted keeps its other settings, and has no load" {
   collected =
     old_plan.replace(`"stay":8,`, `"stay":8,"rate":800,"wait":2,"collects_at_weekends":false,`)
   tab = open_tab("/")

@@ -31,7 +31,7 @@ test "a smaller quay names what it moves, and offers to undo that" {
   expect place(tab) == "128 46 156 28"
 }
 
-test "so does a file that has a heap outside its quay" {
+test "a file that has a heap outside its quay names what it moves, and offers to undo that" {
   set_time_limit(2m)
   tab = open_quay_form()
   var short = example.plan(march_1)

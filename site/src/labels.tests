@@ -40,7 +40,7 @@ test "the labels of two heaps on one spot can both be read, on any screen" {
   expect_readable_everywhere(tab, 3)
 }
 
-test "so can those of three heaps with too little room, in a corner or at the water's edge" {
+test "the labels of three heaps with too little room can be read, in a corner or at the water's edge" {
   set_time_limit(2m)
   (x, y) = each((4, 66), (196, 12), (100, 12))
   cargoes = List.filled_by(3, id => Cargo(id, :salt, march_1, Span(x + id, y, x + id, y)))

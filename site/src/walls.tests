@@ -79,7 +79,7 @@ test "a ridge that ends on a wall stays on its own side" {
   expect is_covered(tab, 97, 40) and not is_covered(tab, 103, 40)
 }
 
-test "it holds the same with a lower stacker, a longer wall, a shorter crest or from behind" {
+test "a ridge to a wall holds the same with a lower stacker, a longer wall or a shorter or mirrored crest" {
   set_time_limit(2m)
   var plan = ridge_to_wall
   match each(0..4) {
@@ -92,7 +92,7 @@ test "it holds the same with a lower stacker, a longer wall, a shorter crest or 
   expect capacity(open_plan_view(plan), 0) == ["1,693 t", "Wall 1, 6.0 m high"]
 }
 
-test "the capacity map stops a ridge at a wall too" {
+test "the capacity map stops a ridge at a wall" {
   var plan = ridge_to_wall
   plan.yard.walls[0].line = Span(105, 28, 105, 58)
   tab = open_plan_view(plan)
@@ -141,7 +141,7 @@ test "salt that has run round a wall to within the gap of the ore gets a warning
   ]
 }
 
-test "ore that's over 5 m from that salt gets none" {
+test "salt that has run round a wall but is over 5 m from the ore gets no warning" {
   expect warnings(open_plan_view(ore_behind_a_wall(115, 23))) == []
 }
 
@@ -185,7 +185,7 @@ test "a divider against the back of a wall takes no room from the salt in front"
   expect capacity(tab, 0) == ["3,406 t", "Wall 1, 8.0 m high"]
 }
 
-test "nor does one that's behind a slanting wall" {
+test "a divider behind a slanting wall takes no room from the salt in front" {
   set_time_limit(2m)
   (front, behind, x, y, room) = each(
     (Span(40, 10, 99, 69), Span(71, 40, 100, 40), 66, 44, "2,970 t"),

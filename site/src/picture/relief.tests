@@ -21,11 +21,11 @@ test "a wall's face is painted as high as the wall is" {
   expect painted_square_metres(picture).is_near(100.0 * (5.0 * 0.8 + 1.1 * 0.74), 20.0)
 }
 
-type Low = Height where it <= 12.0
+type Modest = Height where it <= 12.0
 
 test "every wall and joint is painted as high as it is, in plan and in 3D, and nothing else is" (
   scene: Scene,
-  heights: (Low, Low, Low),
+  heights: (Modest, Modest, Modest),
   is_tilted: Bool,
 ) {
   set_time_limit(2m)

@@ -33,7 +33,7 @@ test "a way that crosses a wall is blocked, and one that keeps off it isn't" (
   expect_blocked_by_the_wall_alone(wall, way)
 }
 
-test "that holds for every wall and way in a small corner of the quay" {
+test "in a small corner of the quay, every way across a wall is blocked, and none that keeps off it" {
   spots = List.filled_by(16, i => Spot { x: 396 + i % 4, y: 196 + i / 4 })
   lines = spots.flat_map(from => spots.map(to => Span { from, to }))
   for wall in lines {

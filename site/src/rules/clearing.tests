@@ -2,7 +2,7 @@ import ./cargo { LorryLoad }
 import ./geometry { Span }
 import ./ideal { Scene }
 import ./plan { Plan }
-import ./samples { cone, march_1, walled }
+import ./samples { FewTons, ShortStay, cone, march_1, walled }
 import ./yard { Yard }
 
 fn summary(cargoes: List<Cargo>) -> List<(Int, List<(Int, Demand)>)> {
@@ -48,12 +48,11 @@ test "only the tons that were heaped have to be cleared" {
 
 // Cones of 4.57 m radius. Those in one bay overlap, neighbors are 1.86 m apart, and the rest clear.
 type Bay = Int where 0 <= it <= 3
-type Offset = Int where 0 <= it <= 6
-type Short = Int where 1 <= it <= 4
-type Visits = List<(Bay, Offset, Short)> where it.size <= 5
+type WithinWeek = Int where 0 <= it <= 6
+type BayVisits = List<(Bay, WithinWeek, ShortStay)> where it.size <= 5
 
 test "clearing each late heap as it's told to leaves warnings only for ships of the same day" (
-  visits: Visits,
+  visits: BayVisits,
 ) {
   var cargoes = List.filled_by(visits.size, id => {
     (bay, offset, stay) = visits[id]
@@ -80,12 +79,12 @@ test "clearing each late heap as it's told to leaves warnings only for ships of 
   }
 }
 
-type Days = Int where 1 <= it <= 20
+type SomeDays = Int where 1 <= it <= 20
 
 test "a ship is told of a heap unless its last day was more than a week before" (
-  stay: Days,
-  later: Days,
-  days_to_empty: Days?,
+  stay: SomeDays,
+  later: SomeDays,
+  days_to_empty: SomeDays?,
 ) {
   rate = days_to_empty.map(days => 1000.ceil_div(days)) else 0
   first = Cargo { ..cone(50, 40, tons: 1000, stay: stay), rate }
@@ -98,14 +97,13 @@ fn is_warned(yard: Yard, first: Cargo, second: Cargo) -> Bool {
   not Survey(Plan { yard, cargoes: [first, second] }).clashes.is_empty()
 }
 
-type Tonnage = Int where 1 <= it <= 600
-type Place = Int where 20 <= it <= 45
+type NearScene = Int where 20 <= it <= 45
 
 test "among any walls, the rate is enough and no more, and the days late are those of the warning" (
   scene: Scene,
-  tons: (Tonnage, Tonnage),
-  place: (Place, Place),
-  days: (Offset, Offset),
+  tons: (FewTons, FewTons),
+  place: (NearScene, NearScene),
+  days: (WithinWeek, WithinWeek),
   rate: u8,
   collects_at_weekends: Bool,
   load: LorryLoad?,

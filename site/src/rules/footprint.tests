@@ -2,21 +2,20 @@ import math { pi }
 import ./cargo { Cargo, Slope }
 import ./geometry { Point, Segment, Span }
 import ./ideal { Ground, Ideal, Scene, apart }
-import ./samples { cone, cone_radius, walled }
+import ./samples { FewTons, cone, cone_radius, walled }
 import ./yard { Density, Yard }
 
 fn footprint(x: Int, y: Int, tons: Int, yard: Yard = Yard { width: 100 }) -> Footprint {
   Footprint(Stockpile(yard, cone(x, y, tons: tons)))
 }
 
-type Offset = Int where 0 <= it <= 22
-type Few = Int where 1 <= it <= 600
+type Shift = Int where 0 <= it <= 22
 
 test "two cones are never said to be further apart than they are, and seldom much nearer" (
-  dx: Offset,
-  dy: Offset,
-  first: Few,
-  second: Few,
+  dx: Shift,
+  dy: Shift,
+  first: FewTons,
+  second: FewTons,
 ) {
   (a, b) = (footprint(50, 40, first), footprint(50 + dx, 40 + dy, second))
   truth = 100.0 * (F64(dx).hypot(F64(dy)) - cone_radius(first) - cone_radius(second))
@@ -59,11 +58,11 @@ fn expect_marked_all_round(cargo: Cargo, distance: Int) {
   }
 }
 
-type Stretch = Int where -30 <= it <= 30
+type ShortStretch = Int where -30 <= it <= 30
 type Distance = Int where 1 <= it <= 30
 
 test "any cargo's ridge on open ground is marked all round, and at most half a metre out" (
-  stretch: (Stretch, Stretch),
+  stretch: (ShortStretch, ShortStretch),
   tons: u16,
   density: Density,
   slope: Slope,
@@ -75,7 +74,7 @@ test "any cargo's ridge on open ground is marked all round, and at most half a m
   expect_marked_all_round(cargo, distance)
 }
 
-test "so is a heap of under 2 m radius, which squares would mark 2 cm short" {
+test "a heap of under 2 m radius is marked all round, though squares would mark it 2 cm short" {
   expect_marked_all_round(
     Cargo { ..cone(0, 0, tons: 20), density: 1496, slope: 53.1, crest: Span(200, 100, 200, 101) },
     1,
@@ -83,9 +82,9 @@ test "so is a heap of under 2 m radius, which squares would mark 2 cm short" {
 }
 
 test "two slanting ridges are within a distance just when their nearest marks are" (
-  stretch: (Stretch, Stretch),
-  dx: Offset,
-  tons: Few,
+  stretch: (ShortStretch, ShortStretch),
+  dx: Shift,
+  tons: FewTons,
 ) {
   [a, b] = [100, 112 + dx].map(x => {
     crest = Span(x, 50, x + stretch.0, 50 + stretch.1)
@@ -141,7 +140,7 @@ fn earliness(heap: Stockpile) -> (F64, F64) {
 
 test "a heap among walls is never marked further off than it is, or over half a metre nearer" (
   scene: Scene,
-  tons: Few,
+  tons: FewTons,
 ) {
   set_time_limit(2m)
   heap = Stockpile(scene.yard(), scene.cargo(tons: tons))
@@ -156,7 +155,11 @@ test "a heap among walls is never marked further off than it is, or over half a 
 type Light = Int where 1 <= it <= 12
 type Heavy = Density where it >= 1000
 
-test "that holds for a heap of a few cubic metres" (scene: Scene, tons: Light, density: Heavy) {
+test "a heap of a few cubic metres among walls is marked outside its toe, within half a metre" (
+  scene: Scene,
+  tons: Light,
+  density: Heavy,
+) {
   set_time_limit(2m)
   heap = Stockpile(scene.yard(), Cargo { ..scene.cargo(tons: tons), density })
   if heap.heaped == 0 { return }
@@ -176,7 +179,8 @@ fn fills_a_crack(heap: Stockpile) -> Bool {
   })
 }
 
-test "that holds in a slanting passage, where whole squares have too much room or too little" {
+// Whole squares have too much room there, or too little.
+test "a heap in a slanting passage is marked outside its toe, within half a metre" {
   set_time_limit(2m)
   (first, second) = each(
     (Span(15, 15, 45, 45), Span(18, 15, 48, 45)),
@@ -188,7 +192,8 @@ test "that holds in a slanting passage, where whole squares have too much room o
   expect least >= -0.01 and most <= 0.5
 }
 
-test "that holds for the small heaps in tight corners that long searches found" {
+// Long searches found these.
+test "small heaps in tight corners are marked outside their toes, within half a metre" {
   set_time_limit(2m)
   (walls, crest, tons) = each(
     (

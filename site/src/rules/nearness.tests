@@ -1,16 +1,15 @@
 import ./cargo { Cargo }
 import ./geometry { Span }
 import ./ideal { Scene }
-import ./samples { cone, cone_radius, march_1 }
+import ./samples { FewTons, cone, cone_radius, march_1 }
 import ./yard { Yard }
 
-type Few = Int where 1 <= it <= 600
-type Rate = Int where 0 <= it <= 150
-type Days = Int where 0 <= it <= 9
+type SteadyRate = Int where 0 <= it <= 150
+type UnderTen = Int where 0 <= it <= 9
 type Apart = Int where 0 <= it <= 20
 
 // Tons, rate, wait, weekends, days until its ship, and days that it stays after that.
-type Visit = (Few, Rate, Days, Bool, Days, Days)
+type Visit = (FewTons, SteadyRate, UnderTen, Bool, UnderTen, UnderTen)
 
 fn visiting(visit: Visit, yard: Yard, crest: Span) -> Frozen<Lot> {
   (tons, rate, wait, collects_at_weekends, offset, more_days) = visit
@@ -25,7 +24,7 @@ fn days_warned(a: Frozen<Lot>, b: Frozen<Lot>) -> Period? {
 test "two cones are warned of on each day that they're within the gap, and at most a metre early" (
   first: Visit,
   second: Visit,
-  apart: (Apart, Days),
+  apart: (Apart, UnderTen),
 ) {
   a = visiting(first, Yard {}, Span(50, 40, 50, 40))
   b = visiting(second, Yard {}, Span(50 + apart.0, 40 + apart.1, 50 + apart.0, 40 + apart.1))

@@ -2,18 +2,17 @@
 import math { pi }
 import ./cargo { Cargo, Slope, Tons }
 import ./geometry { Span }
-import ./samples { cone }
+import ./samples { Weak, cone }
 import ./stockpile { Stockpile }
-import ./yard { Density, Height, LoadLimit, Patch, Wall, Yard }
+import ./yard { Density, Height, Patch, Wall, Yard }
 
-type Stretch = Int where -60 <= it <= 60
-type Weak = LoadLimit where it <= 4.0
+type LongStretch = Int where -60 <= it <= 60
 type Off = Int where 1 <= it <= 12
 
 // Chance would seldom lay a ridge along the squares, which is where they flatter it most.
 type Lie = cone | along | across | diagonal | nearly_along | any_way
 
-data Ridge { lie: Lie, stretch: (Stretch, Stretch), density: Density, slope: Slope }
+data Ridge { lie: Lie, stretch: (LongStretch, LongStretch), density: Density, slope: Slope }
 
 fn Ridge.cargo(self, tons: Tons) -> Cargo {
   (x, y) = match @lie {

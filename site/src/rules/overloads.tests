@@ -2,7 +2,7 @@ import ./cargo { Cargo }
 import ./geometry { Point, Segment, Span }
 import ./ideal { Ideal, Line, Near, Scene }
 import ./plan { Plan }
-import ./samples { cone, is_within_percent, march_1 }
+import ./samples { ShortStay, cone, is_within_percent, march_1 }
 import ./yard { LoadLimit, Patch, Wall, Yard }
 
 fn on_ground(load_limit: LoadLimit, cargoes: List<Cargo>) -> List<Overload> {
@@ -50,11 +50,10 @@ test "an overload isn't dated from a ship that has nothing to do with it" {
 }
 
 type Middle = Int where 44 <= it <= 56
-type Offset = Int where 0 <= it <= 5
-type Short = Int where 1 <= it <= 4
-type Few = Int where 20 <= it <= 200
-type Rate = Int where 0 <= it <= 60
-type Visits = List<(Middle, Middle, Few, Offset, Short, Rate?)> where it.size <= 5
+type Delay = Int where 0 <= it <= 5
+type SmallHeap = Int where 20 <= it <= 200
+type SlowRate = Int where 0 <= it <= 60
+type Visits = List<(Middle, Middle, SmallHeap, Delay, ShortStay, SlowRate?)> where it.size <= 5
 
 // The load is worked out from each cone's peak and the distance to it, on every day.
 test "cones overload the ground just where their depths add up to too much" (visits: Visits) {
@@ -126,8 +125,8 @@ test "cones overload the ground just where their depths add up to too much" (vis
   }
 }
 
-type Weak = LoadLimit where 1.0 <= it <= 3.0
-type Later = (Near, Near, Offset, Rate?)
+type Frail = LoadLimit where 1.0 <= it <= 3.0
+type Later = (Near, Near, Delay, SlowRate?)
 
 // Points all round a patch, a millimetre inside its edge as that's drawn.
 fn round_the_edge(corners: Line) -> List<Point> {
@@ -145,7 +144,7 @@ test "among any walls, heaps are warned of if they overload a patch's edge on an
   scene: Scene,
   others: (Later, Later?),
   corners: Line,
-  limit: Weak,
+  limit: Frail,
 ) {
   set_time_limit(2m)
   patch = Patch { id: 1, diagonal: Span(corners.0, corners.1, corners.2, corners.3), limit }

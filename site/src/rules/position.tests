@@ -1,7 +1,7 @@
 import math { pi }
 import ./geometry { Span }
 import ./ideal { Ideal, Line, Near, Scene }
-import ./samples { cone, is_just_under, is_within_percent, walled, walls_along }
+import ./samples { Weak, cone, is_just_under, is_within_percent, walled, walls_along }
 import ./yard { Apron, Height, LoadLimit, Patch, Wall }
 
 test "an open cone holds what the formula for a cone says, up to the stacker's height" {
@@ -150,8 +150,6 @@ test "no ground under a crest is overloaded, among any walls and a patch" (
   }
 }
 
-type Weak = LoadLimit where it <= 4.0
-
 // How far cargo runs to get this many metres inside the patch's edge, as that's drawn.
 fn run_into(patch: Patch, ideal: Ideal, metres: F64) -> F64 {
   (area, out) = (patch.diagonal.bounds(), 0.5 - metres)
@@ -234,7 +232,7 @@ test "a low wall that ends against the back of a tall one doesn't limit a heap i
 }
 
 // The last two have a joint that runs along inside the tall wall, from its end to the divider.
-test "nor does one that's buried in a tall wall, or whose joint is" {
+test "a low wall that's buried in a tall one, or whose joint is, doesn't limit a heap" {
   (lines, low) = each(
     ([Span(20, 40, 180, 40)].list(), Span(90, 40, 110, 40)),
     ([Span(20, 40, 180, 40)].list(), Span(20, 40, 180, 40)),
@@ -254,7 +252,7 @@ test "a low wall that goes on from the end of a tall one limits the squares besi
     == Pinch { spot: Spot { x: 99, y: 39 }, depth: 2000, limit: :wall(2, 2.0) }
 }
 
-type Side = Int where 5 <= it <= 55
+type EndRow = Int where 5 <= it <= 55
 type Back = Int where 0 <= it <= 2
 
 // A wall that begins on or just behind a line of tall ones, and ends further behind.
@@ -271,7 +269,7 @@ fn row_behind(lines: [Span], x: Int) -> Int {
 }
 
 test "no wall that's shut off behind tall ones makes a difference, however high it is" (
-  sides: (Side, Side),
+  sides: (EndRow, EndRow),
   is_bent: Bool,
   dividers: (Divider, Divider?),
   crest: (Near, Near, Back, Back),
@@ -345,7 +343,7 @@ test "a full heap is above no wall anywhere on its face" (scene: Scene, heights:
   expect overtopping(scene, heights) <= 1.0
 }
 
-test "that holds for a crest that tips only in the very tip of a wedge" {
+test "a crest that tips only in the very tip of a wedge is above neither wall" {
   more: (Line?, Line?) = (none, some((32, 28, 28, 32)))
   scene = Scene { wall: (28, 31, 29, 28), more, line: (29, 31, 28, 30), tipping: :ridge }
   expect overtopping(scene, (0.5, 0.5, 0.5)) <= 1.0
@@ -385,12 +383,12 @@ fn volume_between(faces: (F64, F64), length: F64, peak: F64) -> F64 {
   volume
 }
 
-type Step = Int where 1 <= it <= 12
+type Stride = Int where 1 <= it <= 12
 type Slant = Int where -12 <= it <= 12
 type Rows = Int where 1 <= it <= 8
 
 test "a long ridge between walls at any angle holds what fits there, and that tops neither wall" (
-  along: Step,
+  along: Stride,
   across: Slant,
   rows: (Rows, Rows),
   height: Low,

@@ -2,10 +2,16 @@
 import math { pi }
 import ./cargo { Cargo, Day, Stay, Tons }
 import ./geometry { Span }
-import ./yard { Height, Wall, Yard }
+import ./yard { Height, LoadLimit, Wall, Yard }
 
 // Every test begins on this Monday in 2027, as the page tests' clock does.
 pub const march_1 = 20_878
+
+// These are the ranges that several files draw from. One that only one file uses is declared there,
+// under a name of its own.
+pub type FewTons = Int where 1 <= it <= 600
+pub type ShortStay = Int where 1 <= it <= 4
+pub type Weak = LoadLimit where it <= 4.0
 
 // At 45° and a ton to the cubic metre, a cone of radius r is r high and weighs πr³/3 tons.
 pub fn cone(

@@ -7,13 +7,13 @@ fn run_to(found: [Run], x: Int, y: Int) -> F64? {
   found.first_where(run => run.spot == Spot { x, y })?.metres
 }
 
-type Near = Int where 20 <= it <= 40
+type RoundCrest = Int where 20 <= it <= 40
 
 test "on open ground, each square in range is listed once, at its straight distance" (
-  x1: Near,
-  y1: Near,
-  x2: Near,
-  y2: Near,
+  x1: RoundCrest,
+  y1: RoundCrest,
+  x2: RoundCrest,
+  y2: RoundCrest,
 ) {
   crest = Span(x1, y1, x2, y2)
   found = runs(Yard {}, crest, 6.3)
@@ -39,7 +39,10 @@ test "cargo goes round a wall, and not through it" {
   expect (run_to(found, 38, 30) else 0.0).is_near(10.67, 0.01)
 }
 
-test "no cargo leaks from a closed bay, whatever the angles of its walls" (a: Near, b: Near) {
+test "no cargo leaks from a closed bay, whatever the angles of its walls" (
+  a: RoundCrest,
+  b: RoundCrest,
+) {
   bay = walled([Span(a, 15, 45, b), Span(45, b, b, 45), Span(b, 45, 15, a), Span(15, a, a, 15)])
   for run in runs(bay, Span(30, 30, 30, 30), 40.0) {
     expect not bay.walls.any(wall => {
@@ -61,10 +64,10 @@ test "no cargo slips between walls whose squares touch, but it does past an open
 }
 
 test "a wall never shortens a run, or has a square listed twice" (
-  x1: Near,
-  y1: Near,
-  x2: Near,
-  y2: Near,
+  x1: RoundCrest,
+  y1: RoundCrest,
+  x2: RoundCrest,
+  y2: RoundCrest,
 ) {
   crest = Span(28, 30, 33, 32)
   found = runs(walled([Span(x1, y1, x2, y2)]), crest, 12.0)
@@ -140,7 +143,7 @@ test "cargo comes to no wall sooner than it could by going round the others" (sc
   expect_no_wall_met_too_soon(scene)
 }
 
-test "that holds where a joint only just shows at the tip of a wedge" {
+test "cargo comes to no wall too soon where a joint only just shows at the tip of a wedge" {
   more = (some((31, 37, 23, 22)), some((38, 34, 30, 38)))
   expect_no_wall_met_too_soon(Scene {
     wall: (31, 38, 23, 32),
@@ -154,7 +157,7 @@ type Across = Int where 60 <= it <= 340
 
 test "no cargo gets behind a wall that shuts off the quay, whatever its angle" (
   ends: (Across, Across),
-  offsets: (Near, Near),
+  offsets: (RoundCrest, RoundCrest),
 ) {
   wall = Span(ends.0, 0, ends.1, 200)
   yard = Yard { ..walled([wall]), length: 400, width: 200 }

@@ -25,10 +25,10 @@ test "there's no heap without tons, or without ground" {
   expect heap.no_room == heap.cargo.tons
 }
 
-type Near = Int where 10 <= it <= 35
+type InYard = Int where 10 <= it <= 35
 
 test "a heap's columns weigh what it's said to hold, among any wall and weak ground" (
-  ends: (Near, Near, Near, Near),
+  ends: (InYard, InYard, InYard, InYard),
   height: Height,
   density: Density,
   slope: Slope,
@@ -69,7 +69,7 @@ test "a heap that's drawn down is the one that its stock would make, among walls
   expect full.holding(left).columns() == Stockpile(scene.yard(), scene.cargo(tons: left)).columns()
 }
 
-type Rate = Int where 0 <= it <= 300
+type FastRate = Int where 0 <= it <= 300
 type Days = Int where 0 <= it <= 20
 
 // Lorries are filled one at a time, for as long as another full one is within the rate.
@@ -112,7 +112,7 @@ fn expect_drawn_down_a_day_at_a_time(cargo: Cargo) {
 test "the stock is what taking lorries' loads away a day at a time leaves" (
   arrives: Day,
   tons: u16,
-  rate: Rate,
+  rate: FastRate,
   days: (Days, Days),
   collects_at_weekends: Bool,
   load: LorryLoad,
@@ -129,7 +129,7 @@ test "the stock is what taking lorries' loads away a day at a time leaves" (
   }
 }
 
-test "so it is for the longest stay and wait, the largest rate and load, and a heap that starts empty" {
+test "the stock is right for the longest stay and wait, the largest rate and load, and an empty heap" {
   (tons, rate, wait) = (each(0, 700, 1_000_000), each(1, 1_000_000), each(0, 998))
   cargo = Cargo {
     ..cone(50, 18, tons: tons, arrives: 47_481, stay: 999),
