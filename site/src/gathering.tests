@@ -2,7 +2,7 @@
 import json
 import random { Rng }
 import test_tabs { BrowserTab, css, role, wait }
-import ./helpers { enter, open_file, open_quay_form, place, saved_plan, toasts }
+import ./helpers { enter, open_file, open_quay_form, chosen_ends, saved_plan, toasts }
 import ./rules/example
 import ./rules/geometry { Span }
 import ./rules/plan { Plan }
@@ -28,7 +28,7 @@ test "a smaller quay names what it moves, and offers to undo that" {
   enter(tab, "Quay length", "160")
   expect messages(tab) == []
   tab.press_in("Move Iron ore", "enter")
-  expect place(tab) == "128 46 156 28"
+  expect chosen_ends(tab) == "128 46 156 28"
 }
 
 test "a file that has a heap outside its quay names what it moves, and offers to undo that" {

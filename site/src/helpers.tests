@@ -130,7 +130,7 @@ pub fn drag(tab: BrowserTab, from: (Int, Int), to: (Int, Int)) {
 }
 
 // The two ends of the chosen item, as in "80 38 94 42".
-pub fn place(tab: BrowserTab) -> Text {
+pub fn chosen_ends(tab: BrowserTab) -> Text {
   if tab.count(css("details[open]")) == 0 { tab.click("Exact position") }
   [1, 2, 3, 4].map(n => tab.value(css("details label:nth-child({n}) input"))).join(" ")
 }

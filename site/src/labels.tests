@@ -1,5 +1,5 @@
 import test_tabs { BrowserTab, css }
-import ./helpers { open_plan_view, ore_cone, place, salt_cone, show_march }
+import ./helpers { open_plan_view, ore_cone, chosen_ends, salt_cone, show_march }
 import ./rules/cargo { Cargo }
 import ./rules/geometry { Span }
 import ./rules/plan { Plan }
@@ -55,5 +55,5 @@ test "a label that has been moved aside still drags its own heap" {
   tab.pointer_down()
   tab.point_at(css(".picture"), x + picture.width * 30.0 / 210.0, y)
   tab.pointer_up()
-  expect place(tab) == "90 40 90 40" and tab.value("Name") == "Iron ore"
+  expect chosen_ends(tab) == "90 40 90 40" and tab.value("Name") == "Iron ore"
 }

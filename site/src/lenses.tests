@@ -1,7 +1,7 @@
 import test_tabs { BrowserTab, css, wait }
 import ./helpers {
-  capacity, color_on_quay, drag, enter, open_plan_view, ore_cone, place, salt_cone, show_march,
-  warnings,
+  capacity, color_on_quay, drag, enter, open_plan_view, ore_cone, chosen_ends, salt_cone,
+  show_march, warnings,
 }
 import ./rules/plan { Plan }
 
@@ -60,7 +60,7 @@ test "the map says what each position holds, and a press moves the heap there" {
   drag(tab, (75, 53), (75, 53))
   expect capacity(tab, 0)[0] == "5,101 t"
   tab.click("Move to the nearest that fits")
-  expect place(tab) == "78 31 92 35" and tab.count(css(".clash")) == 0
+  expect chosen_ends(tab) == "78 31 92 35" and tab.count(css(".clash")) == 0
 }
 
 test "the map is worked out again when the plan changes, and goes when no cargo is chosen" {
@@ -116,5 +116,5 @@ test "the map's verdict goes by what's left of a neighbor on the day" {
   wait(2s)
   expect tile(tab, verdict, 85, 43).size == 1
   drag(tab, (85, 43), (85, 43))
-  expect place(tab) == "85 43 85 43" and warnings(tab).size == count
+  expect chosen_ends(tab) == "85 43 85 43" and warnings(tab).size == count
 }

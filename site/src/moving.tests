@@ -1,6 +1,6 @@
 import test_tabs { css, role }
 import ./helpers {
-  begin_drag, capacity, day_shown, drag, enter, is_covered, open_plan_view, pixel_of, place,
+  begin_drag, capacity, day_shown, drag, enter, is_covered, open_plan_view, pixel_of, chosen_ends,
   point_on_quay, row, warnings,
 }
 
@@ -14,15 +14,15 @@ test "a heap follows the pointer, and one Undo takes back the whole drag" {
   expect capacity(tab, 0) == ["1,873 t", "The quay's edge"]
   tab.pointer_up()
   expect is_covered(tab, 77, 58) and not is_covered(tab, 87, 40)
-  expect place(tab) == "70 56 84 60"
+  expect chosen_ends(tab) == "70 56 84 60"
   tab.press("ctrl+z")
-  expect place(tab) == "80 38 94 42" and tab.is_disabled("Undo")
+  expect chosen_ends(tab) == "80 38 94 42" and tab.is_disabled("Undo")
 }
 
 test "a knob stretches a ridge" {
   tab = open_plan_view()
   drag(tab, (80, 38), (74, 42))
-  expect place(tab) == "74 42 94 42"
+  expect chosen_ends(tab) == "74 42 94 42"
 }
 
 test "Escape puts back what's being dragged, though the pointer moves on" {
@@ -31,7 +31,7 @@ test "Escape puts back what's being dragged, though the pointer moves on" {
   tab.press("escape")
   point_on_quay(tab, 60, 50)
   tab.pointer_up()
-  expect place(tab) == "80 38 94 42" and tab.is_disabled("Undo")
+  expect chosen_ends(tab) == "80 38 94 42" and tab.is_disabled("Undo")
 }
 
 test "a second finger doesn't take over a drag, and a canceled touch moves nothing" {
@@ -58,23 +58,23 @@ test "a figure that's left typed is kept when another heap is pressed or touched
 test "a wall moves whole, and its end snaps to another's" {
   tab = open_plan_view()
   drag(tab, (46, 50), (52, 50))
-  expect place(tab) == "52 26 52 56" and is_covered(tab, 48, 37)
+  expect chosen_ends(tab) == "52 26 52 56" and is_covered(tab, 48, 37)
   drag(tab, (52, 26), (47, 25))
-  expect place(tab) == "46 26 52 56"
+  expect chosen_ends(tab) == "46 26 52 56"
 }
 
 test "the arrow keys move a heap by a metre, or by five with Shift" {
   tab = open_plan_view()
   tab.press_in("Move Iron ore", "right")
   tab.press("shift+down")
-  expect place(tab) == "129 51 157 33"
+  expect chosen_ends(tab) == "129 51 157 33"
 }
 
 test "a figure that's past the quay's edge takes that end to the edge, and leaves the other" {
   tab = open_plan_view()
-  expect place(tab) == "80 38 94 42"
+  expect chosen_ends(tab) == "80 38 94 42"
   enter(tab, "End, along the quay", "250")
-  expect place(tab) == "80 38 190 42"
+  expect chosen_ends(tab) == "80 38 190 42"
 }
 
 test "each figure of any item's position changes only itself, and stays on the quay" {
@@ -88,13 +88,13 @@ test "each figure of any item's position changes only itself, and stays on the q
   ]
   for page in ["Cargoes", "Walls", "Weak ground"] {
     tab.click(page)
-    var figures = place(tab).words().list().map(word => "{word}")
+    var figures = chosen_ends(tab).words().list().map(word => "{word}")
     for i, label in labels {
       edge = if label.contains("along") { 190 } else { 70 }
       for typed in [edge + 1, 400, 30] {
         enter(tab, label, "{typed}")
         figures[i] = "{min(typed, edge)}"
-        expect place(tab) == figures.join(" ")
+        expect chosen_ends(tab) == figures.join(" ")
       }
     }
   }

@@ -25,9 +25,9 @@ test "however a touch ends, what's shown then is what a reload brings back" {
   tab = open_plan_view()
   for ending in ["cancel", "escape", "lift"] {
     // These are the slider, a heap, a wall and a patch.
-    for place in [none, some((87, 48)), some((46, 50)), some((180, 60))] {
-      target = if place is none { "Tip more or less" } else { css(".picture") }
-      (x, y) = place.map(it => pixel_of(tab, it.0, it.1)) else (200.0, 14.0)
+    for spot in [none, some((87, 48)), some((46, 50)), some((180, 60))] {
+      target = if spot is none { "Tip more or less" } else { css(".picture") }
+      (x, y) = spot.map(it => pixel_of(tab, it.0, it.1)) else (200.0, 14.0)
       before = tab.texts(css(".manifest td"))
       tab.finger_down(target, x, y)
       tab.finger_move(target, x - 90.0, y)

@@ -1,7 +1,7 @@
 import test_tabs { BrowserTab, css, open_tab, wait }
 import ./helpers {
-  capacity, enter, is_covered, open_plan_view, pixel_of, place, row, salt_along, to_clear, tons_of,
-  totals, warnings,
+  capacity, enter, is_covered, open_plan_view, pixel_of, chosen_ends, row, salt_along, to_clear,
+  tons_of, totals, warnings,
 }
 import ./rules/cargo { Cargo }
 import ./rules/geometry { Span }
@@ -54,7 +54,7 @@ test "weak ground that's off a smaller quay can still be chosen and removed" {
   tab.click("Quay")
   enter(tab, "Quay length", "100")
   tab.press_in("Move Patch 1", "enter")
-  expect place(tab) == "168 9 190 70"
+  expect chosen_ends(tab) == "168 9 190 70"
   tab.click("Remove patch")
   expect tab.count(css(".patch")) == 0
 }

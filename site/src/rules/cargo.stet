@@ -143,7 +143,7 @@ pub proof fn each_collection_day_counts(cargo: Cargo, day: PlannedDay, next: Pla
 }
 
 // The same cargo, had its ship brought this many tons that nobody collects.
-pub fn Cargo.uncollected(self, tons: Tons) -> Cargo { Cargo { ..self, tons, rate: 0 } }
+pub fn Cargo.tipped_afresh(self, tons: Tons) -> Cargo { Cargo { ..self, tons, rate: 0 } }
 
 // How many millimetres the heap's side falls in a metre.
 pub fn Cargo.gradient(self) -> Gradient { (F64(@slope.units) / 10.0).to_radians().tan() * 1000.0 }

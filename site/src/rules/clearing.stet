@@ -177,7 +177,7 @@ pub proof fn the_rate_is_the_least(blocker: Blocker, demand: Demand, rate: Tons,
   }
 
   // The rate makes no difference to the most that may be left.
-  stockpile.grows_one_way(blocker.lot.heap.uncollected(), collected.heap.uncollected())
+  stockpile.grows_one_way(blocker.lot.heap.without_rate(), collected.heap.without_rate())
   prove most_allowed(collected, blocker.arriving, blocker.gap)
     == most_allowed(blocker.lot, blocker.arriving, blocker.gap)
 }

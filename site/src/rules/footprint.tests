@@ -1,7 +1,7 @@
 import math { pi }
 import ./cargo { Cargo, Slope }
 import ./geometry { Point, Segment, Span }
-import ./ideal { Ground, Ideal, Scene, apart }
+import ./ideal { Cover, Ideal, Scene, apart }
 import ./samples { FewTons, cone, cone_radius, walled }
 import ./yard { Density, Yard }
 
@@ -122,7 +122,7 @@ test "a heap that covers just one square has a toe on its diagonals too" {
 fn earliness(heap: Stockpile) -> (F64, F64) {
   ideal = Ideal(heap.position.yard, heap.cargo.crest)
   reach = ideal.reach_for(F64(heap.heaped) * 1000.0 / F64(heap.cargo.density))
-  (real, larger) = (Ground(ideal, reach), Ground(ideal, max(reach, F64(heap.peak) / 1000.0)))
+  (real, larger) = (Cover(ideal, reach), Cover(ideal, max(reach, F64(heap.peak) / 1000.0)))
   marks =
     Footprint(heap).marks.map(mark => Point { x: F64(mark.x) / 100.0, y: F64(mark.y) / 100.0 })
   var least = F64.infinity(), most = 0.0

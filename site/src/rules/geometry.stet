@@ -40,7 +40,7 @@ pub fn Area.stretched_to(self, spot: Spot) -> Area {
 }
 
 // All the ground of its squares, which goes half a metre past their middles.
-pub fn Area.ground(self) -> Rectangle {
+pub fn Area.rectangle(self) -> Rectangle {
   Rectangle {
     left: F64(@left) - 0.5,
     top: F64(@top) - 0.5,

@@ -283,16 +283,16 @@ fn Ideal.runs_within(self, most: F64, spacing: F64) -> List<F64> {
 }
 
 // The ground that cargo covers when it has run this far, and the points where it leans on a wall.
-pub type Ground { ideal: Ideal, reach: F64, leaning: List<Point> }
+pub type Cover { ideal: Ideal, reach: F64, leaning: List<Point> }
 
-pub fn Ground.new(ideal: Ideal, reach: F64) -> Ground {
+pub fn Cover.new(ideal: Ideal, reach: F64) -> Cover {
   faces =
     ideal.sources.map(source => source.point) + ideal.walls.flat_map(wall => wall.flanks(0.001))
-  Ground { leaning: faces.filter(point => ideal.run_to(point) <= reach), ideal, reach }
+  Cover { leaning: faces.filter(point => ideal.run_to(point) <= reach), ideal, reach }
 }
 
 // The straight distance to the nearest cargo, which is either at a toe or against a wall.
-pub fn Ground.distance_to(self, point: Point) -> F64 {
+pub fn Cover.distance_to(self, point: Point) -> F64 {
   var least = @leaning.map(face => apart(face, point)).min() else F64.infinity()
   for source in @ideal.sources {
     (left, whole) = (@reach - source.metres, apart(source.point, point))

@@ -34,7 +34,7 @@ pub fn span_of(plan: Plan, item: Item) -> Span? {
   }
 }
 
-pub fn place(edit plan: Plan, item: Item, span: Span) {
+pub fn set_span(edit plan: Plan, item: Item, span: Span) {
   match item.kind {
     :cargo => plan.edit_cargo(item.id, cargo => cargo.crest = span)
     :wall => plan.edit_wall(item.id, wall => wall.line = span)

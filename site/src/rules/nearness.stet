@@ -66,7 +66,7 @@ pub spec fn most_allowed(lot: Lot, arriving: Lot, gap: Int) -> Int {
   claim not are_near(lot, result, arriving, arriving.heap.heaped, gap)
   claim are_near(lot, result + 1, arriving, arriving.heap.heaped, gap)
 
-  turning_point(lot.heap.uncollected(), arriving.footprint, gap, 0, lot.heap.heaped)
+  turning_point(lot.heap.without_rate(), arriving.footprint, gap, 0, lot.heap.heaped)
 }
 
 pub fn most_to_leave(lot: Lot, arriving: Lot, gap: Int) -> Int {
@@ -79,9 +79,9 @@ pub fn most_to_leave(lot: Lot, arriving: Lot, gap: Int) -> Int {
 
 fn is_near_with(heap: Stockpile, tons: Int, theirs: Footprint, gap: Int) -> Bool {
   require 0 <= tons <= heap.heaped, gap > 0
-  claim result == come_within(marks_with(heap.uncollected(), tons), theirs.marks, gap)
+  claim result == come_within(marks_with(heap.without_rate(), tons), theirs.marks, gap)
 
-  are_within(Footprint(heap.uncollected().holding(tons)), theirs, gap)
+  are_within(Footprint(heap.without_rate().holding(tons)), theirs, gap)
 }
 
 // Ships often tip where the last one did. All of that heap has to go, which one try shows.
@@ -95,7 +95,7 @@ fn next_try(crest: Span, theirs: Footprint, low: Int, high: Int) -> Int {
 // The heap keeps the gap with `low` tons, and doesn't with `high`.
 fn most_between(heap: Stockpile, theirs: Footprint, gap: Int, low: Int, high: Int) -> Int {
   require 0 <= low < high <= heap.heaped, gap > 0
-  claim result == turning_point(heap.uncollected(), theirs, gap, low, high)
+  claim result == turning_point(heap.without_rate(), theirs, gap, low, high)
 
   if high - low == 1 { return low }
   tons = next_try(heap.cargo.crest, theirs, low, high)
@@ -117,7 +117,7 @@ fn clear_day(
   days: Period,
 ) -> Int {
   require 0 <= low < high <= heap.heaped, gap > 0, heap.cargo.arrives <= days.first <= days.last
-  spec most = turning_point(heap.uncollected(), theirs, gap, low, high)
+  spec most = turning_point(heap.without_rate(), theirs, gap, low, high)
   claim days.has(result)
   claim every day in days.first..days.last { (heap.stock_on(day) > most) == (day < result) }
 

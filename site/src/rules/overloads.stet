@@ -40,7 +40,7 @@ spec fn lies_at(heap: Stockpile, day: Int, place: Place) -> Bool {
 spec fn load_at(heap: Stockpile, day: Int, place: Place) -> Int {
   claim result >= 0
 
-  strip = place.strip else return heap.load_that_day(day, place.spot)
+  strip = place.strip else return heap.load_on(day, place.spot)
   depth_on(heap, day, place.spot, strip) * heap.cargo.density
 }
 
@@ -424,7 +424,7 @@ fn stacks(lots: [Frozen<Lot>], day: Int) -> Map<Spot, Stack> {
 fn pile_on(edit found: Map<Spot, Stack>, heap: Stockpile) {
   claim every spot: Spot {
     if heap.covers(spot) {
-      is_piled(found.get(spot), (old found).get(spot), heap.cargo, heap.load_on(spot))
+      is_piled(found.get(spot), (old found).get(spot), heap.cargo, heap.load_at(spot))
     } else {
       found.get(spot) == (old found).get(spot)
     }
@@ -437,7 +437,7 @@ fn pile_on(edit found: Map<Spot, Stack>, heap: Stockpile) {
         found.get(done.spot),
         (old found).get(done.spot),
         heap.cargo,
-        heap.load_on(done.spot),
+        heap.load_at(done.spot),
       )
     }
 

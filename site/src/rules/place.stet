@@ -24,7 +24,7 @@ pub fn Edge.place(self, number: Int) -> Place {
   Place { spot: @spot, strip: Strip { side: @side, number } }
 }
 
-pub fn Strip.ground(self, spot: Spot) -> Rectangle {
+pub fn Strip.rectangle(self, spot: Spot) -> Rectangle {
   (left, top) = (F64(spot.x) - 0.5, F64(spot.y) - 0.5)
   (from, to) = (F64(@number) / F64(strips_a_metre), F64(@number + 1) / F64(strips_a_metre))
   inward = if @side is :left | :top { 0.0 } else { 1.0 - strip_width }

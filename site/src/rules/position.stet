@@ -6,8 +6,8 @@ import ./limits { allows, is_no_heavier, is_no_higher, is_on_wall }
 import ./place { Strip }
 import ./spread { Spread }
 import ./yard {
-  Ceiling, Density, Ground, Limit, LoadLimit, Margin, Patch, Wall, Yard, centigrams_per_ton, grams,
-  millimetres,
+  Ceiling, Density, FloorArea, Limit, LoadLimit, Margin, Patch, Wall, Yard, centigrams_per_ton,
+  grams, millimetres,
 }
 
 type Drop = Int where it >= 0
@@ -18,7 +18,12 @@ const rounding = 2
 
 // A heap of any size has the same shape: at this square's middle, it's `drop` millimetres below its
 // peak. Over each quarter of the square, it's on average no further below than `quarters` says.
-pub data Square { spot: Spot, drop: Drop, quarters: (Drop, Drop, Drop, Drop), ground: Ground }
+pub data Square {
+  spot: Spot,
+  drop: Drop,
+  quarters: (Drop, Drop, Drop, Drop),
+  floor_area: FloorArea,
+}
 
 pub fn Square.depth(self, peak: Int) -> Int { max(0, peak - @drop) }
 
@@ -110,7 +115,7 @@ pub fn Position.new(yard: Yard, cargo: Cargo) -> Position {
   spec start = cargo.crest.from
   claim if yard.walls.is_empty() and start.x <= yard.length and start.y <= yard.width {
     any square in result.squares {
-      square.spot == start and square.drop == 0 and square.ground == 100
+      square.spot == start and square.drop == 0 and square.floor_area == 100
     }
   }
 
@@ -146,7 +151,7 @@ pub fn Position.least_drop(self, spot: Spot) -> Int {
 pub fn Position.drop_on(self, spot: Spot, strip: Strip) -> Int? {
   claim if result is some(drop) { drop >= @least_drop(spot) }
 
-  contact = try @spread.first_on(strip.ground(spot))
+  contact = try @spread.first_onto(strip.rectangle(spot))
   max(@least_drop(spot), fall(contact.metres, @gradient))
 }
 
@@ -156,7 +161,7 @@ spec fn are_squares_of(spread: Spread, crest: Span, gradient: F64, squares: [Squ
     spread.run_to(square.spot) is some(metres)
       and square.drop == fall(metres, gradient)
       and square.quarters == quarters_of(square.spot, metres, crest, gradient)
-      and square.ground == spread.yard.ground_for(square.spot)
+      and square.floor_area == spread.yard.floor_area(square.spot)
   })
     and every spot: Spot {
       if spread.run_to(spot) is not none {
@@ -170,7 +175,7 @@ spec fn are_squares_of(spread: Spread, crest: Span, gradient: F64, squares: [Squ
 spec fn lie_round_the_crest(yard: Yard, cargo: Cargo, squares: [Square]) -> Bool {
   (every square in squares {
     square.drop == fall(cargo.crest.distance_to(square.spot), cargo.gradient())
-      and square.ground == 100
+      and square.floor_area == 100
   })
     and every spot: Spot {
       drop = fall(cargo.crest.distance_to(spot), cargo.gradient())
@@ -190,7 +195,7 @@ fn squares_of(spread: Spread, crest: Span, gradient: F64) -> List<Square> {
     spot: run.spot,
     drop: fall(run.metres, gradient),
     quarters: quarters_of(run.spot, run.metres, crest, gradient),
-    ground: spread.yard.ground_for(run.spot),
+    floor_area: spread.yard.floor_area(run.spot),
   })
 }
 
@@ -223,11 +228,11 @@ fn distances_along(crest: Segment, x: F64, y: F64) -> (F64, F64, F64) {
 spec fn are_crossings_of(spread: Spread, gradient: F64, crossings: [Crossing]) -> Bool {
   (every crossing in crossings {
     spread.yard.patches.has(crossing.patch)
-      and spread.first_on(crossing.patch.ground()) is some(contact)
+      and spread.first_onto(crossing.patch.rectangle()) is some(contact)
       and crossing.drop == fall(contact.metres, gradient)
   })
     and every patch in spread.yard.patches {
-      if spread.first_on(patch.ground()) is not none {
+      if spread.first_onto(patch.rectangle()) is not none {
         any crossing in crossings { crossing.patch == patch }
       }
     }
@@ -237,7 +242,7 @@ fn crossings_of(spread: Spread, gradient: F64) -> List<Crossing> {
   claim are_crossings_of(spread, gradient, result)
 
   spread.yard.patches.filter_map(patch => {
-    contact = try spread.first_on(patch.ground())
+    contact = try spread.first_onto(patch.rectangle())
     Crossing { point: contact.point, patch, drop: fall(contact.metres, gradient) }
   })
 }
@@ -269,11 +274,11 @@ fn leans_of(spread: Spread, gradient: F64) -> List<Lean> {
 spec fn are_spills_of(spread: Spread, gradient: F64, spills: [Spill]) -> Bool {
   (every spill in spills {
     (any margin in spread.yard.margins() { identical(spill.margin, margin) })
-      and spread.first_on(spill.margin.ground) is some(contact)
+      and spread.first_onto(spill.margin.rectangle) is some(contact)
       and spill.drop == fall(contact.metres, gradient)
   })
     and every margin in spread.yard.margins() {
-      if spread.first_on(margin.ground) is not none {
+      if spread.first_onto(margin.rectangle) is not none {
         any spill in spills { identical(spill.margin, margin) }
       }
     }
@@ -283,7 +288,7 @@ fn spills_of(spread: Spread, gradient: F64) -> List<Spill> {
   claim are_spills_of(spread, gradient, result)
 
   spread.yard.margins().filter_map(margin => {
-    contact = try spread.first_on(margin.ground)
+    contact = try spread.first_onto(margin.rectangle)
     Spill { point: contact.point, margin, drop: fall(contact.metres, gradient) }
   })
 }
@@ -407,14 +412,14 @@ spec fn volume_by_quarters(squares: [Square], peak: Int) -> Int {
 
   squares.sum(square => {
     (a, b, c, d) = square.quarters
-    (max(0, peak - a) + max(0, peak - b) + max(0, peak - c) + max(0, peak - d)) * square.ground
+    (max(0, peak - a) + max(0, peak - b) + max(0, peak - c) + max(0, peak - d)) * square.floor_area
   })
 }
 
 spec fn volume_by_middles(squares: [Square], peak: Int) -> Int {
   claim result >= 0
 
-  squares.sum(square => max(0, peak - square.drop) * square.ground)
+  squares.sum(square => max(0, peak - square.drop) * square.floor_area)
 }
 
 pub fn Position.centilitres(self, peak: Int) -> Int {
@@ -425,8 +430,8 @@ pub fn Position.centilitres(self, peak: Int) -> Int {
     invariant by_quarters == volume_by_quarters(@squares[..at], peak)
     invariant by_middles == volume_by_middles(@squares[..at], peak)
 
-    by_quarters += square.quarter_depths(peak) * square.ground
-    by_middles += square.depth(peak) * square.ground
+    by_quarters += square.quarter_depths(peak) * square.floor_area
+    by_middles += square.depth(peak) * square.floor_area
   }
 
   min(by_quarters / 4, by_middles)

@@ -212,7 +212,7 @@ spec fn Spread.is_listed_before(self, found: [Run], x: Int, y: Int) -> Bool {
 }
 
 // Where cargo first comes onto this ground, which is where it lies deepest there.
-pub fn Spread.first_on(self, ground: Rectangle) -> Contact? {
+pub fn Spread.first_onto(self, ground: Rectangle) -> Contact? {
   for tip in @tips {
     if barrier.point_over(ground, tip) is some(point) { return Contact { point, metres: 0.0 } }
   }

@@ -1,16 +1,17 @@
-// A cargo's heap, grown to its tonnage or until it meets a limit.
+// A cargo's heap, grown to its tonnage or until it meets a limit. A method whose name ends in `_on`
+// takes a day, and one that ends in `_at` takes a spot.
 import ./cargo { Cargo, PlannedDay }
 import ./geometry { Spot }
 import ./grid { Grid }
 import ./limits { allows, bears }
 import ./position { Position, more_weighs_more }
 import ./schedule { Period }
-import ./yard { Ground, Yard }
+import ./yard { FloorArea, Yard }
 
 part proofs/stockpile
 
 // The cargo on one square, with its depth in millimetres.
-pub data Column { spot: Spot, depth: Int, ground: Ground }
+pub data Column { spot: Spot, depth: Int, floor_area: FloorArea }
 
 pub type Stockpile {
   pub readonly cargo: Cargo,
@@ -44,19 +45,19 @@ pub fn Stockpile.new(yard: Yard, cargo: Cargo) -> Stockpile {
   Stockpile { cargo, position, capacity, heaped, no_room: cargo.tons - heaped, peak }
 }
 
-// The same heap, with nothing about it that depends on its rate.
-pub fn Stockpile.uncollected(self) -> Stockpile {
-  Stockpile { ..self, cargo: @cargo.uncollected(@heaped), no_room: 0 }
+// The same heap, had its ship brought just what's in it, with no lorries to take that away.
+pub fn Stockpile.without_rate(self) -> Stockpile {
+  Stockpile { ..self, cargo: @cargo.tipped_afresh(@heaped), no_room: 0 }
 }
 
 // The heap that this many of its tons would make, if they were tipped at the same crest.
 pub fn Stockpile.holding(self, tons: Int) -> Stockpile {
   require 0 <= tons <= @heaped
-  claim result.cargo == @cargo.uncollected(tons) and identical(result.position, @position)
+  claim result.cargo == @cargo.tipped_afresh(tons) and identical(result.position, @position)
   claim result.heaped == tons and result.peak == @peak_with(tons)
 
   peak = if tons == @heaped { @peak } else { @position.peak_for(tons) }
-  heap = Stockpile { ..self, cargo: @cargo.uncollected(tons), heaped: tons, no_room: 0, peak }
+  heap = Stockpile { ..self, cargo: @cargo.tipped_afresh(tons), heaped: tons, no_room: 0, peak }
   proof is_the_least_peak(self, heap)
   heap
 }
@@ -173,7 +174,7 @@ pub spec fn Stockpile.covers(self, spot: Spot) -> Bool {
 }
 
 // In g/m².
-pub spec fn Stockpile.load_on(self, spot: Spot) -> Int {
+pub spec fn Stockpile.load_at(self, spot: Spot) -> Int {
   claim result >= 0 and bears(@position.yard, spot, result)
 
   square = @position.squares.first_where(square => square.spot == spot) else return 0
@@ -194,8 +195,8 @@ pub spec fn Stockpile.lies_on(self, day: Int, spot: Spot) -> Bool {
   any square in @position.squares { square.spot == spot and square.drop < @peak_on(day) }
 }
 
-pub spec fn Stockpile.load_that_day(self, day: Int, spot: Spot) -> Int {
-  claim 0 <= result <= @load_on(spot)
+pub spec fn Stockpile.load_on(self, day: Int, spot: Spot) -> Int {
+  claim 0 <= result <= @load_at(spot)
 
   square = @position.squares.first_where(square => square.spot == spot) else return 0
   max(0, @peak_on(day) - square.drop) * @cargo.density
@@ -204,7 +205,7 @@ pub spec fn Stockpile.load_that_day(self, day: Int, spot: Spot) -> Int {
 // The heap that the morning's stock makes.
 pub fn Stockpile.on(self, day: Int) -> Stockpile {
   claim result.peak == @peak_on(day) and identical(result.position, @position)
-  claim result.cargo == @cargo.uncollected(@stock_on(day))
+  claim result.cargo == @cargo.tipped_afresh(@stock_on(day))
 
   @holding(@stock_on(day))
 }
@@ -220,11 +221,15 @@ pub fn Stockpile.columns(self) -> List<Column> {
 
   claim every square in @position.squares {
     if square.drop < @peak {
-      result.has(Column { spot: square.spot, depth: @peak - square.drop, ground: square.ground })
+      result.has(Column {
+        spot: square.spot,
+        depth: @peak - square.drop,
+        floor_area: square.floor_area,
+      })
     }
   }
 
-  claim every column in result { column.depth * @cargo.density == @load_on(column.spot) }
+  claim every column in result { column.depth * @cargo.density == @load_at(column.spot) }
 
   // However many tons were asked for, none goes over a wall, off the quay or through the ground.
   claim every column in result {
@@ -234,16 +239,16 @@ pub fn Stockpile.columns(self) -> List<Column> {
   claim result.all_distinct(column => column.spot)
 
   // They're all of it, so what's loaded on the ground is what's said to be in the heap.
-  claim result.sum(column => column.depth * column.ground) * @cargo.density
+  claim result.sum(column => column.depth * column.floor_area) * @cargo.density
     >= 100 * 1000 * 1000 * @heaped
 
   covered = @position.squares.filter(square => square.drop < @peak)
-  prove covered.sum(square => (@peak - square.drop) * square.ground)
-    == @position.squares.sum(square => max(0, @peak - square.drop) * square.ground)
+  prove covered.sum(square => (@peak - square.drop) * square.floor_area)
+    == @position.squares.sum(square => max(0, @peak - square.drop) * square.floor_area)
   covered.map(square => Column {
     spot: square.spot,
     depth: @peak - square.drop,
-    ground: square.ground,
+    floor_area: square.floor_area,
   })
 }
 

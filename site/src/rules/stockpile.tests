@@ -51,12 +51,12 @@ test "a heap's columns weigh what it's said to hold, among any wall and weak gro
   })
 
   columns = heap.columns()
-  surplus =
-    columns.sum(column => column.depth * column.ground) * density - heap.heaped * centigrams_per_ton
+  surplus = columns.sum(column => column.depth * column.floor_area) * density
+    - heap.heaped * centigrams_per_ton
 
   // A quarter's corners are on average 0.43 m from its square's middle, and rounding adds 4 mm.
   most_depth = (0.43 * heap.cargo.gradient()).to_int_clamped() + 4
-  expect 0 <= surplus <= columns.sum(column => Int(column.ground)) * density * most_depth
+  expect 0 <= surplus <= columns.sum(column => Int(column.floor_area)) * density * most_depth
 }
 
 test "a heap that's drawn down is the one that its stock would make, among walls too" (

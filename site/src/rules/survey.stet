@@ -11,18 +11,18 @@ import ./yard { Yard }
 // A cargo's heap, and the ground that it covers.
 pub type Lot { pub readonly heap: Stockpile, pub readonly footprint: Footprint }
   // It goes by the tons that are in the heap, and not by how they're collected.
-  claim footprint.with_tons(@heap.uncollected(), @heap.heaped) == some(@footprint)
-  claim @footprint.marks == marks_with(@heap.uncollected(), @heap.heaped)
+  claim footprint.with_tons(@heap.without_rate(), @heap.heaped) == some(@footprint)
+  claim @footprint.marks == marks_with(@heap.without_rate(), @heap.heaped)
   claim @footprint.has_squares_of(@heap)
 
 pub fn Lot.new(yard: Yard, cargo: Cargo) -> Lot {
   claim result.heap.cargo == cargo and result.heap.position.yard == yard
 
   heap = Stockpile(yard, cargo)
-  Lot { footprint: Footprint(heap.uncollected().holding(heap.heaped)), heap }
+  Lot { footprint: Footprint(heap.without_rate().holding(heap.heaped)), heap }
 }
 
-pub spec fn Lot.marks_with(self, tons: Int) -> [Mark] { marks_with(@heap.uncollected(), tons) }
+pub spec fn Lot.marks_with(self, tons: Int) -> [Mark] { marks_with(@heap.without_rate(), tons) }
 
 // The lot as it is when this many tons are left.
 pub fn holding(lot: Frozen<Lot>, tons: Int) -> Frozen<Lot> {
@@ -30,8 +30,8 @@ pub fn holding(lot: Frozen<Lot>, tons: Int) -> Frozen<Lot> {
   claim result.heap.heaped == tons and result.footprint.marks == lot.marks_with(tons)
 
   if tons == lot.heap.heaped { return lot }
-  heap = lot.heap.uncollected().holding(tons)
-  prove identical(heap.uncollected(), heap)
+  heap = lot.heap.without_rate().holding(tons)
+  prove identical(heap.without_rate(), heap)
   prove identical(heap.holding(tons), heap)
   outline = Footprint(heap)
   prove footprint.with_tons(heap, tons) == some(outline)
@@ -211,7 +211,7 @@ pub fn Survey.lots_on(self, day: Int, known: [Frozen<Lot>] = []) -> List<Frozen<
   @lots.filter(lot => lot.heap.is_on_quay(day)).map(lot => {
     stock = lot.heap.stock_on(day)
     if stock == lot.heap.heaped { return lot }
-    left = lot.heap.cargo.uncollected(stock)
+    left = lot.heap.cargo.tipped_afresh(stock)
     known.first_where(it => it.heap.cargo == left and it.heap.position.yard == @plan.yard)
       else holding(lot, stock)
   })

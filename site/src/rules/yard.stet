@@ -17,7 +17,7 @@ pub type LoadLimit = Decimal(1) where 0.0 <= it <= 200.0, "Enter from 0 to 200 t
 pub type Density = Int where 100 <= it <= 8000, "Enter from 100 to 8,000 kg/m³."
 
 // The area that a square stands for, in hundredths of a square metre.
-pub type Ground = Int where 0 <= it <= 400
+pub type FloorArea = Int where 0 <= it <= 400
 
 pub fn millimetres(height: Height) -> Int { height.units * 100 }
 
@@ -38,7 +38,7 @@ pub Patch is Json
 
 pub fn Patch.has(self, spot: Spot) -> Bool { @diagonal.bounds().has(spot) }
 
-pub fn Patch.ground(self) -> Rectangle { @diagonal.bounds().ground() }
+pub fn Patch.rectangle(self) -> Rectangle { @diagonal.bounds().rectangle() }
 
 pub data Yard {
   length: Length = 200,
@@ -85,9 +85,9 @@ pub fn Yard.walls_in_sight(self, spot: Spot) -> List<Wall> {
   })
 }
 
-// The ground that an open square stands for. A slanting wall takes whole squares, so the last
+// The area that an open square stands for. A slanting wall takes whole squares, so the last
 // square of a row before it has from a half to one and a half metres, up to the wall's face.
-pub fn Yard.ground_for(self, spot: Spot) -> Ground {
+pub fn Yard.floor_area(self, spot: Spot) -> FloorArea {
   claim if @walls.is_empty() { result == 100 }
 
   // The metres from its middle to the nearest face to its left and right, and above and below it.
@@ -128,17 +128,17 @@ pub fn Yard.bearing(self, spot: Spot) -> Int {
 pub type Limit = edge | apron | stacker | ground(bearing: Int) | wall(id: Int, height: Height)
 
 // A strip along one side of the storage ground, where no cargo may lie.
-pub data Margin { ground: Rectangle, limit: Limit }
+pub data Margin { rectangle: Rectangle, limit: Limit }
 
 pub fn Yard.margins(self) -> List<Margin> {
   (length, width) = (F64(@length), F64(@width))
   all = Rectangle { left: -1.0, top: -1.0, right: length + 1.0, bottom: width + 1.0 }
   by_the_water = if @apron > 0 { Limit.apron } else { :edge }
   [
-    Margin { ground: Rectangle { ..all, bottom: F64(@apron) }, limit: by_the_water },
-    Margin { ground: Rectangle { ..all, top: width }, limit: :edge },
-    Margin { ground: Rectangle { ..all, right: 0.0 }, limit: :edge },
-    Margin { ground: Rectangle { ..all, left: length }, limit: :edge },
+    Margin { rectangle: Rectangle { ..all, bottom: F64(@apron) }, limit: by_the_water },
+    Margin { rectangle: Rectangle { ..all, top: width }, limit: :edge },
+    Margin { rectangle: Rectangle { ..all, right: 0.0 }, limit: :edge },
+    Margin { rectangle: Rectangle { ..all, left: length }, limit: :edge },
   ]
 }
 

@@ -57,14 +57,14 @@ test "a square beside a slanting wall stands for the ground up to its face" {
   slanting = walled([Span(20, 20, 40, 40)])
 
   // Along its row, the face is √2/2 from the wall's line, and the square's far side is 1.5 m.
-  expect slanting.ground_for(Spot { x: 31, y: 30 }) == 79
-  expect slanting.ground_for(Spot { x: 32, y: 30 }) == 100
-  expect yard.ground_for(Spot { x: 101, y: each(19, 30, 39) }) == 100
+  expect slanting.floor_area(Spot { x: 31, y: 30 }) == 79
+  expect slanting.floor_area(Spot { x: 32, y: 30 }) == 100
+  expect yard.floor_area(Spot { x: 101, y: each(19, 30, 39) }) == 100
 }
 
 test "a square between two walls has the ground between their faces, however many stand there" {
   lines = [Span(20, 20, 40, 40), Span(22, 20, 42, 40), Span(40, 40, 20, 20)]
 
   // Its row has 2 m between the walls' lines, of which they take √2.
-  expect walled(lines[..each(2, 3)]).ground_for(Spot { x: 31, y: 30 }) == 59
+  expect walled(lines[..each(2, 3)]).floor_area(Spot { x: 31, y: 30 }) == 59
 }

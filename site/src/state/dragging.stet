@@ -56,7 +56,7 @@ pub fn follow(event: PointerEvent) {
       whole(here.y - origin.y),
       plan.yard,
     )
-    layout.place(edit plan, held.item, layout.snapped(span, held.grip, held.item, plan.yard))
+    layout.set_span(edit plan, held.item, layout.snapped(span, held.grip, held.item, plan.yard))
   })
 }
 
@@ -106,7 +106,7 @@ pub fn nudge(item: Item, grip: Grip, event: KeyEvent) {
   if (dx, dy) == (0, 0) { return }
   if event.repeat { settled.wait_for_key() }
   planner.change(plan => {
-    layout.place(edit plan, item, layout.moved(span, grip, dx * step, dy * step, plan.yard))
+    layout.set_span(edit plan, item, layout.moved(span, grip, dx * step, dy * step, plan.yard))
   })
 
   selection.bring_into_view()

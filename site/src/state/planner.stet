@@ -29,7 +29,7 @@ pub live saved_plan = @saved.value
 pub live plan = @draft else @saved_plan
 pub live is_trying_out = @draft is not none
 pub live survey = Survey(@plan, known: @known)
-pub live problems = warnings.find(@survey)
+pub live warnings = warnings.find(@survey)
 pub live is_unreadable = @saved.is_unreadable
 pub live can_undo = @history.can_undo()
 pub live can_redo = @history.can_redo()

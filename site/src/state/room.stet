@@ -23,7 +23,7 @@ live question = without_own_place(planner.plan)
 fn without_own_place(take plan: Plan) -> Plan {
   item = selection.item else return plan
   span = layout.span_of(plan, item) else return plan
-  layout.place(
+  layout.set_span(
     edit plan,
     item,
     layout.moved(span, :whole, -plan.yard.length, -plan.yard.width, plan.yard),

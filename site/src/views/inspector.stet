@@ -7,7 +7,7 @@ import ../state/selection
 import ./cargo_form { CargoForm }
 import ./quay_form { QuayForm }
 import ./words
-import ./yard_forms { PatchForm, PlaceFields, WallForm }
+import ./yard_forms { PatchForm, SpanFields, WallForm }
 
 const pages: List<Kind?> = [:cargo, :wall, :patch, none]
 
@@ -76,7 +76,7 @@ view ItemForm(item: Item) {
     :patch => for patch in yard.patches if patch.id == item.id { <PatchForm patch={patch}/> }
   }
 
-  if layout.span_of(planner.plan, item) is some(span) { <PlaceFields item={item} span={span}/> }
+  if layout.span_of(planner.plan, item) is some(span) { <SpanFields item={item} span={span}/> }
 
   <button class="small ghost remove" on.click={selection.remove()}>
     <Icon name={icons.trash_2}/>"Remove {item.kind.name}"

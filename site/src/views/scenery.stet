@@ -56,7 +56,7 @@ view Deck(yard: Yard) {
   <rect class="apron" width={yard.length} height={yard.apron}/>
   <path class="apron-line" d="M0 {yard.apron}H{yard.length}"/>
   for patch in yard.patches {
-    ground = patch.ground()
+    ground = patch.rectangle()
     <rect
       class="patch"
       fill="url(#hatching)"

@@ -14,8 +14,8 @@ pub view TopBar() {
       <div class.bad={@totals.no_room > 0}>
         <dt>"No room"</dt><dd>{words.tons(@totals.no_room)}</dd>
       </div>
-      <div class.bad={not planner.problems.is_empty()}>
-        <dt>"Warnings"</dt><dd aria-live="polite">{planner.problems.size}</dd>
+      <div class.bad={not planner.warnings.is_empty()}>
+        <dt>"Warnings"</dt><dd aria-live="polite">{planner.warnings.size}</dd>
       </div>
     </dl>
     <div class="row end actions">

@@ -11,13 +11,13 @@ import ./words
 pub view WarningList() {
   <section id="warnings" class="panel">
     <h2>"Warnings"</h2>
-    if planner.problems.is_empty() {
+    if planner.warnings.is_empty() {
       <p class="all-clear">
         <Icon name={icons.circle_check}/>"Every ton has room, and every cargo keeps its distance."
       </p>
     }
     <ul>
-      for i, warning in planner.problems key i {
+      for i, warning in planner.warnings key i {
         match warning {
           :overload(overload) => <Overloaded overload={overload}/>
           :too_close(clash) => <TooClose clash={clash}/>

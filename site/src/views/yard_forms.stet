@@ -39,11 +39,11 @@ pub view PatchForm(patch: Patch) {
   </p>
 }
 
-pub view PlaceFields(item: Item, span: Span) {
+pub view SpanFields(item: Item, span: Span) {
   fn change(make_change: fn(edit Span)) {
     var changed = span
     make_change(edit changed)
-    planner.change(plan => layout.place(edit plan, item, changed))
+    planner.change(plan => layout.set_span(edit plan, item, changed))
   }
 
   (length, width) = (planner.plan.yard.length, planner.plan.yard.width)

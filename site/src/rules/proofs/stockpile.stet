@@ -44,7 +44,7 @@ pub proof fn peak_rises_with_tons(heap: Stockpile, fewer: Int, tons: Int) {
 
 pub proof fn only_shrinks(heap: Stockpile, day: Int, later: Int, spot: Spot) {
   require heap.cargo.arrives <= day <= later
-  claim heap.load_that_day(later, spot) <= heap.load_that_day(day, spot)
+  claim heap.load_on(later, spot) <= heap.load_on(day, spot)
   claim if heap.lies_on(later, spot) { heap.lies_on(day, spot) }
 
   stock_never_rises(heap, day, later)
