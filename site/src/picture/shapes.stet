@@ -1,7 +1,7 @@
 // The outlines of things in the picture, as SVG paths.
 import ../rules/footprint { Mark }
 import ../rules/geometry { Point, Span }
-import ../rules/survey { Lot }
+import ../rules/lot { Lot }
 import ./camera { Camera }
 
 pub fn point_of(mark: Mark) -> Point { Point { x: F64(mark.x) / 100.0, y: F64(mark.y) / 100.0 } }

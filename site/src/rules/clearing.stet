@@ -1,9 +1,10 @@
 // What has to leave the quay before each ship can unload.
 import ./cargo { Cargo, Tons }
 import ./footprint { are_within, come_within }
+import ./lot { Lot }
 import ./nearness { most_allowed, most_to_leave, needs_warning }
 import ./stockpile
-import ./survey { Clash, Lot, Survey }
+import ./survey { Clash, Survey }
 
 part proofs/clearing
 

@@ -8,9 +8,9 @@ import ./footprint {
   marks_with,
 }
 import ./geometry { Span, Spot }
+import ./lot { Lot, heap_to_mark, holding }
 import ./schedule { Period }
 import ./stockpile { Stockpile, peak_rises_with_tons, stock_never_rises }
-import ./survey { Lot, holding }
 
 part proofs/nearness
 
@@ -81,7 +81,7 @@ fn is_near_with(heap: Stockpile, tons: Int, theirs: Footprint, gap: Int) -> Bool
   require 0 <= tons <= heap.heaped, gap > 0
   claim result == come_within(marks_with(heap.without_rate(), tons), theirs.marks, gap)
 
-  are_within(Footprint(heap.without_rate().holding(tons)), theirs, gap)
+  are_within(Footprint(heap_to_mark(heap, tons)), theirs, gap)
 }
 
 // Ships often tip where the last one did. All of that heap has to go, which one try shows.

@@ -3,9 +3,10 @@ import ./cargo { Cargo }
 import ./footprint { apart_squared }
 import ./geometry { Spot }
 import ./limits { bears }
+import ./lot { Lot }
 import ./place { Edge, Place, Strip, edges_of, is_along, strips_a_metre }
 import ./stockpile { Stockpile }
-import ./survey { Lot, Survey, near_cargoes_get_a_warning }
+import ./survey { Survey, near_cargoes_get_a_warning }
 import ./yard { Yard }
 
 part proofs/overloads

@@ -1,49 +1,12 @@
 // A plan with all of its heaps grown, and the pairs of them that come too close.
 import ./cargo { Cargo }
-import ./footprint { Approach, Footprint, Mark, apart_squared, marks_with }
+import ./footprint { Approach, Mark, apart_squared }
 import ./geometry { Spot }
+import ./lot { Lot, grows_the_same_way, holding }
 import ./nearness { is_nearest, needs_warning }
 import ./plan { Plan }
 import ./schedule { Period }
-import ./stockpile { Stockpile }
 import ./yard { Yard }
-
-// A cargo's heap, and the ground that it covers.
-pub type Lot { pub readonly heap: Stockpile, pub readonly footprint: Footprint }
-  // It goes by the tons that are in the heap, and not by how they're collected.
-  claim footprint.with_tons(@heap.without_rate(), @heap.heaped) == some(@footprint)
-  claim @footprint.marks == marks_with(@heap.without_rate(), @heap.heaped)
-  claim @footprint.has_squares_of(@heap)
-
-pub fn Lot.new(yard: Yard, cargo: Cargo) -> Lot {
-  claim result.heap.cargo == cargo and result.heap.position.yard == yard
-
-  heap = Stockpile(yard, cargo)
-  Lot { footprint: Footprint(heap.without_rate().holding(heap.heaped)), heap }
-}
-
-pub spec fn Lot.marks_with(self, tons: Int) -> [Mark] { marks_with(@heap.without_rate(), tons) }
-
-// The lot as it is when this many tons are left.
-pub fn holding(lot: Frozen<Lot>, tons: Int) -> Frozen<Lot> {
-  require 0 <= tons <= lot.heap.heaped
-  claim result.heap.heaped == tons and result.footprint.marks == lot.marks_with(tons)
-
-  if tons == lot.heap.heaped { return lot }
-  heap = lot.heap.without_rate().holding(tons)
-  prove identical(heap.without_rate(), heap)
-  prove identical(heap.holding(tons), heap)
-  outline = Footprint(heap)
-  prove footprint.with_tons(heap, tons) == some(outline)
-  Frozen.of(Lot { footprint: outline, heap })
-}
-
-pub proof fn grows_the_same_way(a: Lot, b: Lot) {
-  require a.heap.cargo == b.heap.cargo, a.heap.position.yard == b.heap.position.yard
-  claim identical(a, b)
-
-  stockpile.grows_one_way(a.heap, b.heap)
-}
 
 // Two lots that are too close, by their places in the survey's list.
 pub data Clash { first: Int, second: Int, approach: Approach }

@@ -2,10 +2,11 @@
 import ./cargo { Cargo }
 import ./geometry { Span, Spot, distance_squared }
 import ./layout
+import ./lot { Lot, grows_the_same_way }
 import ./nearness { are_ever_too_close, needs_warning }
 import ./overloads { Overload, is_real_in }
 import ./plan { Plan }
-import ./survey { Lot, Survey, grows_the_same_way }
+import ./survey { Survey }
 import ./warnings { Warning, is_true }
 import ./yard { Yard }
 

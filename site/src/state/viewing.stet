@@ -1,9 +1,10 @@
 // What the picture of the quay is showing. None of this is part of the plan.
 import ../picture/camera { Camera, overhead, tilted }
 import ../rules/footprint { Approach, approach }
+import ../rules/lot { Lot }
 import ../rules/nearness
 import ../rules/schedule
-import ../rules/survey { Clash, Lot }
+import ../rules/survey { Clash }
 import ./planner
 import ./settled
 
