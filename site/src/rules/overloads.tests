@@ -35,7 +35,7 @@ test "heaps that each touch a third, on different days, aren't added together" {
 test "two toes can overload a weak strip between their heaps" {
   yard = Yard { patches: [Patch { id: 1, diagonal: Span(58, 0, 58, 70), limit: 3.0 }] }
   found = find(Survey(Plan { yard, cargoes: [cone(50, 40), cone(66, 40, id: 2)] }))
-  expect found.map(overload => (overload.place.spot, overload.bearing))
+  expect found.map(overload => (overload.probe.spot(), overload.bearing))
     == [(Spot { x: 58, y: 40 }, 3_000_000)]
 }
 
@@ -118,7 +118,7 @@ test "cones overload the ground just where their depths add up to too much" (vis
   // On the edge, each of five depths may be rounded by up to a millimetre.
   worst = found.max_by(overload => overload.excess())
   excess = worst?.excess() else 0
-  if worst?.place.strip is none {
+  if worst?.probe is not some(:strip(_)) {
     expect excess == most and most_on_the_edge <= F64(most) + 5000.0
   } else {
     expect excess >= most and F64(excess).is_near(most_on_the_edge, 5000.0)

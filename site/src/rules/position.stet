@@ -3,7 +3,7 @@
 import ./cargo { Cargo, Gradient }
 import ./geometry { Point, Segment, Span, Spot }
 import ./limits { allows, is_no_heavier, is_no_higher, is_on_wall }
-import ./place { Strip }
+import ./probe { Strip }
 import ./spread { Spread }
 import ./yard {
   Ceiling, Density, FloorArea, Limit, LoadLimit, Margin, Patch, Wall, Yard, centigrams_per_ton,
@@ -148,11 +148,11 @@ pub fn Position.least_drop(self, spot: Spot) -> Int {
 }
 
 // How far the heap is below its peak where it's deepest on a strip, if cargo can get there.
-pub fn Position.drop_on(self, spot: Spot, strip: Strip) -> Int? {
-  claim if result is some(drop) { drop >= @least_drop(spot) }
+pub fn Position.drop_at(self, strip: Strip) -> Int? {
+  claim if result is some(drop) { drop >= @least_drop(strip.edge.spot) }
 
-  contact = try @spread.first_onto(strip.rectangle(spot))
-  max(@least_drop(spot), fall(contact.metres, @gradient))
+  contact = try @spread.first_onto(strip.rectangle())
+  max(@least_drop(strip.edge.spot), fall(contact.metres, @gradient))
 }
 
 // They're just the squares that cargo runs to, and each is lower by its run times the gradient.

@@ -1,10 +1,12 @@
-// Why it's enough to stack the lots that touch, on the days that they arrive.
+// Why it's enough to stack the lots that may share a probe, on the days that they arrive.
 part of overloads
 
-spec fn is_stack_of(stack: Stack?, there: [Frozen<Lot>], day: Int, place: Place) -> Bool {
+// It has just those of the lots that lie at the probe on that day.
+spec fn is_stack_of(stack: Stack?, lots: [Frozen<Lot>], day: Int, probe: Probe) -> Bool {
+  there = lying_at(lots, day, probe)
   found = stack else return there.is_empty()
   found.cargo_ids == ids_of(there)
-    and found.load == load_of(there, day, place)
+    and found.load == load_of(there, day, probe)
     and (every lot in there { lot.heap.cargo.arrives <= found.since })
     and (any lot in there { lot.heap.cargo.arrives == found.since })
 }
@@ -23,75 +25,87 @@ proof fn one_more_lot(
   lots: [Frozen<Lot>],
   at: Int,
   day: Int,
-  place: Place,
+  probe: Probe,
 ) {
-  require 0 <= at < lots.size, is_stack_of(before, lying_on(lots[..at], day, place), day, place)
-  require if lies_at(lots[at].heap, day, place) {
-    is_piled(after, before, lots[at].heap.cargo, load_at(lots[at].heap, day, place))
+  require 0 <= at < lots.size, is_stack_of(before, lots[..at], day, probe)
+
+  spec depth = depth_of(lots[at].heap, day, probe)
+
+  require if depth > 0 {
+    is_piled(after, before, lots[at].heap.cargo, depth * lots[at].heap.cargo.density)
   } else {
     after == before
   }
 
-  claim is_stack_of(after, lying_on(lots[..at + 1], day, place), day, place)
+  claim is_stack_of(after, lots[..at + 1], day, probe)
 
-  if lies_at(lots[at].heap, day, place) {
+  if depth > 0 {
     prove identical(
-      lying_on(lots[..at + 1], day, place),
-      lying_on(lots[..at], day, place) + [lots[at]],
+      lying_at(lots[..at + 1], day, probe),
+      lying_at(lots[..at], day, probe) + [lots[at]],
     )
   } else {
-    prove identical(lying_on(lots[..at + 1], day, place), lying_on(lots[..at], day, place))
+    prove identical(lying_at(lots[..at + 1], day, probe), lying_at(lots[..at], day, probe))
   }
 }
 
-// A heap comes to the place that day, and it's overloaded.
-spec fn begins_at(place: Place, day: Int, lots: [Frozen<Lot>], yard: Yard) -> Bool {
-  there = lying_on(lots, day, place)
-  (any lot in there { lot.heap.cargo.arrives == day })
-    and not bears(yard, place.spot, load_of(there, day, place))
-}
-
-spec fn has_any_from(
-  found: [Overload],
-  day: Int,
-  place: Place,
-  lots: [Frozen<Lot>],
-  yard: Yard,
-) -> Bool {
-  if begins_at(place, day, lots, yard) {
-    any overload in found { overload.day == day and overload.place == place }
-  }
-}
-
-spec fn has_all_from(found: [Overload], day: Int, lots: [Frozen<Lot>], yard: Yard) -> Bool {
-  every spot: Spot { has_any_from(found, day, Place { spot }, lots, yard) }
-}
-
-spec fn has_all_along(found: [Overload], day: Int, lots: [Frozen<Lot>], yard: Yard) -> Bool {
-  every place: Place {
-    if is_along(yard.patches, place) { has_any_from(found, day, place, lots, yard) }
-  }
-}
-
-spec fn has_all_on_edge(
-  found: [Overload],
-  day: Int,
-  edge: Edge,
-  lots: [Frozen<Lot>],
-  yard: Yard,
-) -> Bool {
-  every number in 0..strips_a_metre { has_any_from(found, day, edge.place(number), lots, yard) }
-}
-
-spec fn are_real_on_strips(found: [Overload], lots: [Frozen<Lot>], yard: Yard) -> Bool {
+spec fn are_real(found: [Overload], kind: ProbeKind, lots: [Frozen<Lot>], yard: Yard) -> Bool {
   every overload in found {
-    is_real(overload, lots, yard) and overload.place.strip is not none
+    is_real(overload, lots, yard) and overload.probe.kind() == kind
   }
 }
 
-spec fn is_most_on_strips(load: Int, spot: Spot, day: Int, lots: [Frozen<Lot>]) -> Bool {
+// A heap comes to the probe that day, and it's overloaded.
+spec fn begins_at(probe: Probe, day: Int, lots: [Frozen<Lot>], yard: Yard) -> Bool {
+  (any lot in lying_at(lots, day, probe) { lot.heap.cargo.arrives == day })
+    and not is_borne(lots, yard, day, probe)
+}
+
+// If an overload begins at the probe that day, it's among those that were found.
+spec fn reports(
+  found: [Overload],
+  day: Int,
+  probe: Probe,
+  lots: [Frozen<Lot>],
+  yard: Yard,
+) -> Bool {
+  if begins_at(probe, day, lots, yard) {
+    any overload in found { overload.day == day and overload.probe == probe }
+  }
+}
+
+spec fn reports_one_edge(
+  found: [Overload],
+  edge: Edge,
+  day: Int,
+  lots: [Frozen<Lot>],
+  yard: Yard,
+) -> Bool {
+  every number in 0..strips_a_metre {
+    reports(found, day, :strip(Strip { edge, number }), lots, yard)
+  }
+}
+
+spec fn reports_every_probe(
+  found: [Overload],
+  kind: ProbeKind,
+  day: Int,
+  lots: [Frozen<Lot>],
+  yard: Yard,
+) -> Bool {
+  every probe: Probe {
+    if probe.kind() == kind and is_judged(probe, yard.patches) {
+      reports(found, day, probe, lots, yard)
+    }
+  }
+}
+
+// No strip of the edge has more than this load.
+spec fn is_most_at(edge: Edge, load: Int, day: Int, lots: [Frozen<Lot>]) -> Bool {
   every strip: Strip {
-    load_of(lying_on(lots, day, Place { spot, strip }), day, Place { spot, strip }) <= load
+    if strip.edge == edge {
+      load_of(lying_at(lots, day, :strip(strip)), day, :strip(strip)) <= load
+    }
   }
 }
 
@@ -105,144 +119,191 @@ spec fn stands_for(kept: Overload, other: Overload) -> Bool {
     and kept.load - kept.bearing >= other.load - other.bearing
 }
 
-// The lots whose places in the list are marked true.
-spec fn chosen(lots: [Frozen<Lot>], kept: [Bool]) -> [Frozen<Lot>] {
-  require kept.size == lots.size
-
-  last = lots.size - 1
-  if last < 0 { return [] }
-  chosen(lots[..last], kept[..last]) + if kept[last] { [lots[last]] } else { [] }
-}
-
-spec fn has_all_that_overlap(crowded: [Frozen<Lot>], lots: [Frozen<Lot>]) -> Bool {
-  every day: Int {
-    every spot: Spot { has_all_on(crowded, lots, day, spot) }
+spec fn may_share(kind: ProbeKind, lot: Lot, survey: Survey) -> Bool {
+  (cargoes, id) = (survey.plan.cargoes, lot.heap.cargo.id)
+  any clash in survey.clashes {
+    (cargoes[clash.first].id == id or cargoes[clash.second].id == id)
+      and (kind == :strip or apart_squared(clash.approach.from, clash.approach.to) < 50 * 50)
   }
 }
 
-spec fn has_all_on(crowded: [Frozen<Lot>], lots: [Frozen<Lot>], day: Int, spot: Spot) -> Bool {
-  (found, there) = (lying_on(crowded, day, Place { spot }), lying_on(lots, day, Place { spot }))
-  identical(found, there) or (found.is_empty() and there.size == 1)
+spec fn sharers(kind: ProbeKind, survey: Survey) -> [Frozen<Lot>] {
+  survey.lots.filter(lot => may_share(kind, lot, survey))
 }
 
-proof fn overlapping_lots_are_kept(survey: Survey, kept: [Bool]) {
-  require kept.size == survey.lots.size
-  require every clash in survey.clashes {
-    if apart_squared(clash.approach.from, clash.approach.to) <= 0 {
-      kept[clash.first] and kept[clash.second]
-    }
+// What's found among the lots that may share a probe is just what there is among all that count.
+proof fn the_sharers_are_enough(found: [Overload], kind: ProbeKind, survey: Survey) {
+  spec lots = sharers(kind, survey)
+  spec counted = counted_at(kind, survey)
+  spec yard = survey.plan.yard
+
+  require are_real(found, kind, lots, yard)
+  require every lot in lots {
+    reports_every_probe(found, kind, lot.heap.cargo.arrives, lots, yard)
   }
 
-  claim has_all_that_overlap(chosen(survey.lots, kept), survey.lots)
+  claim are_real(found, kind, counted, yard)
+  claim every day: Int { reports_every_probe(found, kind, day, counted, yard) }
+
+  prove every overload in found { is_real(overload, counted, yard) } by {
+    only_borne_loads_differ(survey, overload.day, overload.probe)
+  }
 
   prove every day: Int {
-    every spot: Spot {
-      has_all_on(chosen(survey.lots, kept), survey.lots, day, spot)
+    every probe: Probe {
+      if probe.kind() == kind
+          and is_judged(probe, yard.patches)
+          and begins_at(probe, day, counted, yard) {
+        any overload in found { overload.day == day and overload.probe == probe }
+      }
     }
   } by {
-    prove every j in 0..survey.lots.size {
-      every i in 0..j {
-        if survey.lots[i].heap.lies_on(day, spot) and survey.lots[j].heap.lies_on(day, spot) {
-          kept[i] and kept[j]
-        }
-      }
-    } by {
-      near_cargoes_get_a_warning(survey, i, j, spot, spot, day)
-    }
-
-    only_a_lone_lot_is_left_out(survey.lots, kept, day, spot)
+    only_borne_loads_differ(survey, day, probe)
+    prove begins_at(probe, day, lots, yard)
+    prove any lot in lots { lot.heap.cargo.arrives == day }
+    prove reports_every_probe(found, kind, day, lots, yard)
   }
 }
 
-spec fn pairs_are_kept(lots: [Frozen<Lot>], kept: [Bool], day: Int, spot: Spot) -> Bool {
-  require kept.size == lots.size
+// Leaving out the lots that share no probe changes no stack, unless it's borne either way.
+proof fn only_borne_loads_differ(survey: Survey, day: Int, probe: Probe) {
+  spec lots = sharers(probe.kind(), survey)
+  spec counted = counted_at(probe.kind(), survey)
+  spec yard = survey.plan.yard
+  claim identical(lying_at(lots, day, probe), lying_at(counted, day, probe))
+    or (is_borne(lots, yard, day, probe) and is_borne(counted, yard, day, probe))
 
+  :middle(spot) = probe else {
+    prove every lot in survey.lots {
+      may_share(:strip, lot, survey) == has_gap_warning(lot.heap.cargo.id, survey)
+    }
+
+    prove identical(lots, counted)
+    return
+  }
+
+  pairs_touch(survey, day, spot)
+  only_a_lone_lot_is_left_out(survey.lots, survey, day, spot)
+  prove every lot in counted { lot.heap.position.yard == yard }
+  one_heap_is_borne(lying_at(counted, day, probe), yard, day, spot)
+}
+
+spec fn pairs_may_share(lots: [Frozen<Lot>], survey: Survey, day: Int, spot: Spot) -> Bool {
   every j in 0..lots.size {
     every i in 0..j {
-      if lots[i].heap.lies_on(day, spot) and lots[j].heap.lies_on(day, spot) { kept[i] and kept[j] }
+      if lots[i].heap.lies_on(day, spot) and lots[j].heap.lies_on(day, spot) {
+        may_share(:middle, lots[i], survey) and may_share(:middle, lots[j], survey)
+      }
     }
   }
 }
 
-proof fn only_a_lone_lot_is_left_out(lots: [Frozen<Lot>], kept: [Bool], day: Int, spot: Spot) {
-  require kept.size == lots.size, pairs_are_kept(lots, kept, day, spot)
-  claim has_all_on(chosen(lots, kept), lots, day, spot)
-  claim if every i in 0..lots.size { kept[i] or not lots[i].heap.lies_on(day, spot) } {
-    identical(
-      lying_on(chosen(lots, kept), day, Place { spot }),
-      lying_on(lots, day, Place { spot }),
-    )
-  }
+proof fn pairs_touch(survey: Survey, day: Int, spot: Spot) {
+  claim pairs_may_share(survey.lots, survey, day, spot)
 
-  claim if every i in 0..lots.size { not lots[i].heap.lies_on(day, spot) } {
-    lying_on(lots, day, Place { spot }).is_empty()
+  lots = survey.lots
+  prove every j in 0..lots.size {
+    every i in 0..j {
+      if lots[i].heap.lies_on(day, spot) and lots[j].heap.lies_on(day, spot) {
+        may_share(:middle, lots[i], survey) and may_share(:middle, lots[j], survey)
+      }
+    }
+  } by {
+    near_cargoes_get_a_warning(survey, i, j, spot, spot, day)
   }
-
-  last = lots.size - 1
-  if last < 0 { return }
-  only_a_lone_lot_is_left_out(lots[..last], kept[..last], day, spot)
 }
 
-proof fn none_is_missed(
-  worst: [Overload],
-  all: [Overload],
-  crowded: [Frozen<Lot>],
-  lots: [Frozen<Lot>],
-  yard: Yard,
-  day: Int,
-  place: Place,
-) {
-  require every lot in lots { lot.heap.position.yard == yard }
-  require if place.strip is none {
-    has_all_that_overlap(crowded, lots)
-  } else {
-    identical(crowded, lots)
+proof fn only_a_lone_lot_is_left_out(lots: [Frozen<Lot>], survey: Survey, day: Int, spot: Spot) {
+  require pairs_may_share(lots, survey, day, spot)
+
+  spec kept = lying_at(lots.filter(lot => may_share(:middle, lot, survey)), day, :middle(spot))
+  spec there = lying_at(lots, day, :middle(spot))
+  claim identical(kept, there) or (kept.is_empty() and there.size == 1)
+  claim if every lot in lots {
+    may_share(:middle, lot, survey) or not lot.heap.lies_on(day, spot)
+  } {
+    identical(kept, there)
   }
 
-  require every overload in all { overload.place != place or is_real(overload, lots, yard) }
-  require every lot in crowded {
-    has_any_from(all, lot.heap.cargo.arrives, place, crowded, yard)
+  claim if every lot in lots { not lot.heap.lies_on(day, spot) } { there.is_empty() }
+
+  if lots.size > 0 {
+    only_a_lone_lot_is_left_out(lots[..lots.size - 1], survey, day, spot)
+  }
+}
+
+proof fn one_heap_is_borne(there: [Frozen<Lot>], yard: Yard, day: Int, spot: Spot) {
+  require every lot in there { lot.heap.position.yard == yard }
+  claim there.size > 1 or bears(yard, spot, load_of(there, day, :middle(spot)))
+}
+
+proof fn the_worst_miss_none(worst: [Overload], all: [Overload], survey: Survey) {
+  spec yard = survey.plan.yard
+
+  require every overload in all { is_real_in(overload, survey) }
+  require every kind: ProbeKind {
+    every day: Int {
+      reports_every_probe(all, kind, day, counted_at(kind, survey), yard)
+    }
   }
 
   require every overload in all {
     any kept in worst { stands_for(kept, overload) }
   }
 
-  claim warn_of(worst, lots, yard, day, place)
+  claim miss_none(worst, survey)
 
-  there = lying_on(lots, day, place)
-  if bears(yard, place.spot, load_of(there, day, place)) { return }
-
-  // They were all there on the day that the last of them came, so the load was no less.
-  since = last_arrival(there)
-  prove every lot in there { lies_at(lot.heap, day, place) }
-  earlier = lying_on(lots, since, place)
-  prove every lot in lots {
-    if lies_at(lot.heap, day, place) {
-      lies_at(lot.heap, since, place)
-        and load_at(lot.heap, day, place) <= load_at(lot.heap, since, place)
+  prove every day: Int {
+    every probe: Probe {
+      if is_judged(probe, yard.patches) {
+        warn_of(worst, counted_at(probe.kind(), survey), yard, day, probe)
+      }
     }
   } by {
-    prove lot.heap.cargo.arrives <= since <= day
-    stockpile.only_shrinks(lot.heap, since, day, place.spot)
-    stockpile.peak_rises_with_tons(lot.heap, lot.heap.stock_on(day), lot.heap.stock_on(since))
+    none_is_missed(worst, all, counted_at(probe.kind(), survey), yard, day, probe)
+  }
+}
+
+proof fn none_is_missed(
+  worst: [Overload],
+  all: [Overload],
+  lots: [Frozen<Lot>],
+  yard: Yard,
+  day: Int,
+  probe: Probe,
+) {
+  require every overload in all { overload.probe != probe or is_real(overload, lots, yard) }
+  require every since: Int { reports(all, since, probe, lots, yard) }
+  require every overload in all {
+    any kept in worst { stands_for(kept, overload) }
   }
 
-  more_lots_weigh_more(lots, day, since, place)
+  claim warn_of(worst, lots, yard, day, probe)
+
+  if is_borne(lots, yard, day, probe) { return }
+
+  // They were all there on the day that the last of them came, so the load was no less.
+  there = lying_at(lots, day, probe)
+  since = last_arrival(there)
+  earlier = lying_at(lots, since, probe)
+  prove every lot in lots {
+    depth_of(lot.heap, day, probe) <= depth_of(lot.heap, since, probe)
+  } by {
+    if depth_of(lot.heap, day, probe) > 0 {
+      prove lot.heap.cargo.arrives <= since <= day
+      stockpile.stock_never_rises(lot.heap, since, day)
+      stockpile.peak_rises_with_tons(lot.heap, lot.heap.stock_on(day), lot.heap.stock_on(since))
+    }
+  }
+
+  deeper_lots_weigh_more(lots, day, since, probe)
   prove every lot in there {
     any same in earlier { identical(same, lot) }
   }
 
-  prove not bears(yard, place.spot, load_of(earlier, since, place))
-  if place.strip is none {
-    one_heap_is_borne(earlier, yard, since, place.spot)
-    prove has_all_on(crowded, lots, since, place.spot)
-  }
-
-  prove identical(lying_on(crowded, since, place), earlier)
+  prove not is_borne(lots, yard, since, probe)
   prove any lot in earlier { lot.heap.cargo.arrives == since }
-  prove any lot in crowded { lot.heap.cargo.arrives == since }
-  prove has_any_from(all, since, place, crowded, yard)
+  prove reports(all, since, probe, lots, yard)
   prove any overload in all {
     overload.day == since and overload.cargo_ids == ids_of(earlier)
   }
@@ -263,31 +324,15 @@ spec fn last_arrival(lots: [Frozen<Lot>]) -> Int {
   }
 }
 
-proof fn more_lots_weigh_more(lots: [Frozen<Lot>], day: Int, since: Int, place: Place) {
+proof fn deeper_lots_weigh_more(lots: [Frozen<Lot>], day: Int, since: Int, probe: Probe) {
   require every lot in lots {
-    if lies_at(lot.heap, day, place) {
-      lies_at(lot.heap, since, place)
-        and load_at(lot.heap, day, place) <= load_at(lot.heap, since, place)
-    }
+    depth_of(lot.heap, day, probe) <= depth_of(lot.heap, since, probe)
   }
 
-  claim load_of(lying_on(lots, day, place), day, place)
-    <= load_of(lying_on(lots, since, place), since, place)
+  claim load_of(lying_at(lots, day, probe), day, probe)
+    <= load_of(lying_at(lots, since, probe), since, probe)
 
   if lots.size > 0 {
-    more_lots_weigh_more(lots[..lots.size - 1], day, since, place)
+    deeper_lots_weigh_more(lots[..lots.size - 1], day, since, probe)
   }
-}
-
-proof fn one_lot_lies_alone(lots: [Frozen<Lot>], index: Int, day: Int, spot: Spot) {
-  claim if every i, lot in lots { i == index or not lot.heap.lies_on(day, spot) } {
-    lying_on(lots, day, Place { spot }).size <= if index < lots.size { 1 } else { 0 }
-  }
-
-  if lots.size > 0 { one_lot_lies_alone(lots[..lots.size - 1], index, day, spot) }
-}
-
-proof fn one_heap_is_borne(there: [Frozen<Lot>], yard: Yard, day: Int, spot: Spot) {
-  require every lot in there { lot.heap.position.yard == yard }
-  claim there.size > 1 or bears(yard, spot, load_of(there, day, Place { spot }))
 }

@@ -1,4 +1,4 @@
-// The places where the load of overlapping heaps is judged: each square's middle, and each strip
+// A probe is somewhere that the load of overlapping heaps is judged: a square's middle, or a strip
 // along a patch's edge. The strips leave no gaps, and a heap counts at its deepest on each.
 import ./geometry { Area, Rectangle, Spot }
 import ./limits { is_in_patch }
@@ -14,22 +14,34 @@ pub type Side = left | right | top | bottom
 // One side of a square.
 pub data Edge { spot: Spot, side: Side }
 
-// It's numbered along its square's side.
-pub data Strip { side: Side, number: Int }
+// It's numbered along its edge.
+pub data Strip { edge: Edge, number: Int }
 
-// With no strip, it's the square's middle.
-pub data Place { spot: Spot, strip: Strip? = none }
+pub type Probe = middle(Spot) | strip(Strip)
+pub type ProbeKind = middle | strip
 
-pub fn Edge.place(self, number: Int) -> Place {
-  Place { spot: @spot, strip: Strip { side: @side, number } }
+pub spec fn Probe.kind(self) -> ProbeKind {
+  match self {
+    :middle(_) => :middle
+    :strip(_) => :strip
+  }
 }
 
-pub fn Strip.rectangle(self, spot: Spot) -> Rectangle {
+// The square that it's on.
+pub fn Probe.spot(self) -> Spot {
+  match self {
+    :middle(spot) => spot
+    :strip(strip) => strip.edge.spot
+  }
+}
+
+pub fn Strip.rectangle(self) -> Rectangle {
+  Edge { spot, side } = @edge
   (left, top) = (F64(spot.x) - 0.5, F64(spot.y) - 0.5)
   (from, to) = (F64(@number) / F64(strips_a_metre), F64(@number + 1) / F64(strips_a_metre))
-  inward = if @side is :left | :top { 0.0 } else { 1.0 - strip_width }
+  inward = if side is :left | :top { 0.0 } else { 1.0 - strip_width }
   (near, far) = (inward, inward + strip_width)
-  if @side is :left | :right {
+  if side is :left | :right {
     Rectangle { left: left + near, right: left + far, top: top + from, bottom: top + to }
   } else {
     Rectangle { left: left + from, right: left + to, top: top + near, bottom: top + far }
@@ -47,10 +59,10 @@ pub spec fn is_edge_of(patch: Patch, edge: Edge) -> Bool {
   }
 }
 
-pub spec fn is_along(patches: [Patch], place: Place) -> Bool {
-  place.strip is some(strip) and 0 <= strip.number < strips_a_metre and any patch in patches {
-    is_edge_of(patch, Edge { spot: place.spot, side: strip.side })
-  }
+// Every square's middle is judged, but only the strips that are along a patch's edge.
+pub spec fn is_judged(probe: Probe, patches: [Patch]) -> Bool {
+  :strip(strip) = probe else return true
+  0 <= strip.number < strips_a_metre and any patch in patches { is_edge_of(patch, strip.edge) }
 }
 
 pub fn edges_of(patch: Patch) -> List<Edge> {
