@@ -53,7 +53,7 @@ pub fn joints(walls: [Span]) -> List<Joint> {
     for end in [Point.of(own.from), Point.of(own.to)] {
       squares = squares_round(end)
       for second, wall in walls {
-        if not squares.any(square => wall.is_within(square, 1)) { continue }
+        if not squares.any(square => wall.is_within(square, 0.5)) { continue }
         line = Segment { from: end, to: wall.nearest_to(end) }
         if line.length() > hair { found.push(Joint { line, first, second }) }
       }

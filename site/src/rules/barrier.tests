@@ -13,12 +13,12 @@ fn cross(a: Span, b: Span) -> Bool {
 fn expect_blocked_by_the_wall_alone(wall: Span, way: Span) {
   barriers = of_walls([Wall { id: 1, line: wall, height: 4.0 }])
   is_open = is_clear(barriers, Point.of(way.from), Point.of(way.to))
-  starts_inside = wall.is_within(way.from, 0) or wall.is_within(way.to, 0)
-  meets_an_end = way.is_within(wall.from, 0) or way.is_within(wall.to, 0)
-  comes_near = wall.is_within(way.from, 1)
-    or wall.is_within(way.to, 1)
-    or way.is_within(wall.from, 1)
-    or way.is_within(wall.to, 1)
+  starts_inside = wall.is_within(way.from, 0.0) or wall.is_within(way.to, 0.0)
+  meets_an_end = way.is_within(wall.from, 0.0) or way.is_within(wall.to, 0.0)
+  comes_near = wall.is_within(way.from, 0.5)
+    or wall.is_within(way.to, 0.5)
+    or way.is_within(wall.from, 0.5)
+    or way.is_within(wall.to, 0.5)
   if cross(wall, way) or starts_inside or meets_an_end {
     expect not is_open
   } else if not comes_near {

@@ -73,20 +73,23 @@ pub fn Span.length(self) -> F64 { Point.of(@from).distance_to(Point.of(@to)) }
 // A fraction of the way along a line.
 spec data Share { parts: Int, whole: Int }
 
-// Whether some point of the line is within this many half metres of the spot.
-pub spec fn passes_within(line: Span, spot: Spot, half_metres: Int) -> Bool {
+// A distance in metres, to the tenth.
+pub type Metres = Decimal(1) where 0.0 <= it <= 200.0
+
+// Whether some point of the line is within this distance of the spot.
+pub spec fn passes_within(line: Span, spot: Spot, metres: Metres) -> Bool {
   opaque
 
-  any share: Share { is_near_at(line, share, spot, half_metres) }
+  any share: Share { is_near_at(line, share, spot, metres.units) }
 }
 
-spec fn is_near_at(line: Span, share: Share, spot: Spot, half_metres: Int) -> Bool {
+spec fn is_near_at(line: Span, share: Share, spot: Spot, tenths: Int) -> Bool {
   (u, v) = (line.to.x - line.from.x, line.to.y - line.from.y)
   (x, y) = (spot.x - line.from.x, spot.y - line.from.y)
   Share { parts, whole } = share
   0 <= parts <= whole
     and whole > 0
-    and 4 * scaled_distance(u, v, x, y, parts, whole) <= half_metres * half_metres * whole * whole
+    and 100 * scaled_distance(u, v, x, y, parts, whole) <= tenths * tenths * whole * whole
 }
 
 // The square of the distance from (x, y) to the point that's that share of the way from (0, 0) to
@@ -98,16 +101,16 @@ spec fn scaled_distance(u: Int, v: Int, x: Int, y: Int, parts: Int, whole: Int) 
   dx * dx + dy * dy
 }
 
-// Whether the spot is no further from the line than this many half metres. It's exact, since it
+// Whether the spot is no further from the line than this many metres. It's exact, since it
 // compares the squares of the distances in whole numbers.
-pub fn Span.is_within(self, spot: Spot, half_metres: Coordinate) -> Bool {
-  claim result == passes_within(self, spot, half_metres)
+pub fn Span.is_within(self, spot: Spot, metres: Metres) -> Bool {
+  claim result == passes_within(self, spot, metres)
 
-  proof the_nearest_point_decides(self, spot, half_metres)
-  proof is_near_each_way(self, spot, half_metres)
+  proof the_nearest_point_decides(self, spot, metres)
+  proof is_near_each_way(self, spot, metres)
 
   // Most squares are nowhere near, and this rules them out sooner.
-  if is_past(spot.x, @from.x, @to.x, half_metres) or is_past(spot.y, @from.y, @to.y, half_metres) {
+  if is_past(spot.x, @from.x, @to.x, metres) or is_past(spot.y, @from.y, @to.y, metres) {
     return false
   }
 
@@ -115,15 +118,15 @@ pub fn Span.is_within(self, spot: Spot, half_metres: Coordinate) -> Bool {
   (x, y) = (spot.x - @from.x, spot.y - @from.y)
   length_squared = run_x * run_x + run_y * run_y
   along = x * run_x + y * run_y
-  limit = half_metres * half_metres
-  if along <= 0 { return 4 * distance_squared(spot, @from) <= limit }
-  if along >= length_squared { return 4 * distance_squared(spot, @to) <= limit }
+  limit = metres.units * metres.units
+  if along <= 0 { return 100 * distance_squared(spot, @from) <= limit }
+  if along >= length_squared { return 100 * distance_squared(spot, @to) <= limit }
   across = x * run_y - y * run_x
-  4 * across * across <= limit * length_squared
+  100 * across * across <= limit * length_squared
 }
 
-fn is_past(n: Coordinate, a: Coordinate, b: Coordinate, half_metres: Coordinate) -> Bool {
-  2 * (n - max(a, b)) > half_metres or 2 * (min(a, b) - n) > half_metres
+fn is_past(n: Coordinate, a: Coordinate, b: Coordinate, metres: Metres) -> Bool {
+  10 * (n - max(a, b)) > metres.units or 10 * (min(a, b) - n) > metres.units
 }
 
 pub fn distance_squared(a: Spot, b: Spot) -> Int {

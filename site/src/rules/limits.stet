@@ -18,10 +18,10 @@ pub spec fn is_no_heavier(load: Int, limit: LoadLimit) -> Bool {
 }
 
 // A wall is a metre thick, so its faces are half a metre from its line.
-pub spec fn is_on_wall(spot: Spot, wall: Wall) -> Bool { passes_within(wall.line, spot, 1) }
+pub spec fn is_on_wall(spot: Spot, wall: Wall) -> Bool { passes_within(wall.line, spot, 0.5) }
 
 // The square's middle is within a metre of the wall's face.
-spec fn is_by_wall(spot: Spot, wall: Wall) -> Bool { passes_within(wall.line, spot, 1 + 2) }
+spec fn is_by_wall(spot: Spot, wall: Wall) -> Bool { passes_within(wall.line, spot, 0.5 + 1.0) }
 
 // Each wall by a square limits it, unless that's out of sight and another isn't. So a square that's
 // by any walls is always under at least one of them.

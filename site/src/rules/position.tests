@@ -94,10 +94,10 @@ test "a limit that the full heap doesn't reach makes no difference to what it ho
   for i, wall in yard.walls {
     Span { from, to } = wall.line
     more = Span(to.x, to.y, 2 * to.x - from.x, 2 * to.y - from.y)
-    is_clear = reached.all(square => not more.is_within(square.spot, 8))
+    is_clear = reached.all(square => not more.is_within(square.spot, 4.0))
 
     // A wall's end may be joined to another wall, under a part of the crest that then tips nothing.
-    if peak > 0 and is_clear and not scene.cargo().crest.is_within(to, 6) {
+    if peak > 0 and is_clear and not scene.cargo().crest.is_within(to, 3.0) {
       var longer = copy yard
       longer.walls[i].line.to = more.to
       others.push(longer)

@@ -27,10 +27,10 @@ pub fn grams(limit: LoadLimit) -> Int { limit.units * 100_000 }
 pub data Wall { key id: Int, line: Span, height: Height }
 pub Wall is Json
 
-pub fn Wall.stands_on(self, spot: Spot) -> Bool { @line.is_within(spot, 1) }
+pub fn Wall.stands_on(self, spot: Spot) -> Bool { @line.is_within(spot, 0.5) }
 
 // Whether the square's middle is within a metre of the wall's face.
-pub fn Wall.is_beside(self, spot: Spot) -> Bool { @line.is_within(spot, 3) }
+pub fn Wall.is_beside(self, spot: Spot) -> Bool { @line.is_within(spot, 1.5) }
 
 // A rectangle of weaker ground, such as a suspended deck or a culvert.
 pub data Patch { key id: Int, diagonal: Span, limit: LoadLimit }
@@ -75,7 +75,7 @@ fn Yard.walls_at(self, spot: Spot) -> List<Wall> {
 // The walls that have some of their face nearby, with a straight way to it from a square's middle.
 pub fn Yard.walls_in_sight(self, spot: Spot) -> List<Wall> {
   // Nothing that's over 2 m off could be in the way, but a wall that's 4 m off may have a joint.
-  (middle, walls) = (Point.of(spot), @walls.filter(wall => wall.line.is_within(spot, 8)))
+  (middle, walls) = (Point.of(spot), @walls.filter(wall => wall.line.is_within(spot, 4.0)))
   barriers = barrier.of_walls(walls).filter(it => it.line.distance_to(middle) <= 2.0)
   walls.filter(wall => {
     barrier.ways_to(barriers, wall).any(line => {

@@ -4,21 +4,24 @@ part of geometry
 
 // As in `scaled_distance`, the line runs from (0, 0) to (u, v), and the spot is at (x, y).
 spec fn is_nearest_within(u: Int, v: Int, x: Int, y: Int, limit: Int) -> Bool {
-  if x * u + y * v <= 0 { return 4 * (x * x + y * y) <= limit }
-  if x * u + y * v >= u * u + v * v { return 4 * ((x - u) * (x - u) + (y - v) * (y - v)) <= limit }
-  4 * (x * v - y * u) * (x * v - y * u) <= limit * (u * u + v * v)
+  if x * u + y * v <= 0 { return 100 * (x * x + y * y) <= limit }
+  if x * u + y * v >= u * u + v * v {
+    return 100 * ((x - u) * (x - u) + (y - v) * (y - v)) <= limit
+  }
+
+  100 * (x * v - y * u) * (x * v - y * u) <= limit * (u * u + v * v)
 }
 
-proof fn the_nearest_point_decides(line: Span, spot: Spot, half_metres: Int) {
+proof fn the_nearest_point_decides(line: Span, spot: Spot, metres: Metres) {
   spec u = line.to.x - line.from.x
   spec v = line.to.y - line.from.y
   spec x = spot.x - line.from.x
   spec y = spot.y - line.from.y
-  spec limit = half_metres * half_metres
-  claim passes_within(line, spot, half_metres) == is_nearest_within(u, v, x, y, limit)
+  spec limit = metres.units * metres.units
+  claim passes_within(line, spot, metres) == is_nearest_within(u, v, x, y, limit)
 
   prove every share: Share {
-    if is_near_at(line, share, spot, half_metres) { is_nearest_within(u, v, x, y, limit) }
+    if is_near_at(line, share, spot, metres.units) { is_nearest_within(u, v, x, y, limit) }
   } by {
     none_is_nearer(u, v, x, y, share.parts, share.whole, limit)
   }
@@ -26,32 +29,32 @@ proof fn the_nearest_point_decides(line: Span, spot: Spot, half_metres: Int) {
   if not is_nearest_within(u, v, x, y, limit) { return }
   (along, length_squared) = (x * u + y * v, u * u + v * v)
   if along <= 0 {
-    one_point_will_do(line, Share { parts: 0, whole: 1 }, spot, half_metres)
+    one_point_will_do(line, Share { parts: 0, whole: 1 }, spot, metres)
   } else if along >= length_squared {
-    one_point_will_do(line, Share { parts: 1, whole: 1 }, spot, half_metres)
+    one_point_will_do(line, Share { parts: 1, whole: 1 }, spot, metres)
   } else {
     the_foot_is_near(u, v, x, y, limit)
-    one_point_will_do(line, Share { parts: along, whole: length_squared }, spot, half_metres)
+    one_point_will_do(line, Share { parts: along, whole: length_squared }, spot, metres)
   }
 }
 
-proof fn one_point_will_do(line: Span, share: Share, spot: Spot, half_metres: Int) {
-  require is_near_at(line, share, spot, half_metres)
-  claim passes_within(line, spot, half_metres)
+proof fn one_point_will_do(line: Span, share: Share, spot: Spot, metres: Metres) {
+  require is_near_at(line, share, spot, metres.units)
+  claim passes_within(line, spot, metres)
 }
 
 proof fn the_foot_is_near(u: Int, v: Int, x: Int, y: Int, limit: Int) {
   spec length_squared = u * u + v * v
 
-  require 4 * (x * v - y * u) * (x * v - y * u) <= limit * length_squared
+  require 100 * (x * v - y * u) * (x * v - y * u) <= limit * length_squared
 
-  claim 4 * scaled_distance(u, v, x, y, x * u + y * v, length_squared)
+  claim 100 * scaled_distance(u, v, x, y, x * u + y * v, length_squared)
     <= limit * length_squared * length_squared
 }
 
 proof fn none_is_nearer(u: Int, v: Int, x: Int, y: Int, parts: Int, whole: Int, limit: Int) {
   require 0 <= parts <= whole, whole > 0
-  require 4 * scaled_distance(u, v, x, y, parts, whole) <= limit * whole * whole
+  require 100 * scaled_distance(u, v, x, y, parts, whole) <= limit * whole * whole
   claim is_nearest_within(u, v, x, y, limit)
 
   (along, length_squared) = (x * u + y * v, u * u + v * v)
@@ -70,46 +73,46 @@ proof fn none_is_nearer(u: Int, v: Int, x: Int, y: Int, parts: Int, whole: Int, 
 
     // This is the theorem itself.
     prove distance * length_squared == across * across * whole * whole + beyond * beyond
-    scales(4 * distance, limit * whole * whole, length_squared)
+    scales(100 * distance, limit * whole * whole, length_squared)
     scales(0, beyond.abs(), beyond.abs())
-    cancels(4 * across * across, limit * length_squared, whole * whole)
+    cancels(100 * across * across, limit * length_squared, whole * whole)
   }
 }
 
 proof fn the_start_is_nearest(u: Int, v: Int, x: Int, y: Int, parts: Int, whole: Int, limit: Int) {
   require parts >= 0, whole > 0, x * u + y * v <= 0
-  require 4 * scaled_distance(u, v, x, y, parts, whole) <= limit * whole * whole
-  claim 4 * (x * x + y * y) <= limit
+  require 100 * scaled_distance(u, v, x, y, parts, whole) <= limit * whole * whole
+  claim 100 * (x * x + y * y) <= limit
 }
 
-proof fn is_near_each_way(line: Span, spot: Spot, half_metres: Coordinate) {
-  spec is_far = is_past(spot.x, line.from.x, line.to.x, half_metres)
-    or is_past(spot.y, line.from.y, line.to.y, half_metres)
-  claim not (is_far and passes_within(line, spot, half_metres))
+proof fn is_near_each_way(line: Span, spot: Spot, metres: Metres) {
+  spec is_far = is_past(spot.x, line.from.x, line.to.x, metres)
+    or is_past(spot.y, line.from.y, line.to.y, metres)
+  claim not (is_far and passes_within(line, spot, metres))
 
   (u, v) = (line.to.x - line.from.x, line.to.y - line.from.y)
   (x, y) = (spot.x - line.from.x, spot.y - line.from.y)
   prove every share: Share {
-    if is_near_at(line, share, spot, half_metres) { not is_far }
+    if is_near_at(line, share, spot, metres.units) { not is_far }
   } by {
-    is_near_along(u, v, x, y, share.parts, share.whole, half_metres)
+    is_near_along(u, v, x, y, share.parts, share.whole, metres.units)
     prove scaled_distance(v, u, y, x, share.parts, share.whole)
       == scaled_distance(u, v, x, y, share.parts, share.whole)
-    is_near_along(v, u, y, x, share.parts, share.whole, half_metres)
+    is_near_along(v, u, y, x, share.parts, share.whole, metres.units)
   }
 }
 
-proof fn is_near_along(u: Int, v: Int, x: Int, y: Int, parts: Int, whole: Int, half_metres: Int) {
-  require 0 <= parts <= whole, whole > 0, half_metres >= 0
-  require 4 * scaled_distance(u, v, x, y, parts, whole) <= half_metres * half_metres * whole * whole
-  claim 2 * (x - max(0, u)) <= half_metres and 2 * (min(0, u) - x) <= half_metres
+proof fn is_near_along(u: Int, v: Int, x: Int, y: Int, parts: Int, whole: Int, tenths: Int) {
+  require 0 <= parts <= whole, whole > 0, tenths >= 0
+  require 100 * scaled_distance(u, v, x, y, parts, whole) <= tenths * tenths * whole * whole
+  claim 10 * (x - max(0, u)) <= tenths and 10 * (min(0, u) - x) <= tenths
 
-  (twice, limit) = (2 * (whole * x - parts * u), half_metres * whole)
-  prove twice * twice <= limit * limit
-  prove -limit <= twice <= limit
+  (aside, limit) = (10 * (whole * x - parts * u), tenths * whole)
+  prove aside * aside <= limit * limit
+  prove -limit <= aside <= limit
   prove whole * min(0, u) <= parts * u <= whole * max(0, u)
-  cancels(2 * (x - max(0, u)), half_metres, whole)
-  cancels(2 * (min(0, u) - x), half_metres, whole)
+  cancels(10 * (x - max(0, u)), tenths, whole)
+  cancels(10 * (min(0, u) - x), tenths, whole)
 }
 
 proof fn scales(a: Int, b: Int, by: Int) {
