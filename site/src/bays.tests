@@ -5,7 +5,7 @@ import ./rules/cargo { Cargo }
 import ./rules/geometry { Span }
 import ./rules/plan { Plan }
 import ./rules/samples { march_1, walled }
-import ./rules/yard { Wall }
+import ./rules/wall { Wall }
 
 with test_tabs
 

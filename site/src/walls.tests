@@ -7,7 +7,8 @@ import ./rules/cargo { Cargo }
 import ./rules/geometry { Span }
 import ./rules/plan { Plan }
 import ./rules/samples { march_1, walled }
-import ./rules/yard { Patch, Wall, Yard }
+import ./rules/wall { Wall }
+import ./rules/yard { Patch, Yard }
 
 with test_tabs
 

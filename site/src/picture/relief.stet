@@ -3,8 +3,9 @@ import ../rules/barrier { Barrier, is_clear }
 import ../rules/cargo { Material }
 import ../rules/geometry { Point, Segment, Spot }
 import ../rules/grid { Grid }
+import ../rules/height { Height, millimetres }
 import ../rules/stockpile { Stockpile }
-import ../rules/yard { Height, Wall, millimetres }
+import ../rules/wall { Wall, half_thickness }
 import ./frame { Color, Frame, for_each_pixel }
 
 // The grain is how much the light varies from one lump to the next.
@@ -155,15 +156,15 @@ fn contour(height: F64) -> F64 {
 }
 
 const concrete = Color(226.0, 221.0, 208.0)
-const half_thickness = 0.55
 const block_length = 2.0
+
+// Cargo is painted right up to a wall's face. The wall's paint overlaps that by 5 cm, so that
+// rounding can't leave a bare pixel between them.
+const painted_half_thickness = half_thickness + 0.05
 
 pub fn paint_walls(edit frame: Frame, walls: [Wall]) {
   // The joints go first, so that they show only where no wall is.
-  for joint in barrier.joints(walls.map(wall => wall.line)) {
-    paint_wall(edit frame, joint.line, min(walls[joint.first].height, walls[joint.second].height))
-  }
-
+  for joint in barrier.joints(walls) { paint_wall(edit frame, joint.line, joint.height()) }
   for wall in walls { paint_wall(edit frame, Segment.of(wall.line), wall.height) }
 }
 
@@ -177,7 +178,7 @@ fn paint_wall(edit frame: Frame, line: Segment, top: Height) {
       for_each_pixel(camera, corner, point => {
         core = line.nearest_to(point)
         outward = core.distance_to(point)
-        if outward > half_thickness { return }
+        if outward > painted_half_thickness { return }
         is_seam = fraction(core.distance_to(line.from) / block_length) > 0.9
         shade = if is_seam { 0.86 } else { 1.0 }
         sunward = (core.x - point.x) / max(outward, 0.01)

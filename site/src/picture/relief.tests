@@ -1,7 +1,8 @@
 import ../rules/geometry { Span }
+import ../rules/height { Height }
 import ../rules/ideal { Ideal, Scene, height_near, solids }
 import ../rules/samples { cone }
-import ../rules/yard { Height, Yard }
+import ../rules/yard { Yard }
 import ./camera { Camera, overhead, tilted }
 
 fn painted_square_metres(picture: Frame) -> F64 {

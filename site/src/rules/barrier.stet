@@ -1,8 +1,7 @@
 // The ground that walls take up, exactly and not by squares, and the lines that keep out of it.
-import ./geometry { Point, Rectangle, Segment, Span, squares_round, turn }
-import ./yard { Height, Wall }
-
-pub const half_thickness = 0.5
+import ./geometry { Point, Rectangle, Segment, squares_round, turn }
+import ./height { Height }
+import ./wall { Wall, half_thickness }
 
 // A wall's round end is taken as this many flat sides. They're inside the curve, so a way round it
 // is up to 4 cm too short, and never too long.
@@ -25,37 +24,49 @@ const steps_along_a_face = 24
 // A point is behind this side if `x * point.x + y * point.y` is less than the offset.
 data Side { x: F64, y: F64, offset: F64 }
 
-// A barrier is one wall, or the joint between two.
-pub type Barrier { pub readonly line: Segment, walls: List<Wall>, sides: List<Side> }
+// A barrier is a wall, or the joint from one wall's end to another wall.
+pub type Piece = wall(Wall) | joint(from: Wall, to: Wall)
 
-fn Barrier.new(line: Segment, walls: List<Wall>) -> Barrier {
+pub type Barrier { pub readonly line: Segment, pub readonly piece: Piece, sides: List<Side> }
+
+fn Barrier.new(line: Segment, piece: Piece) -> Barrier {
   sides = line.outline(half_thickness, sides_of_an_end).map(side => {
     (x, y) = ((side.to.y - side.from.y) / side.length(), (side.from.x - side.to.x) / side.length())
     Side { x, y, offset: x * side.from.x + y * side.from.y }
   })
 
-  Barrier { line, walls, sides }
+  Barrier { line, piece, sides }
 }
 
-fn Barrier.is_joint(self) -> Bool { @walls.size > 1 }
+fn Barrier.is_joint(self) -> Bool { @piece is :joint(_, _) }
+
+// Whether it's this wall, or one of its joints.
+fn Barrier.belongs_to(self, wall: Wall) -> Bool {
+  match @piece {
+    :wall(own) => own == wall
+    :joint(from, to) => from == wall or to == wall
+  }
+}
 
 // A joint is as low as the lower of its two walls.
-fn Barrier.height(self) -> Height { min(@walls[0].height, @walls[@walls.size - 1].height) }
-
-// The line from one wall's end to another wall, which are named by their places in the list.
-pub data Joint { line: Segment, first: Int, second: Int }
+pub fn Barrier.height(self) -> Height {
+  match @piece {
+    :wall(wall) => wall.height
+    :joint(from, to) => min(from.height, to.height)
+  }
+}
 
 // Cargo doesn't slip between walls whose squares touch, if only at a corner. So a wall that ends
 // next to another goes on to meet it.
-pub fn joints(walls: [Span]) -> List<Joint> {
-  var found = List<Joint>()
-  for first, own in walls {
-    for end in [Point.of(own.from), Point.of(own.to)] {
+pub fn joints(walls: [Wall]) -> List<Barrier> {
+  var found = List<Barrier>()
+  for own in walls {
+    for end in [Point.of(own.line.from), Point.of(own.line.to)] {
       squares = squares_round(end)
-      for second, wall in walls {
-        if not squares.any(square => wall.is_within(square, 0.5)) { continue }
-        line = Segment { from: end, to: wall.nearest_to(end) }
-        if line.length() > hair { found.push(Joint { line, first, second }) }
+      for other in walls {
+        if not squares.any(square => other.stands_on(square)) { continue }
+        line = Segment { from: end, to: other.line.nearest_to(end) }
+        if line.length() > hair { found.push(Barrier(line, :joint(own, other))) }
       }
     }
   }
@@ -67,13 +78,13 @@ pub fn of_walls(walls: [Wall]) -> List<Barrier> {
   claim every wall in walls { has_wall(result, wall) }
   claim result.is_empty() == walls.is_empty()
 
-  lines = walls.map(wall => wall.line)
-  walls.map(wall => Barrier(Segment.of(wall.line), [wall]))
-    + joints(lines).map(joint => Barrier(joint.line, [walls[joint.first], walls[joint.second]]))
+  walls.map(wall => Barrier(Segment.of(wall.line), :wall(wall))) + joints(walls)
 }
 
 pub spec fn has_wall(barriers: [Barrier], wall: Wall) -> Bool {
-  any barrier in barriers { identical(barrier, Barrier(Segment.of(wall.line), [wall])) }
+  any barrier in barriers {
+    identical(barrier, Barrier(Segment.of(wall.line), :wall(wall)))
+  }
 }
 
 // The sides that cargo can lean on, unless another barrier is in the way.
@@ -84,7 +95,7 @@ pub fn Barrier.faces(self) -> List<Segment> {
 // Lines that cargo has to cross to lean on this wall or its joints. They're up to `skin` outside
 // its face, so they'd reach through a wall that it only ends against, and those are left out.
 pub fn ways_to(barriers: [Barrier], wall: Wall) -> List<Segment> {
-  barriers.filter(it => it.walls.has(wall)).flat_map(own => {
+  barriers.filter(it => it.belongs_to(wall)).flat_map(own => {
     margins = barriers.map(other => if other.buries(own) { skin + hair } else { hair })
     parts = own.skin_lines().flat_map(line => {
       crossings = List.filled_by(barriers.size, i => barriers[i].crossing(line, margins[i]))
@@ -96,7 +107,7 @@ pub fn ways_to(barriers: [Barrier], wall: Wall) -> List<Segment> {
 }
 
 pub fn is_in_skin(barriers: [Barrier], wall: Wall, point: Point) -> Bool {
-  own = barriers.first_where(it => it.walls == [wall]) else return false
+  own = barriers.first_where(it => it.piece == :wall(wall)) else return false
   own.line.distance_to(point) <= half_thickness + skin
     and own.shows_behind(Segment { from: point, to: point }, barriers)
 }

@@ -1,4 +1,4 @@
-import ./geometry { Spot }
+import ./geometry { Span, Spot }
 
 // These go by whole numbers, so they have no rounding.
 fn side(line: Span, spot: Spot) -> Int {

@@ -3,7 +3,8 @@
 import ./cargo { Cargo, Day }
 import ./geometry { Span }
 import ./plan { Plan }
-import ./yard { Patch, Wall, Yard }
+import ./wall { Wall }
+import ./yard { Patch, Yard }
 
 const quay = Yard {
   length: 190,

@@ -3,8 +3,10 @@
 import math { pi }
 import ./cargo { Cargo, Tons }
 import ./geometry { Point, Span }
+import ./height { Height }
 import ./samples { cone, walls_along }
-import ./yard { Height, Wall, Yard }
+import ./wall { Wall }
+import ./yard { Yard }
 
 pub type Near = Int where 22 <= it <= 38
 pub type Line = (Near, Near, Near, Near)

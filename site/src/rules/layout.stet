@@ -2,7 +2,8 @@
 import ./cargo { Cargo, Day, Material }
 import ./geometry { Point, Span, Spot, distance_squared }
 import ./plan { Plan }
-import ./yard { Patch, Wall, Yard }
+import ./wall { Wall }
+import ./yard { Patch, Yard }
 
 const snap_metres = 2
 

@@ -2,7 +2,9 @@
 // proved against it, so it has to call none of that code's helpers. The one exception is which
 // walls are in sight of a square, which is only tested.
 import ./geometry { Spot, passes_within }
-import ./yard { Density, Height, LoadLimit, Patch, Wall, Yard }
+import ./height { Height }
+import ./wall { Wall }
+import ./yard { Density, LoadLimit, Patch, Yard }
 
 const one_metre: Height = 1.0
 const one_ton_a_square_metre: LoadLimit = 1.0

@@ -2,9 +2,11 @@
 import math { pi }
 import ./cargo { Cargo, Slope, Tons }
 import ./geometry { Span }
+import ./height { Height }
 import ./samples { Weak, cone }
 import ./stockpile { Stockpile }
-import ./yard { Density, Height, Patch, Wall, Yard }
+import ./wall { Wall }
+import ./yard { Density, Patch, Yard }
 
 type LongStretch = Int where -60 <= it <= 60
 type Off = Int where 1 <= it <= 12

@@ -3,7 +3,8 @@ import ./geometry { Point, Segment, Span }
 import ./ideal { Ideal, Line, Near, Scene }
 import ./plan { Plan }
 import ./samples { ShortStay, cone, is_within_percent, march_1 }
-import ./yard { LoadLimit, Patch, Wall, Yard }
+import ./wall { Wall }
+import ./yard { LoadLimit, Patch, Yard }
 
 fn on_ground(load_limit: LoadLimit, cargoes: List<Cargo>) -> List<Overload> {
   find(Survey(Plan { yard: Yard { load_limit }, cargoes }))

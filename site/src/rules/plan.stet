@@ -1,7 +1,8 @@
 // All that the planner has entered. Everything else on the page is worked out from it.
 import json { Json }
 import ./cargo { Cargo }
-import ./yard { Patch, Wall, Yard }
+import ./wall { Wall }
+import ./yard { Patch, Yard }
 
 pub type Gap = Decimal(1) where 1.0 <= it <= 30.0, "Enter from 1 to 30 m."
 

@@ -2,12 +2,14 @@
 // there.
 import ./cargo { Cargo, Gradient }
 import ./geometry { Point, Segment, Span, Spot }
+import ./height { millimetres }
 import ./limits { allows, is_no_heavier, is_no_higher, is_on_wall }
 import ./probe { Strip }
 import ./spread { Spread }
+import ./wall { Wall }
 import ./yard {
-  Ceiling, Density, FloorArea, Limit, LoadLimit, Margin, Patch, Wall, Yard, centigrams_per_ton,
-  grams, millimetres,
+  Ceiling, Density, FloorArea, Limit, LoadLimit, Margin, Patch, Yard, ceiling_beside,
+  centigrams_per_ton, grams,
 }
 
 type Drop = Int where it >= 0
@@ -322,7 +324,7 @@ fn first_bound(
   bounds.append(leans.map(it => Bound {
     point: it.point,
     drop: it.drop,
-    ceiling: it.wall.ceiling(),
+    ceiling: ceiling_beside(it.wall),
   }))
 
   bounds.append(spills.map(it => Bound {

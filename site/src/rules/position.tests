@@ -1,8 +1,10 @@
 import math { pi }
 import ./geometry { Span }
+import ./height { Height }
 import ./ideal { Ideal, Line, Near, Scene }
 import ./samples { Weak, cone, is_just_under, is_within_percent, walled, walls_along }
-import ./yard { Apron, Height, LoadLimit, Patch, Wall }
+import ./wall { Wall }
+import ./yard { Apron, LoadLimit, Patch }
 
 test "an open cone holds what the formula for a cone says, up to the stacker's height" {
   position = Position(Yard {}, Cargo { ..cone(100, 40), density: 1200, slope: 32.0 })

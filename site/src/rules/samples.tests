@@ -2,7 +2,9 @@
 import math { pi }
 import ./cargo { Cargo, Day, Stay, Tons }
 import ./geometry { Span }
-import ./yard { Height, LoadLimit, Wall, Yard }
+import ./height { Height }
+import ./wall { Wall }
+import ./yard { LoadLimit, Yard }
 
 // Every test begins on this Monday in 2027, as the page tests' clock does.
 pub const march_1 = 20_878

@@ -1,7 +1,7 @@
 // A slice through a heap, along or across the quay, at the place where it meets its limit.
 import ./geometry { Point, Spot }
+import ./height { millimetres }
 import ./stockpile { Stockpile }
-import ./yard { millimetres }
 
 // One square of the slice. All are heights in millimetres.
 pub data Sample { heap: Int, when_full: Int, ceiling: Int, wall: Int }

@@ -4,7 +4,8 @@ import math { pi }
 import ./barrier { Barrier, is_clear, off_walls, open_parts, skin }
 import ./geometry { Area, Point, Rectangle, Segment, Span, Spot, nearby, squares_round }
 import ./limits { is_on_wall }
-import ./yard { Wall, Yard }
+import ./wall { Wall, half_thickness }
+import ./yard { Yard }
 
 const sample_count = 2000
 const golden_ratio = 1.618_033_988_749_895
@@ -310,7 +311,7 @@ fn Spread.route_by(self, corner: Corner, point: Point, limit: F64) -> Route? {
 // Ruling out the others first saves most of the work.
 fn Corner.is_grazed_from(self, point: Point) -> Bool {
   (x, y) = (point.x - @point.x, point.y - @point.y)
-  outward = (x * (@point.x - @hub.x) + y * (@point.y - @hub.y)) / barrier.half_thickness
+  outward = (x * (@point.x - @hub.x) + y * (@point.y - @hub.y)) / half_thickness
   outward * outward <= 0.15 * (x * x + y * y)
 }
 

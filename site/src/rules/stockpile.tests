@@ -1,9 +1,11 @@
 import time
 import ./cargo { Day, LorryLoad, Slope }
 import ./geometry { Span }
+import ./height { Height }
 import ./ideal { Scene }
 import ./samples { cone }
-import ./yard { Density, Height, Patch, Wall, centigrams_per_ton }
+import ./wall { Wall }
+import ./yard { Density, Patch, centigrams_per_ton }
 
 test "a heap grows to the height that its tonnage needs" {
   heap = Stockpile(Yard {}, cone(100, 40, tons: 1047))

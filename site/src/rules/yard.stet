@@ -3,34 +3,24 @@
 // Depths are whole millimetres. On a square metre, a millimetre is a litre, so a depth times a
 // density in kg/m³ is a load in g/m², with no rounding.
 import json { Json }
-import ./barrier { half_thickness, is_clear }
+import ./barrier { is_clear }
 import ./geometry { Point, Rectangle, Span, Spot, longest_side, nearby }
+import ./height { Height, millimetres }
 import ./limits { allows, bears, is_limited_by }
+import ./wall { Wall, half_thickness }
 
 pub const centigrams_per_ton = 100_000_000
 
 pub type Length = Int where 40 <= it <= longest_side, "Enter from 40 to 400 m."
 pub type Width = Int where 30 <= it <= 200, "Enter from 30 to 200 m."
 pub type Apron = Int where 0 <= it <= 25, "Enter from 0 to 25 m."
-pub type Height = Decimal(1) where 0.5 <= it <= 30.0, "Enter from 0.5 to 30 m."
 pub type LoadLimit = Decimal(1) where 0.0 <= it <= 200.0, "Enter from 0 to 200 t/m²."
 pub type Density = Int where 100 <= it <= 8000, "Enter from 100 to 8,000 kg/m³."
 
 // The area that a square stands for, in hundredths of a square metre.
 pub type FloorArea = Int where 0 <= it <= 400
 
-pub fn millimetres(height: Height) -> Int { height.units * 100 }
-
 pub fn grams(limit: LoadLimit) -> Int { limit.units * 100_000 }
-
-// A movable retaining wall, one metre thick.
-pub data Wall { key id: Int, line: Span, height: Height }
-pub Wall is Json
-
-pub fn Wall.stands_on(self, spot: Spot) -> Bool { @line.is_within(spot, 0.5) }
-
-// Whether the square's middle is within a metre of the wall's face.
-pub fn Wall.is_beside(self, spot: Spot) -> Bool { @line.is_within(spot, 1.5) }
 
 // A rectangle of weaker ground, such as a suspended deck or a culvert.
 pub data Patch { key id: Int, diagonal: Span, limit: LoadLimit }
@@ -144,8 +134,8 @@ pub fn Yard.margins(self) -> List<Margin> {
 
 pub data Ceiling { depth: Int, limit: Limit }
 
-pub fn Wall.ceiling(self) -> Ceiling {
-  Ceiling { depth: millimetres(@height), limit: :wall(@id, @height) }
+pub fn ceiling_beside(wall: Wall) -> Ceiling {
+  Ceiling { depth: millimetres(wall.height), limit: :wall(wall.id, wall.height) }
 }
 
 // The deepest that cargo may lie on open ground that bears this many g/m².
@@ -172,5 +162,5 @@ pub fn Yard.ceiling(self, spot: Spot, density: Density) -> Ceiling {
   prove every wall in walls { @walls.has(wall) and is_limited_by(self, spot, wall) }
   prove every wall in @walls { walls.has(wall) == is_limited_by(self, spot, wall) }
   lowest = walls.min_by(wall => millimetres(wall.height)) else return open
-  if millimetres(lowest.height) < open.depth { lowest.ceiling() } else { open }
+  if millimetres(lowest.height) < open.depth { ceiling_beside(lowest) } else { open }
 }

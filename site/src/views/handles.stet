@@ -1,8 +1,8 @@
 // The layer over the picture that takes the pointer and the keys.
 import ../picture/shapes
 import ../rules/geometry { Point, Span }
+import ../rules/height { millimetres }
 import ../rules/layout { Grip, Item }
-import ../rules/yard { millimetres }
 import ../state/dragging
 import ../state/planner
 import ../state/selection

@@ -1,7 +1,8 @@
 // The forms for a wall and for a patch of weak ground, and the fields that place any item.
 import ../rules/geometry { Span }
 import ../rules/layout { Item }
-import ../rules/yard { Patch, Wall }
+import ../rules/wall { Wall }
+import ../rules/yard { Patch }
 import ../state/planner
 import ./inputs { Field }
 
