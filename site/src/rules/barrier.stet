@@ -7,19 +7,8 @@ import ./wall { Wall, half_thickness }
 // is up to 4 cm too short, and never too long.
 pub const sides_of_an_end = 4
 
-// Cargo that's this many metres from a wall counts as leaning on it.
-pub const skin = 0.011
-
 // Whatever lies along a wall is kept this far off it, so that rounding can't put it inside.
-const hair = 0.000_000_01
-
-// To settle which of them shows where two walls' round ends meet, each is set back this far. A wall
-// that sticks out of another does so by at least 2 mm.
-const setback = 0.000_1
-
-// A face is looked at in this many steps. All that's looked at is within `skin` of showing, so what
-// they could step over sticks out by under a millimetre.
-const steps_along_a_face = 24
+pub const hair = 0.000_000_01
 
 // A point is behind this side if `x * point.x + y * point.y` is less than the offset.
 data Side { x: F64, y: F64, offset: F64 }
@@ -38,10 +27,10 @@ fn Barrier.new(line: Segment, piece: Piece) -> Barrier {
   Barrier { line, piece, sides }
 }
 
-fn Barrier.is_joint(self) -> Bool { @piece is :joint(_, _) }
+pub fn Barrier.is_joint(self) -> Bool { @piece is :joint(_, _) }
 
 // Whether it's this wall, or one of its joints.
-fn Barrier.belongs_to(self, wall: Wall) -> Bool {
+pub fn Barrier.belongs_to(self, wall: Wall) -> Bool {
   match @piece {
     :wall(own) => own == wall
     :joint(from, to) => from == wall or to == wall
@@ -92,70 +81,6 @@ pub fn Barrier.faces(self) -> List<Segment> {
   @line.outline(half_thickness + 3.0 * hair, sides_of_an_end)
 }
 
-// Lines that cargo has to cross to lean on this wall or its joints. They're up to `skin` outside
-// its face, so they'd reach through a wall that it only ends against, and those are left out.
-pub fn ways_to(barriers: [Barrier], wall: Wall) -> List<Segment> {
-  barriers.filter(it => it.belongs_to(wall)).flat_map(own => {
-    margins = barriers.map(other => if other.buries(own) { skin + hair } else { hair })
-    parts = own.skin_lines().flat_map(line => {
-      crossings = List.filled_by(barriers.size, i => barriers[i].crossing(line, margins[i]))
-      without(line, crossings.filter_map(it => it))
-    })
-
-    parts.filter(part => own.shows_behind(part, barriers))
-  })
-}
-
-pub fn is_in_skin(barriers: [Barrier], wall: Wall, point: Point) -> Bool {
-  own = barriers.first_where(it => it.piece == :wall(wall)) else return false
-  own.line.distance_to(point) <= half_thickness + skin
-    and own.shows_behind(Segment { from: point, to: point }, barriers)
-}
-
-// They're outside the curve of a wall's ends. A joint's round ends are those of its walls.
-fn Barrier.skin_lines(self) -> List<Segment> {
-  radius = half_thickness + skin
-  if @is_joint() { @line.flanks(radius) } else { @line.outline(radius, 2 * sides_of_an_end) }
-}
-
-// Where two stand on one line, cargo leans on a wall rather than a joint, or else on the taller.
-fn Barrier.buries(self, other: Barrier) -> Bool {
-  is_first = if @is_joint() == other.is_joint() {
-    @height() > other.height()
-  } else {
-    other.is_joint()
-  }
-
-  is_first and is_along(@line, other.line) and is_along(other.line, @line)
-}
-
-fn is_along(line: Segment, other: Segment) -> Bool {
-  [other.from, other.to].all(end => turn(line.from, line.to, end).abs() < hair)
-}
-
-// Whether any of the face that's just behind this line is outside all the walls. A face that two of
-// them share is the taller one's.
-fn Barrier.shows_behind(self, line: Segment, barriers: [Barrier]) -> Bool {
-  for step in 0..=steps_along_a_face {
-    point = line.at(F64(step) / F64(steps_along_a_face))
-    outward = Segment { from: @core().nearest_to(point), to: point }
-    face = outward.at(half_thickness / outward.length())
-    is_covered = barriers.any(other => {
-      margin = if other.height() > @height() { hair } else { -hair }
-      not other.is_joint() and other.core().distance_to(face) < half_thickness + margin
-    })
-
-    if not is_covered { return true }
-  }
-
-  false
-}
-
-fn Barrier.core(self) -> Segment {
-  share = setback / max(@line.length(), 1.0)
-  Segment { from: @line.at(share), to: @line.at(1.0 - share) }
-}
-
 // Sets a point of a slanting face 2 cm into the wall, so that it can be rounded to centimetres
 // without leaving room behind it. Any other face is on a whole centimetre.
 pub fn Barrier.bedded(self, point: Point) -> Point {
@@ -164,7 +89,7 @@ pub fn Barrier.bedded(self, point: Point) -> Point {
 }
 
 // The shares of the way at which it goes into the barrier and comes out, if it does.
-fn Barrier.crossing(self, way: Segment, margin: F64) -> (F64, F64)? {
+pub fn Barrier.crossing(self, way: Segment, margin: F64) -> (F64, F64)? {
   if are_far_apart(way.from.x, way.to.x, @line.from.x, @line.to.x) { return none }
   if are_far_apart(way.from.y, way.to.y, @line.from.y, @line.to.y) { return none }
   clip(way, @sides, margin)
@@ -236,7 +161,7 @@ fn crossing_round(hub: Point, way: Segment) -> (F64, F64)? {
 }
 
 // What's left of a line when each of these ranges of shares has been cut out.
-fn without(line: Segment, take crossings: List<(F64, F64)>) -> List<Segment> {
+pub fn without(line: Segment, take crossings: List<(F64, F64)>) -> List<Segment> {
   crossings.sort_with((a, b) => a.0 < b.0)
   var parts = List<Segment>(), start = 0.0
   for (enters, leaves) in crossings {

@@ -1,6 +1,7 @@
 // What the limits mean, in the units that the planner enters. None of this is ever run. The code is
 // proved against it, so it has to call none of that code's helpers. The one exception is which
 // walls are in sight of a square, which is only tested.
+import ./exposure { walls_in_sight }
 import ./geometry { Spot, passes_within }
 import ./height { Height }
 import ./wall { Wall }
@@ -23,12 +24,12 @@ pub spec fn is_no_heavier(load: Int, limit: LoadLimit) -> Bool {
 pub spec fn is_on_wall(spot: Spot, wall: Wall) -> Bool { passes_within(wall.line, spot, 0.5) }
 
 // The square's middle is within a metre of the wall's face.
-spec fn is_by_wall(spot: Spot, wall: Wall) -> Bool { passes_within(wall.line, spot, 0.5 + 1.0) }
+pub spec fn is_by_wall(spot: Spot, wall: Wall) -> Bool { passes_within(wall.line, spot, 0.5 + 1.0) }
 
 // Each wall by a square limits it, unless that's out of sight and another isn't. So a square that's
 // by any walls is always under at least one of them.
 pub spec fn is_limited_by(yard: Yard, spot: Spot, wall: Wall) -> Bool {
-  in_sight = yard.walls_in_sight(spot)
+  in_sight = walls_in_sight(yard.walls, spot)
   is_by_wall(spot, wall)
     and (in_sight.has(wall)
       or every other in yard.walls { not (is_by_wall(spot, other) and in_sight.has(other)) })

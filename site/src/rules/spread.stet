@@ -1,7 +1,8 @@
 // How far cargo has to run from its crest to reach each place. It runs straight where it can, and
 // otherwise round the end of a wall, so a heap leans on a wall and curls round behind it.
 import math { pi }
-import ./barrier { Barrier, is_clear, off_walls, open_parts, skin }
+import ./barrier { Barrier, is_clear, off_walls, open_parts }
+import ./exposure { is_in_skin, skin, ways_to }
 import ./geometry { Area, Point, Rectangle, Segment, Span, Spot, nearby, squares_round }
 import ./limits { is_on_wall }
 import ./wall { Wall, half_thickness }
@@ -225,10 +226,10 @@ pub fn Spread.first_onto(self, ground: Rectangle) -> Contact? {
 pub fn Spread.first_contact(self, wall: Wall) -> Contact? {
   // In the tip of a wedge, a crest can tip without ever coming out of the skin.
   for point in @tips.flat_map(tip => [tip.from, tip.to]) {
-    if barrier.is_in_skin(@barriers, wall, point) { return Contact { point, metres: 0.0 } }
+    if is_in_skin(@barriers, wall, point) { return Contact { point, metres: 0.0 } }
   }
 
-  first = try @first_across(barrier.ways_to(@barriers, wall))
+  first = try @first_across(ways_to(@barriers, wall))
 
   // A tip goes on through the skin, so its end can be that far from it.
   Contact { ..first, metres: max(0.0, first.metres - skin) }

@@ -3,10 +3,10 @@
 // Depths are whole millimetres. On a square metre, a millimetre is a litre, so a depth times a
 // density in kg/m³ is a load in g/m², with no rounding.
 import json { Json }
-import ./barrier { is_clear }
-import ./geometry { Point, Rectangle, Span, Spot, longest_side, nearby }
+import ./exposure { walls_at }
+import ./geometry { Point, Rectangle, Span, Spot, longest_side }
 import ./height { Height, millimetres }
-import ./limits { allows, bears, is_limited_by }
+import ./limits { allows, bears, is_by_wall, is_limited_by }
 import ./wall { Wall, half_thickness }
 
 pub const centigrams_per_ton = 100_000_000
@@ -49,32 +49,6 @@ pub fn Yard.is_for_storage(self, spot: Spot) -> Bool {
   0 < spot.x < @length and @apron < spot.y < @width
 }
 
-// The walls that cargo on this square would lean on. They're beside it, and not shut off by others.
-fn Yard.walls_at(self, spot: Spot) -> List<Wall> {
-  claim every wall: Wall {
-    result.has(wall) == (@walls.has(wall) and is_limited_by(self, spot, wall))
-  }
-
-  beside = @walls.filter(wall => wall.is_beside(spot))
-  if beside.size < 2 { return beside }
-  in_sight = @walls_in_sight(spot)
-  bare = beside.filter(wall => in_sight.has(wall))
-  if bare.is_empty() { beside } else { bare }
-}
-
-// The walls that have some of their face nearby, with a straight way to it from a square's middle.
-pub fn Yard.walls_in_sight(self, spot: Spot) -> List<Wall> {
-  // Nothing that's over 2 m off could be in the way, but a wall that's 4 m off may have a joint.
-  (middle, walls) = (Point.of(spot), @walls.filter(wall => wall.line.is_within(spot, 4.0)))
-  barriers = barrier.of_walls(walls).filter(it => it.line.distance_to(middle) <= 2.0)
-  walls.filter(wall => {
-    barrier.ways_to(barriers, wall).any(line => {
-      point = line.nearest_to(middle)
-      point.distance_to(middle) <= nearby and is_clear(barriers, middle, point)
-    })
-  })
-}
-
 // The area that an open square stands for. A slanting wall takes whole squares, so the last
 // square of a row before it has from a half to one and a half metres, up to the wall's face.
 pub fn Yard.floor_area(self, spot: Spot) -> FloorArea {
@@ -82,7 +56,7 @@ pub fn Yard.floor_area(self, spot: Spot) -> FloorArea {
 
   // The metres from its middle to the nearest face to its left and right, and above and below it.
   var to_faces = [1.0; 4]
-  for wall in @walls_at(spot) {
+  for wall in walls_at(@walls, spot) {
     (line, middle, core) = (wall.line, Point.of(spot), wall.line.nearest_to(Point.of(spot)))
     if core == Point.of(line.from) or core == Point.of(line.to) { continue }
     (along, across) = ((line.to.x - line.from.x).abs(), (line.to.y - line.from.y).abs())
@@ -158,9 +132,31 @@ pub fn Yard.ceiling(self, spot: Spot, density: Density) -> Ceiling {
     return Ceiling { depth: 0, limit: if 0 < spot.y <= @apron { :apron } else { :edge } }
   }
 
-  (open, walls) = (@ceiling_over(@bearing(spot), density), @walls_at(spot))
+  (open, walls) = (@ceiling_over(@bearing(spot), density), walls_at(@walls, spot))
+  proof the_right_walls_limit(self, spot, walls)
   prove every wall in walls { @walls.has(wall) and is_limited_by(self, spot, wall) }
   prove every wall in @walls { walls.has(wall) == is_limited_by(self, spot, wall) }
   lowest = walls.min_by(wall => millimetres(wall.height)) else return open
   if millimetres(lowest.height) < open.depth { ceiling_beside(lowest) } else { open }
+}
+
+// The walls that are found for a square are just those that limit it.
+proof fn the_right_walls_limit(yard: Yard, spot: Spot, found: [Wall]) {
+  require found == walls_at(yard.walls, spot)
+  claim every wall: Wall {
+    found.has(wall) == (yard.walls.has(wall) and is_limited_by(yard, spot, wall))
+  }
+
+  beside = yard.walls.filter(wall => wall.is_beside(spot))
+  prove every wall in yard.walls { beside.has(wall) == is_by_wall(spot, wall) }
+  prove every wall in found { beside.has(wall) }
+  if beside.size < 2 { return }
+  in_sight = exposure.walls_in_sight(yard.walls, spot)
+  bare = beside.filter(wall => in_sight.has(wall))
+  prove every wall in yard.walls {
+    bare.has(wall) == (is_by_wall(spot, wall) and in_sight.has(wall))
+  }
+
+  if bare.is_empty() { return }
+  prove yard.walls.has(bare[0]) and is_by_wall(spot, bare[0]) and in_sight.has(bare[0])
 }
