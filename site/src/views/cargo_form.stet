@@ -3,7 +3,7 @@ import ../rules/stockpile { Stockpile }
 import ../state/planner
 import ../state/selection
 import ../state/viewing
-import ./inputs { DayField, Field }
+import ./inputs { DayField, NumberField }
 import ./profile { Profile }
 import ./words
 
@@ -17,42 +17,55 @@ pub view CargoForm(heap: Stockpile) {
 
   <Capacity heap={heap}/>
   <div class="fields">
-    <Field label="Tonnage" unit="t">
-      <input inputmode="decimal" value={@cargo.tons} on.change={change(it => it.tons = value)}/>
-    </Field>
+    <NumberField
+      label="Tonnage"
+      unit="t"
+      value={@cargo.tons}
+      on.change={change(it => it.tons = value)}
+    />
     <label>
       "Material"
       <select value={@cargo.material} on.change={change(it => it.set_material(value))}>
         for material in Material.all { <option value={material.name}>{material.label}</option> }
       </select>
     </label>
-    <Field label="Density" unit="kg/m³">
-      <input
-        inputmode="decimal"
-        value={@cargo.density}
-        on.change={change(it => it.density = value)}
-      />
-    </Field>
-    <Field label="Natural slope" unit="°">
-      <input inputmode="decimal" value={@cargo.slope} on.change={change(it => it.slope = value)}/>
-    </Field>
+    <NumberField
+      label="Density"
+      unit="kg/m³"
+      value={@cargo.density}
+      on.change={change(it => it.density = value)}
+    />
+    <NumberField
+      label="Natural slope"
+      unit="°"
+      value={@cargo.slope}
+      on.change={change(it => it.slope = value)}
+    />
     <DayField label="Arrives" day={@cargo.arrives} on.enter={change(it => it.arrives = value)}/>
-    <Field label="Days on the quay" unit="to {words.date(@cargo.last_day())}">
-      <input inputmode="decimal" value={@cargo.stay} on.change={change(it => it.stay = value)}/>
-    </Field>
-    <Field label="Collected a day" unit="t">
-      <input inputmode="decimal" value={@cargo.rate} on.change={change(it => it.rate = value)}/>
-    </Field>
-    <Field label="Lorry load" unit="t">
-      <input
-        inputmode="decimal"
-        value={@cargo.lorry_load}
-        on.change={change(it => it.lorry_load = value)}
-      />
-    </Field>
-    <Field label="Days before collection" unit="days">
-      <input inputmode="decimal" value={@cargo.wait} on.change={change(it => it.wait = value)}/>
-    </Field>
+    <NumberField
+      label="Days on the quay"
+      unit="to {words.date(@cargo.last_day())}"
+      value={@cargo.stay}
+      on.change={change(it => it.stay = value)}
+    />
+    <NumberField
+      label="Collected a day"
+      unit="t"
+      value={@cargo.rate}
+      on.change={change(it => it.rate = value)}
+    />
+    <NumberField
+      label="Lorry load"
+      unit="t"
+      value={@cargo.lorry_load}
+      on.change={change(it => it.lorry_load = value)}
+    />
+    <NumberField
+      label="Days before collection"
+      unit="days"
+      value={@cargo.wait}
+      on.change={change(it => it.wait = value)}
+    />
     <label class="weekends">
       <input
         type="checkbox"

@@ -4,11 +4,13 @@ import widgets/toasts
 import ../rules/cargo { Day }
 import ../rules/date_entry { DateEntry }
 
-// A label and a unit, round an input.
-pub view Field(label: Str, unit: Str, children: view()) {
+// A number, with its label and its unit. The caller gives the input its `value` and `on.change`.
+pub view NumberField(label: Str, unit: Str, ...input) {
   <label>
     {label}
-    <span class="input">children() <span aria-hidden="true">{unit}</span></span>
+    <span class="input">
+      <input inputmode="decimal" .../> <span aria-hidden="true">{unit}</span>
+    </span>
   </label>
 }
 

@@ -4,17 +4,16 @@ import ../rules/layout { Item }
 import ../rules/wall { Wall }
 import ../rules/yard { Patch }
 import ../state/planner
-import ./inputs { Field }
+import ./inputs { NumberField }
 
 pub view WallForm(wall: Wall) {
   <div class="fields">
-    <Field label="Wall height" unit="m">
-      <input
-        inputmode="decimal"
-        value={wall.height}
-        on.change={planner.change(plan => plan.edit_wall(wall.id, it => it.height = value))}
-      />
-    </Field>
+    <NumberField
+      label="Wall height"
+      unit="m"
+      value={wall.height}
+      on.change={planner.change(plan => plan.edit_wall(wall.id, it => it.height = value))}
+    />
   </div>
   <p class="hint">
     "It's {wall.line.length().to_fixed(0)} m long. No cargo lies higher against it than its top."
@@ -23,13 +22,12 @@ pub view WallForm(wall: Wall) {
 
 pub view PatchForm(patch: Patch) {
   <div class="fields">
-    <Field label="Load limit here" unit="t/m²">
-      <input
-        inputmode="decimal"
-        value={patch.limit}
-        on.change={planner.change(plan => plan.edit_patch(patch.id, it => it.limit = value))}
-      />
-    </Field>
+    <NumberField
+      label="Load limit here"
+      unit="t/m²"
+      value={patch.limit}
+      on.change={planner.change(plan => plan.edit_patch(patch.id, it => it.limit = value))}
+    />
   </div>
   <p class="hint">
     if patch.limit > planner.plan.yard.load_limit {
@@ -52,34 +50,30 @@ pub view SpanFields(item: Item, span: Span) {
   <details>
     <summary>"Exact position"</summary>
     <div class="fields">
-      <Field label="Start, along the quay" unit="m">
-        <input
-          inputmode="decimal"
-          value={span.from.x}
-          on.change={change(it => it.from.x = min(value, length))}
-        />
-      </Field>
-      <Field label="Start, from the water" unit="m">
-        <input
-          inputmode="decimal"
-          value={span.from.y}
-          on.change={change(it => it.from.y = min(value, width))}
-        />
-      </Field>
-      <Field label="End, along the quay" unit="m">
-        <input
-          inputmode="decimal"
-          value={span.to.x}
-          on.change={change(it => it.to.x = min(value, length))}
-        />
-      </Field>
-      <Field label="End, from the water" unit="m">
-        <input
-          inputmode="decimal"
-          value={span.to.y}
-          on.change={change(it => it.to.y = min(value, width))}
-        />
-      </Field>
+      <NumberField
+        label="Start, along the quay"
+        unit="m"
+        value={span.from.x}
+        on.change={change(it => it.from.x = min(value, length))}
+      />
+      <NumberField
+        label="Start, from the water"
+        unit="m"
+        value={span.from.y}
+        on.change={change(it => it.from.y = min(value, width))}
+      />
+      <NumberField
+        label="End, along the quay"
+        unit="m"
+        value={span.to.x}
+        on.change={change(it => it.to.x = min(value, length))}
+      />
+      <NumberField
+        label="End, from the water"
+        unit="m"
+        value={span.to.y}
+        on.change={change(it => it.to.y = min(value, width))}
+      />
     </div>
   </details>
 }
