@@ -9,6 +9,9 @@ const side_margin = 5.0
 // A short quay gets wider margins, so that the picture is never too tall for the screen.
 const least_aspect = 1.8
 
+// Labels are measured in thousandths of the picture's width.
+pub const label_units_across = 1000.0
+
 // A metre back from the water goes `squash` down the picture and `shear` to the left, and a metre
 // of height goes `lift` up it.
 pub data Angle { squash: F64, shear: F64, lift: F64 }
@@ -46,5 +49,5 @@ pub fn Camera.level(self, height: F64 = 0.0) -> Text {
 // The SVG transform that stands a label at a point, at the same size however large the quay is.
 pub fn Camera.pin(self, point: Point, height: F64 = 0.0) -> Text {
   at = @project(point, height)
-  "translate({at.x} {at.y}) scale({@width / 1000.0})"
+  "translate({at.x} {at.y}) scale({@width / label_units_across})"
 }

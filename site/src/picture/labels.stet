@@ -1,13 +1,13 @@
 // Moves the picture's labels apart, so that each can be read. Lengths are in thousandths of the
 // picture's width, as they are inside `Camera.pin`.
 import ../rules/geometry { Point, Rectangle }
-import ./camera { Camera }
+import ./camera { Camera, label_units_across }
 
 // Something that's pinned to a point of the picture. Its box is measured from there.
 pub data Pinned { pin: Point, box: Rectangle }
 
 pub fn Pinned.new(camera: Camera, point: Point, height: F64, box: Rectangle) -> Pinned {
-  (at, unit) = (camera.project(point, height), camera.width / 1000.0)
+  (at, unit) = (camera.project(point, height), camera.width / label_units_across)
   Pinned { pin: Point { x: (at.x - camera.left) / unit, y: (at.y - camera.top) / unit }, box }
 }
 
@@ -37,7 +37,7 @@ const moves: List<Point> = List
 // How far to move each label, to be inside the picture and clear of the knobs and the labels before
 // it. One that finds no such place stays where it is.
 pub fn shifts(labels: [Pinned], knobs: [Pinned], camera: Camera, scale: F64) -> List<Point> {
-  bottom = 1000.0 * camera.height / camera.width
+  bottom = label_units_across * camera.height / camera.width
   var taken = knobs.map(knob => knob.covers(unmoved, scale)), found = List<Point>()
   for label in labels {
     free = moves.first_where(move => {
@@ -55,5 +55,8 @@ pub fn shifts(labels: [Pinned], knobs: [Pinned], camera: Camera, scale: F64) -> 
 
 fn within_sides(label: Pinned, move: Point, scale: F64) -> Point {
   area = label.covers(move, scale)
-  Point { ..move, x: move.x + (max(0.0, -area.left) - max(0.0, area.right - 1000.0)) / scale }
+  Point {
+    ..move,
+    x: move.x + (max(0.0, -area.left) - max(0.0, area.right - label_units_across)) / scale,
+  }
 }

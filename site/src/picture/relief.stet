@@ -3,7 +3,7 @@ import ../rules/barrier { Barrier, is_clear }
 import ../rules/cargo { Material }
 import ../rules/geometry { Point, Segment, Spot }
 import ../rules/grid { Grid }
-import ../rules/height { Height, millimetres }
+import ../rules/height { Height, in_metres, millimetres }
 import ../rules/stockpile { Stockpile }
 import ../rules/wall { Wall, half_thickness }
 import ./frame { Color, Frame, for_each_pixel }
@@ -43,7 +43,7 @@ pub fn paint_heap(edit frame: Frame, heap: Stockpile, sunk: Int, strains: Map<Sp
   barriers = barrier.of_walls(heap.position.yard.walls)
 
   // Each stick has to reach down to the top of the next, or there would be holes in the slope.
-  reach = heap.cargo.gradient() / 1000.0 * 1.6 / (frame.scale * camera.angle.squash)
+  reach = heap.cargo.steepness() * 1.6 / (frame.scale * camera.angle.squash)
   for y in vertices.area.top..vertices.area.bottom {
     for x in vertices.area.left..vertices.area.right {
       whole = tile_at(x, y, (column, row) => vertices.at(column, row)) else continue
@@ -77,7 +77,7 @@ fn lit(surface: Grid<Int?>, sunk: Int, strains: Map<Spot, F64>) -> Grid<Vertex?>
       depth = surface.at(x, y) else continue
       rightward = rise(surface.at(x - 1, y), depth, surface.at(x + 1, y))
       downward = rise(surface.at(x, y - 1), depth, surface.at(x, y + 1))
-      (height, strain) = (F64(depth - sunk) / 1000.0, strains.get(Spot { x, y }) else 0.0)
+      (height, strain) = (in_metres(depth - sunk), strains.get(Spot { x, y }) else 0.0)
       vertices.set(x, y, Vertex { height, light: sunlight(rightward, downward), strain })
     }
   }
@@ -94,8 +94,8 @@ fn sunlight(rightward: F64, downward: F64) -> F64 {
 
 // The slope at a square, from whichever of its two neighbors aren't walls.
 fn rise(before: Int?, here: Int, after: Int?) -> F64 {
-  run = if before is none or after is none { 1000.0 } else { 2000.0 }
-  F64((after else here) - (before else here)) / run
+  run = if before is none or after is none { 1.0 } else { 2.0 }
+  in_metres((after else here) - (before else here)) / run
 }
 
 // A slanting wall can cut a tile in two, and each part has only the vertices on its own side.
@@ -170,7 +170,7 @@ pub fn paint_walls(edit frame: Frame, walls: [Wall]) {
 
 fn paint_wall(edit frame: Frame, line: Segment, top: Height) {
   (camera, area) = (frame.camera, line.bounds().widened(1))
-  height = F64(millimetres(top)) / 1000.0
+  height = in_metres(millimetres(top))
   for y in area.top..area.bottom {
     for x in area.left..area.right {
       corner = Point { x: F64(x), y: F64(y) }

@@ -18,7 +18,7 @@ pub fn dots(marks: [Mark]) -> Text {
 }
 
 pub fn heap(camera: Camera, lot: Lot) -> Text {
-  crest = ends(camera, lot.heap.cargo.crest, F64(lot.heap.peak) / 1000.0)
+  crest = ends(camera, lot.heap.cargo.crest, lot.heap.height())
   polygon(convex_hull(crest + lot.footprint.toe.map(mark => camera.project(point_of(mark)))))
 }
 

@@ -148,6 +148,9 @@ pub fn Cargo.tipped_afresh(self, tons: Tons) -> Cargo { Cargo { ..self, tons, ra
 // How many millimetres the heap's side falls in a metre.
 pub fn Cargo.gradient(self) -> Gradient { (F64(@slope.units) / 10.0).to_radians().tan() * 1000.0 }
 
+// How many metres it falls in a metre.
+pub fn Cargo.steepness(self) -> F64 { @gradient() / 1000.0 }
+
 // Takes the material's typical figures, and its name too unless the cargo has one of its own.
 pub fn Cargo.set_material(edit self, material: Material) {
   if @name == @material.label { @name = material.label }

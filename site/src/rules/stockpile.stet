@@ -3,6 +3,7 @@
 import ./cargo { Cargo, PlannedDay }
 import ./geometry { Spot }
 import ./grid { Grid }
+import ./height { in_metres }
 import ./limits { allows, bears }
 import ./position { Position, more_weighs_more }
 import ./schedule { Period }
@@ -251,6 +252,9 @@ pub fn Stockpile.columns(self) -> List<Column> {
     floor_area: square.floor_area,
   })
 }
+
+// How many metres high its peak is.
+pub fn Stockpile.height(self) -> F64 { in_metres(@peak) }
 
 // How many metres the cargo runs from its crest to its toe.
 pub fn Stockpile.reach(self) -> F64 { F64(@peak) / @cargo.gradient() }

@@ -1,7 +1,7 @@
 // The layer over the picture that takes the pointer and the keys.
 import ../picture/shapes
 import ../rules/geometry { Point, Span }
-import ../rules/height { millimetres }
+import ../rules/height { in_metres, millimetres }
 import ../rules/layout { Grip, Item }
 import ../state/dragging
 import ../state/planner
@@ -26,13 +26,13 @@ fn pieces() -> List<Piece> {
 
   for lot in viewing.lots {
     (item, span) = (Item { kind: :cargo, id: lot.heap.cargo.id }, lot.heap.cargo.crest)
-    height = F64(lot.heap.peak) / 1000.0
+    height = lot.heap.height()
     found.push(Piece { item, span, height, outline: shapes.heap(camera, lot) })
   }
 
   for wall in yard.walls {
     (item, span) = (Item { kind: :wall, id: wall.id }, wall.line)
-    height = F64(millimetres(wall.height)) / 1000.0
+    height = in_metres(millimetres(wall.height))
     found.push(Piece { item, span, height, outline: shapes.wall(camera, span, height) })
   }
 

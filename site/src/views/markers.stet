@@ -1,6 +1,7 @@
 // The marks on the picture that have no words.
 import ../picture/shapes
 import ../rules/geometry { Point }
+import ../rules/height { in_metres }
 import ../state/planner
 import ../state/selection
 import ../state/viewing
@@ -12,7 +13,7 @@ pub view Markers() {
       if lot.heap.position.pinch is some(pinch) {
         <g
           class="pinch"
-          transform={viewing.camera.pin(Point.of(pinch.spot), F64(pinch.depth) / 1000.0)}
+          transform={viewing.camera.pin(Point.of(pinch.spot), in_metres(pinch.depth))}
         >
           <path class="legible" d="M0 -6L6 0L0 6L-6 0Z"/>
         </g>

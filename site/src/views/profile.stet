@@ -1,6 +1,7 @@
 // The chosen heap from the side, under the limits that it has to keep.
 import ../picture/shapes
 import ../rules/geometry { Point }
+import ../rules/height { in_metres }
 import ../rules/section { Section }
 import ../rules/stockpile { Stockpile }
 import ./words
@@ -35,11 +36,11 @@ pub view Profile(heap: Stockpile) {
 view Drawing(slice: Section) {
   live middle = F64(slice.samples.size - 1) / 2.0
   live tallest =
-    F64(slice.samples.map(it => max(1000, max(it.ceiling, it.wall))).max() else 1000) / 1000.0
+    max(1.0, in_metres(slice.samples.map(it => max(it.ceiling, it.wall)).max() else 0))
   live scale = min(width / F64(slice.samples.size), most_height / @tallest)
 
   fn point(index: Int, millimetres: Int) -> Point {
-    Point { x: (F64(index) - @middle) * @scale, y: F64(-millimetres) / 1000.0 * @scale }
+    Point { x: (F64(index) - @middle) * @scale, y: in_metres(-millimetres) * @scale }
   }
 
   fn line(heights: [Int]) -> Text {

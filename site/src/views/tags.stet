@@ -49,7 +49,7 @@ fn heap_label(heap: Stockpile) -> Label {
     }
   }
 
-  Label { point: Point.of(cargo.crest.middle()), height: F64(heap.peak) / 1000.0, pills }
+  Label { point: Point.of(cargo.crest.middle()), height: heap.height(), pills }
 }
 
 fn clash_label(approach: Approach) -> Label {
@@ -68,7 +68,7 @@ fn knobs_of(heap: Stockpile) -> List<Pinned> {
   half = 6.0 + F64(shapes.knob_aside(crest))
   box = Rectangle { left: -half, top: -6.0, right: half, bottom: 6.0 }
   [crest.from, crest.to].map(
-    end => Pinned(viewing.camera, Point.of(end), F64(heap.peak) / 1000.0, box)
+    end => Pinned(viewing.camera, Point.of(end), heap.height(), box)
   )
 }
 

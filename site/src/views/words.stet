@@ -2,6 +2,7 @@
 import locale
 import time
 import ../rules/footprint { Approach }
+import ../rules/height { in_metres }
 import ../rules/layout { Item }
 import ../rules/plan { Plan }
 import ../rules/stockpile { Stockpile }
@@ -11,7 +12,7 @@ pub fn tons(count: Int) -> Text { "{count.with_commas()} t" }
 
 pub fn lorries(count: Int) -> Text { count.with_noun("lorry", "lorries") }
 
-pub fn metres(millimetres: Int) -> Text { "{(F64(millimetres) / 1000.0).to_fixed(1)} m" }
+pub fn metres(millimetres: Int) -> Text { "{in_metres(millimetres).to_fixed(1)} m" }
 
 pub fn load(grams: Int) -> Text { "{(F64(grams) / 1_000_000.0).to_fixed(1)} t/m²" }
 
