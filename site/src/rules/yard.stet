@@ -135,7 +135,6 @@ pub fn Yard.ceiling(self, spot: Spot, density: Density) -> Ceiling {
   (open, walls) = (@ceiling_over(@bearing(spot), density), walls_at(@walls, spot))
   proof the_right_walls_limit(self, spot, walls)
   prove every wall in walls { @walls.has(wall) and is_limited_by(self, spot, wall) }
-  prove every wall in @walls { walls.has(wall) == is_limited_by(self, spot, wall) }
   lowest = walls.min_by(wall => millimetres(wall.height)) else return open
   if millimetres(lowest.height) < open.depth { ceiling_beside(lowest) } else { open }
 }

@@ -35,8 +35,7 @@ pub view Profile(heap: Stockpile) {
 // Both directions have one scale, so that the slope is drawn at its true angle.
 view Drawing(slice: Section) {
   live middle = F64(slice.samples.size - 1) / 2.0
-  live tallest =
-    max(1.0, in_metres(slice.samples.map(it => max(it.ceiling, it.wall)).max() else 0))
+  live tallest = max(1.0, in_metres(slice.samples.map(it => max(it.ceiling, it.wall)).max() else 0))
   live scale = min(width / F64(slice.samples.size), most_height / @tallest)
 
   fn point(index: Int, millimetres: Int) -> Point {

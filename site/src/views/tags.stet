@@ -67,9 +67,7 @@ fn knobs_of(heap: Stockpile) -> List<Pinned> {
   crest = heap.cargo.crest
   half = 6.0 + F64(shapes.knob_aside(crest))
   box = Rectangle { left: -half, top: -6.0, right: half, bottom: 6.0 }
-  [crest.from, crest.to].map(
-    end => Pinned(viewing.camera, Point.of(end), heap.height(), box)
-  )
+  [crest.from, crest.to].map(end => Pinned(viewing.camera, Point.of(end), heap.height(), box))
 }
 
 // A heap's label can be dragged too, even when there's no room for any heap under it.

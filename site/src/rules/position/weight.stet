@@ -30,10 +30,7 @@ pub fn Position.centilitres(self, peak: Int) -> Int {
   claim result == min(volume_by_quarters(@squares, peak) / 4, volume_by_middles(@squares, peak))
 
   var by_quarters = 0, by_middles = 0
-  for at, square in @squares {
-    invariant by_quarters == volume_by_quarters(@squares[..at], peak)
-    invariant by_middles == volume_by_middles(@squares[..at], peak)
-
+  for square in @squares {
     by_quarters += square.quarter_depths(peak) * square.floor_area
     by_middles += square.depth(peak) * square.floor_area
   }

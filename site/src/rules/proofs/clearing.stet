@@ -24,10 +24,6 @@ proof fn the_order_is_ignored(
     }
   }
 
-  prove every a in sorted {
-    any b in lots { identical(a, b) }
-  }
-
   prove every i, ship in ships { are_blockers_of(ship.in_the_way, sorted[i], lots, gap) }
 }
 

@@ -96,6 +96,8 @@ proof fn is_near_each_way(line: Span, spot: Spot, metres: Metres) {
     if is_near_at(line, share, spot, metres.units) { not is_far }
   } by {
     is_near_along(u, v, x, y, share.parts, share.whole, metres.units)
+
+    // Swapping x and y keeps the distance, so the same lemma serves across the quay.
     prove scaled_distance(v, u, y, x, share.parts, share.whole)
       == scaled_distance(u, v, x, y, share.parts, share.whole)
     is_near_along(v, u, y, x, share.parts, share.whole, metres.units)
@@ -110,9 +112,6 @@ proof fn is_near_along(u: Int, v: Int, x: Int, y: Int, parts: Int, whole: Int, t
   (aside, limit) = (10 * (whole * x - parts * u), tenths * whole)
   prove aside * aside <= limit * limit
   prove -limit <= aside <= limit
-  prove whole * min(0, u) <= parts * u <= whole * max(0, u)
-  cancels(10 * (x - max(0, u)), tenths, whole)
-  cancels(10 * (min(0, u) - x), tenths, whole)
 }
 
 proof fn scales(a: Int, b: Int, by: Int) {

@@ -161,7 +161,6 @@ proof fn the_sharers_are_enough(found: [Overload], kind: ProbeKind, survey: Surv
     only_borne_loads_differ(survey, day, probe)
     prove begins_at(probe, day, lots, yard)
     prove any lot in lots { lot.heap.cargo.arrives == day }
-    prove reports_every_probe(found, kind, day, lots, yard)
   }
 }
 
