@@ -1,6 +1,6 @@
 import json
 import test_tabs { css, open_tab }
-import ./helpers { open_plan_view, pick, reasons, row, salt_cone, stock, totals, warnings }
+import ./helpers { enter, open_plan_view, pick, reasons, row, salt_cone, stock, totals, warnings }
 import ./rules/cargo { Cargo }
 import ./rules/geometry { Span }
 import ./rules/plan { Plan }
@@ -9,7 +9,7 @@ import ./rules/samples { largest_quay, march_1 }
 with test_tabs
 
 // A ridge of length L and height h, with r = h / tan(slope), has a volume of Lrh + πr²h/3. The page
-// says a little less, here and in the other tests, by as much as README.md allows.
+// says a little less, here and in the other tests, by as much as rules/open_ground.tests allows.
 test "the table says where every ton goes, and what each position holds" {
   tab = open_tab("/")
 
@@ -39,6 +39,17 @@ test "the table says where every ton goes, and what each position holds" {
     "The ground, 25.0 t/m²",
   ]
   expect totals(tab) == ["35,500 t", "34,553 t", "947 t"]
+}
+
+test "the steps in README.md mend the plan that the page opens with" {
+  tab = open_tab("/")
+  tab.click("Walls")
+  tab.click(css(".choice", text: "Wall 3"))
+  enter(tab, "Wall height", "6")
+  expect row(tab, 1)[2..6] == ["10,500 t", "10,500 t", "0 t", "10,762 t"]
+  tab.click("Collect Salt at 406 t a day")
+  expect warnings(tab) == []
+  expect tab.is_visible("Every ton has room, and every cargo keeps its distance.")
 }
 
 test "a heading sorts the table and then reverses it, which leaves nothing to undo" {

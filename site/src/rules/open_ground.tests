@@ -37,7 +37,11 @@ fn real_tons(cargo: Cargo, height: F64) -> F64 {
   (cargo.crest.length() + pi * reach / 3.0) * reach * height * F64(cargo.density) / 1000.0
 }
 
-// This is what README.md says that a capacity may be low by, before it's rounded down.
+// The most that a capacity may be low by, before it's rounded down to a ton. Each quarter of a
+// square is weighed by the average of its corners, which leaves out a little at the crest and the
+// toe. At 45°, that's at most 1/15 m³ for each metre of crest, and 1/4 m³ for each metre from crest
+// to toe. Rounding takes a layer up to 4 mm deep. It comes to at most 20 t of a 100 m ridge of ore
+// that's under 3 m, and a ridge whose toe can't get 0.25 m from its crest may hold nothing.
 fn tons_short(cargo: Cargo, height: F64) -> F64 {
   (length, reach) = (cargo.crest.length(), height / tangent(cargo))
   area = (2.0 * length + pi * reach) * reach

@@ -389,6 +389,8 @@ type Stride = Int where 1 <= it <= 12
 type Slant = Int where -12 <= it <= 12
 type Rows = Int where 1 <= it <= 8
 
+// At 45°, a capacity is over the formula's by at most 0.2 m³ for each metre of crest, and under it
+// by at most 0.5 m³.
 test "a long ridge between walls at any angle holds what fits there, and that tops neither wall" (
   along: Stride,
   across: Slant,
