@@ -14,24 +14,24 @@ pub const hair = 0.000_000_01
 data Side { x: F64, y: F64, offset: F64 }
 
 // A barrier is a wall, or the joint from one wall's end to another wall.
-pub type Piece = wall(Wall) | joint(from: Wall, to: Wall)
+pub type BarrierKind = wall(Wall) | joint(from: Wall, to: Wall)
 
-pub type Barrier { pub readonly line: Segment, pub readonly piece: Piece, sides: List<Side> }
+pub type Barrier { pub readonly line: Segment, pub readonly kind: BarrierKind, sides: List<Side> }
 
-fn Barrier.new(line: Segment, piece: Piece) -> Barrier {
+fn Barrier.new(line: Segment, piece: BarrierKind) -> Barrier {
   sides = line.outline(half_thickness, sides_of_an_end).map(side => {
     (x, y) = ((side.to.y - side.from.y) / side.length(), (side.from.x - side.to.x) / side.length())
     Side { x, y, offset: x * side.from.x + y * side.from.y }
   })
 
-  Barrier { line, piece, sides }
+  Barrier { line, kind: piece, sides }
 }
 
-pub fn Barrier.is_joint(self) -> Bool { @piece is :joint(_, _) }
+pub fn Barrier.is_joint(self) -> Bool { @kind is :joint(_, _) }
 
 // Whether it's this wall, or one of its joints.
 pub fn Barrier.belongs_to(self, wall: Wall) -> Bool {
-  match @piece {
+  match @kind {
     :wall(own) => own == wall
     :joint(from, to) => from == wall or to == wall
   }
@@ -39,7 +39,7 @@ pub fn Barrier.belongs_to(self, wall: Wall) -> Bool {
 
 // A joint is as low as the lower of its two walls.
 pub fn Barrier.height(self) -> Height {
-  match @piece {
+  match @kind {
     :wall(wall) => wall.height
     :joint(from, to) => min(from.height, to.height)
   }

@@ -56,7 +56,7 @@ pub fn ways_to(barriers: [Barrier], wall: Wall) -> List<Segment> {
 
 // Whether cargo at this point is already leaning on a part of the wall that shows.
 pub fn is_in_skin(barriers: [Barrier], wall: Wall, point: Point) -> Bool {
-  own = barriers.first_where(it => it.piece == :wall(wall)) else return false
+  own = barriers.first_where(it => it.kind == :wall(wall)) else return false
   own.line.distance_to(point) <= half_thickness + skin
     and shows_behind(own, Segment { from: point, to: point }, barriers)
 }
@@ -64,7 +64,7 @@ pub fn is_in_skin(barriers: [Barrier], wall: Wall, point: Point) -> Bool {
 // They're outside the curve of a wall's ends. A joint's round ends are those of its walls.
 fn skin_lines(own: Barrier) -> List<Segment> {
   radius = half_thickness + skin
-  match own.piece {
+  match own.kind {
     :wall(_) => own.line.outline(radius, 2 * sides_of_an_end)
     :joint(_, _) => own.line.flanks(radius)
   }
