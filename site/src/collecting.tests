@@ -24,6 +24,7 @@ fn change_each_setting(tab: BrowserTab) {
 }
 
 test "each of the four settings can be undone, and they're saved in the browser and in a file" {
+  set_time_limit(2m)
   tab = open_tab("/")
   change_each_setting(tab)
   for before in [

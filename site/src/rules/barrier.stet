@@ -18,13 +18,13 @@ pub type BarrierKind = wall(Wall) | joint(from: Wall, to: Wall)
 
 pub type Barrier { pub readonly line: Segment, pub readonly kind: BarrierKind, sides: List<Side> }
 
-fn Barrier.new(line: Segment, piece: BarrierKind) -> Barrier {
+fn Barrier.new(line: Segment, kind: BarrierKind) -> Barrier {
   sides = line.outline(half_thickness, sides_of_an_end).map(side => {
     (x, y) = ((side.to.y - side.from.y) / side.length(), (side.from.x - side.to.x) / side.length())
     Side { x, y, offset: x * side.from.x + y * side.from.y }
   })
 
-  Barrier { line, kind: piece, sides }
+  Barrier { line, kind, sides }
 }
 
 pub fn Barrier.is_joint(self) -> Bool { @kind is :joint(_, _) }

@@ -13,7 +13,7 @@ import ./yard {
 part position/peak
 part position/weight
 
-// The place where a growing heap first meets a limit.
+// The square where a growing heap is stopped, and the limit that stops it.
 pub data Pinch { spot: Spot, depth: Int, limit: Limit }
 
 pub type Position {
